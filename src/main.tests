@@ -1,0 +1,66 @@
+// These tests run the real server on a simulated network, disk and clock.
+import server/access_test { Customer }
+import server/request_search
+import server/scenarios { TestClient, anonymous, as_user, kill, start }
+
+fn with_server(scenario: fn()) { scenarios.run(main, scenario) }
+
+fn sign_up(name: Str) -> TestClient {
+  as_user(name).with_login(anonymous().post("/join", "name={name}&password={name}+password", :form))
+}
+
+fn log_in(name: Str) -> TestClient {
+  as_user(name)
+    .with_login(anonymous().post("/login", "name={name}&password={name}+password", :form))
+}
+
+const home_kitchen = `
+  {"burners":["left","right"],
+   "pots":[{"name":"big pot","ml":4000},{"name":"small pot","ml":2000}]}
+  `
+
+// Signs up a cook, who lists her kitchen.
+fn new_cook(name: Str) -> TestClient {
+  cook = sign_up(name)
+  expect cook.put("/kitchen", home_kitchen.replace("left", "{name}'s left")).status() == 200
+  cook
+}
+
+test "a cook's kitchen survives a crash" with scenarios {
+  with_server(() => {
+    expect sign_up("bina").get("/kitchen").status() == 404
+    asha = new_cook("asha")
+    kill()
+    start([])
+    expect asha.get("/kitchen").int_at("pots.1.ml") == 2000
+  })
+}
+
+test "a kitchen that makes no sense is refused" with scenarios {
+  with_server(() => {
+    asha = sign_up("asha")
+    for (good, bad) in [
+      ("right", "Left "),
+      ("small pot", "big pot"),
+      ("2000", "0"),
+      ("left", " "),
+    ] {
+      expect asha.put("/kitchen", home_kitchen.replace(good, bad)).status() == 400
+    }
+  })
+}
+
+// The next two tests find each route by themselves. To them, each cook is a customer.
+fn set_up_cook(name: Str) -> Customer {
+  (cook, spare) = (new_cook(name), log_in(name))
+  Customer { people: [cook], leavers: [(spare, spare.new_request("POST", "/logout", ""))] }
+}
+
+test "each route keeps cooks apart" with scenarios {
+  set_time_limit(5m)
+  access_test.run(with_server, set_up_cook)
+}
+
+test "no sequence of requests breaks a rule" (seed: request_search.Seed) with scenarios {
+  request_search.run(with_server, seed, set_up_cook)
+}

@@ -1,0 +1,17 @@
+// These tests break each rule in `State.rules` on purpose. The routes never do, so nothing else
+// would notice if a rule were weakened or removed.
+
+fn is_allowed(user_id: Str, make_edit: fn(edit State)) -> Bool {
+  before = State {}
+  var after = copy before, tx = saved_state.fake_tx(user_id, Moment.epoch())
+  make_edit(edit after)
+  saved_state.run_rules(before, after, edit tx)
+  tx.broken_rule is none
+}
+
+test "a cook can change only her own kitchen" {
+  bare = Kitchen { burners: [], pots: [] }
+  expect is_allowed("asha", state => state.kitchens.put("asha", Private("asha", bare)))
+  expect not is_allowed("bina", state => state.kitchens.put("asha", Private("asha", bare)))
+  expect not is_allowed("asha", state => state.kitchens.put("asha", Private("bina", bare)))
+}
