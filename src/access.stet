@@ -4,6 +4,8 @@ import server/private_rows { Reader }
 import ./kitchen { Kitchen }
 import ./state { State }
 
+pub type Coordinator = http.Staff<Text>
+
 // The right to read one cook's rows.
 pub check Viewer { reader: Reader }
 

@@ -13,7 +13,8 @@ import server/saved_state
 import ./access
 import ./accounts
 import ./kitchen_routes
-import ./state { database }
+import ./recipe_routes
+import ./state { coordinator_role, database }
 
 // A cook's rows can only be read through these functions, whose claims say who for.
 claim never uses private_rows.read_as except [access.viewer_for]
@@ -21,6 +22,7 @@ claim never uses private_rows.read_as except [access.viewer_for]
 fn add_routes(edit router: http.Router<Text>) {
   accounts.add_routes(edit router)
   kitchen_routes.add_routes(edit router)
+  recipe_routes.add_routes(edit router)
   router.health("/healthz", () => true)
 }
 
@@ -34,11 +36,17 @@ fn main() {
   host = settings.host("HOST") else "127.0.0.1"
   port = settings.port("PORT") else 8080
 
-  http_config = http.Config { max_body: 65_536 }
+  http_config = http.Config { max_body: 262_144, staff_role: coordinator_role }
 
   // Check the settings first, since opening the data may upgrade it, and that can't be undone.
   http_config.validate(host)
   with saved_state.Store = database.open() {
+    members.add_admin_from_env(
+      "COORDINATOR_NAME",
+      "COORDINATOR_PASSWORD",
+      database,
+      coordinator_role,
+    )
     cores.each(config.core_count(port), _ => {
       http.serve(
         host,

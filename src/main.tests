@@ -2,8 +2,13 @@
 import server/access_test { Customer }
 import server/request_search
 import server/scenarios { TestClient, anonymous, as_user, kill, start }
+import ./samples { dal, home_kitchen, rice, salad }
 
-fn with_server(scenario: fn()) { scenarios.run(main, scenario) }
+// Meera is the coordinator.
+fn with_server(scenario: fn()) {
+  coordinator = ["COORDINATOR_NAME=meera", "COORDINATOR_PASSWORD=meera password"]
+  scenarios.run(main, settings: coordinator, scenario)
+}
 
 fn sign_up(name: Str) -> TestClient {
   as_user(name).with_login(anonymous().post("/join", "name={name}&password={name}+password", :form))
@@ -13,11 +18,6 @@ fn log_in(name: Str) -> TestClient {
   as_user(name)
     .with_login(anonymous().post("/login", "name={name}&password={name}+password", :form))
 }
-
-const home_kitchen = `
-  {"burners":["left","right"],
-   "pots":[{"name":"big pot","ml":4000},{"name":"small pot","ml":2000}]}
-  `
 
 // Signs up a cook, who lists her kitchen.
 fn new_cook(name: Str) -> TestClient {
@@ -50,10 +50,50 @@ test "a kitchen that makes no sense is refused" with scenarios {
   })
 }
 
+// Logs the coordinator in, and has her enter the recipes.
+fn coordinator_with_recipes() -> TestClient {
+  meera = log_in("meera")
+  for (dish, recipe) in [("dal", dal), ("rice", rice), ("salad", salad)] {
+    expect meera.put("/recipes/{dish}", recipe).status() == 200
+  }
+
+  meera
+}
+
+test "the coordinator keeps the recipes" with scenarios {
+  with_server(() => {
+    meera = coordinator_with_recipes()
+    expect meera.get("/recipes/Dal").text_at("steps.2.adds.0.name") == "garlic"
+    expect meera.delete("/recipes/rice").status() == 204
+    expect meera.delete("/recipes/rice").status() == 404
+    expect meera.get("/recipes").json_at("dishes") == `["dal","salad"]`
+    expect sign_up("asha").put("/recipes/rice", rice).status() == 403
+  })
+}
+
+test "a recipe that makes no sense is refused" with scenarios {
+  with_server(() => {
+    meera = log_in("meera")
+    for (good, bad) in [
+      (`["garlic"`, `["garlik"`),
+      (`"stir"`, `"bake"`),
+      (":10", ":0"),
+      ("500", "0"),
+    ] {
+      expect meera.put("/recipes/dal", dal.replace(good, bad)).status() == 400
+    }
+  })
+}
+
 // The next two tests find each route by themselves. To them, each cook is a customer.
 fn set_up_cook(name: Str) -> Customer {
   (cook, spare) = (new_cook(name), log_in(name))
-  Customer { people: [cook], leavers: [(spare, spare.new_request("POST", "/logout", ""))] }
+  Customer {
+    people: [cook],
+    staff: [coordinator_with_recipes()],
+    staff_only: ["/recipes/*"],
+    leavers: [(spare, spare.new_request("POST", "/logout", ""))],
+  }
 }
 
 test "each route keeps cooks apart" with scenarios {

@@ -1,9 +1,11 @@
 // These tests break each rule in `State.rules` on purpose. The routes never do, so nothing else
 // would notice if a rule were weakened or removed.
+import ./samples { dal, recipe_from }
 
 fn is_allowed(user_id: Str, make_edit: fn(edit State)) -> Bool {
   before = State {}
-  var after = copy before, tx = saved_state.fake_tx(user_id, Moment.epoch())
+  role = if user_id == "meera" { coordinator_role } else { 0 }
+  var after = copy before, tx = saved_state.fake_tx(user_id, Moment.epoch(), role)
   make_edit(edit after)
   saved_state.run_rules(before, after, edit tx)
   tx.broken_rule is none
@@ -14,4 +16,9 @@ test "a cook can change only her own kitchen" {
   expect is_allowed("asha", state => state.kitchens.put("asha", Private("asha", bare)))
   expect not is_allowed("bina", state => state.kitchens.put("asha", Private("asha", bare)))
   expect not is_allowed("asha", state => state.kitchens.put("asha", Private("bina", bare)))
+}
+
+test "only the coordinator can change a recipe" {
+  expect is_allowed("meera", state => state.recipes.put("dal", recipe_from(dal)))
+  expect not is_allowed("asha", state => state.recipes.put("dal", recipe_from(dal)))
 }

@@ -1,0 +1,22 @@
+// The name of a dish or an ingredient.
+import unicode
+
+// Names are kept in lower case with single spaces, so that an order without "Green  Chilli" is
+// never given "green chilli".
+pub type Name { spelling: Text }
+
+const max_bytes = 100
+
+pub Name is Shown, FromText {
+  misfit = "must be a name of 1 to 100 bytes"
+
+  fn text(self) -> Text { @spelling }
+
+  fn read(text: Str) -> Name? {
+    spelling = unicode.name_key(text).words().list().join(" ")
+    if 1 <= spelling.size <= max_bytes { Name { spelling } } else { none }
+  }
+}
+
+expect Name.read(" Green  Chilli ") == Name.read("green chilli")
+expect Name.read(" ") is none and Name.read("a".repeat(101)) is none

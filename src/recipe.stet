@@ -1,0 +1,58 @@
+// How a dish is made, and how that scales with the number of portions.
+import json { Json }
+import ./kitchen { Label, Milliliters }
+import ./name { Name }
+
+// What a step keeps busy while it lasts.
+pub table Work | needs_hands: Bool | needs_pot: Bool | needs_burner: Bool {
+  prep         | true              | false           | false
+  mix          | true              | true            | false
+  stir         | true              | true            | true
+  simmer       | false             | true            | true
+  rest         | false             | true            | false
+}
+
+pub type Hundredths = Decimal(2)
+pub type Amount = Hundredths where 0 < it <= 1_000_000
+pub data Ingredient { name: Name, amount: Amount, unit: Label }
+
+pub type Instruction = Text where it.size <= 1_000 and not it.is_blank()
+pub type Minutes = Int where 1 <= it <= 1_440
+pub type SecondsPerPortion = Int where 0 <= it <= 3_600
+pub type Ingredients = List<Ingredient> where it.size <= 30
+
+// `adds` lists the ingredients that go into the food as the step begins.
+pub data Step {
+  text: Instruction,
+  work: Work,
+  minutes: Minutes,
+  seconds_per_portion: SecondsPerPortion = 0,
+  adds: Ingredients = [],
+}
+
+pub type Serves = Int where 1 <= it <= 1_000
+pub type Steps = List<Step> where 1 <= it.size <= 50
+pub type Names = List<Name> where it.size <= 30
+
+// The amounts are for `serves` portions. `ml_per_portion` is the most room that a portion takes in
+// the pot. `optional` lists the ingredients that an order may go without.
+pub data Recipe { serves: Serves, ml_per_portion: Milliliters, optional: Names = [], steps: Steps }
+pub Recipe is Json
+
+pub fn Recipe.has(self, name: Name) -> Bool {
+  @steps.any(step => step.adds.any(ingredient => ingredient.name == name))
+}
+
+pub fn Recipe.needs_pot(self) -> Bool { @steps.any(step => step.work.needs_pot) }
+
+// Rounds up to a hundredth, so that a pinch for a small batch never becomes nothing.
+pub fn Recipe.scale(self, amount: Amount, portions: Size) -> Hundredths {
+  // It's the least amount that gives each portion its full share.
+  claim (result.units - 1) * @serves < amount.units * portions <= result.units * @serves
+
+  Hundredths.units((amount.units * portions).ceil_div(@serves))
+}
+
+pub fn Step.seconds_for(self, portions: Size) -> Int {
+  60 * @minutes + @seconds_per_portion * portions
+}

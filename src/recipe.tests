@@ -1,0 +1,13 @@
+import ./samples { dal, recipe_from, salad }
+
+test "amounts scale with the portions, and are rounded up" {
+  recipe = recipe_from(dal)
+  expect recipe.scale(500, 30) == 1500
+  expect recipe.scale(2.5, 3) == 0.75
+  expect recipe.scale(0.01, 1) == 0.01
+}
+
+test "chopping takes longer for more portions, and simmering doesn't" {
+  expect recipe_from(salad).steps[0].seconds_for(30) == 12 * 60
+  expect recipe_from(dal).steps[1].seconds_for(30) == 25 * 60
+}
