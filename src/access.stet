@@ -1,6 +1,9 @@
 // Who may see what. Handlers look inside a cook's rows only through a Viewer.
+import error
+import time { Date }
 import server/http
 import server/private_rows { Reader }
+import ./day { Day }
 import ./kitchen { Kitchen }
 import ./state { State }
 
@@ -15,10 +18,21 @@ pub fn viewer_for(caller: http.SignedIn<Text>) -> Viewer {
   Viewer { reader: private_rows.read_as(caller.id) }
 }
 
+// The coordinator may read any cook's rows.
+pub fn overseer_for(_coordinator: Coordinator, cook: Str) -> Viewer {
+  Viewer { reader: private_rows.read_as(cook) }
+}
+
 // The id of the cook whose rows these are.
 pub fn Viewer.cook(self) -> Str { @reader.owner }
 
 pub fn Viewer.kitchen(self, state: State) -> Kitchen? {
   stored = try state.kitchens.get(@cook())
   stored.read(@reader)
+}
+
+// Fails with 404 if the cook has no orders for that date.
+pub fn Viewer.day(self, state: State, date: Date) -> Day {
+  stored = error.found(state.days.get((@cook(), date)))
+  error.found(stored.read(@reader))
 }

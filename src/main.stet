@@ -13,16 +13,19 @@ import server/saved_state
 import ./access
 import ./accounts
 import ./kitchen_routes
+import ./order_routes
 import ./recipe_routes
+import ./refusal
 import ./state { coordinator_role, database }
 
-// A cook's rows can only be read through these functions, whose claims say who for.
-claim never uses private_rows.read_as except [access.viewer_for]
+// A cook's rows can only be read through these functions: by her, or by the coordinator.
+claim never uses private_rows.read_as except [access.viewer_for, access.overseer_for]
 
 fn add_routes(edit router: http.Router<Text>) {
   accounts.add_routes(edit router)
   kitchen_routes.add_routes(edit router)
   recipe_routes.add_routes(edit router)
+  order_routes.add_routes(edit router)
   router.health("/healthz", () => true)
 }
 
@@ -53,7 +56,7 @@ fn main() {
         port,
         http_config,
         sign_in,
-        http.coded_errors,
+        refusal.respond,
         add_routes,
         store: database.upkeep(),
       )

@@ -1,8 +1,9 @@
 // These tests run the real server on a simulated network, disk and clock.
+import json
 import server/access_test { Customer }
 import server/request_search
 import server/scenarios { TestClient, anonymous, as_user, kill, start }
-import ./samples { dal, home_kitchen, rice, salad }
+import ./samples { dal, home_kitchen, rice, salad, thirty_orders }
 
 // Meera is the coordinator.
 fn with_server(scenario: fn()) {
@@ -85,13 +86,60 @@ test "a recipe that makes no sense is refused" with scenarios {
   })
 }
 
+// A scene begins on a Monday afternoon in Mumbai, and these orders are for the next morning.
+const ashas_tuesday = "/cooks/asha/days/2027-03-02"
+
+fn thirty_tins(pickup: Str = "10:00") -> Text {
+  json.object().put("start", "07:00").put("pickup", pickup).put("orders", thirty_orders()).finish()
+}
+
+fn one_tin(order: Str) -> Text {
+  `{"start":"07:00","pickup":"10:00","orders":[` + order + "]}"
+}
+
+test "the coordinator gives a cook her orders" with scenarios {
+  with_server(() => {
+    meera = coordinator_with_recipes()
+    expect meera.put(ashas_tuesday, thirty_tins()).status() == 404
+
+    asha = new_cook("asha")
+    expect asha.put(ashas_tuesday, thirty_tins()).status() == 403
+    expect meera.put(ashas_tuesday, thirty_tins("07:00")).text_at("field") == "pickup"
+    expect meera.put(ashas_tuesday, thirty_tins()).text_at("pickup") == "2027-03-02T10:00:00+05:30"
+    expect meera.get(ashas_tuesday).int_at("orders.size") == 30
+    expect meera.delete(ashas_tuesday).status() == 204
+    expect meera.get(ashas_tuesday).status() == 404
+  })
+}
+
+test "an order that can't be filled as it's written is refused" with scenarios {
+  with_server(() => {
+    (meera, _) = (coordinator_with_recipes(), new_cook("asha"))
+    order = one_tin(`{"customer":"Ravi","portions":{"dal":1},"without":["Garlic","onion"]}`)
+    expect meera.put(ashas_tuesday, order).status() == 200
+    expect meera.put(ashas_tuesday, order.replace("dal", "kheer")).text_at("error") == "no_recipe"
+    expect meera.put(ashas_tuesday, order.replace("onion", "onions")).text_at("error")
+      == "unknown_ingredient"
+    expect meera.put(ashas_tuesday, order.replace(`"dal":1`, `"dal":1,"Dal":2`)).status() == 400
+
+    refused = meera.put(ashas_tuesday, order.replace("onion", "ghee"))
+    expect refused.status() == 409
+    expect refused.text_at("message")
+      == "Ravi ordered dal without ghee, which isn't optional in it."
+  })
+}
+
 // The next two tests find each route by themselves. To them, each cook is a customer.
 fn set_up_cook(name: Str) -> Customer {
   (cook, spare) = (new_cook(name), log_in(name))
+  meera = coordinator_with_recipes()
+  order =
+    one_tin(`{"customer":"NAME's customer","portions":{"rice":2,"salad":1}}`).replace("NAME", name)
+  expect meera.put("/cooks/{name}/days/2027-03-02", order).status() == 200
   Customer {
     people: [cook],
-    staff: [coordinator_with_recipes()],
-    staff_only: ["/recipes/*"],
+    staff: [meera],
+    staff_only: ["/recipes/*", "/cooks/*"],
     leavers: [(spare, spare.new_request("POST", "/logout", ""))],
   }
 }

@@ -1,6 +1,7 @@
 // A kitchen and some recipes for the tests to share.
 import json
 import ./name { Name }
+import ./order { Order, PortionCount }
 import ./recipe { Recipe }
 
 pub const home_kitchen = `
@@ -38,4 +39,16 @@ pub fn named(text: Str) -> Name { Name.read(text) else panic("that's a name") }
 
 pub fn recipe_from(text: Str) -> Recipe {
   json.try_decode<Recipe>(text) else panic("that's a recipe")
+}
+
+// Thirty tins of dal, rice and salad. Every fifth is without garlic and onion, and every seventh is
+// without chilli.
+pub fn thirty_orders() -> List<Order> {
+  List.filled_by(30, at => {
+    var without = List<Name>()
+    if at % 5 == 4 { without.extend([named("garlic"), named("onion")]) }
+    if at % 7 == 6 { without.push(named("chilli")) }
+    portions = Map.of(["dal", "rice", "salad"], dish => (named(dish), PortionCount(1)))
+    Order { customer: "customer {at + 1}", portions, without }
+  })
 }

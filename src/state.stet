@@ -1,28 +1,58 @@
 // The stored data, and the rules that every change to it follows.
+import time { Date }
 import server/private_rows { Private }
 import server/saved_state { Tx }
 import server/store
+import ./day { Day }
 import ./kitchen { Kitchen }
+import ./name { Name }
+import ./order { Dish, Order }
 import ./recipe { Recipe }
+import ./refusal { Refusal }
 
 pub const coordinator_role = 1
 
+pub data RecipeIndexes { ingredient: store.Index<Text> }
+
+pub RecipeIndexes is store.Indexes<Text, Recipe> {
+  fn add_keys(edit self, _dish: Text, recipe: Recipe) {
+    for step in recipe.steps {
+      for ingredient in step.adds { @ingredient.add(ingredient.name.text()) }
+    }
+  }
+}
+
 // A cook's rows are keyed by her id, and can only be read through access.stet.
 pub type State {
-  pub recipes: store.Table<Text, Recipe> = store.Table(),
+  pub recipes: store.Table<Text, Recipe, store.InMemory, RecipeIndexes> = store.Table(),
   pub kitchens: store.Table<Text, Private<Kitchen>> = store.Table(),
+  pub days: store.Table<(Text, Date), Private<Day>> = store.Table(),
 }
 
 pub State is store.Tables
 
 pub const database = saved_state.Database<State>.new()
 
+pub fn State.knows_ingredient(self, name: Name) -> Bool {
+  @recipes.count_by(it => it.ingredient, name.text()) > 0
+}
+
+// Returns the recipes for these orders, or fails if the orders can't be filled from them.
+pub fn State.menu_for(self, orders: [Order]) -> List<Dish> {
+  order.dishes_in(orders).map(name => {
+    recipe = @recipes.get(name.text())
+      else fail Refusal { reason: :no_recipe, message: "There is no recipe for {name}." }
+    order.check_against(orders, name, recipe)
+    Dish { name, recipe }
+  })
+}
+
 pub State is saved_state.Stored {
   keeps_members = true
 
   fn rules(before: State, after: State, edit tx: Tx) {
     // A new table won't compile until it's listed here.
-    State { recipes, kitchens } = after
+    State { recipes, kitchens, days } = after
     is_coordinator = tx.role >= coordinator_role
 
     by_coordinator = recipes.all_changes(before.recipes, (_, _, _) => is_coordinator)
@@ -33,5 +63,12 @@ pub State is saved_state.Stored {
     })
 
     tx.guard_rule("a cook can change only her own kitchen", own_kitchen)
+
+    own_days = days.all_changes(before.days, ((cook, _), old_row, row) => {
+      may_edit = is_coordinator or (cook == tx.user_id and old_row is not none)
+      may_edit and (row is none or row?.owner == cook)
+    })
+
+    tx.guard_rule("only the coordinator adds a day, and only she or its cook changes it", own_days)
   }
 }

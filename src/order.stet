@@ -1,0 +1,43 @@
+// What goes in a tin.
+import json { Json }
+import ./kitchen { Label }
+import ./name { Name }
+import ./recipe { Names, Recipe }
+import ./refusal { Refusal }
+
+pub type PortionCount = Int where 1 <= it <= 20
+pub type Portions = Map<Name, PortionCount> where 1 <= it.size <= 20
+
+// One order fills one tin. `without` applies to every dish in it.
+pub data Order { customer: Label, portions: Portions, without: Names = [] }
+pub Order is Json
+
+pub type Orders = List<Order> where 1 <= it.size <= 300
+
+// Returns each dish once, in the order that they first appear.
+pub fn dishes_in(orders: [Order]) -> List<Name> {
+  var dishes = List<Name>()
+  for order in orders {
+    for dish, _ in order.portions { dishes.push_unique(dish) }
+  }
+
+  dishes
+}
+
+// Fails if someone ordered this dish without an ingredient that it can't be made without.
+pub fn check_against(orders: [Order], dish: Name, recipe: Recipe) {
+  for order in orders {
+    if not order.portions.has(dish) { continue }
+    for name in order.without {
+      if recipe.has(name) and not recipe.optional.has(name) {
+        fail Refusal {
+          reason: :not_optional,
+          message: "{order.customer} ordered {dish} without {name}, which isn't optional in it.",
+        }
+      }
+    }
+  }
+}
+
+// A recipe that's on the day's menu.
+pub data Dish { name: Name, recipe: Recipe }

@@ -1,0 +1,74 @@
+// The coordinator gives each cook her orders for a day.
+import error
+import json { Json }
+import time { Date, TimeOfDay }
+import server/http { Request, Response }
+import server/private_rows { Private }
+import server/verbs { Verbs }
+import ./access { Coordinator }
+import ./day { Day }
+import ./local_time
+import ./order { Order, Orders }
+import ./refusal { Refusal }
+import ./state { database, State }
+
+pub fn add_routes(edit router: http.Router<Text>) {
+  router.read("GET /cooks/:cook/days/:date", show)
+  router.write("PUT /cooks/:cook/days/:date", save)
+  router.write("DELETE /cooks/:cook/days/:date", delete)
+}
+
+data OrdersReply is Json { start: Text, pickup: Text, orders: List<Order> }
+
+fn reply(day: Day) -> OrdersReply {
+  OrdersReply {
+    start: local_time.text(day.start),
+    pickup: local_time.text(day.pickup),
+    orders: day.orders,
+  }
+}
+
+fn show(caller: Coordinator, request: Request, cook: Str, date: Date) -> OrdersReply {
+  member = error.found(database.members().by_name(cook))
+  database.read(request, state => reply(access.overseer_for(caller, member.id).day(state, date)))
+}
+
+data NewOrders is Json { start: TimeOfDay, pickup: TimeOfDay, orders: Orders }
+
+fn save(caller: Coordinator, request: Request, cook: Str, date: Date, new: NewOrders) -> Response {
+  start = local_time.whole_second(local_time.moment(date, new.start))
+  pickup = local_time.whole_second(local_time.moment(date, new.pickup))
+  if pickup <= start {
+    fail error.with_field(error.bad_request("must be after start"), "pickup")
+  }
+
+  database.write(request, caller, (state, tx) => refusal.as_conflict(() => {
+    member = error.found(tx.members.by_name(cook))
+    check_spelling(state, new.orders)
+    _ = state.menu_for(new.orders)
+    day = Day(start, pickup, new.orders)
+    state.days.put((member.id, date), Private(member.id, day))
+    http.json_of(200, reply(day))
+  }))
+}
+
+// A misspelled ingredient would match nothing, and so would go into the tin.
+fn check_spelling(state: State, orders: [Order]) {
+  for order in orders {
+    if order.without.first_where(name => not state.knows_ingredient(name)) is some(name) {
+      fail Refusal {
+        reason: :unknown_ingredient,
+        message: "No recipe has {name}. Check its spelling.",
+      }
+    }
+  }
+}
+
+fn delete(caller: Coordinator, request: Request, cook: Str, date: Date) -> Response {
+  database.write(request, caller, (state, tx) => {
+    member = error.found(tx.members.by_name(cook))
+    if not state.days.has((member.id, date)) { fail error.not_found() }
+    state.days.remove((member.id, date))
+    http.empty(204)
+  })
+}
