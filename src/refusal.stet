@@ -3,7 +3,7 @@ import error
 import json { Json }
 import server/http
 
-pub type Reason = no_recipe | not_optional | unknown_ingredient
+pub type Reason = no_recipe | not_optional | unknown_ingredient | too_many_tasks
 
 pub data Refusal { reason: Reason, message: Text }
 

@@ -1,8 +1,8 @@
 // A kitchen and some recipes for the tests to share.
 import json
 import ./name { Name }
-import ./order { Order, PortionCount }
-import ./recipe { Recipe }
+import ./order { Dish, Order, PortionCount }
+import ./recipe { Ingredient, Recipe, Step, Work }
 
 pub const home_kitchen = `
   {"burners":["left","right"],
@@ -50,5 +50,56 @@ pub fn thirty_orders() -> List<Order> {
     if at % 7 == 6 { without.push(named("chilli")) }
     portions = Map.of(["dal", "rice", "salad"], dish => (named(dish), PortionCount(1)))
     Order { customer: "customer {at + 1}", portions, without }
+  })
+}
+
+pub fn sample_menu() -> List<Dish> {
+  [("dal", dal), ("rice", rice), ("salad", salad)].map(((name, text)) => Dish {
+    name: named(name),
+    recipe: recipe_from(text),
+  })
+}
+
+// Small days for generated tests. They draw on few names, so that orders and recipes overlap.
+pub type Flavor = garlic | onion | chilli
+pub type Few = Int where 0 <= it <= 4
+pub data DrawnStep { work: Work, minutes: Few, adds: Flavor?, also_adds: Flavor? }
+pub data DrawnOrder { portions: [Few; 3], without: Flavor?, also_without: Flavor? }
+pub type DrawnSteps = List<DrawnStep> where 1 <= it.size <= 5
+pub type DrawnOrders = List<DrawnOrder> where 1 <= it.size <= 8
+pub data DrawnDay { recipes: [DrawnSteps; 3], tins: DrawnOrders }
+
+fn names_of(first: Flavor?, second: Flavor?) -> List<Name> {
+  [first, second].filter_map(flavor => flavor.map(it => named(it.name)))
+}
+
+pub fn DrawnDay.dishes(self) -> List<Dish> {
+  List.filled_by(3, at => {
+    steps = @recipes[at].map(step => Step {
+      text: "Cook",
+      work: step.work,
+      minutes: 1 + 3 * step.minutes,
+      adds: names_of(step.adds, step.also_adds)
+        .map(name => Ingredient { name, amount: 1, unit: "g" }),
+    })
+
+    optional = Flavor.all.map(flavor => named(flavor.name))
+    Dish {
+      name: named("dish {at}"),
+      recipe: Recipe { serves: 4, ml_per_portion: 100 * (at + 1), optional, steps },
+    }
+  })
+}
+
+// Every tin has some of the first dish, so that none is empty.
+pub fn DrawnDay.orders(self) -> List<Order> {
+  @tins.map(tin => {
+    var portions = Map<Name, PortionCount>()
+    for at, drawn in tin.portions {
+      count = if at == 0 { drawn + 1 } else { drawn }
+      if count > 0 { portions[named("dish {at}")] = count }
+    }
+
+    Order { customer: "someone", portions, without: names_of(tin.without, tin.also_without) }
   })
 }

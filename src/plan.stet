@@ -1,0 +1,145 @@
+// Turns a day's orders into tasks. Each dish is divided into batches, and a batch is divided again
+// just before an ingredient goes in that only some of its portions were ordered with.
+import ./name { Name }
+import ./order { Dish, Order }
+import ./recipe { Work }
+import ./refusal { Refusal }
+
+// A portion is known by its tin, which is the position of its order. A tin that gets two portions
+// of a dish is listed twice.
+pub type Tin = Size
+pub type TaskId = Size
+
+pub data SetAside { without: Name, portions: Size, batch: Size }
+
+// A batch's last task is `fill`, which empties its pot into the tins and rinses it.
+pub type Action = cook(step: Size) | set_aside(SetAside) | fill
+
+// `tins` lists the portions that are in the batch as the task begins. `after` is the task that has
+// to be done first, which is always an earlier one.
+pub data Task {
+  dish: Size,
+  batch: Size,
+  action: Action,
+  tins: List<Tin>,
+  after: TaskId?,
+  seconds: Int,
+  work: Work,
+  pot_ml: Int?,  // The room that it needs in a pot, or none if the batch isn't in one.
+}
+
+pub data Plan { dishes: List<Dish>, tasks: List<Task> = [], batch_count: Size = 0 }
+
+pub const max_tasks = 1_000
+const seconds_to_set_aside = 60
+const seconds_to_rinse = 60
+const seconds_to_fill_a_portion = 10
+
+// `limits` has the most portions that one batch may have, for each dish.
+pub fn make(orders: [Order], dishes: [Dish], limits: [Int]) -> Plan {
+  var plan = Plan { dishes }
+  for dish, limit in limits {
+    for tins in divide(portions_of(orders, dishes[dish].name), limit) {
+      plan.add_batch(orders, dish, tins, 0, none)
+    }
+  }
+
+  plan
+}
+
+// Portions that leave out the same things are listed together, so that fewer batches are mixed.
+fn portions_of(orders: [Order], dish: Name) -> List<Tin> {
+  var tins = List<Tin>()
+  for tin, order in orders { tins.grow_by(order.portions.get(dish) else 0, tin) }
+  tins.sorted_by(tin => orders[tin].without.map(name => name.text()).sorted())
+}
+
+// Makes as few batches as the limit allows, and makes them as even as it can.
+fn divide(tins: [Tin], limit: Int) -> List<List<Tin>> {
+  require limit >= 1
+
+  var batches = List<List<Tin>>(), done = 0
+  while done < tins.size {
+    left = tins.size - done
+    size = left.ceil_div(left.ceil_div(limit))
+    batches.push(copy tins[done..done + size])
+    done += size
+  }
+
+  batches
+}
+
+// Returns whether an ingredient goes into a batch.
+pub fn goes_in(orders: [Order], tins: [Tin], name: Name) -> Bool {
+  not tins.any(tin => orders[tin].without.has(name))
+}
+
+// A batch whose tasks are being written.
+data Batch {
+  dish: Size,
+  number: Size,
+  tins: List<Tin>,
+  last_task: TaskId?,
+  is_in_pot: Bool = false,
+}
+
+// Adds the tasks that take these portions from `first_step` to their tins.
+fn Plan.add_batch(
+  edit self,
+  orders: [Order],
+  dish: Size,
+  tins: [Tin],
+  first_step: Size,
+  after: TaskId?,
+) {
+  steps = @dishes[dish].recipe.steps
+  var batch = Batch { dish, number: @batch_count, tins, last_task: after }
+  @batch_count += 1
+
+  for at in first_step..steps.size {
+    step = steps[at]
+    for ingredient in step.adds { @separate(orders, edit batch, at, ingredient.name) }
+    @add_task(edit batch, :cook(at), step.work, step.seconds_for(batch.tins.size))
+  }
+
+  rinsing = if batch.is_in_pot { seconds_to_rinse } else { 0 }
+  @add_task(edit batch, :fill, :prep, batch.tins.size * seconds_to_fill_a_portion + rinsing)
+}
+
+// If only some of the batch was ordered without this ingredient, that part becomes a new batch.
+fn Plan.separate(edit self, orders: [Order], edit batch: Batch, step: Size, name: Name) {
+  aside = batch.tins.filter(tin => orders[tin].without.has(name))
+  rest = batch.tins.filter(tin => not orders[tin].without.has(name))
+  if aside.is_empty() or rest.is_empty() { return }
+
+  // Before the first step there's no food to set aside, so the two just start apart.
+  if batch.last_task is not none {
+    set_aside = SetAside { without: name, portions: aside.size, batch: @batch_count }
+    @add_task(edit batch, :set_aside(set_aside), :prep, seconds_to_set_aside)
+  }
+
+  batch.tins = rest
+  @add_batch(orders, batch.dish, aside, step, batch.last_task)
+}
+
+fn Plan.add_task(edit self, edit batch: Batch, take action: Action, work: Work, seconds: Int) {
+  if @tasks.size >= max_tasks {
+    fail Refusal { reason: :too_many_tasks, message: "These orders take over {max_tasks} tasks." }
+  }
+
+  // Once a batch is in a pot, it stays there until its tins are filled.
+  if work.needs_pot { batch.is_in_pot = true }
+  ml = batch.tins.size * @dishes[batch.dish].recipe.ml_per_portion
+  @tasks.push(Task {
+    dish: batch.dish,
+    batch: batch.number,
+    action,
+    tins: batch.tins,
+    after: batch.last_task,
+    seconds,
+    work,
+    pot_ml: if batch.is_in_pot { ml } else { none },
+  })
+
+  batch.last_task = @tasks.size - 1
+}

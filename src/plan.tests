@@ -1,0 +1,94 @@
+import ./samples { DrawnDay, Few, named, sample_menu, thirty_orders }
+
+fn Plan.outline(self, batch: Size) -> Text {
+  @tasks
+    .filter(task => task.batch == batch)
+    .map(task => match task.action {
+      :cook(step) => "step {step} for {task.tins.size}"
+      :set_aside(aside) => "{aside.portions} without {aside.without} to batch {aside.batch}"
+      :fill => "fill {task.tins.size}"
+    })
+    .join(", ")
+}
+
+test "batches are as few and as even as the limit allows" {
+  sizes = divide(List.filled(31, Tin(0)), 15).map(batch => batch.size)
+  expect sizes == [11, 10, 10]
+  expect divide([], 5).is_empty()
+}
+
+test "portions share a pot until an ingredient divides them" {
+  plan = make(thirty_orders(), sample_menu()[..1], [30])
+  expect plan.outline(0)
+    == "step 0 for 30, step 1 for 30, 6 without garlic to batch 1, "
+      + "step 2 for 24, 4 without chilli to batch 2, step 3 for 20, fill 20"
+  expect plan.outline(1) == "step 2 for 6, step 3 for 6, fill 6"
+  expect plan.outline(2) == "step 3 for 4, fill 4"
+}
+
+test "portions that differ in the first step start apart" {
+  plan = make(thirty_orders(), sample_menu()[2..], [30])
+  expect plan.outline(0) == "step 0 for 24, fill 24" and plan.outline(1) == "step 0 for 6, fill 6"
+  expect plan.tasks.all(task => task.pot_ml is none)
+}
+
+test "a day of too many tasks is refused" {
+  orders = List.filled(300, thirty_orders()[0])
+  expect make(orders, sample_menu(), [1, 1, 1]) fails Refusal { reason: :too_many_tasks, .. }
+}
+
+// What has really happened to the food in a pot or a bowl.
+data Food {
+  portions: Int,
+  is_in_pot: Bool = false,
+  steps: List<Size> = [],
+  ingredients: List<Name> = [],
+}
+
+// This carries out the tasks as a cook would, and looks at what ends up in each tin.
+test "each tin gets the portions that it ordered, with just the right ingredients" (
+  day: DrawnDay,
+  limit: Few,
+) {
+  (orders, dishes) = (day.orders(), day.dishes())
+  plan = make(orders, dishes, [limit + 1, limit + 2, 40])
+  var foods = Map<Size, Food>(), last_tasks = Map<Size, TaskId>(), filled = Map<(Tin, Size), Int>()
+
+  for id, task in plan.tasks {
+    expect task.after == last_tasks.get(task.batch)
+    last_tasks[task.batch] = id
+    if task.after is none { foods[task.batch] = Food { portions: task.tins.size } }
+    var food = foods.swap_remove(task.batch) else panic("the batch has no food")
+    recipe = dishes[task.dish].recipe
+    expect food.portions == task.tins.size
+    if task.work.needs_pot { food.is_in_pot = true }
+    expect task.pot_ml == if food.is_in_pot { food.portions * recipe.ml_per_portion } else { none }
+
+    match task.action {
+      :cook(step) => {
+        names = recipe.steps[step].adds.map(ingredient => ingredient.name)
+        food.ingredients.extend(names.filter(name => goes_in(orders, task.tins, name)))
+        food.steps.push(step)
+        foods[task.batch] = food
+      }
+      :set_aside(aside) => {
+        foods[aside.batch] = Food { ..food, portions: aside.portions, is_in_pot: false }
+        foods[task.batch] = Food { ..food, portions: food.portions - aside.portions }
+        last_tasks[aside.batch] = id
+      }
+      :fill => for tin in task.tins {
+        every_name = recipe.steps.flat_map(step => step.adds.map(ingredient => ingredient.name))
+        expect food.ingredients == every_name.filter(name => not orders[tin].without.has(name))
+        expect food.steps == List.filled_by(recipe.steps.size, step => Size(step))
+        filled.increment((tin, task.dish))
+      }
+    }
+  }
+
+  expect foods.is_empty()
+  for tin, order in orders {
+    for at, dish in dishes {
+      expect (filled.get((tin, at)) else 0) == (order.portions.get(dish.name) else 0)
+    }
+  }
+}
