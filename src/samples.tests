@@ -1,5 +1,6 @@
 // A kitchen and some recipes for the tests to share.
 import json
+import ./kitchen { Kitchen }
 import ./name { Name }
 import ./order { Dish, Order, PortionCount }
 import ./recipe { Ingredient, Recipe, Step, Work }
@@ -102,4 +103,8 @@ pub fn DrawnDay.orders(self) -> List<Order> {
 
     Order { customer: "someone", portions, without: names_of(tin.without, tin.also_without) }
   })
+}
+
+pub fn sample_kitchen() -> Kitchen {
+  json.try_decode<Kitchen>(home_kitchen) else panic("that's a kitchen")
 }

@@ -1,0 +1,130 @@
+// A plan being carried out in a kitchen. Only this module hands out burners, pots and hands, both
+// to the cook and to the forecast.
+import server/store
+import ./kitchen { Kitchen }
+import ./plan { Plan, Task, TaskId }
+
+// What a task is given, by position in the kitchen's lists.
+pub data Equipment { hands: Size?, burner: Size?, pot: Size? }
+
+// Until the task is done, `end` is when it's due.
+pub data Run { task: TaskId, equipment: Equipment, start: Moment, end: Moment }
+
+pub type Cooking {
+  pub readonly kitchen: Kitchen,
+  pub readonly plan: Plan,
+  pub readonly running: List<Run> = [],
+  pub readonly done: List<Run?>,          // By task.
+  pub readonly pot_batches: List<Size?>,  // The batch that's in each pot, even between its tasks.
+}
+  claim @done.size == @plan.tasks.size and @pot_batches.size == @kitchen.pots.size
+  // No burner, pot or pair of hands has two tasks at once.
+  // allow(slow-guard): no more tasks run than a kitchen has pots and hands
+  claim every i, run in @running {
+    every j, other in @running { i == j or not clash(run.equipment, other.equipment) }
+  }
+  // Each task has all that it needs, and its batch fits its pot.
+  claim every run in @running {
+    run.task < @plan.tasks.size and suits(run.equipment, @plan.tasks[run.task], @kitchen)
+  }
+
+pub Cooking is store.Row
+
+fn clash(a: Equipment, b: Equipment) -> Bool {
+  (a.hands is not none and a.hands == b.hands)
+    or (a.burner is not none and a.burner == b.burner)
+    or (a.pot is not none and a.pot == b.pot)
+}
+
+fn suits(given: Equipment, task: Task, kitchen: Kitchen) -> Bool {
+  has_hands = given.hands is some(pair) and pair < kitchen.pairs_of_hands
+  has_burner = given.burner is some(burner) and burner < kitchen.burners.size
+  has_room = match (task.pot_ml, given.pot) {
+    (none, _) => true
+    (some(ml), some(pot)) => pot < kitchen.pots.size and ml <= kitchen.pots[pot].ml
+    (some(_), none) => false
+  }
+
+  has_room and has_hands == task.work.needs_hands and has_burner == task.work.needs_burner
+}
+
+pub fn Cooking.new(take kitchen: Kitchen, take plan: Plan) -> Cooking {
+  done = List.filled<Run?>(plan.tasks.size, none)
+  pot_batches = List.filled<Size?>(kitchen.pots.size, none)
+  Cooking { kitchen, plan, done, pot_batches }
+}
+
+pub fn Cooking.is_done(self, id: TaskId) -> Bool { @done[id] is not none }
+
+pub fn Cooking.is_running(self, id: TaskId) -> Bool { @running.any(run => run.task == id) }
+
+pub fn Cooking.is_finished(self) -> Bool { @done.all(run => run is not none) }
+
+// Returns whether the task is the next one for its batch.
+pub fn Cooking.is_ready(self, id: TaskId) -> Bool {
+  if @plan.tasks[id].after is some(earlier) and not @is_done(earlier) { return false }
+  not @is_done(id) and not @is_running(id)
+}
+
+fn Cooking.free_hands(self) -> Size? {
+  for pair in 0..@kitchen.pairs_of_hands {
+    if not @running.any(run => run.equipment.hands == pair) { return pair }
+  }
+
+  none
+}
+
+fn Cooking.free_burner(self) -> Size? {
+  for burner in 0..@kitchen.burners.size {
+    if not @running.any(run => run.equipment.burner == burner) { return burner }
+  }
+
+  none
+}
+
+// A batch keeps the pot that it's in. A new one takes the smallest empty pot that's large enough.
+fn Cooking.pot_for(self, batch: Size, ml: Int) -> Size? {
+  own = @pot_batches.find(some(batch))
+  var best: Size? = none
+  for at, pot in @kitchen.pots {
+    is_open = if own is none { @pot_batches[at] is none } else { own == at }
+    if not is_open or pot.ml < ml or @running.any(run => run.equipment.pot == at) { continue }
+    if best is some(other) and @kitchen.pots[other].ml <= pot.ml { continue }
+    best = at
+  }
+
+  best
+}
+
+fn Cooking.equipment_for(self, task: Task) -> Equipment? {
+  Equipment {
+    hands: if task.work.needs_hands { try @free_hands() } else { none },
+    burner: if task.work.needs_burner { try @free_burner() } else { none },
+    pot: if task.pot_ml is some(ml) { try @pot_for(task.batch, ml) } else { none },
+  }
+}
+
+// Returns false, and changes nothing, if the task isn't ready or something that it needs is in use.
+pub fn Cooking.start(edit self, id: TaskId, now: Moment) -> Bool {
+  if not @is_ready(id) { return false }
+  task = @plan.tasks[id]
+  equipment = @equipment_for(task) else return false
+  if equipment.pot is some(pot) { @pot_batches[pot] = task.batch }
+  @running.push(Run {
+    task: id,
+    equipment,
+    start: now,
+    end: now + Duration.from_seconds(task.seconds),
+  })
+
+  true
+}
+
+// Returns false if the task isn't running.
+pub fn Cooking.finish(edit self, id: TaskId, now: Moment) -> Bool {
+  at = @running.find_where(run => run.task == id) else return false
+  run = @running.remove(at)
+  if @plan.tasks[id].action is :fill and run.equipment.pot is some(pot) { @pot_batches[pot] = none }
+  @done[id] = Run { ..run, end: now }
+  true
+}

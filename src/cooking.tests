@@ -1,0 +1,54 @@
+import ./plan
+import ./samples { sample_kitchen, sample_menu, thirty_orders }
+
+const noon = Moment.epoch()
+
+// Three batches of rice, of 2 litres each. Each has four tasks: wash, boil, rest and fill.
+fn three_batches(kitchen: Kitchen) -> Cooking {
+  Cooking(kitchen, plan.make(thirty_orders(), sample_menu()[1..2], [10]))
+}
+
+fn Cooking.carry_out(edit self, ids: [TaskId]) {
+  for id in ids { expect @start(id, noon) and @finish(id, noon) }
+}
+
+test "a task waits for the one before it, and is done once" {
+  var cooking = three_batches(sample_kitchen())
+  expect not cooking.start(1, noon) and not cooking.finish(0, noon)
+  expect cooking.start(0, noon) and not cooking.start(1, noon)
+  expect cooking.finish(0, noon) and not cooking.start(0, noon) and cooking.start(1, noon)
+}
+
+test "hands do one thing at a time, and are free while a pot simmers" {
+  var cooking = three_batches(sample_kitchen())
+  expect cooking.start(0, noon) and not cooking.start(4, noon)
+  expect cooking.finish(0, noon) and cooking.start(1, noon) and cooking.start(4, noon)
+
+  var with_helper = three_batches(Kitchen { ..sample_kitchen(), pairs_of_hands: 2 })
+  expect with_helper.start(0, noon) and not with_helper.start(0, noon)
+  expect with_helper.start(4, noon) and not with_helper.start(8, noon)
+}
+
+test "a burner heats one pot" {
+  var cooking = three_batches(Kitchen { ..sample_kitchen(), burners: ["only"] })
+  cooking.carry_out([0, 4])
+  expect cooking.start(1, noon) and not cooking.start(5, noon)
+  expect cooking.finish(1, noon) and cooking.start(5, noon)
+}
+
+test "a batch takes the smallest pot that fits, and keeps it until its tins are filled" {
+  var cooking = three_batches(sample_kitchen())
+  cooking.carry_out([0, 4, 8, 1, 5])
+  expect cooking.pot_batches == [some(1), some(0)]
+
+  cooking.carry_out([2])
+  expect not cooking.start(9, noon)
+  cooking.carry_out([3, 9])
+  expect cooking.pot_batches == [some(1), some(2)]
+}
+
+test "a batch waits for the big pot, though a small one is empty" {
+  var cooking = Cooking(sample_kitchen(), plan.make(thirty_orders(), sample_menu()[1..2], [15]))
+  cooking.carry_out([0, 4, 1])
+  expect not cooking.start(5, noon)
+}
