@@ -1,0 +1,81 @@
+// Works out the rest of the day by playing it through on a copy of the Cooking. Nothing of this is
+// saved, so whatever the cook reports reshuffles all the work that's left.
+import ./cooking { Cooking, Run }
+import ./plan { Plan, TaskId }
+
+// `runs` has every task's past or expected run, by its id. `next` is the first one to start.
+pub data Forecast { runs: List<Run>, next: TaskId?, ready_at: Moment }
+
+// Which task goes first when several could. Each of these wins on some days, so all are tried.
+type Policy = longest_first | pots_first | simmering_first
+
+// No task is planned to start before `resume_at`.
+pub fn of(cooking: Cooking, now: Moment, resume_at: Moment) -> Forecast {
+  forecasts = Policy.all.map(policy => play(cooking, ranks(cooking.plan, policy), now, resume_at))
+  forecasts.min_by(forecast => forecast.ready_at) else panic("there are policies")
+}
+
+// Returns a rank for each task. The lowest goes first.
+fn ranks(plan: Plan, policy: Policy) -> List<(Int, Int)> {
+  // For each task, the longest chain of work that begins with it, and the most of such a chain that
+  // leaves the cook's hands free.
+  var chain = List.filled(plan.tasks.size, 0), hands_free = List.filled(plan.tasks.size, 0)
+  for id, task in reverse plan.tasks {
+    chain[id] += task.seconds
+    if not task.work.needs_hands { hands_free[id] += task.seconds }
+    if task.after is some(earlier) {
+      chain[earlier] = max(chain[earlier], chain[id])
+      hands_free[earlier] = max(hands_free[earlier], hands_free[id])
+    }
+  }
+
+  List.filled_by(plan.tasks.size, id => {
+    urgency = match policy {
+      :longest_first => 0
+      :pots_first => Int(plan.tasks[id].pot_ml is not none)
+      :simmering_first => hands_free[id]
+    }
+
+    (-urgency, -chain[id])
+  })
+}
+
+// Starts every task that can start, in order of rank, and then skips to when the next one ends.
+fn play(actual: Cooking, ranks: [(Int, Int)], now: Moment, resume_at: Moment) -> Forecast {
+  tasks = actual.plan.tasks
+  var followers = List.filled(tasks.size, List<TaskId>()), ready = List<TaskId>()
+  for id, task in tasks {
+    if task.after is some(earlier) { followers[earlier].push(id) }
+    if actual.is_ready(id) { ready.push(id) }
+  }
+
+  var cooking = copy actual, clock = now, next: TaskId? = none
+  loop {
+    is_paused = clock < resume_at
+    if not is_paused {
+      ready.sort_by(id => (ranks[id], id))
+      var waiting = List<TaskId>()
+      for id in ready {
+        if cooking.start(id, clock) { next = next else id } else { waiting.push(id) }
+      }
+
+      ready = waiting
+    }
+
+    var events = cooking.running.map(run => expected_end(run, now))
+    if is_paused { events.push(resume_at) }
+    clock = events.min() else break
+    for run in cooking.running.filter(run => expected_end(run, now) == clock) {
+      _ = cooking.finish(run.task, clock)
+      ready.extend(followers[run.task])
+    }
+  }
+
+  // A batch holds one pot and never waits for a second, so the work can't get stuck.
+  runs = cooking.done.map(run => run else panic("the kitchen can do every task of its plan"))
+  ready_at = runs.map(run => run.end).max() else panic("a plan has tasks")
+  Forecast { runs, next, ready_at }
+}
+
+// An overdue task is expected to end any moment, but keeps its equipment until it's reported done.
+fn expected_end(run: Run, now: Moment) -> Moment { max(run.end, now + 1s) }

@@ -1,0 +1,108 @@
+import ./kitchen { Kitchen, Label, Pot }
+import ./plan
+import ./samples { DrawnDay, Few, sample_kitchen, sample_menu, thirty_orders }
+
+const seven = Moment.epoch() + 7h
+
+fn dal_and_salad() -> Cooking {
+  menu = sample_menu()
+  Cooking(sample_kitchen(), plan.make(thirty_orders()[..4], [menu[2], menu[0]], [4, 4]))
+}
+
+test "the dal goes on first, and the salad is made while it simmers" {
+  forecast = of(dal_and_salad(), seven, seven)
+  (chop, rinse, simmer) = (forecast.runs[0], forecast.runs[2], forecast.runs[3])
+  expect forecast.next == rinse.task
+  expect simmer.start == seven + 3m and chop.start == simmer.start
+  expect forecast.ready_at == seven + 34m + 40s
+}
+
+test "an overdue task holds up what follows it" {
+  var cooking = dal_and_salad()
+  expect cooking.start(2, seven)
+  forecast = of(cooking, seven + 10m, seven)
+  expect forecast.runs.all(run => run.task == 2 or run.start > seven + 10m)
+}
+
+test "nothing starts during a pause" {
+  expect of(dal_and_salad(), seven, seven + 1h).ready_at == seven + 1h + 34m + 40s
+}
+
+type OneOrTwo = Int where 1 <= it <= 2
+data DrawnKitchen { burners: OneOrTwo, hands: OneOrTwo, small_pots: Few }
+
+fn DrawnKitchen.cook(self, day: DrawnDay) -> Cooking {
+  pots = List.filled_by(@small_pots + 1, at => Pot { name: "pot {at}", ml: 1_500 - 300 * at })
+  burners = List.filled_by(@burners, at => Label("burner {at}"))
+  kitchen = Kitchen { burners, pots, pairs_of_hands: @hands }
+  Cooking(kitchen, plan.make(day.orders(), day.dishes(), [10, 4, 5]))
+}
+
+// Checks a whole day's timetable against the spec, with no help from cooking.stet.
+fn check_timetable(runs: [Run], plan: Plan, kitchen: Kitchen) {
+  // By batch: its pot, from when and until when.
+  var pot_uses = Map<Size, (Size, Moment, Moment)>()
+  for id, run in runs {
+    (task, given) = (plan.tasks[id], run.equipment)
+    if task.after is some(earlier) { expect runs[earlier].end <= run.start }
+    expect task.work.needs_hands == (given.hands is not none)
+    expect task.work.needs_burner == (given.burner is not none)
+    for other in runs[..id].filter(other => other.start < run.end and run.start < other.end) {
+      expect given.hands is none or given.hands != other.equipment.hands
+      expect given.burner is none or given.burner != other.equipment.burner
+    }
+
+    if task.pot_ml is none { continue }
+    pot = given.pot else panic("it has no pot")
+    expect task.tins.size * plan.dishes[task.dish].recipe.ml_per_portion <= kitchen.pots[pot].ml
+    (first_pot, from, _) = pot_uses.get(task.batch) else (pot, run.start, run.end)
+    expect pot == first_pot
+    pot_uses[task.batch] = (pot, from, run.end)
+  }
+
+  for batch, (pot, from, until) in pot_uses {
+    for other, (other_pot, other_from, other_until) in pot_uses {
+      expect batch == other or pot != other_pot or until <= other_from or other_until <= from
+    }
+  }
+}
+
+test "whatever the cook has done so far, the rest gets done with nothing double-booked" (
+  day: DrawnDay,
+  kitchen: DrawnKitchen,
+  moves: List<(u8, Few)>,
+) {
+  var cooking = kitchen.cook(day), now = seven
+  for (choice, minutes) in moves {
+    now += 4m * minutes
+    open = List
+      .filled_by(cooking.plan.tasks.size, id => TaskId(id))
+      .filter(id => cooking.is_ready(id) or cooking.is_running(id))
+    if open.is_empty() { break }
+    id = open[Int(choice) % open.size]
+    _ = cooking.finish(id, now) or cooking.start(id, now)
+  }
+
+  check_timetable(of(cooking, now, now).runs, cooking.plan, cooking.kitchen)
+}
+
+test "a cook who takes each offer on time finishes when she was told, or sooner" (
+  day: DrawnDay,
+  kitchen: DrawnKitchen,
+) {
+  var cooking = kitchen.cook(day), now = seven, promised = of(cooking, now, now).ready_at
+  while not cooking.is_finished() {
+    forecast = of(cooking, now, now)
+    expect forecast.ready_at <= promised
+    promised = forecast.ready_at
+    if forecast.next is some(id) and forecast.runs[id].start == now {
+      expect cooking.start(id, now)
+      continue
+    }
+
+    now = cooking.running.map(run => run.end).min() else panic("nothing is offered or running")
+    for run in cooking.running.filter(run => run.end == now) { _ = cooking.finish(run.task, now) }
+  }
+
+  expect now <= promised
+}
