@@ -3,7 +3,13 @@ import error
 import json { Json }
 import server/http
 
-pub type Reason = no_recipe | not_optional | unknown_ingredient | too_many_tasks
+pub type Reason =
+  | no_recipe
+  | not_optional
+  | unknown_ingredient
+  | too_many_tasks
+  | no_burner
+  | no_pot
 
 pub data Refusal { reason: Reason, message: Text }
 

@@ -1,0 +1,70 @@
+// Chooses how large each dish's batches are. The fewest batches aren't always the quickest, since
+// they may all queue for the one big pot while smaller ones stand empty.
+import ./cooking { Cooking }
+import ./forecast
+import ./kitchen { Kitchen }
+import ./order { Dish, Order }
+import ./plan
+import ./refusal { Refusal }
+
+// Enough to try every size on an ordinary day, and to answer promptly on the largest. It's counted
+// and not timed, so the same orders always get the same plan.
+const search_budget = 1_000_000
+
+// Starts with the largest batches, and keeps each smaller size that gets the tins ready sooner.
+pub fn prepare(kitchen: Kitchen, orders: [Order], dishes: [Dish]) -> Cooking {
+  choices = dishes.map(dish => batch_limits(kitchen, orders, dish))
+  var limits = choices.map(sizes => sizes[0])
+  var best = Cooking(kitchen, plan.make(orders, dishes, limits))
+  var shortest = time_taken(best), spent = effort(best)
+
+  for dish, sizes in choices {
+    for size in sizes[1..] {
+      var smaller = copy limits
+      smaller[dish] = size
+      trial = Cooking(
+        kitchen,
+        plan.make(orders, dishes, smaller) catch Refusal { reason: :too_many_tasks, .. } { break },
+      )
+      spent += effort(trial)
+      if spent > search_budget { return best }
+
+      taken = time_taken(trial)
+      if taken < shortest { (best, shortest, limits) = (trial, taken, smaller) }
+    }
+  }
+
+  best
+}
+
+// Returns how many portions each size of pot can take, largest first, or fails if the kitchen can't
+// make the dish.
+fn batch_limits(kitchen: Kitchen, orders: [Order], dish: Dish) -> List<Int> {
+  if kitchen.burners.is_empty() and dish.recipe.steps.any(step => step.work.needs_burner) {
+    fail Refusal { reason: :no_burner, message: "The kitchen has no burner for {dish.name}." }
+  }
+
+  ordered = orders.sum(order => order.portions.get(dish.name) else 0)
+  if not dish.recipe.needs_pot() { return [ordered] }
+
+  var limits = kitchen.pots.map(pot => min(pot.ml / dish.recipe.ml_per_portion, ordered))
+  limits.retain(limit => limit > 0)
+  if limits.is_empty() {
+    fail Refusal {
+      reason: :no_pot,
+      message: "No pot is large enough for a portion of {dish.name}.",
+    }
+  }
+
+  limits.sort_by(limit => -limit)
+  limits.dedup()
+  limits
+}
+
+fn time_taken(cooking: Cooking) -> Duration {
+  start = Moment.epoch()
+  forecast.of(cooking, start, start).ready_at - start
+}
+
+// A forecast copies every task, and looks at every batch each time that a task ends.
+fn effort(cooking: Cooking) -> Int { cooking.plan.tasks.size * (100 + cooking.plan.batch_count) }
