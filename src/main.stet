@@ -12,6 +12,7 @@ import server/private_rows
 import server/saved_state
 import ./access
 import ./accounts
+import ./day_routes
 import ./kitchen_routes
 import ./order_routes
 import ./recipe_routes
@@ -26,6 +27,7 @@ fn add_routes(edit router: http.Router<Text>) {
   kitchen_routes.add_routes(edit router)
   recipe_routes.add_routes(edit router)
   order_routes.add_routes(edit router)
+  day_routes.add_routes(edit router)
   router.health("/healthz", () => true)
 }
 

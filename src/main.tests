@@ -129,6 +129,46 @@ test "an order that can't be filled as it's written is refused" with scenarios {
   })
 }
 
+const tuesday = "/days/2027-03-02"
+
+// Returns the coordinator, and a cook who has thirty tins to fill on Tuesday.
+fn meera_and_asha(pickup: Str = "10:00") -> (TestClient, TestClient) {
+  (meera, asha) = (coordinator_with_recipes(), new_cook("asha"))
+  expect meera.put(ashas_tuesday, thirty_tins(pickup)).status() == 200
+  (meera, asha)
+}
+
+test "a cook is offered her first task, with its amounts scaled" with scenarios {
+  with_server(() => {
+    (_, asha) = meera_and_asha()
+    expect asha.get("/days").json_at("dates") == `["2027-03-02"]`
+    expect asha.get("/days?from=2027-03-03").int_at("dates.size") == 0
+    expect new_cook("bina").get(tuesday).status() == 404
+
+    day = asha.get(tuesday)
+    expect day.text_at("next.start") == "2027-03-02T07:00:00+05:30"
+    expect day.text_at("next.text") == "Rinse the dal" and day.int_at("next.portions") == 10
+    expect day.json_at("next.add") == `[{"name":"toor dal","amount":500.00,"unit":"g"}]`
+
+    tasks = asha.get("{tuesday}/tasks")
+    expect tasks.contains("Before the garlic goes in, set aside 6 of these 10 portions")
+    expect tasks.body.contains(`"unit":"tbsp"}],"leave_out":["garlic"]`)
+  })
+}
+
+test "the plan follows the kitchen, and says when that can't make a dish" with scenarios {
+  with_server(() => {
+    (meera, asha) = meera_and_asha()
+    expect asha.put("/kitchen", home_kitchen.replace("4000", "8000")).status() == 200
+    expect asha.get(tuesday).int_at("next.portions") == 30
+    expect asha.put("/kitchen", `{"burners":["left"],"pots":[]}`).status() == 200
+    expect asha.get(tuesday).text_at("message") == "No pot is large enough for a portion of dal."
+
+    _ = sign_up("bina")
+    expect meera.put("/cooks/bina/days/2027-03-02", thirty_tins()).text_at("error") == "no_kitchen"
+  })
+}
+
 // The next two tests find each route by themselves. To them, each cook is a customer.
 fn set_up_cook(name: Str) -> Customer {
   (cook, spare) = (new_cook(name), log_in(name))

@@ -7,6 +7,7 @@ import server/private_rows { Private }
 import server/verbs { Verbs }
 import ./access { Coordinator }
 import ./day { Day }
+import ./guide
 import ./local_time
 import ./order { Order, Orders }
 import ./refusal { Refusal }
@@ -45,8 +46,8 @@ fn save(caller: Coordinator, request: Request, cook: Str, date: Date, new: NewOr
   database.write(request, caller, (state, tx) => refusal.as_conflict(() => {
     member = error.found(tx.members.by_name(cook))
     check_spelling(state, new.orders)
-    _ = state.menu_for(new.orders)
     day = Day(start, pickup, new.orders)
+    _ = guide.fresh_plan(state, access.overseer_for(caller, member.id), day)
     state.days.put((member.id, date), Private(member.id, day))
     http.json_of(200, reply(day))
   }))
