@@ -3,6 +3,7 @@ import error
 import time { Date }
 import server/http
 import server/private_rows { Reader }
+import server/saved_state { Tx }
 import ./day { Day }
 import ./kitchen { Kitchen }
 import ./state { State }
@@ -18,6 +19,13 @@ pub fn viewer_for(caller: http.SignedIn<Text>) -> Viewer {
   Viewer { reader: private_rows.read_as(caller.id) }
 }
 
+// For use inside a change, which knows who it's made for.
+pub fn writer_for(tx: Tx) -> Viewer {
+  claim result.reader.owner == tx.user_id
+
+  Viewer { reader: private_rows.read_as(tx.user_id) }
+}
+
 // The coordinator may read any cook's rows.
 pub fn overseer_for(_coordinator: Coordinator, cook: Str) -> Viewer {
   Viewer { reader: private_rows.read_as(cook) }
@@ -31,8 +39,10 @@ pub fn Viewer.kitchen(self, state: State) -> Kitchen? {
   stored.read(@reader)
 }
 
-// Fails with 404 if the cook has no orders for that date.
-pub fn Viewer.day(self, state: State, date: Date) -> Day {
-  stored = error.found(state.days.get((@cook(), date)))
-  error.found(stored.read(@reader))
+pub fn Viewer.find_day(self, state: State, date: Date) -> Day? {
+  stored = try state.days.get((@cook(), date))
+  stored.read(@reader)
 }
+
+// Fails with 404 if the cook has no orders for that date.
+pub fn Viewer.day(self, state: State, date: Date) -> Day { error.found(@find_day(state, date)) }

@@ -1,16 +1,92 @@
-// One cook's work for one day.
+// One cook's work for one day, and what she reports about it.
 import server/store
+import ./cooking { Cooking }
+import ./local_time
 import ./order { Orders }
+import ./plan { TaskId }
+import ./refusal { Refusal }
 
 // `start` is when the cook means to begin, and `pickup` is when the carrier comes.
+//
+// There's no `cooking` until she starts her first task. That fixes the plan, along with the kitchen
+// and the recipes that it was made from.
 pub type Day {
   pub readonly start: Moment,
   pub readonly pickup: Moment,
   pub readonly orders: Orders,
+  pub readonly cooking: Cooking? = none,
+  last_report: Moment? = none,
 }
 
 pub Day is store.Row
 
 pub fn Day.new(start: Moment, pickup: Moment, orders: Orders) -> Day {
   Day { start, pickup, orders }
+}
+
+pub fn Day.has_begun(self) -> Bool { @cooking is not none }
+
+pub fn Day.is_under_way(self) -> Bool { @cooking is some(cooking) and not cooking.is_finished() }
+
+// The day's time never runs backward, even if the machine's clock is set back.
+pub fn Day.time_at(self, clock: Moment) -> Moment {
+  now = local_time.whole_second(clock)
+  max(now, @last_report else now)
+}
+
+// No task is planned to start before this.
+pub fn Day.resume_at(self) -> Moment { @last_report else @start }
+
+pub fn Day.revise(edit self, start: Moment, pickup: Moment, orders: Orders) {
+  // Food that's in a pot can't be divided again.
+  claim if (old self).has_begun() { @orders == old @orders }
+
+  if not @has_begun() {
+    @orders = orders
+  } else if orders != @orders {
+    fail Refusal { reason: :cooking_began, message: "Cooking has begun, so the orders are fixed." }
+  }
+
+  @start = start
+  @pickup = pickup
+}
+
+// `cooking` has to be made from this day's orders.
+pub fn Day.begin(edit self, take cooking: Cooking) {
+  require not @has_begun()
+
+  @cooking = cooking
+}
+
+// Forgets all that was cooked, so that the day can be planned afresh.
+pub fn Day.reset(edit self) { self = Day(@start, @pickup, @orders) }
+
+pub fn Day.start_task(edit self, id: TaskId, clock: Moment) {
+  @report(clock, (cooking, now) => {
+    if not cooking.is_ready(id) {
+      fail Refusal { reason: :not_ready, message: "That isn't the next task for its batch." }
+    }
+
+    if not cooking.start(id, now) {
+      fail Refusal {
+        reason: :in_use,
+        message: "That task needs hands, a burner or a pot that's in use.",
+      }
+    }
+  })
+}
+
+pub fn Day.finish_task(edit self, id: TaskId, clock: Moment) {
+  @report(clock, (cooking, now) => if not cooking.finish(id, now) { fail not_running() })
+}
+
+fn Day.report(edit self, clock: Moment, change: fn(edit Cooking, Moment) fails Refusal) {
+  now = @time_at(clock)
+  edit cooking = @cooking else fail not_running()
+  change(edit cooking, now)
+  @last_report = now
+}
+
+fn not_running() -> Refusal {
+  Refusal { reason: :not_running, message: "That task isn't under way." }
 }

@@ -1,9 +1,10 @@
-// What a cook reads and reports during her day.
+// What a cook reads during her day.
 import json { Json }
 import time { Date }
 import server/http { Request, SignedIn }
 import server/verbs { Verbs }
 import ./access
+import ./day_view { DayView }
 import ./guide { Guide }
 import ./local_time
 import ./refusal
@@ -37,24 +38,12 @@ fn read_guide<T: Copy + Owned>(
 ) -> T {
   now = Clock.now()
   database.read(request, state => refusal.as_conflict(() => {
-    viewer = access.viewer_for(caller)
-    view(Guide(state, viewer, viewer.day(state, date), now))
+    view(Guide(state, access.viewer_for(caller), date, now))
   }))
 }
 
-// `next` is the task to do next, at its `start`.
-data DayView is Json { pickup: Text, ready_at: Text, next: TaskView? }
-
-fn day_view(guide: Guide) -> DayView {
-  DayView {
-    pickup: local_time.text(guide.day.pickup),
-    ready_at: local_time.text(guide.forecast.ready_at),
-    next: guide.forecast.next.map(id => task_view.of(guide, id)),
-  }
-}
-
 fn show(caller: SignedIn<Text>, request: Request, date: Date) -> DayView {
-  read_guide(caller, request, date, day_view)
+  read_guide(caller, request, date, day_view.of)
 }
 
 data Timetable is Json { tasks: List<TaskView> }

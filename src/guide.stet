@@ -1,20 +1,23 @@
 // A cook's day as it stands at one moment: what's been done, and what's expected.
+import time { Date }
 import ./access { Viewer }
 import ./cooking { Cooking }
 import ./day { Day }
 import ./forecast { Forecast }
-import ./local_time
 import ./planner
 import ./refusal { Refusal }
 import ./state { State }
 
-pub data Guide { day: Day, cooking: Cooking, forecast: Forecast, now: Moment }
+// `waiting_for` is another day that she's still cooking for.
+pub data Guide { day: Day, cooking: Cooking, forecast: Forecast, now: Moment, waiting_for: Date? }
 
-pub fn Guide.new(state: State, viewer: Viewer, take day: Day, clock: Moment) -> Guide {
-  cooking = fresh_plan(state, viewer, day)
-  now = local_time.whole_second(clock)
-  expected = forecast.of(cooking, now, day.start)
-  Guide { day, cooking, forecast: expected, now }
+pub fn Guide.new(state: State, viewer: Viewer, date: Date, clock: Moment) -> Guide {
+  day = viewer.day(state, date)
+  cooking = day.cooking else fresh_plan(state, viewer, day)
+  now = day.time_at(clock)
+  expected = forecast.of(cooking, now, day.resume_at())
+  waiting_for = if day.has_begun() { none } else { state.day_under_way(viewer.cook()) }
+  Guide { day, cooking, forecast: expected, now, waiting_for }
 }
 
 // Plans the day from the kitchen and the recipes as they are now.

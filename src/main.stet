@@ -17,10 +17,15 @@ import ./kitchen_routes
 import ./order_routes
 import ./recipe_routes
 import ./refusal
+import ./report_routes
 import ./state { coordinator_role, database }
 
 // A cook's rows can only be read through these functions: by her, or by the coordinator.
-claim never uses private_rows.read_as except [access.viewer_for, access.overseer_for]
+claim never uses private_rows.read_as except [
+  access.viewer_for,
+  access.writer_for,
+  access.overseer_for,
+]
 
 fn add_routes(edit router: http.Router<Text>) {
   accounts.add_routes(edit router)
@@ -28,6 +33,7 @@ fn add_routes(edit router: http.Router<Text>) {
   recipe_routes.add_routes(edit router)
   order_routes.add_routes(edit router)
   day_routes.add_routes(edit router)
+  report_routes.add_routes(edit router)
   router.health("/healthz", () => true)
 }
 

@@ -1,8 +1,10 @@
 // These tests run the real server on a simulated network, disk and clock.
 import json
+import tasks
+import time
 import server/access_test { Customer }
 import server/request_search
-import server/scenarios { TestClient, anonymous, as_user, kill, start }
+import server/scenarios { Reply, TestClient, anonymous, as_user, kill, start, wait }
 import ./samples { dal, home_kitchen, rice, salad, thirty_orders }
 
 // Meera is the coordinator.
@@ -169,6 +171,111 @@ test "the plan follows the kitchen, and says when that can't make a dish" with s
   })
 }
 
+// A scene's clock begins just after 14:30 in Mumbai.
+fn wait_for_tuesday_morning() { wait(16h + 29m) }
+
+fn moment_in(reply: Reply, path: Str) -> Moment {
+  time.parse(reply.text_at(path)) else panic("that's a time")
+}
+
+// Does each task when it's offered, and reports it when it's due. Returns the last reply.
+fn follow_the_guide(cook: TestClient) -> Reply {
+  var day = cook.get(tuesday)
+  loop {
+    has_next = day.body.contains(`"next":`)
+    is_busy = day.int_at("running.size") > 0
+    if not has_next and not is_busy { return day }
+
+    starts =
+      has_next and (not is_busy or moment_in(day, "next.start") < moment_in(day, "running.0.end"))
+    (task, action, due) = if starts {
+      ("next", "start", "start")
+    } else {
+      ("running.0", "done", "end")
+    }
+
+    wait(max(moment_in(day, "{task}.{due}") - Clock.now(), 0s))
+    day = cook.post("{tuesday}/tasks/{day.int_at("{task}.id")}/{action}", "")
+    expect day.status() == 200
+  }
+}
+
+test "a cook who follows the guide has her thirty tins ready when it said" with scenarios {
+  with_server(() => {
+    (_, asha) = meera_and_asha()
+    promised = moment_in(asha.get(tuesday), "ready_at")
+    wait_for_tuesday_morning()
+    expect moment_in(follow_the_guide(asha), "ready_at") <= promised
+  })
+}
+
+// In Tuesday's plan, these are the first tasks of two batches of dal, and they need hands.
+const rinse = "{tuesday}/tasks/0"
+const rinse_more = "{tuesday}/tasks/5"
+
+test "a report that doesn't fit the kitchen is refused" with scenarios {
+  with_server(() => {
+    (_, asha) = meera_and_asha()
+    expect asha.post("{rinse}/done", "").text_at("error") == "not_running"
+    expect asha.post("{tuesday}/tasks/1/start", "").text_at("error") == "not_ready"
+    expect asha.post("{tuesday}/tasks/999/start", "").status() == 404
+    expect asha.post("{rinse}/start", "").int_at("running.0.hands") == 1
+    expect asha.post("{rinse}/start", "").text_at("error") == "not_ready"
+    expect asha.post("{rinse_more}/start", "").text_at("error") == "in_use"
+    expect asha.post("{tuesday}/tasks/999/done", "").status() == 404
+  })
+}
+
+test "when two phones start tasks for the same hands, only one gets them" with scenarios {
+  with_server(() => {
+    (_, asha) = meera_and_asha()
+    paths = ["{rinse}/start", "{rinse_more}/start"]
+    statuses = simulate(only: [], () => tasks.map_index(2, at => asha.post(paths[at], "").status()))
+    expect statuses.sorted() == [200, 409]
+  })
+}
+
+test "whatever fails, an acknowledged start is kept, and a retry gets the same answer"
+    with scenarios {
+  with_server(() => {
+    (_, asha) = meera_and_asha()
+    phone = asha.with_header("idempotency-key", "first task")
+    reply = simulate(() => phone.post("{rinse}/start", ""))
+    if reply.end is :status(200) { expect asha.get(tuesday).int_at("running.size") == 1 }
+    expect phone.post("{rinse}/start", "").status() == 200
+    expect asha.get(tuesday).int_at("running.size") == 1
+  })
+}
+
+test "once cooking has begun, only the times can change" with scenarios {
+  with_server(() => {
+    (meera, asha) = meera_and_asha()
+    expect asha.post("{rinse}/start", "").status() == 200
+    tasks_before = asha.get("{tuesday}/tasks").int_at("tasks.size")
+    other_orders = thirty_tins().replace("customer 30", "Ravi")
+    expect meera.put(ashas_tuesday, other_orders).text_at("error") == "cooking_began"
+    expect meera.put(ashas_tuesday, thirty_tins("11:00")).status() == 200
+    expect meera.put("/recipes/rice", salad).status() == 200
+    expect asha.put("/kitchen", `{"burners":[],"pots":[]}`).status() == 200
+    expect asha.get(tuesday).int_at("running.size") == 1
+    expect asha.get("{tuesday}/tasks").int_at("tasks.size") == tasks_before
+  })
+}
+
+test "two days can't use the kitchen at once" with scenarios {
+  with_server(() => {
+    (meera, asha) = meera_and_asha()
+    expect meera.put("/cooks/asha/days/2027-03-03", thirty_tins()).status() == 200
+    expect asha.post("{rinse}/start", "").status() == 200
+    wednesday = asha.get("/days/2027-03-03")
+    expect wednesday.text_at("waiting_for") == "2027-03-02" and not wednesday.contains(`"next"`)
+    expect asha.post("/days/2027-03-03/tasks/0/start", "").text_at("error") == "other_day"
+
+    expect asha.delete("{tuesday}/progress").status() == 204
+    expect asha.post("/days/2027-03-03/tasks/0/start", "").status() == 200
+  })
+}
+
 // The next two tests find each route by themselves. To them, each cook is a customer.
 fn set_up_cook(name: Str) -> Customer {
   (cook, spare) = (new_cook(name), log_in(name))
@@ -176,6 +283,10 @@ fn set_up_cook(name: Str) -> Customer {
   order =
     one_tin(`{"customer":"NAME's customer","portions":{"rice":2,"salad":1}}`).replace("NAME", name)
   expect meera.put("/cooks/{name}/days/2027-03-02", order).status() == 200
+  for report in ["0/start", "0/done", "1/start"] {
+    expect cook.post("{tuesday}/tasks/{report}", "").status() == 200
+  }
+
   Customer {
     people: [cook],
     staff: [meera],

@@ -3,7 +3,6 @@ import error
 import json { Json }
 import time { Date, TimeOfDay }
 import server/http { Request, Response }
-import server/private_rows { Private }
 import server/verbs { Verbs }
 import ./access { Coordinator }
 import ./day { Day }
@@ -45,10 +44,15 @@ fn save(caller: Coordinator, request: Request, cook: Str, date: Date, new: NewOr
 
   database.write(request, caller, (state, tx) => refusal.as_conflict(() => {
     member = error.found(tx.members.by_name(cook))
-    check_spelling(state, new.orders)
-    day = Day(start, pickup, new.orders)
-    _ = guide.fresh_plan(state, access.overseer_for(caller, member.id), day)
-    state.days.put((member.id, date), Private(member.id, day))
+    viewer = access.overseer_for(caller, member.id)
+    var day = viewer.find_day(state, date) else Day(start, pickup, new.orders)
+    day.revise(start, pickup, new.orders)
+    if not day.has_begun() {
+      check_spelling(state, new.orders)
+      _ = guide.fresh_plan(state, viewer, day)  // This fails if the cook couldn't fill the orders.
+    }
+
+    state.put_day(member.id, date, day)
     http.json_of(200, reply(day))
   }))
 }

@@ -11,6 +11,11 @@ pub type Reason =
   | no_kitchen
   | no_burner
   | no_pot
+  | cooking_began
+  | other_day
+  | not_ready
+  | in_use
+  | not_running
 
 pub data Refusal { reason: Reason, message: Text }
 

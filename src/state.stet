@@ -22,16 +22,34 @@ pub RecipeIndexes is store.Indexes<Text, Recipe> {
   }
 }
 
+pub data DayIndexes { under_way: store.Index<Text> }
+
+pub DayIndexes is store.Indexes<(Text, Date), Private<Day>> {
+  fn add_keys(edit self, key: (Text, Date), stored: Private<Day>) {
+    // Two days at once would each think that they had the cook's burners, pots and hands.
+    if stored.read_for_index(@under_way).is_under_way() { @under_way.add_unique(key.0) }
+  }
+}
+
 // A cook's rows are keyed by her id, and can only be read through access.stet.
 pub type State {
   pub recipes: store.Table<Text, Recipe, store.InMemory, RecipeIndexes> = store.Table(),
   pub kitchens: store.Table<Text, Private<Kitchen>> = store.Table(),
-  pub days: store.Table<(Text, Date), Private<Day>> = store.Table(),
+  pub days: store.Table<(Text, Date), Private<Day>, store.InMemory, DayIndexes> = store.Table(),
 }
 
 pub State is store.Tables
 
 pub const database = saved_state.Database<State>.new()
+
+pub fn State.day_under_way(self, cook: Str) -> Date? {
+  ((_, date), _) = try @days.find(it => it.under_way, cook)
+  date
+}
+
+pub fn State.put_day(edit self, cook: Str, date: Date, take day: Day) {
+  @days.put((cook, date), Private(cook, day))
+}
 
 pub fn State.knows_ingredient(self, name: Name) -> Bool {
   @recipes.count_by(it => it.ingredient, name.text()) > 0
