@@ -20,7 +20,7 @@ pub type Day {
 
 pub Day is store.Row
 
-pub fn Day.new(start: Moment, pickup: Moment, orders: Orders) -> Day {
+pub fn Day.new(start: Moment, pickup: Moment, take orders: Orders) -> Day {
   Day { start, pickup, orders }
 }
 

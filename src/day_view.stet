@@ -2,26 +2,19 @@
 import json { Json }
 import time { Date }
 import ./guide { Guide }
-import ./local_time
+import ./outlook { Outlook }
 import ./task_view { TaskView }
 
 // `next` is the task to do next, at its `start`. There's none while her kitchen is taken up by
 // another day, which `waiting_for` then names.
-pub data DayView {
-  pickup: Text,
-  ready_at: Text,
-  running: List<TaskView>,
-  next: TaskView?,
-  waiting_for: Date?,
-}
+pub data DayView { outlook: Outlook, running: List<TaskView>, next: TaskView?, waiting_for: Date? }
 
 pub DayView is Json
 
 pub fn of(guide: Guide) -> DayView {
   next = if guide.waiting_for is none { guide.forecast.next } else { none }
   DayView {
-    pickup: local_time.text(guide.day.pickup),
-    ready_at: local_time.text(guide.forecast.ready_at),
+    outlook: outlook.of(guide),
     running: guide.cooking.running
       .sorted_by(run => run.end)
       .map(run => task_view.of(guide, run.task)),

@@ -203,9 +203,11 @@ fn follow_the_guide(cook: TestClient) -> Reply {
 test "a cook who follows the guide has her thirty tins ready when it said" with scenarios {
   with_server(() => {
     (_, asha) = meera_and_asha()
-    promised = moment_in(asha.get(tuesday), "ready_at")
+    promised = moment_in(asha.get(tuesday), "outlook.ready_at")
     wait_for_tuesday_morning()
-    expect moment_in(follow_the_guide(asha), "ready_at") <= promised
+    day = follow_the_guide(asha)
+    expect day.text_at("outlook.status") == "finished"
+    expect moment_in(day, "outlook.ready_at") <= promised
   })
 }
 
@@ -276,12 +278,41 @@ test "two days can't use the kitchen at once" with scenarios {
   })
 }
 
+test "the coordinator and the cook are warned the day before that the work won't fit"
+    with scenarios {
+  with_server(() => {
+    (meera, asha) = meera_and_asha()
+    expect asha.get(tuesday).text_at("outlook.ready_at") == "2027-03-02T08:41:20+05:30"
+    expect asha.get(tuesday).text_at("outlook.status") == "on_time"
+    expect meera.put(ashas_tuesday, thirty_tins("08:45")).text_at("status") == "tight"
+    expect meera.put(ashas_tuesday, thirty_tins("08:41")).text_at("status") == "late"
+    expect asha.get(tuesday).text_at("outlook.warning")
+      == "Running 1 minute late: 6 tins will miss the pickup."
+
+    // The dal without garlic is finished last.
+    expect asha.get(tuesday).json_at("outlook.late_tins") == "[5,10,15,20,25,30]"
+  })
+}
+
+test "a cook who reports nothing is warned as time runs out" with scenarios {
+  with_server(() => {
+    (_, asha) = meera_and_asha()
+    wait_for_tuesday_morning()
+    expect asha.post("{rinse}/start", "").text_at("outlook.status") == "on_time"
+    wait(2h)
+    day = asha.get(tuesday)
+    expect day.text_at("running.0.status") == "overdue" and day.text_at("outlook.status") == "late"
+    expect day.text_at("outlook.pickup") == "2027-03-02T10:00:00+05:30"
+  })
+}
+
 // The next two tests find each route by themselves. To them, each cook is a customer.
 fn set_up_cook(name: Str) -> Customer {
   (cook, spare) = (new_cook(name), log_in(name))
   meera = coordinator_with_recipes()
-  order =
-    one_tin(`{"customer":"NAME's customer","portions":{"rice":2,"salad":1}}`).replace("NAME", name)
+  order = one_tin(
+    `{"customer":"NAME's customer","portions":{"rice":2,"salad":1},"without":["onion"]}`
+  ).replace("NAME", name)
   expect meera.put("/cooks/{name}/days/2027-03-02", order).status() == 200
   for report in ["0/start", "0/done", "1/start"] {
     expect cook.post("{tuesday}/tasks/{report}", "").status() == 200

@@ -6,9 +6,10 @@ import server/http { Request, Response }
 import server/verbs { Verbs }
 import ./access { Coordinator }
 import ./day { Day }
-import ./guide
+import ./guide { Guide }
 import ./local_time
 import ./order { Order, Orders }
+import ./outlook
 import ./refusal { Refusal }
 import ./state { database, State }
 
@@ -20,17 +21,16 @@ pub fn add_routes(edit router: http.Router<Text>) {
 
 data OrdersReply is Json { start: Text, pickup: Text, orders: List<Order> }
 
-fn reply(day: Day) -> OrdersReply {
-  OrdersReply {
-    start: local_time.text(day.start),
-    pickup: local_time.text(day.pickup),
-    orders: day.orders,
-  }
-}
-
 fn show(caller: Coordinator, request: Request, cook: Str, date: Date) -> OrdersReply {
   member = error.found(database.members().by_name(cook))
-  database.read(request, state => reply(access.overseer_for(caller, member.id).day(state, date)))
+  database.read(request, state => {
+    day = access.overseer_for(caller, member.id).day(state, date)
+    OrdersReply {
+      start: local_time.text(day.start),
+      pickup: local_time.text(day.pickup),
+      orders: day.orders,
+    }
+  })
 }
 
 data NewOrders is Json { start: TimeOfDay, pickup: TimeOfDay, orders: Orders }
@@ -47,13 +47,11 @@ fn save(caller: Coordinator, request: Request, cook: Str, date: Date, new: NewOr
     viewer = access.overseer_for(caller, member.id)
     var day = viewer.find_day(state, date) else Day(start, pickup, new.orders)
     day.revise(start, pickup, new.orders)
-    if not day.has_begun() {
-      check_spelling(state, new.orders)
-      _ = guide.fresh_plan(state, viewer, day)  // This fails if the cook couldn't fill the orders.
-    }
-
+    if not day.has_begun() { check_spelling(state, new.orders) }
     state.put_day(member.id, date, day)
-    http.json_of(200, reply(day))
+
+    // This fails, so that nothing is saved, if the cook couldn't fill the orders at all.
+    http.json_of(200, outlook.of(Guide(state, viewer, date, tx.now)))
   }))
 }
 
