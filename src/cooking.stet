@@ -128,3 +128,11 @@ pub fn Cooking.finish(edit self, id: TaskId, now: Moment) -> Bool {
   @done[id] = Run { ..run, end: now }
   true
 }
+
+// Makes a task due later than it was, or than now if it's overdue. Returns false if it isn't
+// running.
+pub fn Cooking.delay(edit self, id: TaskId, extra: Duration, now: Moment) -> Bool {
+  at = @running.find_where(run => run.task == id) else return false
+  @running[at].end = max(@running[at].end, now) + extra
+  true
+}

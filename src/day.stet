@@ -16,6 +16,7 @@ pub type Day {
   pub readonly orders: Orders,
   pub readonly cooking: Cooking? = none,
   last_report: Moment? = none,
+  away_until: Moment? = none,
 }
 
 pub Day is store.Row
@@ -35,7 +36,10 @@ pub fn Day.time_at(self, clock: Moment) -> Moment {
 }
 
 // No task is planned to start before this.
-pub fn Day.resume_at(self) -> Moment { @last_report else @start }
+pub fn Day.resume_at(self) -> Moment {
+  usual = @last_report else @start
+  max(usual, @away_until else usual)
+}
 
 pub fn Day.revise(edit self, start: Moment, pickup: Moment, orders: Orders) {
   // Food that's in a pot can't be divided again.
@@ -74,10 +78,21 @@ pub fn Day.start_task(edit self, id: TaskId, clock: Moment) {
       }
     }
   })
+
+  @away_until = none  // She's back.
 }
 
 pub fn Day.finish_task(edit self, id: TaskId, clock: Moment) {
   @report(clock, (cooking, now) => if not cooking.finish(id, now) { fail not_running() })
+}
+
+pub fn Day.delay_task(edit self, id: TaskId, extra: Duration, clock: Moment) {
+  @report(clock, (cooking, now) => if not cooking.delay(id, extra, now) { fail not_running() })
+}
+
+// The cook herself is held up. What's on the stove goes on, but nothing new starts.
+pub fn Day.pause(edit self, extra: Duration, clock: Moment) {
+  @away_until = max(@time_at(clock), @resume_at()) + extra
 }
 
 fn Day.report(edit self, clock: Moment, change: fn(edit Cooking, Moment) fails Refusal) {

@@ -24,6 +24,22 @@ test "an overdue task holds up what follows it" {
   expect forecast.runs.all(run => run.task == 2 or run.start > seven + 10m)
 }
 
+test "a delay reshuffles the work, so that it costs less than its length" {
+  menu = sample_menu()
+  var cooking = Cooking(sample_kitchen(), plan.make(thirty_orders()[..4], menu[..2], [4, 4]))
+  (simmer_dal, temper_dal, wash_rice, boil_rice, fill_rice) = (1, 2, 5, 6, 8)
+  expect cooking.start(0, seven) and cooking.finish(0, seven)
+  expect cooking.start(wash_rice, seven) and cooking.finish(wash_rice, seven)
+  expect cooking.start(simmer_dal, seven) and cooking.start(boil_rice, seven)
+  before = of(cooking, seven, seven)
+  expect before.runs[fill_rice].start < before.runs[temper_dal].start
+
+  expect cooking.delay(boil_rice, 15m, seven)
+  after = of(cooking, seven, seven)
+  expect after.runs[temper_dal].start < after.runs[fill_rice].start
+  expect after.ready_at == before.ready_at + 5m
+}
+
 test "nothing starts during a pause" {
   expect of(dal_and_salad(), seven, seven + 1h).ready_at == seven + 1h + 34m + 40s
 }
@@ -80,6 +96,7 @@ test "whatever the cook has done so far, the rest gets done with nothing double-
       .filter(id => cooking.is_ready(id) or cooking.is_running(id))
     if open.is_empty() { break }
     id = open[Int(choice) % open.size]
+    if minutes == 4 and cooking.delay(id, 7m, now) { continue }
     _ = cooking.finish(id, now) or cooking.start(id, now)
   }
 

@@ -4,7 +4,7 @@ import tasks
 import time
 import server/access_test { Customer }
 import server/request_search
-import server/scenarios { Reply, TestClient, anonymous, as_user, kill, start, wait }
+import server/scenarios { Reply, TestClient, anonymous, as_user, kill, move_clock, start, wait }
 import ./samples { dal, home_kitchen, rice, salad, thirty_orders }
 
 // Meera is the coordinator.
@@ -303,6 +303,41 @@ test "a cook who reports nothing is warned as time runs out" with scenarios {
     day = asha.get(tuesday)
     expect day.text_at("running.0.status") == "overdue" and day.text_at("outlook.status") == "late"
     expect day.text_at("outlook.pickup") == "2027-03-02T10:00:00+05:30"
+  })
+}
+
+test "a reported delay brings the warning at once" with scenarios {
+  with_server(() => {
+    (_, asha) = meera_and_asha()
+    wait_for_tuesday_morning()
+    expect asha.post("{rinse}/delay", `{"minutes":5}`).text_at("error") == "not_running"
+    due = moment_in(asha.post("{rinse}/start", ""), "running.0.end")
+    expect asha.post("{rinse}/delay", `{"minutes":0}`).status() == 400
+
+    day = asha.post("{rinse}/delay", `{"minutes":90}`)
+    expect moment_in(day, "running.0.end") == due + 90m and day.text_at("outlook.status") == "late"
+    expect asha.post("{rinse}/done", "").text_at("outlook.status") == "on_time"
+  })
+}
+
+test "a cook who is held up is offered nothing until she's back" with scenarios {
+  with_server(() => {
+    (_, asha) = meera_and_asha()
+    day = asha.post("{tuesday}/delay", `{"minutes":90}`)
+    expect day.text_at("next.start") == "2027-03-02T08:30:00+05:30"
+    expect day.int_at("outlook.minutes_late") == 12
+
+    wait_for_tuesday_morning()
+    expect asha.post("{rinse}/start", "").text_at("outlook.status") == "on_time"
+  })
+}
+
+test "a task never ends before it began, even if the clock is set back" with scenarios {
+  with_server(() => {
+    (_, asha) = meera_and_asha()
+    began = moment_in(asha.post("{rinse}/start", ""), "running.0.start")
+    move_clock(-1h)
+    expect moment_in(asha.post("{rinse}/done", ""), "next.start") == began
   })
 }
 

@@ -1,5 +1,6 @@
 // What a cook reports as she works. Each report is answered with her day as it now stands.
 import error
+import json { Json }
 import time { Date }
 import server/http { Request, Response, SignedIn }
 import server/verbs { Verbs }
@@ -8,24 +9,67 @@ import ./day { Day }
 import ./day_view
 import ./guide { Guide }
 import ./plan { TaskId }
+import ./recipe { Minutes }
 import ./refusal { Refusal }
 import ./state { database, State }
 
 pub fn add_routes(edit router: http.Router<Text>) {
   router.write("POST /days/:date/tasks/:id/start", start_task)
   router.write("POST /days/:date/tasks/:id/done", finish_task)
+  router.write("POST /days/:date/tasks/:id/delay", delay_task)
+  router.write("POST /days/:date/delay", pause)
   router.write("DELETE /days/:date/progress", reset)
 }
 
+type Report = start(TaskId) | done(TaskId) | delay(TaskId, Duration) | pause(Duration)
+
 fn start_task(caller: SignedIn<Text>, request: Request, date: Date, id: TaskId) -> Response {
+  report(caller, request, date, :start(id))
+}
+
+fn finish_task(caller: SignedIn<Text>, request: Request, date: Date, id: TaskId) -> Response {
+  report(caller, request, date, :done(id))
+}
+
+data Delay is Json { minutes: Minutes }
+
+fn delay_task(
+  caller: SignedIn<Text>,
+  request: Request,
+  date: Date,
+  id: TaskId,
+  delay: Delay,
+) -> Response {
+  report(caller, request, date, :delay(id, 1m * delay.minutes))
+}
+
+fn pause(caller: SignedIn<Text>, request: Request, date: Date, delay: Delay) -> Response {
+  report(caller, request, date, :pause(1m * delay.minutes))
+}
+
+// Changes the caller's day, and replies with the work that's left, planned afresh.
+fn report(caller: SignedIn<Text>, request: Request, date: Date, kind: Report) -> Response {
   database.write(request, caller, (state, tx) => refusal.as_conflict(() => {
     viewer = access.writer_for(tx)
     var day = viewer.day(state, date)
-    if not day.has_begun() { begin(state, viewer, edit day) }
-    check_exists(day, id)
-    day.start_task(id, tx.now)
-    save(edit state, viewer, date, day, tx.now)
+    match kind {
+      :start(id) => {
+        if not day.has_begun() { begin(state, viewer, edit day) }
+        day.start_task(existing(day, id), tx.now)
+      }
+      :done(id) => day.finish_task(existing(day, id), tx.now)
+      :delay(id, extra) => day.delay_task(existing(day, id), extra, tx.now)
+      :pause(extra) => day.pause(extra, tx.now)
+    }
+
+    state.put_day(viewer.cook(), date, day)
+    http.json_of(200, day_view.of(Guide(state, viewer, date, tx.now)))
   }))
+}
+
+fn existing(day: Day, id: TaskId) -> TaskId {
+  if day.cooking is some(cooking) and id >= cooking.plan.tasks.size { fail error.not_found() }
+  id
 }
 
 // Each day books the whole kitchen, so a cook may have only one under way.
@@ -40,16 +84,6 @@ fn begin(state: State, viewer: Viewer, edit day: Day) {
   day.begin(guide.fresh_plan(state, viewer, day))
 }
 
-fn finish_task(caller: SignedIn<Text>, request: Request, date: Date, id: TaskId) -> Response {
-  database.write(request, caller, (state, tx) => refusal.as_conflict(() => {
-    viewer = access.writer_for(tx)
-    var day = viewer.day(state, date)
-    check_exists(day, id)
-    day.finish_task(id, tx.now)
-    save(edit state, viewer, date, day, tx.now)
-  }))
-}
-
 fn reset(caller: SignedIn<Text>, request: Request, date: Date) -> Response {
   database.write(request, caller, (state, tx) => {
     viewer = access.writer_for(tx)
@@ -58,13 +92,4 @@ fn reset(caller: SignedIn<Text>, request: Request, date: Date) -> Response {
     state.put_day(viewer.cook(), date, day)
     http.empty(204)
   })
-}
-
-fn check_exists(day: Day, id: TaskId) {
-  if day.cooking is some(cooking) and id >= cooking.plan.tasks.size { fail error.not_found() }
-}
-
-fn save(edit state: State, viewer: Viewer, date: Date, day: Day, now: Moment) -> Response {
-  state.put_day(viewer.cook(), date, day)
-  http.json_of(200, day_view.of(Guide(state, viewer, date, now)))
 }
