@@ -5,6 +5,7 @@ import server/http { Request, SignedIn }
 import server/verbs { Verbs }
 import ./access
 import ./day_view { DayView }
+import ./filling_list { FillingList }
 import ./guide { Guide }
 import ./local_time
 import ./refusal
@@ -15,6 +16,7 @@ pub fn add_routes(edit router: http.Router<Text>) {
   router.read("GET /days", list)
   router.read("GET /days/:date", show)
   router.read("GET /days/:date/tasks", list_tasks)
+  router.read("GET /days/:date/tins", list_tins)
 }
 
 data Since is http.Query { from: Date? }
@@ -53,4 +55,8 @@ fn list_tasks(caller: SignedIn<Text>, request: Request, date: Date) -> Timetable
     runs = guide.forecast.runs.sorted_by(run => run.start)
     Timetable { tasks: runs.map(run => task_view.of(guide, run.task)) }
   })
+}
+
+fn list_tins(caller: SignedIn<Text>, request: Request, date: Date) -> FillingList {
+  read_guide(caller, request, date, filling_list.of)
 }

@@ -5,6 +5,7 @@ import time
 import server/access_test { Customer }
 import server/request_search
 import server/scenarios { Reply, TestClient, anonymous, as_user, kill, move_clock, start, wait }
+import ./filling_list { FillingList }
 import ./samples { dal, home_kitchen, rice, salad, thirty_orders }
 
 // Meera is the coordinator.
@@ -95,7 +96,7 @@ fn thirty_tins(pickup: Str = "10:00") -> Text {
   json.object().put("start", "07:00").put("pickup", pickup).put("orders", thirty_orders()).finish()
 }
 
-fn one_tin(order: Str) -> Text {
+fn day_with(order: Str) -> Text {
   `{"start":"07:00","pickup":"10:00","orders":[` + order + "]}"
 }
 
@@ -117,7 +118,7 @@ test "the coordinator gives a cook her orders" with scenarios {
 test "an order that can't be filled as it's written is refused" with scenarios {
   with_server(() => {
     (meera, _) = (coordinator_with_recipes(), new_cook("asha"))
-    order = one_tin(`{"customer":"Ravi","portions":{"dal":1},"without":["Garlic","onion"]}`)
+    order = day_with(`{"customer":"Ravi","portions":{"dal":1},"without":["Garlic","onion"]}`)
     expect meera.put(ashas_tuesday, order).status() == 200
     expect meera.put(ashas_tuesday, order.replace("dal", "kheer")).text_at("error") == "no_recipe"
     expect meera.put(ashas_tuesday, order.replace("onion", "onions")).text_at("error")
@@ -208,6 +209,7 @@ test "a cook who follows the guide has her thirty tins ready when it said" with 
     day = follow_the_guide(asha)
     expect day.text_at("outlook.status") == "finished"
     expect moment_in(day, "outlook.ready_at") <= promised
+    expect asha.get("{tuesday}/tins").body.count(`"is_filled":true`) == 90
   })
 }
 
@@ -341,11 +343,36 @@ test "a task never ends before it began, even if the clock is set back" with sce
   })
 }
 
+test "the filling list says which batch each tin is filled from" with scenarios {
+  with_server(() => {
+    (meera, asha) = (coordinator_with_recipes(), new_cook("asha"))
+    ravi = `{"customer":"Ravi","portions":{"dal":2,"rice":1}}`
+    leela = `{"customer":"Leela","portions":{"dal":1},"without":["garlic"]}`
+    expect meera.put(ashas_tuesday, day_with("{ravi},{leela}")).status() == 200
+
+    list = json.decode<FillingList>(asha.get("{tuesday}/tins").body)
+    lines = list.tins.flat_map(tin => tin.items.map(item => {
+      "tin {tin.tin}, {tin.customer}: {item.portions} {item.dish} from batch {item.batch}"
+    }))
+
+    expect lines == [
+      "tin 1, Ravi: 2 dal from batch 1",
+      "tin 1, Ravi: 1 rice from batch 3",
+      "tin 2, Leela: 1 dal from batch 2",
+    ]
+
+    timetable = asha.get("{tuesday}/tasks")
+    expect timetable.contains("set aside 1 of these 3 portions in a bowl, as batch 2.")
+    expect timetable.body.contains(`"fill":[{"tin":2,"customer":"Leela","portions":1}]`)
+    expect not list.tins[0].items[0].is_filled
+  })
+}
+
 // The next two tests find each route by themselves. To them, each cook is a customer.
 fn set_up_cook(name: Str) -> Customer {
   (cook, spare) = (new_cook(name), log_in(name))
   meera = coordinator_with_recipes()
-  order = one_tin(
+  order = day_with(
     `{"customer":"NAME's customer","portions":{"rice":2,"salad":1},"without":["onion"]}`
   ).replace("NAME", name)
   expect meera.put("/cooks/{name}/days/2027-03-02", order).status() == 200
