@@ -12,6 +12,7 @@ import server/private_rows
 import server/saved_state
 import ./access
 import ./accounts
+import ./cook_routes
 import ./day_routes
 import ./kitchen_routes
 import ./order_routes
@@ -34,6 +35,7 @@ fn add_routes(edit router: http.Router<Text>) {
   order_routes.add_routes(edit router)
   day_routes.add_routes(edit router)
   report_routes.add_routes(edit router)
+  cook_routes.add_routes(edit router)
   router.health("/healthz", () => true)
 }
 

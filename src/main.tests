@@ -4,7 +4,9 @@ import tasks
 import time
 import server/access_test { Customer }
 import server/request_search
-import server/scenarios { Reply, TestClient, anonymous, as_user, kill, move_clock, start, wait }
+import server/scenarios {
+  Reply, TestClient, anonymous, as_user, becomes_true, kill, move_clock, start, stored_rows, wait,
+}
 import ./filling_list { FillingList }
 import ./samples { dal, home_kitchen, rice, salad, thirty_orders }
 
@@ -368,6 +370,38 @@ test "the filling list says which batch each tin is filled from" with scenarios 
   })
 }
 
+test "the coordinator sees who is late, and whose day can't be planned" with scenarios {
+  with_server(() => {
+    (meera, _) = meera_and_asha("08:00")
+    bina = new_cook("bina")
+    expect meera.put("/cooks/bina/days/2027-03-02", thirty_tins()).status() == 200
+    expect bina.put("/kitchen", home_kitchen.replace(`"left","right"`, "")).status() == 200
+
+    overview = meera.get("/overview/2027-03-02")
+    expect overview.text_at("cooks.0.cook") == "asha"
+    expect overview.text_at("cooks.0.outlook.status") == "late"
+    expect overview.text_at("cooks.1.problem") == "The kitchen has no burner for dal."
+    expect meera.get("/overview/2027-03-03").int_at("cooks.size") == 0
+  })
+}
+
+test "a cook can be removed once she has no orders to come" with scenarios {
+  with_server(() => {
+    (meera, asha) = meera_and_asha()
+    expect meera.get("/cooks").json_at("cooks.1") == `{"name":"asha","has_kitchen":true}`
+    expect meera.delete("/cooks/meera").status() == 403
+    expect meera.delete("/cooks/asha").text_at("error") == "has_orders"
+
+    wait(48h)
+    expect meera.delete("/cooks/asha").status() == 204
+    expect asha.get("/kitchen").status() == 401
+    expect becomes_true(
+      5m,
+      () => stored_rows("days").is_empty() and stored_rows("kitchens").is_empty(),
+    )
+  })
+}
+
 // The next two tests find each route by themselves. To them, each cook is a customer.
 fn set_up_cook(name: Str) -> Customer {
   (cook, spare) = (new_cook(name), log_in(name))
@@ -383,7 +417,7 @@ fn set_up_cook(name: Str) -> Customer {
   Customer {
     people: [cook],
     staff: [meera],
-    staff_only: ["/recipes/*", "/cooks/*"],
+    staff_only: ["/recipes/*", "/cooks/*", "/overview/*"],
     leavers: [(spare, spare.new_request("POST", "/logout", ""))],
   }
 }

@@ -16,6 +16,7 @@ pub type Reason =
   | not_ready
   | in_use
   | not_running
+  | has_orders
 
 pub data Refusal { reason: Reason, message: Text }
 

@@ -22,10 +22,12 @@ pub RecipeIndexes is store.Indexes<Text, Recipe> {
   }
 }
 
-pub data DayIndexes { under_way: store.Index<Text> }
+pub data DayIndexes { date: store.Index<Date>, under_way: store.Index<Text> }
 
 pub DayIndexes is store.Indexes<(Text, Date), Private<Day>> {
   fn add_keys(edit self, key: (Text, Date), stored: Private<Day>) {
+    @date.add(key.1)
+
     // Two days at once would each think that they had the cook's burners, pots and hands.
     if stored.read_for_index(@under_way).is_under_way() { @under_way.add_unique(key.0) }
   }
@@ -63,6 +65,13 @@ pub fn State.menu_for(self, orders: [Order]) -> List<Dish> {
     order.check_against(orders, name, recipe)
     Dish { name, recipe }
   })
+}
+
+// Deletes a removed cook's rows. The library calls it as that cook.
+pub fn State.remove_member(edit self, edit tx: Tx, _member_id: Str) {
+  State { recipes: _, kitchens: _, days: _ } = self  // A new table won't compile until it's listed.
+  @kitchens.remove(tx.user_id)
+  _ = @days.remove_range(:under(tx.user_id))
 }
 
 pub State is saved_state.Stored {
