@@ -4,6 +4,7 @@ import ./access { Viewer }
 import ./cooking { Cooking }
 import ./day { Day }
 import ./forecast { Forecast }
+import ./order
 import ./planner
 import ./refusal { Refusal }
 import ./state { State }
@@ -22,7 +23,7 @@ pub fn Guide.new(state: State, viewer: Viewer, date: Date, clock: Moment) -> Gui
 
 // Plans the day from the kitchen and the recipes as they are now.
 pub fn fresh_plan(state: State, viewer: Viewer, day: Day) -> Cooking {
-  dishes = state.menu_for(day.orders)
+  dishes = order.dishes_in(day.orders).map(name => state.dish_for(day.orders, name))
   kitchen = viewer.kitchen(state) else fail Refusal {
     reason: :no_kitchen,
     message: "The cook hasn't listed her burners and pots.",

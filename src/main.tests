@@ -402,6 +402,23 @@ test "a cook can be removed once she has no orders to come" with scenarios {
   })
 }
 
+test "a recipe can't change in a way that spoils orders still to be cooked" with scenarios {
+  with_server(() => {
+    (meera, asha) = meera_and_asha()
+    always_garlic = dal.replace(`["garlic",`, "[")
+    expect meera.put("/recipes/dal", always_garlic).text_at("message")
+      == "Change the orders for 2027-03-02 first. "
+        + "customer 5 ordered dal without garlic, which isn't optional in it."
+    expect meera.delete("/recipes/dal").text_at("error") == "no_recipe"
+
+    expect meera.put("/recipes/dal", dal.replace("Rinse", "Wash")).status() == 200
+    expect asha.get(tuesday).text_at("next.text") == "Wash the dal"
+
+    wait(48h)
+    expect meera.put("/recipes/dal", always_garlic).status() == 200
+  })
+}
+
 // The next two tests find each route by themselves. To them, each cook is a customer.
 fn set_up_cook(name: Str) -> Customer {
   (cook, spare) = (new_cook(name), log_in(name))

@@ -4,9 +4,11 @@ import json { Json }
 import server/http { Request, Response }
 import server/verbs { Verbs }
 import ./access { Coordinator }
+import ./local_time
 import ./name { Name }
 import ./recipe { Recipe }
-import ./state { database }
+import ./refusal { Refusal }
+import ./state { database, State }
 
 pub fn add_routes(edit router: http.Router<Text>) {
   router.read("GET /recipes", list)
@@ -32,16 +34,32 @@ fn save(caller: Coordinator, request: Request, dish: Name, recipe: Recipe) -> Re
     fail error.with_field(error.bad_request("no step adds this optional ingredient"), "optional")
   }
 
-  database.write(request, caller, (state, _) => {
+  database.write(request, caller, (state, tx) => {
     state.recipes.put(dish.text(), recipe)
+    check_coming_orders(caller, state, dish, tx.now)
     http.json_of(200, recipe)
   })
 }
 
 fn delete(caller: Coordinator, request: Request, dish: Name) -> Response {
-  database.write(request, caller, (state, _) => {
+  database.write(request, caller, (state, tx) => {
     if not state.recipes.has(dish.text()) { fail error.not_found() }
     state.recipes.remove(dish.text())
+    check_coming_orders(caller, state, dish, tx.now)
     http.empty(204)
   })
+}
+
+// Fails if orders that are still to be cooked no longer suit this dish's recipe. Otherwise a cook
+// would only find that out in the morning.
+fn check_coming_orders(caller: Coordinator, state: State, dish: Name, now: Moment) {
+  for (cook, date) in state.days.all_by(it => it.date).from(local_time.date_at(now)).keys() {
+    day = access.overseer_for(caller, cook).day(state, date)
+    if day.has_begun() or not day.orders.any(order => order.portions.has(dish)) { continue }
+    refusal.as_conflict(() => {
+      _ = state.dish_for(day.orders, dish) catch Refusal(found) {
+        fail Refusal { ..found, message: "Change the orders for {date} first. {found.message}" }
+      }
+    })
+  }
 }

@@ -57,14 +57,12 @@ pub fn State.knows_ingredient(self, name: Name) -> Bool {
   @recipes.count_by(it => it.ingredient, name.text()) > 0
 }
 
-// Returns the recipes for these orders, or fails if the orders can't be filled from them.
-pub fn State.menu_for(self, orders: [Order]) -> List<Dish> {
-  order.dishes_in(orders).map(name => {
-    recipe = @recipes.get(name.text())
-      else fail Refusal { reason: :no_recipe, message: "There is no recipe for {name}." }
-    order.check_against(orders, name, recipe)
-    Dish { name, recipe }
-  })
+// Returns the recipe for a dish, or fails if these orders can't be filled from it.
+pub fn State.dish_for(self, orders: [Order], name: Name) -> Dish {
+  recipe = @recipes.get(name.text())
+    else fail Refusal { reason: :no_recipe, message: "There is no recipe for {name}." }
+  order.check_against(orders, name, recipe)
+  Dish { name, recipe }
 }
 
 // Deletes a removed cook's rows. The library calls it as that cook.
