@@ -14,7 +14,12 @@ pub FillingList is Json
 pub fn of(guide: Guide) -> FillingList {
   var tins = List<TinView>()
   for at, order in guide.day.orders {
-    tins.push(TinView { tin: at + 1, customer: order.customer, without: order.without, items: [] })
+    tins.push(TinView {
+      tin: at + 1,
+      customer: order.customer,
+      without: order.without.keys(),
+      items: [],
+    })
   }
 
   plan = guide.cooking.plan

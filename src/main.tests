@@ -419,6 +419,26 @@ test "a recipe can't change in a way that spoils orders still to be cooked" with
   })
 }
 
+test "a day has at most 2,000 portions" with scenarios {
+  with_server(() => {
+    (meera, _) = (coordinator_with_recipes(), new_cook("asha"))
+    hundred = List.filled(100, `{"customer":"Ravi","portions":{"salad":20}}`).join(",")
+    expect meera.put(ashas_tuesday, day_with(hundred)).status() == 200
+    one_more = `,{"customer":"Leela","portions":{"salad":1}}`
+    expect meera.put(ashas_tuesday, day_with(hundred + one_more)).text_at("field") == "orders"
+  })
+}
+
+test "the first and last dates of the calendar can be planned" with scenarios {
+  with_server(() => {
+    (meera, asha) = meera_and_asha()
+    for (date, status) in [("0000-01-01", "late"), ("9999-12-31", "on_time")] {
+      expect meera.put("/cooks/asha/days/{date}", thirty_tins()).text_at("status") == status
+      expect asha.post("/days/{date}/delay", `{"minutes":1440}`).text_at("outlook.status") == "late"
+    }
+  })
+}
+
 // The next two tests find each route by themselves. To them, each cook is a customer.
 fn set_up_cook(name: Str) -> Customer {
   (cook, spare) = (new_cook(name), log_in(name))

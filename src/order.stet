@@ -2,17 +2,23 @@
 import json { Json }
 import ./kitchen { Label }
 import ./name { Name }
-import ./recipe { Names, Recipe }
+import ./recipe { Recipe }
 import ./refusal { Refusal }
 
 pub type PortionCount = Int where 1 <= it <= 20
 pub type Portions = Map<Name, PortionCount> where 1 <= it.size <= 20
+pub type Without = Set<Name> where it.size <= 30
 
 // One order fills one tin. `without` applies to every dish in it.
-pub data Order { customer: Label, portions: Portions, without: Names = [] }
+pub data Order { customer: Label, portions: Portions, without: Without = Set() }
 pub Order is Json
 
 pub type Orders = List<Order> where 1 <= it.size <= 300
+
+// The most portions that one cook can be given for a day, of all dishes together.
+pub const max_portions = 2_000
+
+pub fn portion_count(orders: [Order]) -> Int { orders.sum(order => order.portions.values().sum()) }
 
 // Returns each dish once, in the order that they first appear.
 pub fn dishes_in(orders: [Order]) -> List<Name> {

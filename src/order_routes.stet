@@ -42,6 +42,10 @@ fn save(caller: Coordinator, request: Request, cook: Str, date: Date, new: NewOr
     fail error.with_field(error.bad_request("must be after start"), "pickup")
   }
 
+  if order.portion_count(new.orders) > order.max_portions {
+    fail error.with_field(error.bad_request("has too many portions"), "orders")
+  }
+
   database.write(request, caller, (state, tx) => refusal.as_conflict(() => {
     member = error.found(tx.members.by_name(cook))
     viewer = access.overseer_for(caller, member.id)
@@ -58,7 +62,7 @@ fn save(caller: Coordinator, request: Request, cook: Str, date: Date, new: NewOr
 // A misspelled ingredient would match nothing, and so would go into the tin.
 fn check_spelling(state: State, orders: [Order]) {
   for order in orders {
-    if order.without.first_where(name => not state.knows_ingredient(name)) is some(name) {
+    if order.without.keys().first_where(name => not state.knows_ingredient(name)) is some(name) {
       fail Refusal {
         reason: :unknown_ingredient,
         message: "No recipe has {name}. Check its spelling.",

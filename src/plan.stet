@@ -37,21 +37,22 @@ const seconds_to_fill_a_portion = 10
 
 // `limits` has the most portions that one batch may have, for each dish.
 pub fn make(orders: [Order], dishes: [Dish], limits: [Int]) -> Plan {
+  // Portions that leave out the same things are kept together, so that fewer batches are mixed.
+  diets = orders.map(order => order.without.map(name => name.text()).sorted().join(","))
+
   var plan = Plan { dishes }
   for dish, limit in limits {
-    for tins in divide(portions_of(orders, dishes[dish].name), limit) {
-      plan.add_batch(orders, dish, tins, 0, none)
-    }
+    portions = portions_of(orders, dishes[dish].name).sorted_by(tin => diets[tin][..])
+    for tins in divide(portions, limit) { plan.add_batch(orders, dish, tins, 0, none) }
   }
 
   plan
 }
 
-// Portions that leave out the same things are listed together, so that fewer batches are mixed.
 fn portions_of(orders: [Order], dish: Name) -> List<Tin> {
   var tins = List<Tin>()
   for tin, order in orders { tins.grow_by(order.portions.get(dish) else 0, tin) }
-  tins.sorted_by(tin => orders[tin].without.map(name => name.text()).sorted())
+  tins
 }
 
 // Makes as few batches as the limit allows, and makes them as even as it can.
@@ -109,8 +110,7 @@ fn Plan.add_batch(
 // If only some of the batch was ordered without this ingredient, that part becomes a new batch.
 fn Plan.separate(edit self, orders: [Order], edit batch: Batch, step: Size, name: Name) {
   aside = batch.tins.filter(tin => orders[tin].without.has(name))
-  rest = batch.tins.filter(tin => not orders[tin].without.has(name))
-  if aside.is_empty() or rest.is_empty() { return }
+  if aside.is_empty() or aside.size == batch.tins.size { return }
 
   // Before the first step there's no food to set aside, so the two just start apart.
   if batch.last_task is not none {
@@ -118,7 +118,7 @@ fn Plan.separate(edit self, orders: [Order], edit batch: Batch, step: Size, name
     @add_task(edit batch, :set_aside(set_aside), :prep, seconds_to_set_aside)
   }
 
-  batch.tins = rest
+  batch.tins.retain(tin => not orders[tin].without.has(name))
   @add_batch(orders, batch.dish, aside, step, batch.last_task)
 }
 

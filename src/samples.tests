@@ -46,9 +46,9 @@ pub fn recipe_from(text: Str) -> Recipe {
 // without chilli.
 pub fn thirty_orders() -> List<Order> {
   List.filled_by(30, at => {
-    var without = List<Name>()
+    var without = Set<Name>()
     if at % 5 == 4 { without.extend([named("garlic"), named("onion")]) }
-    if at % 7 == 6 { without.push(named("chilli")) }
+    if at % 7 == 6 { without.add(named("chilli")) }
     portions = Map.of(["dal", "rice", "salad"], dish => (named(dish), PortionCount(1)))
     Order { customer: "customer {at + 1}", portions, without }
   })
@@ -101,7 +101,11 @@ pub fn DrawnDay.orders(self) -> List<Order> {
       if count > 0 { portions[named("dish {at}")] = count }
     }
 
-    Order { customer: "someone", portions, without: names_of(tin.without, tin.also_without) }
+    Order {
+      customer: "someone",
+      portions,
+      without: Set.of(names_of(tin.without, tin.also_without)),
+    }
   })
 }
 

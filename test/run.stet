@@ -1,4 +1,4 @@
-// Runs the built server, on real sockets and files.
+// Runs the built server on real sockets and files, with the largest days that its limits allow.
 import exec
 import json { Json }
 import settings
@@ -8,29 +8,127 @@ import web
 data Login is Json { name: Text, password: Text }
 data Joined is Json { token: Text }
 
-const kitchen = `{"burners":["left"],"pots":[{"name":"pot","ml":4000}],"pairs_of_hands":1}`
+const password = "a long password"
 
 // Starts the server, and waits until it says that it's ready.
 fn start() -> exec.Child {
   program = settings.program("PROGRAM") else panic("PROGRAM isn't set")
-  options = exec.Start { output: :pipe, error: :inherit, overrides: exec.any_environment() }
+  options = exec.Start {
+    output: :pipe,
+    error: :inherit,
+    env: [
+      exec.Variable { name: "COORDINATOR_NAME", value: "meera" },
+      exec.Variable { name: "COORDINATOR_PASSWORD", value: password },
+    ],
+    overrides: exec.any_environment(),
+  }
+
   :started(server) = exec.start(program, options) else panic("the server didn't start")
   if Exec.stream(server, :output)?.next() is none { panic("the server didn't start") }
   server
 }
 
-fn main() {
+fn enter(path: Url, name: Str) -> web.Client {
   url = settings.url("URL") else panic("URL isn't set")
-  var api = web.Client { site: web.site(url) }, server = start()
-  login = Login { name: "ann", password: "a long password" }
-  token = api.post_json<Joined>("/join", json.encode(login)).token
-  api.auth = web.bearer_from_secret(copy token, url)
-  _ = api.request("/kitchen", web.Request { method: "PUT", body: :json(kitchen) })
+  var client = web.Client { site: web.site(url) }
+  token = client.post_json<Joined>(path, json.encode(Login { name, password })).token
+  client.auth = web.bearer_from_secret(copy token, url)
+  client
+}
 
-  // The kitchen is really on the disk.
+// Fails unless the reply is a 2xx.
+fn call(client: web.Client, method: Literal, path: Url, body: Str = "") -> json.Doc {
+  began = Clock.monotonic()
+  request = web.Request {
+    method,
+    body: if body.is_empty() { :empty } else { :bytes("application/json", body) },
+  }
+
+  reply = client.request(path, request)
+  Console.print(
+    "{method} {Str(path)}: {reply.body.size} bytes in {(Clock.monotonic() - began).ms()} ms"
+  )
+  json.parse(reply.body)
+}
+
+fn list_of(count: Int, item: fn(Int) -> Text) -> Text {
+  "[{List.filled_by(count, at => item(at)).join(",")}]"
+}
+
+fn quoted(text: Str, width: Int) -> Text { json.quote(text.pad_start(width, 'x')) }
+
+fn kitchen(smallest_ml: Int) -> Text {
+  burners = list_of(20, at => quoted("{at}", 200))
+  pots = list_of(30, at => "\{\"name\":{quoted("{at}", 200)},\"ml\":{smallest_ml + at}\}")
+  "\{\"burners\":{burners},\"pots\":{pots},\"pairs_of_hands\":10\}"
+}
+
+// Every step adds 30 ingredients.
+fn recipe(steps: Int, ml_per_portion: Int) -> Text {
+  adds = list_of(30, at => "\{\"name\":{quoted("{at}", 100)},\"amount\":1000000,\"unit\":\"g\"\}")
+  step = "\{\"text\":{quoted("", 1000)},\"work\":\"stir\",\"minutes\":1440,\"seconds_per_portion\":3600,\"adds\":{adds}\}"
+  "\{\"serves\":1,\"ml_per_portion\":{ml_per_portion},\"steps\":{list_of(steps, _ => step)}\}"
+}
+
+fn orders(tins: Int, portions: fn(Int) -> Text, without: Str = "[]") -> Text {
+  list = list_of(
+    tins,
+    at => "\{\"customer\":{quoted("{at}", 200)},\"portions\":{portions(at)},\"without\":{without}\}",
+  )
+  "\{\"start\":\"00:00\",\"pickup\":\"23:59\",\"orders\":{list}\}"
+}
+
+// Takes a day through each route, and leaves one task running.
+fn try_day(meera: web.Client, asha: web.Client, day: Str, task_count: Int) {
+  _ = call(meera, "PUT", "/cooks/asha/days/2030-01-01", day)
+  _ = call(meera, "GET", "/cooks/asha/days/2030-01-01")
+  _ = call(meera, "GET", "/overview/2030-01-01")
+  if call(asha, "GET", "/days/2030-01-01/tasks").at("tasks").items().count() != task_count {
+    panic("the day isn't the size that was meant")
+  }
+
+  _ = call(asha, "GET", "/days/2030-01-01/tins")
+  first = call(asha, "GET", "/days/2030-01-01").at("next").at("id").int()
+  _ = call(asha, "POST", "/days/2030-01-01/tasks/{first}/start")
+  _ = call(asha, "POST", "/days/2030-01-01/tasks/{first}/delay", `{"minutes":1440}`)
+  _ = call(asha, "POST", "/days/2030-01-01/delay", `{"minutes":1440}`)
+  second = call(asha, "POST", "/days/2030-01-01/tasks/{first}/done").at("next").at("id").int()
+  _ = call(asha, "POST", "/days/2030-01-01/tasks/{second}/start")
+}
+
+fn reset(asha: web.Client) {
+  _ = asha.request("/days/2030-01-01/progress", web.Request { method: "DELETE" })
+}
+
+fn main() {
+  var server = start()
+  (meera, asha) = (enter("/login", "meera"), enter("/join", "asha"))
+
+  Console.print("The most batches: 500 of one portion each.")
+  _ = call(asha, "PUT", "/kitchen", kitchen(1_000))
+  _ = call(meera, "PUT", "/recipes/huge", recipe(1, 1_000))
+  try_day(meera, asha, orders(250, _ => `{"huge":2}`), 1_000)
+  reset(asha)
+
+  Console.print("The most portions, with the longest recipes, and the most to leave out.")
+  _ = call(asha, "PUT", "/kitchen", kitchen(100))
+  for dish in 0..20 {
+    _ = meera.request("/recipes/dish{dish}", web.Request {
+      method: "PUT",
+      body: :bytes("application/json", recipe(49, 1)),
+    })
+  }
+
+  _ = call(meera, "PUT", "/recipes/other", recipe(1, 1).replace("xx", "yy"))
+  without = list_of(30, at => quoted("{at}", 100)).replace("xx", "yy")
+  try_day(meera, asha, orders(100, at => "\{\"dish{at % 20}\":20\}", without), 1_000)
+
+  // Her progress is really on the disk.
   _ = exec.stop(server, :kill, 0s)
   server = start()
-  if api.get("/kitchen").body != kitchen.bytes { panic("the kitchen is lost") }
+  if call(asha, "GET", "/days/2030-01-01").at("running").items().count() != 1 {
+    panic("a report is lost")
+  }
 
   // On Windows, :term is a kill.
   stopped = exec.stop(server, :term, 10s)
