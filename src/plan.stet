@@ -35,29 +35,74 @@ const seconds_to_set_aside = 60
 const seconds_to_rinse = 60
 const seconds_to_fill_a_portion = 10
 
+// How many portions of a dish these tasks put in a tin.
+pub spec fn filled(tasks: [Task], dish: Int, tin: Int) -> Int {
+  tasks.sum(task => if task.dish == dish and task.action is :fill {
+    portions_in(task.tins, tin)
+  } else {
+    0
+  })
+}
+
+pub spec fn portions_in(tins: [Tin], tin: Int) -> Int { tins.count(each => each == tin) }
+
 // `limits` has the most portions that one batch may have, for each dish.
 pub fn make(orders: [Order], dishes: [Dish], limits: [Int]) -> Plan {
+  require limits.size == dishes.size
+
+  // The batches add up to exactly the portions ordered.
+  claim if succeeds {
+    every dish in 0..dishes.size {
+      every tin, order in orders {
+        filled(result.tasks, dish, tin) == (order.portions.get(dishes[dish].name) else 0)
+      }
+    }
+  }
+
   // Portions that leave out the same things are kept together, so that fewer batches are mixed.
   diets = orders.map(order => order.without.map(name => name.text()).sorted().join(","))
 
   var plan = Plan { dishes }
   for dish, limit in limits {
+    invariant identical(plan.dishes, dishes)
+    invariant every each: Int {
+      every tin, order in orders {
+        filled(plan.tasks, each, tin)
+          == if 0 <= each < dish { order.portions.get(dishes[each].name) else 0 } else { 0 }
+      }
+    }
+
     portions = portions_of(orders, dishes[dish].name).sorted_by(tin => diets[tin][..])
-    for tins in divide(portions, limit) { plan.add_batch(orders, dish, tins, 0, none) }
+    plan.add_batches(orders, dish, divide(portions, limit))
   }
 
   plan
 }
 
 fn portions_of(orders: [Order], dish: Name) -> List<Tin> {
+  claim every tin, order in orders {
+    portions_in(result, tin) == (order.portions.get(dish) else 0)
+  }
+
   var tins = List<Tin>()
-  for tin, order in orders { tins.grow_by(order.portions.get(dish) else 0, tin) }
+  for tin, order in orders {
+    invariant every each, other in orders {
+      portions_in(tins, each) == if each < tin { other.portions.get(dish) else 0 } else { 0 }
+    }
+
+    tins.grow_by(order.portions.get(dish) else 0, tin)
+  }
+
   tins
 }
 
 // Makes as few batches as the limit allows, and makes them as even as it can.
 fn divide(tins: [Tin], limit: Int) -> List<List<Tin>> {
   require limit >= 1
+  claim every batch in result { 1 <= batch.size <= limit }
+  claim every tin: Int {
+    result.sum(batch => portions_in(batch, tin)) == portions_in(tins, tin)
+  }
 
   var batches = List<List<Tin>>(), done = 0
   while done < tins.size {
@@ -75,6 +120,11 @@ pub fn goes_in(orders: [Order], tins: [Tin], name: Name) -> Bool {
   not tins.any(tin => orders[tin].without.has(name))
 }
 
+// The portions that have been planned into a tin, or are still in this batch.
+spec fn accounted_for(tasks: [Task], batch: Batch, dish: Int, tin: Int) -> Int {
+  filled(tasks, dish, tin) + if dish == batch.dish { portions_in(batch.tins, tin) } else { 0 }
+}
+
 // A batch whose tasks are being written.
 data Batch {
   dish: Size,
@@ -82,6 +132,27 @@ data Batch {
   tins: List<Tin>,
   last_task: TaskId?,
   is_in_pot: Bool = false,
+}
+
+fn Plan.add_batches(edit self, orders: [Order], dish: Size, batches: [List<Tin>]) {
+  claim identical(@dishes, old @dishes)
+  claim if succeeds {
+    every each: Int, tin: Int {
+      filled(@tasks, each, tin)
+        == filled(old @tasks, each, tin)
+          + if each == dish { batches.sum(tins => portions_in(tins, tin)) } else { 0 }
+    }
+  }
+
+  for at, tins in batches {
+    invariant every each: Int, tin: Int {
+      filled(@tasks, each, tin)
+        == filled(old @tasks, each, tin)
+          + if each == dish { batches[..at].sum(it => portions_in(it, tin)) } else { 0 }
+    }
+
+    @add_batch(orders, dish, tins, 0, none)
+  }
 }
 
 // Adds the tasks that take these portions from `first_step` to their tins.
@@ -93,13 +164,36 @@ fn Plan.add_batch(
   first_step: Size,
   after: TaskId?,
 ) {
+  claim identical(@dishes, old @dishes)
+  claim if succeeds {
+    every each: Int, tin: Int {
+      filled(@tasks, each, tin)
+        == filled(old @tasks, each, tin) + if each == dish { portions_in(tins, tin) } else { 0 }
+    }
+  }
+
   steps = @dishes[dish].recipe.steps
   var batch = Batch { dish, number: @batch_count, tins, last_task: after }
   @batch_count += 1
 
+  spec whole = batch
   for at in first_step..steps.size {
+    invariant batch.dish == dish and identical(@dishes, old @dishes)
+    invariant every each: Int, tin: Int {
+      accounted_for(@tasks, batch, each, tin) == accounted_for(old @tasks, whole, each, tin)
+    }
+
     step = steps[at]
-    for ingredient in step.adds { @separate(orders, edit batch, at, ingredient.name) }
+    for ingredient in step.adds {
+      invariant batch.dish == dish and identical(@dishes, old @dishes)
+      invariant every each: Int, tin: Int {
+        accounted_for(@tasks, batch, each, tin) == accounted_for(old @tasks, whole, each, tin)
+      }
+
+      // allow(may-not-terminate): each batch that's set aside is smaller, and has one more ingredient that none of it wants
+      @separate(orders, edit batch, at, ingredient.name)
+    }
+
     @add_task(edit batch, :cook(at), step.work, step.seconds_for(batch.tins.size))
   }
 
@@ -109,6 +203,13 @@ fn Plan.add_batch(
 
 // If only some of the batch was ordered without this ingredient, that part becomes a new batch.
 fn Plan.separate(edit self, orders: [Order], edit batch: Batch, step: Size, name: Name) {
+  claim identical(@dishes, old @dishes) and batch.dish == old batch.dish
+  claim if succeeds {
+    every dish: Int, tin: Int {
+      accounted_for(@tasks, batch, dish, tin) == accounted_for(old @tasks, old batch, dish, tin)
+    }
+  }
+
   aside = batch.tins.filter(tin => orders[tin].without.has(name))
   if aside.is_empty() or aside.size == batch.tins.size { return }
 
