@@ -22,6 +22,10 @@ pub fn portion_count(orders: [Order]) -> Int { orders.sum(order => order.portion
 
 // Returns each dish once, in the order that they first appear.
 pub fn dishes_in(orders: [Order]) -> List<Name> {
+  claim every order in orders {
+    every dish, _ in order.portions { result.count(each => each == dish) == 1 }
+  }
+
   var dishes = List<Name>()
   for order in orders {
     for dish, _ in order.portions { dishes.push_unique(dish) }

@@ -46,25 +46,72 @@ pub spec fn filled(tasks: [Task], dish: Int, tin: Int) -> Int {
 
 pub spec fn portions_in(tins: [Tin], tin: Int) -> Int { tins.count(each => each == tin) }
 
+pub spec fn refuses(orders: [Order], tin: Int, name: Name) -> Bool {
+  orders.get(tin) is some(order) and order.without.has(name)
+}
+
+// Either all of these portions were ordered without the ingredient, or none was.
+pub spec fn agree_on(orders: [Order], tins: [Tin], name: Name) -> Bool {
+  every a in tins {
+    every b in tins { refuses(orders, a, name) == refuses(orders, b, name) }
+  }
+}
+
+// A step's portions agree on each of its ingredients, and it asks for a pot with room for them all.
+pub spec fn suits_recipe(task: Task, orders: [Order], dishes: [Dish]) -> Bool {
+  dish = dishes.get(task.dish) else return false
+  recipe = dish.recipe
+  if task.pot_ml is some(ml) and ml != task.tins.size * recipe.ml_per_portion { return false }
+  if task.work.needs_pot and task.pot_ml is none { return false }
+  :cook(at) = task.action else return true
+  step = recipe.steps.get(at) else return false
+  task.work == step.work
+    and every ingredient in step.adds { agree_on(orders, task.tins, ingredient.name) }
+}
+
+// No portion joins a batch along the way, so it has only met what its own tasks added.
+pub spec fn comes_from(tasks: [Task], after: TaskId?, tins: [Tin]) -> Bool {
+  earlier = after else return true
+  earlier < tasks.size and every tin in tins { tasks[earlier].tins.has(tin) }
+}
+
+pub spec fn is_sound(tasks: [Task], orders: [Order], dishes: [Dish]) -> Bool {
+  every task in tasks {
+    suits_recipe(task, orders, dishes) and comes_from(tasks, task.after, task.tins)
+  }
+}
+
+spec fn extends(tasks: [Task], before: [Task]) -> Bool {
+  before.size <= tasks.size and every id, task in before { tasks[id].tins == task.tins }
+}
+
+// The batches add up to exactly the portions ordered.
+pub spec fn adds_up(tasks: [Task], orders: [Order], dishes: [Dish]) -> Bool {
+  every at, dish in dishes {
+    every tin, order in orders {
+      filled(tasks, at, tin) == (order.portions.get(dish.name) else 0)
+    }
+  }
+}
+
+pub spec fn is_plan_for(plan: Plan, orders: [Order], dishes: [Dish]) -> Bool {
+  identical(plan.dishes, dishes)
+    and is_sound(plan.tasks, orders, dishes)
+    and adds_up(plan.tasks, orders, dishes)
+}
+
 // `limits` has the most portions that one batch may have, for each dish.
 pub fn make(orders: [Order], dishes: [Dish], limits: [Int]) -> Plan {
   require limits.size == dishes.size
 
-  // The batches add up to exactly the portions ordered.
-  claim if succeeds {
-    every dish in 0..dishes.size {
-      every tin, order in orders {
-        filled(result.tasks, dish, tin) == (order.portions.get(dishes[dish].name) else 0)
-      }
-    }
-  }
+  claim if succeeds { is_plan_for(result, orders, dishes) }
 
   // Portions that leave out the same things are kept together, so that fewer batches are mixed.
   diets = orders.map(order => order.without.map(name => name.text()).sorted().join(","))
 
   var plan = Plan { dishes }
   for dish, limit in limits {
-    invariant identical(plan.dishes, dishes)
+    invariant identical(plan.dishes, dishes) and is_sound(plan.tasks, orders, dishes)
     invariant every each: Int {
       every tin, order in orders {
         filled(plan.tasks, each, tin)
@@ -117,6 +164,8 @@ fn divide(tins: [Tin], limit: Int) -> List<List<Tin>> {
 
 // Returns whether an ingredient goes into a batch.
 pub fn goes_in(orders: [Order], tins: [Tin], name: Name) -> Bool {
+  claim result == every tin in tins { not refuses(orders, tin, name) }
+
   not tins.any(tin => orders[tin].without.has(name))
 }
 
@@ -135,6 +184,8 @@ data Batch {
 }
 
 fn Plan.add_batches(edit self, orders: [Order], dish: Size, batches: [List<Tin>]) {
+  proved require is_sound(@tasks, orders, @dishes)
+  claim if succeeds { is_sound(@tasks, orders, @dishes) }
   claim identical(@dishes, old @dishes)
   claim if succeeds {
     every each: Int, tin: Int {
@@ -145,6 +196,7 @@ fn Plan.add_batches(edit self, orders: [Order], dish: Size, batches: [List<Tin>]
   }
 
   for at, tins in batches {
+    invariant is_sound(@tasks, orders, @dishes)
     invariant every each: Int, tin: Int {
       filled(@tasks, each, tin)
         == filled(old @tasks, each, tin)
@@ -164,6 +216,11 @@ fn Plan.add_batch(
   first_step: Size,
   after: TaskId?,
 ) {
+  proved require is_sound(@tasks, orders, @dishes) and comes_from(@tasks, after, tins)
+  claim if succeeds {
+    is_sound(@tasks, orders, @dishes) and extends(@tasks, old @tasks)
+  }
+
   claim identical(@dishes, old @dishes)
   claim if succeeds {
     every each: Int, tin: Int {
@@ -179,13 +236,18 @@ fn Plan.add_batch(
   spec whole = batch
   for at in first_step..steps.size {
     invariant batch.dish == dish and identical(@dishes, old @dishes)
+    invariant is_sound(@tasks, orders, @dishes) and extends(@tasks, old @tasks)
+    invariant comes_from(@tasks, batch.last_task, batch.tins)
     invariant every each: Int, tin: Int {
       accounted_for(@tasks, batch, each, tin) == accounted_for(old @tasks, whole, each, tin)
     }
 
     step = steps[at]
-    for ingredient in step.adds {
+    for done, ingredient in step.adds {
+      invariant every earlier in step.adds[..done] { agree_on(orders, batch.tins, earlier.name) }
       invariant batch.dish == dish and identical(@dishes, old @dishes)
+      invariant is_sound(@tasks, orders, @dishes) and extends(@tasks, old @tasks)
+      invariant comes_from(@tasks, batch.last_task, batch.tins)
       invariant every each: Int, tin: Int {
         accounted_for(@tasks, batch, each, tin) == accounted_for(old @tasks, whole, each, tin)
       }
@@ -203,6 +265,17 @@ fn Plan.add_batch(
 
 // If only some of the batch was ordered without this ingredient, that part becomes a new batch.
 fn Plan.separate(edit self, orders: [Order], edit batch: Batch, step: Size, name: Name) {
+  proved require is_sound(@tasks, orders, @dishes)
+    and comes_from(@tasks, batch.last_task, batch.tins)
+  claim if succeeds {
+    is_sound(@tasks, orders, @dishes) and extends(@tasks, old @tasks)
+  }
+
+  claim if succeeds {
+    comes_from(@tasks, batch.last_task, batch.tins) and agree_on(orders, batch.tins, name)
+  }
+
+  claim every tin in batch.tins { (old batch.tins).has(tin) }
   claim identical(@dishes, old @dishes) and batch.dish == old batch.dish
   claim if succeeds {
     every dish: Int, tin: Int {

@@ -13,6 +13,10 @@ const search_budget = 1_000_000
 
 // Starts with the largest batches, and keeps each smaller size that gets the tins ready sooner.
 pub fn prepare(kitchen: Kitchen, orders: [Order], dishes: [Dish]) -> Cooking {
+  claim if succeeds {
+    plan.is_plan_for(result.plan, orders, dishes) and result.kitchen == kitchen
+  }
+
   choices = dishes.map(dish => batch_limits(kitchen, orders, dish))
   var limits = choices.map(sizes => sizes[0])
   var best = Cooking(kitchen, plan.make(orders, dishes, limits))

@@ -3,8 +3,9 @@ import json { Json }
 import ./guide { Guide }
 import ./local_time
 import ./name { Name }
-import ./plan { Task, TaskId }
-import ./recipe { Hundredths }
+import ./order { Order }
+import ./plan { Task, TaskId, Tin }
+import ./recipe { Hundredths, Ingredient, Recipe }
 
 pub type TaskStatus = waiting | running | overdue | done
 pub data Measure { name: Name, amount: Hundredths, unit: Text }
@@ -36,17 +37,8 @@ pub fn of(guide: Guide, id: TaskId) -> TaskView {
   dish = guide.cooking.plan.dishes[task.dish]
   run = guide.forecast.runs[id]
 
-  var add = List<Measure>(), leave_out = List<Name>()
-  if task.action is :cook(step) {
-    for ingredient in dish.recipe.steps[step].adds {
-      if plan.goes_in(guide.day.orders, task.tins, ingredient.name) {
-        amount = dish.recipe.scale(ingredient.amount, task.tins.size)
-        add.push(Measure { name: ingredient.name, amount, unit: ingredient.unit })
-      } else {
-        leave_out.push(ingredient.name)
-      }
-    }
-  }
+  ingredients = if task.action is :cook(at) { dish.recipe.steps[at].adds[..] } else { [] }
+  (add, leave_out) = measure(guide.day.orders, task.tins, dish.recipe, ingredients)
 
   TaskView {
     id,
@@ -64,6 +56,37 @@ pub fn of(guide: Guide, id: TaskId) -> TaskView {
     start: local_time.text(run.start),
     end: local_time.text(run.end),
   }
+}
+
+// Returns how much of each ingredient goes into these portions, and the names of those that don't.
+fn measure(
+  orders: [Order],
+  tins: [Tin],
+  recipe: Recipe,
+  ingredients: [Ingredient],
+) -> (List<Measure>, List<Name>) {
+  // The cook is never told to add what one of the portions was ordered without.
+  claim every added in result.0 {
+    every tin in tins { not plan.refuses(orders, tin, added.name) }
+  }
+
+  claim every name in result.1 {
+    any tin in tins { plan.refuses(orders, tin, name) }
+  }
+
+  claim result.0.size + result.1.size == ingredients.size
+
+  var add = List<Measure>(), leave_out = List<Name>()
+  for ingredient in ingredients {
+    if plan.goes_in(orders, tins, ingredient.name) {
+      amount = recipe.scale(ingredient.amount, tins.size)
+      add.push(Measure { name: ingredient.name, amount, unit: ingredient.unit })
+    } else {
+      leave_out.push(ingredient.name)
+    }
+  }
+
+  (add, leave_out)
 }
 
 fn status(guide: Guide, id: TaskId) -> TaskStatus {
