@@ -27,6 +27,14 @@ pub type Cooking {
   claim every run in @running {
     run.task < @plan.tasks.size and suits(run.equipment, @plan.tasks[run.task], @kitchen)
   }
+  // A task's pot has its own batch in it.
+  claim every run in @running {
+    if run.equipment.pot is some(pot) {
+      pot < @pot_batches.size
+        and run.task < @plan.tasks.size
+        and @pot_batches[pot] == @plan.tasks[run.task].batch
+    }
+  }
 
 pub Cooking is store.Row
 
@@ -106,6 +114,13 @@ fn Cooking.equipment_for(self, task: Task) -> Equipment? {
 
 // Returns false, and changes nothing, if the task isn't ready or something that it needs is in use.
 pub fn Cooking.start(edit self, id: TaskId, now: Moment) -> Bool {
+  // Nothing is added before the setting aside that it waits for is done.
+  claim if result and @plan.tasks[id].after is some(earlier) { @done[earlier] is not none }
+
+  // No batch is put in a pot that another is waiting in.
+  claim every pot, batch in old @pot_batches { batch is none or @pot_batches[pot] == batch }
+  claim if result { @is_running(id) } else { identical(self, old self) }
+
   if not @is_ready(id) { return false }
   task = @plan.tasks[id]
   equipment = @equipment_for(task) else return false
@@ -122,6 +137,12 @@ pub fn Cooking.start(edit self, id: TaskId, now: Moment) -> Bool {
 
 // Returns false if the task isn't running.
 pub fn Cooking.finish(edit self, id: TaskId, now: Moment) -> Bool {
+  // A pot is only emptied by filling the tins from it.
+  claim every pot, batch in old @pot_batches {
+    @pot_batches[pot] == batch
+      or (@plan.tasks[id].action is :fill and batch == @plan.tasks[id].batch)
+  }
+
   at = @running.find_where(run => run.task == id) else return false
   run = @running.remove(at)
   if @plan.tasks[id].action is :fill and run.equipment.pot is some(pot) { @pot_batches[pot] = none }

@@ -4,7 +4,14 @@ import ./cooking { Cooking, Run }
 import ./plan { Plan, TaskId }
 
 // `runs` has every task's past or expected run, by its id. `next` is the first one to start.
-pub data Forecast { runs: List<Run>, next: TaskId?, ready_at: Moment }
+pub type Forecast {
+  pub readonly runs: List<Run>,
+  pub readonly next: TaskId?,
+  pub readonly ready_at: Moment,
+}
+  // `ready_at` is when the last task ends.
+  claim every run in @runs { run.end <= @ready_at }
+  claim any run in @runs { run.end == @ready_at }
 
 // Which task goes first when several could. Each of these wins on some days, so all are tried.
 type Policy = longest_first | pots_first | simmering_first

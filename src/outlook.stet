@@ -21,9 +21,21 @@ pub Outlook is Json
 const safe_margin = 10m
 
 pub fn of(guide: Guide) -> Outlook {
+  // While there's work left, she's told that she's late exactly if a task would end after pickup.
+  claim if not guide.cooking.is_finished() {
+    (result.status is :late) == any run in guide.forecast.runs { run.end > guide.day.pickup }
+  }
+
+  claim if result.status is :late { result.warning is not none and result.minutes_late >= 1 }
+
   (pickup, ready_at) = (guide.day.pickup, guide.forecast.ready_at)
   status = status_of(guide.cooking.is_finished(), ready_at, pickup)
-  minutes_late = if ready_at > pickup { (ready_at - pickup).seconds().ceil_div(60) } else { 0 }
+  minutes_late = if ready_at > pickup {
+    (ready_at - pickup).micros().ceil_div(1m.micros())
+  } else {
+    0
+  }
+
   tins = late_tins(guide)
   warning: Text? = match status {
     :late => "Running {minutes_late.with_noun("minute", "minutes")} late: "
