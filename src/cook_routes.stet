@@ -37,7 +37,7 @@ fn list(_: Coordinator, paging: Paging) -> Cooks {
 
 fn remove(caller: Coordinator, request: Request, cook: Str) -> Response {
   database.write(request, caller, (state, tx) => refusal.as_conflict(() => {
-    member = error.found(tx.members.by_name(cook))
+    member = error.found(tx.members.any_by_name(cook))
     if member.id == tx.user_id { fail error.forbidden("the coordinator can't remove herself") }
 
     coming = state.days.all().under(member.id).from((member.id, local_time.date_at(tx.now)))

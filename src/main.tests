@@ -439,6 +439,16 @@ test "the first and last dates of the calendar can be planned" with scenarios {
   })
 }
 
+test "the coordinator can find a cook whose name is an email address" with scenarios {
+  with_server(() => {
+    (meera, _) = (coordinator_with_recipes(), new_cook("asha@example.com"))
+    day = "/cooks/asha@example.com/days/2027-03-02"
+    expect meera.put(day, thirty_tins()).status() == 200 and meera.get(day).status() == 200
+    expect meera.delete(day).status() == 204
+    expect meera.delete("/cooks/asha@example.com").status() == 204
+  })
+}
+
 // The next two tests find each route by themselves. To them, each cook is a customer.
 fn set_up_cook(name: Str) -> Customer {
   (cook, spare) = (new_cook(name), log_in(name))

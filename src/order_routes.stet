@@ -22,7 +22,7 @@ pub fn add_routes(edit router: http.Router<Text>) {
 data OrdersReply is Json { start: Text, pickup: Text, orders: List<Order> }
 
 fn show(caller: Coordinator, request: Request, cook: Str, date: Date) -> OrdersReply {
-  member = error.found(database.members().by_name(cook))
+  member = error.found(database.members().any_by_name(cook))
   database.read(request, state => {
     day = access.overseer_for(caller, member.id).day(state, date)
     OrdersReply {
@@ -47,7 +47,7 @@ fn save(caller: Coordinator, request: Request, cook: Str, date: Date, new: NewOr
   }
 
   database.write(request, caller, (state, tx) => refusal.as_conflict(() => {
-    member = error.found(tx.members.by_name(cook))
+    member = error.found(tx.members.any_by_name(cook))
     viewer = access.overseer_for(caller, member.id)
     var day = viewer.find_day(state, date) else Day(start, pickup, new.orders)
     day.revise(start, pickup, new.orders)
@@ -73,7 +73,7 @@ fn check_spelling(state: State, orders: [Order]) {
 
 fn delete(caller: Coordinator, request: Request, cook: Str, date: Date) -> Response {
   database.write(request, caller, (state, tx) => {
-    member = error.found(tx.members.by_name(cook))
+    member = error.found(tx.members.any_by_name(cook))
     if not state.days.has((member.id, date)) { fail error.not_found() }
     state.days.remove((member.id, date))
     http.empty(204)
