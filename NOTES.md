@@ -6,6 +6,13 @@
 - **Who decides which cook gets an order?** Here the coordinator does.
 - **May orders change once cooking has begun?** Here they may not, since food that's in a pot can't
   be divided again. The pickup time may.
+- **Is "garlic paste" garlic?** Here it isn't. Ingredients match by their whole name, ignoring case
+  and spacing, so recipes have to use one name for one thing.
+- **Does putting a pot on to simmer take hands?** Here it doesn't, and nor does turning it off. A
+  recipe should give anything that takes real time a `mix` or `stir` step of its own.
+- **Will any pot do?** Here it will, if it's large enough. A griddle or a pressure cooker can't be
+  told apart from other pots.
+- **May anyone sign up as a cook?** Here they may, but they see nothing until they're given orders.
 
 ## Rules that must always hold
 1. No burner, pot or pair of hands is given two tasks at once.
@@ -16,3 +23,27 @@
 5. If the work that's left won't be done by pickup, the cook is told now.
 6. A cook sees and changes only her own kitchen and days, and only the coordinator enters recipes
    and orders.
+
+## Other rules
+- An order's `without` covers every dish in its tin. It's refused if one of those dishes can't do
+  without the ingredient, or if no recipe at all has it, which is likely a misspelling.
+- A day's start and pickup are both on its date. Orders that the cook's kitchen can't make are
+  refused, but orders that would only be late are accepted, with a warning.
+- Until her first task starts, a day follows the current recipes and kitchen, so its tasks' ids may
+  change. After that it keeps the ones that it began with, unless she resets it.
+- A recipe can't be deleted, or an ingredient made compulsory, while orders for today or later that
+  haven't been begun need it otherwise. A change of kitchen is always accepted, and a day that it
+  makes impossible shows why, to the cook and in the overview.
+- A dish is divided evenly, into batches of whichever pot's size gets the tins ready soonest.
+- A batch takes the smallest empty pot that fits, and keeps it until its tins are filled.
+- Portions that differ in a recipe's first step start as separate batches, with no setting aside.
+- A step is never skipped, even if all that it adds is left out.
+- Setting aside takes a minute. Filling takes ten seconds a portion, and a minute to rinse the pot.
+- The cook may start any task that's ready and has its equipment free, even early, and not only the
+  one that's offered. Doing so ends any delay that she reported for herself.
+- A task keeps its equipment until it's reported done. If it's overdue, the forecast expects it to end
+  at any moment, and a delay is counted from now.
+- Finishing exactly at pickup isn't late.
+- A cook has to finish or reset one day before she starts another.
+- The coordinator may delete a day at any time. She can't remove herself, or a cook who has orders for
+  today or later. Removing a cook deletes her kitchen and past days, which are otherwise kept.

@@ -20,3 +20,7 @@ pub Name is Shown, FromText {
 
 expect Name.read(" Green  Chilli ") == Name.read("green chilli")
 expect Name.read(" ") is none and Name.read("a".repeat(101)) is none
+
+test "a name reads back as itself, as it has to once it's stored" (text: Text) {
+  if Name.read(text) is some(name) { expect Name.read(name.text()) == name }
+}
