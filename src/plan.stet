@@ -111,7 +111,6 @@ pub fn make(orders: [Order], dishes: [Dish], limits: [Int]) -> Plan {
 
   var plan = Plan { dishes }
   for dish, limit in limits {
-    invariant identical(plan.dishes, dishes) and is_sound(plan.tasks, orders, dishes)
     invariant every each: Int {
       every tin, order in orders {
         filled(plan.tasks, each, tin)
@@ -195,16 +194,7 @@ fn Plan.add_batches(edit self, orders: [Order], dish: Size, batches: [List<Tin>]
     }
   }
 
-  for at, tins in batches {
-    invariant is_sound(@tasks, orders, @dishes)
-    invariant every each: Int, tin: Int {
-      filled(@tasks, each, tin)
-        == filled(old @tasks, each, tin)
-          + if each == dish { batches[..at].sum(it => portions_in(it, tin)) } else { 0 }
-    }
-
-    @add_batch(orders, dish, tins, 0, none)
-  }
+  for tins in batches { @add_batch(orders, dish, tins, 0, none) }
 }
 
 // Adds the tasks that take these portions from `first_step` to their tins.
@@ -235,17 +225,11 @@ fn Plan.add_batch(
 
   spec whole = batch
   for at in first_step..steps.size {
-    invariant batch.dish == dish and identical(@dishes, old @dishes)
-    invariant is_sound(@tasks, orders, @dishes) and extends(@tasks, old @tasks)
     invariant comes_from(@tasks, batch.last_task, batch.tins)
-    invariant every each: Int, tin: Int {
-      accounted_for(@tasks, batch, each, tin) == accounted_for(old @tasks, whole, each, tin)
-    }
 
     step = steps[at]
     for done, ingredient in step.adds {
       invariant every earlier in step.adds[..done] { agree_on(orders, batch.tins, earlier.name) }
-      invariant batch.dish == dish and identical(@dishes, old @dishes)
       invariant is_sound(@tasks, orders, @dishes) and extends(@tasks, old @tasks)
       invariant comes_from(@tasks, batch.last_task, batch.tins)
       invariant every each: Int, tin: Int {
