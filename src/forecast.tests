@@ -1,6 +1,6 @@
-import ./kitchen { Kitchen, Label, Pot }
+import ./kitchen { Kitchen }
 import ./plan
-import ./samples { DrawnDay, Few, sample_kitchen, sample_menu, thirty_orders }
+import ./samples { DrawnDay, DrawnKitchen, Few, sample_kitchen, sample_menu, thirty_orders }
 
 const seven = Moment.epoch() + 7h
 
@@ -44,14 +44,8 @@ test "nothing starts during a pause" {
   expect of(dal_and_salad(), seven, seven + 1h).ready_at == seven + 1h + 34m + 40s
 }
 
-type OneOrTwo = Int where 1 <= it <= 2
-data DrawnKitchen { burners: OneOrTwo, hands: OneOrTwo, small_pots: Few }
-
 fn DrawnKitchen.cook(self, day: DrawnDay) -> Cooking {
-  pots = List.filled_by(@small_pots + 1, at => Pot { name: "pot {at}", ml: 1_500 - 300 * at })
-  burners = List.filled_by(@burners, at => Label("burner {at}"))
-  kitchen = Kitchen { burners, pots, pairs_of_hands: @hands }
-  Cooking(kitchen, plan.make(day.orders(), day.dishes(), [10, 4, 5]))
+  Cooking(@kitchen(), plan.make(day.orders(), day.dishes(), [10, 4, 5]))
 }
 
 // Checks a whole day's timetable against the spec, with no help from cooking.stet.

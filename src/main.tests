@@ -7,8 +7,11 @@ import server/request_search
 import server/scenarios {
   Reply, TestClient, anonymous, as_user, becomes_true, kill, move_clock, start, stored_rows, wait,
 }
+import ./audit { Reported, Shown, Timetable, Told }
+import ./day_view { DayView }
 import ./filling_list { FillingList }
-import ./samples { dal, home_kitchen, rice, salad, thirty_orders }
+import ./samples { DrawnDay, DrawnKitchen, Few, dal, home_kitchen, rice, salad, thirty_orders }
+import ./task_view { TaskView }
 
 // Meera is the coordinator.
 fn with_server(scenario: fn()) {
@@ -446,6 +449,136 @@ test "the coordinator can find a cook whose name is an email address" with scena
     expect meera.put(day, thirty_tins()).status() == 200 and meera.get(day).status() == 200
     expect meera.delete(day).status() == 204
     expect meera.delete("/cooks/asha@example.com").status() == 204
+  })
+}
+
+// What a cook does next. A `u8` chooses among the tasks that she might mean.
+type Move =
+  | follow_the_guide(Few)
+  | start(u8)
+  | finish(u8)
+  | delay(u8, Few)
+  | be_held_up(Few)
+  | wait(Few)
+  | reset
+  | crash
+
+type Moves = List<Move> where it.size <= 12
+
+// Waits for the next whole second, so that the server's clock reads the same as the test's.
+fn next_second() -> Moment {
+  now = Clock.now().round_down(1s) + 1s
+  wait(now - Clock.now() + 1ms)  // A wait is rounded down to a millisecond.
+  now
+}
+
+fn shown_to(cook: TestClient) -> Shown {
+  Shown {
+    day: json.decode<DayView>(cook.get(tuesday).body),
+    tasks: json.decode<Timetable>(cook.get("{tuesday}/tasks").body).tasks,
+    list: json.decode<FillingList>(cook.get("{tuesday}/tins").body),
+  }
+}
+
+// Returns false if it's refused, as it may be unless it was offered.
+fn Told.start_task(edit self, cook: TestClient, task: TaskView) -> Bool {
+  now = next_second()
+  reply = cook.post("{tuesday}/tasks/{task.id}/start", "")
+  if reply.status() == 409 { return false }
+  expect reply.status() == 200
+  @reports[task.id] = Reported { start: now, end: now + @length(task) }
+  @free_at = now
+  true
+}
+
+fn Told.finish_task(edit self, cook: TestClient, id: Size) {
+  now = next_second()
+  expect cook.post("{tuesday}/tasks/{id}/done", "").status() == 200
+  @reports[id] = Reported { start: @reports[id].start, end: now, is_done: true }
+}
+
+// Takes the offer, or finishes a task if that's due first.
+fn Told.follow(edit self, cook: TestClient) {
+  day = json.decode<DayView>(cook.get(tuesday).body)
+  due = day.running.first().map(task => audit.moment(task.end))
+  if day.next is some(next)
+      and (due is none or due is some(end) and audit.moment(next.start) < end) {
+    wait(max(audit.moment(next.start) - Clock.now(), 0s))
+    expect @start_task(cook, next)
+  } else if due is some(end) {
+    wait(max(end - Clock.now(), 0s))
+    @finish_task(cook, day.running[0].id)
+  }
+}
+
+fn Told.make_move(edit self, cook: TestClient, move: Move, shown: Shown, day_start: Moment) {
+  running = shown.day.running
+  match move {
+    :follow_the_guide(few) => for _ in 0..=6 * few { @follow(cook) }
+    :start(choice) => {
+      waiting = shown.tasks.filter(task => task.status is :waiting).first_items(4)
+      if not waiting.is_empty() { _ = @start_task(cook, waiting[Int(choice) % waiting.size]) }
+    }
+    :finish(choice) => if not running.is_empty() {
+      @finish_task(cook, running[Int(choice) % running.size].id)
+    }
+    :delay(choice, few) => if not running.is_empty() {
+      (id, minutes, now) = (running[Int(choice) % running.size].id, 1 + 9 * few, next_second())
+      expect cook.post("{tuesday}/tasks/{id}/delay", "\{\"minutes\":{minutes}\}").status() == 200
+      @reports[id].end = max(@reports[id].end, now) + 1m * minutes
+    }
+    :be_held_up(few) => {
+      (minutes, now) = (1 + 9 * few, next_second())
+      expect cook.post("{tuesday}/delay", "\{\"minutes\":{minutes}\}").status() == 200
+      @free_at = max(@free_at, now) + 1m * minutes
+    }
+    :wait(few) => wait(7m * few)
+    :reset => {
+      expect cook.delete("{tuesday}/progress").status() == 204
+      (@reports, @free_at) = (Map(), day_start)
+    }
+    :crash => {
+      kill()
+      start([])
+    }
+  }
+}
+
+test "whatever a cook reports, what she's shown keeps every rule" (
+  day: DrawnDay,
+  kitchen: DrawnKitchen,
+  hours: Few,
+  moves: Moves,
+) with scenarios {
+  set_time_limit(120s)
+  with_server(() => {
+    seven = audit.moment("2027-03-02T07:00:00+05:30")
+    var told = Told {
+      kitchen: kitchen.kitchen(),
+      dishes: day.dishes(),
+      orders: day.orders(),
+      pickup: seven + 1h * hours + 30m,
+      free_at: seven,
+    }
+
+    // The sample recipes make each flavor a known ingredient.
+    (meera, asha) = (coordinator_with_recipes(), sign_up("asha"))
+    expect asha.put("/kitchen", json.encode(told.kitchen)).status() == 200
+    for dish in told.dishes {
+      path = "/recipes/{dish.name.text().percent_encode()}"
+      expect meera.put(path, json.encode(dish.recipe)).status() == 200
+    }
+
+    orders = json.object().put("start", "07:00").put("pickup", "{(7 + hours).zero_pad(2)}:30")
+    expect meera.put(ashas_tuesday, orders.put("orders", told.orders).finish()).status() == 200
+    wait(seven - 5m - Clock.now())
+
+    for at in 0..=moves.size {
+      now = next_second()
+      shown = shown_to(asha)
+      told.audit(shown, now)
+      if moves.get(at) is some(move) { told.make_move(asha, move, shown, seven) }
+    }
   })
 }
 

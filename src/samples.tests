@@ -1,9 +1,9 @@
 // A kitchen and some recipes for the tests to share.
 import json
-import ./kitchen { Kitchen }
+import ./kitchen { Kitchen, Label, Pot }
 import ./name { Name }
 import ./order { Dish, Order, PortionCount }
-import ./recipe { Ingredient, Recipe, Step, Work }
+import ./recipe { Hundredths, Ingredient, Recipe, Step, Work }
 
 pub const home_kitchen = `
   {"burners":["left","right"],
@@ -64,7 +64,7 @@ pub fn sample_menu() -> List<Dish> {
 // Small days for generated tests. They draw on few names, so that orders and recipes overlap.
 pub type Flavor = garlic | onion | chilli
 pub type Few = Int where 0 <= it <= 4
-pub data DrawnStep { work: Work, minutes: Few, adds: Flavor?, also_adds: Flavor? }
+pub data DrawnStep { work: Work, minutes: Few, per_portion: Few, adds: Flavor?, also_adds: Flavor? }
 pub data DrawnOrder { portions: [Few; 3], without: Flavor?, also_without: Flavor? }
 pub type DrawnSteps = List<DrawnStep> where 1 <= it.size <= 5
 pub type DrawnOrders = List<DrawnOrder> where 1 <= it.size <= 8
@@ -74,20 +74,26 @@ fn names_of(first: Flavor?, second: Flavor?) -> List<Name> {
   [first, second].filter_map(flavor => flavor.map(it => named(it.name)))
 }
 
+// Each step has a text and an amount of its own, and most amounts don't divide evenly.
 pub fn DrawnDay.dishes(self) -> List<Dish> {
   List.filled_by(3, at => {
-    steps = @recipes[at].map(step => Step {
-      text: "Cook",
-      work: step.work,
-      minutes: 1 + 3 * step.minutes,
-      adds: names_of(step.adds, step.also_adds)
-        .map(name => Ingredient { name, amount: 1, unit: "g" }),
+    steps = List.filled_by(@recipes[at].size, number => {
+      step = @recipes[at][number]
+      amount = Hundredths.units(101 + 7 * number)
+      Step {
+        text: "Step {number}",
+        work: step.work,
+        minutes: 1 + 3 * step.minutes,
+        seconds_per_portion: 7 * step.per_portion,
+        adds: names_of(step.adds, step.also_adds)
+          .map(name => Ingredient { name, amount, unit: "g" }),
+      }
     })
 
-    optional = Flavor.all.map(flavor => named(flavor.name))
+    optional = steps.flat_map(step => step.adds.map(ingredient => ingredient.name))
     Dish {
       name: named("dish {at}"),
-      recipe: Recipe { serves: 4, ml_per_portion: 100 * (at + 1), optional, steps },
+      recipe: Recipe { serves: 4 + at, ml_per_portion: 100 * (at + 1), optional, steps },
     }
   })
 }
@@ -107,6 +113,15 @@ pub fn DrawnDay.orders(self) -> List<Order> {
       without: Set.of(names_of(tin.without, tin.also_without)),
     }
   })
+}
+
+pub type OneOrTwo = Int where 1 <= it <= 2
+pub data DrawnKitchen { burners: OneOrTwo, hands: OneOrTwo, small_pots: Few }
+
+pub fn DrawnKitchen.kitchen(self) -> Kitchen {
+  pots = List.filled_by(@small_pots + 1, at => Pot { name: "pot {at}", ml: 1_500 - 300 * at })
+  burners = List.filled_by(@burners, at => Label("burner {at}"))
+  Kitchen { burners, pots, pairs_of_hands: @hands }
 }
 
 pub fn sample_kitchen() -> Kitchen {
