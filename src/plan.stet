@@ -1,5 +1,7 @@
 // Turns a day's orders into tasks. Each dish is divided into batches, and a batch is divided again
 // just before an ingredient goes in that only some of its portions were ordered with.
+part plan_rules
+
 import ./name { Name }
 import ./order { Dish, Order }
 import ./recipe { Work }
@@ -35,71 +37,6 @@ const seconds_to_set_aside = 60
 const seconds_to_rinse = 60
 const seconds_to_fill_a_portion = 10
 
-// How many portions of a dish these tasks put in a tin.
-pub spec fn filled(tasks: [Task], dish: Int, tin: Int) -> Int {
-  tasks.sum(task => if task.dish == dish and task.action is :fill {
-    portions_in(task.tins, tin)
-  } else {
-    0
-  })
-}
-
-pub spec fn portions_in(tins: [Tin], tin: Int) -> Int { tins.count(each => each == tin) }
-
-pub spec fn refuses(orders: [Order], tin: Int, name: Name) -> Bool {
-  orders.get(tin) is some(order) and order.without.has(name)
-}
-
-// Either all of these portions were ordered without the ingredient, or none was.
-pub spec fn agree_on(orders: [Order], tins: [Tin], name: Name) -> Bool {
-  every a in tins {
-    every b in tins { refuses(orders, a, name) == refuses(orders, b, name) }
-  }
-}
-
-// A step's portions agree on each of its ingredients, and it asks for a pot with room for them all.
-pub spec fn suits_recipe(task: Task, orders: [Order], dishes: [Dish]) -> Bool {
-  dish = dishes.get(task.dish) else return false
-  recipe = dish.recipe
-  if task.pot_ml is some(ml) and ml != task.tins.size * recipe.ml_per_portion { return false }
-  if task.work.needs_pot and task.pot_ml is none { return false }
-  :cook(at) = task.action else return true
-  step = recipe.steps.get(at) else return false
-  task.work == step.work
-    and every ingredient in step.adds { agree_on(orders, task.tins, ingredient.name) }
-}
-
-// No portion joins a batch along the way, so it has only met what its own tasks added.
-pub spec fn comes_from(tasks: [Task], after: TaskId?, tins: [Tin]) -> Bool {
-  earlier = after else return true
-  earlier < tasks.size and every tin in tins { tasks[earlier].tins.has(tin) }
-}
-
-pub spec fn is_sound(tasks: [Task], orders: [Order], dishes: [Dish]) -> Bool {
-  every task in tasks {
-    suits_recipe(task, orders, dishes) and comes_from(tasks, task.after, task.tins)
-  }
-}
-
-spec fn extends(tasks: [Task], before: [Task]) -> Bool {
-  before.size <= tasks.size and every id, task in before { tasks[id].tins == task.tins }
-}
-
-// The batches add up to exactly the portions ordered.
-pub spec fn adds_up(tasks: [Task], orders: [Order], dishes: [Dish]) -> Bool {
-  every at, dish in dishes {
-    every tin, order in orders {
-      filled(tasks, at, tin) == (order.portions.get(dish.name) else 0)
-    }
-  }
-}
-
-pub spec fn is_plan_for(plan: Plan, orders: [Order], dishes: [Dish]) -> Bool {
-  identical(plan.dishes, dishes)
-    and is_sound(plan.tasks, orders, dishes)
-    and adds_up(plan.tasks, orders, dishes)
-}
-
 // `limits` has the most portions that one batch may have, for each dish.
 pub fn make(orders: [Order], dishes: [Dish], limits: [Int]) -> Plan {
   require limits.size == dishes.size
@@ -111,6 +48,7 @@ pub fn make(orders: [Order], dishes: [Dish], limits: [Int]) -> Plan {
 
   var plan = Plan { dishes }
   for dish, limit in limits {
+    invariant plan.is_sound_so_far(orders) and identical(plan.dishes, dishes)
     invariant every each: Int {
       every tin, order in orders {
         filled(plan.tasks, each, tin)
@@ -182,9 +120,55 @@ data Batch {
   is_in_pot: Bool = false,
 }
 
+// The tasks so far are sound, and the next batch's number hasn't been used.
+spec fn Plan.is_sound_so_far(self, orders: [Order]) -> Bool {
+  is_sound(@tasks, orders, @dishes) and every task in @tasks { task.batch < @batch_count }
+}
+
+// Only tasks of `batch`, and of newer batches, have been added since `before`.
+spec fn Plan.extends(self, before: Plan, batch: Size) -> Bool {
+  identical(@dishes, before.dishes)
+    and @batch_count >= before.batch_count
+    and before.tasks.is_prefix_of(@tasks)
+    and every id in before.tasks.size..@tasks.size {
+      @tasks[id].batch == batch or @tasks[id].batch >= before.batch_count
+    }
+}
+
+// The batch is just what its last task left, and `step` is its next.
+spec fn is_at(tasks: [Task], orders: [Order], batch: Batch, step: Int) -> Bool {
+  batch.tins.size > 0
+    and steps_had(tasks, batch.last_task) == step
+    and is_last_of(tasks, batch.number, batch.last_task)
+    and if batch.last_task is some(id) {
+      tasks.get(id) is some(last)
+        and last.dish == batch.dish
+        and leaves(last, batch.number, batch.tins, orders)
+        and (last.batch != batch.number or last.pot_ml is none or batch.is_in_pot)
+    }
+}
+
+proof fn later_tasks_change_no_steps(before: [Task], tasks: [Task], last: TaskId?) {
+  require before.is_prefix_of(tasks), last is none or last is some(id) and id < before.size
+  claim steps_had(tasks, last) == steps_had(before, last)
+
+  if last is some(id) { prove tasks[..id] == before[..id] }
+}
+
+proof fn stays_sound(tasks: [Task], task: Task, orders: [Order], dishes: [Dish]) {
+  require is_sound(tasks, orders, dishes)
+  require suits_recipe(task, orders, dishes), follows(tasks, task, orders, dishes)
+  claim is_sound(tasks + [task], orders, dishes)
+
+  unfold is_sound(tasks, orders, dishes)
+  unfold is_sound(tasks + [task], orders, dishes)
+  prove every id in 0..=tasks.size { (tasks + [task])[..id] == tasks[..id] }
+}
+
 fn Plan.add_batches(edit self, orders: [Order], dish: Size, batches: [List<Tin>]) {
-  proved require is_sound(@tasks, orders, @dishes)
-  claim if succeeds { is_sound(@tasks, orders, @dishes) }
+  proved require dish < @dishes.size
+  proved require @is_sound_so_far(orders) and every tins in batches { tins.size > 0 }
+  claim if succeeds { @is_sound_so_far(orders) }
   claim identical(@dishes, old @dishes)
   claim if succeeds {
     every each: Int, tin: Int {
@@ -206,9 +190,15 @@ fn Plan.add_batch(
   first_step: Size,
   after: TaskId?,
 ) {
-  proved require is_sound(@tasks, orders, @dishes) and comes_from(@tasks, after, tins)
+  proved require @is_sound_so_far(orders) and tins.size > 0
+  proved require steps_had(@tasks, after) == first_step
+  proved require dish < @dishes.size and first_step <= @dishes[dish].recipe.steps.size
+  proved require if after is some(id) {
+    @tasks.get(id) is some(last) and last.dish == dish and leaves(last, @batch_count, tins, orders)
+  }
+
   claim if succeeds {
-    is_sound(@tasks, orders, @dishes) and extends(@tasks, old @tasks)
+    @is_sound_so_far(orders) and @extends(old self, old @batch_count)
   }
 
   claim identical(@dishes, old @dishes)
@@ -225,13 +215,19 @@ fn Plan.add_batch(
 
   spec whole = batch
   for at in first_step..steps.size {
-    invariant comes_from(@tasks, batch.last_task, batch.tins)
+    invariant @is_sound_so_far(orders) and @extends(old self, old @batch_count)
+    invariant batch.dish == dish and batch.number == old @batch_count < @batch_count
+    invariant is_at(@tasks, orders, batch, at)
+    invariant every each: Int, tin: Int {
+      accounted_for(@tasks, batch, each, tin) == accounted_for(old @tasks, whole, each, tin)
+    }
 
     step = steps[at]
     for done, ingredient in step.adds {
       invariant every earlier in step.adds[..done] { agree_on(orders, batch.tins, earlier.name) }
-      invariant is_sound(@tasks, orders, @dishes) and extends(@tasks, old @tasks)
-      invariant comes_from(@tasks, batch.last_task, batch.tins)
+      invariant @is_sound_so_far(orders) and @extends(old self, old @batch_count)
+      invariant batch.dish == dish and batch.number == old @batch_count < @batch_count
+      invariant is_at(@tasks, orders, batch, at)
       invariant every each: Int, tin: Int {
         accounted_for(@tasks, batch, each, tin) == accounted_for(old @tasks, whole, each, tin)
       }
@@ -240,27 +236,33 @@ fn Plan.add_batch(
       @separate(orders, edit batch, at, ingredient.name)
     }
 
+    spec before = @tasks
     @add_task(edit batch, :cook(at), step.work, step.seconds_for(batch.tins.size))
+    proof stays_sound(before, @tasks[before.size], orders, @dishes)
   }
 
   rinsing = if batch.is_in_pot { seconds_to_rinse } else { 0 }
+  spec cooked = @tasks
   @add_task(edit batch, :fill, :prep, batch.tins.size * seconds_to_fill_a_portion + rinsing)
+  proof stays_sound(cooked, @tasks[cooked.size], orders, @dishes)
 }
 
 // If only some of the batch was ordered without this ingredient, that part becomes a new batch.
 fn Plan.separate(edit self, orders: [Order], edit batch: Batch, step: Size, name: Name) {
-  proved require is_sound(@tasks, orders, @dishes)
-    and comes_from(@tasks, batch.last_task, batch.tins)
+  proved require @is_sound_so_far(orders) and batch.number < @batch_count
+  proved require batch.dish < @dishes.size and step <= @dishes[batch.dish].recipe.steps.size
+  proved require is_at(@tasks, orders, batch, step)
   claim if succeeds {
-    is_sound(@tasks, orders, @dishes) and extends(@tasks, old @tasks)
+    @is_sound_so_far(orders) and @extends(old self, batch.number)
   }
 
   claim if succeeds {
-    comes_from(@tasks, batch.last_task, batch.tins) and agree_on(orders, batch.tins, name)
+    is_at(@tasks, orders, batch, step) and agree_on(orders, batch.tins, name)
   }
 
   claim every tin in batch.tins { (old batch.tins).has(tin) }
   claim identical(@dishes, old @dishes) and batch.dish == old batch.dish
+  claim batch.number == old batch.number
   claim if succeeds {
     every dish: Int, tin: Int {
       accounted_for(@tasks, batch, dish, tin) == accounted_for(old @tasks, old batch, dish, tin)
@@ -268,16 +270,22 @@ fn Plan.separate(edit self, orders: [Order], edit batch: Batch, step: Size, name
   }
 
   aside = batch.tins.filter(tin => orders[tin].without.has(name))
+  prove aside == batch.tins.filter(tin => refuses(orders, tin, name))
   if aside.is_empty() or aside.size == batch.tins.size { return }
 
   // Before the first step there's no food to set aside, so the two just start apart.
   if batch.last_task is not none {
     set_aside = SetAside { without: name, portions: aside.size, batch: @batch_count }
     @add_task(edit batch, :set_aside(set_aside), :prep, seconds_to_set_aside)
+    proof stays_sound(old @tasks, @tasks[@tasks.size - 1], orders, @dishes)
   }
 
   batch.tins.retain(tin => not orders[tin].without.has(name))
+  prove batch.tins == (old batch.tins).filter(tin => not refuses(orders, tin, name))
+  prove is_at(@tasks, orders, batch, step)
+  spec before = @tasks
   @add_batch(orders, batch.dish, aside, step, batch.last_task)
+  proof later_tasks_change_no_steps(before, @tasks, batch.last_task)
 }
 
 fn Plan.add_task(edit self, edit batch: Batch, take action: Action, work: Work, seconds: Int) {

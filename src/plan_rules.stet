@@ -1,0 +1,123 @@
+// What it means for a plan to be right. These are only used by claims.
+part of plan
+
+// How many portions of a dish these tasks put in a tin.
+pub spec fn filled(tasks: [Task], dish: Int, tin: Int) -> Int {
+  tasks.sum(task => if task.dish == dish and task.action is :fill {
+    portions_in(task.tins, tin)
+  } else {
+    0
+  })
+}
+
+pub spec fn portions_in(tins: [Tin], tin: Int) -> Int { tins.count(each => each == tin) }
+
+pub spec fn refuses(orders: [Order], tin: Int, name: Name) -> Bool {
+  orders.get(tin) is some(order) and order.without.has(name)
+}
+
+// Either all of these portions were ordered without the ingredient, or none was.
+pub spec fn agree_on(orders: [Order], tins: [Tin], name: Name) -> Bool {
+  every a in tins {
+    every b in tins { refuses(orders, a, name) == refuses(orders, b, name) }
+  }
+}
+
+// A task asks for the time and the equipment that its work takes, and for a pot with room for all
+// its portions. A step's portions agree on each of its ingredients. A setting aside names just as
+// many portions as were ordered without its ingredient, and they're some but not all of the batch.
+pub spec fn suits_recipe(task: Task, orders: [Order], dishes: [Dish]) -> Bool {
+  recipe = dishes.get(task.dish)?.recipe else return false
+  portions = task.tins.size
+  if portions == 0 { return false }
+  if task.pot_ml is some(ml) and ml != portions * recipe.ml_per_portion { return false }
+  if task.work.needs_pot and task.pot_ml is none { return false }
+  match task.action {
+    :cook(at) => recipe.steps.get(at) is some(step)
+      and task.work == step.work
+      and task.seconds == 60 * step.minutes + step.seconds_per_portion * portions
+      and every ingredient in step.adds { agree_on(orders, task.tins, ingredient.name) }
+    :set_aside(aside) => task.work is :prep
+      and task.seconds == 60
+      and aside.portions == task.tins.count(tin => refuses(orders, tin, aside.without))
+      and 0 < aside.portions < portions
+      and aside.batch != task.batch
+    :fill => task.work is :prep
+      and task.seconds == 10 * portions + if task.pot_ml is none { 0 } else { 60 }
+  }
+}
+
+// Whether `earlier` leaves this batch with just these portions. Only a setting aside changes them.
+pub spec fn leaves(earlier: Task, batch: Size, tins: [Tin], orders: [Order]) -> Bool {
+  match earlier.action {
+    :cook(_) => batch == earlier.batch and tins == earlier.tins
+    :set_aside(aside) => if batch == earlier.batch {
+      tins == earlier.tins.filter(tin => not refuses(orders, tin, aside.without))
+    } else {
+      batch == aside.batch
+        and tins == earlier.tins.filter(tin => refuses(orders, tin, aside.without))
+    }
+    :fill => false
+  }
+}
+
+// How many steps of its recipe some food has had, once the task `last` is done.
+pub spec fn steps_had(tasks: [Task], last: TaskId?) -> Int {
+  decreases tasks.size
+
+  id = last else return 0
+  task = tasks.get(id) else return 0
+  steps_had(tasks[..id], task.after) + if task.action is :cook(_) { 1 } else { 0 }
+}
+
+// A batch is one line of tasks, so its next task waits for its last, and no food is used twice.
+pub spec fn is_last_of(tasks: [Task], batch: Size, last: TaskId?) -> Bool {
+  every id, task in tasks {
+    if task.batch == batch {
+      last is some(at) and id <= at < tasks.size and tasks[at].batch == batch
+    }
+  }
+}
+
+// A task gets the food that the one it waits for left, in the same pot, and does the next step.
+// The tins are filled only after the last step.
+pub spec fn follows(before: [Task], task: Task, orders: [Order], dishes: [Dish]) -> Bool {
+  is_in_turn = match task.action {
+    :cook(at) => at == steps_had(before, task.after)
+    :set_aside(_) => true
+    :fill => dishes.get(task.dish) is some(dish)
+      and dish.recipe.steps.size == steps_had(before, task.after)
+  }
+
+  is_in_turn
+    and is_last_of(before, task.batch, task.after)
+    and if task.after is some(id) {
+      before.get(id) is some(earlier)
+        and earlier.dish == task.dish
+        and leaves(earlier, task.batch, task.tins, orders)
+        and (earlier.batch != task.batch or earlier.pot_ml is none or task.pot_ml is not none)
+    }
+}
+
+pub spec fn is_sound(tasks: [Task], orders: [Order], dishes: [Dish]) -> Bool {
+  opaque
+
+  every id, task in tasks {
+    suits_recipe(task, orders, dishes) and follows(tasks[..id], task, orders, dishes)
+  }
+}
+
+// The batches add up to exactly the portions ordered.
+pub spec fn adds_up(tasks: [Task], orders: [Order], dishes: [Dish]) -> Bool {
+  every at, dish in dishes {
+    every tin, order in orders {
+      filled(tasks, at, tin) == (order.portions.get(dish.name) else 0)
+    }
+  }
+}
+
+pub spec fn is_plan_for(plan: Plan, orders: [Order], dishes: [Dish]) -> Bool {
+  identical(plan.dishes, dishes)
+    and is_sound(plan.tasks, orders, dishes)
+    and adds_up(plan.tasks, orders, dishes)
+}
