@@ -49,10 +49,12 @@ pub fn make(orders: [Order], dishes: [Dish], limits: [Int]) -> Plan {
   var plan = Plan { dishes }
   for dish, limit in limits {
     invariant plan.is_sound_so_far(orders) and identical(plan.dishes, dishes)
-    invariant every each: Int {
-      every tin, order in orders {
-        filled(plan.tasks, each, tin)
-          == if 0 <= each < dish { order.portions.get(dishes[each].name) else 0 } else { 0 }
+    invariant every at, each in dishes {
+      every action: Action, tin: Int {
+        if is_to_come(action, each, 0) {
+          handled(plan.tasks, at, action, tin)
+            == if at < dish { ordered(orders, each.name, tin) } else { 0 }
+        }
       }
     }
 
@@ -64,14 +66,12 @@ pub fn make(orders: [Order], dishes: [Dish], limits: [Int]) -> Plan {
 }
 
 fn portions_of(orders: [Order], dish: Name) -> List<Tin> {
-  claim every tin, order in orders {
-    portions_in(result, tin) == (order.portions.get(dish) else 0)
-  }
+  claim every tin: Int { portions_in(result, tin) == ordered(orders, dish, tin) }
 
   var tins = List<Tin>()
   for tin, order in orders {
-    invariant every each, other in orders {
-      portions_in(tins, each) == if each < tin { other.portions.get(dish) else 0 } else { 0 }
+    invariant every each: Int {
+      portions_in(tins, each) == if each < tin { ordered(orders, dish, each) } else { 0 }
     }
 
     tins.grow_by(order.portions.get(dish) else 0, tin)
@@ -106,9 +106,34 @@ pub fn goes_in(orders: [Order], tins: [Tin], name: Name) -> Bool {
   not tins.any(tin => orders[tin].without.has(name))
 }
 
-// The portions that have been planned into a tin, or are still in this batch.
-spec fn accounted_for(tasks: [Task], batch: Batch, dish: Int, tin: Int) -> Int {
-  filled(tasks, dish, tin) + if dish == batch.dish { portions_in(batch.tins, tin) } else { 0 }
+// The portions that have been planned for an action, or that `batch` will take to it from `step`.
+spec fn Plan.accounts_for(
+  self,
+  batch: Batch,
+  step: Int,
+  dish: Int,
+  action: Action,
+  tin: Int,
+) -> Int {
+  is_ahead = dish == batch.dish and @dishes.get(dish) is some(own) and is_to_come(action, own, step)
+  handled(@tasks, dish, action, tin) + if is_ahead { portions_in(batch.tins, tin) } else { 0 }
+}
+
+// No portion has been lost or repeated since the plan was `before`, and `whole` was at
+// `first_step`.
+spec fn Plan.carries_on(
+  self,
+  batch: Batch,
+  step: Int,
+  before: Plan,
+  whole: Batch,
+  first_step: Int,
+) -> Bool {
+  every dish: Int, action: Action, tin: Int {
+    action is :set_aside(_)
+      or @accounts_for(batch, step, dish, action, tin)
+        == before.accounts_for(whole, first_step, dish, action, tin)
+  }
 }
 
 // A batch whose tasks are being written.
@@ -171,10 +196,15 @@ fn Plan.add_batches(edit self, orders: [Order], dish: Size, batches: [List<Tin>]
   claim if succeeds { @is_sound_so_far(orders) }
   claim identical(@dishes, old @dishes)
   claim if succeeds {
-    every each: Int, tin: Int {
-      filled(@tasks, each, tin)
-        == filled(old @tasks, each, tin)
-          + if each == dish { batches.sum(tins => portions_in(tins, tin)) } else { 0 }
+    every each: Int, action: Action, tin: Int {
+      action is :set_aside(_)
+        or handled(@tasks, each, action, tin)
+          == handled(old @tasks, each, action, tin)
+            + if each == dish and is_to_come(action, @dishes[dish], 0) {
+              batches.sum(tins => portions_in(tins, tin))
+            } else {
+              0
+            }
     }
   }
 
@@ -203,9 +233,15 @@ fn Plan.add_batch(
 
   claim identical(@dishes, old @dishes)
   claim if succeeds {
-    every each: Int, tin: Int {
-      filled(@tasks, each, tin)
-        == filled(old @tasks, each, tin) + if each == dish { portions_in(tins, tin) } else { 0 }
+    every each: Int, action: Action, tin: Int {
+      action is :set_aside(_)
+        or handled(@tasks, each, action, tin)
+          == handled(old @tasks, each, action, tin)
+            + if each == dish and is_to_come(action, @dishes[dish], first_step) {
+              portions_in(tins, tin)
+            } else {
+              0
+            }
     }
   }
 
@@ -218,9 +254,7 @@ fn Plan.add_batch(
     invariant @is_sound_so_far(orders) and @extends(old self, old @batch_count)
     invariant batch.dish == dish and batch.number == old @batch_count < @batch_count
     invariant is_at(@tasks, orders, batch, at)
-    invariant every each: Int, tin: Int {
-      accounted_for(@tasks, batch, each, tin) == accounted_for(old @tasks, whole, each, tin)
-    }
+    invariant @carries_on(batch, at, old self, whole, first_step)
 
     step = steps[at]
     for done, ingredient in step.adds {
@@ -228,9 +262,7 @@ fn Plan.add_batch(
       invariant @is_sound_so_far(orders) and @extends(old self, old @batch_count)
       invariant batch.dish == dish and batch.number == old @batch_count < @batch_count
       invariant is_at(@tasks, orders, batch, at)
-      invariant every each: Int, tin: Int {
-        accounted_for(@tasks, batch, each, tin) == accounted_for(old @tasks, whole, each, tin)
-      }
+      invariant @carries_on(batch, at, old self, whole, first_step)
 
       // allow(may-not-terminate): each batch that's set aside is smaller, and has one more ingredient that none of it wants
       @separate(orders, edit batch, at, ingredient.name)
@@ -263,11 +295,7 @@ fn Plan.separate(edit self, orders: [Order], edit batch: Batch, step: Size, name
   claim every tin in batch.tins { (old batch.tins).has(tin) }
   claim identical(@dishes, old @dishes) and batch.dish == old batch.dish
   claim batch.number == old batch.number
-  claim if succeeds {
-    every dish: Int, tin: Int {
-      accounted_for(@tasks, batch, dish, tin) == accounted_for(old @tasks, old batch, dish, tin)
-    }
-  }
+  claim if succeeds { @carries_on(batch, step, old self, old batch, step) }
 
   aside = batch.tins.filter(tin => orders[tin].without.has(name))
   prove aside == batch.tins.filter(tin => refuses(orders, tin, name))

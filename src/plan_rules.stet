@@ -1,13 +1,22 @@
 // What it means for a plan to be right. These are only used by claims.
 part of plan
 
-// How many portions of a dish these tasks put in a tin.
-pub spec fn filled(tasks: [Task], dish: Int, tin: Int) -> Int {
-  tasks.sum(task => if task.dish == dish and task.action is :fill {
+// How many of a tin's portions of a dish these tasks take through one step, or fill it with.
+pub spec fn handled(tasks: [Task], dish: Int, action: Action, tin: Int) -> Int {
+  tasks.sum(task => if task.dish == dish and task.action == action {
     portions_in(task.tins, tin)
   } else {
     0
   })
+}
+
+pub spec fn ordered(orders: [Order], dish: Name, tin: Int) -> Int {
+  orders.get(tin)?.portions.get(dish) else 0
+}
+
+// Whether every portion that has had `steps_had` steps of this dish still needs the action.
+pub spec fn is_to_come(action: Action, dish: Dish, steps_had: Int) -> Bool {
+  action is :fill or action is :cook(step) and steps_had <= step < dish.recipe.steps.size
 }
 
 pub spec fn portions_in(tins: [Tin], tin: Int) -> Int { tins.count(each => each == tin) }
@@ -107,11 +116,14 @@ pub spec fn is_sound(tasks: [Task], orders: [Order], dishes: [Dish]) -> Bool {
   }
 }
 
-// The batches add up to exactly the portions ordered.
+// At each step of each dish, and when the tins are filled, the batches add up to exactly the
+// portions ordered.
 pub spec fn adds_up(tasks: [Task], orders: [Order], dishes: [Dish]) -> Bool {
   every at, dish in dishes {
-    every tin, order in orders {
-      filled(tasks, at, tin) == (order.portions.get(dish.name) else 0)
+    every action: Action, tin: Int {
+      if is_to_come(action, dish, 0) {
+        handled(tasks, at, action, tin) == ordered(orders, dish.name, tin)
+      }
     }
   }
 }
