@@ -1,5 +1,7 @@
 // A plan being carried out in a kitchen. Only this module hands out burners, pots and hands, both
 // to the cook and to the forecast.
+part cooking_rules
+
 import server/store
 import ./kitchen { Kitchen }
 import ./plan { Plan, Task, TaskId }
@@ -57,6 +59,10 @@ fn suits(given: Equipment, task: Task, kitchen: Kitchen) -> Bool {
 }
 
 pub fn Cooking.new(take kitchen: Kitchen, take plan: Plan) -> Cooking {
+  claim if every task in result.plan.tasks { task.seconds >= 1 } {
+    every now: Moment { result.is_valid_at(now) }
+  }
+
   done = List.filled<Run?>(plan.tasks.size, none)
   pot_batches = List.filled<Size?>(kitchen.pots.size, none)
   Cooking { kitchen, plan, done, pot_batches }
@@ -120,6 +126,7 @@ pub fn Cooking.start(edit self, id: TaskId, now: Moment) -> Bool {
   // No batch is put in a pot that another is waiting in.
   claim every pot, batch in old @pot_batches { batch is none or @pot_batches[pot] == batch }
   claim if result { @is_running(id) } else { identical(self, old self) }
+  claim if (old self).is_valid_at(now) { @is_valid_at(now) }
 
   if not @is_ready(id) { return false }
   task = @plan.tasks[id]
@@ -143,6 +150,8 @@ pub fn Cooking.finish(edit self, id: TaskId, now: Moment) -> Bool {
       or (@plan.tasks[id].action is :fill and batch == @plan.tasks[id].batch)
   }
 
+  claim if (old self).is_valid_at(now) { @is_valid_at(now) }
+
   at = @running.find_where(run => run.task == id) else return false
   run = @running.remove(at)
   if @plan.tasks[id].action is :fill and run.equipment.pot is some(pot) { @pot_batches[pot] = none }
@@ -153,6 +162,8 @@ pub fn Cooking.finish(edit self, id: TaskId, now: Moment) -> Bool {
 // Makes a task due later than it was, or than now if it's overdue. Returns false if it isn't
 // running.
 pub fn Cooking.delay(edit self, id: TaskId, extra: Duration, now: Moment) -> Bool {
+  claim if (old self).is_valid_at(now) { @is_valid_at(now) }
+
   at = @running.find_where(run => run.task == id) else return false
   @running[at].end = max(@running[at].end, now) + extra
   true

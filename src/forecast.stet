@@ -1,5 +1,7 @@
 // Works out the rest of the day by playing it through on a copy of the Cooking. Nothing of this is
 // saved, so whatever the cook reports reshuffles all the work that's left.
+part forecast_rules
+
 import ./cooking { Cooking, Run }
 import ./plan { Plan, TaskId }
 
@@ -18,6 +20,8 @@ type Policy = longest_first | pots_first | simmering_first
 
 // No task is planned to start before `resume_at`.
 pub fn of(cooking: Cooking, now: Moment, resume_at: Moment) -> Forecast {
+  claim if cooking.is_valid_at(now) { result.is_of(cooking, now, resume_at) }
+
   forecasts = Policy.all.map(policy => play(cooking, ranks(cooking.plan, policy), now, resume_at))
   forecasts.min_by(forecast => forecast.ready_at) else panic("there are policies")
 }
@@ -49,6 +53,8 @@ fn ranks(plan: Plan, policy: Policy) -> List<(Int, Int)> {
 
 // Starts every task that can start, in order of rank, and then skips to when the next one ends.
 fn play(actual: Cooking, ranks: [(Int, Int)], now: Moment, resume_at: Moment) -> Forecast {
+  claim if actual.is_valid_at(now) { result.is_of(actual, now, resume_at) }
+
   tasks = actual.plan.tasks
   var followers = List.filled(tasks.size, List<TaskId>()), ready = List<TaskId>()
   for id, task in tasks {
@@ -58,11 +64,15 @@ fn play(actual: Cooking, ranks: [(Int, Int)], now: Moment, resume_at: Moment) ->
 
   var cooking = copy actual, clock = now, next: TaskId? = none
   loop {
+    invariant carries_on(cooking, clock, next, actual, now, resume_at)
+
     is_paused = clock < resume_at
     if not is_paused {
       ready.sort_by(id => (ranks[id], id))
       var waiting = List<TaskId>()
       for id in ready {
+        invariant carries_on(cooking, clock, next, actual, now, resume_at)
+
         if cooking.start(id, clock) { next = next else id } else { waiting.push(id) }
       }
 
@@ -72,7 +82,16 @@ fn play(actual: Cooking, ranks: [(Int, Int)], now: Moment, resume_at: Moment) ->
     var events = cooking.running.map(run => expected_end(run, now))
     if is_paused { events.push(resume_at) }
     clock = events.min() else break
-    for run in cooking.running.filter(run => expected_end(run, now) == clock) {
+    ending = cooking.running.filter(run => expected_end(run, now) == clock)
+    for run in ending {
+      invariant if actual.is_valid_at(now) {
+        every each in cooking.running {
+          every other in ending { each.task != other.task or each == other }
+        }
+      }
+
+      invariant carries_on(cooking, clock, next, actual, now, resume_at)
+
       _ = cooking.finish(run.task, clock)
       ready.extend(followers[run.task])
     }

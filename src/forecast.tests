@@ -81,6 +81,7 @@ test "whatever the cook has done so far, the rest gets done with nothing double-
   day: DrawnDay,
   kitchen: DrawnKitchen,
   moves: List<(u8, Few)>,
+  away: Few,
 ) {
   var cooking = kitchen.cook(day), now = seven
   for (choice, minutes) in moves {
@@ -94,7 +95,19 @@ test "whatever the cook has done so far, the rest gets done with nothing double-
     _ = cooking.finish(id, now) or cooking.start(id, now)
   }
 
-  check_timetable(of(cooking, now, now).runs, cooking.plan, cooking.kitchen)
+  resume_at = now + 6m * (away - 1)
+  runs = of(cooking, now, resume_at).runs
+  check_timetable(runs, cooking.plan, cooking.kitchen)
+  for id, run in runs {
+    if cooking.done[id] is some(past) {
+      expect run == past
+    } else if cooking.running.first_where(begun => begun.task == id) is some(begun) {
+      expect run.start == begun.start and run.end >= begun.end and run.end > now
+    } else {
+      expect run.start >= now and run.start >= resume_at
+      expect run.end - run.start == 1s * cooking.plan.tasks[id].seconds
+    }
+  }
 }
 
 test "a cook who takes each offer on time finishes when she was told, or sooner" (
