@@ -59,9 +59,7 @@ fn suits(given: Equipment, task: Task, kitchen: Kitchen) -> Bool {
 }
 
 pub fn Cooking.new(take kitchen: Kitchen, take plan: Plan) -> Cooking {
-  claim if every task in result.plan.tasks { task.seconds >= 1 } {
-    every now: Moment { result.is_valid_at(now) }
-  }
+  claim result.is_fresh()
 
   done = List.filled<Run?>(plan.tasks.size, none)
   pot_batches = List.filled<Size?>(kitchen.pots.size, none)

@@ -41,3 +41,8 @@ pub spec fn Cooking.is_valid_at(self, now: Moment) -> Bool {
         }
     }
 }
+
+// No task has been started.
+pub spec fn Cooking.is_fresh(self) -> Bool {
+  @running.is_empty() and every record in @done { record is none }
+}

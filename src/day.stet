@@ -1,6 +1,6 @@
 // One cook's work for one day, and what she reports about it.
 import server/store
-import ./cooking { Cooking }
+import ./cooking { Cooking, Run }
 import ./local_time
 import ./order { Orders }
 import ./plan { TaskId }
@@ -18,8 +18,26 @@ pub type Day {
   last_report: Moment? = none,
   away_until: Moment? = none,
 }
+  claim every method {
+    if (old self).is_valid() { @is_valid() }
+  }
+  // A delay of her own stands until she starts a task or resets the day.
+  claim every method except [start_task, reset] {
+    if (old @away_until) is some(until) {
+      @resume_at() >= until and @away_until is some(it) and it >= until
+    }
+  }
 
 pub Day is store.Row
+
+// Its plan is the one for its orders, and what she has reported makes sense. This isn't a claim on
+// each Day, which the store would test each time that it read one. See `State.rules`.
+pub spec fn Day.is_valid(self) -> Bool {
+  cooking = @cooking else return true
+  cooking.plan.fills(@orders) and every now: Moment {
+    if now >= (@last_report else now) { cooking.is_valid_at(now) }
+  }
+}
 
 pub fn Day.new(start: Moment, pickup: Moment, take orders: Orders) -> Day {
   Day { start, pickup, orders }
@@ -55,9 +73,9 @@ pub fn Day.revise(edit self, start: Moment, pickup: Moment, orders: Orders) {
   @pickup = pickup
 }
 
-// `cooking` has to be made from this day's orders.
 pub fn Day.begin(edit self, take cooking: Cooking) {
   require not @has_begun()
+  proved require cooking.plan.fills(@orders) and cooking.is_fresh()
 
   @cooking = cooking
 }
@@ -87,11 +105,26 @@ pub fn Day.finish_task(edit self, id: TaskId, clock: Moment) {
 }
 
 pub fn Day.delay_task(edit self, id: TaskId, extra: Duration, clock: Moment) {
+  // The task is due `extra` after it was, or after now if it's overdue.
+  claim if succeeds and (old self).is_valid() {
+    (old @cooking) is some(before)
+      and @cooking is some(after)
+      and before.is_running(id)
+      and after.running == before.running.map(run => if run.task == id {
+        Run { ..run, end: max(run.end, (old self).time_at(clock)) + extra }
+      } else {
+        run
+      })
+  }
+
   @report(clock, (cooking, now) => if not cooking.delay(id, extra, now) { fail not_running() })
 }
 
 // The cook herself is held up. What's on the stove goes on, but nothing new starts.
 pub fn Day.pause(edit self, extra: Duration, clock: Moment) {
+  require extra > 0s
+  claim @away_until == max((old self).time_at(clock), (old self).resume_at()) + extra
+
   @away_until = max(@time_at(clock), @resume_at()) + extra
 }
 

@@ -23,7 +23,19 @@ pub fn Guide.new(state: State, viewer: Viewer, date: Date, clock: Moment) -> Gui
 
 // Plans the day from the kitchen and the recipes as they are now.
 pub fn fresh_plan(state: State, viewer: Viewer, day: Day) -> Cooking {
-  dishes = order.dishes_in(day.orders).map(name => state.dish_for(day.orders, name))
+  claim if succeeds { result.plan.fills(day.orders) and result.is_fresh() }
+  claim if succeeds { viewer.kitchen(state) == result.kitchen }
+
+  // Each dish is made by the recipe of its name, and goes without only what that allows.
+  claim if succeeds {
+    every dish in result.plan.dishes {
+      state.recipes.row(dish.name.text()) == dish.recipe and order.allows(dish, day.orders)
+    }
+  }
+
+  names = order.dishes_in(day.orders)
+  dishes = names.map(name => state.dish_for(day.orders, name))
+  prove dishes.map(dish => dish.name) == names
   kitchen = viewer.kitchen(state) else fail Refusal {
     reason: :no_kitchen,
     message: "The cook hasn't listed her burners and pots.",

@@ -36,6 +36,8 @@ pub fn dishes_in(orders: [Order]) -> List<Name> {
 
 // Fails if someone ordered this dish without an ingredient that it can't be made without.
 pub fn check_against(orders: [Order], dish: Name, recipe: Recipe) {
+  claim succeeds == allows(Dish { name: dish, recipe }, orders)
+
   for order in orders {
     if not order.portions.has(dish) { continue }
     for name in order.without {
@@ -51,3 +53,12 @@ pub fn check_against(orders: [Order], dish: Name, recipe: Recipe) {
 
 // A recipe that's on the day's menu.
 pub data Dish { name: Name, recipe: Recipe }
+
+// No one ordered the dish without an ingredient that it has to have.
+pub spec fn allows(dish: Dish, orders: [Order]) -> Bool {
+  every order in orders {
+    every name in order.without {
+      if order.portions.has(dish.name) and dish.recipe.has(name) { dish.recipe.optional.has(name) }
+    }
+  }
+}

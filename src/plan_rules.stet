@@ -133,3 +133,10 @@ pub spec fn is_plan_for(plan: Plan, orders: [Order], dishes: [Dish]) -> Bool {
     and is_sound(plan.tasks, orders, dishes)
     and adds_up(plan.tasks, orders, dishes)
 }
+
+// The plan is for just these orders: it has each dish that was ordered once, and is right for it.
+pub spec fn Plan.fills(self, orders: [Order]) -> Bool {
+  is_plan_for(self, orders, @dishes) and every order in orders {
+    every name, _ in order.portions { @dishes.count(dish => dish.name == name) == 1 }
+  }
+}

@@ -14,7 +14,9 @@ const search_budget = 1_000_000
 // Starts with the largest batches, and keeps each smaller size that gets the tins ready sooner.
 pub fn prepare(kitchen: Kitchen, orders: [Order], dishes: [Dish]) -> Cooking {
   claim if succeeds {
-    plan.is_plan_for(result.plan, orders, dishes) and result.kitchen == kitchen
+    plan.is_plan_for(result.plan, orders, dishes)
+      and result.kitchen == kitchen
+      and result.is_fresh()
   }
 
   choices = dishes.map(dish => batch_limits(kitchen, orders, dish))

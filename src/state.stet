@@ -59,6 +59,12 @@ pub fn State.knows_ingredient(self, name: Name) -> Bool {
 
 // Returns the recipe for a dish, or fails if these orders can't be filled from it.
 pub fn State.dish_for(self, orders: [Order], name: Name) -> Dish {
+  claim if succeeds {
+    result.name == name
+      and @recipes.row(name.text()) == result.recipe
+      and order.allows(result, orders)
+  }
+
   recipe = @recipes.get(name.text())
     else fail Refusal { reason: :no_recipe, message: "There is no recipe for {name}." }
   order.check_against(orders, name, recipe)
