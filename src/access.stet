@@ -40,6 +40,10 @@ pub fn Viewer.kitchen(self, state: State) -> Kitchen? {
 }
 
 pub fn Viewer.find_day(self, state: State, date: Date) -> Day? {
+  claim if result is some(day) {
+    state.day_at((@cook(), date)) is some(it) and identical(it, day)
+  }
+
   stored = try state.days.get((@cook(), date))
   stored.read(@reader)
 }

@@ -21,6 +21,7 @@ pub type Day {
   claim every method {
     if (old self).is_valid() { @is_valid() }
   }
+  claim every method except [revise] { @keeps_orders_of(old self) }
   // A delay of her own stands until she starts a task or resets the day.
   claim every method except [start_task, reset] {
     if (old @away_until) is some(until) {
@@ -37,6 +38,10 @@ pub spec fn Day.is_valid(self) -> Bool {
   cooking.plan.fills(@orders) and every now: Moment {
     if now >= (@last_report else now) { cooking.is_valid_at(now) }
   }
+}
+
+pub spec fn Day.keeps_orders_of(self, before: Day) -> Bool {
+  identical(@orders, before.orders) and @start == before.start and @pickup == before.pickup
 }
 
 pub fn Day.new(start: Moment, pickup: Moment, take orders: Orders) -> Day {

@@ -44,12 +44,37 @@ pub State is store.Tables
 
 pub const database = saved_state.Database<State>.new()
 
+// A stored day, for claims to read.
+pub spec fn State.day_at(self, key: (Text, Date)) -> Day? {
+  stored = try @days.row(key)
+  stored.read(private_rows.read_as(stored.owner))
+}
+
+// Every stored day has the plan for its own orders, and a record that makes sense.
+pub spec fn State.is_valid(self) -> Bool {
+  every key: (Text, Date) {
+    if @day_at(key) is some(day) { day.is_valid() }
+  }
+}
+
+// Each day has the orders and the times that it had before.
+spec fn State.keeps_orders_of(self, before: State) -> Bool {
+  every key: (Text, Date) {
+    if @day_at(key) is some(day) { before.day_at(key) is some(was) and day.keeps_orders_of(was) }
+  }
+}
+
+pub proof fn new_state_is_valid() { claim State {}.is_valid() }
+
 pub fn State.day_under_way(self, cook: Str) -> Date? {
   ((_, date), _) = try @days.find(it => it.under_way, cook)
   date
 }
 
 pub fn State.put_day(edit self, cook: Str, date: Date, take day: Day) {
+  claim @day_at((cook, date)) is some(it) and identical(it, old day)
+  claim @days.differs_only_at(old @days, (cook, date))
+
   @days.put((cook, date), Private(cook, day))
 }
 
@@ -87,19 +112,31 @@ pub State is saved_state.Stored {
     is_coordinator = tx.role >= coordinator_role
 
     by_coordinator = recipes.all_changes(before.recipes, (_, _, _) => is_coordinator)
-    tx.guard_rule("only the coordinator can change a recipe", by_coordinator)
+    kept_by_coordinator = tx.keeps_rule("only the coordinator can change a recipe", by_coordinator)
+    proved require kept_by_coordinator
 
     own_kitchen = kitchens.all_changes(before.kitchens, (cook, _, row) => {
       cook == tx.user_id and (row is none or row?.owner == cook)
     })
 
-    tx.guard_rule("a cook can change only her own kitchen", own_kitchen)
+    kept_own_kitchen = tx.keeps_rule("a cook can change only her own kitchen", own_kitchen)
+    proved require kept_own_kitchen
 
     own_days = days.all_changes(before.days, ((cook, _), old_row, row) => {
       may_edit = is_coordinator or (cook == tx.user_id and old_row is not none)
       may_edit and (row is none or row?.owner == cook)
     })
 
-    tx.guard_rule("only the coordinator adds a day, and only she or its cook changes it", own_days)
+    kept_own_days = tx.keeps_rule(
+      "only the coordinator adds a day, and only she or its cook changes it",
+      own_days,
+    )
+    proved require kept_own_days
+
+    // These are proved of every change, and aren't checked as the server runs.
+    if not tx.skips_proof {
+      proved require if before.is_valid() { after.is_valid() }
+      proved require is_coordinator or after.keeps_orders_of(before)
+    }
   }
 }
