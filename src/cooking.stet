@@ -124,6 +124,8 @@ pub fn Cooking.start(edit self, id: TaskId, now: Moment) -> Bool {
   // No batch is put in a pot that another is waiting in.
   claim every pot, batch in old @pot_batches { batch is none or @pot_batches[pot] == batch }
   claim if result { @is_running(id) } else { identical(self, old self) }
+  claim result == (old self).can_start(id)
+  claim if result { @has_started(old self, id, now) }
   claim if (old self).is_valid_at(now) { @is_valid_at(now) }
 
   if not @is_ready(id) { return false }
@@ -148,6 +150,8 @@ pub fn Cooking.finish(edit self, id: TaskId, now: Moment) -> Bool {
       or (@plan.tasks[id].action is :fill and batch == @plan.tasks[id].batch)
   }
 
+  claim result == (old self).is_running(id)
+  claim if result { @has_finished(old self, id, now) } else { identical(self, old self) }
   claim if (old self).is_valid_at(now) { @is_valid_at(now) }
 
   at = @running.find_where(run => run.task == id) else return false
@@ -160,6 +164,8 @@ pub fn Cooking.finish(edit self, id: TaskId, now: Moment) -> Bool {
 // Makes a task due later than it was, or than now if it's overdue. Returns false if it isn't
 // running.
 pub fn Cooking.delay(edit self, id: TaskId, extra: Duration, now: Moment) -> Bool {
+  claim result == (old self).is_running(id)
+  claim if result { @has_delayed(old self, id, extra, now) } else { identical(self, old self) }
   claim if (old self).is_valid_at(now) { @is_valid_at(now) }
 
   at = @running.find_where(run => run.task == id) else return false

@@ -46,3 +46,62 @@ pub spec fn Cooking.is_valid_at(self, now: Moment) -> Bool {
 pub spec fn Cooking.is_fresh(self) -> Bool {
   @running.is_empty() and every record in @done { record is none }
 }
+
+pub spec fn Cooking.is_waiting(self, id: Int) -> Bool {
+  @done.get(id) is some(none) and every run in @running { run.task != id }
+}
+
+// The task's turn has come, and all that it needs is free. A batch that's in a pot has to use that.
+pub spec fn Cooking.can_start(self, id: Int) -> Bool {
+  task = @plan.tasks.get(id) else return false
+  own_pot = @pot_batches.find(some(task.batch))
+  @is_waiting(id)
+    and (if task.after is some(earlier) { @done.get(earlier) is some(some(_)) })
+    and (if task.work.needs_hands {
+      any pair in 0..@kitchen.pairs_of_hands {
+        every run in @running { run.equipment.hands != pair }
+      }
+    })
+    and (if task.work.needs_burner {
+      any burner in 0..@kitchen.burners.size {
+        every run in @running { run.equipment.burner != burner }
+      }
+    })
+    and if task.pot_ml is some(ml) {
+      any at, pot in @kitchen.pots {
+        ml <= pot.ml
+          and (own_pot == at or own_pot is none and @pot_batches.get(at) is some(none))
+          and every run in @running { run.equipment.pot != at }
+      }
+    }
+}
+
+// These three say what a report changes in the record of the tasks, which is nothing else.
+pub spec fn Cooking.has_started(self, before: Cooking, id: Int, now: Moment) -> Bool {
+  run = @running.last() else return false
+  task = before.plan.tasks.get(id) else return false
+  run.task == id
+    and run.start == now
+    and run.end == now + Duration.from_seconds(task.seconds)
+    and @running == before.running + [run]
+    and @done == before.done
+}
+
+pub spec fn Cooking.has_finished(self, before: Cooking, id: Int, now: Moment) -> Bool {
+  at = before.running.find_where(run => run.task == id) else return false
+  @running == before.running.without(at)
+    and @done == before.done.with_item_at(id, Run { ..before.running[at], end: now })
+}
+
+pub spec fn Cooking.has_delayed(
+  self,
+  before: Cooking,
+  id: Int,
+  extra: Duration,
+  now: Moment,
+) -> Bool {
+  at = before.running.find_where(run => run.task == id) else return false
+  run = before.running[at]
+  @running == before.running.with_item_at(at, Run { ..run, end: max(run.end, now) + extra })
+    and @done == before.done
+}

@@ -1,6 +1,6 @@
 // One cook's work for one day, and what she reports about it.
 import server/store
-import ./cooking { Cooking, Run }
+import ./cooking { Cooking }
 import ./local_time
 import ./order { Orders }
 import ./plan { TaskId }
@@ -54,6 +54,8 @@ pub fn Day.is_under_way(self) -> Bool { @cooking is some(cooking) and not cookin
 
 // The day's time never runs backward, even if the machine's clock is set back.
 pub fn Day.time_at(self, clock: Moment) -> Moment {
+  claim result.seconds() >= clock.seconds() and (result <= clock or result == @last_report)
+
   now = local_time.whole_second(clock)
   max(now, @last_report else now)
 }
@@ -67,6 +69,8 @@ pub fn Day.resume_at(self) -> Moment {
 pub fn Day.revise(edit self, start: Moment, pickup: Moment, orders: Orders) {
   // Food that's in a pot can't be divided again.
   claim if (old self).has_begun() { @orders == old @orders }
+  claim fails == ((old self).has_begun() and orders != old @orders)
+  claim if succeeds { @orders == orders and @start == start and @pickup == pickup }
 
   if not @has_begun() {
     @orders = orders
@@ -89,6 +93,11 @@ pub fn Day.begin(edit self, take cooking: Cooking) {
 pub fn Day.reset(edit self) { self = Day(@start, @pickup, @orders) }
 
 pub fn Day.start_task(edit self, id: TaskId, clock: Moment) {
+  claim succeeds == ((old @cooking)?.can_start(id) == true)
+  claim if succeeds and (old @cooking) is some(was) {
+    @cooking?.has_started(was, id, (old self).time_at(clock)) == true
+  }
+
   @report(clock, (cooking, now) => {
     if not cooking.is_ready(id) {
       fail Refusal { reason: :not_ready, message: "That isn't the next task for its batch." }
@@ -106,20 +115,18 @@ pub fn Day.start_task(edit self, id: TaskId, clock: Moment) {
 }
 
 pub fn Day.finish_task(edit self, id: TaskId, clock: Moment) {
+  claim succeeds == ((old @cooking)?.is_running(id) == true)
+  claim if succeeds and (old @cooking) is some(was) {
+    @cooking?.has_finished(was, id, (old self).time_at(clock)) == true
+  }
+
   @report(clock, (cooking, now) => if not cooking.finish(id, now) { fail not_running() })
 }
 
 pub fn Day.delay_task(edit self, id: TaskId, extra: Duration, clock: Moment) {
-  // The task is due `extra` after it was, or after now if it's overdue.
-  claim if succeeds and (old self).is_valid() {
-    (old @cooking) is some(before)
-      and @cooking is some(after)
-      and before.is_running(id)
-      and after.running == before.running.map(run => if run.task == id {
-        Run { ..run, end: max(run.end, (old self).time_at(clock)) + extra }
-      } else {
-        run
-      })
+  claim succeeds == ((old @cooking)?.is_running(id) == true)
+  claim if succeeds and (old @cooking) is some(was) {
+    @cooking?.has_delayed(was, id, extra, (old self).time_at(clock)) == true
   }
 
   @report(clock, (cooking, now) => if not cooking.delay(id, extra, now) { fail not_running() })

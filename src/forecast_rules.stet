@@ -1,10 +1,6 @@
 // What it means for a forecast to be right. These are only used by claims.
 part of forecast
 
-pub spec fn is_waiting(actual: Cooking, id: Int) -> Bool {
-  actual.done.get(id) is some(none) and every run in actual.running { run.task != id }
-}
-
 // What's done stays as it was reported. What's running keeps its equipment, and ends when it's due,
 // or a second from now if that's later. The rest starts no sooner than now or than `resume_at`, and
 // takes just as long as the plan says.
@@ -14,7 +10,7 @@ pub spec fn is_true_to(run: Run, actual: Cooking, now: Moment, resume_at: Moment
     and (every begun in actual.running {
       if begun.task == run.task { run == Run { ..begun, end: max(begun.end, now + 1s) } }
     })
-    and if is_waiting(actual, run.task) {
+    and if actual.is_waiting(run.task) {
       run.start >= now
         and run.start >= resume_at
         and run.end == run.start + Duration.from_seconds(task.seconds)
@@ -35,8 +31,8 @@ pub spec fn is_timetable(runs: [Run], actual: Cooking) -> Bool {
 
 // While any task is waiting one of them is offered, and none of the others starts before it.
 pub spec fn Forecast.offers_the_first(self, actual: Cooking) -> Bool {
-  (if @next is some(id) { is_waiting(actual, id) }) and every id, run in @runs {
-    if is_waiting(actual, id) {
+  (if @next is some(id) { actual.is_waiting(id) }) and every id, run in @runs {
+    if actual.is_waiting(id) {
       @next is some(first) and @runs.get(first) is some(offer) and offer.start <= run.start
     }
   }
@@ -74,14 +70,14 @@ spec fn carries_on(
         and is_after(run, next, played, clock, actual)
         and clock <= max(run.end, now + 1s)
     })
-    and (every begun in actual.running { not is_waiting(played, begun.task) })
-    and if next is some(id) { is_waiting(actual, id) and not is_waiting(played, id) }
+    and (every begun in actual.running { not played.is_waiting(begun.task) })
+    and if next is some(id) { actual.is_waiting(id) and not played.is_waiting(id) }
 }
 
 // If only `played` has started this run, it did so by `clock`, and no sooner than it started
 // `next`.
 spec fn is_after(run: Run, next: TaskId?, played: Cooking, clock: Moment, actual: Cooking) -> Bool {
-  if not is_waiting(actual, run.task) { return true }
+  if not actual.is_waiting(run.task) { return true }
   first = next else return false
   run.start <= clock
     and (if played.done.get(first) is some(some(offer)) { offer.start <= run.start })
