@@ -10,9 +10,27 @@ import ./refusal { Refusal }
 import ./state { State }
 
 // `waiting_for` is another day that she's still cooking for.
-pub data Guide { day: Day, cooking: Cooking, forecast: Forecast, now: Moment, waiting_for: Date? }
+pub type Guide {
+  pub readonly day: Day,
+  pub readonly cooking: Cooking,
+  pub readonly forecast: Forecast,
+  pub readonly now: Moment,
+  pub readonly waiting_for: Date?,
+}
+  // Every view is made from a Guide, so these are true of all that a cook is shown. That each
+  // stored day is valid is proved in `State.rules`.
+  claim if @day.is_valid() { @cooking.plan.fills(@day.orders) }
+  claim if @day.is_valid() { @forecast.is_of(@cooking, @now, @day.resume_at()) }
+  claim if @day.cooking is some(begun) { identical(@cooking, begun) } else { @cooking.is_fresh() }
 
 pub fn Guide.new(state: State, viewer: Viewer, date: Date, clock: Moment) -> Guide {
+  claim if succeeds {
+    state.day_at((viewer.cook(), date)) is some(stored) and identical(result.day, stored)
+  }
+
+  claim if succeeds { result.now == result.day.time_at(clock) }
+  claim if succeeds and state.is_valid() { result.day.is_valid() }
+
   day = viewer.day(state, date)
   cooking = day.cooking else fresh_plan(state, viewer, day)
   now = day.time_at(clock)

@@ -32,6 +32,40 @@ pub data TaskView {
 pub TaskView is Json
 
 pub fn of(guide: Guide, id: TaskId) -> TaskView {
+  spec planned = guide.cooking.plan.tasks[id]
+  spec on_menu = guide.cooking.plan.dishes[planned.dish]
+  claim result.id == id and result.dish == on_menu.name and result.portions == planned.tins.size
+  claim result.batch == planned.batch + 1
+  claim result.start == local_time.text(guide.forecast.runs[id].start)
+  claim result.end == local_time.text(guide.forecast.runs[id].end)
+  claim if planned.action is :cook(at) {
+    are_scaled(
+      result.add,
+      wanted(on_menu.recipe.steps[at].adds, guide.day.orders, planned.tins),
+      on_menu.recipe.serves,
+      result.portions,
+    )
+  } else {
+    result.add.is_empty() and result.leave_out.is_empty()
+  }
+
+  // No portion gets an ingredient that it was ordered without, and none misses any other.
+  claim if guide.day.is_valid() and planned.action is :cook(at) {
+    every tin in planned.tins {
+      every ingredient in on_menu.recipe.steps[at].adds {
+        is_refused = plan.refuses(guide.day.orders, tin, ingredient.name)
+        result.leave_out.has(ingredient.name) == is_refused
+          and result.add.any(added => added.name == ingredient.name) != is_refused
+      }
+    }
+  }
+
+  claim if planned.action is :fill {
+    share_out(result.fill, planned.tins, guide.day.orders)
+  } else {
+    result.fill.is_empty()
+  }
+
   kitchen = guide.cooking.kitchen
   task = guide.cooking.plan.tasks[id]
   dish = guide.cooking.plan.dishes[task.dish]
@@ -58,6 +92,26 @@ pub fn of(guide: Guide, id: TaskId) -> TaskView {
   }
 }
 
+// The ingredients that none of these portions was ordered without.
+spec fn wanted(ingredients: [Ingredient], orders: [Order], tins: [Tin]) -> [Ingredient] {
+  ingredients.filter(ingredient => every tin in tins {
+    not plan.refuses(orders, tin, ingredient.name)
+  })
+}
+
+// Each ingredient is listed in its own unit, with the least amount that gives `portions` their
+// share.
+spec fn are_scaled(add: [Measure], ingredients: [Ingredient], serves: Int, portions: Int) -> Bool {
+  add.size == ingredients.size and every at, added in add {
+    ingredients.get(at) is some(whole)
+      and added.name == whole.name
+      and added.unit == whole.unit
+      and (added.amount.units - 1) * serves
+        < whole.amount.units * portions
+        <= added.amount.units * serves
+  }
+}
+
 // Returns how much of each ingredient goes into these portions, and the names of those that don't.
 fn measure(
   orders: [Order],
@@ -75,6 +129,10 @@ fn measure(
   }
 
   claim result.0.size + result.1.size == ingredients.size
+  claim are_scaled(result.0, wanted(ingredients, orders, tins), recipe.serves, tins.size)
+  claim every ingredient in ingredients {
+    result.1.has(ingredient.name) or result.0.any(added => added.name == ingredient.name)
+  }
 
   var add = List<Measure>(), leave_out = List<Name>()
   for ingredient in ingredients {
@@ -108,10 +166,36 @@ fn instruction(guide: Guide, task: Task) -> Text {
   }
 }
 
+// Each tin is given just the portions that are its own, under its customer's name.
+pub spec fn share_out(helpings: [Helping], tins: [Tin], orders: [Order]) -> Bool {
+  (every helping in helpings {
+    helping.portions >= 1
+      and orders.get(helping.tin - 1) is some(order)
+      and helping.customer == order.customer
+  }) and every tin: Int { portions_for(helpings, tin) == plan.portions_in(tins, tin) }
+}
+
+pub spec fn portions_for(helpings: [Helping], tin: Int) -> Int {
+  helpings.sum(helping => if helping.tin == tin + 1 { helping.portions } else { 0 })
+}
+
 // What each tin gets from the task's batch.
 pub fn helpings(guide: Guide, task: Task) -> List<Helping> {
+  claim share_out(result, task.tins, guide.day.orders)
+
   var counts = Map<Int, Int>()
-  for tin in task.tins.sorted() { counts.increment(tin) }
+  tins = task.tins.sorted()
+  for at, tin in tins {
+    invariant every _, count in counts { count >= 1 }
+    invariant every each: Int {
+      counts.entry_list()
+          .sum((MapEntry { key, value: count }) => if key == each { count } else { 0 })
+        == plan.portions_in(tins[..at], each)
+    }
+
+    counts.increment(tin)
+  }
+
   counts.map((tin, portions) => Helping {
     tin: tin + 1,
     customer: guide.day.orders[tin].customer,
