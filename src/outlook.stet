@@ -2,6 +2,7 @@
 import json { Json }
 import ./guide { Guide }
 import ./local_time
+import ./plan { Task }
 
 pub type Status = on_time | tight | late | finished
 
@@ -27,6 +28,27 @@ pub fn of(guide: Guide) -> Outlook {
   }
 
   claim if result.status is :late { result.warning is not none and result.minutes_late >= 1 }
+  claim (result.status is :finished) == every record in guide.cooking.done { record is not none }
+  claim every number: Int {
+    result.late_tins.has(number) == is_late(guide, guide.cooking.plan.tasks, number - 1)
+  }
+
+  // However the forecast is made, she's warned of a task that's due after pickup, and of one that
+  // she couldn't finish by then even if she began it as soon as she's free.
+  claim if guide.day.is_valid() and result.status is not :late {
+    every run in guide.cooking.running {
+      run.end <= guide.day.pickup and guide.now <= guide.day.pickup
+    }
+  }
+
+  claim if guide.day.is_valid() and result.status is not :late {
+    every id, task in guide.cooking.plan.tasks {
+      if guide.cooking.is_waiting(id) {
+        max(guide.now, guide.day.resume_at()) + Duration.from_seconds(task.seconds)
+          <= guide.day.pickup
+      }
+    }
+  }
 
   (pickup, ready_at) = (guide.day.pickup, guide.forecast.ready_at)
   status = status_of(guide.cooking.is_finished(), ready_at, pickup)
@@ -65,11 +87,37 @@ fn status_of(is_finished: Bool, ready_at: Moment, pickup: Moment) -> Status {
   }
 }
 
+// One of these tasks puts food into the tin after pickup.
+spec fn is_late(guide: Guide, tasks: [Task], tin: Int) -> Bool {
+  any id, task in tasks {
+    task.action is :fill
+      and task.tins.any(each => each == tin)
+      and guide.forecast.runs.get(id) is some(run)
+      and run.end > guide.day.pickup
+  }
+}
+
 fn late_tins(guide: Guide) -> List<Int> {
+  claim every number: Int {
+    result.has(number) == is_late(guide, guide.cooking.plan.tasks, number - 1)
+  }
+
   var tins = Set<Int>()
   for id, task in guide.cooking.plan.tasks {
+    invariant every number: Int {
+      tins.has(number) == is_late(guide, guide.cooking.plan.tasks[..id], number - 1)
+    }
+
     if task.action is :fill and guide.forecast.runs[id].end > guide.day.pickup {
-      for tin in task.tins { tins.add(tin + 1) }
+      spec before = tins
+      for done, tin in task.tins {
+        invariant every number: Int {
+          tins.has(number)
+            == (before.has(number) or task.tins[..done].any(each => each == number - 1))
+        }
+
+        tins.add(tin + 1)
+      }
     }
   }
 
