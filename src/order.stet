@@ -26,6 +26,10 @@ pub fn dishes_in(orders: [Order]) -> List<Name> {
     every dish, _ in order.portions { result.count(each => each == dish) == 1 }
   }
 
+  claim every a, first in result {
+    every b, second in result { a == b or first != second }
+  }
+
   var dishes = List<Name>()
   for order in orders {
     for dish, _ in order.portions { dishes.push_unique(dish) }

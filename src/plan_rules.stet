@@ -136,7 +136,13 @@ pub spec fn is_plan_for(plan: Plan, orders: [Order], dishes: [Dish]) -> Bool {
 
 // The plan is for just these orders: it has each dish that was ordered once, and is right for it.
 pub spec fn Plan.fills(self, orders: [Order]) -> Bool {
-  is_plan_for(self, orders, @dishes) and every order in orders {
-    every name, _ in order.portions { @dishes.count(dish => dish.name == name) == 1 }
-  }
+  is_plan_for(self, orders, @dishes)
+    and (every a, first in @dishes {
+      every b, second in @dishes { a == b or first.name != second.name }
+    })
+    and every order in orders {
+      every name, _ in order.portions {
+        any dish in @dishes { dish.name == name }
+      }
+    }
 }

@@ -169,7 +169,7 @@ fn instruction(guide: Guide, task: Task) -> Text {
 // Each tin is given just the portions that are its own, under its customer's name.
 pub spec fn share_out(helpings: [Helping], tins: [Tin], orders: [Order]) -> Bool {
   (every helping in helpings {
-    helping.portions >= 1
+    1 <= helping.portions == plan.portions_in(tins, helping.tin - 1)
       and orders.get(helping.tin - 1) is some(order)
       and helping.customer == order.customer
   }) and every tin: Int { portions_for(helpings, tin) == plan.portions_in(tins, tin) }
@@ -187,6 +187,10 @@ pub fn helpings(guide: Guide, task: Task) -> List<Helping> {
   tins = task.tins.sorted()
   for at, tin in tins {
     invariant every _, count in counts { count >= 1 }
+    invariant every each: Int {
+      (counts.get(each) else 0) == plan.portions_in(tins[..at], each)
+    }
+
     invariant every each: Int {
       counts.entry_list()
           .sum((MapEntry { key, value: count }) => if key == each { count } else { 0 })
