@@ -16,6 +16,7 @@ import ./cook_routes
 import ./day_routes
 import ./kitchen_routes
 import ./order_routes
+import ./privacy
 import ./recipe_routes
 import ./refusal
 import ./report_routes

@@ -7,6 +7,7 @@ import server/request_search
 import server/scenarios {
   Reply, TestClient, anonymous, as_user, becomes_true, kill, move_clock, start, stored_rows, wait,
 }
+import server/two_worlds
 import ./audit { Reported, Shown, Timetable, Told }
 import ./day_view { DayView }
 import ./filling_list { FillingList }
@@ -579,6 +580,30 @@ test "whatever a cook reports, what she's shown keeps every rule" (
       told.audit(shown, now)
       if moves.get(at) is some(move) { told.make_move(asha, move, shown, seven) }
     }
+  })
+}
+
+test "a cook can't tell that another has a kitchen, has orders, or is cooking" with scenarios {
+  set_time_limit(5m)
+  two_worlds.run(with_server, worlds => {
+    (meera, asha, bina) = (coordinator_with_recipes(), new_cook("asha"), sign_up("bina"))
+    order = day_with(`{"customer":"Ravi","portions":{"rice":2}}`)
+    expect meera.put(ashas_tuesday, order).status() == 200
+    _ = worlds.secretly(owner: bina, outsiders: [asha, anonymous()], () => {
+      expect bina.put("/kitchen", home_kitchen).status() == 200
+      for date in ["2027-03-02", "2027-03-03"] {
+        expect meera.put("/cooks/bina/days/{date}", order.replace("Ravi", "Leela")).status() == 200
+      }
+
+      reply = bina.post("{tuesday}/tasks/0/start", "")
+      expect reply.status() == 200
+      reply
+    })
+
+    // Asha's day is looked at before she begins it, as well as after.
+    expect asha.get(tuesday).status() == 200
+    expect asha.post("{tuesday}/tasks/0/start", "").status() == 200
+    worlds.also_get(["/days?from=2027-03-03", "/days/2027-03-03", "/days/2027-03-03/tins"])
   })
 }
 
