@@ -589,6 +589,7 @@ test "a cook can't tell that another has a kitchen, has orders, or is cooking" w
     (meera, asha, bina) = (coordinator_with_recipes(), new_cook("asha"), sign_up("bina"))
     order = day_with(`{"customer":"Ravi","portions":{"rice":2}}`)
     expect meera.put(ashas_tuesday, order).status() == 200
+    expect meera.put("/cooks/asha/days/2027-03-04", order).status() == 200
     _ = worlds.secretly(owner: bina, outsiders: [asha, anonymous()], () => {
       expect bina.put("/kitchen", home_kitchen).status() == 200
       for date in ["2027-03-02", "2027-03-03"] {
@@ -600,9 +601,12 @@ test "a cook can't tell that another has a kitchen, has orders, or is cooking" w
       reply
     })
 
-    // Asha's day is looked at before she begins it, as well as after.
+    // Asha looks at her day before she begins it, and has some reports refused.
     expect asha.get(tuesday).status() == 200
     expect asha.post("{tuesday}/tasks/0/start", "").status() == 200
+    expect asha.post("{tuesday}/tasks/1/start", "").text_at("error") == "not_ready"
+    expect asha.post("{tuesday}/tasks/1/done", "").text_at("error") == "not_running"
+    expect asha.post("/days/2027-03-04/tasks/0/start", "").text_at("error") == "other_day"
     worlds.also_get(["/days?from=2027-03-03", "/days/2027-03-03", "/days/2027-03-03/tins"])
   })
 }
