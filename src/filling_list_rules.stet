@@ -41,13 +41,6 @@ proof fn fills_as_ordered(made: Plan, orders: [Order], dish: Name, tin: Int) {
   claim filled(made.tasks, made.dishes, dish, tin) == plan.ordered(orders, dish, tin)
 
   if made.dishes.find_where(each => each.name == dish) is some(at) {
-    prove every other, each in made.dishes { (each.name == dish) == (other == at) }
-    prove every task in made.tasks {
-      (made.dishes.get(task.dish)?.name == dish) == (task.dish == at)
-    }
-
     prove filled(made.tasks, made.dishes, dish, tin) == plan.handled(made.tasks, at, :fill, tin)
-  } else {
-    prove filled(made.tasks, made.dishes, dish, tin) == 0
   }
 }

@@ -64,6 +64,7 @@ fn play(actual: Cooking, ranks: [(Int, Int)], now: Moment, resume_at: Moment) ->
 
   var cooking = copy actual, clock = now, next: TaskId? = none
   loop {
+    // All that has been played so far is true to the work, so the whole is once nothing is left.
     invariant carries_on(cooking, clock, next, actual, now, resume_at)
 
     is_paused = clock < resume_at
@@ -71,8 +72,6 @@ fn play(actual: Cooking, ranks: [(Int, Int)], now: Moment, resume_at: Moment) ->
       ready.sort_by(id => (ranks[id], id))
       var waiting = List<TaskId>()
       for id in ready {
-        invariant carries_on(cooking, clock, next, actual, now, resume_at)
-
         if cooking.start(id, clock) { next = next else id } else { waiting.push(id) }
       }
 

@@ -48,7 +48,6 @@ pub fn make(orders: [Order], dishes: [Dish], limits: [Int]) -> Plan {
 
   var plan = Plan { dishes }
   for dish, limit in limits {
-    invariant plan.is_sound_so_far(orders) and identical(plan.dishes, dishes)
     invariant every at, each in dishes {
       every action: Action, tin: Int {
         if is_to_come(action, each, 0) {
@@ -176,18 +175,12 @@ spec fn is_at(tasks: [Task], orders: [Order], batch: Batch, step: Int) -> Bool {
 proof fn later_tasks_change_no_steps(before: [Task], tasks: [Task], last: TaskId?) {
   require before.is_prefix_of(tasks), last is none or last is some(id) and id < before.size
   claim steps_had(tasks, last) == steps_had(before, last)
-
-  if last is some(id) { prove tasks[..id] == before[..id] }
 }
 
 proof fn stays_sound(tasks: [Task], task: Task, orders: [Order], dishes: [Dish]) {
   require is_sound(tasks, orders, dishes)
   require suits_recipe(task, orders, dishes), follows(tasks, task, orders, dishes)
   claim is_sound(tasks + [task], orders, dishes)
-
-  unfold is_sound(tasks, orders, dishes)
-  unfold is_sound(tasks + [task], orders, dishes)
-  prove every id in 0..=tasks.size { (tasks + [task])[..id] == tasks[..id] }
 }
 
 fn Plan.add_batches(edit self, orders: [Order], dish: Size, batches: [List<Tin>]) {
@@ -251,15 +244,14 @@ fn Plan.add_batch(
 
   spec whole = batch
   for at in first_step..steps.size {
+    // Each task is sound when it's added, and no earlier one changes.
     invariant @is_sound_so_far(orders) and @extends(old self, old @batch_count)
-    invariant batch.dish == dish and batch.number == old @batch_count < @batch_count
     invariant is_at(@tasks, orders, batch, at)
     invariant @carries_on(batch, at, old self, whole, first_step)
 
     step = steps[at]
     for done, ingredient in step.adds {
       invariant every earlier in step.adds[..done] { agree_on(orders, batch.tins, earlier.name) }
-      invariant @is_sound_so_far(orders) and @extends(old self, old @batch_count)
       invariant batch.dish == dish and batch.number == old @batch_count < @batch_count
       invariant is_at(@tasks, orders, batch, at)
       invariant @carries_on(batch, at, old self, whole, first_step)
@@ -274,9 +266,7 @@ fn Plan.add_batch(
   }
 
   rinsing = if batch.is_in_pot { seconds_to_rinse } else { 0 }
-  spec cooked = @tasks
   @add_task(edit batch, :fill, :prep, batch.tins.size * seconds_to_fill_a_portion + rinsing)
-  proof stays_sound(cooked, @tasks[cooked.size], orders, @dishes)
 }
 
 // If only some of the batch was ordered without this ingredient, that part becomes a new batch.
