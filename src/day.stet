@@ -55,6 +55,7 @@ pub fn Day.is_under_way(self) -> Bool { @cooking is some(cooking) and not cookin
 // The day's time never runs backward, even if the machine's clock is set back.
 pub fn Day.time_at(self, clock: Moment) -> Moment {
   claim result.seconds() >= clock.seconds() and (result <= clock or result == @last_report)
+  claim if @last_report is some(last) { result >= last }
 
   now = local_time.whole_second(clock)
   max(now, @last_report else now)
@@ -62,6 +63,10 @@ pub fn Day.time_at(self, clock: Moment) -> Moment {
 
 // No task is planned to start before this.
 pub fn Day.resume_at(self) -> Moment {
+  claim if @away_until is some(until) { result >= until }
+  claim if @last_report is none { result >= @start }
+  claim result == @away_until or result == (@last_report else @start)
+
   usual = @last_report else @start
   max(usual, @away_until else usual)
 }

@@ -61,8 +61,12 @@ pub data Dish { name: Name, recipe: Recipe }
 // No one ordered the dish without an ingredient that it has to have.
 pub spec fn allows(dish: Dish, orders: [Order]) -> Bool {
   every order in orders {
-    every name in order.without {
-      if order.portions.has(dish.name) and dish.recipe.has(name) { dish.recipe.optional.has(name) }
+    every step in dish.recipe.steps {
+      every ingredient in step.adds {
+        if order.portions.has(dish.name) and order.without.has(ingredient.name) {
+          dish.recipe.optional.has(ingredient.name)
+        }
+      }
     }
   }
 }

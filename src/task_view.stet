@@ -1,6 +1,10 @@
 // A task as the cook reads it. She counts tins, batches and pairs of hands from 1.
+part task_view_rules
+
 import json { Json }
+import ./cooking { Run }
 import ./guide { Guide }
+import ./kitchen { Kitchen }
 import ./local_time
 import ./name { Name }
 import ./order { Order }
@@ -36,8 +40,7 @@ pub fn of(guide: Guide, id: TaskId) -> TaskView {
   spec on_menu = guide.cooking.plan.dishes[planned.dish]
   claim result.id == id and result.dish == on_menu.name and result.portions == planned.tins.size
   claim result.batch == planned.batch + 1
-  claim result.start == local_time.text(guide.forecast.runs[id].start)
-  claim result.end == local_time.text(guide.forecast.runs[id].end)
+  claim shows(result, guide.forecast.runs[id], guide.cooking.kitchen)
   claim if planned.action is :cook(at) {
     are_scaled(
       result.add,
@@ -72,6 +75,14 @@ pub fn of(guide: Guide, id: TaskId) -> TaskView {
   run = guide.forecast.runs[id]
 
   ingredients = if task.action is :cook(at) { dish.recipe.steps[at].adds[..] } else { [] }
+
+  // A batch's portions agree on each ingredient, so one portion's wish is the whole batch's.
+  prove if guide.day.is_valid() {
+    every each in ingredients { plan.agree_on(guide.day.orders, task.tins, each.name) }
+  } by {
+    unfold plan.is_sound(guide.cooking.plan.tasks, guide.day.orders, guide.cooking.plan.dishes)
+  }
+
   (add, leave_out) = measure(guide.day.orders, task.tins, dish.recipe, ingredients)
 
   TaskView {
@@ -89,26 +100,6 @@ pub fn of(guide: Guide, id: TaskId) -> TaskView {
     pot: run.equipment.pot.map(pot => Text(kitchen.pots[pot].name)),
     start: local_time.text(run.start),
     end: local_time.text(run.end),
-  }
-}
-
-// The ingredients that none of these portions was ordered without.
-spec fn wanted(ingredients: [Ingredient], orders: [Order], tins: [Tin]) -> [Ingredient] {
-  ingredients.filter(ingredient => every tin in tins {
-    not plan.refuses(orders, tin, ingredient.name)
-  })
-}
-
-// Each ingredient is listed in its own unit, with the least amount that gives `portions` their
-// share.
-spec fn are_scaled(add: [Measure], ingredients: [Ingredient], serves: Int, portions: Int) -> Bool {
-  add.size == ingredients.size and every at, added in add {
-    ingredients.get(at) is some(whole)
-      and added.name == whole.name
-      and added.unit == whole.unit
-      and (added.amount.units - 1) * serves
-        < whole.amount.units * portions
-        <= added.amount.units * serves
   }
 }
 
@@ -164,19 +155,6 @@ fn instruction(guide: Guide, task: Task) -> Text {
       "Fill the tins, and rinse the pot."
     }
   }
-}
-
-// Each tin is given just the portions that are its own, under its customer's name.
-pub spec fn share_out(helpings: [Helping], tins: [Tin], orders: [Order]) -> Bool {
-  (every helping in helpings {
-    1 <= helping.portions == plan.portions_in(tins, helping.tin - 1)
-      and orders.get(helping.tin - 1) is some(order)
-      and helping.customer == order.customer
-  }) and every tin: Int { portions_for(helpings, tin) == plan.portions_in(tins, tin) }
-}
-
-pub spec fn portions_for(helpings: [Helping], tin: Int) -> Int {
-  helpings.sum(helping => if helping.tin == tin + 1 { helping.portions } else { 0 })
 }
 
 // What each tin gets from the task's batch.
