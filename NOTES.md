@@ -8,6 +8,11 @@
   be divided again. The pickup time may.
 - **Is "garlic paste" garlic?** Here it isn't. Ingredients match by their whole name, ignoring case
   and spacing, so recipes have to use one name for one thing.
+- **What if an ingredient is renamed after orders are in?** An order's spelling is checked only when
+  it's entered. If a recipe's "garlic" then becomes "garlic cloves", an order without garlic that isn't
+  begun yet gets it, with no warning. Should such a change to a recipe be refused?
+- **Should a day's forecast wait for another day that's still under way?** Here it doesn't. The reply
+  names that day in `waiting_for`, but the outlook counts on a free kitchen.
 - **Does putting a pot on to simmer take hands?** Here it doesn't, and nor does turning it off. A
   recipe should give anything that takes real time a `mix` or `stir` step of its own.
 - **Will any pot do?** Here it will, if it's large enough. A griddle or a pressure cooker can't be
@@ -19,8 +24,10 @@
 2. No batch is larger than its pot.
 3. A portion that was ordered without an ingredient is set aside before that goes in, and every
    other portion gets it.
-4. The batches add up to exactly the portions ordered, tin by tin.
-5. If the work that's left won't be done by pickup, the cook is told now.
+4. The batches add up to exactly the portions ordered, tin by tin. Each portion goes through every
+   step once and in order, with its share of each amount.
+5. If the work that's left won't be done by pickup, the cook is told now. The forecast gives each task
+   its full time, and starts none before now or during a delay that she reported.
 6. A cook sees and changes only her own kitchen and days, and only the coordinator enters recipes
    and orders.
 
