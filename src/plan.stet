@@ -246,11 +246,16 @@ fn Plan.add_batch(
   for at in first_step..steps.size {
     // Each task is sound when it's added, and no earlier one changes.
     invariant @is_sound_so_far(orders) and @extends(old self, old @batch_count)
+
+    // The batch has had the steps before this one.
     invariant is_at(@tasks, orders, batch, at)
+
+    // No portion has been lost or repeated.
     invariant @carries_on(batch, at, old self, whole, first_step)
 
     step = steps[at]
     for done, ingredient in step.adds {
+      // What's left of the batch agrees on each ingredient that has been looked at.
       invariant every earlier in step.adds[..done] { agree_on(orders, batch.tins, earlier.name) }
       invariant batch.dish == dish and batch.number == old @batch_count < @batch_count
       invariant is_at(@tasks, orders, batch, at)

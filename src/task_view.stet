@@ -79,8 +79,6 @@ pub fn of(guide: Guide, id: TaskId) -> TaskView {
   // A batch's portions agree on each ingredient, so one portion's wish is the whole batch's.
   prove if guide.day.is_valid() {
     every each in ingredients { plan.agree_on(guide.day.orders, task.tins, each.name) }
-  } by {
-    unfold plan.is_sound(guide.cooking.plan.tasks, guide.day.orders, guide.cooking.plan.dishes)
   }
 
   (add, leave_out) = measure(guide.day.orders, task.tins, dish.recipe, ingredients)
