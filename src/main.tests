@@ -423,6 +423,19 @@ test "a recipe can't change in a way that spoils orders still to be cooked" with
   })
 }
 
+test "renaming an ingredient doesn't put it in tins that were ordered without it" with scenarios {
+  has_begun = each(false, true)
+  with_server(() => {
+    (meera, asha) = meera_and_asha()
+    if has_begun { expect asha.post("{rinse}/start", "").status() == 200 }
+    renaming = meera.put("/recipes/dal", dal.replace("garlic", "lasun"))
+    if has_begun { expect asha.delete("{tuesday}/progress").status() == 204 }
+
+    expect asha.get("{tuesday}/tasks").contains("goes in, set aside 6 of these 10 portions")
+    expect renaming.text_at("error") == "ingredient_replaced"
+  })
+}
+
 test "a day has at most 2,000 portions" with scenarios {
   with_server(() => {
     (meera, _) = (coordinator_with_recipes(), new_cook("asha"))
