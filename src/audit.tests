@@ -79,7 +79,7 @@ data Food {
 }
 
 // Carries out the tasks as they're worded, and looks at what ends up in each tin.
-fn Told.audit_food(self, tasks: [TaskView]) {
+pub fn Told.audit_food(self, tasks: [TaskView]) {
   var foods = Map<Int, Food>(), begun = Set<Int>(), filled = Map<(Int, Name), Int>()
 
   for task in tasks {

@@ -11,7 +11,12 @@ import server/two_worlds
 import ./audit { Reported, Shown, Timetable, Told }
 import ./day_view { DayView }
 import ./filling_list { FillingList }
-import ./samples { DrawnDay, DrawnKitchen, Few, dal, home_kitchen, rice, salad, thirty_orders }
+import ./name { Name }
+import ./order { Dish }
+import ./recipe { Ingredient, Recipe, Step }
+import ./samples {
+  DrawnDay, DrawnKitchen, Few, Flavor, dal, home_kitchen, named, rice, salad, thirty_orders,
+}
 import ./task_view { TaskView }
 
 // Meera is the coordinator.
@@ -558,6 +563,35 @@ fn Told.make_move(edit self, cook: TestClient, move: Move, shown: Shown, day_sta
   }
 }
 
+fn put_recipe(meera: TestClient, dish: Dish) -> Reply {
+  meera.put("/recipes/{dish.name.text().percent_encode()}", json.encode(dish.recipe))
+}
+
+// The sample recipes have to be in already, since they make each flavor a known ingredient.
+fn enter_tuesday(
+  meera: TestClient,
+  asha: TestClient,
+  day: DrawnDay,
+  kitchen: DrawnKitchen,
+  hours: Few,
+) -> Told {
+  seven = audit.moment("2027-03-02T07:00:00+05:30")
+  told = Told {
+    kitchen: kitchen.kitchen(),
+    dishes: day.dishes(),
+    orders: day.orders(),
+    pickup: seven + 1h * hours + 30m,
+    free_at: seven,
+  }
+
+  expect asha.put("/kitchen", json.encode(told.kitchen)).status() == 200
+  for dish in told.dishes { expect put_recipe(meera, dish).status() == 200 }
+
+  orders = json.object().put("start", "07:00").put("pickup", "{(7 + hours).zero_pad(2)}:30")
+  expect meera.put(ashas_tuesday, orders.put("orders", told.orders).finish()).status() == 200
+  told
+}
+
 test "whatever a cook reports, what she's shown keeps every rule" (
   day: DrawnDay,
   kitchen: DrawnKitchen,
@@ -566,25 +600,9 @@ test "whatever a cook reports, what she's shown keeps every rule" (
 ) with scenarios {
   set_time_limit(120s)
   with_server(() => {
-    seven = audit.moment("2027-03-02T07:00:00+05:30")
-    var told = Told {
-      kitchen: kitchen.kitchen(),
-      dishes: day.dishes(),
-      orders: day.orders(),
-      pickup: seven + 1h * hours + 30m,
-      free_at: seven,
-    }
-
-    // The sample recipes make each flavor a known ingredient.
     (meera, asha) = (coordinator_with_recipes(), sign_up("asha"))
-    expect asha.put("/kitchen", json.encode(told.kitchen)).status() == 200
-    for dish in told.dishes {
-      path = "/recipes/{dish.name.text().percent_encode()}"
-      expect meera.put(path, json.encode(dish.recipe)).status() == 200
-    }
-
-    orders = json.object().put("start", "07:00").put("pickup", "{(7 + hours).zero_pad(2)}:30")
-    expect meera.put(ashas_tuesday, orders.put("orders", told.orders).finish()).status() == 200
+    var told = enter_tuesday(meera, asha, day, kitchen, hours)
+    seven = told.free_at
     wait(seven - 5m - Clock.now())
 
     for at in 0..=moves.size {
@@ -593,6 +611,61 @@ test "whatever a cook reports, what she's shown keeps every rule" (
       told.audit(shown, now)
       if moves.get(at) is some(move) { told.make_move(asha, move, shown, seven) }
     }
+  })
+}
+
+// What the coordinator does to a flavor in one of a drawn day's recipes.
+type Rewording = rename | rename_in_last_step | remove
+data RecipeEdit { dish: u8, flavor: Flavor, how: Rewording }
+type RecipeEdits = List<RecipeEdit> where 1 <= it.size <= 5
+
+fn reworded(recipe: Recipe, how: Rewording, was: Name, name: Name) -> Recipe {
+  last = recipe.steps.find_last_where(step => step.adds.any(each => each.name == was))
+  steps = List.filled_by(recipe.steps.size, at => {
+    adds = recipe.steps[at].adds.filter_map(each => {
+      if each.name != was or (how is :rename_in_last_step and at != last) { return each }
+      if how is :remove { none } else { Ingredient { ..each, name } }
+    })
+
+    Step { ..recipe.steps[at], adds }
+  })
+
+  Recipe { ..recipe, steps, optional: steps.flat_map(step => step.adds.map(each => each.name)) }
+}
+
+test "however the recipes are reworded, each tin gets just what its customer meant" (
+  day: DrawnDay,
+  kitchen: DrawnKitchen,
+  edits: RecipeEdits,
+  has_begun: Bool,
+) with scenarios {
+  set_time_limit(120s)
+  with_server(() => {
+    (meera, asha) = (coordinator_with_recipes(), sign_up("asha"))
+    var meant = enter_tuesday(meera, asha, day, kitchen, 4)
+    if has_begun {
+      expect asha.post("{tuesday}/tasks/0/start", "").status() == 200
+    }
+
+    for number, change in edits {
+      at = Int(change.dish) % meant.dishes.size
+      (was, name) = (named(change.flavor.name), named("new name {number}"))
+      before = meant.dishes[at]
+      after = Dish { ..before, recipe: reworded(before.recipe, change.how, was, name) }
+      if put_recipe(meera, after).status() == 200 {
+        meant.dishes[at] = after
+        for edit order in meant.orders {
+          if order.without.has(was) { order.without.add(name) }
+        }
+      } else {
+        // A change is only refused for the sake of someone's order.
+        expect after.recipe.has(name)
+        expect meant.orders.any(order => order.portions.has(after.name) and order.without.has(was))
+      }
+    }
+
+    expect asha.delete("{tuesday}/progress").status() == 204
+    meant.audit_food(shown_to(asha).tasks)
   })
 }
 
