@@ -8,9 +8,9 @@
   be divided again. The pickup time may.
 - **Is "garlic paste" garlic?** Here it isn't. Ingredients match by their whole name, ignoring case
   and spacing, so recipes have to use one name for one thing.
-- **What if an ingredient is renamed after orders are in?** An order's spelling is checked only when
-  it's entered. If a recipe's "garlic" then becomes "garlic cloves", an order without garlic that isn't
-  begun yet gets it, with no warning. Should such a change to a recipe be refused?
+- **May a recipe gain an ingredient after orders are in?** Here it may, unless it takes the place of
+  one that an order goes without. So if "garlic" is removed in one change and "lasun" is added in
+  another, an order without garlic gets lasun. The coordinator could be made to confirm such orders.
 - **Should a day's forecast wait for another day that's still under way?** Here it doesn't. The reply
   names that day in `waiting_for`, but the outlook counts on a free kitchen.
 - **Does putting a pot on to simmer take hands?** Here it doesn't, and nor does turning it off. A
@@ -41,6 +41,9 @@
 - A recipe can't be deleted, or an ingredient made compulsory, while orders for today or later that
   haven't been begun need it otherwise. A change of kitchen is always accepted, and a day that it
   makes impossible shows why, to the cook and in the overview.
+- While an order for today or later goes without an ingredient, begun or not, a change to its recipe
+  can't both take that out of a step and give the tin a new one. To rename it, save the new recipe under
+  a spare name, add the new ingredient to those orders' `without`, and then change the real one.
 - A dish is divided evenly, into batches of whichever pot's size gets the tins ready soonest.
 - A batch takes the smallest empty pot that fits, and keeps it until its tins are filled.
 - Portions that differ in a recipe's first step start as separate batches, with no setting aside.

@@ -441,6 +441,22 @@ test "renaming an ingredient doesn't put it in tins that were ordered without it
   })
 }
 
+test "an ingredient can be renamed once the orders go without its new name" with scenarios {
+  with_server(() => {
+    (meera, asha) = meera_and_asha()
+    renamed = dal.replace("garlic", "lasun")
+    expect meera.put("/recipes/dal", renamed).text_at("message")
+      == "Change the orders for 2027-03-02 first. "
+        + "customer 5 ordered dal without garlic, and would get lasun instead."
+
+    expect meera.put("/recipes/draft", renamed).status() == 200
+    both_names = thirty_tins().replace(`"garlic"`, `"garlic","lasun"`)
+    expect meera.put(ashas_tuesday, both_names).status() == 200
+    expect meera.put("/recipes/dal", renamed).status() == 200
+    expect asha.get("{tuesday}/tasks").contains("Before the lasun goes in, set aside 6 of these")
+  })
+}
+
 test "a day has at most 2,000 portions" with scenarios {
   with_server(() => {
     (meera, _) = (coordinator_with_recipes(), new_cook("asha"))

@@ -4,9 +4,11 @@ import json { Json }
 import server/http { Request, Response }
 import server/verbs { Verbs }
 import ./access { Coordinator }
+import ./day { Day }
 import ./local_time
 import ./name { Name }
 import ./recipe { Recipe }
+import ./recipe_change { RecipeChange }
 import ./refusal { Refusal }
 import ./state { database, State }
 
@@ -35,31 +37,42 @@ fn save(caller: Coordinator, request: Request, dish: Name, recipe: Recipe) -> Re
   }
 
   database.write(request, caller, (state, tx) => {
+    change = RecipeChange(dish, state.recipes.get(dish.text()), recipe)
     state.recipes.put(dish.text(), recipe)
-    check_coming_orders(caller, state, dish, tx.now)
+    check_coming_orders(caller, state, change, tx.now)
     http.json_of(200, recipe)
   })
 }
 
 fn delete(caller: Coordinator, request: Request, dish: Name) -> Response {
   database.write(request, caller, (state, tx) => {
-    if not state.recipes.has(dish.text()) { fail error.not_found() }
+    change = RecipeChange(dish, error.found(state.recipes.get(dish.text())), none)
     state.recipes.remove(dish.text())
-    check_coming_orders(caller, state, dish, tx.now)
+    check_coming_orders(caller, state, change, tx.now)
     http.empty(204)
   })
 }
 
 // Fails if orders that are still to be cooked no longer suit this dish's recipe. Otherwise a cook
 // would only find that out in the morning.
-fn check_coming_orders(caller: Coordinator, state: State, dish: Name, now: Moment) {
+fn check_coming_orders(caller: Coordinator, state: State, change: RecipeChange, now: Moment) {
   for (cook, date) in state.days.all_by(it => it.date).from(local_time.date_at(now)).keys() {
     day = access.overseer_for(caller, cook).day(state, date)
-    if day.has_begun() or not day.orders.any(order => order.portions.has(dish)) { continue }
-    refusal.as_conflict(() => {
-      _ = state.dish_for(day.orders, dish) catch Refusal(found) {
-        fail Refusal { ..found, message: "Change the orders for {date} first. {found.message}" }
+    if not day.orders.any(order => order.portions.has(change.dish)) { continue }
+    refusal.as_conflict(() => check_day(state, change, day) catch Refusal(found) {
+      advice: Text = if day.has_begun() {
+        "Wait until {date} is over."
+      } else {
+        "Change the orders for {date} first."
       }
+
+      fail Refusal { ..found, message: "{advice} {found.message}" }
     })
   }
+}
+
+fn check_day(state: State, change: RecipeChange, day: Day) {
+  // A day that has begun keeps its recipes, but a reset would plan it from this one.
+  change.check_replacements(day.orders)
+  if not day.has_begun() { _ = state.dish_for(day.orders, change.dish) }
 }

@@ -7,6 +7,7 @@ pub type Reason =
   | no_recipe
   | not_optional
   | unknown_ingredient
+  | ingredient_replaced
   | too_many_tasks
   | no_kitchen
   | no_burner
