@@ -457,6 +457,18 @@ test "an ingredient can be renamed once the orders go without its new name" with
   })
 }
 
+test "an ingredient is left out even if its name was pasted with an odd space" with scenarios {
+  pasted = each("green\u{a0}chilli", "green chilli\u{200b}")
+  with_server(() => {
+    (meera, asha) = (log_in("meera"), new_cook("asha"))
+    expect meera.put("/recipes/salad", salad.replace("onion", "green chilli")).status() == 200
+    expect meera.put("/recipes/dal", dal.replace("chilli", pasted)).status() == 200
+    order = day_with(`{"customer":"Leela","portions":{"dal":1},"without":["green chilli"]}`)
+    expect meera.put(ashas_tuesday, order).status() == 200
+    expect asha.get("{tuesday}/tasks").json_at("tasks.3.leave_out") == `["green chilli"]`
+  })
+}
+
 test "a day has at most 2,000 portions" with scenarios {
   with_server(() => {
     (meera, _) = (coordinator_with_recipes(), new_cook("asha"))
