@@ -24,3 +24,16 @@ expect Name.read(" ") is none and Name.read("a".repeat(101)) is none
 test "a name reads back as itself, as it has to once it's stored" (text: Text) {
   if Name.read(text) is some(name) { expect Name.read(name.text()) == name }
 }
+
+test "no kind of space, and nothing that can't be seen, makes one name into two" {
+  typed = Name.read("green jalape\u{f1}o")
+  for code in 0..=0x10ffff {
+    c = Char.of(u32(code)) else continue
+    if c.is_space() {
+      expect Name.read("{c}Green{c}{c}jalape\u{f1}o{c}") == typed
+    } else if unicode.is_default_ignorable(c) {
+      expect Name.read("{c} Gr{c}een {c} jalapen{c}\u{303}o{c}") == typed
+      expect Name.read("{c}") is none
+    }
+  }
+}
