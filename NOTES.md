@@ -6,8 +6,9 @@
 - **Who decides which cook gets an order?** Here the coordinator does.
 - **May orders change once cooking has begun?** Here they may not, since food that's in a pot can't
   be divided again. The pickup time may.
-- **Is "garlic paste" garlic?** Here it isn't. Ingredients match by their whole name, ignoring case
-  and spacing, so recipes have to use one name for one thing.
+- **Is "garlic paste" garlic?** Here it isn't. Ingredients match by their whole name, ignoring case,
+  spacing and invisible characters, so recipes have to use one name for one thing. If the salad has
+  "onion" and the dal "onions", an order without onion is accepted, and gets onions in its dal.
 - **May a recipe gain an ingredient after orders are in?** Here it may, unless it takes the place of
   one that an order goes without. So if "garlic" is removed in one change and "lasun" is added in
   another, an order without garlic gets lasun. The coordinator could be made to confirm such orders.

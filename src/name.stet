@@ -1,8 +1,8 @@
 // The name of a dish or an ingredient.
 import unicode
 
-// Names are kept in lower case with single spaces, so that an order without "Green  Chilli" is
-// never given "green chilli".
+// Names are kept in lower case with single plain spaces, and with nothing that can't be seen, so
+// that an order without "Green  Chilli" is never given "green chilli".
 pub type Name { spelling: Text }
 
 const max_bytes = 100
@@ -13,15 +13,22 @@ pub Name is Shown, FromText {
   fn text(self) -> Text { @spelling }
 
   fn read(text: Str) -> Name? {
-    spelling = unicode.name_key(text).words().list().join(" ")
+    visible = unicode.split_where(text, c => unicode.is_default_ignorable(c)).join("")
+    spelling = unicode.words(unicode.name_key(visible)).join(" ")
     if 1 <= spelling.size <= max_bytes { Name { spelling } } else { none }
   }
+
+  fn read_saved(text: Str) -> Name? { Name { spelling: text } }
 }
+
+// For upgrading the first version of stored rows, whose names could have odd spaces and invisible
+// characters. One that has nothing else is kept as it is.
+pub fn Name.respelled(self) -> Name { Name.read(@spelling) else self }
 
 expect Name.read(" Green  Chilli ") == Name.read("green chilli")
 expect Name.read(" ") is none and Name.read("a".repeat(101)) is none
 
-test "a name reads back as itself, as it has to once it's stored" (text: Text) {
+test "a name reads back as itself, as it has to when a client sends it again" (text: Text) {
   if Name.read(text) is some(name) { expect Name.read(name.text()) == name }
 }
 

@@ -1,5 +1,6 @@
 // What goes in a tin.
 import json { Json }
+import server/store
 import ./kitchen { Label }
 import ./name { Name }
 import ./recipe { Recipe }
@@ -12,6 +13,24 @@ pub type Without = Set<Name> where it.size <= 30
 // One order fills one tin. `without` applies to every dish in it.
 pub data Order { customer: Label, portions: Portions, without: Without = Set() }
 pub Order is Json
+
+data OrderV1 { customer: Label, portions: Portions, without: Without = Set() }
+pub OrderV1 is store.Row
+
+pub Order is store.Row {
+  version = 2
+  fn upgrade(take old: OrderV1) -> Order { old.respelled() }
+}
+
+fn OrderV1.respelled(self) -> Order {
+  portions = Map.of_pairs(@portions.map((dish, count) => (dish.respelled(), count)))
+  Order {
+    customer: @customer,
+    // If two of its dishes became one, it would lose portions.
+    portions: if portions.size == @portions.size { portions } else { @portions },
+    without: Set.of(@without.map(name => name.respelled())),
+  }
+}
 
 pub type Orders = List<Order> where 1 <= it.size <= 300
 

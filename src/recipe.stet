@@ -1,5 +1,6 @@
 // How a dish is made, and how that scales with the number of portions.
 import json { Json }
+import server/store
 import ./kitchen { Label, Milliliters }
 import ./name { Name }
 
@@ -38,6 +39,26 @@ pub type Names = List<Name> where it.size <= 30
 // the pot. `optional` lists the ingredients that an order may go without.
 pub data Recipe { serves: Serves, ml_per_portion: Milliliters, optional: Names = [], steps: Steps }
 pub Recipe is Json
+
+data RecipeV1 { serves: Serves, ml_per_portion: Milliliters, optional: Names = [], steps: Steps }
+pub RecipeV1 is store.Row
+
+pub Recipe is store.Row {
+  version = 2
+  fn upgrade(take old: RecipeV1) -> Recipe { old.respelled() }
+}
+
+fn RecipeV1.respelled(self) -> Recipe {
+  Recipe {
+    serves: @serves,
+    ml_per_portion: @ml_per_portion,
+    optional: @optional.map(name => name.respelled()),
+    steps: @steps.map(step => Step {
+      ..step,
+      adds: step.adds.map(each => Ingredient { ..each, name: each.name.respelled() }),
+    }),
+  }
+}
 
 pub fn Recipe.has(self, name: Name) -> Bool {
   @steps.any(step => step.adds.any(ingredient => ingredient.name == name))

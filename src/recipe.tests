@@ -1,4 +1,4 @@
-import ./samples { dal, recipe_from, salad }
+import ./samples { as_saved, dal, recipe_from, salad }
 
 test "amounts scale with the portions, and are rounded up" {
   recipe = recipe_from(dal)
@@ -10,4 +10,17 @@ test "amounts scale with the portions, and are rounded up" {
 test "chopping takes longer for more portions, and simmering doesn't" {
   expect recipe_from(salad).steps[0].seconds_for(30) == 12 * 60
   expect recipe_from(dal).steps[1].seconds_for(30) == 25 * 60
+}
+
+test "an old recipe's names are respelled" {
+  odd = as_saved("onion\u{200b}")
+  var saved = RecipeV1 {
+    serves: 5,
+    ml_per_portion: 80,
+    optional: [odd],
+    steps: recipe_from(salad).steps,
+  }
+
+  saved.steps[0].adds[1].name = odd
+  expect saved.respelled() == recipe_from(salad)
 }

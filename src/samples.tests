@@ -38,6 +38,8 @@ pub const salad = `
 
 pub fn named(text: Str) -> Name { Name.read(text) else panic("that's a name") }
 
+pub fn as_saved(text: Str) -> Name { Name.read_saved(text) else panic("that's a name") }
+
 pub fn recipe_from(text: Str) -> Recipe {
   json.try_decode<Recipe>(text) else panic("that's a recipe")
 }

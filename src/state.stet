@@ -40,7 +40,9 @@ pub type State {
   pub days: store.Table<(Text, Date), Private<Day>, store.InMemory, DayIndexes> = store.Table(),
 }
 
-pub State is store.Tables
+pub State is store.Tables { recipes as store.key_version(2, by: respelled) }
+
+fn respelled(dish: Text) -> Text? { Name.read_saved(dish)?.respelled().text() }
 
 pub const database = saved_state.Database<State>.new()
 
