@@ -291,6 +291,25 @@ test "two days can't use the kitchen at once" with scenarios {
   })
 }
 
+test "a day is late if another has the kitchen until after its pickup" with scenarios {
+  with_server(() => {
+    (meera, asha) = meera_and_asha()
+    chana =
+      `{"serves":1,"ml_per_portion":200,"steps":[{"text":"Soak","work":"rest","minutes":1200}]}`
+    expect meera.put("/recipes/chana", chana).status() == 200
+    order = day_with(`{"customer":"Ravi","portions":{"chana":1}}`)
+    expect meera.put("/cooks/asha/days/2027-03-03", order).status() == 200
+    expect asha.post("/days/2027-03-03/tasks/0/start", "").status() == 200
+
+    expect asha.post("{rinse}/start", "").text_at("error") == "other_day"
+    expect asha.get(tuesday).text_at("outlook.status") == "late"
+    expect meera.get("/overview/2027-03-02").text_at("cooks.0.outlook.status") == "late"
+
+    expect asha.delete("/days/2027-03-03/progress").status() == 204
+    expect asha.get(tuesday).text_at("outlook.status") == "on_time"
+  })
+}
+
 test "the coordinator and the cook are warned the day before that the work won't fit"
     with scenarios {
   with_server(() => {
