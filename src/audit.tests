@@ -30,6 +30,13 @@ pub data Told {
 
 pub fn moment(text: Str) -> Moment { time.parse(text) else panic("that's a time") }
 
+// When the cook could begin another day.
+pub fn Shown.kitchen_free_at(self, now: Moment) -> Moment {
+  is_under_way =
+    @tasks.any(task => task.status is not :waiting) and @tasks.any(task => task.status is not :done)
+  if is_under_way { moment(@day.outlook.ready_at) } else { now }
+}
+
 pub fn Told.audit(self, shown: Shown, now: Moment) {
   expect shown.tasks.map(task => moment(task.start)).is_sorted()
   @audit_food(shown.tasks)

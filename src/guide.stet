@@ -31,6 +31,17 @@ pub fn Guide.new(state: State, viewer: Viewer, date: Date, clock: Moment) -> Gui
   claim if succeeds { result.now == result.day.time_at(clock) }
   claim if succeeds and state.is_valid() { result.day.is_valid() }
 
+  // Nothing is booked for this day until every task of the day that has her kitchen is over.
+  claim if succeeds and state.is_valid() and not result.day.has_begun() {
+    if state.day_under_way(viewer.cook()) is some(its_date)
+        and state.day_at((viewer.cook(), its_date)) is some(other)
+        and other.cooking is some(begun) {
+      every earlier in forecast.of(begun, other.time_at(clock), other.resume_at()).runs {
+        every run in result.forecast.runs { earlier.end <= run.start }
+      }
+    }
+  }
+
   day = viewer.day(state, date)
   cooking = day.cooking else fresh_plan(state, viewer, day)
   now = day.time_at(clock)

@@ -650,12 +650,18 @@ test "whatever a cook reports, what she's shown keeps every rule" (
     (meera, asha) = (coordinator_with_recipes(), sign_up("asha"))
     var told = enter_tuesday(meera, asha, day, kitchen, hours)
     seven = told.free_at
+
+    // Monday's orders are still to be cooked too, so they wait for Tuesday's once those are begun.
+    order = day_with(`{"customer":"Ravi","portions":{"rice":1}}`)
+    expect meera.put("/cooks/asha/days/2027-03-01", order).status() == 200
     wait(seven - 5m - Clock.now())
 
     for at in 0..=moves.size {
       now = next_second()
       shown = shown_to(asha)
       told.audit(shown, now)
+      monday_starts = moment_in(asha.get("/days/2027-03-01/tasks"), "tasks.0.start")
+      expect monday_starts == shown.kitchen_free_at(now)
       if moves.get(at) is some(move) { told.make_move(asha, move, shown, seven) }
     }
   })
