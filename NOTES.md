@@ -12,8 +12,6 @@
 - **May a recipe gain an ingredient after orders are in?** Here it may, unless it takes the place of
   one that an order goes without. So if "garlic" is removed in one change and "lasun" is added in
   another, an order without garlic gets lasun. The coordinator could be made to confirm such orders.
-- **Should a day's forecast wait for another day that's still under way?** Here it doesn't. The reply
-  names that day in `waiting_for`, but the outlook counts on a free kitchen.
 - **Does putting a pot on to simmer take hands?** Here it doesn't, and nor does turning it off. A
   recipe should give anything that takes real time a `mix` or `stir` step of its own.
 - **Will any pot do?** Here it will, if it's large enough. A griddle or a pressure cooker can't be
@@ -55,6 +53,7 @@
 - A task keeps its equipment until it's reported done. If it's overdue, the forecast expects it to end
   at any moment, and a delay is counted from now.
 - Finishing exactly at pickup isn't late.
-- A cook has to finish or reset one day before she starts another.
+- A cook has to finish or reset one day before she starts another. Until then, her other days are
+  forecast from when that one is expected to end.
 - The coordinator may delete a day at any time. She can't remove herself, or a cook who has orders for
   today or later. Removing a cook deletes her kitchen and past days, which are otherwise kept.

@@ -9,7 +9,7 @@ import ./planner
 import ./refusal { Refusal }
 import ./state { State }
 
-// `waiting_for` is another day that she's still cooking for.
+// `waiting_for` is another day that she's still cooking for. This one's forecast begins after it.
 pub type Guide {
   pub readonly day: Day,
   pub readonly cooking: Cooking,
@@ -45,9 +45,26 @@ pub fn Guide.new(state: State, viewer: Viewer, date: Date, clock: Moment) -> Gui
   day = viewer.day(state, date)
   cooking = day.cooking else fresh_plan(state, viewer, day)
   now = day.time_at(clock)
-  expected = forecast.of(cooking, now, day.resume_at())
   waiting_for = if day.has_begun() { none } else { state.day_under_way(viewer.cook()) }
+  resume_at = if waiting_for is some(other) {
+    max(day.resume_at(), expected_finish(state, viewer, other, clock))
+  } else {
+    day.resume_at()
+  }
+
+  expected = forecast.of(cooking, now, resume_at)
+  prove if not day.has_begun() { cooking.is_fresh() and cooking.is_valid_at(now) }
+  prove if not day.has_begun() {
+    every run in expected.runs { run.start >= resume_at }
+  }
+
   Guide { day, cooking, forecast: expected, now, waiting_for }
+}
+
+fn expected_finish(state: State, viewer: Viewer, under_way: Date, clock: Moment) -> Moment {
+  day = viewer.find_day(state, under_way) else panic("a day that's under way is stored")
+  cooking = day.cooking else panic("a day that's under way has begun")
+  forecast.of(cooking, day.time_at(clock), day.resume_at()).ready_at
 }
 
 // Plans the day from the kitchen and the recipes as they are now.
