@@ -110,6 +110,13 @@ fn main() {
   try_day(meera, asha, orders(250, _ => `{"huge":2}`), 1_000)
   reset(asha)
 
+  Console.print("The most batch sizes to try.")
+  _ = call(meera, "PUT", "/recipes/other", recipe(1, 1).replace("xx", "yy"))
+  without = list_of(30, at => quoted("{at}", 100)).replace("xx", "yy")
+  _ = call(asha, "PUT", "/kitchen", kitchen(1_970))
+  _ = call(meera, "PUT", "/recipes/long", recipe(50, 1))
+  _ = call(meera, "PUT", "/cooks/asha/days/2030-01-01", orders(100, _ => `{"long":20}`, without))
+
   Console.print("The most portions, with the longest recipes, and the most to leave out.")
   _ = call(asha, "PUT", "/kitchen", kitchen(100))
   for dish in 0..20 {
@@ -119,8 +126,6 @@ fn main() {
     })
   }
 
-  _ = call(meera, "PUT", "/recipes/other", recipe(1, 1).replace("xx", "yy"))
-  without = list_of(30, at => quoted("{at}", 100)).replace("xx", "yy")
   try_day(meera, asha, orders(100, at => "\{\"dish{at % 20}\":20\}", without), 1_000)
 
   // Her progress is really on the disk.
