@@ -96,6 +96,27 @@ fn try_day(meera: web.Client, asha: web.Client, day: Str, task_count: Int) {
   _ = call(asha, "POST", "/days/2030-01-01/tasks/{second}/start")
 }
 
+fn put_recipes(meera: web.Client, dishes: Int, steps: Int) {
+  request = web.Request { method: "PUT", body: :bytes("application/json", recipe(steps, 1)) }
+  for dish in 0..dishes { _ = meera.request("/recipes/dish{dish}", request) }
+}
+
+// Shares 2,000 portions among the dishes. One pot holds a whole dish, and the smaller pots each
+// give another size of batch to try. The server refuses the orders if that takes it too long.
+fn try_search(meera: web.Client, asha: web.Client, dishes: Int, steps: Int, without: Str) {
+  Console.print("{dishes} dishes of {steps} steps:")
+  _ = call(asha, "PUT", "/kitchen", kitchen(max(2_000 / dishes - 29, 1)))
+  put_recipes(meera, dishes, steps)
+  day = orders(250, at => eight_portions(at, dishes), without)
+  _ = call(meera, "PUT", "/cooks/asha/days/2030-01-01", day)
+  _ = meera.request("/cooks/asha/days/2030-01-01", web.Request { method: "DELETE" })
+}
+
+fn eight_portions(tin: Int, dishes: Int) -> Text {
+  if dishes == 1 { return `{"dish0":8}` }
+  "\{\"dish{2 * tin % dishes}\":4,\"dish{(2 * tin + 1) % dishes}\":4\}"
+}
+
 fn reset(asha: web.Client) {
   _ = asha.request("/days/2030-01-01/progress", web.Request { method: "DELETE" })
 }
@@ -113,19 +134,16 @@ fn main() {
   Console.print("The most batch sizes to try.")
   _ = call(meera, "PUT", "/recipes/other", recipe(1, 1).replace("xx", "yy"))
   without = list_of(30, at => quoted("{at}", 100)).replace("xx", "yy")
-  _ = call(asha, "PUT", "/kitchen", kitchen(1_970))
-  _ = call(meera, "PUT", "/recipes/long", recipe(50, 1))
-  _ = call(meera, "PUT", "/cooks/asha/days/2030-01-01", orders(100, _ => `{"long":20}`, without))
+  for dishes in [500, 100, 20, 5, 1] {
+    most_steps = min(1_000 / dishes - 1, 50)
+    for steps in Set.of([1, most_steps.ceil_div(2), most_steps]) {
+      try_search(meera, asha, dishes, steps, without)
+    }
+  }
 
   Console.print("The most portions, with the longest recipes, and the most to leave out.")
   _ = call(asha, "PUT", "/kitchen", kitchen(100))
-  for dish in 0..20 {
-    _ = meera.request("/recipes/dish{dish}", web.Request {
-      method: "PUT",
-      body: :bytes("application/json", recipe(49, 1)),
-    })
-  }
-
+  put_recipes(meera, 20, 49)
   try_day(meera, asha, orders(100, at => "\{\"dish{at % 20}\":20\}", without), 1_000)
 
   // Her progress is really on the disk.
