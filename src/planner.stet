@@ -4,7 +4,7 @@ import ./cooking { Cooking }
 import ./forecast
 import ./kitchen { Kitchen }
 import ./order { Dish, Order }
-import ./plan
+import ./plan { Plan }
 import ./refusal { Refusal }
 
 // Enough to try every size on an ordinary day, and to answer promptly on the largest. It's counted
@@ -22,19 +22,23 @@ pub fn prepare(kitchen: Kitchen, orders: [Order], dishes: [Dish]) -> Cooking {
   choices = dishes.map(dish => batch_limits(kitchen, orders, dish))
   var limits = choices.map(sizes => sizes[0])
   var best = Cooking(kitchen, plan.make(orders, dishes, limits))
-  var shortest = time_taken(best), spent = effort(best)
+  var shortest = time_taken(best), spent = effort(best.plan, orders)
 
   for dish, sizes in choices {
     for size in sizes[1..] {
       var smaller = copy limits
       smaller[dish] = size
-      trial = Cooking(
-        kitchen,
-        plan.make(orders, dishes, smaller) catch Refusal { reason: :too_many_tasks, .. } { break },
-      )
-      spent += effort(trial)
+      made: Plan? = plan.make(
+        orders, dishes, smaller,
+      ) catch Refusal { reason: :too_many_tasks, .. } {
+        none
+      }
+
+      // A plan that's given up has cost about as much as any other.
+      spent += effort(made else best.plan, orders)
       if spent > search_budget { return best }
 
+      trial = Cooking(kitchen, made else break)
       taken = time_taken(trial)
       if taken < shortest { (best, shortest, limits) = (trial, taken, smaller) }
     }
@@ -72,5 +76,15 @@ fn time_taken(cooking: Cooking) -> Duration {
   forecast.of(cooking, start, start).ready_at - start
 }
 
-// A forecast copies every task, and looks at every batch each time that a task ends.
-fn effort(cooking: Cooking) -> Int { cooking.plan.tasks.size * (100 + cooking.plan.batch_count) }
+// Roughly what it costs to make a plan or to forecast it, whichever is more.
+fn effort(made: Plan, orders: [Order]) -> Int {
+  // A plan sorts each order's `without`, and looks in it for each ingredient of each portion.
+  names = orders.sum(order => order.without.size)
+  lookups = made.tasks.sum(task => {
+    :cook(step) = task.action else return 0
+    task.tins.size * made.dishes[task.dish].recipe.steps[step].adds.size
+  })
+
+  // A forecast copies every task, and looks at every batch each time that a task ends.
+  max(5 * names + lookups / 2, made.tasks.size * (100 + made.batch_count))
+}
