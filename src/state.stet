@@ -135,6 +135,14 @@ pub State is saved_state.Stored {
     )
     proved require kept_own_days
 
+    // `remove_member` runs as the cook, and nothing else takes her kitchen away.
+    days_stay = days.all_changes(before.days, ((cook, _), _, row) => {
+      row is not none or is_coordinator or not kitchens.has(cook)
+    })
+
+    kept_days = tx.keeps_rule("a cook can't delete her orders", days_stay)
+    proved require kept_days
+
     // These are proved of every change, and aren't checked as the server runs.
     if not tx.skips_proof {
       proved require if before.is_valid() { after.is_valid() }
