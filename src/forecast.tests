@@ -108,6 +108,12 @@ test "whatever the cook has done so far, the rest gets done with nothing double-
       expect run.end - run.start == 1s * cooking.plan.tasks[id].seconds
     }
   }
+
+  // She isn't left idle, as while a pot simmers, if there's a task that she could start.
+  var trying = copy cooking
+  if runs.any(run => trying.start(run.task, now)) {
+    expect runs.any(run => cooking.is_ready(run.task) and run.start == max(now, resume_at))
+  }
 }
 
 test "a cook who takes each offer on time finishes when she was told, or sooner" (
