@@ -17,6 +17,19 @@
 - **Will any pot do?** Here it will, if it's large enough. A griddle or a pressure cooker can't be
   told apart from other pots.
 - **May anyone sign up as a cook?** Here they may, but they see nothing until they're given orders.
+  Nothing shows that "asha" is really Asha, and strangers' accounts and saved replies can fill the
+  server's memory. The coordinator could invite each cook instead.
+- **Does a cook's own delay hold up the task in her hands?** Here it doesn't, and only stops new ones.
+  She has to report that task's delay too, or the warning comes only once it's overdue.
+- **Does a cook who begins early go straight on?** Here she's expected to. After her first task, even
+  a soaking the night before, the forecast no longer waits for the day's `start`.
+- **May a change to a recipe leave a day impossible?** Here it may, if a portion outgrows her pots, or
+  if she resets a day whose recipe was deleted after she began. She and the overview are shown why, but
+  the change or the reset could be refused instead.
+- **Should a step's `text` name what's left out?** Here it's shown as written, so "Fry the garlic" may
+  stand beside `leave_out: ["garlic"]`. The text could carry a warning.
+- **Is a hundredth fine enough?** Amounts are rounded up to one, so 0.05 kg of salt for 30 is 0.01 kg
+  for one portion, which is six times its share. Recipes have to use small units.
 
 ## Rules that must always hold
 1. No burner, pot or pair of hands is given two tasks at once.
@@ -27,8 +40,8 @@
    step once and in order, with its share of each amount.
 5. If the work that's left won't be done by pickup, the cook is told now. The forecast gives each task
    its full time, and starts none before now or during a delay that she reported.
-6. A cook sees and changes only her own kitchen and days, and only the coordinator enters recipes
-   and orders.
+6. A cook sees and changes only her own kitchen and days, and only the coordinator enters or
+   deletes recipes and orders.
 
 ## Other rules
 - An order's `without` covers every dish in its tin. It's refused if one of those dishes can't do
