@@ -96,7 +96,8 @@ test "whatever the cook has done so far, the rest gets done with nothing double-
   }
 
   resume_at = now + 6m * (away - 1)
-  runs = of(cooking, now, resume_at).runs
+  forecast = of(cooking, now, resume_at)
+  runs = forecast.runs
   check_timetable(runs, cooking.plan, cooking.kitchen)
   for id, run in runs {
     if cooking.done[id] is some(past) {
@@ -112,7 +113,8 @@ test "whatever the cook has done so far, the rest gets done with nothing double-
   // She isn't left idle, as while a pot simmers, if there's a task that she could start.
   var trying = copy cooking
   if runs.any(run => trying.start(run.task, now)) {
-    expect runs.any(run => cooking.is_ready(run.task) and run.start == max(now, resume_at))
+    offer = forecast.next else panic("nothing is offered")
+    expect runs[offer].start == max(now, resume_at)
   }
 }
 
