@@ -1,21 +1,9 @@
 # Notes
 
 ## Open questions about the spec
-- **What happens to portions that are set aside?** The spec doesn't say. Here they wait in a bowl,
-  and then get the rest of the recipe in a pot of their own. Bowls are assumed never to run out.
-- **Who decides which cook gets an order?** Here the coordinator does.
-- **May orders change once cooking has begun?** Here they may not, since food that's in a pot can't
-  be divided again. The pickup time may.
 - **Is "garlic paste" garlic?** Here it isn't. Ingredients match by their whole name, ignoring case,
   spacing and invisible characters, so recipes have to use one name for one thing. If the salad has
   "onion" and the dal "onions", an order without onion is accepted, and gets onions in its dal.
-- **May a recipe gain an ingredient after orders are in?** Here it may, unless it takes the place of
-  one that an order goes without. So if "garlic" is removed in one change and "lasun" is added in
-  another, an order without garlic gets lasun. The coordinator could be made to confirm such orders.
-- **Does putting a pot on to simmer take hands?** Here it doesn't, and nor does turning it off. A
-  recipe should give anything that takes real time a `mix` or `stir` step of its own.
-- **Will any pot do?** Here it will, if it's large enough. A griddle or a pressure cooker can't be
-  told apart from other pots.
 - **May anyone sign up as a cook?** Here they may, but they see nothing until they're given orders.
   Nothing shows that "asha" is really Asha, and strangers' accounts and saved replies can fill the
   server's memory. The coordinator could invite each cook instead.
@@ -23,13 +11,8 @@
   She has to report that task's delay too, or the warning comes only once it's overdue.
 - **Does a cook who begins early go straight on?** Here she's expected to. After her first task, even
   a soaking the night before, the forecast no longer waits for the day's `start`.
-- **May a change to a recipe leave a day impossible?** Here it may, if a portion outgrows her pots, or
-  if she resets a day whose recipe was deleted after she began. She and the overview are shown why, but
-  the change or the reset could be refused instead.
 - **Should a step's `text` name what's left out?** Here it's shown as written, so "Fry the garlic" may
   stand beside `leave_out: ["garlic"]`. The text could carry a warning.
-- **Is a hundredth fine enough?** Amounts are rounded up to one, so 0.05 kg of salt for 30 is 0.01 kg
-  for one portion, which is six times its share. Recipes have to use small units.
 
 ## Rules that must always hold
 1. No burner, pot or pair of hands is given two tasks at once.
@@ -44,6 +27,9 @@
    deletes recipes and orders.
 
 ## Other rules
+- The coordinator decides which cook gets an order.
+- Orders are fixed once cooking begins, since food that's in a pot can't be divided again. The day's
+  times may still change.
 - An order's `without` covers every dish in its tin. It's refused if one of those dishes can't do
   without the ingredient, or if no recipe at all has it, which is likely a misspelling.
 - A day's start and pickup are both on its date. Orders that the cook's kitchen can't make are
@@ -53,13 +39,23 @@
 - A recipe can't be deleted, or an ingredient made compulsory, while orders for today or later that
   haven't been begun need it otherwise. A change of kitchen is always accepted, and a day that it
   makes impossible shows why, to the cook and in the overview.
+- A change to a recipe may leave a day impossible too, if a portion outgrows her pots, and so may a
+  reset, if a recipe was deleted after she began. The reason is shown in the same way.
 - While an order for today or later goes without an ingredient, begun or not, a change to its recipe
   can't both take that out of a step and give the tin a new one. To rename it, save the new recipe under
   a spare name, add the new ingredient to those orders' `without`, and then change the real one.
+- A recipe may gain an unrelated ingredient after orders are in. So if "garlic" is removed in one
+  change and "lasun" is added in another, an order without garlic gets lasun.
+- Amounts are rounded up to a hundredth.
 - A dish is divided evenly, into batches of whichever pot's size gets the tins ready soonest.
+- Any pot that's large enough will do. A griddle or a pressure cooker can't be told apart.
 - A batch takes the smallest empty pot that fits, and keeps it until its tins are filled.
+- Portions that are set aside wait in a bowl, and then get the rest of the recipe in a pot of their
+  own. Bowls never run out.
 - Portions that differ in a recipe's first step start as separate batches, with no setting aside.
 - A step is never skipped, even if all that it adds is left out.
+- Simmering takes no hands, even to put the pot on or turn it off. A recipe should give anything that
+  takes real time a `mix` or `stir` step of its own.
 - Setting aside takes a minute. Filling takes ten seconds a portion, and a minute to rinse the pot.
 - The cook may start any task that's ready and has its equipment free, even early, and not only the
   one that's offered. Doing so ends any delay that she reported for herself.
