@@ -364,6 +364,45 @@ test "a cook who is held up is offered nothing until she's back" with scenarios 
   })
 }
 
+fn wait_until(local: Str) { wait(audit.moment("{local}:00+05:30") - Clock.now() + 1ms) }
+
+// Returns a cook who has one tin for Tuesday, with six portions of a dish that has these steps.
+fn asha_with_one_tin(steps: Str, pickup: Str) -> TestClient {
+  (meera, asha) = (log_in("meera"), new_cook("asha"))
+  recipe = `{"serves":6,"ml_per_portion":200,"steps":[` + steps + "]}"
+  expect meera.put("/recipes/lunch", recipe).status() == 200
+  order = day_with(`{"customer":"Ravi","portions":{"lunch":6}}`)
+  expect meera.put(ashas_tuesday, order.replace("10:00", pickup)).status() == 200
+  asha
+}
+
+// Returns the status, the minutes late, and when the tins will be ready.
+fn outlook_in(day: Reply) -> (Text, Int, Text) {
+  outlook = json.decode<DayView>(day.body).outlook
+  (outlook.status.name, outlook.minutes_late, outlook.ready_at)
+}
+
+const pick_over_and_boil = `
+  {"text":"Pick over","work":"prep","minutes":5},{"text":"Boil","work":"simmer","minutes":90}
+  `
+
+test "work done the evening before doesn't hide a late morning" with scenarios {
+  with_server(() => {
+    asha = asha_with_one_tin(pick_over_and_boil, "08:00")
+    wait_until("2027-03-01T20:00")
+    expect asha.post("{tuesday}/tasks/0/start", "").status() == 200
+    wait_until("2027-03-01T20:05")
+    evening = asha.post("{tuesday}/tasks/0/done", "")
+    expect outlook_in(evening) == ("late", 32, "2027-03-02T08:32:00+05:30")
+    expect evening.text_at("next.text") == "Boil"
+    expect evening.text_at("next.start") == "2027-03-02T07:00:00+05:30"
+
+    wait_until("2027-03-02T06:00")
+    morning = asha.post("{tuesday}/tasks/1/start", "")
+    expect outlook_in(morning) == ("on_time", 0, "2027-03-02T07:32:00+05:30")
+  })
+}
+
 test "a task never ends before it began, even if the clock is set back" with scenarios {
   with_server(() => {
     (_, asha) = meera_and_asha()
