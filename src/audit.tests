@@ -18,14 +18,28 @@ pub data Shown { day: DayView, tasks: List<TaskView>, list: FillingList }
 // A task that the cook has started. Until it's done, `end` is when it's due.
 pub data Reported { start: Moment, end: Moment, is_done: Bool = false }
 
-// All that the server has been told about a day. She can start nothing before `free_at`.
+// All that the server has been told about a day, whose date begins at `midnight`.
 pub data Told {
   kitchen: Kitchen,
   dishes: List<Dish>,
   orders: List<Order>,
+  midnight: Moment,
+  start: Moment,
   pickup: Moment,
-  free_at: Moment,
   reports: Map<Size, Reported> = Map(),
+  goes_straight_on: Bool = false,
+  away_until: Moment? = none,
+}
+
+pub fn Told.report(edit self, id: Size, reported: Reported, now: Moment) {
+  @reports[id] = reported
+  if now >= @midnight { @goes_straight_on = true }
+}
+
+// She's expected to start nothing before this.
+pub fn Told.free_at(self, now: Moment) -> Moment {
+  back = max(now, @away_until else now)
+  if @goes_straight_on { back } else { max(back, @start) }
 }
 
 pub fn moment(text: Str) -> Moment { time.parse(text) else panic("that's a time") }
@@ -50,7 +64,10 @@ pub fn Told.audit(self, shown: Shown, now: Moment) {
 
   waiting = shown.tasks.filter(task => task.status is :waiting)
   expect shown.day.next?.start == waiting.first()?.start
-  if shown.day.next is some(next) { expect waiting.has(next) }
+  if shown.day.next is some(next) {
+    expect waiting.has(next)
+    if running.is_empty() { expect moment(next.start) == @free_at(now) }
+  }
 }
 
 fn Told.recipe(self, task: TaskView) -> Recipe {
@@ -193,7 +210,7 @@ fn Told.audit_times(self, task: TaskView, now: Moment) {
   (start, end) = (moment(task.start), moment(task.end))
   report = @reports.get(task.id) else {
     expect task.status is :waiting
-    expect start >= now and start >= @free_at
+    expect start >= now and start >= @free_at(now)
     expect end - start == @length(task)
     return
   }

@@ -61,6 +61,11 @@ pub fn Day.time_at(self, clock: Moment) -> Moment {
   max(now, @last_report else now)
 }
 
+// Whether she has reported a task on the day's own date or later.
+pub fn Day.has_reported_on_its_date(self) -> Bool {
+  @last_report is some(last) and local_time.date_at(last) >= local_time.date_at(@start)
+}
+
 // No task is planned to start before this.
 pub fn Day.resume_at(self) -> Moment {
   claim if @away_until is some(until) { result >= until }

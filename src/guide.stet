@@ -22,6 +22,10 @@ pub type Guide {
   claim if @day.is_valid() { @cooking.plan.fills(@day.orders) }
   claim if @day.is_valid() { @forecast.is_of(@cooking, @now, @day.resume_at()) }
   claim if @day.cooking is some(begun) { identical(@cooking, begun) } else { @cooking.is_fresh() }
+  // Work that she did on an earlier date brings none of the rest forward.
+  claim if @day.is_valid() and not @day.has_reported_on_its_date() {
+    every run in @forecast.runs { not @cooking.is_waiting(run.task) or run.start >= @day.start }
+  }
 
 pub fn Guide.new(state: State, viewer: Viewer, date: Date, clock: Moment) -> Guide {
   claim if succeeds {

@@ -591,15 +591,15 @@ fn Told.start_task(edit self, cook: TestClient, task: TaskView) -> Bool {
   reply = cook.post("{tuesday}/tasks/{task.id}/start", "")
   if reply.status() == 409 { return false }
   expect reply.status() == 200
-  @reports[task.id] = Reported { start: now, end: now + @length(task) }
-  @free_at = now
+  @report(task.id, Reported { start: now, end: now + @length(task) }, now)
+  @away_until = none
   true
 }
 
 fn Told.finish_task(edit self, cook: TestClient, id: Size) {
   now = next_second()
   expect cook.post("{tuesday}/tasks/{id}/done", "").status() == 200
-  @reports[id] = Reported { start: @reports[id].start, end: now, is_done: true }
+  @report(id, Reported { start: @reports[id].start, end: now, is_done: true }, now)
 }
 
 // Takes the offer, or finishes a task if that's due first.
@@ -616,7 +616,7 @@ fn Told.follow(edit self, cook: TestClient) {
   }
 }
 
-fn Told.make_move(edit self, cook: TestClient, move: Move, shown: Shown, day_start: Moment) {
+fn Told.make_move(edit self, cook: TestClient, move: Move, shown: Shown) {
   running = shown.day.running
   match move {
     :follow_the_guide(few) => for _ in 0..=6 * few { @follow(cook) }
@@ -630,17 +630,17 @@ fn Told.make_move(edit self, cook: TestClient, move: Move, shown: Shown, day_sta
     :delay(choice, few) => if not running.is_empty() {
       (id, minutes, now) = (running[Int(choice) % running.size].id, 1 + 9 * few, next_second())
       expect cook.post("{tuesday}/tasks/{id}/delay", "\{\"minutes\":{minutes}\}").status() == 200
-      @reports[id].end = max(@reports[id].end, now) + 1m * minutes
+      @report(id, Reported { ..@reports[id], end: max(@reports[id].end, now) + 1m * minutes }, now)
     }
     :be_held_up(few) => {
       (minutes, now) = (1 + 9 * few, next_second())
       expect cook.post("{tuesday}/delay", "\{\"minutes\":{minutes}\}").status() == 200
-      @free_at = max(@free_at, now) + 1m * minutes
+      @away_until = @free_at(now) + 1m * minutes
     }
     :wait(few) => wait(7m * few)
     :reset => {
       expect cook.delete("{tuesday}/progress").status() == 204
-      (@reports, @free_at) = (Map(), day_start)
+      (@reports, @goes_straight_on, @away_until) = (Map(), false, none)
     }
     :crash => {
       kill()
@@ -666,8 +666,9 @@ fn enter_tuesday(
     kitchen: kitchen.kitchen(),
     dishes: day.dishes(),
     orders: day.orders(),
+    midnight: seven - 7h,
+    start: seven,
     pickup: seven + 1h * hours + 30m,
-    free_at: seven,
   }
 
   expect asha.put("/kitchen", json.encode(told.kitchen)).status() == 200
@@ -683,17 +684,22 @@ test "whatever a cook reports, what she's shown keeps every rule" (
   kitchen: DrawnKitchen,
   hours: Few,
   moves: Moves,
+  begins_the_night_before: Bool,
 ) with scenarios {
   set_time_limit(120s)
   with_server(() => {
     (meera, asha) = (coordinator_with_recipes(), sign_up("asha"))
     var told = enter_tuesday(meera, asha, day, kitchen, hours)
-    seven = told.free_at
 
     // Monday's orders are still to be cooked too, so they wait for Tuesday's once those are begun.
     order = day_with(`{"customer":"Ravi","portions":{"rice":1}}`)
     expect meera.put("/cooks/asha/days/2027-03-01", order).status() == 200
-    wait(seven - 5m - Clock.now())
+    if begins_the_night_before {
+      wait(told.midnight - 10m - Clock.now())
+      expect told.start_task(asha, shown_to(asha).tasks[0])
+    } else {
+      wait(told.start - 5m - Clock.now())
+    }
 
     for at in 0..=moves.size {
       now = next_second()
@@ -701,7 +707,7 @@ test "whatever a cook reports, what she's shown keeps every rule" (
       told.audit(shown, now)
       monday_starts = moment_in(asha.get("/days/2027-03-01/tasks"), "tasks.0.start")
       expect monday_starts == shown.kitchen_free_at(now)
-      if moves.get(at) is some(move) { told.make_move(asha, move, shown, seven) }
+      if moves.get(at) is some(move) { told.make_move(asha, move, shown) }
     }
   })
 }
