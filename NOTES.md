@@ -9,8 +9,6 @@
   server's memory. The coordinator could invite each cook instead.
 - **Does a cook's own delay hold up the task in her hands?** Here it doesn't, and only stops new ones.
   She has to report that task's delay too, or the warning comes only once it's overdue.
-- **Does a cook who begins early go straight on?** Here she's expected to. After her first task, even
-  a soaking the night before, the forecast no longer waits for the day's `start`.
 - **Should a step's `text` name what's left out?** Here it's shown as written, so "Fry the garlic" may
   stand beside `leave_out: ["garlic"]`. The text could carry a warning.
 
@@ -59,6 +57,8 @@
 - Setting aside takes a minute. Filling takes ten seconds a portion, and a minute to rinse the pot.
 - The cook may start any task that's ready and has its equipment free, even early, and not only the
   one that's offered. Doing so ends any delay that she reported for herself.
+- Until she reports a task's start, end or delay on the day's own date or later, no waiting task is
+  forecast before the day's `start`. After that she's expected to go straight on.
 - A task keeps its equipment until it's reported done. If it's overdue, the forecast expects it to end
   at any moment, and a delay is counted from now.
 - Finishing exactly at pickup isn't late.

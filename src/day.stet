@@ -69,10 +69,11 @@ pub fn Day.has_reported_on_its_date(self) -> Bool {
 // No task is planned to start before this.
 pub fn Day.resume_at(self) -> Moment {
   claim if @away_until is some(until) { result >= until }
-  claim if @last_report is none { result >= @start }
-  claim result == @away_until or result == (@last_report else @start)
+  claim if not @has_reported_on_its_date() { result >= @start }
+  claim result == @away_until
+    or if @has_reported_on_its_date() { result == @last_report } else { result == @start }
 
-  usual = @last_report else @start
+  usual = if @last_report is some(last) and @has_reported_on_its_date() { last } else { @start }
   max(usual, @away_until else usual)
 }
 

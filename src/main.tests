@@ -403,9 +403,21 @@ test "work done the evening before doesn't hide a late morning" with scenarios {
   })
 }
 
+test "she goes straight on once she reports a task after midnight in Mumbai" with scenarios {
+  (done, next) = each(("01T23:59", "02T07:00"), ("02T00:00", "02T00:00"))
+  with_server(() => {
+    asha = asha_with_one_tin(pick_over_and_boil, "08:00")
+    expect asha.post("{tuesday}/tasks/0/start", "").status() == 200
+    wait_until("2027-03-{done}")
+    expect asha.post("{tuesday}/tasks/0/done", "").text_at("next.start")
+      == "2027-03-{next}:00+05:30"
+  })
+}
+
 test "a task never ends before it began, even if the clock is set back" with scenarios {
   with_server(() => {
     (_, asha) = meera_and_asha()
+    wait_for_tuesday_morning()
     began = moment_in(asha.post("{rinse}/start", ""), "running.0.start")
     move_clock(-1h)
     expect moment_in(asha.post("{rinse}/done", ""), "next.start") == began
