@@ -414,6 +414,20 @@ test "she goes straight on once she reports a task after midnight in Mumbai" wit
   })
 }
 
+test "her own delay holds up the task in her hands, and not a pot that's simmering" with scenarios {
+  (work, end, status, minutes_late, ready_at) =
+    each(("stir", "07:50", "late", 12, "07:52"), ("simmer", "07:20", "tight", 0, "07:32"))
+  with_server(() => {
+    asha =
+      asha_with_one_tin(`{"text":"Roll","work":"WORK","minutes":20}`.replace("WORK", work), "07:40")
+    wait_until("2027-03-02T07:00")
+    expect asha.post("{tuesday}/tasks/0/start", "").status() == 200
+    day = asha.post("{tuesday}/delay", `{"minutes":30}`)
+    expect day.text_at("running.0.end") == "2027-03-02T{end}:00+05:30"
+    expect outlook_in(day) == (status, minutes_late, "2027-03-02T{ready_at}:00+05:30")
+  })
+}
+
 test "a task never ends before it began, even if the clock is set back" with scenarios {
   with_server(() => {
     (_, asha) = meera_and_asha()
