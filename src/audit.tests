@@ -208,6 +208,7 @@ fn Told.audit_equipment(self, tasks: [TaskView]) {
 
 fn Told.audit_times(self, task: TaskView, now: Moment) {
   (start, end) = (moment(task.start), moment(task.end))
+  if task.hands is not none and task.status is not :done { expect end >= (@away_until else now) }
   report = @reports.get(task.id) else {
     expect task.status is :waiting
     expect start >= now and start >= @free_at(now)

@@ -16,7 +16,7 @@ pub type Day {
   pub readonly orders: Orders,
   pub readonly cooking: Cooking? = none,
   last_report: Moment? = none,
-  away_until: Moment? = none,
+  pub readonly away_until: Moment? = none,
 }
   claim every method {
     if (old self).is_valid() { @is_valid() }

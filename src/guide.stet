@@ -26,6 +26,14 @@ pub type Guide {
   claim if @day.is_valid() and not @day.has_reported_on_its_date() {
     every run in @forecast.runs { not @cooking.is_waiting(run.task) or run.start >= @day.start }
   }
+  // No task that takes hands is expected to be finished while she has said that she's away.
+  claim if @day.is_valid() and @day.away_until is some(back) {
+    every run in @forecast.runs {
+      if run.equipment.hands is not none and @cooking.done.get(run.task) is some(none) {
+        run.end >= back
+      }
+    }
+  }
 
 pub fn Guide.new(state: State, viewer: Viewer, date: Date, clock: Moment) -> Guide {
   claim if succeeds {

@@ -661,7 +661,13 @@ fn Told.make_move(edit self, cook: TestClient, move: Move, shown: Shown) {
     :be_held_up(few) => {
       (minutes, now) = (1 + 9 * few, next_second())
       expect cook.post("{tuesday}/delay", "\{\"minutes\":{minutes}\}").status() == 200
-      @away_until = @free_at(now) + 1m * minutes
+      in_hand = running.filter(task => task.hands is not none)
+      for task in in_hand {
+        @reports[task.id].end = max(@reports[task.id].end, now) + 1m * minutes
+      }
+
+      from = if in_hand.is_empty() { @free_at(now) } else { max(now, @away_until else now) }
+      @away_until = from + 1m * minutes
     }
     :wait(few) => wait(7m * few)
     :reset => {
