@@ -7,10 +7,12 @@
 - **May anyone sign up as a cook?** Here they may, but they see nothing until they're given orders.
   Nothing shows that "asha" is really Asha, and strangers' accounts and saved replies can fill the
   server's memory. The coordinator could invite each cook instead.
-- **Does a cook's own delay hold up the task in her hands?** Here it doesn't, and only stops new ones.
-  She has to report that task's delay too, or the warning comes only once it's overdue.
 - **Should a step's `text` name what's left out?** Here it's shown as written, so "Fry the garlic" may
   stand beside `leave_out: ["garlic"]`. The text could carry a warning.
+- **When does a delay that she reports the evening before begin?** Here it begins now if a running task
+  takes hands. Otherwise it puts off the day's `start`, as it does before her first task.
+- **Does her own delay cover her other days?** Here it's only for the day that she reports it on, since
+  being held up tomorrow says nothing of today. A day that's waiting for that one moves with it.
 
 ## Rules that must always hold
 1. No burner, pot or pair of hands is given two tasks at once.
@@ -20,7 +22,8 @@
 4. The batches add up to exactly the portions ordered, tin by tin. Each portion goes through every
    step once and in order, with its share of each amount.
 5. If the work that's left won't be done by pickup, the cook is told now. The forecast gives each task
-   its full time, and starts none before now or during a delay that she reported.
+   its full time, and starts none before now or during a delay that she reported. It counts on no
+   work by hand while she has said that she's away.
 6. A cook sees and changes only her own kitchen and days, and only the coordinator enters or
    deletes recipes and orders.
 
@@ -61,6 +64,8 @@
   forecast before the day's `start`. After that she's expected to go straight on.
 - A task keeps its equipment until it's reported done. If it's overdue, the forecast expects it to end
   at any moment, and a delay is counted from now.
+- Her own delay also delays every running task that takes hands, in any pair, as if she had reported
+  those minutes for each. Simmering and resting go on. Coming back early doesn't take those minutes off.
 - Finishing exactly at pickup isn't late.
 - A cook has to finish or reset one day before she starts another. Until then, her other days are
   forecast from when that one is expected to end.

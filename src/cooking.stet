@@ -12,6 +12,10 @@ pub data Equipment { hands: Size?, burner: Size?, pot: Size? }
 // Until the task is done, `end` is when it's due.
 pub data Run { task: TaskId, equipment: Equipment, start: Moment, end: Moment }
 
+pub fn Run.takes_hands(self, plan: Plan) -> Bool { plan.tasks[@task].work.needs_hands }
+
+fn Run.delay(edit self, extra: Duration, now: Moment) { @end = max(@end, now) + extra }
+
 pub type Cooking {
   pub readonly kitchen: Kitchen,
   pub readonly plan: Plan,
@@ -169,6 +173,15 @@ pub fn Cooking.delay(edit self, id: TaskId, extra: Duration, now: Moment) -> Boo
   claim if (old self).is_valid_at(now) { @is_valid_at(now) }
 
   at = @running.find_where(run => run.task == id) else return false
-  @running[at].end = max(@running[at].end, now) + extra
+  @running[at].delay(extra, now)
   true
+}
+
+// Delays every running task that takes hands, in any pair.
+pub fn Cooking.hold_up(edit self, extra: Duration, now: Moment) {
+  claim @has_held_up(old self, extra, now)
+
+  for edit run in @running {
+    if run.takes_hands(@plan) { run.delay(extra, now) }
+  }
 }

@@ -76,7 +76,7 @@ pub spec fn Cooking.can_start(self, id: Int) -> Bool {
     }
 }
 
-// These three say what a report changes in the record of the tasks, which is nothing else.
+// These four say what a report changes in the record of the tasks, which is nothing else.
 pub spec fn Cooking.has_started(self, before: Cooking, id: Int, now: Moment) -> Bool {
   run = @running.last() else return false
   task = before.plan.tasks.get(id) else return false
@@ -104,4 +104,13 @@ pub spec fn Cooking.has_delayed(
   run = before.running[at]
   @running == before.running.with_item_at(at, Run { ..run, end: max(run.end, now) + extra })
     and @done == before.done
+}
+
+pub spec fn Cooking.has_held_up(self, before: Cooking, extra: Duration, now: Moment) -> Bool {
+  @done == before.done
+    and @running.size == before.running.size
+    and every at, run in before.running {
+      is_by_hand = before.plan.tasks.get(run.task) is some(task) and task.work.needs_hands
+      @running[at] == if is_by_hand { Run { ..run, end: max(run.end, now) + extra } } else { run }
+    }
 }

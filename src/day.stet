@@ -35,9 +35,13 @@ pub Day is store.Row
 // each Day, which the store would test each time that it read one. See `State.rules`.
 pub spec fn Day.is_valid(self) -> Bool {
   cooking = @cooking else return true
-  cooking.plan.fills(@orders) and every now: Moment {
-    if now >= (@last_report else now) { cooking.is_valid_at(now) }
-  }
+  cooking.plan.fills(@orders)
+    and (every run in cooking.running {
+      if run.takes_hands(cooking.plan) and @away_until is some(back) { run.end >= back }
+    })
+    and every now: Moment {
+      if now >= (@last_report else now) { cooking.is_valid_at(now) }
+    }
 }
 
 pub spec fn Day.keeps_orders_of(self, before: Day) -> Bool {
@@ -109,19 +113,20 @@ pub fn Day.start_task(edit self, id: TaskId, clock: Moment) {
     @cooking?.has_started(was, id, (old self).time_at(clock)) == true
   }
 
-  @report(clock, (cooking, now) => {
-    if not cooking.is_ready(id) {
-      fail Refusal { reason: :not_ready, message: "That isn't the next task for its batch." }
-    }
+  now = @time_at(clock)
+  edit cooking = @cooking else fail not_running()
+  if not cooking.is_ready(id) {
+    fail Refusal { reason: :not_ready, message: "That isn't the next task for its batch." }
+  }
 
-    if not cooking.start(id, now) {
-      fail Refusal {
-        reason: :in_use,
-        message: "That task needs hands, a burner or a pot that's in use.",
-      }
+  if not cooking.start(id, now) {
+    fail Refusal {
+      reason: :in_use,
+      message: "That task needs hands, a burner or a pot that's in use.",
     }
-  })
+  }
 
+  @last_report = now
   @away_until = none  // She's back.
 }
 
@@ -135,6 +140,7 @@ pub fn Day.finish_task(edit self, id: TaskId, clock: Moment) {
 }
 
 pub fn Day.delay_task(edit self, id: TaskId, extra: Duration, clock: Moment) {
+  require extra > 0s
   claim succeeds == ((old @cooking)?.is_running(id) == true)
   claim if succeeds and (old @cooking) is some(was) {
     @cooking?.has_delayed(was, id, extra, (old self).time_at(clock)) == true
@@ -143,12 +149,29 @@ pub fn Day.delay_task(edit self, id: TaskId, extra: Duration, clock: Moment) {
   @report(clock, (cooking, now) => if not cooking.delay(id, extra, now) { fail not_running() })
 }
 
-// The cook herself is held up. What's on the stove goes on, but nothing new starts.
+// The cook herself is held up. Simmering and resting go on, but work by hand stops, and nothing new
+// starts.
 pub fn Day.pause(edit self, extra: Duration, clock: Moment) {
   require extra > 0s
-  claim @away_until == max((old self).time_at(clock), (old self).resume_at()) + extra
+  claim @away_until == (old self).next_at_work((old self).time_at(clock)) + extra
+  claim if (old @cooking) is some(was) {
+    @cooking?.has_held_up(was, extra, (old self).time_at(clock)) == true
+  }
 
-  @away_until = max(@time_at(clock), @resume_at()) + extra
+  now = @time_at(clock)
+  @away_until = @next_at_work(now) + extra
+  if edit @cooking is some(cooking) { cooking.hold_up(extra, now) }
+}
+
+// With a task in her hands she's at work already, even on the evening before.
+fn Day.next_at_work(self, now: Moment) -> Moment {
+  claim result >= now and result >= (@away_until else now)
+
+  if @cooking is some(cooking) and cooking.running.any(run => run.takes_hands(cooking.plan)) {
+    max(now, @away_until else now)
+  } else {
+    max(now, @resume_at())
+  }
 }
 
 fn Day.report(edit self, clock: Moment, change: fn(edit Cooking, Moment) fails Refusal) {

@@ -29,7 +29,7 @@ pub type Guide {
   // No task that takes hands is expected to be finished while she has said that she's away.
   claim if @day.is_valid() and @day.away_until is some(back) {
     every run in @forecast.runs {
-      if run.equipment.hands is not none and @cooking.done.get(run.task) is some(none) {
+      if run.takes_hands(@cooking.plan) and @cooking.done.get(run.task) is some(none) {
         run.end >= back
       }
     }

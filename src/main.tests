@@ -428,6 +428,23 @@ test "her own delay holds up the task in her hands, and not a pot that's simmeri
   })
 }
 
+test "a delay the evening before is the morning's, unless she has a task in her hands"
+    with scenarios {
+  with_server(() => {
+    asha = asha_with_one_tin(pick_over_and_boil, "10:00")
+    wait_until("2027-03-01T20:00")
+    expect asha.post("{tuesday}/tasks/0/start", "").status() == 200
+    busy = asha.post("{tuesday}/delay", `{"minutes":30}`)
+    expect busy.text_at("running.0.end") == "2027-03-01T20:35:00+05:30"
+    expect busy.text_at("next.start") == "2027-03-02T07:00:00+05:30"
+
+    wait_until("2027-03-01T20:35")
+    expect asha.post("{tuesday}/tasks/0/done", "").status() == 200
+    idle = asha.post("{tuesday}/delay", `{"minutes":30}`)
+    expect idle.text_at("next.start") == "2027-03-02T07:30:00+05:30"
+  })
+}
+
 test "a task never ends before it began, even if the clock is set back" with scenarios {
   with_server(() => {
     (_, asha) = meera_and_asha()
