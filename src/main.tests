@@ -12,7 +12,7 @@ import ./audit { Reported, Shown, Timetable, Told }
 import ./day_view { DayView }
 import ./filling_list { FillingList }
 import ./name { Name }
-import ./order { Dish }
+import ./order { Dish, Order, PortionCount }
 import ./recipe { Ingredient, Recipe, Step }
 import ./samples {
   DrawnDay, DrawnKitchen, Few, Flavor, dal, home_kitchen, named, rice, salad, thirty_orders,
@@ -567,6 +567,84 @@ test "an ingredient is left out even if its name was pasted with an odd space" w
     order = day_with(`{"customer":"Leela","portions":{"dal":1},"without":["green chilli"]}`)
     expect meera.put(ashas_tuesday, order).status() == 200
     expect asha.get("{tuesday}/tasks").json_at("tasks.3.leave_out") == `["green chilli"]`
+  })
+}
+
+// A recipe of one step, all of whose ingredients are optional.
+fn recipe_with(names: [Str]) -> Text {
+  adds = names.map(name => Ingredient { name: named(name), amount: 1, unit: "g" })
+  json.encode(Recipe {
+    serves: 1,
+    ml_per_portion: 200,
+    optional: adds.map(ingredient => ingredient.name),
+    steps: [Step { text: "Fry the garlic", work: :stir, minutes: 5, adds }],
+  })
+}
+
+fn leelas_tin(dishes: [Str], without: [Str]) -> Text {
+  json.encode(Order {
+    customer: "Leela",
+    portions: Map.of(dishes, dish => (named(dish), PortionCount(1))),
+    without: Set.of(without.map(name => named(name))),
+  })
+}
+
+test "a tin that's ordered without onion doesn't get onions" with scenarios {
+  with_server(() => {
+    (meera, asha) = (log_in("meera"), new_cook("asha"))
+    expect meera.put("/recipes/salad", recipe_with(["onion"])).status() == 200
+    expect meera.put("/recipes/dal", recipe_with(["onions"])).status() == 200
+
+    refused = meera.put(ashas_tuesday, day_with(leelas_tin(["salad", "dal"], ["onion"])))
+    expect refused.status() == 409 and refused.text_at("error") == "similar_ingredient"
+    expect refused.text_at("message") == "Leela ordered dal without onion, and would get onions."
+    expect meera.get(ashas_tuesday).status() == 404
+
+    neither = day_with(leelas_tin(["salad", "dal"], ["onion", "onions"]))
+    expect meera.put(ashas_tuesday, neither).status() == 200
+    expect shown_to(asha).tasks.all(task => task.add.is_empty())
+    expect meera.put(ashas_tuesday, day_with(leelas_tin(["salad"], ["onion"]))).status() == 200
+  })
+}
+
+test "an order is refused for whole words and their plurals" with scenarios {
+  with_server(() => {
+    (meera, _) = (log_in("meera"), new_cook("asha"))
+    known = recipe_with(["garlic", "tomatoes", "egg", "green chilli"])
+    expect meera.put("/recipes/bhurji", known).status() == 200
+    for (without, ingredient, status) in [
+      ("garlic", "ginger-garlic paste", 409),
+      ("tomatoes", "tomato", 409),
+      ("egg", "eggplant", 200),
+      ("green chilli", "red chilli", 200),
+    ] {
+      expect meera.put("/recipes/sabzi", recipe_with([ingredient])).status() == 200
+      expect meera.put(ashas_tuesday, day_with(leelas_tin(["sabzi"], [without]))).status() == status
+    }
+  })
+}
+
+test "a recipe can't gain garlic paste while it's ordered without garlic" with scenarios {
+  has_begun = each(false, true)
+  with_server(() => {
+    (meera, asha) = (log_in("meera"), new_cook("asha"))
+    expect meera.put("/recipes/dal", recipe_with(["garlic"])).status() == 200
+    expect meera.put(ashas_tuesday, day_with(leelas_tin(["dal"], ["garlic"]))).status() == 200
+    if has_begun {
+      expect asha.post("{tuesday}/tasks/0/start", "").status() == 200
+    }
+
+    with_paste = recipe_with(["garlic", "garlic paste"])
+    refused = meera.put("/recipes/dal", with_paste)
+    expect refused.status() == 409 and refused.text_at("error") == "similar_ingredient"
+    expect refused.contains("Leela ordered dal without garlic, and would get garlic paste.")
+    expect meera.get("/recipes/dal").body == recipe_with(["garlic"])
+    expect meera.put("/recipes/dal", recipe_with(["garlic", "cumin"])).status() == 200
+
+    wait_until("2027-03-02T23:59")
+    expect meera.put("/recipes/dal", with_paste).status() == 409
+    wait(1m)
+    expect meera.put("/recipes/dal", with_paste).status() == 200
   })
 }
 
