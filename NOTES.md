@@ -1,9 +1,6 @@
 # Notes
 
 ## Open questions about the spec
-- **Is "garlic paste" garlic?** Here it isn't. Ingredients match by their whole name, ignoring case,
-  spacing and invisible characters, so recipes have to use one name for one thing. If the salad has
-  "onion" and the dal "onions", an order without onion is accepted, and gets onions in its dal.
 - **May anyone sign up as a cook?** Here they may, but they see nothing until they're given orders.
   Nothing shows that "asha" is really Asha, and strangers' accounts and saved replies can fill the
   server's memory. The coordinator could invite each cook instead.
@@ -26,6 +23,8 @@
    work by hand while she has said that she's away.
 6. A cook sees and changes only her own kitchen and days, and only the coordinator enters or
    deletes recipes and orders.
+7. No order or recipe change is accepted that newly gives a tin an ingredient similar to one that it
+   was ordered without.
 
 ## Other rules
 - The coordinator decides which cook gets an order.
@@ -33,6 +32,15 @@
   times may still change.
 - An order's `without` covers every dish in its tin. It's refused if one of those dishes can't do
   without the ingredient, or if no recipe at all has it, which is likely a misspelling.
+- Only an ingredient whose whole name is in `without` is left out, ignoring case, spacing and invisible
+  characters. Names are split into words at spaces and hyphens, and any dash counts as a hyphen. Two
+  words are alike if they're equal, or one is the other plus "s" or "es". Two different names are
+  similar if every word of one is alike to some word of the other. One with no words is similar to none.
+- An order gets `similar_ingredient` if a dish in its tin has an ingredient that's similar to a name in
+  its `without`, and isn't listed there itself. So does a recipe that gains such an ingredient for an
+  order of today or later, begun or not. Every other refusal comes first, whichever day it's about.
+- Stored orders are planned even if they have a similar ingredient. They have to be mended when their
+  day is sent again, unless it has begun.
 - A day's start and pickup are both on its date. Orders that the cook's kitchen can't make are
   refused, but orders that would only be late are accepted, with a warning.
 - Until her first task starts, a day follows the current recipes and kitchen, so its tasks' ids may

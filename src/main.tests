@@ -15,7 +15,8 @@ import ./name { Name }
 import ./order { Dish, Order, PortionCount }
 import ./recipe { Ingredient, Recipe, Step }
 import ./samples {
-  DrawnDay, DrawnKitchen, Few, Flavor, dal, home_kitchen, named, rice, salad, thirty_orders,
+  DrawnDay, DrawnKitchen, DrawnName, Few, Flavor, dal, home_kitchen, named, rice, salad,
+  thirty_orders,
 }
 import ./task_view { TaskView }
 
@@ -571,7 +572,7 @@ test "an ingredient is left out even if its name was pasted with an odd space" w
 }
 
 // A recipe of one step, all of whose ingredients are optional.
-fn recipe_with(names: [Str]) -> Text {
+fn recipe_with(names: [Text]) -> Text {
   adds = names.map(name => Ingredient { name: named(name), amount: 1, unit: "g" })
   json.encode(Recipe {
     serves: 1,
@@ -581,7 +582,7 @@ fn recipe_with(names: [Str]) -> Text {
   })
 }
 
-fn leelas_tin(dishes: [Str], without: [Str]) -> Text {
+fn leelas_tin(dishes: [Text], without: [Text]) -> Text {
   json.encode(Order {
     customer: "Leela",
     portions: Map.of(dishes, dish => (named(dish), PortionCount(1))),
@@ -891,6 +892,66 @@ test "however the recipes are reworded, each tin gets just what its customer mea
 
     expect asha.delete("{tuesday}/progress").status() == 204
     meant.audit_food(shown_to(asha).tasks)
+  })
+}
+
+// The coordinator has two dishes, and two days of one tin each.
+type Either = Int where 0 <= it <= 1
+type Unwanted = List<DrawnName> where it.size <= 2
+data DrawnTin { dishes: [Either; 2] = [0, 0], without: Unwanted = [] }
+type Entry = add(Either, DrawnName) | clear(Either) | order(Either, DrawnTin)
+data Menu { recipes: [List<DrawnName>; 2], tins: [DrawnTin; 2] }
+
+fn Menu.spoils_a_tin(self) -> Bool {
+  @tins.any(tin => tin.dishes.any(dish => @recipes[dish].any(ingredient => {
+    tin.without.all(name => name.text() != ingredient.text())
+      and tin.without.any(name => name.is_similar_to(ingredient))
+  })))
+}
+
+fn put_recipe_with(meera: TestClient, dish: Str, names: [DrawnName]) -> Reply {
+  meera.put("/recipes/{dish}", recipe_with(names.map(name => name.text())))
+}
+
+fn Menu.enter(edit self, meera: TestClient, entry: Entry) -> Reply {
+  match entry {
+    :add(dish, name) => {
+      @recipes[dish].push(name)
+      put_recipe_with(meera, "dish{dish}", @recipes[dish])
+    }
+    :clear(dish) => {
+      @recipes[dish].clear()
+      put_recipe_with(meera, "dish{dish}", [])
+    }
+    :order(day, tin) => {
+      @tins[day] = tin
+      expect put_recipe_with(meera, "pantry", tin.without).status() == 200
+      dishes = Set.of(tin.dishes).map(dish => "dish{dish}")
+      order = leelas_tin(dishes, tin.without.map(name => name.text()))
+      meera.put("/cooks/asha/days/2027-03-0{day + 1}", day_with(order))
+    }
+  }
+}
+
+test "an order or a recipe is refused exactly if a tin would get a similar ingredient" (
+  entries: [Entry; 30],
+) with scenarios {
+  set_time_limit(120s)
+  with_server(() => {
+    (meera, _) = (log_in("meera"), new_cook("asha"))
+    var menu = Menu { recipes: [[], []], tins: [DrawnTin {}, DrawnTin {}] }
+    for dish in 0..2 { expect menu.enter(meera, :clear(dish)).status() == 200 }
+
+    for entry in entries {
+      var changed = copy menu
+      reply = changed.enter(meera, entry)
+      if changed.spoils_a_tin() {
+        expect reply.status() == 409 and reply.text_at("error") == "similar_ingredient"
+      } else {
+        expect reply.status() == 200
+        menu = changed
+      }
+    }
   })
 }
 

@@ -117,6 +117,26 @@ pub fn DrawnDay.orders(self) -> List<Order> {
   })
 }
 
+// Names that are often similar, and often nearly so.
+pub type Word = egg | eggs | egges | eggss | egge | eggplant | red | s
+pub type Words = List<Word> where 1 <= it.size <= 3
+pub data DrawnName { words: Words, has_hyphens: Bool }
+
+pub fn DrawnName.text(self) -> Text {
+  @words.map(word => word.name).join(if @has_hyphens { "-" } else { " " })
+}
+
+// The rule in NOTES.md, with no help from the code that splits or compares names.
+pub fn DrawnName.is_similar_to(self, other: DrawnName) -> Bool {
+  @text() != other.text() and (@is_within(other) or other.is_within(self))
+}
+
+fn DrawnName.is_within(self, other: DrawnName) -> Bool {
+  @words.all(a => other.words.any(b => {
+    ["", "s", "es"].any(ending => "{a.name}{ending}" == b.name or "{b.name}{ending}" == a.name)
+  }))
+}
+
 pub type OneOrTwo = Int where 1 <= it <= 2
 pub data DrawnKitchen { burners: OneOrTwo, hands: OneOrTwo, small_pots: Few }
 
