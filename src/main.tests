@@ -649,6 +649,58 @@ test "a recipe can't gain garlic paste while it's ordered without garlic" with s
   })
 }
 
+test "every other refusal comes before one for a similar ingredient" with scenarios {
+  with_server(() => {
+    (meera, asha) = (coordinator_with_recipes(), sign_up("asha"))
+    expect meera.put("/recipes/sabzi", recipe_with(["onions"])).status() == 200
+    similar = leelas_tin(["sabzi"], ["onion"])
+    expect meera.put(ashas_tuesday, day_with(similar)).text_at("error") == "no_kitchen"
+    expect asha.put("/kitchen", home_kitchen).status() == 200
+    for (dish, without, code) in [
+      ("kheer", "garlic", "no_recipe"),
+      ("dal", "garlik", "unknown_ingredient"),
+      ("dal", "ghee", "not_optional"),
+    ] {
+      both = day_with("{similar},{leelas_tin([dish], [without])}")
+      expect meera.put(ashas_tuesday, both).text_at("error") == code
+    }
+
+    // Tuesday's order is similar to the new ingredient, and Wednesday's is spoiled in another way.
+    expect meera.put(ashas_tuesday, day_with(leelas_tin(["salad"], ["garlic"]))).status() == 200
+    no_onion = day_with(leelas_tin(["salad"], ["onion"]))
+    expect meera.put("/cooks/asha/days/2027-03-03", no_onion).status() == 200
+    with_paste = salad.replace("cucumber", "garlic paste")
+    for (recipe, code) in [
+      (with_paste, "similar_ingredient"),
+      (with_paste.replace(`["onion"]`, "[]"), "not_optional"),
+      (with_paste.replace("onion", "kanda"), "ingredient_replaced"),
+    ] {
+      expect meera.put("/recipes/salad", recipe).text_at("error") == code
+    }
+  })
+}
+
+test "a stored order with a similar ingredient is still cooked" with scenarios {
+  with_server(() => {
+    (meera, asha) = (log_in("meera"), new_cook("asha"))
+    order = day_with(leelas_tin(["dal"], ["onion"]))
+    expect meera.put("/recipes/dal", recipe_with(["onion"])).status() == 200
+    expect meera.put(ashas_tuesday, order).status() == 200
+
+    // An older build could store this. Now it takes a clock that's set back.
+    wait(48h)
+    expect meera.put("/recipes/dal", recipe_with(["onion", "onions"])).status() == 200
+    move_clock(-48h)
+
+    expect meera.put("/recipes/dal", recipe_with(["onion", "onions", "cumin"])).status() == 200
+    expect meera.put("/recipes/dal", recipe_with(["onion", "onions", "red onion"])).status() == 409
+    later = order.replace("10:00", "11:00")
+    expect meera.put(ashas_tuesday, later).text_at("error") == "similar_ingredient"
+    expect asha.post("{tuesday}/tasks/0/start", "").status() == 200
+    expect meera.put(ashas_tuesday, later).text_at("pickup") == "2027-03-02T11:00:00+05:30"
+  })
+}
+
 test "a day has at most 2,000 portions" with scenarios {
   with_server(() => {
     (meera, _) = (coordinator_with_recipes(), new_cook("asha"))

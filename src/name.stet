@@ -21,6 +21,8 @@ pub Name is Shown, FromText {
   fn read_saved(text: Str) -> Name? { Name { spelling: text } }
 }
 
+pub fn Name.spelled(self) -> Str { @spelling }
+
 // For upgrading the first version of stored rows, whose names could have odd spaces and invisible
 // characters. One that has nothing else is kept as it is.
 pub fn Name.respelled(self) -> Name { Name.read(@spelling) else self }

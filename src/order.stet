@@ -57,6 +57,16 @@ pub fn dishes_in(orders: [Order]) -> List<Name> {
   dishes
 }
 
+// Returns each name that someone ordered this dish without, once.
+pub fn unwanted_in(orders: [Order], dish: Name) -> List<Name> {
+  var names = Set<Name>()
+  for order in orders {
+    if order.portions.has(dish) { names.add_all(order.without) }
+  }
+
+  names.into_list()
+}
+
 // Fails if someone ordered this dish without an ingredient that it can't be made without.
 pub fn check_against(orders: [Order], dish: Name, recipe: Recipe) {
   claim succeeds == allows(Dish { name: dish, recipe }, orders)

@@ -8,9 +8,10 @@ import ./access { Coordinator }
 import ./day { Day }
 import ./guide { Guide }
 import ./local_time
-import ./order { Order, Orders }
+import ./order { Dish, Order, Orders }
 import ./outlook
 import ./refusal { Refusal }
+import ./similar { Lookalikes }
 import ./state { database, State }
 
 pub fn add_routes(edit router: http.Router<Text>) {
@@ -55,7 +56,9 @@ fn save(caller: Coordinator, request: Request, cook: Str, date: Date, new: NewOr
     state.put_day(member.id, date, day)
 
     // This fails, so that nothing is saved, if the cook couldn't fill the orders at all.
-    http.json_of(200, outlook.of(Guide(state, viewer, date, tx.now)))
+    planned = Guide(state, viewer, date, tx.now)
+    if not planned.day.has_begun() { check_lookalikes(new.orders, planned.cooking.plan.dishes) }
+    http.json_of(200, outlook.of(planned))
   }))
 }
 
@@ -68,6 +71,13 @@ fn check_spelling(state: State, orders: [Order]) {
         message: "No recipe has {name}. Check its spelling.",
       }
     }
+  }
+}
+
+// Planning doesn't check this, so that orders which are already stored can still be cooked.
+fn check_lookalikes(orders: [Order], dishes: [Dish]) {
+  for dish in dishes {
+    Lookalikes(dish.name, dish.recipe.names(), order.unwanted_in(orders, dish.name)).check(orders)
   }
 }
 

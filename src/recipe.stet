@@ -64,6 +64,11 @@ pub fn Recipe.has(self, name: Name) -> Bool {
   @steps.any(step => step.adds.any(ingredient => ingredient.name == name))
 }
 
+// Returns each ingredient's name once.
+pub fn Recipe.names(self) -> List<Name> {
+  Set.of(@steps.flat_map(step => step.adds.map(ingredient => ingredient.name))).into_list()
+}
+
 pub fn Recipe.needs_pot(self) -> Bool { @steps.any(step => step.work.needs_pot) }
 
 // Rounds up to a hundredth, so that a pinch for a small batch never becomes nothing.

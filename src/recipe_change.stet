@@ -5,7 +5,11 @@ import ./recipe { Recipe }
 import ./refusal { Refusal }
 
 // `dropped` lists the ingredients that now go in fewer times, and `added` the ones that are new.
-pub type RecipeChange { pub readonly dish: Name, dropped: Set<Name>, added: List<Name> }
+pub type RecipeChange {
+  pub readonly dish: Name,
+  dropped: Set<Name>,
+  pub readonly added: List<Name>,
+}
 
 // `before` is none for a new recipe, and `after` for one that's deleted.
 pub fn RecipeChange.new(take dish: Name, before: Recipe?, after: Recipe?) -> RecipeChange {

@@ -7,9 +7,11 @@ import ./access { Coordinator }
 import ./day { Day }
 import ./local_time
 import ./name { Name }
+import ./order
 import ./recipe { Recipe }
 import ./recipe_change { RecipeChange }
 import ./refusal { Refusal }
+import ./similar { Lookalikes }
 import ./state { database, State }
 
 pub fn add_routes(edit router: http.Router<Text>) {
@@ -56,10 +58,31 @@ fn delete(caller: Coordinator, request: Request, dish: Name) -> Response {
 // Fails if orders that are still to be cooked no longer suit this dish's recipe. Otherwise a cook
 // would only find that out in the morning.
 fn check_coming_orders(caller: Coordinator, state: State, change: RecipeChange, now: Moment) {
+  var unwanted = Set<Name>()
+  check_days(caller, state, change.dish, now, day => {
+    // A day that has begun keeps its recipes, but a reset would plan it from this one.
+    change.check_replacements(day.orders)
+    if not day.has_begun() { _ = state.dish_for(day.orders, change.dish) }
+    unwanted.extend(order.unwanted_in(day.orders, change.dish))
+  })
+
+  // Any day's other refusals come before this one.
+  lookalikes = Lookalikes(change.dish, change.added, unwanted.into_list())
+  check_days(caller, state, change.dish, now, day => lookalikes.check(day.orders))
+}
+
+// Checks each day from today on that has orders for the dish, and says which one a refusal is for.
+fn check_days(
+  caller: Coordinator,
+  state: State,
+  dish: Name,
+  now: Moment,
+  check_day: fn(Day) fails Refusal,
+) {
   for (cook, date) in state.days.all_by(it => it.date).from(local_time.date_at(now)).keys() {
     day = access.overseer_for(caller, cook).day(state, date)
-    if not day.orders.any(order => order.portions.has(change.dish)) { continue }
-    refusal.as_conflict(() => check_day(state, change, day) catch Refusal(found) {
+    if not day.orders.any(order => order.portions.has(dish)) { continue }
+    refusal.as_conflict(() => check_day(day) catch Refusal(found) {
       advice: Text = if day.has_begun() {
         "Wait until {date} is over."
       } else {
@@ -69,10 +92,4 @@ fn check_coming_orders(caller: Coordinator, state: State, change: RecipeChange, 
       fail Refusal { ..found, message: "{advice} {found.message}" }
     })
   }
-}
-
-fn check_day(state: State, change: RecipeChange, day: Day) {
-  // A day that has begun keeps its recipes, but a reset would plan it from this one.
-  change.check_replacements(day.orders)
-  if not day.has_begun() { _ = state.dish_for(day.orders, change.dish) }
 }

@@ -8,6 +8,7 @@ pub type Reason =
   | not_optional
   | unknown_ingredient
   | ingredient_replaced
+  | similar_ingredient
   | too_many_tasks
   | no_kitchen
   | no_burner

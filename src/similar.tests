@@ -1,0 +1,32 @@
+import ./samples { DrawnName, named }
+
+fn are_similar(unwanted: Str, ingredient: Str) -> Bool {
+  not Lookalikes(named("dal"), [named(ingredient)], [named(unwanted)]).by_unwanted.is_empty()
+}
+
+expect are_similar("green chilli", "chilli green") and are_similar("green chilli", "green-chilli")
+expect are_similar("green chilli", "chilli") and are_similar("chilli", "Green Chillies")
+expect are_similar("garlic", "ginger{each("-", " - ", "--", "\u{2011}", "\u{2013}")}garlic")
+expect are_similar("garlic-", "garlic paste") and are_similar("कांदा", "हिरवा कांदा")
+expect not are_similar("garlic", each("garlic", "lasun", "garlicky", "-"))
+expect not are_similar("chile", "chil") and not are_similar("egg-", "salt-")
+
+test "it finds just the pairs that comparing them all would" (
+  ingredients: List<DrawnName>,
+  unwanted: List<DrawnName>,
+) {
+  found = Lookalikes(
+    named("dal"),
+    ingredients.map(each => named(each.text())),
+    unwanted.map(each => named(each.text())),
+  )
+
+  for name in unwanted {
+    similar = ingredients.filter(each => each.is_similar_to(name)).map(each => named(each.text()))
+    expect (found.by_unwanted.get(named(name.text())) else Set()) == Set.of(similar)
+  }
+}
+
+test "any name is similar to itself with another word" (text: Text) {
+  if Name.read("a{text} paste") is not none { expect are_similar("a{text}", "a{text} paste") }
+}
