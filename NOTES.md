@@ -4,8 +4,6 @@
 - **May anyone sign up as a cook?** Here they may, but they see nothing until they're given orders.
   Nothing shows that "asha" is really Asha, and strangers' accounts and saved replies can fill the
   server's memory. The coordinator could invite each cook instead.
-- **Should a step's `text` name what's left out?** Here it's shown as written, so "Fry the garlic" may
-  stand beside `leave_out: ["garlic"]`. The text could carry a warning.
 - **When does a delay that she reports the evening before begin?** Here it begins now if a running task
   takes hands. Otherwise it puts off the day's `start`, as it does before her first task.
 - **Does her own delay cover her other days?** Here it's only for the day that she reports it on, since
@@ -63,6 +61,8 @@
   own. Bowls never run out.
 - Portions that differ in a recipe's first step start as separate batches, with no setting aside.
 - A step is never skipped, even if all that it adds is left out.
+- If a task's `leave_out` isn't empty, its `text` begins with those names in that order, as in "Leave
+  out garlic, chilli. Fry the garlic". The recipe itself reads back as it was written.
 - Simmering takes no hands, even to put the pot on or turn it off. A recipe should give anything that
   takes real time a `mix` or `stir` step of its own.
 - Setting aside takes a minute. Filling takes ten seconds a portion, and a minute to rinse the pot.

@@ -74,9 +74,12 @@ fn Told.recipe(self, task: TaskView) -> Recipe {
   @dishes.first_where(dish => dish.name == task.dish)?.recipe else panic("that's no dish")
 }
 
-// A task's step is known by its text, so a recipe's steps need different ones.
+// A task's step is known by its text, so a recipe's steps need different ones. It isn't found
+// unless the text begins by naming all that's left out.
 fn Told.step(self, task: TaskView) -> Step? {
-  @recipe(task).steps.first_where(step => step.text == task.text)
+  names = task.leave_out.map(name => name.text()).join(", ")
+  text = try task.text.strip_prefix(if names == "" { "" } else { "Leave out {names}. " })
+  @recipe(task).steps.first_where(step => step.text == text)
 }
 
 // How long the recipe, or NOTES.md, says that a task takes.
@@ -129,7 +132,7 @@ pub fn Told.audit_food(self, tasks: [TaskView]) {
     recipe = @recipe(task)
     if @step(task) is some(step) {
       audit_amounts(task, step, recipe.serves)
-      food.steps.push(task.text)
+      food.steps.push(step.text)
       food.ingredients.extend(task.add.map(measure => measure.name))
       foods[task.batch] = food
     } else if task.fill.is_empty() {

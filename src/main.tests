@@ -701,6 +701,24 @@ test "a stored order with a similar ingredient is still cooked" with scenarios {
   })
 }
 
+test "a task's text begins with what to leave out, wherever it's shown" with scenarios {
+  with_server(() => {
+    (meera, asha) = (log_in("meera"), new_cook("asha"))
+    expect meera.put("/recipes/dal", recipe_with(["ghee", "garlic", "chilli"])).status() == 200
+    ravi = `{"customer":"Ravi","portions":{"dal":1}}`
+    leela = leelas_tin(["dal"], ["chilli", "garlic"])
+    expect meera.put(ashas_tuesday, day_with("{ravi},{leela}")).status() == 200
+
+    hers = "Leave out garlic, chilli. Fry the garlic"
+    steps = shown_to(asha).tasks.filter(task => task.fill.is_empty())
+    expect steps.map(task => (task.add.size, task.text)) == [(1, hers), (3, "Fry the garlic")]
+    expect asha.get(tuesday).text_at("next.text") == hers
+    day = asha.post("{tuesday}/tasks/0/start", "")
+    expect day.text_at("running.0.text") == hers and day.text_at("next.text") == "Fry the garlic"
+    expect meera.get("/recipes/dal").text_at("steps.0.text") == "Fry the garlic"
+  })
+}
+
 test "a day has at most 2,000 portions" with scenarios {
   with_server(() => {
     (meera, _) = (coordinator_with_recipes(), new_cook("asha"))

@@ -63,6 +63,10 @@ pub fn of(guide: Guide, id: TaskId) -> TaskView {
     }
   }
 
+  claim if planned.action is :cook(at) {
+    result.text == with_reminder(result.leave_out, on_menu.recipe.steps[at].text)
+  }
+
   claim if planned.action is :fill {
     share_out(result.fill, planned.tins, guide.day.orders)
   } else {
@@ -89,7 +93,7 @@ pub fn of(guide: Guide, id: TaskId) -> TaskView {
     dish: dish.name,
     batch: task.batch + 1,
     portions: task.tins.size,
-    text: instruction(guide, task),
+    text: with_reminder(leave_out, instruction(guide, task)),
     add,
     leave_out,
     fill: if task.action is :fill { helpings(guide, task) } else { [] },
@@ -153,6 +157,12 @@ fn instruction(guide: Guide, task: Task) -> Text {
       "Fill the tins, and rinse the pot."
     }
   }
+}
+
+// A hurried cook reads only the text, which may well say to add what she has to leave out.
+fn with_reminder(leave_out: [Name], text: Str) -> Text {
+  if leave_out.is_empty() { return text }
+  "Leave out {leave_out.map(name => name.spelled()).join(", ")}. {text}"
 }
 
 // What each tin gets from the task's batch.
