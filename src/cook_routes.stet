@@ -51,7 +51,14 @@ fn remove(caller: Coordinator, request: Request, cook: Str) -> Response {
 }
 
 // A cook has a `problem` in place of an `outlook` if her day can no longer be planned.
-data CookOutlook { cook: Text, outlook: Outlook? = none, problem: Text? = none }
+// `waiting_for` is the unfinished day that keeps her from starting this one.
+data CookOutlook {
+  cook: Text,
+  outlook: Outlook? = none,
+  waiting_for: Date? = none,
+  problem: Text? = none,
+}
+
 data Overview is Json { cooks: List<CookOutlook>, next: Text? }
 
 fn overview(caller: Coordinator, request: Request, date: Date, paging: Paging) -> Overview {
@@ -66,7 +73,7 @@ fn overview(caller: Coordinator, request: Request, date: Date, paging: Paging) -
         return CookOutlook { cook: member.name, problem: refusal.message }
       }
 
-      CookOutlook { cook: member.name, outlook: outlook.of(guide) }
+      CookOutlook { cook: member.name, outlook: outlook.of(guide), waiting_for: guide.waiting_for }
     })
 
     Overview { cooks: page.items, next: page.next }

@@ -496,6 +496,35 @@ test "the coordinator sees who is late, and whose day can't be planned" with sce
   })
 }
 
+test "the coordinator sees which day a cook is waiting for" with scenarios {
+  is_reset = each(false, true)
+  with_server(() => {
+    (meera, asha, _) = (coordinator_with_recipes(), new_cook("asha"), new_cook("bina"))
+    for day in ["asha/days/2027-03-04", "asha/days/2027-03-05", "bina/days/2027-03-05"] {
+      expect meera.put("/cooks/{day}", day_with(leelas_tin(["salad"], []))).status() == 200
+    }
+
+    expect asha.post("/days/2027-03-04/tasks/0/start", "").status() == 200
+    fifth = meera.get("/overview/2027-03-05")
+    expect fifth.text_at("cooks.0.cook") == "asha" and fifth.body.count("waiting_for") == 1
+    expect fifth.text_at("cooks.0.waiting_for") == "2027-03-04"
+    expect fifth.text_at("cooks.0.outlook.status") == "on_time"
+    expect not meera.get("/overview/2027-03-04").contains("waiting_for")
+
+    if is_reset {
+      expect asha.delete("/days/2027-03-04/progress").status() == 204
+    } else {
+      for report in ["0/done", "1/start", "1/done"] {
+        expect asha.post("/days/2027-03-04/tasks/{report}", "").status() == 200
+      }
+    }
+
+    for date in ["2027-03-04", "2027-03-05"] {
+      expect not meera.get("/overview/{date}").contains("waiting_for")
+    }
+  })
+}
+
 test "a cook can be removed once she has no orders to come" with scenarios {
   with_server(() => {
     (meera, asha) = meera_and_asha()
