@@ -1,13 +1,12 @@
 # Notes
 
 ## Open questions about the spec
-- **May anyone sign up as a cook?** Here they may, but they see nothing until they're given orders.
-  Nothing shows that "asha" is really Asha, and strangers' accounts and saved replies can fill the
-  server's memory. The coordinator could invite each cook instead.
 - **When does a delay that she reports the evening before begin?** Here it begins now if a running task
   takes hands. Otherwise it puts off the day's `start`, as it does before her first task.
 - **Does her own delay cover her other days?** Here it's only for the day that she reports it on, since
   being held up tomorrow says nothing of today. A day that's waiting for that one moves with it.
+- **Should wrong join codes be slowed down?** Here they aren't, and each gets 403, so a code as short as
+  "tiffin-4821" could be guessed. Anyone who has the code can still take any name that's free.
 
 ## Rules that must always hold
 1. No burner, pot or pair of hands is given two tasks at once.
@@ -23,6 +22,7 @@
    deletes recipes and orders.
 7. No order or recipe change is accepted that newly gives a tin an ingredient similar to one that it
    was ordered without.
+8. If `JOIN_CODE` is set, nobody joins without it. It's never shown or logged.
 
 ## Other rules
 - The coordinator decides which cook gets an order.

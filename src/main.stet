@@ -54,7 +54,8 @@ fn main() {
 
   // Check the settings first, since opening the data may upgrade it, and that can't be undone.
   http_config.validate(host)
-  with saved_state.Store = database.open() {
+  join_code = accounts.JoinCode.from_settings()
+  with saved_state.Store = database.open(), settings.Given = settings.give(join_code) {
     members.add_admin_from_env(
       "COORDINATOR_NAME",
       "COORDINATOR_PASSWORD",

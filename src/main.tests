@@ -5,7 +5,8 @@ import time
 import server/access_test { Customer }
 import server/request_search
 import server/scenarios {
-  Reply, TestClient, anonymous, as_user, becomes_true, kill, move_clock, start, stored_rows, wait,
+  Reply, TestClient, anonymous, as_user, becomes_true, checkpoint, kill, move_clock, start,
+  stored_rows, wait,
 }
 import server/two_worlds
 import ./audit { Reported, Shown, Timetable, Told }
@@ -49,6 +50,43 @@ test "a cook's kitchen survives a crash" with scenarios {
     kill()
     start([])
     expect asha.get("/kitchen").int_at("pots.1.ml") == 2000
+  })
+}
+
+test "with a JOIN_CODE, only those who send it can join" with scenarios {
+  with_server(() => {
+    _ = sign_up("asha")
+    since = checkpoint()
+    start(["JOIN_CODE=tiffin-4821"])
+    expect anonymous().post("/login", "name=asha&password=asha+password", :form).status() == 200
+
+    bina = "name=bina&password=bina+password"
+    for code in ["tiffin-4822", "Tiffin-4821", "tiffin-482", "tiffin-48210", ""] {
+      refused = anonymous().with_header("join-code", code).post("/join", bina, :form)
+      expect refused.status() == 403 and not refused.contains("tiffin")
+    }
+
+    // Without the code, she can't even learn that a name is taken.
+    for form in [bina, "name=asha&password=asha+password", ""] {
+      expect anonymous().post("/join", form, :form).status() == 403
+    }
+
+    meera = log_in("meera")
+    expect meera.get("/cooks").int_at("cooks.size") == 2
+
+    joined = anonymous().with_header("join-code", "tiffin-4821").post("/join", bina, :form)
+    expect joined.status() == 200 and not joined.contains("tiffin")
+    expect meera.get("/cooks").contains("bina")
+    expect not since.was_logged("tiffin") and not since.output().contains("tiffin")
+  })
+}
+
+test "with an empty JOIN_CODE, anyone can join" with scenarios {
+  with_server(() => {
+    start(["JOIN_CODE="])
+    expect anonymous().post("/join", "name=asha&password=asha+password", :form).status() == 200
+    guesser = anonymous().with_header("join-code", "anything")
+    expect guesser.post("/join", "name=bina&password=bina+password", :form).status() == 200
   })
 }
 
