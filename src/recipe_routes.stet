@@ -68,6 +68,7 @@ fn check_coming_orders(caller: Coordinator, state: State, change: RecipeChange, 
 
   // Any day's other refusals come before this one.
   lookalikes = Lookalikes(change.dish, change.added, unwanted.into_list())
+  if lookalikes.is_empty() { return }
   check_days(caller, state, change.dish, now, day => lookalikes.check(day.orders))
 }
 

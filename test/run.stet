@@ -1,6 +1,7 @@
 // Runs the built server on real sockets and files, with the largest days that its limits allow.
 import exec
 import json { Json }
+import random
 import settings
 import unix
 import web
@@ -64,10 +65,10 @@ fn kitchen(smallest_ml: Int) -> Text {
 }
 
 // Every step adds 30 ingredients.
-fn recipe(steps: Int, ml_per_portion: Int) -> Text {
+fn recipe(steps: Int, ml_per_portion: Int, optional: Str = "[]") -> Text {
   adds = list_of(30, at => "\{\"name\":{quoted("{at}", 100)},\"amount\":1000000,\"unit\":\"g\"\}")
   step = "\{\"text\":{quoted("", 1000)},\"work\":\"stir\",\"minutes\":1440,\"seconds_per_portion\":3600,\"adds\":{adds}\}"
-  "\{\"serves\":1,\"ml_per_portion\":{ml_per_portion},\"steps\":{list_of(steps, _ => step)}\}"
+  "\{\"serves\":1,\"ml_per_portion\":{ml_per_portion},\"optional\":{optional},\"steps\":{list_of(steps, _ => step)}\}"
 }
 
 fn orders(tins: Int, portions: fn(Int) -> Text, without: Str = "[]") -> Text {
@@ -75,7 +76,11 @@ fn orders(tins: Int, portions: fn(Int) -> Text, without: Str = "[]") -> Text {
     tins,
     at => "\{\"customer\":{quoted("{at}", 200)},\"portions\":{portions(at)},\"without\":{without}\}",
   )
-  "\{\"start\":\"00:00\",\"pickup\":\"23:59\",\"orders\":{list}\}"
+  day_of(list)
+}
+
+fn day_of(tins: Str) -> Text {
+  "\{\"start\":\"00:00\",\"pickup\":\"23:59\",\"orders\":{tins}\}"
 }
 
 // Takes a day through each route, and leaves one task running.
@@ -96,8 +101,12 @@ fn try_day(meera: web.Client, asha: web.Client, day: Str, task_count: Int) {
   _ = call(asha, "POST", "/days/2030-01-01/tasks/{second}/start")
 }
 
-fn put_recipes(meera: web.Client, dishes: Int, steps: Int) {
-  request = web.Request { method: "PUT", body: :bytes("application/json", recipe(steps, 1)) }
+fn put_recipes(meera: web.Client, dishes: Int, steps: Int, optional: Str = "[]") {
+  request = web.Request {
+    method: "PUT",
+    body: :bytes("application/json", recipe(steps, 1, optional)),
+  }
+
   for dish in 0..dishes { _ = meera.request("/recipes/dish{dish}", request) }
 }
 
@@ -115,6 +124,44 @@ fn try_search(meera: web.Client, asha: web.Client, dishes: Int, steps: Int, with
 fn eight_portions(tin: Int, dishes: Int) -> Text {
   if dishes == 1 { return `{"dish0":8}` }
   "\{\"dish{2 * tin % dishes}\":4,\"dish{(2 * tin + 1) % dishes}\":4\}"
+}
+
+// Thirty names of 17 words each. They're drawn from only 34 words, so no word is rare.
+fn thirty_names(edit rng: random.Rng) -> List<Text> {
+  var words = "abcdfghijklmnopqrtuvwxyz0123456789".char_list().map(c => "{c}")
+  List.filled_by(30, _ => {
+    rng.shuffle(edit words)
+    words[..17].join(" ")
+  })
+}
+
+fn put_recipe_adding(meera: web.Client, dish: Int, names: [List<Text>]) {
+  steps = list_of(names.size, step => {
+    adds = list_of(30, at => "\{\"name\":\"{names[step][at]}\",\"amount\":1,\"unit\":\"g\"\}")
+    "\{\"text\":\"Stir\",\"work\":\"stir\",\"minutes\":1,\"adds\":{adds}\}"
+  })
+
+  body = "\{\"serves\":1,\"ml_per_portion\":1,\"steps\":{steps}\}"
+  _ = call(meera, "PUT", "/recipes/dish{dish}", body)
+}
+
+// The day has 29,400 ingredients, and goes without 9,000 others, which spare recipes make known.
+fn try_names(meera: web.Client) {
+  var rng = random.new(1)
+  names = List.filled_by(28 * 49, _ => thirty_names(edit rng))
+  for dish in 0..27 {
+    put_recipe_adding(meera, dish, names[49 * dish..49 * (dish + 1)])
+  }
+
+  tins = list_of(300, tin => {
+    dishes = List.filled_by(if tin < 200 { 7 } else { 6 }, at => "\"dish{(tin + at) % 20}\":1")
+    without = json.encode(names[20 * 49 + tin])
+    "\{\"customer\":\"{tin}\",\"portions\":\{{dishes.join(",")}\},\"without\":{without}\}"
+  })
+
+  _ = call(meera, "PUT", "/cooks/asha/days/2030-01-01", day_of(tins))
+  put_recipe_adding(meera, 0, names[27 * 49..])
+  _ = meera.request("/cooks/asha/days/2030-01-01", web.Request { method: "DELETE" })
 }
 
 fn reset(asha: web.Client) {
@@ -140,6 +187,16 @@ fn main() {
       try_search(meera, asha, dishes, steps, without)
     }
   }
+
+  Console.print("The most names to compare.")
+  _ = call(asha, "PUT", "/kitchen", kitchen(100))
+  try_names(meera)
+
+  Console.print("The longest texts: every step leaves out all that it adds.")
+  everything = list_of(30, at => quoted("{at}", 100))
+  put_recipes(meera, 20, 49, optional: everything)
+  try_day(meera, asha, orders(100, at => "\{\"dish{at % 20}\":20\}", everything), 1_000)
+  _ = meera.request("/cooks/asha/days/2030-01-01", web.Request { method: "DELETE" })
 
   Console.print("The most portions, with the longest recipes, and the most to leave out.")
   _ = call(asha, "PUT", "/kitchen", kitchen(100))
