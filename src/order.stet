@@ -71,10 +71,11 @@ pub fn unwanted_in(orders: [Order], dish: Name) -> List<Name> {
 pub fn check_against(orders: [Order], dish: Name, recipe: Recipe) {
   claim succeeds == allows(Dish { name: dish, recipe }, orders)
 
+  names = recipe.names()
   for order in orders {
     if not order.portions.has(dish) { continue }
     for name in order.without {
-      if recipe.has(name) and not recipe.optional.has(name) {
+      if names.has(name) and not recipe.optional.has(name) {
         fail Refusal {
           reason: :not_optional,
           message: "{order.customer} ordered {dish} without {name}, which isn't optional in it.",

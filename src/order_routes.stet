@@ -77,7 +77,8 @@ fn check_spelling(state: State, orders: [Order]) {
 // Planning doesn't check this, so that orders which are already stored can still be cooked.
 fn check_lookalikes(orders: [Order], dishes: [Dish]) {
   for dish in dishes {
-    Lookalikes(dish.name, dish.recipe.names(), order.unwanted_in(orders, dish.name)).check(orders)
+    Lookalikes(dish.name, dish.recipe.names().into_list(), order.unwanted_in(orders, dish.name))
+      .check(orders)
   }
 }
 

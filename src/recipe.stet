@@ -64,9 +64,15 @@ pub fn Recipe.has(self, name: Name) -> Bool {
   @steps.any(step => step.adds.any(ingredient => ingredient.name == name))
 }
 
-// Returns each ingredient's name once.
-pub fn Recipe.names(self) -> List<Name> {
-  Set.of(@steps.flat_map(step => step.adds.map(ingredient => ingredient.name))).into_list()
+pub fn Recipe.names(self) -> Set<Name> {
+  claim every name: Name { result.has(name) == @has(name) }
+
+  var names = Set<Name>()
+  for step in @steps {
+    for ingredient in step.adds { names.add(ingredient.name) }
+  }
+
+  names
 }
 
 pub fn Recipe.needs_pot(self) -> Bool { @steps.any(step => step.work.needs_pot) }
