@@ -3,6 +3,8 @@
 ## Open questions about the spec
 - **When does a delay that she reports the evening before begin?** Here it begins now if a running task
   takes hands. Otherwise it puts off the day's `start`, as it does before her first task.
+- **Has a cook who works past midnight begun her morning?** Here she has. If she reports a task at 00:05
+  she's expected to go straight on, so her warning comes only as the night passes.
 - **Does her own delay cover her other days?** Here it's only for the day that she reports it on, since
   being held up tomorrow says nothing of today. A day that's waiting for that one moves with it.
 - **Should wrong join codes be slowed down?** Here they aren't, and each gets 403, so a code as short as
