@@ -153,10 +153,16 @@ pub fn Day.delay_task(edit self, id: TaskId, extra: Duration, clock: Moment) {
 // starts.
 pub fn Day.pause(edit self, extra: Duration, clock: Moment) {
   require extra > 0s
-  claim @away_until == (old self).next_at_work((old self).time_at(clock)) + extra
-  claim if (old @cooking) is some(was) {
-    @cooking?.has_held_up(was, extra, (old self).time_at(clock)) == true
+  spec told_at = (old self).time_at(clock)
+  spec is_busy = (old @cooking) is some(begun)
+    and any run in begun.running { run.takes_hands(begun.plan) }
+  claim if is_busy and not (old self).has_reported_on_its_date() {
+    @away_until == max(told_at, (old @away_until) else told_at) + extra
+  } else {
+    @away_until == max(told_at, (old self).resume_at()) + extra
   }
+
+  claim if (old @cooking) is some(was) { @cooking?.has_held_up(was, extra, told_at) == true }
 
   now = @time_at(clock)
   @away_until = @next_at_work(now) + extra
@@ -165,8 +171,6 @@ pub fn Day.pause(edit self, extra: Duration, clock: Moment) {
 
 // With a task in her hands she's at work already, even on the evening before.
 fn Day.next_at_work(self, now: Moment) -> Moment {
-  claim result >= now and result >= (@away_until else now)
-
   if @cooking is some(cooking) and cooking.running.any(run => run.takes_hands(cooking.plan)) {
     max(now, @away_until else now)
   } else {
