@@ -1,18 +1,14 @@
 # Notes
 
 ## Open questions about the spec
-- **When does a delay that she reports the evening before begin?** Here it begins now if a running task
-  takes hands. Otherwise it puts off the day's `start`, as it does before her first task.
-- **Has a cook who works past midnight begun her morning?** Here she has. If she reports a task at 00:05
-  she's expected to go straight on, so her warning comes only as the night passes.
-- **Does her own delay cover her other days?** Here it's only for the day that she reports it on, since
-  being held up tomorrow says nothing of today. A day that's waiting for that one moves with it.
-- **Should wrong join codes be slowed down?** Here they aren't, and each gets 403, so a code as short as
-  "tiffin-4821" could be guessed. Anyone who has the code can still take any name that's free.
+- **Is the size of a pot that a dish can't use still tried for its batches?** Here it is, since sizes
+  are to be "chosen as now". So a tawa's size may divide the dal, but only if that's sooner.
+- **Does a recipe that begins with a `prep` step need a "pot"?** Here it doesn't, though that step's
+  kind is "pot". A recipe uses only the kinds of its steps that need a pot.
 
 ## Rules that must always hold
 1. No burner, pot or pair of hands is given two tasks at once.
-2. No batch is larger than its pot.
+2. No step is done, or forecast, in a pot of the wrong kind or one that's too small for its batch.
 3. A portion that was ordered without an ingredient is set aside before that goes in, and every
    other portion gets it.
 4. The batches add up to exactly the portions ordered, tin by tin. Each portion goes through every
@@ -25,6 +21,8 @@
 7. No order or recipe change is accepted that newly gives a tin an ingredient similar to one that it
    was ordered without.
 8. If `JOIN_CODE` is set, nobody joins without it. It's never shown or logged.
+9. No batch is given a pot until the last one in it has been emptied out or filled into tins.
+10. In whatever order she takes the tasks that she may start, the day can still be finished.
 
 ## Other rules
 - The coordinator decides which cook gets an order.
@@ -48,36 +46,52 @@
 - A recipe can't be deleted, or an ingredient made compulsory, while orders for today or later that
   haven't been begun need it otherwise. A change of kitchen is always accepted, and a day that it
   makes impossible shows why, to the cook and in the overview.
-- A change to a recipe may leave a day impossible too, if a portion outgrows her pots, and so may a
-  reset, if a recipe was deleted after she began. The reason is shown in the same way.
+- A change to a recipe may leave a day impossible too, if a portion outgrows her pots or needs a kind
+  that she lacks, and so may a reset, if a recipe was deleted after she began. The reason is shown in
+  the same way.
 - While an order for today or later goes without an ingredient, begun or not, a change to its recipe
   can't both take that out of a step and give the tin a new one. To rename it, save the new recipe under
   a spare name, add the new ingredient to those orders' `without`, and then change the real one.
 - A recipe may gain an unrelated ingredient after orders are in. So if "garlic" is removed in one
   change and "lasun" is added in another, an order without garlic gets lasun.
 - Amounts are rounded up to a hundredth.
-- A dish is divided evenly, into batches of whichever pot's size gets the tins ready soonest.
-- Any pot that's large enough will do. A griddle or a pressure cooker can't be told apart.
-- A batch takes the smallest empty pot that fits, and keeps it until its tins are filled.
-- Portions that are set aside wait in a bowl, and then get the rest of the recipe in a pot of their
-  own. Bowls never run out.
+- Kinds match as ingredient names do, and only whole. They read back as those do too, in lower case with
+  single spaces, and a pot or a step that was given none reads back with none.
+- A pot of kind "bowl" gets 400. So does a `stir` or `simmer` step in a bowl, even one carried on from the
+  step before, and a `prep` step that names any kind but "bowl". The reply names the field.
+- A dish is divided evenly, into batches of whichever pot's size gets the tins ready soonest. Each has to
+  fit some pot of every kind that its recipe uses. A dish that uses no pot is one batch, apart from diets.
+- If a dish uses a kind of which she has no pot that holds a portion, its orders get `no_pot`, and the
+  message names the dish and the first such kind.
+- Of the empty pots that are of the right kind and large enough, a batch takes one with the fewest kinds,
+  then the smallest, then the first listed. It keeps that until it's emptied out or its tins are filled.
+- A batch that's in a pot is emptied into a bowl if its next step's kind differs from its last step's,
+  even if the pot is of both kinds. That comes before any setting aside for the step, and the pot is
+  free only once it's done. The batch then waits in the bowl until a step needs a pot.
+- Portions that are set aside wait in a bowl, and then get each remaining step in that step's kind, apart
+  from the others. Bowls never run out and hold any amount, so a task in one shows no pot.
 - Portions that differ in a recipe's first step start as separate batches, with no setting aside.
 - A step is never skipped, even if all that it adds is left out.
 - If a task's `leave_out` isn't empty, its `text` begins with those names in that order, as in "Leave
   out garlic, chilli. Fry the garlic". The recipe itself reads back as it was written.
 - Simmering takes no hands, even to put the pot on or turn it off. A recipe should give anything that
   takes real time a `mix` or `stir` step of its own.
-- Setting aside takes a minute. Filling takes ten seconds a portion, and a minute to rinse the pot.
+- Setting aside takes a minute. Emptying a pot takes two, a pair of hands and that pot, and counts
+  toward the day's tasks. Filling takes ten seconds a portion, and a minute to rinse any pot that it's in.
 - The cook may start any task that's ready and has its equipment free, even early, and not only the
   one that's offered. Doing so ends any delay that she reported for herself.
 - Until she reports a task's start, end or delay on the day's own date or later, no waiting task is
-  forecast before the day's `start`. After that she's expected to go straight on.
+  forecast before the day's `start`. After that she's expected to go straight on, even from 00:05.
 - A task keeps its equipment until it's reported done. If it's overdue, the forecast expects it to end
   at any moment, and a delay is counted from now.
 - Her own delay also delays every running task that takes hands, in any pair, as if she had reported
   those minutes for each. Simmering and resting go on. Coming back early doesn't take those minutes off.
+- Her own delay the evening before begins now if a running task takes hands. Otherwise it puts off the
+  day's `start`, as it does before her first task.
+- Her own delay is only for the day that she reports it on. A day that's waiting for that one moves with it.
 - Finishing exactly at pickup isn't late.
 - A cook has to finish or reset one day before she starts another. Until then, her other days are
   forecast from when that one is expected to end.
 - The coordinator may delete a day at any time. She can't remove herself, or a cook who has orders for
   today or later. Removing a cook deletes her kitchen and past days, which are otherwise kept.
+- Wrong join codes aren't slowed down, and each gets 403. Anyone who has the code can take any free name.
