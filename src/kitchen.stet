@@ -1,13 +1,14 @@
 // What a cook has to work with.
 import json { Json }
 import unicode
+import ./kind { Kinds }
 
 // Text that's only shown, such as a customer's name or a pot's.
 pub type Label = Text where it.size <= 200 and not it.is_blank()
 pub type Milliliters = Int where 1 <= it <= 1_000_000
 
 // `ml` is how much the pot can cook, which is less than it holds to the brim.
-pub data Pot { name: Label, ml: Milliliters }
+pub data Pot { name: Label, ml: Milliliters, kinds: Kinds? = none }
 
 pub type Burners = List<Label> where it.size <= 20 and are_distinct(it)
 pub type Pots = List<Pot> where it.size <= 30 and are_distinct(it.map(pot => pot.name))

@@ -16,8 +16,8 @@ import ./name { Name }
 import ./order { Dish, Order, PortionCount }
 import ./recipe { Ingredient, Recipe, Step }
 import ./samples {
-  DrawnDay, DrawnKitchen, DrawnName, Few, Flavor, dal, home_kitchen, named, rice, salad,
-  thirty_orders,
+  DrawnDay, DrawnKitchen, DrawnName, Few, Flavor, dal, home_kitchen, labeled_kitchen, named, rice,
+  salad, thirty_orders,
 }
 import ./task_view { TaskView }
 
@@ -101,6 +101,31 @@ test "a kitchen that makes no sense is refused" with scenarios {
     ] {
       expect asha.put("/kitchen", home_kitchen.replace(good, bad)).status() == 400
     }
+  })
+}
+
+test "a pot has one to ten different kinds, and is never a bowl" with scenarios {
+  with_server(() => {
+    asha = sign_up("asha")
+    ten = List.filled_by(10, at => "kind {at}")
+    expect asha.put("/kitchen", labeled_kitchen.replace(`["tawa"]`, json.encode(ten))).status()
+      == 200
+    expect asha.put("/kitchen", labeled_kitchen).status() == 200
+    for kinds in [
+      `[]`,
+      `["Bowl"]`,
+      `["pot","bowl"]`,
+      `["tawa","Tawa"]`,
+      json.encode(ten + ["pot"]),
+    ] {
+      refused = asha.put("/kitchen", labeled_kitchen.replace(`["tawa"]`, kinds))
+      expect refused.status() == 400 and refused.text_at("field") == "pots[2].kinds"
+    }
+
+    saved = asha.get("/kitchen")
+    expect saved.json_at("pots.0.kinds") == `["pressure cooker","pot"]`
+    expect saved.json_at("pots.1") == `{"name":"patila","ml":4000}`
+    expect saved.json_at("pots.2.kinds") == `["tawa"]`
   })
 }
 

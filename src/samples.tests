@@ -10,6 +10,13 @@ pub const home_kitchen = `
    "pots":[{"name":"big pot","ml":4000},{"name":"small pot","ml":2000}]}
   `
 
+pub const labeled_kitchen = `
+  {"burners":["left","right"],"pots":[
+    {"name":"cooker","ml":3000,"kinds":["pressure cooker","pot"]},
+    {"name":"patila","ml":4000},
+    {"name":"tawa","ml":1000,"kinds":["tawa"]}]}
+  `
+
 pub const dal = `
   {"serves":10,"ml_per_portion":200,"optional":["garlic","chilli"],"steps":[
     {"text":"Rinse the dal","work":"prep","minutes":3,
