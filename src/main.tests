@@ -16,8 +16,8 @@ import ./name { Name }
 import ./order { Dish, Order, PortionCount }
 import ./recipe { Ingredient, Recipe, Step }
 import ./samples {
-  DrawnDay, DrawnKitchen, DrawnName, Few, Flavor, dal, home_kitchen, labeled_kitchen, named, rice,
-  salad, thirty_orders,
+  DrawnDay, DrawnKitchen, DrawnName, Few, Flavor, chapati, dal, home_kitchen, labeled_kitchen,
+  named, rice, salad, thirty_orders,
 }
 import ./task_view { TaskView }
 
@@ -161,6 +161,39 @@ test "a recipe that makes no sense is refused" with scenarios {
     ] {
       expect meera.put("/recipes/dal", dal.replace(good, bad)).status() == 400
     }
+  })
+}
+
+fn recipe_of(steps: Str) -> Text { `{"serves":6,"ml_per_portion":200,"steps":[` + steps + "]}" }
+
+test "a recipe reads back with the kinds that were given" with scenarios {
+  with_server(() => {
+    meera = log_in("meera")
+    expect meera.put("/recipes/chapati", chapati).status() == 200
+    steps = json.decode<Recipe>(meera.get("/recipes/chapati").body).steps
+    expect steps.map(step => step.pot_kind?.text() else "") == ["bowl", "", "tawa", "bowl"]
+  })
+}
+
+test "nothing is heated in a bowl, and a prep step names no other kind" with scenarios {
+  with_server(() => {
+    meera = log_in("meera")
+    mix = `{"text":"Mix","work":"mix","minutes":1,"pot_kind":"bowl"}`
+    for second in [
+      `{"text":"Roll","work":"prep","minutes":1,"pot_kind":"tawa"}`,
+      `{"text":"Roll","work":"prep","minutes":1,"pot_kind":"pot"}`,
+      `{"text":"Fry","work":"stir","minutes":1,"pot_kind":" Bowl"}`,
+      `{"text":"Fry","work":"stir","minutes":1}`,
+      `{"text":"Boil","work":"simmer","minutes":1}`,
+      `{"text":"Boil","work":"simmer","minutes":1,"pot_kind":" "}`,
+    ] {
+      refused = meera.put("/recipes/kadhi", recipe_of("{mix},{second}"))
+      expect refused.status() == 400 and refused.text_at("field") == "steps[1].pot_kind"
+    }
+
+    expect meera.get("/recipes/kadhi").status() == 404
+    boil = `{"text":"Boil","work":"simmer","minutes":1,"pot_kind":"pot"}`
+    expect meera.put("/recipes/kadhi", recipe_of("{mix},{boil}")).status() == 200
   })
 }
 
@@ -433,8 +466,7 @@ fn wait_until(local: Str) { wait(audit.moment("{local}:00+05:30") - Clock.now() 
 // Returns a cook who has one tin for Tuesday, with six portions of a dish that has these steps.
 fn asha_with_one_tin(steps: Str, pickup: Str) -> TestClient {
   (meera, asha) = (log_in("meera"), new_cook("asha"))
-  recipe = `{"serves":6,"ml_per_portion":200,"steps":[` + steps + "]}"
-  expect meera.put("/recipes/lunch", recipe).status() == 200
+  expect meera.put("/recipes/lunch", recipe_of(steps)).status() == 200
   order = day_with(`{"customer":"Ravi","portions":{"lunch":6}}`)
   expect meera.put(ashas_tuesday, order.replace("10:00", pickup)).status() == 200
   asha
@@ -1149,6 +1181,7 @@ test "a cook can't tell that another has a kitchen, has orders, or is cooking" w
 fn set_up_cook(name: Str) -> Customer {
   (cook, spare) = (new_cook(name), log_in(name))
   meera = coordinator_with_recipes()
+  expect meera.put("/recipes/chapati", chapati).status() == 200
   order = day_with(
     `{"customer":"NAME's customer","portions":{"rice":2,"salad":1},"without":["onion"]}`
   ).replace("NAME", name)

@@ -1,6 +1,7 @@
 // How a dish is made, and how that scales with the number of portions.
 import json { Json }
 import server/store
+import ./kind { Kind }
 import ./kitchen { Label, Milliliters }
 import ./name { Name }
 
@@ -22,13 +23,15 @@ pub type Minutes = Int where 1 <= it <= 1_440
 pub type SecondsPerPortion = Int where 0 <= it <= 3_600
 pub type Ingredients = List<Ingredient> where it.size <= 30
 
-// `adds` lists the ingredients that go into the food as the step begins.
+// `adds` lists the ingredients that go into the food as the step begins. `pot_kind` is just
+// what was given, and `Recipe.kind_at` has the kind that the step is done in.
 pub data Step {
   text: Instruction,
   work: Work,
   minutes: Minutes,
   seconds_per_portion: SecondsPerPortion = 0,
   adds: Ingredients = [],
+  pot_kind: Kind? = none,
 }
 
 pub type Serves = Int where 1 <= it <= 1_000
@@ -73,6 +76,27 @@ pub fn Recipe.names(self) -> Set<Name> {
   }
 
   names
+}
+
+// A step that names no kind has that of the step before, and the first has "pot".
+pub spec fn kind_of(steps: [Step], at: Int) -> Kind {
+  decreases at + 1
+
+  step = steps.get(at) else return kind.plain
+  step.pot_kind else kind_of(steps, at - 1)
+}
+
+pub fn Recipe.kind_at(self, at: Size) -> Kind {
+  require at < @steps.size
+  claim result == kind_of(@steps, at)
+
+  for earlier in reverse 0..at + 1 {
+    invariant kind_of(@steps, earlier - 1) == kind_of(@steps, at)
+
+    if @steps[earlier].pot_kind is some(named) { return named }
+  }
+
+  kind.plain
 }
 
 pub fn Recipe.needs_pot(self) -> Bool { @steps.any(step => step.work.needs_pot) }

@@ -1,4 +1,4 @@
-import ./samples { as_saved, dal, recipe_from, salad }
+import ./samples { as_saved, chapati, dal, recipe_from, salad }
 
 test "amounts scale with the portions, and are rounded up" {
   recipe = recipe_from(dal)
@@ -10,6 +10,15 @@ test "amounts scale with the portions, and are rounded up" {
 test "chopping takes longer for more portions, and simmering doesn't" {
   expect recipe_from(salad).steps[0].seconds_for(30) == 12 * 60
   expect recipe_from(dal).steps[1].seconds_for(30) == 25 * 60
+}
+
+fn step_kinds(recipe: Recipe) -> List<Text> {
+  List.filled_by(recipe.steps.size, at => recipe.kind_at(at).text())
+}
+
+test "a step that names no kind has that of the step before, and the first has pot" {
+  expect step_kinds(recipe_from(chapati)) == ["bowl", "bowl", "tawa", "bowl"]
+  expect step_kinds(recipe_from(dal)) == ["pot", "pot", "pot", "pot"]
 }
 
 test "an old recipe's names are respelled" {

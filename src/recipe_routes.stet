@@ -5,6 +5,7 @@ import server/http { Request, Response }
 import server/verbs { Verbs }
 import ./access { Coordinator }
 import ./day { Day }
+import ./kind
 import ./local_time
 import ./name { Name }
 import ./order
@@ -38,12 +39,28 @@ fn save(caller: Coordinator, request: Request, dish: Name, recipe: Recipe) -> Re
     fail error.with_field(error.bad_request("no step adds this optional ingredient"), "optional")
   }
 
+  check_kinds(recipe)
   database.write(request, caller, (state, tx) => {
     change = RecipeChange(dish, state.recipes.get(dish.text()), recipe)
     state.recipes.put(dish.text(), recipe)
     check_coming_orders(caller, state, change, tx.now)
     http.json_of(200, recipe)
   })
+}
+
+// Fails if a step's work can't be done in its kind.
+fn check_kinds(recipe: Recipe) {
+  for at, step in recipe.steps {
+    problem = if step.work.needs_burner and recipe.kind_at(at) == kind.bowl {
+      error.bad_request("must name a kind of pot, since a bowl can't go on a burner")
+    } else if step.work is :prep and step.pot_kind is some(named) and named != kind.bowl {
+      error.bad_request("can only be bowl in a prep step")
+    } else {
+      continue
+    }
+
+    fail error.with_field(problem, "steps[{at}].pot_kind")
+  }
 }
 
 fn delete(caller: Coordinator, request: Request, dish: Name) -> Response {

@@ -43,6 +43,22 @@ pub const salad = `
      "adds":[{"name":"cucumber","amount":2,"unit":"whole"},{"name":"onion","amount":1,"unit":"whole"}]}]}
   `
 
+pub const cooker_dal = `
+  {"serves":6,"ml_per_portion":200,"optional":["garlic"],"steps":[
+    {"text":"Simmer","work":"simmer","minutes":20,"pot_kind":"pressure cooker"},
+    {"text":"Rest","work":"rest","minutes":10},
+    {"text":"Stir","work":"stir","minutes":4,"pot_kind":"pot",
+     "adds":[{"name":"garlic","amount":6,"unit":"cloves"}]}]}
+  `
+
+pub const chapati = `
+  {"serves":6,"ml_per_portion":30,"steps":[
+    {"text":"Knead","work":"mix","minutes":10,"pot_kind":"bowl"},
+    {"text":"Rest","work":"rest","minutes":15},
+    {"text":"Roast","work":"stir","minutes":20,"pot_kind":" Tawa"},
+    {"text":"Butter","work":"prep","minutes":2,"pot_kind":"bowl"}]}
+  `
+
 pub fn named(text: Str) -> Name { Name.read(text) else panic("that's a name") }
 
 pub fn as_saved(text: Str) -> Name { Name.read_saved(text) else panic("that's a name") }
