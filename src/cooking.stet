@@ -148,10 +148,10 @@ pub fn Cooking.start(edit self, id: TaskId, now: Moment) -> Bool {
 
 // Returns false if the task isn't running.
 pub fn Cooking.finish(edit self, id: TaskId, now: Moment) -> Bool {
-  // A pot is only emptied by filling the tins from it.
+  // A pot is only freed by emptying it out, or by filling the tins from it.
   claim every pot, batch in old @pot_batches {
     @pot_batches[pot] == batch
-      or (@plan.tasks[id].action is :fill and batch == @plan.tasks[id].batch)
+      or (@plan.tasks[id].action is :empty | :fill and batch == @plan.tasks[id].batch)
   }
 
   claim result == (old self).is_running(id)
@@ -160,7 +160,10 @@ pub fn Cooking.finish(edit self, id: TaskId, now: Moment) -> Bool {
 
   at = @running.find_where(run => run.task == id) else return false
   run = @running.remove(at)
-  if @plan.tasks[id].action is :fill and run.equipment.pot is some(pot) { @pot_batches[pot] = none }
+  if @plan.tasks[id].action is :empty | :fill and run.equipment.pot is some(pot) {
+    @pot_batches[pot] = none
+  }
+
   @done[id] = Run { ..run, end: now }
   true
 }

@@ -1,5 +1,7 @@
+import ./kitchen { Pot }
+import ./order { Dish }
 import ./plan
-import ./samples { sample_kitchen, sample_menu, thirty_orders }
+import ./samples { cooker_dal, named, recipe_from, sample_kitchen, sample_menu, thirty_orders }
 
 const noon = Moment.epoch()
 
@@ -51,4 +53,17 @@ test "a batch waits for the big pot, though a small one is empty" {
   var cooking = Cooking(sample_kitchen(), plan.make(thirty_orders(), sample_menu()[1..2], [15]))
   cooking.carry_out([0, 4, 1])
   expect not cooking.start(5, noon)
+}
+
+test "a pot is free only once its emptying is done" {
+  cooker = Pot { name: "cooker", ml: 3_000, kinds: [named("pressure cooker"), named("pot")] }
+  dal = Dish { name: named("dal"), recipe: recipe_from(cooker_dal) }
+  made = plan.make(thirty_orders()[..2], [dal], [1])
+  var cooking = Cooking(Kitchen { ..sample_kitchen(), pots: [cooker] }, made)
+  (empty, stir, second_simmer) = (2, 3, 5)
+  cooking.carry_out([0, 1])
+  expect not cooking.start(second_simmer, noon)
+  expect cooking.start(empty, noon) and not cooking.start(second_simmer, noon)
+  expect cooking.finish(empty, noon) and cooking.start(second_simmer, noon)
+  expect not cooking.start(stir, noon)
 }

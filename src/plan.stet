@@ -2,9 +2,10 @@
 // just before an ingredient goes in that only some of its portions were ordered with.
 part plan_rules
 
+import ./kind { Kind }
 import ./name { Name }
 import ./order { Dish, Order }
-import ./recipe { Work }
+import ./recipe { Step, Work, kind_of }
 import ./refusal { Refusal }
 
 // A portion is known by its tin, which is the position of its order. A tin that gets two portions
@@ -14,8 +15,9 @@ pub type TaskId = Size
 
 pub data SetAside { without: Name, portions: Size, batch: Size }
 
-// A batch's last task is `fill`, which empties its pot into the tins and rinses it.
-pub type Action = cook(step: Size) | set_aside(SetAside) | fill
+// `empty` moves a batch from its pot to a bowl, and rinses the pot. A batch's last task is `fill`,
+// which puts it into the tins, and rinses any pot that it was in.
+pub type Action = cook(step: Size) | set_aside(SetAside) | fill | empty
 
 // `tins` lists the portions that are in the batch as the task begins. `after` is the task that has
 // to be done first, which is always an earlier one.
@@ -28,12 +30,14 @@ pub data Task {
   seconds: Int,
   work: Work,
   pot_ml: Int?,  // The room that it needs in a pot, or none if the batch isn't in one.
+  pot_kind: Kind = kind.plain,  // The kind of that pot, if there is one.
 }
 
 pub data Plan { dishes: List<Dish>, tasks: List<Task> = [], batch_count: Size = 0 }
 
 pub const max_tasks = 1_000
 const seconds_to_set_aside = 60
+const seconds_to_empty = 120
 const seconds_to_rinse = 60
 const seconds_to_fill_a_portion = 10
 
@@ -129,20 +133,14 @@ spec fn Plan.carries_on(
   first_step: Int,
 ) -> Bool {
   every dish: Int, action: Action, tin: Int {
-    action is :set_aside(_)
+    action is :set_aside(_) | :empty
       or @accounts_for(batch, step, dish, action, tin)
         == before.accounts_for(whole, first_step, dish, action, tin)
   }
 }
 
-// A batch whose tasks are being written.
-data Batch {
-  dish: Size,
-  number: Size,
-  tins: List<Tin>,
-  last_task: TaskId?,
-  is_in_pot: Bool = false,
-}
+// A batch whose tasks are being written. `pot_kind` is none while it isn't in a pot.
+data Batch { dish: Size, number: Size, tins: List<Tin>, last_task: TaskId?, pot_kind: Kind? = none }
 
 // The tasks so far are sound, and the next batch's number hasn't been used.
 spec fn Plan.is_sound_so_far(self, orders: [Order]) -> Bool {
@@ -168,8 +166,8 @@ spec fn is_at(tasks: [Task], orders: [Order], batch: Batch, step: Int) -> Bool {
       tasks.get(id) is some(last)
         and last.dish == batch.dish
         and leaves(last, batch.number, batch.tins, orders)
-        and (last.batch != batch.number or last.pot_ml is none or batch.is_in_pot)
     }
+    and batch.pot_kind == pot_left_by(tasks, batch.last_task, batch.number)
 }
 
 proof fn later_tasks_change_no_steps(before: [Task], tasks: [Task], last: TaskId?) {
@@ -190,7 +188,7 @@ fn Plan.add_batches(edit self, orders: [Order], dish: Size, batches: [List<Tin>]
   claim identical(@dishes, old @dishes)
   claim if succeeds {
     every each: Int, action: Action, tin: Int {
-      action is :set_aside(_)
+      action is :set_aside(_) | :empty
         or handled(@tasks, each, action, tin)
           == handled(old @tasks, each, action, tin)
             + if each == dish and is_to_come(action, @dishes[dish], 0) {
@@ -227,7 +225,7 @@ fn Plan.add_batch(
   claim identical(@dishes, old @dishes)
   claim if succeeds {
     every each: Int, action: Action, tin: Int {
-      action is :set_aside(_)
+      action is :set_aside(_) | :empty
         or handled(@tasks, each, action, tin)
           == handled(old @tasks, each, action, tin)
             + if each == dish and is_to_come(action, @dishes[dish], first_step) {
@@ -238,7 +236,8 @@ fn Plan.add_batch(
     }
   }
 
-  steps = @dishes[dish].recipe.steps
+  recipe = @dishes[dish].recipe
+  steps = recipe.steps
   var batch = Batch { dish, number: @batch_count, tins, last_task: after }
   @batch_count += 1
 
@@ -253,6 +252,11 @@ fn Plan.add_batch(
     // No portion has been lost or repeated.
     invariant @carries_on(batch, at, old self, whole, first_step)
 
+    if batch.pot_kind is some(own) and own != recipe.kind_at(at) {
+      @add_task(edit batch, :empty, :prep, seconds_to_empty)
+      batch.pot_kind = none
+    }
+
     step = steps[at]
     for done, ingredient in step.adds {
       // What's left of the batch agrees on each ingredient that has been looked at.
@@ -265,12 +269,13 @@ fn Plan.add_batch(
       @separate(orders, edit batch, at, ingredient.name)
     }
 
+    batch.pot_kind = batch.pot_kind else recipe.pot_needed_at(at)
     spec before = @tasks
     @add_task(edit batch, :cook(at), step.work, step.seconds_for(batch.tins.size))
     proof stays_sound(before, @tasks[before.size], orders, @dishes)
   }
 
-  rinsing = if batch.is_in_pot { seconds_to_rinse } else { 0 }
+  rinsing = if batch.pot_kind is none { 0 } else { seconds_to_rinse }
   @add_task(edit batch, :fill, :prep, batch.tins.size * seconds_to_fill_a_portion + rinsing)
 }
 
@@ -316,8 +321,6 @@ fn Plan.add_task(edit self, edit batch: Batch, take action: Action, work: Work, 
     fail Refusal { reason: :too_many_tasks, message: "These orders take over {max_tasks} tasks." }
   }
 
-  // Once a batch is in a pot, it stays there until its tins are filled.
-  if work.needs_pot { batch.is_in_pot = true }
   ml = batch.tins.size * @dishes[batch.dish].recipe.ml_per_portion
   @tasks.push(Task {
     dish: batch.dish,
@@ -327,7 +330,8 @@ fn Plan.add_task(edit self, edit batch: Batch, take action: Action, work: Work, 
     after: batch.last_task,
     seconds,
     work,
-    pot_ml: if batch.is_in_pot { ml } else { none },
+    pot_ml: if batch.pot_kind is none { none } else { ml },
+    pot_kind: batch.pot_kind else kind.bowl,
   })
 
   batch.last_task = @tasks.size - 1

@@ -1,4 +1,6 @@
-import ./samples { DrawnDay, Few, named, sample_menu, thirty_orders }
+import ./samples {
+  DrawnDay, Few, chapati, cooker_dal, named, recipe_from, sample_menu, thirty_orders,
+}
 
 fn Plan.outline(self, batch: Size) -> Text {
   @tasks
@@ -6,6 +8,7 @@ fn Plan.outline(self, batch: Size) -> Text {
     .map(task => match task.action {
       :cook(step) => "step {step} for {task.tins.size}"
       :set_aside(aside) => "{aside.portions} without {aside.without} to batch {aside.batch}"
+      :empty => "empty {task.tins.size}"
       :fill => "fill {task.tins.size}"
     })
     .join(", ")
@@ -35,6 +38,44 @@ test "portions that differ in the first step start apart" {
 test "a day of too many tasks is refused" {
   orders = List.filled(300, thirty_orders()[0])
   expect make(orders, sample_menu(), [1, 1, 1]) fails Refusal { reason: :too_many_tasks, .. }
+}
+
+fn only_dal(recipe: Str) -> List<Dish> {
+  [Dish { name: named("dal"), recipe: recipe_from(recipe) }]
+}
+
+fn Plan.pots(self, batch: Size) -> List<Text> {
+  @tasks
+    .filter(task => task.batch == batch)
+    .map(task => if task.pot_ml is none { "" } else { task.pot_kind.text() })
+}
+
+test "a pot is emptied when the kind changes, before any setting aside" {
+  plan = make(thirty_orders(), only_dal(cooker_dal), [30])
+  expect plan.outline(0)
+    == "step 0 for 30, step 1 for 30, empty 30, 6 without garlic to batch 1, step 2 for 24, fill 24"
+  expect plan.pots(0) == ["pressure cooker", "pressure cooker", "pressure cooker", "", "pot", "pot"]
+  expect plan.pots(1) == ["pot", "pot"]
+}
+
+test "portions that are set aside get each remaining step in its kind" {
+  early_garlic = `"minutes":10,"adds":[{"name":"garlic","amount":1,"unit":"g"}]`
+  plan = make(thirty_orders(), only_dal(cooker_dal.replace(`"minutes":10`, early_garlic)), [30])
+  expect plan.outline(1) == "step 1 for 6, empty 6, step 2 for 6, fill 6"
+  expect plan.pots(1) == ["pressure cooker", "pressure cooker", "pot", "pot"]
+}
+
+test "a bowl takes no pot, and needs no emptying" {
+  plan = make(thirty_orders(), only_dal(chapati), [30])
+  expect plan.outline(0)
+    == "step 0 for 30, step 1 for 30, step 2 for 30, empty 30, step 3 for 30, fill 30"
+  expect plan.pots(0) == ["", "", "tawa", "tawa", "", ""]
+}
+
+test "emptying counts toward the day's tasks" {
+  orders = List.filled(201, thirty_orders()[0])
+  expect make(orders[..200], only_dal(cooker_dal), [1]).tasks.size == 1_000
+  expect make(orders, only_dal(cooker_dal), [1]) fails Refusal { reason: :too_many_tasks, .. }
 }
 
 // What has really happened to the food in a pot or a bowl.
@@ -76,6 +117,7 @@ test "each tin gets the portions that it ordered, with just the right ingredient
         foods[task.batch] = Food { ..food, portions: food.portions - aside.portions }
         last_tasks[aside.batch] = id
       }
+      :empty => foods[task.batch] = Food { ..food, is_in_pot: false }
       :fill => for tin in task.tins {
         every_name = recipe.steps.flat_map(step => step.adds.map(ingredient => ingredient.name))
         expect food.ingredients == every_name.filter(name => not orders[tin].without.has(name))

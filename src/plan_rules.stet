@@ -32,19 +32,19 @@ pub spec fn agree_on(orders: [Order], tins: [Tin], name: Name) -> Bool {
   }
 }
 
-// A task asks for the time and the equipment that its work takes, and for a pot with room for all
-// its portions. A step's portions agree on each of its ingredients. A setting aside names just as
+// A task asks for the time and the equipment that its work takes, and any pot has room for all its
+// portions. A step's portions agree on each of its ingredients. A setting aside names just as
 // many portions as were ordered without its ingredient, and they're some but not all of the batch.
 pub spec fn suits_recipe(task: Task, orders: [Order], dishes: [Dish]) -> Bool {
   recipe = dishes.get(task.dish)?.recipe else return false
   portions = task.tins.size
   if portions == 0 { return false }
   if task.pot_ml is some(ml) and ml != portions * recipe.ml_per_portion { return false }
-  if task.work.needs_pot and task.pot_ml is none { return false }
   match task.action {
     :cook(at) => recipe.steps.get(at) is some(step)
       and task.work == step.work
       and task.seconds == 60 * step.minutes + step.seconds_per_portion * portions
+      and is_in_right_pot(task, kind_of(recipe.steps, at))
       and every ingredient in step.adds { agree_on(orders, task.tins, ingredient.name) }
     :set_aside(aside) => task.work is :prep
       and task.seconds == 60
@@ -53,13 +53,45 @@ pub spec fn suits_recipe(task: Task, orders: [Order], dishes: [Dish]) -> Bool {
       and aside.batch != task.batch
     :fill => task.work is :prep
       and task.seconds == 10 * portions + if task.pot_ml is none { 0 } else { 60 }
+    :empty => task.work is :prep and task.seconds == 120 and task.pot_ml is not none
   }
+}
+
+// The kind of pot that a task asks for, if it asks for one.
+spec fn pot_of(task: Task) -> Kind? {
+  if task.pot_ml is none { none } else { task.pot_kind }
+}
+
+// A step takes no pot of another kind than its own, and none at all if that's "bowl". Otherwise
+// only prep may do without.
+spec fn is_in_right_pot(task: Task, own: Kind) -> Bool {
+  if pot_of(task) is some(asked) {
+    asked == own and own != kind.bowl
+  } else {
+    own == kind.bowl or task.work is :prep
+  }
+}
+
+// The kind of pot that a batch is in once the task `last` is done, or none if it's in no pot.
+spec fn pot_left_by(tasks: [Task], last: TaskId?, batch: Size) -> Kind? {
+  task = try tasks.get(try last)
+  if task.batch == batch and task.action is not :empty { pot_of(task) } else { none }
+}
+
+// A batch stays in its pot until that's emptied, and goes into one only for a step that needs it.
+// It's emptied exactly if its next step is of another kind, and before any setting aside.
+spec fn keeps_its_pot(before: [Task], task: Task, steps: [Step]) -> Bool {
+  held = pot_left_by(before, task.after, task.batch)
+  next = steps_had(before, task.after)
+  is_leaving = held is some(own) and next < steps.size and own != kind_of(steps, next)
+  is_entering = held is none and task.action is :cook(_) and task.work.needs_pot
+  (task.action is :empty) == is_leaving and (is_entering or pot_of(task) == held)
 }
 
 // Whether `earlier` leaves this batch with just these portions. Only a setting aside changes them.
 pub spec fn leaves(earlier: Task, batch: Size, tins: [Tin], orders: [Order]) -> Bool {
   match earlier.action {
-    :cook(_) => batch == earlier.batch and tins == earlier.tins
+    :cook(_) | :empty => batch == earlier.batch and tins == earlier.tins
     :set_aside(aside) => if batch == earlier.batch {
       tins == earlier.tins.filter(tin => not refuses(orders, tin, aside.without))
     } else {
@@ -88,23 +120,23 @@ pub spec fn is_last_of(tasks: [Task], batch: Size, last: TaskId?) -> Bool {
   }
 }
 
-// A task gets the food that the one it waits for left, in the same pot, and does the next step.
+// A task gets the food that the one it waits for left, and does the next step.
 // The tins are filled only after the last step.
 pub spec fn follows(before: [Task], task: Task, orders: [Order], dishes: [Dish]) -> Bool {
   is_in_turn = match task.action {
     :cook(at) => at == steps_had(before, task.after)
-    :set_aside(_) => true
+    :set_aside(_) | :empty => true
     :fill => dishes.get(task.dish) is some(dish)
       and dish.recipe.steps.size == steps_had(before, task.after)
   }
 
   is_in_turn
+    and (dishes.get(task.dish) is some(own) and keeps_its_pot(before, task, own.recipe.steps))
     and is_last_of(before, task.batch, task.after)
     and if task.after is some(id) {
       before.get(id) is some(earlier)
         and earlier.dish == task.dish
         and leaves(earlier, task.batch, task.tins, orders)
-        and (earlier.batch != task.batch or earlier.pot_ml is none or task.pot_ml is not none)
     }
 }
 

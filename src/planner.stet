@@ -55,7 +55,7 @@ fn batch_limits(kitchen: Kitchen, orders: [Order], dish: Dish) -> List<Int> {
   }
 
   ordered = orders.sum(order => order.portions.get(dish.name) else 0)
-  if not dish.recipe.needs_pot() { return [ordered] }
+  if dish.recipe.pots_needed().is_empty() { return [ordered] }
 
   var limits = kitchen.pots.map(pot => min(pot.ml / dish.recipe.ml_per_portion, ordered))
   limits.retain(limit => limit > 0)

@@ -5,7 +5,7 @@ import ./kind { Kind }
 import ./kitchen { Label, Milliliters }
 import ./name { Name }
 
-// What a step keeps busy while it lasts.
+// What a step keeps busy while it lasts. A bowl may take the place of its pot.
 pub table Work | needs_hands: Bool | needs_pot: Bool | needs_burner: Bool {
   prep         | true              | false           | false
   mix          | true              | true            | false
@@ -99,7 +99,21 @@ pub fn Recipe.kind_at(self, at: Size) -> Kind {
   kind.plain
 }
 
-pub fn Recipe.needs_pot(self) -> Bool { @steps.any(step => step.work.needs_pot) }
+// Returns the kind of pot that a step needs, or none if it's prep or is done in a bowl.
+pub fn Recipe.pot_needed_at(self, at: Size) -> Kind? {
+  own = @kind_at(at)
+  if @steps[at].work.needs_pot and own != kind.bowl { own } else { none }
+}
+
+// Returns each kind of pot that a step needs, once.
+pub fn Recipe.pots_needed(self) -> List<Kind> {
+  var kinds = List<Kind>()
+  for at in 0..@steps.size {
+    if @pot_needed_at(at) is some(needed) { kinds.push_unique(needed) }
+  }
+
+  kinds
+}
 
 // Rounds up to a hundredth, so that a pinch for a small batch never becomes nothing.
 pub fn Recipe.scale(self, amount: Amount, portions: Size) -> Hundredths {

@@ -151,6 +151,7 @@ fn instruction(guide: Guide, task: Task) -> Text {
     :cook(step) => guide.cooking.plan.dishes[task.dish].recipe.steps[step].text
     :set_aside(aside) => "Before the {aside.without} goes in, set aside {aside.portions} of these "
       + "{task.tins.size} portions in a bowl, as batch {aside.batch + 1}."
+    :empty => "Empty the pot into a bowl, and rinse the pot."
     :fill => if task.pot_ml is none {
       "Fill the tins."
     } else {
