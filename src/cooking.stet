@@ -3,7 +3,8 @@
 part cooking_rules
 
 import server/store
-import ./kitchen { Kitchen }
+import ./kind { Kind }
+import ./kitchen { Kitchen, Pot }
 import ./plan { Plan, Task, TaskId }
 
 // What a task is given, by position in the kitchen's lists.
@@ -29,7 +30,7 @@ pub type Cooking {
   claim every i, run in @running {
     every j, other in @running { i == j or not clash(run.equipment, other.equipment) }
   }
-  // Each task has all that it needs, and its batch fits its pot.
+  // Each task has all that it needs, and its pot is of the right kind and large enough.
   claim every run in @running {
     run.task < @plan.tasks.size and suits(run.equipment, @plan.tasks[run.task], @kitchen)
   }
@@ -53,13 +54,14 @@ fn clash(a: Equipment, b: Equipment) -> Bool {
 fn suits(given: Equipment, task: Task, kitchen: Kitchen) -> Bool {
   has_hands = given.hands is some(pair) and pair < kitchen.pairs_of_hands
   has_burner = given.burner is some(burner) and burner < kitchen.burners.size
-  has_room = match (task.pot_ml, given.pot) {
-    (none, _) => true
-    (some(ml), some(pot)) => pot < kitchen.pots.size and ml <= kitchen.pots[pot].ml
-    (some(_), none) => false
+  has_right_pot = match (task.pot_ml, given.pot) {
+    (none, none) => true
+    (some(ml), some(at)) =>
+      kitchen.pots.get(at) is some(pot) and ml <= pot.ml and pot.is_of(task.pot_kind)
+    else => false
   }
 
-  has_room and has_hands == task.work.needs_hands and has_burner == task.work.needs_burner
+  has_right_pot and has_hands == task.work.needs_hands and has_burner == task.work.needs_burner
 }
 
 pub fn Cooking.new(take kitchen: Kitchen, take plan: Plan) -> Cooking {
@@ -98,14 +100,18 @@ fn Cooking.free_burner(self) -> Size? {
   none
 }
 
-// A batch keeps the pot that it's in. A new one takes the smallest empty pot that's large enough.
-fn Cooking.pot_for(self, batch: Size, ml: Int) -> Size? {
+// The lowest is taken first. Counting kinds spares a cooker for what can't do without it.
+fn rank(pot: Pot) -> (Int, Int) { (pot.kind_count(), pot.ml) }
+
+// A batch keeps the pot that it's in. Otherwise it takes the best empty one that will do.
+fn Cooking.pot_for(self, batch: Size, wanted: Kind, ml: Int) -> Size? {
   own = @pot_batches.find(some(batch))
   var best: Size? = none
   for at, pot in @kitchen.pots {
     is_open = if own is none { @pot_batches[at] is none } else { own == at }
-    if not is_open or pot.ml < ml or @running.any(run => run.equipment.pot == at) { continue }
-    if best is some(other) and @kitchen.pots[other].ml <= pot.ml { continue }
+    if not is_open or pot.ml < ml or not pot.is_of(wanted) { continue }
+    if @running.any(run => run.equipment.pot == at) { continue }
+    if best is some(other) and rank(@kitchen.pots[other]) <= rank(pot) { continue }
     best = at
   }
 
@@ -116,7 +122,7 @@ fn Cooking.equipment_for(self, task: Task) -> Equipment? {
   Equipment {
     hands: if task.work.needs_hands { try @free_hands() } else { none },
     burner: if task.work.needs_burner { try @free_burner() } else { none },
-    pot: if task.pot_ml is some(ml) { try @pot_for(task.batch, ml) } else { none },
+    pot: if task.pot_ml is some(ml) { try @pot_for(task.batch, task.pot_kind, ml) } else { none },
   }
 }
 

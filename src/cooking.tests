@@ -67,3 +67,21 @@ test "a pot is free only once its emptying is done" {
   expect cooking.finish(empty, noon) and cooking.start(second_simmer, noon)
   expect not cooking.start(stir, noon)
 }
+
+test "a batch takes a pot with the fewest kinds, then the smallest, then the first listed" {
+  (plain, wok) = (named("pot"), named("wok"))
+  pots = [
+    Pot { name: "wok", ml: 200, kinds: [wok] },
+    Pot { name: "both", ml: 200, kinds: [wok, plain] },
+    Pot { name: "large", ml: 900 },
+    Pot { name: "first", ml: 300, kinds: [plain] },
+    Pot { name: "second", ml: 300 },
+    Pot { name: "tiny", ml: 199 },
+  ]
+
+  made = plan.make(thirty_orders()[..5], sample_menu()[1..2], [1])
+  var cooking = Cooking(Kitchen { ..sample_kitchen(), pots }, made)
+  cooking.carry_out([0, 1, 4, 5, 8, 9, 12, 13, 16])
+  expect cooking.pot_batches == [none, some(3), some(2), some(0), some(1), none]
+  expect not cooking.start(17, noon)
+}

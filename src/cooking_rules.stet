@@ -70,6 +70,7 @@ pub spec fn Cooking.can_start(self, id: Int) -> Bool {
     and if task.pot_ml is some(ml) {
       any at, pot in @kitchen.pots {
         ml <= pot.ml
+          and pot.is_of(task.pot_kind)
           and (own_pot == at or own_pot is none and @pot_batches.get(at) is some(none))
           and every run in @running { run.equipment.pot != at }
       }

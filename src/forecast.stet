@@ -96,7 +96,7 @@ fn play(actual: Cooking, ranks: [(Int, Int)], now: Moment, resume_at: Moment) ->
     }
   }
 
-  // A batch holds one pot and never waits for a second, so the work can't get stuck.
+  // A batch gives up one pot before it waits for another, so the work can't get stuck.
   runs = cooking.done.map(run => run else panic("the kitchen can do every task of its plan"))
   ready_at = runs.map(run => run.end).max() else panic("a plan has tasks")
   Forecast { runs, next, ready_at }

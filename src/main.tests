@@ -16,8 +16,8 @@ import ./name { Name }
 import ./order { Dish, Order, PortionCount }
 import ./recipe { Ingredient, Recipe, Step }
 import ./samples {
-  DrawnDay, DrawnKitchen, DrawnName, Few, Flavor, chapati, dal, home_kitchen, labeled_kitchen,
-  named, rice, salad, thirty_orders,
+  DrawnDay, DrawnKitchen, DrawnName, Few, Flavor, chapati, cooker_dal, dal, home_kitchen,
+  labeled_kitchen, named, rice, salad, thirty_orders,
 }
 import ./task_view { TaskView }
 
@@ -870,6 +870,207 @@ test "the coordinator can find a cook whose name is an email address" with scena
     expect meera.put(day, thirty_tins()).status() == 200 and meera.get(day).status() == 200
     expect meera.delete(day).status() == 204
     expect meera.delete("/cooks/asha@example.com").status() == 204
+  })
+}
+
+fn simmer_in(pot_kind: Str, minutes: Int) -> Text {
+  step = json.object().put("text", "Simmer").put("work", "simmer")
+  step.put("minutes", minutes).put("pot_kind", pot_kind).finish()
+}
+
+// Returns the coordinator, whose recipes name kinds, and a cook with this kitchen.
+fn meera_and_asha_with(kitchen: Str) -> (TestClient, TestClient) {
+  (meera, asha) = (log_in("meera"), sign_up("asha"))
+  expect asha.put("/kitchen", kitchen).status() == 200
+  boil = recipe_of(`{"text":"Boil","work":"simmer","minutes":18}`)
+  for (dish, recipe) in [
+    ("dal", Text(cooker_dal)),
+    ("chapati", Text(chapati)),
+    ("rice", boil),
+    ("kheer", boil),
+    ("chana", recipe_of("{simmer_in("pressure cooker", 10)},{simmer_in("kadai", 5)}")),
+    ("korma", recipe_of("{simmer_in("kadai", 10)},{simmer_in("pressure cooker", 5)}")),
+  ] {
+    expect meera.put("/recipes/{dish}", recipe).status() == 200
+  }
+
+  (meera, asha)
+}
+
+fn one_tin(portions: Str) -> Text { day_with(`{"customer":"Ravi","portions":` + portions + "}") }
+
+// Has a line for each task, with its times, its portions, its pot and its first word.
+fn timetable_of(cook: TestClient) -> List<Text> {
+  shown_to(cook).tasks.map(task => {
+    times = "{task.start[11..19]} to {task.end[11..19]}"
+    "{times}, {task.portions} {task.dish} in {task.pot else "no pot"}: {task.text.cut(' ').0}"
+  })
+}
+
+test "dal is simmered in the cooker, emptied out, and stirred in the patila" with scenarios {
+  with_server(() => {
+    (meera, asha) = meera_and_asha_with(labeled_kitchen)
+    expect meera.put(ashas_tuesday, one_tin(`{"dal":6}`)).status() == 200
+    expect timetable_of(asha) == [
+      "07:00:00 to 07:20:00, 6 dal in cooker: Simmer",
+      "07:20:00 to 07:30:00, 6 dal in cooker: Rest",
+      "07:30:00 to 07:32:00, 6 dal in cooker: Empty",
+      "07:32:00 to 07:36:00, 6 dal in patila: Stir",
+      "07:36:00 to 07:38:00, 6 dal in patila: Fill",
+    ]
+
+    emptying = shown_to(asha).tasks[2]
+    expect emptying.text == "Empty the pot into a bowl, and rinse the pot."
+    expect emptying.hands == 1 and emptying.burner is none
+  })
+}
+
+test "portions without garlic are set aside from the bowl" with scenarios {
+  with_server(() => {
+    (meera, asha) = meera_and_asha_with(labeled_kitchen)
+    ravi = `{"customer":"Ravi","portions":{"dal":4}}`
+    leela = `{"customer":"Leela","portions":{"dal":2},"without":["garlic"]}`
+    expect meera.put(ashas_tuesday, day_with("{ravi},{leela}")).status() == 200
+    expect timetable_of(asha)[2..] == [
+      "07:30:00 to 07:32:00, 6 dal in cooker: Empty",
+      "07:32:00 to 07:33:00, 6 dal in no pot: Before",
+      "07:33:00 to 07:37:00, 4 dal in patila: Stir",
+      "07:37:00 to 07:41:00, 2 dal in cooker: Leave",
+      "07:41:00 to 07:42:40, 4 dal in patila: Fill",
+      "07:42:40 to 07:44:00, 2 dal in cooker: Fill",
+    ]
+
+    expect shown_to(asha).tasks.filter_map(task => task.add.first()?.amount) == [4]
+  })
+}
+
+test "each batch fits the cooker, and waits until that has been emptied" with scenarios {
+  with_server(() => {
+    (meera, asha) = meera_and_asha_with(labeled_kitchen)
+    outlook = meera.put(ashas_tuesday, one_tin(`{"dal":20}`))
+    expect outlook.text_at("ready_at") == "2027-03-02T08:10:40+05:30"
+    expect timetable_of(asha).filter(line => line.ends_with("Simmer")) == [
+      "07:00:00 to 07:20:00, 10 dal in cooker: Simmer",
+      "07:32:00 to 07:52:00, 10 dal in cooker: Simmer",
+    ]
+
+    second_simmer = "{tuesday}/tasks/5/start"
+    for report in ["0/start", "0/done", "1/start", "1/done", "2/start"] {
+      expect asha.post("{tuesday}/tasks/{report}", "").status() == 200
+      refused = asha.post(second_simmer, "")
+      expect refused.status() == 409 and refused.text_at("error") == "in_use"
+    }
+
+    expect asha.post("{tuesday}/tasks/2/done", "").status() == 200
+    expect asha.post(second_simmer, "").text_at("running.0.pot") == "cooker"
+  })
+}
+
+test "dough rests in a bowl, and has the tawa only while it's roasted" with scenarios {
+  with_server(() => {
+    (meera, asha) = meera_and_asha_with(labeled_kitchen)
+    expect meera.put(ashas_tuesday, one_tin(`{"chapati":6}`)).status() == 200
+    expect timetable_of(asha) == [
+      "07:00:00 to 07:10:00, 6 chapati in no pot: Knead",
+      "07:10:00 to 07:25:00, 6 chapati in no pot: Rest",
+      "07:25:00 to 07:45:00, 6 chapati in tawa: Roast",
+      "07:45:00 to 07:47:00, 6 chapati in tawa: Empty",
+      "07:47:00 to 07:49:00, 6 chapati in no pot: Butter",
+      "07:49:00 to 07:50:00, 6 chapati in no pot: Fill",
+    ]
+
+    expect shown_to(asha).tasks[5].text == "Fill the tins."
+  })
+}
+
+test "the cooker is spared until the patila is taken" with scenarios {
+  with_server(() => {
+    (meera, asha) = meera_and_asha_with(labeled_kitchen)
+    expect meera.put(ashas_tuesday, one_tin(`{"rice":2,"kheer":2}`)).status() == 200
+    expect timetable_of(asha) == [
+      "07:00:00 to 07:18:00, 2 rice in patila: Boil",
+      "07:00:00 to 07:18:00, 2 kheer in cooker: Boil",
+      "07:18:00 to 07:19:20, 2 rice in patila: Fill",
+      "07:19:20 to 07:20:40, 2 kheer in cooker: Fill",
+    ]
+
+    expect meera.put(ashas_tuesday, one_tin(`{"rice":2}`)).status() == 200
+    expect timetable_of(asha) == [
+      "07:00:00 to 07:18:00, 2 rice in patila: Boil",
+      "07:18:00 to 07:19:20, 2 rice in patila: Fill",
+    ]
+
+    unlabeled = labeled_kitchen
+      .replace(`,"kinds":["pressure cooker","pot"]`, "")
+      .replace(`,"kinds":["tawa"]`, "")
+    expect asha.put("/kitchen", unlabeled).status() == 200
+    expect asha.get(tuesday).text_at("next.pot") == "tawa"
+  })
+}
+
+test "two dishes can swap pots" with scenarios {
+  with_server(() => {
+    (meera, asha) = meera_and_asha_with(`
+      {"burners":["left","right"],"pots":[
+        {"name":"cooker","ml":3000,"kinds":["pressure cooker"]},
+        {"name":"kadai","ml":3000,"kinds":["kadai"]}]}
+      `)
+    expect meera.put(ashas_tuesday, one_tin(`{"chana":6,"korma":6}`)).status() == 200
+    expect timetable_of(asha) == [
+      "07:00:00 to 07:10:00, 6 chana in cooker: Simmer",
+      "07:00:00 to 07:10:00, 6 korma in kadai: Simmer",
+      "07:10:00 to 07:12:00, 6 chana in cooker: Empty",
+      "07:12:00 to 07:14:00, 6 korma in kadai: Empty",
+      "07:14:00 to 07:19:00, 6 chana in kadai: Simmer",
+      "07:14:00 to 07:19:00, 6 korma in cooker: Simmer",
+      "07:19:00 to 07:21:00, 6 chana in kadai: Fill",
+      "07:21:00 to 07:23:00, 6 korma in cooker: Fill",
+    ]
+  })
+}
+
+test "orders are refused if she has no pot of a kind that holds a portion" with scenarios {
+  with_server(() => {
+    (meera, asha) = meera_and_asha_with(labeled_kitchen)
+    refused = meera.put(ashas_tuesday, one_tin(`{"rice":1,"chana":6}`))
+    expect refused.status() == 409 and refused.text_at("error") == "no_pot"
+    expect refused.text_at("message") == `The kitchen has no pot of kind "kadai" for chana.`
+
+    // Kinds match only whole.
+    expect asha.put("/kitchen", labeled_kitchen.replace("tawa", "iron kadai")).status() == 200
+    expect meera.put(ashas_tuesday, one_tin(`{"chana":6}`)).text_at("error") == "no_pot"
+
+    expect asha.put("/kitchen", labeled_kitchen.replace("1000", "29")).status() == 200
+    expect meera.put(ashas_tuesday, one_tin(`{"chapati":6}`)).text_at("message")
+      == "No tawa is large enough for a portion of chapati."
+    expect meera.get(ashas_tuesday).status() == 404
+  })
+}
+
+test "a day shows that its tawa was taken away, unless it has begun" with scenarios {
+  (has_begun, is_by_recipe) = (each(false, true), each(false, true))
+  with_server(() => {
+    (meera, asha) = meera_and_asha_with(labeled_kitchen)
+    expect meera.put(ashas_tuesday, one_tin(`{"chapati":6}`)).status() == 200
+    if has_begun {
+      expect asha.post("{tuesday}/tasks/0/start", "").status() == 200
+    }
+
+    (change, missing) = if is_by_recipe {
+      (meera.put("/recipes/chapati", chapati.replace("Tawa", "griddle")), "griddle")
+    } else {
+      (asha.put("/kitchen", home_kitchen), "tawa")
+    }
+
+    expect change.status() == 200
+    if has_begun {
+      expect shown_to(asha).tasks[2].pot == "tawa"
+      expect follow_the_guide(asha).text_at("outlook.status") == "finished"
+    } else {
+      reason = "The kitchen has no pot of kind \"{missing}\" for chapati."
+      expect asha.get(tuesday).text_at("message") == reason
+      expect meera.get("/overview/2027-03-02").text_at("cooks.0.problem") == reason
+    }
   })
 }
 

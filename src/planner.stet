@@ -2,6 +2,7 @@
 // they may all queue for the one big pot while smaller ones stand empty.
 import ./cooking { Cooking }
 import ./forecast
+import ./kind { Kind }
 import ./kitchen { Kitchen }
 import ./order { Dish, Order }
 import ./plan { Plan }
@@ -55,20 +56,32 @@ fn batch_limits(kitchen: Kitchen, orders: [Order], dish: Dish) -> List<Int> {
   }
 
   ordered = orders.sum(order => order.portions.get(dish.name) else 0)
-  if dish.recipe.pots_needed().is_empty() { return [ordered] }
+  capacities = dish.recipe.pots_needed().map(needed => capacity(kitchen, dish, needed))
 
-  var limits = kitchen.pots.map(pot => min(pot.ml / dish.recipe.ml_per_portion, ordered))
+  // Batches are never joined, so each has to fit a pot of every kind.
+  most = min(capacities.min() else return [ordered], ordered)
+  var limits = kitchen.pots.map(pot => min(pot.ml / dish.recipe.ml_per_portion, most))
   limits.retain(limit => limit > 0)
-  if limits.is_empty() {
-    fail Refusal {
-      reason: :no_pot,
-      message: "No pot is large enough for a portion of {dish.name}.",
-    }
-  }
-
   limits.sort_by(limit => -limit)
   limits.dedup()
   limits
+}
+
+// Returns how many portions her largest pot of this kind holds, or fails if none holds any.
+fn capacity(kitchen: Kitchen, dish: Dish, needed: Kind) -> Int {
+  largest = kitchen.pots.filter_map(pot => if pot.is_of(needed) { pot.ml } else { none }).max()
+  if largest is some(ml) and ml >= dish.recipe.ml_per_portion {
+    return ml / dish.recipe.ml_per_portion
+  }
+
+  fail Refusal {
+    reason: :no_pot,
+    message: if largest is none and not kitchen.pots.is_empty() {
+      "The kitchen has no pot of kind \"{needed}\" for {dish.name}."
+    } else {
+      "No {needed} is large enough for a portion of {dish.name}."
+    },
+  }
 }
 
 fn time_taken(cooking: Cooking) -> Duration {

@@ -1,5 +1,7 @@
 import ./kitchen { Pot }
-import ./samples { DrawnDay, sample_kitchen, sample_menu, thirty_orders }
+import ./samples {
+  DrawnDay, chapati, named, recipe_from, sample_kitchen, sample_menu, thirty_orders,
+}
 
 fn rice_batches(kitchen: Kitchen) -> List<Int> {
   tasks = prepare(kitchen, thirty_orders(), sample_menu()[1..2]).plan.tasks
@@ -34,6 +36,24 @@ test "a salad needs no pot or burner" {
     thirty_orders(),
     sample_menu()[2..],
   ).plan.batch_count == 2
+}
+
+test "prep that comes before the tawa needs no pot of its own kind" {
+  rolled = chapati
+    .replace(`"mix","minutes":10,"pot_kind":"bowl"`, `"prep","minutes":10`)
+    .replace(`"rest"`, `"prep"`)
+  tawa = Pot { name: "tawa", ml: 900, kinds: [named("tawa")] }
+  dish = Dish { name: named("rice"), recipe: recipe_from(rolled) }
+  kitchen = Kitchen { burners: ["only"], pots: [tawa] }
+  expect prepare(kitchen, thirty_orders(), [dish]).plan.batch_count == 1
+}
+
+test "a dish that's all made in a bowl is one batch" {
+  dough = chapati.replace(`"stir"`, `"mix"`).replace("Tawa", "Bowl")
+  dish = Dish { name: named("rice"), recipe: recipe_from(dough) }
+  for kitchen in [with_pots([]), with_pots([30, 300])] {
+    expect prepare(kitchen, thirty_orders(), [dish]).plan.batch_count == 1
+  }
 }
 
 type PotSize = Int where 1 <= it <= 2_000
