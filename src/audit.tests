@@ -4,10 +4,11 @@ import json { Json }
 import time
 import ./day_view { DayView }
 import ./filling_list { FillingList }
-import ./kitchen { Kitchen }
+import ./kitchen { Kitchen, Pot }
 import ./name { Name }
 import ./order { Dish, Order }
 import ./recipe { Recipe, Step }
+import ./samples { kind_of_step, kinds_of_pot }
 import ./task_view { TaskView }
 
 pub data Timetable is Json { tasks: List<TaskView> }
@@ -74,6 +75,10 @@ fn Told.recipe(self, task: TaskView) -> Recipe {
   @dishes.first_where(dish => dish.name == task.dish)?.recipe else panic("that's no dish")
 }
 
+fn Told.pot(self, name: Str) -> Pot {
+  @kitchen.pots.first_where(pot => pot.name == name) else panic("that's no pot")
+}
+
 // A task's step is known by its text, so a recipe's steps need different ones. It isn't found
 // unless the text begins by naming all that's left out.
 fn Told.step(self, task: TaskView) -> Step? {
@@ -82,13 +87,19 @@ fn Told.step(self, task: TaskView) -> Step? {
   @recipe(task).steps.first_where(step => step.text == text)
 }
 
+fn is_emptying(task: TaskView) -> Bool {
+  task.text == "Empty the pot into a bowl, and rinse the pot."
+}
+
 // How long the recipe, or NOTES.md, says that a task takes.
 pub fn Told.length(self, task: TaskView) -> Duration {
   if @step(task) is some(step) {
     return 1m * step.minutes + 1s * step.seconds_per_portion * task.portions
   }
 
-  if task.fill.is_empty() {
+  if is_emptying(task) {
+    2m
+  } else if task.fill.is_empty() {
     1m
   } else {
     10s * task.portions + if task.pot is none { 0s } else { 1m }
@@ -124,17 +135,28 @@ pub fn Told.audit_food(self, tasks: [TaskView]) {
     expect food.since <= moment(task.start)
     food.since = moment(task.end)
 
-    // Food goes into a pot when a step first needs one, and stays in that pot.
-    needs_pot = @step(task)?.work.needs_pot == true
+    // Food is emptied out of its pot as soon as its next step is of another kind.
+    (recipe, next) = (@recipe(task), food.steps.size)
+    changes_kind =
+      0 < next < recipe.steps.size and kind_of_step(recipe, next) != kind_of_step(recipe, next - 1)
+    expect is_emptying(task) == (food.pot is not none and changes_kind)
+
+    // It goes into a pot when a step needs one, and stays in that pot until then.
+    needs_pot = @step(task)?.work.needs_pot == true and kind_of_step(recipe, next) != "bowl"
     expect if food.pot is none { (task.pot is not none) == needs_pot } else { task.pot == food.pot }
     food.pot = task.pot
 
-    recipe = @recipe(task)
     if @step(task) is some(step) {
+      if task.pot is some(name) {
+        expect kinds_of_pot(@pot(name)).has(kind_of_step(recipe, next))
+      }
+
       audit_amounts(task, step, recipe.serves)
       food.steps.push(step.text)
       food.ingredients.extend(task.add.map(measure => measure.name))
       foods[task.batch] = food
+    } else if is_emptying(task) {
+      foods[task.batch] = Food { ..food, pot: none }
     } else if task.fill.is_empty() {
       numbers = task.text.words().filter_map(word => word.trim_chars(".").to_int())
       [aside, whole, batch] = numbers else panic("that's no setting aside")
@@ -193,11 +215,13 @@ fn Told.audit_equipment(self, tasks: [TaskView]) {
       bookings.push(Booking { what: burner, from, until })
     }
 
-    // A pot is taken from its batch's first task in it to the last.
+    // A pot is taken from its batch's first task in it until it's emptied out or filled from.
     if task.pot is some(name) {
-      pot = @kitchen.pots.first_where(pot => pot.name == name) else panic("that's no pot")
-      expect task.portions * @recipe(task).ml_per_portion <= pot.ml
+      expect task.portions * @recipe(task).ml_per_portion <= @pot(name).ml
       pots_by_batch.get_or_insert(task.batch, Booking { what: name, from, until }).until = until
+      if is_emptying(task) and pots_by_batch.swap_remove(task.batch) is some(stay) {
+        bookings.push(stay)
+      }
     }
   }
 

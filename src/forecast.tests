@@ -1,6 +1,9 @@
 import ./kitchen { Kitchen }
 import ./plan
-import ./samples { DrawnDay, DrawnKitchen, Few, sample_kitchen, sample_menu, thirty_orders }
+import ./samples {
+  DrawnDay, DrawnKitchen, Few, kind_of_step, kinds_of_pot, sample_kitchen, sample_menu,
+  thirty_orders,
+}
 
 const seven = Moment.epoch() + 7h
 
@@ -50,8 +53,8 @@ fn DrawnKitchen.cook(self, day: DrawnDay) -> Cooking {
 
 // Checks a whole day's timetable against the spec, with no help from cooking.stet.
 fn check_timetable(runs: [Run], plan: Plan, kitchen: Kitchen) {
-  // By batch: its pot, from when and until when.
-  var pot_uses = Map<Size, (Size, Moment, Moment)>()
+  // By batch and by how often it has been emptied: its pot, from when and until when.
+  var pot_uses = Map<(Size, Int), (Size, Moment, Moment)>()
   for id, run in runs {
     (task, given) = (plan.tasks[id], run.equipment)
     if task.after is some(earlier) { expect runs[earlier].end <= run.start }
@@ -62,17 +65,23 @@ fn check_timetable(runs: [Run], plan: Plan, kitchen: Kitchen) {
       expect given.burner is none or given.burner != other.equipment.burner
     }
 
-    if task.pot_ml is none { continue }
-    pot = given.pot else panic("it has no pot")
-    expect task.tins.size * plan.dishes[task.dish].recipe.ml_per_portion <= kitchen.pots[pot].ml
-    (first_pot, from, _) = pot_uses.get(task.batch) else (pot, run.start, run.end)
+    expect (task.pot_ml is none) == (given.pot is none)
+    pot = given.pot else continue
+    recipe = plan.dishes[task.dish].recipe
+    expect task.tins.size * recipe.ml_per_portion <= kitchen.pots[pot].ml
+    if task.action is :cook(at) {
+      expect kinds_of_pot(kitchen.pots[pot]).has(kind_of_step(recipe, at))
+    }
+
+    emptied = plan.tasks[..id].count(each => each.batch == task.batch and each.action is :empty)
+    (first_pot, from, _) = pot_uses.get((task.batch, emptied)) else (pot, run.start, run.end)
     expect pot == first_pot
-    pot_uses[task.batch] = (pot, from, run.end)
+    pot_uses[(task.batch, emptied)] = (pot, from, run.end)
   }
 
-  for batch, (pot, from, until) in pot_uses {
+  for stay, (pot, from, until) in pot_uses {
     for other, (other_pot, other_from, other_until) in pot_uses {
-      expect batch == other or pot != other_pot or until <= other_from or other_until <= from
+      expect stay == other or pot != other_pot or until <= other_from or other_until <= from
     }
   }
 }

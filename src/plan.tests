@@ -1,5 +1,5 @@
 import ./samples {
-  DrawnDay, Few, chapati, cooker_dal, named, recipe_from, sample_menu, thirty_orders,
+  DrawnDay, Few, chapati, cooker_dal, kind_of_step, named, recipe_from, sample_menu, thirty_orders,
 }
 
 fn Plan.outline(self, batch: Size) -> Text {
@@ -79,12 +79,7 @@ test "emptying counts toward the day's tasks" {
 }
 
 // What has really happened to the food in a pot or a bowl.
-data Food {
-  portions: Int,
-  is_in_pot: Bool = false,
-  steps: List<Size> = [],
-  ingredients: List<Name> = [],
-}
+data Food { portions: Int, pot: Text? = none, steps: List<Size> = [], ingredients: List<Name> = [] }
 
 // This carries out the tasks as a cook would, and looks at what ends up in each tin.
 test "each tin gets the portions that it ordered, with just the right ingredients" (
@@ -102,8 +97,14 @@ test "each tin gets the portions that it ordered, with just the right ingredient
     var food = foods.swap_remove(task.batch) else panic("the batch has no food")
     recipe = dishes[task.dish].recipe
     expect food.portions == task.tins.size
-    if task.work.needs_pot { food.is_in_pot = true }
-    expect task.pot_ml == if food.is_in_pot { food.portions * recipe.ml_per_portion } else { none }
+    if food.steps.size < recipe.steps.size {
+      wanted = kind_of_step(recipe, food.steps.size)
+      expect (task.action is :empty) == (food.pot is some(own) and own != wanted)
+      if task.work is not :prep and wanted != "bowl" { food.pot = wanted }
+    }
+
+    expect task.pot_ml == food.pot.map(_ => food.portions * recipe.ml_per_portion)
+    expect food.pot is none or food.pot == task.pot_kind.text()
 
     match task.action {
       :cook(step) => {
@@ -113,11 +114,11 @@ test "each tin gets the portions that it ordered, with just the right ingredient
         foods[task.batch] = food
       }
       :set_aside(aside) => {
-        foods[aside.batch] = Food { ..food, portions: aside.portions, is_in_pot: false }
+        foods[aside.batch] = Food { ..food, portions: aside.portions, pot: none }
         foods[task.batch] = Food { ..food, portions: food.portions - aside.portions }
         last_tasks[aside.batch] = id
       }
-      :empty => foods[task.batch] = Food { ..food, is_in_pot: false }
+      :empty => foods[task.batch] = Food { ..food, pot: none }
       :fill => for tin in task.tins {
         every_name = recipe.steps.flat_map(step => step.adds.map(ingredient => ingredient.name))
         expect food.ingredients == every_name.filter(name => not orders[tin].without.has(name))

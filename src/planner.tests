@@ -1,6 +1,9 @@
+import random
 import ./kitchen { Pot }
+import ./recipe { Recipe }
 import ./samples {
-  DrawnDay, chapati, named, recipe_from, sample_kitchen, sample_menu, thirty_orders,
+  DrawnDay, DrawnKinds, chapati, every_kind, kind_of_step, kinds_of_pot, named, recipe_from,
+  sample_kitchen, sample_menu, thirty_orders,
 }
 
 fn rice_batches(kitchen: Kitchen) -> List<Int> {
@@ -61,9 +64,58 @@ type PotSize = Int where 1 <= it <= 2_000
 test "any kitchen with a pot for one portion gets a plan that it can finish" (
   day: DrawnDay,
   sizes: [PotSize; 3],
+  kinds: [DrawnKinds; 3],
 ) {
   orders = day.orders()
   dishes = day.dishes().filter(dish => orders.any(order => order.portions.has(dish.name)))
-  cooking = prepare(with_pots([300, sizes[0], sizes[1], sizes[2]]), orders, dishes)
+  var kitchen = with_pots([300, sizes[0], sizes[1], sizes[2]])
+  for at, drawn in [every_kind, kinds[0], kinds[1], kinds[2]] {
+    kitchen.pots[at].kinds = drawn.kinds()
+  }
+
+  cooking = prepare(kitchen, orders, dishes)
   expect time_taken(cooking) <= Duration.from_seconds(cooking.plan.tasks.sum(task => task.seconds))
+}
+
+fn has_pots_for(kitchen: Kitchen, recipe: Recipe) -> Bool {
+  for at, step in recipe.steps {
+    wanted = kind_of_step(recipe, at)
+    if step.work is :prep or wanted == "bowl" { continue }
+    if not kitchen.pots.any(
+      pot => pot.ml >= recipe.ml_per_portion and kinds_of_pot(pot).has(wanted)
+    ) {
+      return false
+    }
+  }
+
+  true
+}
+
+// With `is_greedy` she starts all that she can before she finishes anything, which ties up the most
+// pots.
+test "a day is refused exactly if a pot is lacking, and can otherwise be finished in any order" (
+  day: DrawnDay,
+  pots: [(PotSize, DrawnKinds); 4],
+  seed: u32,
+  is_greedy: Bool,
+) {
+  orders = day.orders()
+  dishes = day.dishes().filter(dish => orders.any(order => order.portions.has(dish.name)))
+  var kitchen = with_pots(pots.map(((ml, _)) => Int(ml)))
+  for at, (_, drawn) in pots { kitchen.pots[at].kinds = drawn.kinds() }
+  if not dishes.all(dish => has_pots_for(kitchen, dish.recipe)) {
+    expect prepare(kitchen, orders, dishes) fails Refusal { reason: :no_pot, .. }
+    return
+  }
+
+  var cooking = prepare(kitchen, orders, dishes), rng = random.new(seed)
+  var ids = List.filled_by(cooking.plan.tasks.size, id => Size(id))
+  while not cooking.is_finished() {
+    rng.shuffle(edit ids)
+    if is_greedy { ids.sort_by(id => cooking.is_running(id)) }
+    now = Moment.epoch()
+    expect ids.any(id => cooking.start(id, now) or cooking.finish(id, now))
+  }
+
+  expect cooking.pot_batches.all(batch => batch is none)
 }

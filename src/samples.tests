@@ -1,5 +1,6 @@
 // A kitchen and some recipes for the tests to share.
 import json
+import ./kind { Kinds }
 import ./kitchen { Kitchen, Label, Pot }
 import ./name { Name }
 import ./order { Dish, Order, PortionCount }
@@ -89,7 +90,17 @@ pub fn sample_menu() -> List<Dish> {
 // Small days for generated tests. They draw on few names, so that orders and recipes overlap.
 pub type Flavor = garlic | onion | chilli
 pub type Few = Int where 0 <= it <= 4
-pub data DrawnStep { work: Work, minutes: Few, per_portion: Few, adds: Flavor?, also_adds: Flavor? }
+pub type DrawnKind = pot | cooker | tawa | bowl
+
+pub data DrawnStep {
+  work: Work,
+  minutes: Few,
+  per_portion: Few,
+  adds: Flavor?,
+  also_adds: Flavor?,
+  pot_kind: DrawnKind?,
+}
+
 pub data DrawnOrder { portions: [Few; 3], without: Flavor?, also_without: Flavor? }
 pub type DrawnSteps = List<DrawnStep> where 1 <= it.size <= 5
 pub type DrawnOrders = List<DrawnOrder> where 1 <= it.size <= 8
@@ -99,9 +110,31 @@ fn names_of(first: Flavor?, second: Flavor?) -> List<Name> {
   [first, second].filter_map(flavor => flavor.map(it => named(it.name)))
 }
 
+// Returns the kind that each step names, mended where the server would refuse it.
+fn named_kinds(steps: [DrawnStep]) -> List<DrawnKind?> {
+  var kinds = List<DrawnKind?>(), current = DrawnKind.pot
+  for step in steps {
+    var own = step.pot_kind
+    if step.work is :prep and own != :bowl { own = none }
+    if step.work is :stir | :simmer and (own else current) == :bowl { own = :pot }
+    current = own else current
+    kinds.push(own)
+  }
+
+  kinds
+}
+
+// The kind that a step is done in, with no help from recipe.stet.
+pub fn kind_of_step(recipe: Recipe, at: Int) -> Text {
+  recipe.steps[..at + 1].filter_map(step => step.pot_kind?.text()).last() else "pot"
+}
+
+pub fn kinds_of_pot(pot: Pot) -> List<Text> { pot.kinds?.map(each => each.text()) else ["pot"] }
+
 // Each step has a text and an amount of its own, and most amounts don't divide evenly.
 pub fn DrawnDay.dishes(self) -> List<Dish> {
   List.filled_by(3, at => {
+    kinds = named_kinds(@recipes[at])
     steps = List.filled_by(@recipes[at].size, number => {
       step = @recipes[at][number]
       amount = Hundredths.units(101 + 7 * number)
@@ -112,6 +145,7 @@ pub fn DrawnDay.dishes(self) -> List<Dish> {
         seconds_per_portion: 7 * step.per_portion,
         adds: names_of(step.adds, step.also_adds)
           .map(name => Ingredient { name, amount, unit: "g" }),
+        pot_kind: kinds[number].map(own => named(own.name)),
       }
     })
 
@@ -161,10 +195,34 @@ fn DrawnName.is_within(self, other: DrawnName) -> Bool {
 }
 
 pub type OneOrTwo = Int where 1 <= it <= 2
-pub data DrawnKitchen { burners: OneOrTwo, hands: OneOrTwo, small_pots: Few }
+pub data DrawnKinds { is_pot: Bool, is_cooker: Bool, is_tawa: Bool }
 
+pub const every_kind = DrawnKinds { is_pot: true, is_cooker: true, is_tawa: true }
+
+pub fn DrawnKinds.kinds(self) -> Kinds? {
+  all = [("pot", @is_pot), ("cooker", @is_cooker), ("tawa", @is_tawa)]
+  Kinds.of(all.filter_map(((name, is_one)) => if is_one { named(name) } else { none }))
+}
+
+pub data DrawnKitchen {
+  burners: OneOrTwo,
+  hands: OneOrTwo,
+  small_pots: Few,
+  kinds: [DrawnKinds; 5],
+}
+
+// It has a pot of 1,500 ml for each kind, which may all be the same one.
 pub fn DrawnKitchen.kitchen(self) -> Kitchen {
-  pots = List.filled_by(@small_pots + 1, at => Pot { name: "pot {at}", ml: 1_500 - 300 * at })
+  var pots = List.filled_by(@small_pots + 1, at => Pot {
+    name: "pot {at}",
+    ml: 1_500 - 300 * at,
+    kinds: @kinds[at].kinds(),
+  })
+
+  for missing in ["pot", "cooker", "tawa"].filter(name => not kinds_of_pot(pots[0]).has(name)) {
+    pots.push(Pot { name: "big {missing}", ml: 1_500, kinds: [named(missing)] })
+  }
+
   burners = List.filled_by(@burners, at => Label("burner {at}"))
   Kitchen { burners, pots, pairs_of_hands: @hands }
 }
