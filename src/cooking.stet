@@ -26,7 +26,7 @@ pub type Cooking {
 }
   claim @done.size == @plan.tasks.size and @pot_batches.size == @kitchen.pots.size
   // No burner, pot or pair of hands has two tasks at once.
-  // allow(slow-guard): no more tasks run than a kitchen has pots and hands
+  // allow(slow-guard): a batch runs one task at a time, and a day has at most 500 batches
   claim every i, run in @running {
     every j, other in @running { i == j or not clash(run.equipment, other.equipment) }
   }

@@ -3,6 +3,7 @@
 part forecast_rules
 
 import ./cooking { Cooking, Run }
+import ./needs { Needs, Spare }
 import ./plan { Plan, TaskId }
 
 // `runs` has every task's past or expected run, by its id. `next` is the first one to start.
@@ -22,7 +23,9 @@ type Policy = longest_first | pots_first | simmering_first
 pub fn of(cooking: Cooking, now: Moment, resume_at: Moment) -> Forecast {
   claim if cooking.is_valid_at(now) { result.is_of(cooking, now, resume_at) }
 
-  forecasts = Policy.all.map(policy => play(cooking, ranks(cooking.plan, policy), now, resume_at))
+  wants = needs.of_each_task(cooking)
+  forecasts =
+    Policy.all.map(policy => play(cooking, wants, ranks(cooking.plan, policy), now, resume_at))
   forecasts.min_by(forecast => forecast.ready_at) else panic("there are policies")
 }
 
@@ -52,7 +55,13 @@ fn ranks(plan: Plan, policy: Policy) -> List<(Int, Int)> {
 }
 
 // Starts every task that can start, in order of rank, and then skips to when the next one ends.
-fn play(actual: Cooking, ranks: [(Int, Int)], now: Moment, resume_at: Moment) -> Forecast {
+fn play(
+  actual: Cooking,
+  wants: [Needs],
+  ranks: [(Int, Int)],
+  now: Moment,
+  resume_at: Moment,
+) -> Forecast {
   claim if actual.is_valid_at(now) { result.is_of(actual, now, resume_at) }
 
   tasks = actual.plan.tasks
@@ -70,9 +79,14 @@ fn play(actual: Cooking, ranks: [(Int, Int)], now: Moment, resume_at: Moment) ->
     is_paused = clock < resume_at
     if not is_paused {
       ready.sort_by(id => (ranks[id], id))
-      var waiting = List<TaskId>()
+      var waiting = List<TaskId>(), spare = Spare(cooking)
       for id in ready {
-        if cooking.start(id, clock) { next = next else id } else { waiting.push(id) }
+        if spare.meets(wants[id]) and cooking.start(id, clock) {
+          next = next else id
+          spare = Spare(cooking)
+        } else {
+          waiting.push(id)
+        }
       }
 
       ready = waiting

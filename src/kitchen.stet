@@ -14,6 +14,8 @@ pub fn Pot.is_of(self, wanted: Kind) -> Bool {
   if @kinds is some(kinds) { kinds.has(wanted) } else { wanted == kind.plain }
 }
 
+pub fn Pot.all_kinds(self) -> List<Kind> { @kinds else [kind.plain] }
+
 pub fn Pot.kind_count(self) -> Int { @kinds?.size else 1 }
 
 pub type Burners = List<Label> where it.size <= 20 and are_distinct(it)

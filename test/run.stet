@@ -164,6 +164,33 @@ fn try_names(meera: web.Client) {
   _ = meera.request("/cooks/asha/days/2030-01-01", web.Request { method: "DELETE" })
 }
 
+// Each of the 30 pots has ten kinds of its own, whose names differ only at the end.
+fn labeled_kitchen() -> Text {
+  pots = list_of(30, pot => {
+    kinds = list_of(10, at => quoted("{10 * pot + at}", 100))
+    "\{\"name\":\"{pot}\",\"ml\":1000,\"kinds\":{kinds}\}"
+  })
+
+  "\{\"burners\":{list_of(20, at => "\"{at}\"")},\"pots\":{pots},\"pairs_of_hands\":10\}"
+}
+
+fn step_in(kind: Str, work: Str, minutes: Int) -> Text {
+  "\{\"text\":\"Cook\",\"work\":\"{work}\",\"minutes\":{minutes},\"pot_kind\":{kind}\}"
+}
+
+// Makes a day of 1,000 tasks, with one portion of each dish. `steps` gives each dish's steps.
+fn try_kinds(meera: web.Client, asha: web.Client, dishes: Int, steps: fn(Int) -> Text) {
+  for dish in 0..dishes {
+    body = "\{\"serves\":1,\"ml_per_portion\":1000,\"steps\":{steps(dish)}\}"
+    request = web.Request { method: "PUT", body: :bytes("application/json", body) }
+    _ = meera.request("/recipes/dish{dish}", request)
+  }
+
+  day = orders(dishes / 2, at => "\{\"dish{2 * at}\":1,\"dish{2 * at + 1}\":1\}")
+  try_day(meera, asha, day, 1_000)
+  _ = meera.request("/cooks/asha/days/2030-01-01", web.Request { method: "DELETE" })
+}
+
 fn reset(asha: web.Client) {
   _ = asha.request("/days/2030-01-01/progress", web.Request { method: "DELETE" })
 }
@@ -187,6 +214,20 @@ fn main() {
       try_search(meera, asha, dishes, steps, without)
     }
   }
+
+  Console.print("The most kinds to compare: every batch waits for one pot.")
+  _ = call(asha, "PUT", "/kitchen", labeled_kitchen())
+  try_kinds(meera, asha, 500, dish => "[{step_in(quoted("{dish % 10}", 100), "rest", 1 + dish)}]")
+
+  Console.print("The most at once: half rest in bowls, while the others wait for a burner.")
+  try_kinds(meera, asha, 500, dish => if dish % 2 == 0 {
+    "[{step_in(`"bowl"`, "rest", 1_440 - dish)}]"
+  } else {
+    "[{step_in(quoted("{dish % 300}", 100), "simmer", 1 + dish % 50)}]"
+  })
+
+  Console.print("The most emptying: every step is of another kind.")
+  try_kinds(meera, asha, 10, _ => list_of(50, at => step_in(quoted("{6 * at}", 100), "stir", 5)))
 
   Console.print("The most names to compare.")
   _ = call(asha, "PUT", "/kitchen", kitchen(100))
