@@ -6,6 +6,7 @@ import server/store
 import ./kind { Kind }
 import ./kitchen { Kitchen, Pot }
 import ./plan { Plan, Task, TaskId }
+import ./recipe { kind_of }
 
 // What a task is given, by position in the kitchen's lists.
 pub data Equipment { hands: Size?, burner: Size?, pot: Size? }
@@ -105,9 +106,13 @@ fn rank(pot: Pot) -> (Int, Int) { (pot.kind_count(), pot.ml) }
 
 // A batch keeps the pot that it's in. Otherwise it takes the best empty one that will do.
 fn Cooking.pot_for(self, batch: Size, wanted: Kind, ml: Int) -> Size? {
+  claim @is_first_choice(result, @kitchen.pots.size, batch, wanted, ml)
+
   own = @pot_batches.find(some(batch))
   var best: Size? = none
   for at, pot in @kitchen.pots {
+    invariant @is_first_choice(best, at, batch, wanted, ml)
+
     is_open = if own is none { @pot_batches[at] is none } else { own == at }
     if not is_open or pot.ml < ml or not pot.is_of(wanted) { continue }
     if @running.any(run => run.equipment.pot == at) { continue }
@@ -136,6 +141,11 @@ pub fn Cooking.start(edit self, id: TaskId, now: Moment) -> Bool {
   claim if result { @is_running(id) } else { identical(self, old self) }
   claim result == (old self).can_start(id)
   claim if result { @has_started(old self, id, now) }
+  claim if result and @running.last() is some(run) and @plan.tasks[id].pot_ml is some(ml) {
+    task = @plan.tasks[id]
+    (old self).is_first_choice(run.equipment.pot, @kitchen.pots.size, task.batch, task.pot_kind, ml)
+  }
+
   claim if (old self).is_valid_at(now) { @is_valid_at(now) }
 
   if not @is_ready(id) { return false }
@@ -158,6 +168,11 @@ pub fn Cooking.finish(edit self, id: TaskId, now: Moment) -> Bool {
   claim every pot, batch in old @pot_batches {
     @pot_batches[pot] == batch
       or (@plan.tasks[id].action is :empty | :fill and batch == @plan.tasks[id].batch)
+  }
+
+  // Once that's done, it is free.
+  claim if result and @plan.tasks[id].action is :empty | :fill {
+    if @done[id]?.equipment.pot is some(pot) { @pot_batches[pot] is none }
   }
 
   claim result == (old self).is_running(id)

@@ -10,6 +10,20 @@ pub spec fn Cooking.is_equipped(self, run: Run) -> Bool {
   @plan.tasks.get(run.task) is some(task) and suits(run.equipment, task, @kitchen)
 }
 
+// This goes by the recipe and the kitchen, and not by what the task asks for.
+pub spec fn Cooking.has_right_pot(self, run: Run) -> Bool {
+  task = @plan.tasks.get(run.task) else return false
+  dish = @plan.dishes.get(task.dish) else return false
+  :cook(at) = task.action else return true
+  step = dish.recipe.steps.get(at) else return false
+  own = kind_of(dish.recipe.steps, at)
+  given = run.equipment.pot else return own == kind.bowl or step.work is :prep
+  own != kind.bowl
+    and @kitchen.pots.get(given) is some(pot)
+    and pot.all_kinds().has(own)
+    and task.tins.size * dish.recipe.ml_per_portion <= pot.ml
+}
+
 // The task had all that it needs, and didn't start until the one that it waits for had ended.
 spec fn Cooking.began_fairly(self, run: Run) -> Bool {
   task = @plan.tasks.get(run.task) else return false
@@ -51,10 +65,9 @@ pub spec fn Cooking.is_waiting(self, id: Int) -> Bool {
   @done.get(id) is some(none) and every run in @running { run.task != id }
 }
 
-// The task's turn has come, and all that it needs is free. A batch that's in a pot has to use that.
+// The task's turn has come, and all that it needs is free.
 pub spec fn Cooking.can_start(self, id: Int) -> Bool {
   task = @plan.tasks.get(id) else return false
-  own_pot = @pot_batches.find(some(task.batch))
   @is_waiting(id)
     and (if task.after is some(earlier) { @done.get(earlier) is some(some(_)) })
     and (if task.work.needs_hands {
@@ -68,11 +81,38 @@ pub spec fn Cooking.can_start(self, id: Int) -> Bool {
       }
     })
     and if task.pot_ml is some(ml) {
-      any at, pot in @kitchen.pots {
-        ml <= pot.ml
-          and pot.is_of(task.pot_kind)
-          and (own_pot == at or own_pot is none and @pot_batches.get(at) is some(none))
-          and every run in @running { run.equipment.pot != at }
+      any at in 0..@kitchen.pots.size { @may_take(at, task.batch, task.pot_kind, ml) }
+    }
+}
+
+// The pot is of the kind, has the room, and isn't in use. A batch that's in a pot has to use that,
+// and any other needs an empty one.
+spec fn Cooking.may_take(self, at: Int, batch: Size, wanted: Kind, ml: Int) -> Bool {
+  pot = @kitchen.pots.get(at) else return false
+  own_pot = @pot_batches.find(some(batch))
+  ml <= pot.ml
+    and pot.is_of(wanted)
+    and (own_pot == at or own_pot is none and @pot_batches.get(at) is some(none))
+    and every run in @running { run.equipment.pot != at }
+}
+
+// Of the first `count` pots, the batch may take none. Or of those that it may, `chosen` has the
+// fewest kinds, then is the smallest, and then is listed first.
+spec fn Cooking.is_first_choice(
+  self,
+  chosen: Size?,
+  count: Int,
+  batch: Size,
+  wanted: Kind,
+  ml: Int,
+) -> Bool {
+  (if chosen is some(at) { at < count and @may_take(at, batch, wanted, ml) })
+    and every other, pot in @kitchen.pots {
+      if other < count and @may_take(other, batch, wanted, ml) {
+        chosen is some(at)
+          and @kitchen.pots.get(at) is some(taken)
+          and (taken.all_kinds().size, taken.ml, Int(at))
+            <= (pot.all_kinds().size, pot.ml, Int(other))
       }
     }
 }

@@ -22,6 +22,10 @@ pub type Guide {
   claim if @day.is_valid() { @cooking.plan.fills(@day.orders) }
   claim if @day.is_valid() { @forecast.is_of(@cooking, @now, @day.resume_at()) }
   claim if @day.cooking is some(begun) { identical(@cooking, begun) } else { @cooking.is_fresh() }
+  // No step is done or expected in a pot that can't do it, and only prep and bowls go without one.
+  claim if @day.is_valid() {
+    every run in @forecast.runs { @cooking.has_right_pot(run) }
+  }
   // Work that she did on an earlier date brings none of the rest forward.
   claim if @day.is_valid() and not @day.has_reported_on_its_date() {
     every run in @forecast.runs { not @cooking.is_waiting(run.task) or run.start >= @day.start }

@@ -11,6 +11,8 @@ pub type Milliliters = Int where 1 <= it <= 1_000_000
 pub data Pot { name: Label, ml: Milliliters, kinds: Kinds? = none }
 
 pub fn Pot.is_of(self, wanted: Kind) -> Bool {
+  claim result == @all_kinds().has(wanted)
+
   if @kinds is some(kinds) { kinds.has(wanted) } else { wanted == kind.plain }
 }
 

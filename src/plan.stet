@@ -168,6 +168,14 @@ spec fn is_at(tasks: [Task], orders: [Order], batch: Batch, step: Int) -> Bool {
         and leaves(last, batch.number, batch.tins, orders)
     }
     and batch.pot_kind == pot_left_by(tasks, batch.last_task, batch.number)
+    and batch.pot_kind != kind.bowl
+}
+
+// The batch is in no pot, or in one of this step's kind.
+spec fn Plan.is_ready_for(self, batch: Batch, step: Int) -> Bool {
+  dish = @dishes.get(batch.dish) else return false
+  0 <= step < dish.recipe.steps.size
+    and if batch.pot_kind is some(own) { own == kind_of(dish.recipe.steps, step) }
 }
 
 proof fn later_tasks_change_no_steps(before: [Task], tasks: [Task], last: TaskId?) {
@@ -252,17 +260,13 @@ fn Plan.add_batch(
     // No portion has been lost or repeated.
     invariant @carries_on(batch, at, old self, whole, first_step)
 
-    if batch.pot_kind is some(own) and own != recipe.kind_at(at) {
-      @add_task(edit batch, :empty, :prep, seconds_to_empty)
-      batch.pot_kind = none
-    }
-
+    @empty_before(orders, edit batch, at)
     step = steps[at]
     for done, ingredient in step.adds {
       // What's left of the batch agrees on each ingredient that has been looked at.
       invariant every earlier in step.adds[..done] { agree_on(orders, batch.tins, earlier.name) }
       invariant batch.dish == dish and batch.number == old @batch_count < @batch_count
-      invariant is_at(@tasks, orders, batch, at)
+      invariant is_at(@tasks, orders, batch, at) and @is_ready_for(batch, at)
       invariant @carries_on(batch, at, old self, whole, first_step)
 
       // allow(may-not-terminate): each batch that's set aside is smaller, and has one more ingredient that none of it wants
@@ -279,11 +283,34 @@ fn Plan.add_batch(
   @add_task(edit batch, :fill, :prep, batch.tins.size * seconds_to_fill_a_portion + rinsing)
 }
 
+// Empties the batch's pot if this step is of another kind.
+fn Plan.empty_before(edit self, orders: [Order], edit batch: Batch, step: Size) {
+  proved require @is_sound_so_far(orders) and batch.number < @batch_count
+  proved require batch.dish < @dishes.size and step < @dishes[batch.dish].recipe.steps.size
+  proved require is_at(@tasks, orders, batch, step)
+  claim if succeeds {
+    @is_sound_so_far(orders) and @extends(old self, batch.number)
+  }
+
+  claim if succeeds {
+    is_at(@tasks, orders, batch, step) and @is_ready_for(batch, step)
+  }
+
+  claim identical(@dishes, old @dishes) and batch.dish == old batch.dish
+  claim batch.number == old batch.number
+  claim if succeeds { @carries_on(batch, step, old self, old batch, step) }
+
+  own = batch.pot_kind else return
+  if own == @dishes[batch.dish].recipe.kind_at(step) { return }
+  @add_task(edit batch, :empty, :prep, seconds_to_empty)
+  proof stays_sound(old @tasks, @tasks[@tasks.size - 1], orders, @dishes)
+  batch.pot_kind = none
+}
+
 // If only some of the batch was ordered without this ingredient, that part becomes a new batch.
 fn Plan.separate(edit self, orders: [Order], edit batch: Batch, step: Size, name: Name) {
   proved require @is_sound_so_far(orders) and batch.number < @batch_count
-  proved require batch.dish < @dishes.size and step <= @dishes[batch.dish].recipe.steps.size
-  proved require is_at(@tasks, orders, batch, step)
+  proved require is_at(@tasks, orders, batch, step) and @is_ready_for(batch, step)
   claim if succeeds {
     @is_sound_so_far(orders) and @extends(old self, batch.number)
   }
@@ -294,7 +321,7 @@ fn Plan.separate(edit self, orders: [Order], edit batch: Batch, step: Size, name
 
   claim every tin in batch.tins { (old batch.tins).has(tin) }
   claim identical(@dishes, old @dishes) and batch.dish == old batch.dish
-  claim batch.number == old batch.number
+  claim batch.number == old batch.number and batch.pot_kind == old batch.pot_kind
   claim if succeeds { @carries_on(batch, step, old self, old batch, step) }
 
   aside = batch.tins.filter(tin => orders[tin].without.has(name))

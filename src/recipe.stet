@@ -101,6 +101,8 @@ pub fn Recipe.kind_at(self, at: Size) -> Kind {
 
 // Returns the kind of pot that a step needs, or none if it's prep or is done in a bowl.
 pub fn Recipe.pot_needed_at(self, at: Size) -> Kind? {
+  require at < @steps.size
+
   own = @kind_at(at)
   if @steps[at].work.needs_pot and own != kind.bowl { own } else { none }
 }
