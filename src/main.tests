@@ -966,6 +966,24 @@ test "each batch fits the cooker, and waits until that has been emptied" with sc
   })
 }
 
+test "an emptying is delayed and held up like other work by hand" with scenarios {
+  with_server(() => {
+    (meera, asha) = meera_and_asha_with(labeled_kitchen)
+    expect meera.put(ashas_tuesday, one_tin(`{"dal":20}`)).status() == 200
+    wait_until("2027-03-02T07:30")
+    for report in ["0/start", "0/done", "1/start", "1/done", "2/start"] {
+      expect asha.post("{tuesday}/tasks/{report}", "").status() == 200
+    }
+
+    delayed = asha.post("{tuesday}/tasks/2/delay", `{"minutes":3}`)
+    expect delayed.text_at("running.0.end") == "2027-03-02T07:35:00+05:30"
+    expect asha.post("{tuesday}/delay", `{"minutes":10}`).status() == 200
+    lines = timetable_of(asha)
+    expect lines.has("07:30:00 to 07:45:00, 10 dal in cooker: Empty")
+    expect lines.has("07:45:00 to 08:05:00, 10 dal in cooker: Simmer")
+  })
+}
+
 test "dough rests in a bowl, and has the tawa only while it's roasted" with scenarios {
   with_server(() => {
     (meera, asha) = meera_and_asha_with(labeled_kitchen)
