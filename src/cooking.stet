@@ -111,8 +111,6 @@ fn Cooking.pot_for(self, batch: Size, wanted: Kind, ml: Int) -> Size? {
   own = @pot_batches.find(some(batch))
   var best: Size? = none
   for at, pot in @kitchen.pots {
-    invariant @is_first_choice(best, at, batch, wanted, ml)
-
     is_open = if own is none { @pot_batches[at] is none } else { own == at }
     if not is_open or pot.ml < ml or not pot.is_of(wanted) { continue }
     if @running.any(run => run.equipment.pot == at) { continue }

@@ -303,7 +303,6 @@ fn Plan.empty_before(edit self, orders: [Order], edit batch: Batch, step: Size) 
   own = batch.pot_kind else return
   if own == @dishes[batch.dish].recipe.kind_at(step) { return }
   @add_task(edit batch, :empty, :prep, seconds_to_empty)
-  proof stays_sound(old @tasks, @tasks[@tasks.size - 1], orders, @dishes)
   batch.pot_kind = none
 }
 

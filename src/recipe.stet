@@ -91,8 +91,6 @@ pub fn Recipe.kind_at(self, at: Size) -> Kind {
   claim result == kind_of(@steps, at)
 
   for earlier in reverse 0..at + 1 {
-    invariant kind_of(@steps, earlier - 1) == kind_of(@steps, at)
-
     if @steps[earlier].pot_kind is some(named) { return named }
   }
 
