@@ -1,10 +1,12 @@
 # Notes
 
 ## Open questions about the spec
-- **Is the size of a pot that a dish can't use still tried for its batches?** Here it is, since sizes
-  are to be "chosen as now". So a tawa's size may divide the dal, but only if that's sooner.
-- **Does a recipe that begins with a `prep` step need a "pot"?** Here it doesn't, though that step's
-  kind is "pot". A recipe uses only the kinds of its steps that need a pot.
+- **Can a "done" be taken back once its burner, pot or hands have gone to another task?** Here it can't,
+  even if that task is done too. The ticket allows it, but the two would overlap, against rules 1 and 9.
+- **Can a finished day be reopened once she has started another?** Here it can't, unless that one is reset
+  or deleted. Each day books the whole kitchen, so this would break rule 1 too, even if the other is finished.
+- **Is work by hand due later if she was held up while it showed as done?** Here it is if she's still away
+  when she takes it back, for rule 5. Once she's back it's due when it was before, as the ticket says.
 
 ## Rules that must always hold
 1. No burner, pot or pair of hands is given two tasks at once.
@@ -23,6 +25,8 @@
 8. If `JOIN_CODE` is set, nobody joins without it. It's never shown or logged.
 9. No batch is given a pot until the last one in it has been emptied out or filled into tins.
 10. In whatever order she takes the tasks that she may start, the day can still be finished.
+11. Taking back a "done" changes no other task's status, and no time that she reported for another task.
+12. Only the cook herself can take back her report.
 
 ## Other rules
 - The coordinator decides which cook gets an order.
@@ -61,6 +65,8 @@
   step before, and a `prep` step that names any kind but "bowl". The reply names the field.
 - A dish is divided evenly, into batches of whichever pot's size gets the tins ready soonest. Each has to
   fit some pot of every kind that its recipe uses. A dish that uses no pot is one batch, apart from diets.
+- Every pot's size is tried as a batch size, even that of a pot that the dish can't use.
+- A recipe uses only the kinds of its steps that need a pot. So beginning with `prep` doesn't take a "pot".
 - If a dish uses a kind of which she has no pot that holds a portion, its orders get `no_pot`, and the
   message names the dish and the first such kind.
 - Of the empty pots that are of the right kind and large enough, a batch takes one with the fewest kinds,
@@ -89,6 +95,13 @@
 - Her own delay the evening before begins now if a running task takes hands. Otherwise it puts off the
   day's `start`, as it does before her first task.
 - Her own delay is only for the day that she reports it on. A day that's waiting for that one moves with it.
+- A task whose "done" is taken back is running again, with the start and equipment that it had, and is due
+  when it was before. One that an older build saved as done is due its usual length after its start.
+- Taking back gets `not_done` for any id if the day hasn't begun. `moved_on` comes next, then `in_use` if its
+  burner, pot or hands have gone to another task since, and then `other_day`.
+- Taking back ends no delay of her own. If she's still away and the task takes hands, it also gets each such
+  delay that she reported while it showed as done, and isn't due before she's back.
+- Taking back isn't a start, an end or a delay, so it doesn't change whether she's expected to go straight on.
 - Finishing exactly at pickup isn't late.
 - A cook has to finish or reset one day before she starts another. Until then, her other days are
   forecast from when that one is expected to end.
