@@ -85,6 +85,15 @@ pub fn Cooking.is_ready(self, id: TaskId) -> Bool {
   not @is_done(id) and not @is_running(id)
 }
 
+// Returns whether a task that waits for this one is running or done.
+pub fn Cooking.has_moved_on_from(self, id: TaskId) -> Bool {
+  for other, task in @plan.tasks {
+    if task.after == id and (@is_done(other) or @is_running(other)) { return true }
+  }
+
+  false
+}
+
 fn Cooking.free_hands(self) -> Size? {
   for pair in 0..@kitchen.pairs_of_hands {
     if not @running.any(run => run.equipment.hands == pair) { return pair }
@@ -184,6 +193,37 @@ pub fn Cooking.finish(edit self, id: TaskId, now: Moment) -> Bool {
   }
 
   @done[id] = Run { ..run, end: now }
+  true
+}
+
+// Returns whether the run, if it went on, would share a burner, a pot or hands with another task,
+// or its pot with another batch. A task that's done counts too, since its times can't be changed.
+fn Cooking.is_displaced(self, run: Run) -> Bool {
+  if run.equipment.pot is some(pot) and @pot_batches[pot] is some(batch) {
+    if batch != @plan.tasks[run.task].batch { return true }
+  }
+
+  @running.any(other => clash(run.equipment, other.equipment)) or @done.any(record => {
+    record is some(other)
+      and other.task != run.task
+      and clash(run.equipment, other.equipment)
+      and other.end > run.start
+  })
+}
+
+// Has a task that's done running again, until `due`. Returns false, and changes nothing, if it
+// isn't done, its batch has moved on, or something that it had has gone to another task.
+pub fn Cooking.reopen(edit self, id: TaskId, due: Moment) -> Bool {
+  past = @done[id] else return false
+  if @has_moved_on_from(id) or @is_displaced(past) { return false }
+  task = @plan.tasks[id]
+  if past.task != id or not suits(past.equipment, task, @kitchen) {
+    panic("a task that's done had all that it needs")
+  }
+
+  if past.equipment.pot is some(pot) { @pot_batches[pot] = task.batch }
+  @done[id] = none
+  @running.push(Run { ..past, end: due })
   true
 }
 

@@ -85,3 +85,33 @@ test "a batch takes a pot with the fewest kinds, then the smallest, then the fir
   expect cooking.pot_batches == [none, some(3), some(2), some(0), some(1), none]
   expect not cooking.start(17, noon)
 }
+
+test "a task can be reopened while it's done, until the next one starts" {
+  var cooking = three_batches(sample_kitchen())
+  expect not cooking.reopen(0, noon + 4m)
+  expect cooking.start(0, noon) and not cooking.reopen(0, noon + 4m)
+
+  before = copy cooking
+  expect cooking.finish(0, noon + 1m) and cooking.reopen(0, noon + 4m) and cooking == before
+  expect cooking.finish(0, noon + 1m) and cooking.start(1, noon + 1m)
+  expect not cooking.reopen(0, noon + 4m)
+  expect cooking.finish(1, noon + 2m) and not cooking.reopen(0, noon + 4m)
+}
+
+test "a task isn't reopened once another has had its hands, though a second pair is free" {
+  var cooking = three_batches(Kitchen { ..sample_kitchen(), pairs_of_hands: 2 })
+  expect cooking.start(0, noon) and cooking.finish(0, noon + 1m) and cooking.start(4, noon + 1m)
+  expect not cooking.reopen(0, noon + 4m)
+  expect cooking.finish(4, noon + 2m) and not cooking.reopen(0, noon + 4m)
+  expect cooking.reopen(4, noon + 5m)
+}
+
+test "a filling that's reopened has its pot back, unless another batch is in that" {
+  var cooking = three_batches(sample_kitchen())
+  cooking.carry_out([0, 4, 8, 1, 5, 2, 3])
+  var reopened = copy cooking
+  expect reopened.reopen(3, noon + 3m) and not reopened.start(9, noon)
+
+  cooking.carry_out([9])
+  expect not cooking.reopen(3, noon + 3m)
+}
