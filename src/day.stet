@@ -1,10 +1,13 @@
 // One cook's work for one day, and what she reports about it.
 import server/store
-import ./cooking { Cooking }
+import ./cooking { Cooking, Run }
 import ./local_time
 import ./order { Orders }
 import ./plan { TaskId }
 import ./refusal { Refusal }
+
+// A "done" that she has reported, and when the task was due until then.
+data Finish { task: TaskId, due: Moment }
 
 // `start` is when the cook means to begin, and `pickup` is when the carrier comes.
 //
@@ -17,6 +20,7 @@ pub type Day {
   pub readonly cooking: Cooking? = none,
   last_report: Moment? = none,
   pub readonly away_until: Moment? = none,
+  finishes: List<Finish> = [],  // In the order that she reported them. Older builds kept none.
 }
   claim every method {
     if (old self).is_valid() { @is_valid() }
@@ -136,7 +140,34 @@ pub fn Day.finish_task(edit self, id: TaskId, clock: Moment) {
     @cooking?.has_finished(was, id, (old self).time_at(clock)) == true
   }
 
+  due = @cooking?.due_at(id) else fail not_running()
   @report(clock, (cooking, now) => if not cooking.finish(id, now) { fail not_running() })
+  @finishes.push(Finish { task: id, due })
+}
+
+// Takes back a "done". That says nothing of when she's at work, so `last_report` stays as it is.
+pub fn Day.reopen_task(edit self, id: TaskId) {
+  edit cooking = @cooking else fail not_done()
+  past = cooking.done[id] else fail not_done()
+  if cooking.has_moved_on_from(id) {
+    fail Refusal { reason: :moved_on, message: "A task that follows that one has been started." }
+  }
+
+  finish = @finishes.first_where(each => each.task == id) else unrecorded_finish(cooking, past)
+  if not cooking.reopen(id, finish.due) {
+    fail Refusal {
+      reason: :in_use,
+      message: "That task's hands, burner or pot have since gone to another task.",
+    }
+  }
+
+  @finishes.retain(each => each.task != id)
+}
+
+// Stands in for the Finish of a task that an older build saved as done, whose delays are forgotten.
+fn unrecorded_finish(cooking: Cooking, past: Run) -> Finish {
+  due = past.start + Duration.from_seconds(cooking.plan.tasks[past.task].seconds)
+  Finish { task: past.task, due }
 }
 
 pub fn Day.delay_task(edit self, id: TaskId, extra: Duration, clock: Moment) {
@@ -183,6 +214,10 @@ fn Day.report(edit self, clock: Moment, change: fn(edit Cooking, Moment) fails R
   edit cooking = @cooking else fail not_running()
   change(edit cooking, now)
   @last_report = now
+}
+
+fn not_done() -> Refusal {
+  Refusal { reason: :not_done, message: "That task isn't done." }
 }
 
 fn not_running() -> Refusal {

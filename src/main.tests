@@ -1092,6 +1092,215 @@ test "a day shows that its tawa was taken away, unless it has begun" with scenar
   })
 }
 
+const dal_simmer = "{tuesday}/tasks/0"
+const dal_stir = "{tuesday}/tasks/1"
+const dal_filling = "{tuesday}/tasks/2"
+const rice_simmer = "{tuesday}/tasks/3"
+const dal_and_rice = `{"dal":6,"rice":6}`
+
+// Returns the coordinator, and a cook who has just started to simmer her dal, at 07:00.
+fn simmering_dal(portions: Str = `{"dal":6}`, pickup: Str = "10:00") -> (TestClient, TestClient) {
+  (meera, asha) = meera_and_asha_with(`
+    {"burners":["left","right"],"pots":[{"name":"small","ml":3000},{"name":"big","ml":4000}]}
+    `)
+  steps = `{"text":"Simmer","work":"simmer","minutes":20},{"text":"Stir","work":"stir","minutes":4}`
+  expect meera.put("/recipes/dal", recipe_of(steps)).status() == 200
+  expect meera.put(ashas_tuesday, one_tin(portions).replace("10:00", pickup)).status() == 200
+  _ = post_at("07:00", asha, "{dal_simmer}/start")
+  (meera, asha)
+}
+
+fn on_tuesday(time_of_day: Str) -> Text { "2027-03-02T{time_of_day}+05:30" }
+
+fn wait_on_tuesday(time_of_day: Str) {
+  wait(max(audit.moment(on_tuesday("{time_of_day}:00")) - Clock.now() + 1ms, 0s))
+}
+
+fn post_at(time_of_day: Str, cook: TestClient, path: Str, body: Str = "") -> Reply {
+  wait_on_tuesday(time_of_day)
+  reply = cook.post(path, body)
+  expect reply.status() == 200
+  reply
+}
+
+fn take_back_at(time_of_day: Str, cook: TestClient, task: Str) -> Reply {
+  wait_on_tuesday(time_of_day)
+  reply = cook.delete("{task}/done")
+  expect reply.status() == 200 and reply.body == cook.get(tuesday).body
+  reply
+}
+
+// Tries to take back a "done", and returns the code of a refusal that has changed nothing.
+fn refusal_to_take_back(cook: TestClient, task: Str) -> Text {
+  before = stored_rows("days")
+  refused = cook.delete("{task}/done")
+  expect refused.status() == 409 and refused.text_at("message") != ""
+  expect stored_rows("days") == before
+  refused.text_at("error")
+}
+
+fn times_of(cook: TestClient, id: Int) -> Text {
+  task = shown_to(cook).tasks.first_where(task => task.id == id) else panic("that's no task")
+  "{task.status.name} from {task.start[11..19]} to {task.end[11..19]}"
+}
+
+test "a simmer that's taken back is running as it was, and the stir has to wait" with scenarios {
+  with_server(() => {
+    (_, asha) = simmering_dal()
+    before = asha.get(tuesday).json_at("running")
+    expect post_at("07:05", asha, "{dal_simmer}/done").text_at("outlook.ready_at")
+      == on_tuesday("07:11:00")
+
+    day = take_back_at("07:06", asha, dal_simmer)
+    expect day.json_at("running") == before
+    expect times_of(asha, 0) == "running from 07:00:00 to 07:20:00"
+    expect day.text_at("next.text") == "Stir"
+      and day.text_at("next.start") == on_tuesday("07:20:00")
+    expect day.text_at("outlook.ready_at") == on_tuesday("07:26:00")
+    expect asha.post("{dal_stir}/start", "").text_at("error") == "not_ready"
+  })
+}
+
+test "a task that's taken back has its delays, even after a restart" with scenarios {
+  with_server(() => {
+    (meera, asha) = simmering_dal(pickup: "07:30")
+    _ = post_at("07:02", asha, "{dal_simmer}/delay", `{"minutes":10}`)
+    expect post_at("07:05", asha, "{dal_simmer}/done").text_at("outlook.status") == "on_time"
+    kill()
+    start([])
+
+    expect take_back_at("07:06", asha, dal_simmer).text_at("running.0.end")
+      == on_tuesday("07:30:00")
+    for _ in 0..2 {
+      day = asha.get(tuesday)
+      expect outlook_in(day) == ("late", 6, on_tuesday("07:36:00"))
+      expect meera.get("/overview/2027-03-02").json_at("cooks.0.outlook") == day.json_at("outlook")
+      kill()
+      start([])
+    }
+
+    // It can be delayed, done and taken back again.
+    _ = post_at("07:10", asha, "{dal_simmer}/delay", `{"minutes":5}`)
+    _ = post_at("07:11", asha, "{dal_simmer}/done")
+    expect take_back_at("07:12", asha, dal_simmer).text_at("running.0.end")
+      == on_tuesday("07:35:00")
+  })
+}
+
+test "a task that's taken back after it was due is overdue" with scenarios {
+  with_server(() => {
+    (_, asha) = simmering_dal()
+    _ = post_at("07:05", asha, "{dal_simmer}/done")
+    day = take_back_at("07:25", asha, dal_simmer)
+    expect day.text_at("running.0.status") == "overdue"
+    expect day.text_at("outlook.ready_at") == on_tuesday("07:31:01")
+
+    expect post_at("07:27", asha, "{dal_simmer}/done").text_at("outlook.ready_at")
+      == on_tuesday("07:33:00")
+    expect times_of(asha, 0) == "done from 07:00:00 to 07:27:00"
+  })
+}
+
+// She keeps to the timetable, but reports the filling done a minute early.
+fn finish_dal(cook: TestClient) -> Reply {
+  _ = post_at("07:20", cook, "{dal_simmer}/done")
+  _ = post_at("07:20", cook, "{dal_stir}/start")
+  _ = post_at("07:24", cook, "{dal_stir}/done")
+  _ = post_at("07:24", cook, "{dal_filling}/start")
+  post_at("07:25", cook, "{dal_filling}/done")
+}
+
+test "taking back the last filling reopens the day" with scenarios {
+  with_server(() => {
+    (_, asha) = simmering_dal()
+    expect finish_dal(asha).text_at("outlook.status") == "finished"
+    wait(30s)
+    expect outlook_in(asha.delete("{dal_filling}/done")) == ("on_time", 0, on_tuesday("07:26:00"))
+    expect not shown_to(asha).list.tins[0].items[0].is_filled
+    expect post_at("07:26", asha, "{dal_filling}/done").text_at("outlook.status") == "finished"
+
+    wait(72h)
+    expect asha.delete("{dal_filling}/done").text_at("running.0.status") == "overdue"
+  })
+}
+
+test "a task can be taken back though another was reported after it" with scenarios {
+  with_server(() => {
+    (_, asha) = simmering_dal(dal_and_rice)
+    _ = post_at("07:00", asha, "{rice_simmer}/start")
+    _ = post_at("07:18", asha, "{dal_simmer}/done")
+    _ = post_at("07:18", asha, "{rice_simmer}/done")
+    expect take_back_at("07:19", asha, dal_simmer).text_at("outlook.ready_at")
+      == on_tuesday("07:27:00")
+    expect times_of(asha, 0) == "running from 07:00:00 to 07:20:00"
+    expect times_of(asha, 3) == "done from 07:00:00 to 07:18:00"
+  })
+}
+
+test "a task that isn't done can't be taken back" with scenarios {
+  with_server(() => {
+    (_, asha) = simmering_dal()
+    expect refusal_to_take_back(asha, dal_simmer) == "not_done"
+    expect refusal_to_take_back(asha, dal_stir) == "not_done"
+    _ = post_at("07:05", asha, "{dal_simmer}/done")
+    _ = take_back_at("07:06", asha, dal_simmer)
+    expect refusal_to_take_back(asha, dal_simmer) == "not_done"
+
+    before = stored_rows("days")
+    expect asha.delete("{tuesday}/tasks/99/done").status() == 404 and stored_rows("days") == before
+
+    expect asha.delete("{tuesday}/progress").status() == 204
+    expect refusal_to_take_back(asha, dal_simmer) == "not_done"
+    expect refusal_to_take_back(asha, "{tuesday}/tasks/99") == "not_done"
+  })
+}
+
+test "a task can't be taken back once the next has been started" with scenarios {
+  with_server(() => {
+    (_, asha) = simmering_dal()
+    _ = post_at("07:20", asha, "{dal_simmer}/done")
+    _ = post_at("07:20", asha, "{dal_stir}/start")
+    expect refusal_to_take_back(asha, dal_simmer) == "moved_on"
+    _ = post_at("07:24", asha, "{dal_stir}/done")
+    expect refusal_to_take_back(asha, dal_simmer) == "moved_on"
+  })
+}
+
+test "taking back a simmer doesn't end her own delay" with scenarios {
+  with_server(() => {
+    (_, asha) = simmering_dal()
+    _ = post_at("07:05", asha, "{dal_simmer}/done")
+    _ = post_at("07:06", asha, "{tuesday}/delay", `{"minutes":30}`)
+    day = take_back_at("07:06", asha, dal_simmer)
+    expect day.text_at("running.0.end") == on_tuesday("07:20:00")
+    expect day.text_at("next.start") == on_tuesday("07:36:00")
+    expect day.text_at("outlook.ready_at") == on_tuesday("07:42:00")
+  })
+}
+
+test "a simmer can't be taken back once the rice has had its burner" with scenarios {
+  with_server(() => {
+    (_, asha) = simmering_dal(dal_and_rice)
+    _ = post_at("07:05", asha, "{dal_simmer}/done")
+    expect post_at("07:05", asha, "{rice_simmer}/start").text_at("running.0.burner") == "left"
+    expect refusal_to_take_back(asha, dal_simmer) == "in_use"
+    _ = post_at("07:10", asha, "{rice_simmer}/done")
+    expect refusal_to_take_back(asha, dal_simmer) == "in_use"
+  })
+}
+
+test "only the cook herself can take back her report" with scenarios {
+  with_server(() => {
+    (meera, asha) = simmering_dal()
+    _ = post_at("07:05", asha, "{dal_simmer}/done")
+    bina = new_cook("bina")
+    expect meera.put("/cooks/bina/days/2027-03-02", one_tin(`{"dal":6}`)).status() == 200
+    statuses = [anonymous(), meera, bina].map(other => other.delete("{dal_simmer}/done").status())
+    expect statuses == [401, 404, 409]
+    expect times_of(asha, 0) == "done from 07:00:00 to 07:05:00"
+  })
+}
+
 // What a cook does next. A `u8` chooses among the tasks that she might mean.
 type Move =
   | follow_the_guide(Few)

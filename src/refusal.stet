@@ -18,6 +18,8 @@ pub type Reason =
   | not_ready
   | in_use
   | not_running
+  | not_done
+  | moved_on
   | has_orders
 
 pub data Refusal { reason: Reason, message: Text }

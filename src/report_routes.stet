@@ -16,12 +16,18 @@ import ./state { database, State }
 pub fn add_routes(edit router: http.Router<Text>) {
   router.write("POST /days/:date/tasks/:id/start", start_task)
   router.write("POST /days/:date/tasks/:id/done", finish_task)
+  router.write("DELETE /days/:date/tasks/:id/done", reopen_task)
   router.write("POST /days/:date/tasks/:id/delay", delay_task)
   router.write("POST /days/:date/delay", pause)
   router.write("DELETE /days/:date/progress", reset)
 }
 
-type Report = start(TaskId) | done(TaskId) | delay(TaskId, Duration) | pause(Duration)
+type Report =
+  | start(TaskId)
+  | done(TaskId)
+  | reopen(TaskId)
+  | delay(TaskId, Duration)
+  | pause(Duration)
 
 fn start_task(caller: SignedIn<Text>, request: Request, date: Date, id: TaskId) -> Response {
   report(caller, request, date, :start(id))
@@ -29,6 +35,10 @@ fn start_task(caller: SignedIn<Text>, request: Request, date: Date, id: TaskId) 
 
 fn finish_task(caller: SignedIn<Text>, request: Request, date: Date, id: TaskId) -> Response {
   report(caller, request, date, :done(id))
+}
+
+fn reopen_task(caller: SignedIn<Text>, request: Request, date: Date, id: TaskId) -> Response {
+  report(caller, request, date, :reopen(id))
 }
 
 data Delay is Json { minutes: Minutes }
@@ -58,6 +68,7 @@ fn report(caller: SignedIn<Text>, request: Request, date: Date, kind: Report) ->
         day.start_task(existing(day, id), tx.now)
       }
       :done(id) => day.finish_task(existing(day, id), tx.now)
+      :reopen(id) => day.reopen_task(existing(day, id))
       :delay(id, extra) => day.delay_task(existing(day, id), extra, tx.now)
       :pause(extra) => day.pause(extra, tx.now)
     }
