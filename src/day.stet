@@ -6,8 +6,9 @@ import ./order { Orders }
 import ./plan { TaskId }
 import ./refusal { Refusal }
 
-// A "done" that she has reported, and when the task was due until then.
-data Finish { task: TaskId, due: Moment }
+// A "done" that she has reported, and when the task was due until then. `held_up_due` adds
+// each delay of her own since, as it would have to work by hand that was still running.
+data Finish { task: TaskId, due: Moment, held_up_due: Moment }
 
 // `start` is when the cook means to begin, and `pickup` is when the carrier comes.
 //
@@ -142,11 +143,12 @@ pub fn Day.finish_task(edit self, id: TaskId, clock: Moment) {
 
   due = @cooking?.due_at(id) else fail not_running()
   @report(clock, (cooking, now) => if not cooking.finish(id, now) { fail not_running() })
-  @finishes.push(Finish { task: id, due })
+  @finishes.push(Finish { task: id, due, held_up_due: due })
 }
 
 // Takes back a "done". That says nothing of when she's at work, so `last_report` stays as it is.
-pub fn Day.reopen_task(edit self, id: TaskId) {
+pub fn Day.reopen_task(edit self, id: TaskId, clock: Moment) {
+  now = @time_at(clock)
   edit cooking = @cooking else fail not_done()
   past = cooking.done[id] else fail not_done()
   if cooking.has_moved_on_from(id) {
@@ -154,7 +156,13 @@ pub fn Day.reopen_task(edit self, id: TaskId) {
   }
 
   finish = @finishes.first_where(each => each.task == id) else unrecorded_finish(cooking, past)
-  if not cooking.reopen(id, finish.due) {
+  due = if past.takes_hands(cooking.plan) {
+    finish.due_by_hand(now, @away_until)
+  } else {
+    finish.due
+  }
+
+  if not cooking.reopen(id, due) {
     fail Refusal {
       reason: :in_use,
       message: "That task's hands, burner or pot have since gone to another task.",
@@ -164,10 +172,17 @@ pub fn Day.reopen_task(edit self, id: TaskId) {
   @finishes.retain(each => each.task != id)
 }
 
+// The forecast mustn't count on work by hand while she's away. Once her delay has passed, a task
+// that's due at the end of it is just as overdue as one that was due sooner.
+fn Finish.due_by_hand(self, now: Moment, away_until: Moment?) -> Moment {
+  back = away_until else return @due
+  max(if now <= back { @held_up_due } else { @due }, back)
+}
+
 // Stands in for the Finish of a task that an older build saved as done, whose delays are forgotten.
 fn unrecorded_finish(cooking: Cooking, past: Run) -> Finish {
   due = past.start + Duration.from_seconds(cooking.plan.tasks[past.task].seconds)
-  Finish { task: past.task, due }
+  Finish { task: past.task, due, held_up_due: due }
 }
 
 pub fn Day.delay_task(edit self, id: TaskId, extra: Duration, clock: Moment) {
@@ -198,6 +213,7 @@ pub fn Day.pause(edit self, extra: Duration, clock: Moment) {
   now = @time_at(clock)
   @away_until = @next_at_work(now) + extra
   if edit @cooking is some(cooking) { cooking.hold_up(extra, now) }
+  for edit finish in @finishes { finish.held_up_due = max(finish.held_up_due, now) + extra }
 }
 
 // With a task in her hands she's at work already, even on the evening before.

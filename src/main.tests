@@ -1278,6 +1278,56 @@ test "taking back a simmer doesn't end her own delay" with scenarios {
   })
 }
 
+test "work by hand that's taken back while she's away has her delay, and has it once"
+    with scenarios {
+  reports = each(["tasks/0/done", "delay"], ["delay", "tasks/0/done"])
+  with_server(() => {
+    asha = asha_with_one_tin(`{"text":"Roll","work":"stir","minutes":20}`, "07:40")
+    _ = post_at("07:00", asha, "{tuesday}/tasks/0/start")
+    for report in reports {
+      _ = post_at("07:05", asha, "{tuesday}/{report}", `{"minutes":30}`)
+    }
+
+    day = take_back_at("07:30", asha, "{tuesday}/tasks/0")
+    expect day.text_at("running.0.end") == on_tuesday("07:50:00")
+    expect outlook_in(day) == ("late", 12, on_tuesday("07:52:00"))
+  })
+}
+
+test "work by hand that's taken back once she's back is due when it was before" with scenarios {
+  (time_of_day, times) = each(
+    ("07:16", "running from 07:00:00 to 07:20:00"),
+    ("07:21", "overdue from 07:00:00 to 07:21:01"),
+  )
+  with_server(() => {
+    asha = asha_with_one_tin(`{"text":"Roll","work":"stir","minutes":20}`, "10:00")
+    _ = post_at("07:00", asha, "{tuesday}/tasks/0/start")
+    _ = post_at("07:05", asha, "{tuesday}/tasks/0/done")
+    _ = post_at("07:05", asha, "{tuesday}/delay", `{"minutes":10}`)
+    _ = take_back_at(time_of_day, asha, "{tuesday}/tasks/0")
+    expect times_of(asha, 0) == times
+  })
+}
+
+test "taking back the evening's work doesn't bring the morning forward" with scenarios {
+  (is_held_up, next) = each((false, "07:00:00"), (true, "07:30:00"))
+  with_server(() => {
+    asha = asha_with_one_tin(pick_over_and_boil, "08:00")
+    for report in ["0/start", "0/done"] {
+      expect asha.post("{tuesday}/tasks/{report}", "").status() == 200
+    }
+
+    if is_held_up {
+      expect asha.post("{tuesday}/delay", `{"minutes":30}`).status() == 200
+    }
+
+    day = take_back_at("06:00", asha, "{tuesday}/tasks/0")
+    expect day.text_at("running.0.end") == on_tuesday(if is_held_up { next } else { "06:00:01" })
+    expect day.text_at("next.start") == on_tuesday(next)
+    expect day.text_at("outlook.status") == "late"
+  })
+}
+
 test "a simmer can't be taken back once the rice has had its burner" with scenarios {
   with_server(() => {
     (_, asha) = simmering_dal(dal_and_rice)

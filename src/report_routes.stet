@@ -68,7 +68,7 @@ fn report(caller: SignedIn<Text>, request: Request, date: Date, kind: Report) ->
         day.start_task(existing(day, id), tx.now)
       }
       :done(id) => day.finish_task(existing(day, id), tx.now)
-      :reopen(id) => day.reopen_task(existing(day, id))
+      :reopen(id) => day.reopen_task(existing(day, id), tx.now)
       :delay(id, extra) => day.delay_task(existing(day, id), extra, tx.now)
       :pause(extra) => day.pause(extra, tx.now)
     }
