@@ -78,9 +78,7 @@ pub fn Cooking.is_done(self, id: TaskId) -> Bool { @done[id] is not none }
 pub fn Cooking.is_running(self, id: TaskId) -> Bool { @running.any(run => run.task == id) }
 
 // Returns none if the task isn't running.
-pub fn Cooking.due_at(self, id: TaskId) -> Moment? {
-  @running.first_where(run => run.task == id)?.end
-}
+pub fn Cooking.run_of(self, id: TaskId) -> Run? { @running.first_where(run => run.task == id) }
 
 pub fn Cooking.is_finished(self) -> Bool { @done.all(run => run is not none) }
 

@@ -61,6 +61,11 @@ pub fn Day.has_begun(self) -> Bool { @cooking is not none }
 
 pub fn Day.is_under_way(self) -> Bool { @cooking is some(cooking) and not cooking.is_finished() }
 
+// When she reported its last task done, or none if there's work left.
+pub fn Day.finished_at(self) -> Moment? {
+  if @is_under_way() { none } else { @last_report }
+}
+
 // The day's time never runs backward, even if the machine's clock is set back.
 pub fn Day.time_at(self, clock: Moment) -> Moment {
   claim result.seconds() >= clock.seconds() and (result <= clock or result == @last_report)
@@ -141,7 +146,7 @@ pub fn Day.finish_task(edit self, id: TaskId, clock: Moment) {
     @cooking?.has_finished(was, id, (old self).time_at(clock)) == true
   }
 
-  due = @cooking?.due_at(id) else fail not_running()
+  due = @cooking?.run_of(id)?.end else fail not_running()
   @report(clock, (cooking, now) => if not cooking.finish(id, now) { fail not_running() })
   @finishes.push(Finish { task: id, due, held_up_due: due })
 }

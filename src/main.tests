@@ -1339,6 +1339,49 @@ test "a simmer can't be taken back once the rice has had its burner" with scenar
   })
 }
 
+fn cook_at_once(cook: TestClient, day: Str, ids: [Int]) {
+  for id in ids {
+    for report in ["start", "done"] {
+      expect cook.post("{day}/tasks/{id}/{report}", "").status() == 200
+    }
+  }
+}
+
+test "a finished day isn't reopened once another has had the kitchen" with scenarios {
+  other = each("/days/2027-03-01", "/days/2027-03-03")
+  with_server(() => {
+    (meera, asha) = simmering_dal()
+    expect meera.put("/cooks/asha{other}", one_tin(`{"rice":6}`)).status() == 200
+    _ = finish_dal(asha)
+    _ = post_at("07:25", asha, "{other}/tasks/0/start")
+    expect refusal_to_take_back(asha, dal_filling) == "other_day"
+    expect refusal_to_take_back(asha, dal_stir) == "moved_on"
+
+    _ = post_at("07:25", asha, "{other}/tasks/0/done")
+    cook_at_once(asha, other, [1])
+    expect refusal_to_take_back(asha, dal_filling) == "other_day"
+
+    // The day that had it last can be reopened.
+    expect asha.delete("{other}/tasks/1/done").status() == 200
+    expect asha.delete("{other}/progress").status() == 204
+    _ = take_back_at("07:30", asha, dal_filling)
+    expect asha.get(other).text_at("waiting_for") == "2027-03-02"
+  })
+}
+
+test "another cook's later day doesn't keep hers from being reopened" with scenarios {
+  with_server(() => {
+    (meera, asha) = simmering_dal()
+    bina = new_cook("bina")
+    expect meera.put("/cooks/bina/days/2027-03-03", one_tin(`{"rice":6}`)).status() == 200
+    _ = finish_dal(asha)
+    cook_at_once(bina, "/days/2027-03-03", [0, 1])
+    _ = take_back_at("07:26", asha, dal_filling)
+    _ = post_at("07:27", asha, "{dal_filling}/done")
+    expect bina.delete("/days/2027-03-03/tasks/1/done").status() == 200
+  })
+}
+
 test "only the cook herself can take back her report" with scenarios {
   with_server(() => {
     (meera, asha) = simmering_dal()

@@ -68,7 +68,7 @@ fn report(caller: SignedIn<Text>, request: Request, date: Date, kind: Report) ->
         day.start_task(existing(day, id), tx.now)
       }
       :done(id) => day.finish_task(existing(day, id), tx.now)
-      :reopen(id) => day.reopen_task(existing(day, id), tx.now)
+      :reopen(id) => reopen(state, viewer, date, edit day, existing(day, id), tx.now)
       :delay(id, extra) => day.delay_task(existing(day, id), extra, tx.now)
       :pause(extra) => day.pause(extra, tx.now)
     }
@@ -84,15 +84,35 @@ fn existing(day: Day, id: TaskId) -> TaskId {
 }
 
 // Each day books the whole kitchen, so a cook may have only one under way.
-fn begin(state: State, viewer: Viewer, edit day: Day) {
+fn check_kitchen_is_free(state: State, viewer: Viewer) {
   if state.day_under_way(viewer.cook()) is some(other) {
     fail Refusal {
       reason: :other_day,
       message: "Finish the cooking for {other} first, or reset it.",
     }
   }
+}
 
+fn begin(state: State, viewer: Viewer, edit day: Day) {
+  check_kitchen_is_free(state, viewer)
   day.begin(guide.fresh_plan(state, viewer, day))
+}
+
+// A finished day takes the kitchen back from when the task began, so no other may have had it
+// since.
+fn reopen(state: State, viewer: Viewer, date: Date, edit day: Day, id: TaskId, clock: Moment) {
+  was_under_way = day.is_under_way()
+  day.reopen_task(id, clock)
+  if was_under_way { return }
+
+  check_kitchen_is_free(state, viewer)
+  began = day.cooking?.run_of(id)?.start else panic("the task is running again")
+  if state.other_day_finished(viewer.cook(), date, began) is some(other) {
+    fail Refusal {
+      reason: :other_day,
+      message: "The kitchen has since been used for the cooking for {other}.",
+    }
+  }
 }
 
 fn reset(caller: SignedIn<Text>, request: Request, date: Date) -> Response {

@@ -22,7 +22,11 @@ pub RecipeIndexes is store.Indexes<Text, Recipe> {
   }
 }
 
-pub data DayIndexes { date: store.Index<Date>, under_way: store.Index<Text> }
+pub data DayIndexes {
+  date: store.Index<Date>,
+  under_way: store.Index<Text>,
+  finished: store.Index<(Text, Moment)>,
+}
 
 pub DayIndexes is store.Indexes<(Text, Date), Private<Day>> {
   fn add_keys(edit self, key: (Text, Date), stored: Private<Day>) {
@@ -30,6 +34,7 @@ pub DayIndexes is store.Indexes<(Text, Date), Private<Day>> {
 
     // Two days at once would each think that they had the cook's burners, pots and hands.
     if stored.read_for_index(@under_way).is_under_way() { @under_way.add_unique(key.0) }
+    if stored.read_for_index(@finished).finished_at() is some(at) { @finished.add((key.0, at)) }
   }
 }
 
@@ -71,6 +76,12 @@ pub proof fn new_state_is_valid() { claim State {}.is_valid() }
 pub fn State.day_under_way(self, cook: Str) -> Date? {
   ((_, date), _) = try @days.find(it => it.under_way, cook)
   date
+}
+
+// Returns a day, other than `own`, that the cook finished after `since`.
+pub fn State.other_day_finished(self, cook: Str, own: Date, since: Moment) -> Date? {
+  later = @days.all_by(it => it.finished).under(cook).after((cook, since)).limit(2).keys()
+  later.map(((_, date)) => date).first_where(date => date != own)
 }
 
 pub fn State.put_day(edit self, cook: Str, date: Date, take day: Day) {
