@@ -46,7 +46,7 @@ pub type Cooking {
 
 pub Cooking is store.Row
 
-fn clash(a: Equipment, b: Equipment) -> Bool {
+pub fn clash(a: Equipment, b: Equipment) -> Bool {
   (a.hands is not none and a.hands == b.hands)
     or (a.burner is not none and a.burner == b.burner)
     or (a.pot is not none and a.pot == b.pot)

@@ -1,6 +1,6 @@
 // One cook's work for one day, and what she reports about it.
 import server/store
-import ./cooking { Cooking, Run }
+import ./cooking { Cooking, Run, clash }
 import ./local_time
 import ./order { Orders }
 import ./plan { TaskId }
@@ -167,7 +167,7 @@ pub fn Day.reopen_task(edit self, id: TaskId, clock: Moment) {
     finish.due
   }
 
-  if not cooking.reopen(id, due) {
+  if was_handed_on(cooking, past, @finishes) or not cooking.reopen(id, due) {
     fail Refusal {
       reason: :in_use,
       message: "That task's hands, burner or pot have since gone to another task.",
@@ -175,6 +175,19 @@ pub fn Day.reopen_task(edit self, id: TaskId, clock: Moment) {
   }
 
   @finishes.retain(each => each.task != id)
+}
+
+// Returns whether a task that was reported done after this one had any of its equipment. Their
+// times may not show that, since reports can come in the same second, or after the clock is set
+// back.
+fn was_handed_on(cooking: Cooking, past: Run, finishes: [Finish]) -> Bool {
+  for finish in reverse finishes {
+    if finish.task == past.task { break }
+    later = cooking.done[finish.task] else panic("only a task that's done has a Finish")
+    if clash(past.equipment, later.equipment) { return true }
+  }
+
+  false
 }
 
 // The forecast mustn't count on work by hand while she's away. Once her delay has passed, a task

@@ -1347,6 +1347,24 @@ fn cook_at_once(cook: TestClient, day: Str, ids: [Int]) {
   }
 }
 
+test "a filling can't be taken back once its pot was reused, even in the same second"
+    with scenarios {
+  with_server(() => {
+    (_, asha) = simmering_dal(dal_and_rice)
+    _ = post_at("07:20", asha, "{dal_simmer}/done")
+    cook_at_once(asha, tuesday, [1, 2])
+    expect asha.post("{rice_simmer}/start", "").text_at("running.0.pot") == "small"
+    expect refusal_to_take_back(asha, dal_filling) == "in_use"
+    expect asha.post("{rice_simmer}/done", "").status() == 200
+    expect refusal_to_take_back(asha, dal_filling) == "in_use"
+    cook_at_once(asha, tuesday, [4])
+    expect refusal_to_take_back(asha, dal_filling) == "in_use"
+
+    expect times_of(asha, 4) == "done from 07:20:00 to 07:20:00"
+    _ = take_back_at("07:20", asha, "{tuesday}/tasks/4")
+  })
+}
+
 test "a finished day isn't reopened once another has had the kitchen" with scenarios {
   other = each("/days/2027-03-01", "/days/2027-03-03")
   with_server(() => {
