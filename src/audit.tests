@@ -28,6 +28,8 @@ pub data Told {
   start: Moment,
   pickup: Moment,
   reports: Map<Size, Reported> = Map(),
+  // When each task was due as she reported it done, without and with her own delays since.
+  dues: Map<Size, (Moment, Moment)> = Map(),
   goes_straight_on: Bool = false,
   away_until: Moment? = none,
 }
@@ -50,6 +52,25 @@ pub fn Shown.kitchen_free_at(self, now: Moment) -> Moment {
   is_under_way =
     @tasks.any(task => task.status is not :waiting) and @tasks.any(task => task.status is not :done)
   if is_under_way { moment(@day.outlook.ready_at) } else { now }
+}
+
+// Why a task that's done can't be taken back. No two reports may have come in the same second.
+pub fn Shown.refusal_to_take_back(self, task: TaskView) -> Text? {
+  since = @tasks.filter(other => {
+    other.status is not :waiting and moment(other.start) > moment(task.end)
+  })
+
+  if since.any(other => other.batch == task.batch or task.text.ends_with("batch {other.batch}.")) {
+    return "moved_on"
+  }
+
+  is_in_use = since.any(other => {
+    (task.hands is not none and task.hands == other.hands)
+      or (task.burner is not none and task.burner == other.burner)
+      or (task.pot is not none and task.pot == other.pot)
+  })
+
+  if is_in_use { "in_use" } else { none }
 }
 
 pub fn Told.audit(self, shown: Shown, now: Moment) {

@@ -1,3 +1,4 @@
+import random
 import ./plan
 import ./samples { DrawnDay, DrawnKitchen, Few }
 
@@ -29,4 +30,88 @@ test "her own delay is as if she had reported it for each running task that take
     expect day.cooking == one_by_one.cooking
     day.finish_task(running[Int(choice) % running.size].task, now)
   }
+}
+
+type Said = start | done | delay
+data Report { said: Said, task: TaskId, at: Moment }
+
+// Returns false if it's refused.
+fn Day.hear(edit self, report: Report) -> Bool {
+  {
+    match report.said {
+      :start => @start_task(report.task, report.at)
+      :done => @finish_task(report.task, report.at)
+      :delay => @delay_task(report.task, 7m, report.at)
+    }
+  } catch Refusal(_) {
+    return false
+  }
+
+  true
+}
+
+// All that the day knows of its tasks and pots.
+fn Day.work(self) -> (List<Run>, List<Run?>, List<Size?>) {
+  cooking = @cooking else panic("the day has begun")
+  (cooking.running.sorted_by(run => run.task), cooking.done, cooking.pot_batches)
+}
+
+// Many of its reports come in the same second, and it goes on until the day is finished.
+test "a done is taken back exactly if all else could have happened without it, and leaves no trace" (
+  drawn: DrawnDay,
+  kitchen: DrawnKitchen,
+  seed: u32,
+) {
+  set_time_limit(120s)
+  var now = Moment.epoch(), fresh = Day(now, now + 3h, drawn.orders().first_items(2).list())
+  made = plan.make(fresh.orders, drawn.dishes(), [4, 4, 4])
+  fresh.begin(Cooking(kitchen.kitchen(), made))
+
+  var day = copy fresh, heard = List<Report>(), rng = random.new(seed)
+  var ids = List.filled_by(made.tasks.size, id => Size(id))
+  while day.is_under_way() {
+    if rng.below(4) == 0 { now += 3m }
+    rng.shuffle(edit ids)
+    choices = ids.flat_map(task => [Said.start, :done].map(said => Report { said, task, at: now }))
+    next = choices.find_where(report => day.hear(report)) else panic("the day is stuck")
+    heard.push(choices[next])
+    delay = Report { ..choices[next], said: :delay }
+    if rng.below(3) == 0 and day.hear(delay) { heard.push(delay) }
+
+    at = heard.size - 1 - rng.below(min(heard.size, 12))
+    if heard[at].said is not :done { continue }
+    var others = copy heard, without = copy fresh
+    id = others.remove(at).task
+    could_have = others.all(report => without.hear(report)) and ids.all(other => {
+      other == id or without.record_of(other) == day.record_of(other)
+    })
+
+    if could_have {
+      day.reopen_task(id, now)
+      expect day.work() == without.work()
+      heard = others
+    } else {
+      before = copy day
+      expect day.reopen_task(id, now) fails Refusal { reason: :moved_on | :in_use, .. }
+      expect day == before
+    }
+  }
+}
+
+fn Day.record_of(self, id: TaskId) -> Run? { @cooking?.done[id] else @cooking?.run_of(id) }
+
+test "a task that an older build saved as done is taken back without its delays" (
+  drawn: DrawnDay,
+  kitchen: DrawnKitchen,
+) {
+  now = Moment.epoch()
+  var day = Day(now, now + 3h, drawn.orders())
+  day.begin(Cooking(kitchen.kitchen(), plan.make(day.orders, drawn.dishes(), [2, 2, 2])))
+  day.start_task(0, now)
+  started = day.work()
+  day.delay_task(0, 7m, now)
+  day.finish_task(0, now + 1m)
+  day.finishes.clear()
+  day.reopen_task(0, now + 2m)
+  expect day.work() == started
 }

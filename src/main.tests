@@ -1400,6 +1400,40 @@ test "another cook's later day doesn't keep hers from being reopened" with scena
   })
 }
 
+test "when one phone takes back a task as another starts the next, only one of them does"
+    with scenarios {
+  rival = each(dal_stir, rice_simmer)
+  with_server(() => {
+    (_, asha) = simmering_dal(dal_and_rice)
+    _ = post_at("07:05", asha, "{dal_simmer}/done")
+    statuses = simulate(only: [], () => tasks.map_index(2, at => {
+      (if at == 0 {
+        asha.delete("{dal_simmer}/done")
+      } else {
+        asha.post("{rival}/start", "")
+      }).status()
+    }))
+
+    // The rice can have the other burner, if the dal has its own back first.
+    expect statuses.sorted() == [200, 409] or (rival == rice_simmer and statuses == [200, 200])
+    burners = shown_to(asha).day.running.map(task => task.burner else "")
+    expect burners.sorted() == if statuses.has(409) { ["left"] } else { ["left", "right"] }
+  })
+}
+
+test "whatever fails, an acknowledged taking back is kept, and a retry gets the same answer"
+    with scenarios {
+  with_server(() => {
+    (_, asha) = simmering_dal()
+    _ = post_at("07:05", asha, "{dal_simmer}/done")
+    phone = asha.with_header("idempotency-key", "my mistake")
+    reply = simulate(() => phone.delete("{dal_simmer}/done"))
+    if reply.end is :status(200) { expect asha.get(tuesday).int_at("running.size") == 1 }
+    expect phone.delete("{dal_simmer}/done").status() == 200
+    expect asha.get(tuesday).int_at("running.size") == 1
+  })
+}
+
 test "only the cook herself can take back her report" with scenarios {
   with_server(() => {
     (meera, asha) = simmering_dal()
@@ -1417,6 +1451,7 @@ type Move =
   | follow_the_guide(Few)
   | start(u8)
   | finish(u8)
+  | take_back(u8)
   | delay(u8, Few)
   | be_held_up(Few)
   | wait(Few)
@@ -1454,7 +1489,31 @@ fn Told.start_task(edit self, cook: TestClient, task: TaskView) -> Bool {
 fn Told.finish_task(edit self, cook: TestClient, id: Size) {
   now = next_second()
   expect cook.post("{tuesday}/tasks/{id}/done", "").status() == 200
-  @report(id, Reported { start: @reports[id].start, end: now, is_done: true }, now)
+  was = @reports[id]
+  @report(id, Reported { start: was.start, end: now, is_done: true }, now)
+  @dues[id] = (was.end, was.end)
+}
+
+// It's refused just if the task's batch has moved on, or its equipment has gone to another task.
+fn Told.take_back(edit self, cook: TestClient, task: TaskView, shown: Shown) {
+  now = next_second()
+  path = "{tuesday}/tasks/{task.id}"
+  if shown.refusal_to_take_back(task) is some(code) {
+    expect refusal_to_take_back(cook, path) == code
+    return
+  }
+
+  expect cook.delete("{path}/done").status() == 200
+  (due, held_up_due) = @dues[task.id]
+  end = if task.hands is not none and @away_until is some(back) and now <= back {
+    max(held_up_due, back)
+  } else {
+    due
+  }
+
+  @reports[task.id] = Reported { start: @reports[task.id].start, end }
+  again = shown_to(cook).tasks.first_where(each => each.id == task.id) else panic("it's a task")
+  expect (again.hands, again.burner, again.pot) == (task.hands, task.burner, task.pot)
 }
 
 // Takes the offer, or finishes a task if that's due first.
@@ -1482,6 +1541,11 @@ fn Told.make_move(edit self, cook: TestClient, move: Move, shown: Shown) {
     :finish(choice) => if not running.is_empty() {
       @finish_task(cook, running[Int(choice) % running.size].id)
     }
+    :take_back(choice) => {
+      done = shown.tasks.filter(task => task.status is :done).sorted_by(task => task.end[..])
+      latest = done.last_items(4).reversed()
+      if not latest.is_empty() { @take_back(cook, latest[Int(choice) % latest.size], shown) }
+    }
     :delay(choice, few) => if not running.is_empty() {
       (id, minutes, now) = (running[Int(choice) % running.size].id, 1 + 9 * few, next_second())
       expect cook.post("{tuesday}/tasks/{id}/delay", "\{\"minutes\":{minutes}\}").status() == 200
@@ -1495,6 +1559,7 @@ fn Told.make_move(edit self, cook: TestClient, move: Move, shown: Shown) {
         @reports[task.id].end = max(@reports[task.id].end, now) + 1m * minutes
       }
 
+      for _, edit dues in @dues { dues.1 = max(dues.1, now) + 1m * minutes }
       from = if in_hand.is_empty() { @free_at(now) } else { max(now, @away_until else now) }
       @away_until = from + 1m * minutes
     }
@@ -1712,6 +1777,9 @@ test "a cook can't tell that another has a kitchen, has orders, or is cooking" w
     expect asha.post("{tuesday}/tasks/1/start", "").text_at("error") == "not_ready"
     expect asha.post("{tuesday}/tasks/1/done", "").text_at("error") == "not_running"
     expect asha.post("/days/2027-03-04/tasks/0/start", "").text_at("error") == "other_day"
+    expect asha.delete("{tuesday}/tasks/0/done").text_at("error") == "not_done"
+    expect asha.post("{tuesday}/tasks/0/done", "").status() == 200
+    expect asha.delete("{tuesday}/tasks/0/done").status() == 200
     worlds.also_get(["/days?from=2027-03-03", "/days/2027-03-03", "/days/2027-03-03/tins"])
   })
 }
