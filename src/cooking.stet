@@ -90,6 +90,8 @@ pub fn Cooking.is_ready(self, id: TaskId) -> Bool {
 
 // Returns whether a task that waits for this one is running or done.
 pub fn Cooking.has_moved_on_from(self, id: TaskId) -> Bool {
+  claim result == any other, task in @plan.tasks { task.after == id and not @is_waiting(other) }
+
   for other, task in @plan.tasks {
     if task.after == id and (@is_done(other) or @is_running(other)) { return true }
   }
@@ -217,6 +219,17 @@ fn Cooking.is_displaced(self, run: Run) -> Bool {
 // Has a task that's done running again, until `due`. Returns false, and changes nothing, if it
 // isn't done, its batch has moved on, or something that it had has gone to another task.
 pub fn Cooking.reopen(edit self, id: TaskId, due: Moment) -> Bool {
+  // No batch loses its pot, and the task's own is in use again even if it had been freed.
+  claim every pot, batch in old @pot_batches { batch is none or @pot_batches[pot] == batch }
+  claim every pot, batch in old @pot_batches {
+    @pot_batches[pot] == batch or (old @done)[id]?.equipment.pot == pot
+  }
+
+  claim if result { @has_reopened(old self, id, due) } else { identical(self, old self) }
+  claim every now: Moment {
+    if (old self).is_valid_at(now) { @is_valid_at(now) and result == (old self).can_reopen(id) }
+  }
+
   past = @done[id] else return false
   if @has_moved_on_from(id) or @is_displaced(past) { return false }
   task = @plan.tasks[id]

@@ -117,7 +117,24 @@ spec fn Cooking.is_first_choice(
     }
 }
 
-// These four say what a report changes in the record of the tasks, which is nothing else.
+// The task is done, and none that waits for it has been started. No other batch is in its pot, and
+// no other task has had anything of its own since it began.
+pub spec fn Cooking.can_reopen(self, id: Int) -> Bool {
+  some(some(past)) = @done.get(id) else return false
+  task = @plan.tasks.get(id) else return false
+  (every other, follower in @plan.tasks { follower.after != id or @is_waiting(other) })
+    and (if past.equipment.pot is some(pot) and @pot_batches.get(pot) is some(some(batch)) {
+      batch == task.batch
+    })
+    and (every run in @running { not clash(past.equipment, run.equipment) })
+    and every other, record in @done {
+      if other != id and record is some(run) and clash(past.equipment, run.equipment) {
+        run.end <= past.start
+      }
+    }
+}
+
+// These five say what a report changes in the record of the tasks, which is nothing else.
 pub spec fn Cooking.has_started(self, before: Cooking, id: Int, now: Moment) -> Bool {
   run = @running.last() else return false
   task = before.plan.tasks.get(id) else return false
@@ -132,6 +149,12 @@ pub spec fn Cooking.has_finished(self, before: Cooking, id: Int, now: Moment) ->
   at = before.running.find_where(run => run.task == id) else return false
   @running == before.running.without(at)
     and @done == before.done.with_item_at(id, Run { ..before.running[at], end: now })
+}
+
+pub spec fn Cooking.has_reopened(self, before: Cooking, id: Int, due: Moment) -> Bool {
+  some(some(past)) = before.done.get(id) else return false
+  @running == before.running + [Run { ..past, end: due }]
+    and @done == before.done.with_item_at(id, none)
 }
 
 pub spec fn Cooking.has_delayed(

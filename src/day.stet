@@ -8,7 +8,7 @@ import ./refusal { Refusal }
 
 // A "done" that she has reported, and when the task was due until then. `held_up_due` adds
 // each delay of her own since, as it would have to work by hand that was still running.
-data Finish { task: TaskId, due: Moment, held_up_due: Moment }
+data Finish { task: TaskId, due: Moment, held_up_due: Moment } where due <= held_up_due
 
 // `start` is when the cook means to begin, and `pickup` is when the carrier comes.
 //
@@ -146,6 +146,10 @@ pub fn Day.finish_task(edit self, id: TaskId, clock: Moment) {
     @cooking?.has_finished(was, id, (old self).time_at(clock)) == true
   }
 
+  claim if succeeds and (old @cooking)?.run_of(id) is some(run) {
+    @finishes == old @finishes + [Finish { task: id, due: run.end, held_up_due: run.end }]
+  }
+
   due = @cooking?.run_of(id)?.end else fail not_running()
   @report(clock, (cooking, now) => if not cooking.finish(id, now) { fail not_running() })
   @finishes.push(Finish { task: id, due, held_up_due: due })
@@ -153,6 +157,34 @@ pub fn Day.finish_task(edit self, id: TaskId, clock: Moment) {
 
 // Takes back a "done". That says nothing of when she's at work, so `last_report` stays as it is.
 pub fn Day.reopen_task(edit self, id: TaskId, clock: Moment) {
+  claim if fails { identical(self, old self) }
+  claim @away_until == old @away_until and @resume_at() == (old self).resume_at()
+  claim if (old self).is_valid() and (old @cooking) is some(was) {
+    succeeds
+      == (was.can_reopen(id)
+        and was.done[id] is some(past)
+        and not was_handed_on(was, past, old @finishes))
+  }
+
+  // Only this task changes, and it has the start and the equipment that it had.
+  claim if succeeds {
+    (old @cooking) is some(was)
+      and @cooking is some(cooking)
+      and cooking.running.last() is some(run)
+      and cooking.has_reopened(was, id, run.end)
+  }
+
+  // It's never due sooner than it was, and only a delay of her own makes it due later.
+  claim if succeeds and @cooking is some(cooking) and cooking.running.last() is some(run) {
+    if (old @finishes).first_where(each => each.task == id) is some(finish) {
+      if run.takes_hands(cooking.plan) and @away_until is not none {
+        run.end >= finish.due
+      } else {
+        run.end == finish.due
+      }
+    }
+  }
+
   now = @time_at(clock)
   edit cooking = @cooking else fail not_done()
   past = cooking.done[id] else fail not_done()
