@@ -97,6 +97,8 @@ fn try_day(meera: web.Client, asha: web.Client, day: Str, task_count: Int) {
   _ = call(asha, "POST", "/days/2030-01-01/tasks/{first}/start")
   _ = call(asha, "POST", "/days/2030-01-01/tasks/{first}/delay", `{"minutes":1440}`)
   _ = call(asha, "POST", "/days/2030-01-01/delay", `{"minutes":1440}`)
+  _ = call(asha, "POST", "/days/2030-01-01/tasks/{first}/done")
+  _ = call(asha, "DELETE", "/days/2030-01-01/tasks/{first}/done")
   second = call(asha, "POST", "/days/2030-01-01/tasks/{first}/done").at("next").at("id").int()
   _ = call(asha, "POST", "/days/2030-01-01/tasks/{second}/start")
 }
