@@ -1,12 +1,7 @@
 # Notes
 
 ## Open questions about the spec
-- **Can a "done" be taken back once its burner, pot or hands have gone to another task?** Here it can't,
-  even if that task is done too. The ticket allows it, but the two would overlap, against rules 1 and 9.
-- **Can a finished day be reopened once she has started another?** Here it can't, unless that one is reset
-  or deleted. Each day books the whole kitchen, so this would break rule 1 too, even if the other is finished.
-- **Is work by hand due later if she was held up while it showed as done?** Here it is if she's still away
-  when she takes it back, for rule 5. Once she's back it's due when it was before, as the ticket says.
+None.
 
 ## Rules that must always hold
 1. No burner, pot or pair of hands is given two tasks at once.
@@ -97,10 +92,14 @@
 - Her own delay is only for the day that she reports it on. A day that's waiting for that one moves with it.
 - A task whose "done" is taken back is running again, with the start and equipment that it had, and is due
   when it was before. One that an older build saved as done is due its usual length after its start.
-- Taking back gets `not_done` for any id if the day hasn't begun. `moved_on` comes next, then `in_use` if its
-  burner, pot or hands have gone to another task since, and then `other_day`.
+- Taking back gets `not_done` for any id if the day hasn't begun. `moved_on` comes next, then `in_use`, and
+  then `other_day`.
+- A "done" can't be taken back once its burner, pot or hands have gone to another task, even one that's done.
+- A finished day can't be reopened once she has started another, even one that's finished, unless that one
+  is reset or deleted.
 - Taking back ends no delay of her own. If she's still away and the task takes hands, it also gets each such
-  delay that she reported while it showed as done, and isn't due before she's back.
+  delay that she reported while it showed as done, and isn't due before she's back. Once she's back, it's
+  due when it was before.
 - Taking back isn't a start, an end or a delay, so it doesn't change whether she's expected to go straight on.
 - Finishing exactly at pickup isn't late.
 - A cook has to finish or reset one day before she starts another. Until then, her other days are
