@@ -732,6 +732,38 @@ test "a tin that's ordered without onion doesn't get onions" with scenarios {
   })
 }
 
+test "punctuation doesn't hide an onion from an order" with scenarios {
+  with_server(() => {
+    (meera, asha) = (log_in("meera"), new_cook("asha"))
+    expect meera.put("/recipes/salad", recipe_with(["onion"])).status() == 200
+    for hidden in ["onion, sliced", "ginger/onion paste", "masala (onion)", "ginger+onion"] {
+      expect meera.put("/recipes/dal", recipe_with([hidden])).status() == 200
+      refused = meera.put(ashas_tuesday, day_with(leelas_tin(["salad", "dal"], ["onion"])))
+      expect refused.status() == 409 and refused.text_at("error") == "similar_ingredient"
+
+      neither = day_with(leelas_tin(["salad", "dal"], ["onion", hidden]))
+      expect meera.put(ashas_tuesday, neither).status() == 200
+      expect shown_to(asha).tasks.all(task => task.add.is_empty())
+      expect meera.delete(ashas_tuesday).status() == 204
+    }
+  })
+}
+
+test "punctuation doesn't hide an onion in a changed recipe, and a vowel sign splits no word"
+    with scenarios {
+  with_server(() => {
+    (meera, _) = (log_in("meera"), new_cook("asha"))
+    expect meera.put("/recipes/salad", recipe_with(["कांदा"])).status() == 200
+    expect meera.put("/recipes/dal", recipe_with([])).status() == 200
+    order = day_with(leelas_tin(["salad", "dal"], ["कांदा"]))
+    expect meera.put(ashas_tuesday, order).status() == 200
+
+    refused = meera.put("/recipes/dal", recipe_with(["कांदा, चिरलेला"]))
+    expect refused.status() == 409 and refused.text_at("error") == "similar_ingredient"
+    expect meera.put("/recipes/dal", recipe_with(["कंद"])).status() == 200
+  })
+}
+
 test "an order is refused for whole words and their plurals" with scenarios {
   with_server(() => {
     (meera, _) = (log_in("meera"), new_cook("asha"))
