@@ -177,11 +177,19 @@ pub fn DrawnDay.orders(self) -> List<Order> {
 // Names that are often similar, and often nearly so.
 pub type Word = egg | eggs | egges | eggss | egge | eggplant | red | s
 pub type Words = List<Word> where 1 <= it.size <= 3
-pub data DrawnName { words: Words, has_hyphens: Bool }
 
-pub fn DrawnName.text(self) -> Text {
-  @words.map(word => word.name).join(if @has_hyphens { "-" } else { " " })
+pub table Gap | text: Str {
+  space       | " "
+  hyphen      | "-"
+  comma       | ", "
+  slash       | "/"
+  bracket     | " ("
+  danda       | "।"
 }
+
+pub data DrawnName { words: Words, gap: Gap }
+
+pub fn DrawnName.text(self) -> Text { @words.map(word => word.name).join(@gap.text) }
 
 // The rule in NOTES.md, with no help from the code that splits or compares names.
 pub fn DrawnName.is_similar_to(self, other: DrawnName) -> Bool {

@@ -11,6 +11,18 @@ expect are_similar("garlic-", "garlic paste") and are_similar("कांदा",
 expect not are_similar("garlic", each("garlic", "lasun", "garlicky", "-"))
 expect not are_similar("chile", "chil") and not are_similar("egg-", "salt-")
 
+test "all punctuation splits words, and no letter, digit, vowel sign or accent does" {
+  for code in 0..=0x1ffff {
+    c = Char.of(u32(code)) else continue
+    category = unicode.category(c).label
+    if category[0] is 'L' | 'N' | 'M' or (category == "Sk" and code >= 128) {
+      expect not are_similar("onion", "red{c}onion")
+    } else if category[0] == 'P' or code < 128 {
+      expect are_similar("onion", "red{c}onion{c}") and are_similar("{c}onion{c}red", "onion")
+    }
+  }
+}
+
 test "it finds just the pairs that comparing them all would" (
   ingredients: List<DrawnName>,
   unwanted: List<DrawnName>,
