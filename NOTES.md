@@ -30,9 +30,10 @@ None.
 - An order's `without` covers every dish in its tin. It's refused if one of those dishes can't do
   without the ingredient, or if no recipe at all has it, which is likely a misspelling.
 - Only an ingredient whose whole name is in `without` is left out, ignoring case, spacing and invisible
-  characters. Names are split into words at spaces and hyphens, and any dash counts as a hyphen. Two
-  words are alike if they're equal, or one is the other plus "s" or "es". Two different names are
-  similar if every word of one is alike to some word of the other. One with no words is similar to none.
+  characters. Names are split into words at spaces, punctuation and symbols, including every ASCII
+  character that isn't a letter or a digit, and never at a vowel sign or an accent. Two words are alike
+  if they're equal, or one is the other plus "s" or "es". Two different names are similar if every word
+  of one is alike to some word of the other. One with no words is similar to none.
 - An order gets `similar_ingredient` if a dish in its tin has an ingredient that's similar to a name in
   its `without`, and isn't listed there itself. So does a recipe that gains such an ingredient for an
   order of today or later, begun or not. Every other refusal comes first, whichever day it's about.

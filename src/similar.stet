@@ -58,9 +58,10 @@ fn Words.new(name: Name, edit numbers: Map<Text, Size>) -> Words {
   Words { list, stems, bits }
 }
 
-// A pasted name may have one of Unicode's other hyphens or dashes.
+// To Unicode, "+" is a symbol and not punctuation. A modifier symbol is an accent on its own.
 fn is_gap(c: Char) -> Bool {
-  c is ' ' | '-' | '\u{2010}'..='\u{2015}' | '\u{2212}' | '\u{fe63}' | '\u{ff0d}'
+  if Int(c) < 128 { return c is not 'a'..='z' | 'A'..='Z' | '0'..='9' }
+  unicode.is_punctuation_or_symbol(c) and unicode.category(c) is not :modifier_symbol
 }
 
 fn are_alike(a: Str, b: Str) -> Bool {

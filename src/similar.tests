@@ -15,9 +15,10 @@ test "all punctuation splits words, and no letter, digit, vowel sign or accent d
   for code in 0..=0x1ffff {
     c = Char.of(u32(code)) else continue
     category = unicode.category(c).label
-    if category[0] is 'L' | 'N' | 'M' or (category == "Sk" and code >= 128) {
+    is_ascii = unicode.nfc("{c}").is_ascii()  // One Greek accent is just another way to write "`".
+    if category[0] is 'L' | 'N' | 'M' or (category == "Sk" and not is_ascii) {
       expect not are_similar("onion", "red{c}onion")
-    } else if category[0] == 'P' or code < 128 {
+    } else if category[0] == 'P' or is_ascii {
       expect are_similar("onion", "red{c}onion{c}") and are_similar("{c}onion{c}red", "onion")
     }
   }
