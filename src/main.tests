@@ -12,6 +12,7 @@ import server/two_worlds
 import ./audit { Reported, Shown, Timetable, Told }
 import ./day_view { DayView }
 import ./filling_list { FillingList }
+import ./kitchen { Kitchen, Pot }
 import ./name { Name }
 import ./order { Dish, Order, PortionCount }
 import ./recipe { Ingredient, Recipe, Step }
@@ -1475,6 +1476,53 @@ test "only the cook herself can take back her report" with scenarios {
     statuses = [anonymous(), meera, bina].map(other => other.delete("{dal_simmer}/done").status())
     expect statuses == [401, 404, 409]
     expect times_of(asha, 0) == "done from 07:00:00 to 07:05:00"
+  })
+}
+
+fn step_of(work: Str, minutes: Int) -> Text {
+  json.object().put("text", work).put("work", work).put("minutes", minutes).finish()
+}
+
+// A recipe of one step, which adds one optional ingredient.
+fn recipe_adding(name: Str, work: Str, minutes: Int) -> Text {
+  recipe_with([name]).replace("stir", work).replace(`"minutes":5`, "\"minutes\":{minutes}")
+}
+
+// Returns the coordinator, who has these recipes, and a cook who has two burners and these pots.
+fn morning_with(pot_sizes: [Int], recipes: [(Str, Text)]) -> (TestClient, TestClient) {
+  (meera, asha) = (log_in("meera"), sign_up("asha"))
+  pots = List.filled_by(pot_sizes.size, at => Pot { name: "pot {at}", ml: pot_sizes[at] })
+  kitchen = Kitchen { burners: ["left", "right"], pots }
+  expect asha.put("/kitchen", json.encode(kitchen)).status() == 200
+  for (dish, recipe) in recipes { expect meera.put("/recipes/{dish}", recipe).status() == 200 }
+
+  (meera, asha)
+}
+
+// `tin` gives the order for each tin's number, from 1.
+fn order_thirty(meera: TestClient, pickup: Str, tin: fn(Int) -> Text) {
+  orders = List.filled_by(30, at => tin(at + 1)).join(",")
+  expect meera.put(ashas_tuesday, day_with(orders).replace("10:00", pickup)).status() == 200
+}
+
+test "leaving the onion out of one salad doesn't split the dal" with scenarios {
+  with_server(() => {
+    (meera, asha) = morning_with(
+      [3_000, 3_000],
+      [
+        ("dal", recipe_adding("garlic", "simmer", 20)),
+        ("salad", recipe_adding("onion", "prep", 2)),
+      ],
+    )
+    order_thirty(meera, "07:40", tin => leelas_tin(["dal", "salad"], match tin {
+      1..=15 => ["garlic"]
+      30 => ["onion"]
+      else => []
+    }))
+
+    expect outlook_in(asha.get(tuesday)) == ("on_time", 0, on_tuesday("07:27:00"))
+    simmers = shown_to(asha).tasks.filter(task => task.burner is not none)
+    expect simmers.map(task => (task.portions, task.add.size)) == [(15, 1), (15, 0)]
   })
 }
 
