@@ -78,6 +78,21 @@ test "emptying counts toward the day's tasks" {
   expect make(orders, only_dal(cooker_dal), [1]) fails Refusal { reason: :too_many_tasks, .. }
 }
 
+test "a name that a dish doesn't have makes no difference to how it's divided" (
+  day: DrawnDay,
+  limit: Few,
+) {
+  orders = day.orders()
+  for dish in day.dishes() {
+    narrowed = orders.map(order => Order {
+      ..order,
+      without: order.without.intersection(dish.recipe.names()),
+    })
+
+    expect make(orders, [dish], [limit + 1]).tasks == make(narrowed, [dish], [limit + 1]).tasks
+  }
+}
+
 // What has really happened to the food in a pot or a bowl.
 data Food { portions: Int, pot: Text? = none, steps: List<Size> = [], ingredients: List<Name> = [] }
 
