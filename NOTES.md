@@ -61,6 +61,7 @@ None.
   step before, and a `prep` step that names any kind but "bowl". The reply names the field.
 - A dish is divided evenly, into batches of whichever pot's size gets the tins ready soonest. Each has to
   fit some pot of every kind that its recipe uses. A dish that uses no pot is one batch, apart from diets.
+- At a given batch size, a name in `without` that a dish doesn't have makes no difference to how it's divided.
 - Every pot's size is tried as a batch size, even that of a pot that the dish can't use.
 - A recipe uses only the kinds of its steps that need a pot. So beginning with `prep` doesn't take a "pot".
 - If a dish uses a kind of which she has no pot that holds a portion, its orders get `no_pot`, and the

@@ -47,9 +47,6 @@ pub fn make(orders: [Order], dishes: [Dish], limits: [Int]) -> Plan {
 
   claim if succeeds { is_plan_for(result, orders, dishes) }
 
-  // Portions that leave out the same things are kept together, so that fewer batches are mixed.
-  diets = orders.map(order => order.without.map(name => name.text()).sorted().join(","))
-
   var plan = Plan { dishes }
   for dish, limit in limits {
     invariant every at, each in dishes {
@@ -61,11 +58,22 @@ pub fn make(orders: [Order], dishes: [Dish], limits: [Int]) -> Plan {
       }
     }
 
+    // Portions that leave out the same things are kept together, so that fewer batches are mixed.
+    diets = diets_for(orders, dishes[dish])
     portions = portions_of(orders, dishes[dish].name).sorted_by(tin => diets[tin][..])
     plan.add_batches(orders, dish, divide(portions, limit))
   }
 
   plan
+}
+
+// Returns what each tin's portions of this dish leave out.
+fn diets_for(orders: [Order], dish: Dish) -> List<Text> {
+  names = dish.recipe.names()
+  orders.map(order => {
+    if not order.portions.has(dish.name) { return Text() }
+    order.without.filter(name => names.has(name)).map(name => name.text()).sorted().join(",")
+  })
 }
 
 fn portions_of(orders: [Order], dish: Name) -> List<Tin> {

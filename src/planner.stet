@@ -91,7 +91,8 @@ fn time_taken(cooking: Cooking) -> Duration {
 
 // Roughly what it costs to make a plan or to forecast it, whichever is more.
 fn effort(made: Plan, orders: [Order]) -> Int {
-  // A plan sorts each order's `without`, and looks in it for each ingredient of each portion.
+  // A plan goes through an order's `without` for each of its dishes, and looks in it for each
+  // ingredient of each portion.
   names = orders.sum(order => order.without.size)
   lookups = made.tasks.sum(task => {
     :cook(step) = task.action else return 0
