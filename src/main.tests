@@ -1526,6 +1526,80 @@ test "leaving the onion out of one salad doesn't split the dal" with scenarios {
   })
 }
 
+// Starts each task that's offered for this time of day, and returns the last reply.
+fn take_offers_at(time_of_day: Str, cook: TestClient) -> Reply {
+  var day = cook.get(tuesday)
+  while day.text_at("next.start") == on_tuesday("{time_of_day}:00") {
+    day = post_at(time_of_day, cook, "{tuesday}/tasks/{day.int_at("next.id")}/start")
+  }
+
+  day
+}
+
+// Returns a cook who has started three tasks at 07:00, and the paths of the two that are due at
+// 07:10, which are a simmer of dal and the rice's prep.
+fn three_dishes_on() -> (TestClient, Text, Text) {
+  (meera, asha) = morning_with(
+    [6_000, 6_000, 3_000],
+    [
+      ("dal", recipe_of(step_of("simmer", 10))),
+      ("rice", recipe_of("{step_of("prep", 10)},{step_of("simmer", 25)}")),
+      ("sabzi", recipe_of("{step_of("simmer", 15)},{step_of("stir", 10)}")),
+    ],
+  )
+  order_thirty(meera, "07:55", _ => leelas_tin(["dal", "rice", "sabzi"], []))
+
+  day = take_offers_at("07:00", asha)
+  expect outlook_in(day) == ("on_time", 0, on_tuesday("07:44:30"))
+  running = json.decode<DayView>(day.body).running.sorted_by(task => task.dish.spelled())
+  expect running.map(task => "{task.portions} {task.dish}") == ["15 dal", "30 rice", "30 sabzi"]
+  (asha, "{tuesday}/tasks/{running[0].id}", "{tuesday}/tasks/{running[1].id}")
+}
+
+fn is_ready_by(day: Reply, time_of_day: Str) -> Bool {
+  moment_in(day, "outlook.ready_at") <= audit.moment(on_tuesday(time_of_day))
+}
+
+test "finishing the dal a minute early doesn't make her late" with scenarios {
+  restarts = each(false, true)
+  with_server(() => {
+    (asha, simmer, _) = three_dishes_on()
+    wait_on_tuesday("07:05")
+    if restarts {
+      kill()
+      start([])
+    }
+
+    day = post_at("07:09", asha, "{simmer}/done")
+    expect day.text_at("outlook.status") == "on_time" and is_ready_by(day, "07:44:30")
+    if restarts {
+      kill()
+      start([])
+    }
+
+    expect is_ready_by(follow_the_guide(asha), "07:44:30")
+  })
+}
+
+test "taking an offer between two reports that are due together doesn't make her late"
+    with scenarios {
+  with_server(() => {
+    (asha, simmer, prep) = three_dishes_on()
+    _ = post_at("07:10", asha, "{simmer}/done")
+    _ = take_offers_at("07:10", asha)
+    _ = post_at("07:10", asha, "{prep}/done")
+    expect is_ready_by(follow_the_guide(asha), "07:44:30")
+  })
+}
+
+test "a delay of one minute doesn't make her late by more" with scenarios {
+  with_server(() => {
+    (asha, _, prep) = three_dishes_on()
+    expect is_ready_by(post_at("07:05", asha, "{prep}/delay", `{"minutes":1}`), "07:45:30")
+    expect is_ready_by(follow_the_guide(asha), "07:45:30")
+  })
+}
+
 // What a cook does next. A `u8` chooses among the tasks that she might mean.
 type Move =
   | follow_the_guide(Few)
