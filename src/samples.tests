@@ -1,5 +1,6 @@
 // A kitchen and some recipes for the tests to share.
 import json
+import random
 import ./kind { Kinds }
 import ./kitchen { Kitchen, Label, Pot }
 import ./name { Name }
@@ -237,4 +238,28 @@ pub fn DrawnKitchen.kitchen(self) -> Kitchen {
 
 pub fn sample_kitchen() -> Kitchen {
   json.try_decode<Kitchen>(home_kitchen) else panic("that's a kitchen")
+}
+
+// Thirty tins of four dishes, with two burners and up to three sizes of pot. Each step takes a
+// multiple of five minutes, so tasks often end together.
+pub fn ordinary_morning(seed: u32) -> (Kitchen, List<Order>, List<Dish>) {
+  var rng = random.new(seed)
+  dishes = ["dal", "kadhi", "rice", "sabzi"].map(name => {
+    steps = List.filled_by(1 + rng.below(3), at => Step {
+      text: "Step {at}",
+      work: [Work.simmer, :simmer, :stir, :prep, :rest][rng.below(5)],
+      minutes: 5 + 5 * rng.below(5),
+    })
+
+    Dish { name: named(name), recipe: Recipe { serves: 10, ml_per_portion: 200, steps } }
+  })
+
+  pots = List.filled_by(3 + rng.below(3), at => Pot {
+    name: "pot {at}",
+    ml: [2_000, 3_000, 6_000][rng.below(3)],
+  })
+
+  portions = Map.of(dishes, dish => (dish.name, PortionCount(1)))
+  orders = List.filled(30, Order { customer: "someone", portions })
+  (Kitchen { burners: ["left", "right"], pots }, orders, dishes)
 }
