@@ -1,7 +1,9 @@
 # Notes
 
 ## Open questions about the spec
-None.
+- **Should a start be refused while the pot that it was offered isn't yet reported empty?** Here it isn't, if
+  another will do, since she may start any task that has its equipment. But that isn't the start that she
+  was offered, so rule 13 doesn't cover it. She has to report that pot's filling or emptying first.
 
 ## Rules that must always hold
 1. No burner, pot or pair of hands is given two tasks at once.
@@ -16,12 +18,14 @@ None.
 6. A cook sees and changes only her own kitchen and days, and only the coordinator enters or
    deletes recipes and orders.
 7. No order or recipe change is accepted that newly gives a tin an ingredient similar to one that it
-   was ordered without.
+   was ordered without, whatever punctuation either name has.
 8. If `JOIN_CODE` is set, nobody joins without it. It's never shown or logged.
 9. No batch is given a pot until the last one in it has been emptied out or filled into tins.
 10. In whatever order she takes the tasks that she may start, the day can still be finished.
 11. Taking back a "done" changes no other task's status, and no time that she reported for another task.
 12. Only the cook herself can take back her report.
+13. A cook who starts each offer on time, and ends each task when it's due or sooner, finishes no later
+    than she was told.
 
 ## Other rules
 - The coordinator decides which cook gets an order.
@@ -68,6 +72,7 @@ None.
   message names the dish and the first such kind.
 - Of the empty pots that are of the right kind and large enough, a batch takes one with the fewest kinds,
   then the smallest, then the first listed. It keeps that until it's emptied out or its tins are filled.
+  The task that's offered takes the pot that it was offered with, which differs only as below.
 - A batch that's in a pot is emptied into a bowl if its next step's kind differs from its last step's,
   even if the pot is of both kinds. That comes before any setting aside for the step, and the pot is
   free only once it's done. The batch then waits in the bowl until a step needs a pot.
@@ -83,6 +88,15 @@ None.
   toward the day's tasks. Filling takes ten seconds a portion, and a minute to rinse any pot that it's in.
 - The cook may start any task that's ready and has its equipment free, even early, and not only the
   one that's offered. Doing so ends any delay that she reported for herself.
+- While she starts each offer at its time, a task that's done early or on time never makes `ready_at` later,
+  in whatever order she reports, even across a restart. A late start, a late end or a delay costs at most
+  its own length. While a task is due or overdue, `ready_at` may show one second more.
+- Each report plans the rest afresh, starting every task as soon as it can be. Only if that would break the
+  rule above may she be told to wait though a task could start, or be offered an unusual pot. Each task that
+  could start is tried first, up to 5,000 divided by the number of the day's tasks.
+- Between reports the work keeps its order, so an overdue task holds up all that's behind it until she reports.
+- Starting a task that wasn't offered, or taking back a "done", may make her later. It costs no more than
+  keeping the rest in its order would.
 - Until she reports a task's start, end or delay on the day's own date or later, no waiting task is
   forecast before the day's `start`. After that she's expected to go straight on, even from 00:05.
 - A task keeps its equipment until it's reported done. If it's overdue, the forecast expects it to end

@@ -77,6 +77,14 @@ pub fn Cooking.is_done(self, id: TaskId) -> Bool { @done[id] is not none }
 
 pub fn Cooking.is_running(self, id: TaskId) -> Bool { @running.any(run => run.task == id) }
 
+// Returns whether each task is running or done, by its id.
+pub fn Cooking.started(self) -> List<Bool> {
+  var is_started = @done.map(run => run is not none)
+  for run in @running { is_started[run.task] = true }
+
+  is_started
+}
+
 // Returns none if the task isn't running.
 pub fn Cooking.run_of(self, id: TaskId) -> Run? { @running.first_where(run => run.task == id) }
 
@@ -118,16 +126,21 @@ fn Cooking.free_burner(self) -> Size? {
 // The lowest is taken first. Counting kinds spares a cooker for what can't do without it.
 fn rank(pot: Pot) -> (Int, Int) { (pot.kind_count(), pot.ml) }
 
-// A batch keeps the pot that it's in. Otherwise it takes the best empty one that will do.
-fn Cooking.pot_for(self, batch: Size, wanted: Kind, ml: Int) -> Size? {
-  claim @is_first_choice(result, @kitchen.pots.size, batch, wanted, ml)
+// A batch keeps the pot that it's in. Otherwise it takes an empty one that will do: the one that's
+// `booked`, or failing that the best.
+fn Cooking.pot_for(self, batch: Size, wanted: Kind, ml: Int, booked: Size?) -> Size? {
+  claim @is_choice(result, booked, batch, wanted, ml)
 
   own = @pot_batches.find(some(batch))
   var best: Size? = none
   for at, pot in @kitchen.pots {
+    invariant @is_first_choice(best, at, batch, wanted, ml)
+    invariant if booked is some(it) and it < at { not @may_take(it, batch, wanted, ml) }
+
     is_open = if own is none { @pot_batches[at] is none } else { own == at }
     if not is_open or pot.ml < ml or not pot.is_of(wanted) { continue }
     if @running.any(run => run.equipment.pot == at) { continue }
+    if booked == at { return at }
     if best is some(other) and rank(@kitchen.pots[other]) <= rank(pot) { continue }
     best = at
   }
@@ -135,16 +148,24 @@ fn Cooking.pot_for(self, batch: Size, wanted: Kind, ml: Int) -> Size? {
   best
 }
 
-fn Cooking.equipment_for(self, task: Task) -> Equipment? {
+fn Cooking.equipment_for(self, task: Task, booked: Size?) -> Equipment? {
   Equipment {
     hands: if task.work.needs_hands { try @free_hands() } else { none },
     burner: if task.work.needs_burner { try @free_burner() } else { none },
-    pot: if task.pot_ml is some(ml) { try @pot_for(task.batch, task.pot_kind, ml) } else { none },
+    pot: if task.pot_ml is some(ml) {
+      try @pot_for(task.batch, task.pot_kind, ml, booked)
+    } else {
+      none
+    },
   }
 }
 
+pub fn Cooking.could_start(self, id: TaskId) -> Bool {
+  @is_ready(id) and @equipment_for(@plan.tasks[id], none) is not none
+}
+
 // Returns false, and changes nothing, if the task isn't ready or something that it needs is in use.
-pub fn Cooking.start(edit self, id: TaskId, now: Moment) -> Bool {
+pub fn Cooking.start(edit self, id: TaskId, now: Moment, booked: Size? = none) -> Bool {
   // Nothing is added before the setting aside that it waits for is done.
   claim if result and @plan.tasks[id].after is some(earlier) { @done[earlier] is not none }
 
@@ -155,14 +176,14 @@ pub fn Cooking.start(edit self, id: TaskId, now: Moment) -> Bool {
   claim if result { @has_started(old self, id, now) }
   claim if result and @running.last() is some(run) and @plan.tasks[id].pot_ml is some(ml) {
     task = @plan.tasks[id]
-    (old self).is_first_choice(run.equipment.pot, @kitchen.pots.size, task.batch, task.pot_kind, ml)
+    (old self).is_choice(run.equipment.pot, booked, task.batch, task.pot_kind, ml)
   }
 
   claim if (old self).is_valid_at(now) { @is_valid_at(now) }
 
   if not @is_ready(id) { return false }
   task = @plan.tasks[id]
-  equipment = @equipment_for(task) else return false
+  equipment = @equipment_for(task, booked) else return false
   if equipment.pot is some(pot) { @pot_batches[pot] = task.batch }
   @running.push(Run {
     task: id,

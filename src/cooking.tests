@@ -86,6 +86,13 @@ test "a batch takes a pot with the fewest kinds, then the smallest, then the fir
   expect not cooking.start(17, noon)
 }
 
+test "a batch takes the pot that's booked for it, unless another is in that" {
+  var cooking = three_batches(sample_kitchen())
+  cooking.carry_out([0, 4])
+  expect cooking.start(1, noon, booked: 0) and cooking.start(5, noon, booked: 0)
+  expect cooking.pot_batches == [some(0), some(1)]
+}
+
 test "a task can be reopened while it's done, until the next one starts" {
   var cooking = three_batches(sample_kitchen())
   expect not cooking.reopen(0, noon + 4m)

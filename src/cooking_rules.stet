@@ -117,6 +117,19 @@ spec fn Cooking.is_first_choice(
     }
 }
 
+// The batch gets the pot that's booked for it if it may take that, and otherwise its first choice.
+spec fn Cooking.is_choice(
+  self,
+  chosen: Size?,
+  booked: Size?,
+  batch: Size,
+  wanted: Kind,
+  ml: Int,
+) -> Bool {
+  if booked is some(at) and @may_take(at, batch, wanted, ml) { return chosen == booked }
+  @is_first_choice(chosen, @kitchen.pots.size, batch, wanted, ml)
+}
+
 // The task is done, and none that waits for it has been started. No other batch is in its pot, and
 // no other task has had anything of its own since it began.
 pub spec fn Cooking.can_reopen(self, id: Int) -> Bool {

@@ -1,10 +1,20 @@
 // One cook's work for one day, and what she reports about it.
 import server/store
 import ./cooking { Cooking, Run, clash }
+import ./forecast { Forecast }
 import ./local_time
 import ./order { Orders }
 import ./plan { TaskId }
 import ./refusal { Refusal }
+import ./reshuffle
+import ./turns { Turn }
+
+pub type Report =
+  | start(TaskId)
+  | done(TaskId)
+  | reopen(TaskId)
+  | delay(TaskId, Duration)
+  | pause(Duration)
 
 // A "done" that she has reported, and when the task was due until then. `held_up_due` adds
 // each delay of her own since, as it would have to work by hand that was still running.
@@ -22,17 +32,14 @@ pub type Day {
   last_report: Moment? = none,
   pub readonly away_until: Moment? = none,
   finishes: List<Finish> = [],  // In the order that she reported them. Older builds kept none.
+  turns: List<Turn>? = none,    // The order that her last report left the work in.
 }
   claim every method {
     if (old self).is_valid() { @is_valid() }
   }
   claim every method except [revise] { @keeps_orders_of(old self) }
   // A delay of her own stands until she starts a task or resets the day.
-  claim every method except [start_task, reset] {
-    if (old @away_until) is some(until) {
-      @resume_at() >= until and @away_until is some(it) and it >= until
-    }
-  }
+  claim every method except [record, apply, start_task, reset] { @keeps_delay_of(old self) }
 
 pub Day is store.Row
 
@@ -51,6 +58,12 @@ pub spec fn Day.is_valid(self) -> Bool {
 
 pub spec fn Day.keeps_orders_of(self, before: Day) -> Bool {
   identical(@orders, before.orders) and @start == before.start and @pickup == before.pickup
+}
+
+spec fn Day.keeps_delay_of(self, before: Day) -> Bool {
+  if before.away_until is some(until) {
+    @resume_at() >= until and @away_until is some(it) and it >= until
+  }
 }
 
 pub fn Day.new(start: Moment, pickup: Moment, take orders: Orders) -> Day {
@@ -91,6 +104,21 @@ pub fn Day.resume_at(self) -> Moment {
   max(usual, @away_until else usual)
 }
 
+// Until a report has fixed an order, it's that of the last forecast that she was given.
+fn Day.order_of_work(self, cooking: Cooking) -> List<Turn> {
+  @turns else forecast.of(cooking, @last_report else @start, @resume_at()).turns
+}
+
+// Only a report reshuffles the work. If a read did, it could promise a finish that isn't saved.
+pub fn Day.expected(self, clock: Moment) -> Forecast {
+  claim if @is_valid() and @cooking is some(begun) {
+    result.is_of(begun, @time_at(clock), @resume_at())
+  }
+
+  cooking = @cooking else panic("the day has begun")
+  forecast.in_turn(cooking, @order_of_work(cooking), @time_at(clock), @resume_at())
+}
+
 pub fn Day.revise(edit self, start: Moment, pickup: Moment, orders: Orders) {
   // Food that's in a pot can't be divided again.
   claim if (old self).has_begun() { @orders == old @orders }
@@ -117,7 +145,39 @@ pub fn Day.begin(edit self, take cooking: Cooking) {
 // Forgets all that was cooked, so that the day can be planned afresh.
 pub fn Day.reset(edit self) { self = Day(@start, @pickup, @orders) }
 
-pub fn Day.start_task(edit self, id: TaskId, clock: Moment) {
+// Takes a report, and reshuffles the work that's left.
+pub fn Day.record(edit self, report: Report, clock: Moment) {
+  claim report is :start(_) or @keeps_delay_of(old self)
+
+  now = @time_at(clock)
+  before = @cooking else return @apply(report, none, clock)
+  former = @order_of_work(before)
+  told = reshuffle.finish_time(before, former, now, @resume_at())
+  offered_pot = if report is :start(id) {
+    forecast.in_turn(before, former, now, @resume_at()).pot_offered_to(id)
+  } else {
+    none
+  }
+
+  @apply(report, offered_pot, clock)
+  after = @cooking else panic("the day has begun")
+  lost = if report is :delay(_, extra) | :pause(extra) { extra } else { 0s }
+  @turns = reshuffle.choose(after, former, told + lost, now, @resume_at())
+}
+
+fn Day.apply(edit self, report: Report, offered_pot: Size?, clock: Moment) {
+  claim report is :start(_) or @keeps_delay_of(old self)
+
+  match report {
+    :start(id) => @start_task(id, clock, offered_pot)
+    :done(id) => @finish_task(id, clock)
+    :reopen(id) => @reopen_task(id, clock)
+    :delay(id, extra) => @delay_task(id, extra, clock)
+    :pause(extra) => @pause(extra, clock)
+  }
+}
+
+fn Day.start_task(edit self, id: TaskId, clock: Moment, booked: Size? = none) {
   claim succeeds == ((old @cooking)?.can_start(id) == true)
   claim if succeeds and (old @cooking) is some(was) {
     @cooking?.has_started(was, id, (old self).time_at(clock)) == true
@@ -129,7 +189,7 @@ pub fn Day.start_task(edit self, id: TaskId, clock: Moment) {
     fail Refusal { reason: :not_ready, message: "That isn't the next task for its batch." }
   }
 
-  if not cooking.start(id, now) {
+  if not cooking.start(id, now, booked) {
     fail Refusal {
       reason: :in_use,
       message: "That task needs hands, a burner or a pot that's in use.",
@@ -140,7 +200,7 @@ pub fn Day.start_task(edit self, id: TaskId, clock: Moment) {
   @away_until = none  // She's back.
 }
 
-pub fn Day.finish_task(edit self, id: TaskId, clock: Moment) {
+fn Day.finish_task(edit self, id: TaskId, clock: Moment) {
   claim succeeds == ((old @cooking)?.is_running(id) == true)
   claim if succeeds and (old @cooking) is some(was) {
     @cooking?.has_finished(was, id, (old self).time_at(clock)) == true
@@ -156,7 +216,7 @@ pub fn Day.finish_task(edit self, id: TaskId, clock: Moment) {
 }
 
 // Takes back a "done". That says nothing of when she's at work, so `last_report` stays as it is.
-pub fn Day.reopen_task(edit self, id: TaskId, clock: Moment) {
+fn Day.reopen_task(edit self, id: TaskId, clock: Moment) {
   claim if fails { identical(self, old self) }
   claim @away_until == old @away_until and @resume_at() == (old self).resume_at()
   claim if (old self).is_valid() and (old @cooking) is some(was) {
@@ -235,7 +295,7 @@ fn unrecorded_finish(cooking: Cooking, past: Run) -> Finish {
   Finish { task: past.task, due, held_up_due: due }
 }
 
-pub fn Day.delay_task(edit self, id: TaskId, extra: Duration, clock: Moment) {
+fn Day.delay_task(edit self, id: TaskId, extra: Duration, clock: Moment) {
   require extra > 0s
   claim succeeds == ((old @cooking)?.is_running(id) == true)
   claim if succeeds and (old @cooking) is some(was) {
@@ -247,7 +307,7 @@ pub fn Day.delay_task(edit self, id: TaskId, extra: Duration, clock: Moment) {
 
 // The cook herself is held up. Simmering and resting go on, but work by hand stops, and nothing new
 // starts.
-pub fn Day.pause(edit self, extra: Duration, clock: Moment) {
+fn Day.pause(edit self, extra: Duration, clock: Moment) {
   require extra > 0s
   spec told_at = (old self).time_at(clock)
   spec is_busy = (old @cooking) is some(begun)

@@ -33,10 +33,10 @@ test "her own delay is as if she had reported it for each running task that take
 }
 
 type Said = start | done | delay
-data Report { said: Said, task: TaskId, at: Moment }
+data Heard { said: Said, task: TaskId, at: Moment }
 
 // Returns false if it's refused.
-fn Day.hear(edit self, report: Report) -> Bool {
+fn Day.hear(edit self, report: Heard) -> Bool {
   {
     match report.said {
       :start => @start_task(report.task, report.at)
@@ -67,15 +67,15 @@ test "a done is taken back exactly if all else could have happened without it, a
   made = plan.make(fresh.orders, drawn.dishes(), [4, 4, 4])
   fresh.begin(Cooking(kitchen.kitchen(), made))
 
-  var day = copy fresh, heard = List<Report>(), rng = random.new(seed)
+  var day = copy fresh, heard = List<Heard>(), rng = random.new(seed)
   var ids = List.filled_by(made.tasks.size, id => Size(id))
   while day.is_under_way() {
     if rng.below(4) == 0 { now += 3m }
     rng.shuffle(edit ids)
-    choices = ids.flat_map(task => [Said.start, :done].map(said => Report { said, task, at: now }))
+    choices = ids.flat_map(task => [Said.start, :done].map(said => Heard { said, task, at: now }))
     next = choices.find_where(report => day.hear(report)) else panic("the day is stuck")
     heard.push(choices[next])
-    delay = Report { ..choices[next], said: :delay }
+    delay = Heard { ..choices[next], said: :delay }
     if rng.below(3) == 0 and day.hear(delay) { heard.push(delay) }
 
     at = heard.size - 1 - rng.below(min(heard.size, 12))
@@ -114,4 +114,22 @@ test "a task that an older build saved as done is taken back without its delays"
   day.finishes.clear()
   day.reopen_task(0, now + 2m)
   expect day.work() == started
+}
+
+test "a day that an older build began goes on in the order that it was last forecast in" (
+  drawn: DrawnDay,
+  kitchen: DrawnKitchen,
+) {
+  now = Moment.epoch()
+  var cooking = Cooking(kitchen.kitchen(), plan.make(drawn.orders(), drawn.dishes(), [4, 4, 4]))
+  var day = Day(now, now + 3h, drawn.orders())
+  day.begin(cooking)
+  for id in 0..cooking.plan.tasks.size {
+    if cooking.start(id, now) { day.start_task(id, now) }
+  }
+
+  told = forecast.of(cooking, now, now)
+  expect day.turns is none and day.expected(now + 30s) == told
+  day.record(:done(0), now + 30s)
+  expect day.expected(now + 30s).ready_at <= told.ready_at
 }

@@ -1,36 +1,52 @@
-// Works out the rest of the day by playing it through on a copy of the Cooking. Nothing of this is
-// saved, so whatever the cook reports reshuffles all the work that's left.
+// Works out the rest of the day by playing it through on a copy of the Cooking, either afresh or in
+// an order that was chosen earlier.
 part forecast_rules
 
 import ./cooking { Cooking, Run }
 import ./needs { Needs, Spare }
 import ./plan { Plan, TaskId }
+import ./turns { Place, Turn }
 
-// `runs` has every task's past or expected run, by its id. `next` is the first one to start.
+// `runs` has every task's past or expected run, by its id. `next` is the first one to start,
+// and `turns` has all that are waiting, in the order that they start.
 pub type Forecast {
   pub readonly runs: List<Run>,
   pub readonly next: TaskId?,
   pub readonly ready_at: Moment,
+  pub readonly turns: List<Turn>,
 }
   // `ready_at` is when the last task ends.
   claim every run in @runs { run.end <= @ready_at }
   claim any run in @runs { run.end == @ready_at }
 
+// Returns none unless this is the task that's offered, and it needs a pot.
+pub fn Forecast.pot_offered_to(self, id: TaskId) -> Size? {
+  if @next == id { @runs[id].equipment.pot } else { none }
+}
+
 // Which task goes first when several could. Each of these wins on some days, so all are tried.
 type Policy = longest_first | pots_first | simmering_first
 
-// No task is planned to start before `resume_at`.
+// Starts each task as soon as it can be. None is planned to start before `resume_at`.
 pub fn of(cooking: Cooking, now: Moment, resume_at: Moment) -> Forecast {
   claim if cooking.is_valid_at(now) { result.is_of(cooking, now, resume_at) }
 
   wants = needs.of_each_task(cooking)
   forecasts =
-    Policy.all.map(policy => play(cooking, wants, ranks(cooking.plan, policy), now, resume_at))
+    Policy.all.map(policy => play(cooking, wants, ranked(cooking.plan, policy), now, resume_at))
   forecasts.min_by(forecast => forecast.ready_at) else panic("there are policies")
 }
 
-// Returns a rank for each task. The lowest goes first.
-fn ranks(plan: Plan, policy: Policy) -> List<(Int, Int)> {
+// Starts each task only when its turn has come. None is planned to start before `resume_at`.
+pub fn in_turn(cooking: Cooking, order: [Turn], now: Moment, resume_at: Moment) -> Forecast {
+  claim if cooking.is_valid_at(now) { result.is_of(cooking, now, resume_at) }
+
+  wants = needs.of_each_task(cooking)
+  play(cooking, wants, turns.places(order, wants, cooking.started()), now, resume_at)
+}
+
+// Gives each task a rank, and has none wait its turn.
+fn ranked(plan: Plan, policy: Policy) -> List<Place> {
   // For each task, the longest chain of work that begins with it, and the most of such a chain that
   // leaves the cook's hands free.
   var chain = List.filled(plan.tasks.size, 0), hands_free = List.filled(plan.tasks.size, 0)
@@ -43,7 +59,7 @@ fn ranks(plan: Plan, policy: Policy) -> List<(Int, Int)> {
     }
   }
 
-  List.filled_by(plan.tasks.size, id => {
+  ids = List.filled_by(plan.tasks.size, id => id).sorted_by(id => {
     urgency = match policy {
       :longest_first => 0
       :pots_first => Int(plan.tasks[id].pot_ml is not none)
@@ -52,13 +68,18 @@ fn ranks(plan: Plan, policy: Policy) -> List<(Int, Int)> {
 
     (-urgency, -chain[id])
   })
+
+  var places = List.filled(ids.size, Place {})
+  for rank, id in ids { places[id].rank = rank }
+
+  places
 }
 
 // Starts every task that can start, in order of rank, and then skips to when the next one ends.
 fn play(
   actual: Cooking,
   wants: [Needs],
-  ranks: [(Int, Int)],
+  places: [Place],
   now: Moment,
   resume_at: Moment,
 ) -> Forecast {
@@ -71,18 +92,23 @@ fn play(
     if actual.is_ready(id) { ready.push(id) }
   }
 
-  var cooking = copy actual, clock = now, next: TaskId? = none
+  ready.sort_by(id => places[id].rank)
+  var cooking = copy actual, clock = now, next: TaskId? = none, order = List<Turn>()
+  var is_started = actual.started(), keeps_turns = true
   loop {
     // All that has been played so far is true to the work, so the whole is once nothing is left.
     invariant carries_on(cooking, clock, next, actual, now, resume_at)
 
     is_paused = clock < resume_at
     if not is_paused {
-      ready.sort_by(id => (ranks[id], id))
       var waiting = List<TaskId>(), spare = Spare(cooking)
       for id in ready {
-        if spare.meets(wants[id]) and cooking.start(id, clock) {
+        may_start =
+          spare.meets(wants[id]) and (not keeps_turns or places[id].has_come(cooking, is_started))
+        if may_start and cooking.start(id, clock, places[id].pot) {
           next = next else id
+          order.push(Turn { task: id, pot: cooking.run_of(id)?.equipment.pot })
+          is_started[id] = true
           spare = Spare(cooking)
         } else {
           waiting.push(id)
@@ -94,7 +120,12 @@ fn play(
 
     var events = cooking.running.map(run => expected_end(run, now))
     if is_paused { events.push(resume_at) }
-    clock = events.min() else break
+    clock = events.min() else {
+      // A task that she started out of turn may have a pot that all the others are queueing for.
+      if not replace(edit keeps_turns, false) { break }
+      continue
+    }
+
     ending = cooking.running.filter(run => expected_end(run, now) == clock)
     for run in ending {
       invariant if actual.is_valid_at(now) {
@@ -106,14 +137,18 @@ fn play(
       invariant carries_on(cooking, clock, next, actual, now, resume_at)
 
       _ = cooking.finish(run.task, clock)
-      ready.extend(followers[run.task])
+      for id in followers[run.task] { insert_by_rank(edit ready, id, places) }
     }
   }
 
   // A batch gives up one pot before it waits for another, so the work can't get stuck.
   runs = cooking.done.map(run => run else panic("the kitchen can do every task of its plan"))
   ready_at = runs.map(run => run.end).max() else panic("a plan has tasks")
-  Forecast { runs, next, ready_at }
+  Forecast { runs, next, ready_at, turns: order }
+}
+
+fn insert_by_rank(edit ready: List<TaskId>, id: TaskId, places: [Place]) {
+  ready.insert(ready.partition_point(other => places[other].rank < places[id].rank), id)
 }
 
 // An overdue task is expected to end any moment, but keeps its equipment until it's reported done.

@@ -93,6 +93,7 @@ test "whatever the cook has done so far, the rest gets done with nothing double-
   away: Few,
 ) {
   var cooking = kitchen.cook(day), now = seven
+  first_order = of(cooking, now, now).turns
   for (choice, minutes) in moves {
     now += 4m * minutes
     open = List
@@ -118,6 +119,10 @@ test "whatever the cook has done so far, the rest gets done with nothing double-
       expect run.end - run.start == 1s * cooking.plan.tasks[id].seconds
     }
   }
+
+  // Its own order gives the same timetable, and one that she has ignored still gives a sound one.
+  expect in_turn(cooking, forecast.turns, now, resume_at) == forecast
+  check_timetable(in_turn(cooking, first_order, now, resume_at).runs, cooking.plan, cooking.kitchen)
 
   // She isn't left idle, as while a pot simmers, if there's a task that she could start.
   var trying = copy cooking

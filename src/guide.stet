@@ -51,8 +51,8 @@ pub fn Guide.new(state: State, viewer: Viewer, date: Date, clock: Moment) -> Gui
   claim if succeeds and state.is_valid() and not result.day.has_begun() {
     if state.day_under_way(viewer.cook()) is some(its_date)
         and state.day_at((viewer.cook(), its_date)) is some(other)
-        and other.cooking is some(begun) {
-      every earlier in forecast.of(begun, other.time_at(clock), other.resume_at()).runs {
+        and other.has_begun() {
+      every earlier in other.expected(clock).runs {
         every run in result.forecast.runs { earlier.end <= run.start }
       }
     }
@@ -68,7 +68,12 @@ pub fn Guide.new(state: State, viewer: Viewer, date: Date, clock: Moment) -> Gui
     day.resume_at()
   }
 
-  expected = forecast.of(cooking, now, resume_at)
+  expected = if day.has_begun() {
+    day.expected(clock)
+  } else {
+    forecast.of(cooking, now, resume_at)
+  }
+
   prove if not day.has_begun() { cooking.is_fresh() and cooking.is_valid_at(now) }
   prove if not day.has_begun() {
     every run in expected.runs { run.start >= resume_at }
@@ -79,8 +84,7 @@ pub fn Guide.new(state: State, viewer: Viewer, date: Date, clock: Moment) -> Gui
 
 fn expected_finish(state: State, viewer: Viewer, under_way: Date, clock: Moment) -> Moment {
   day = viewer.find_day(state, under_way) else panic("a day that's under way is stored")
-  cooking = day.cooking else panic("a day that's under way has begun")
-  forecast.of(cooking, day.time_at(clock), day.resume_at()).ready_at
+  day.expected(clock).ready_at
 }
 
 // Plans the day from the kitchen and the recipes as they are now.

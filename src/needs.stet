@@ -11,7 +11,9 @@ type PotSet = u32
 fn only(pot: Size) -> PotSet { u32(1) << pot }
 
 // What has to be free for a task to start. `one_of` is none unless it needs an empty pot.
-pub type Needs { hands: Bool, burner: Bool, one_of: PotSet? }
+pub type Needs { pub readonly hands: Bool, pub readonly burner: Bool, one_of: PotSet? }
+
+pub fn Needs.takes_empty_pot(self) -> Bool { @one_of is not none }
 
 pub fn of_each_task(cooking: Cooking) -> List<Needs> {
   pots = cooking.kitchen.pots

@@ -45,6 +45,10 @@ pub fn keeps_cooks_apart(
   prove identical(viewer.find_day(was, date), viewer.find_day(state, date))
   prove viewer.kitchen(was) == viewer.kitchen(state)
   prove was.day_under_way(viewer.cook()) == state.day_under_way(viewer.cook())
+  prove if state.day_under_way(viewer.cook()) is some(begun) {
+    identical(viewer.find_day(was, begun), viewer.find_day(state, begun))
+  }
+
   after = (viewer.kitchen(state), outcome_of(state, viewer, date, clock))
   proof_only(identical(before, after))
 }

@@ -1,8 +1,8 @@
 // Cooks generated days, and checks that nothing makes her later than she was told, apart from the
 // time that she has lost herself.
 import random
-import ./cooking { Cooking }
-import ./day { Day }
+import ./cooking { Cooking, Run }
+import ./day { Day, Report }
 import ./forecast { Forecast }
 import ./kitchen { Kitchen }
 import ./order { Dish, Order }
@@ -18,7 +18,7 @@ fn Cook.cooking(self) -> Cooking { @day.cooking else panic("the day has begun") 
 
 // Reads her day, as she may at any moment.
 fn Cook.look(edit self) -> Forecast {
-  told = forecast.of(@cooking(), @now, @day.resume_at())
+  told = @day.expected(@now)
   expect told.ready_at <= @promised + @grace()
   @promised = min(@promised, told.ready_at)
   told
@@ -29,18 +29,45 @@ fn Cook.grace(self) -> Duration {
   if @cooking().running.any(run => run.end <= @now) { 1s } else { 0s }
 }
 
+// Also checks that she isn't made to wait, or given an unusual pot, where there's plainly no need.
+fn Cook.report(edit self, report: Report, lost: Duration = 0s) {
+  good_enough = @look().ready_at - @grace() + lost
+  @day.record(report, @now)
+  @promised += lost
+
+  (told, free_at) = (@look(), max(@now, @day.resume_at()))
+  afresh = forecast.of(@cooking(), @now, free_at)
+  if afresh.ready_at <= good_enough { expect told == afresh }
+
+  // A task that ends while she's away frees its equipment, and its report will reshuffle the work.
+  if told == afresh or free_at > @now and @cooking().running.any(run => run.end <= free_at) {
+    return
+  }
+
+  var harmless = List<Run>(), usual = List<Run>()
+  for turn in told.turns.filter(turn => @cooking().is_ready(turn.task)) {
+    var trying = @cooking()
+    if not trying.start(turn.task, free_at) { continue }
+    run = trying.run_of(turn.task) else panic("it has just started")
+    usual.push(run)
+    if forecast.of(trying, @now, free_at).ready_at <= good_enough { harmless.push(run) }
+  }
+
+  expect harmless.is_empty() or told.next is some(id) and usual.has(told.runs[id])
+}
+
 // Starts the offer if its time has come, ends any task, or waits for no longer than she may.
 fn Cook.keep_time(edit self, edit rng: random.Rng) {
   (told, running) = (@look(), @cooking().running)
   offer = told.next.map(id => told.runs[id])
   match rng.below(8) {
     0..=2 => if offer is some(run) and run.start == @now {
-      @day.start_task(run.task, @now)
+      @report(:start(run.task))
       expect @cooking().run_of(run.task) == run
     }
-    3 => if rng.choice(running) is some(run) { @day.finish_task(run.task, @now) }
+    3 => if rng.choice(running) is some(run) { @report(:done(run.task)) }
     4 | 5 => if rng.choice(running.filter(run => run.end <= @now)) is some(run) {
-      @day.finish_task(run.task, @now)
+      @report(:done(run.task))
     }
     else => {
       var times = running.map(run => run.end)
@@ -53,12 +80,10 @@ fn Cook.keep_time(edit self, edit rng: random.Rng) {
 fn Cook.lose_time(edit self, edit rng: random.Rng) {
   lost = [1s, 1m, 7m][rng.below(3)]
   match rng.below(3) {
-    0 => @now += lost
-    1 => @day.pause(lost, @now)
-    else => @day.delay_task(rng.choice(@cooking().running)?.task else return, lost, @now)
+    0 => (@now, @promised) = (@now + lost, @promised + lost)
+    1 => @report(:pause(lost), lost)
+    else => @report(:delay(rng.choice(@cooking().running)?.task else return, lost), lost)
   }
-
-  @promised += lost
 }
 
 fn cook_through(kitchen: Kitchen, orders: [Order], dishes: [Dish], seed: u32, is_punctual: Bool) {

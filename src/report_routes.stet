@@ -5,7 +5,7 @@ import time { Date }
 import server/http { Request, Response, SignedIn }
 import server/verbs { Verbs }
 import ./access { Viewer }
-import ./day { Day }
+import ./day { Day, Report }
 import ./day_view
 import ./guide { Guide }
 import ./plan { TaskId }
@@ -21,13 +21,6 @@ pub fn add_routes(edit router: http.Router<Text>) {
   router.write("POST /days/:date/delay", pause)
   router.write("DELETE /days/:date/progress", reset)
 }
-
-type Report =
-  | start(TaskId)
-  | done(TaskId)
-  | reopen(TaskId)
-  | delay(TaskId, Duration)
-  | pause(Duration)
 
 fn start_task(caller: SignedIn<Text>, request: Request, date: Date, id: TaskId) -> Response {
   report(caller, request, date, :start(id))
@@ -57,30 +50,25 @@ fn pause(caller: SignedIn<Text>, request: Request, date: Date, delay: Delay) -> 
   report(caller, request, date, :pause(1m * delay.minutes))
 }
 
-// Changes the caller's day, and replies with the work that's left, planned afresh.
+// Changes the caller's day, and replies with the work that's left, reshuffled.
 fn report(caller: SignedIn<Text>, request: Request, date: Date, kind: Report) -> Response {
   database.write(request, caller, (state, tx) => refusal.as_conflict(() => {
     viewer = access.writer_for(tx)
     var day = viewer.day(state, date)
-    match kind {
-      :start(id) => {
-        if not day.has_begun() { begin(state, viewer, edit day) }
-        day.start_task(existing(day, id), tx.now)
-      }
-      :done(id) => day.finish_task(existing(day, id), tx.now)
-      :reopen(id) => reopen(state, viewer, date, edit day, existing(day, id), tx.now)
-      :delay(id, extra) => day.delay_task(existing(day, id), extra, tx.now)
-      :pause(extra) => day.pause(extra, tx.now)
-    }
+    if kind is :start(_) and not day.has_begun() { begin(state, viewer, edit day) }
+    if kind is :start(id) | :done(id) | :reopen(id) | :delay(id, _) { check_exists(day, id) }
+
+    was_under_way = day.is_under_way()
+    day.record(kind, tx.now)
+    if kind is :reopen(id) and not was_under_way { check_reopening(state, viewer, date, day, id) }
 
     state.put_day(viewer.cook(), date, day)
     http.json_of(200, day_view.of(Guide(state, viewer, date, tx.now)))
   }))
 }
 
-fn existing(day: Day, id: TaskId) -> TaskId {
+fn check_exists(day: Day, id: TaskId) {
   if day.cooking is some(cooking) and id >= cooking.plan.tasks.size { fail error.not_found() }
-  id
 }
 
 // Each day books the whole kitchen, so a cook may have only one under way.
@@ -100,11 +88,7 @@ fn begin(state: State, viewer: Viewer, edit day: Day) {
 
 // A finished day takes the kitchen back from when the task began, so no other may have had it
 // since.
-fn reopen(state: State, viewer: Viewer, date: Date, edit day: Day, id: TaskId, clock: Moment) {
-  was_under_way = day.is_under_way()
-  day.reopen_task(id, clock)
-  if was_under_way { return }
-
+fn check_reopening(state: State, viewer: Viewer, date: Date, day: Day, id: TaskId) {
   check_kitchen_is_free(state, viewer)
   began = day.cooking?.run_of(id)?.start else panic("the task is running again")
   if state.other_day_finished(viewer.cook(), date, began) is some(other) {
