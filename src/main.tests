@@ -1526,6 +1526,27 @@ test "leaving the onion out of one salad doesn't split the dal" with scenarios {
   })
 }
 
+test "writing dal before rice costs nothing" with scenarios {
+  with_server(() => {
+    (meera, asha) = morning_with(
+      [2_000, 2_000, 3_000],
+      [
+        ("rice", recipe_of(step_of("simmer", 20))),
+        ("dal", recipe_of("{step_of("simmer", 20)},{step_of("stir", 5)}")),
+      ],
+    )
+
+    timetables = [["dal", "rice"], ["rice", "dal"]].map(dishes => {
+      order_thirty(meera, "08:15", _ => leelas_tin([dishes[0], dishes[1]], []))
+      day = asha.get(tuesday)
+      expect day.text_at("outlook.status") == "on_time" and is_ready_by(day, "08:02:40")
+      timetable_of(asha)
+    })
+
+    expect timetables[0] == timetables[1]
+  })
+}
+
 // Starts each task that's offered for this time of day, and returns the last reply.
 fn take_offers_at(time_of_day: Str, cook: TestClient) -> Reply {
   var day = cook.get(tuesday)
