@@ -2,8 +2,8 @@ import random
 import ./kitchen { Pot }
 import ./recipe { Recipe }
 import ./samples {
-  DrawnDay, DrawnKinds, chapati, every_kind, kind_of_step, kinds_of_pot, named, recipe_from,
-  sample_kitchen, sample_menu, thirty_orders,
+  DrawnDay, DrawnKinds, DrawnKitchen, ordinary_morning, chapati, every_kind, kind_of_step,
+  kinds_of_pot, named, recipe_from, sample_kitchen, sample_menu, thirty_orders,
 }
 
 fn rice_batches(kitchen: Kitchen) -> List<Int> {
@@ -57,6 +57,52 @@ test "a dish that's all made in a bowl is one batch" {
   for kitchen in [with_pots([]), with_pots([30, 300])] {
     expect prepare(kitchen, thirty_orders(), [dish]).plan.batch_count == 1
   }
+}
+
+// Plans the dishes in the order that a day does.
+fn planned(kitchen: Kitchen, orders: [Order], menu: [Dish]) -> Cooking {
+  dishes = order.dishes_in(orders).map(name => {
+    menu.first_where(dish => dish.name == name) else panic("that's no dish")
+  })
+
+  prepare(kitchen, orders, dishes)
+}
+
+test "the order in which a tin lists its dishes makes no difference" (
+  day: DrawnDay,
+  kitchen: DrawnKitchen,
+  seed: u32,
+) {
+  var rng = random.new(seed)
+  shuffled = day.orders().map(tin => {
+    var portions = tin.portions.map((dish, count) => (dish, count))
+    rng.shuffle(edit portions)
+    Order { ..tin, portions: Map.of_pairs(portions) }
+  })
+
+  expect planned(kitchen.kitchen(), shuffled, day.dishes())
+    == planned(kitchen.kitchen(), day.orders(), day.dishes())
+}
+
+// Tries each of three sizes for each of four dishes. One that's all prep is a single batch.
+fn soonest_of_all(kitchen: Kitchen, orders: [Order], dishes: [Dish]) -> Duration? {
+  sizes = Set.of(kitchen.pots.map(pot => pot.ml / 200)).keys()
+  times = List.filled_by(81, number => {
+    limits = List.filled_by(4, at => {
+      if dishes[at].recipe.steps.all(step => step.work is :prep) { return 30 }
+      Int(sizes[number / [1, 3, 9, 27][at] % 3 % sizes.size])
+    })
+
+    time_taken(Cooking(kitchen, plan.make(orders, dishes, limits)))
+  })
+
+  times.min()
+}
+
+test "an ordinary morning gets the batch sizes that are ready soonest" (seed: u32) {
+  set_time_limit(120s)
+  (kitchen, orders, dishes) = ordinary_morning(seed)
+  expect time_taken(prepare(kitchen, orders, dishes)) == soonest_of_all(kitchen, orders, dishes)
 }
 
 type PotSize = Int where 1 <= it <= 2_000
