@@ -63,8 +63,13 @@
   single spaces, and a pot or a step that was given none reads back with none.
 - A pot of kind "bowl" gets 400. So does a `stir` or `simmer` step in a bowl, even one carried on from the
   step before, and a `prep` step that names any kind but "bowl". The reply names the field.
-- A dish is divided evenly, into batches of whichever pot's size gets the tins ready soonest. Each has to
-  fit some pot of every kind that its recipe uses. A dish that uses no pot is one batch, apart from diets.
+- Each dish is divided evenly, into batches of one pot's size. Each batch has to fit some pot of every kind
+  that its recipe uses. A dish that uses no pot is one batch, apart from diets.
+- A day gets the combination of batch sizes that's ready soonest if it has at most 81 combinations, as with
+  four dishes and three sizes of pot, at most 360 portions, and at most 100 `adds` in each recipe. Sizes that
+  give the same batches count as one. **Beyond that limit it gets the best of those that there's time to try.**
+- The order in which a tin lists its dishes makes no difference to the plan. Ties between dishes go by the
+  first tin that has each, and then by name.
 - At a given batch size, a name in `without` that a dish doesn't have makes no difference to how it's divided.
 - Every pot's size is tried as a batch size, even that of a pot that the dish can't use.
 - A recipe uses only the kinds of its steps that need a pot. So beginning with `prep` doesn't take a "pot".

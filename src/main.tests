@@ -259,11 +259,11 @@ test "a cook is offered her first task, with its amounts scaled" with scenarios 
 
     day = asha.get(tuesday)
     expect day.text_at("next.start") == "2027-03-02T07:00:00+05:30"
-    expect day.text_at("next.text") == "Rinse the dal" and day.int_at("next.portions") == 10
-    expect day.json_at("next.add") == `[{"name":"toor dal","amount":500.00,"unit":"g"}]`
+    expect day.text_at("next.text") == "Rinse the dal" and day.int_at("next.portions") == 15
+    expect day.json_at("next.add") == `[{"name":"toor dal","amount":750.00,"unit":"g"}]`
 
     tasks = asha.get("{tuesday}/tasks")
-    expect tasks.contains("Before the garlic goes in, set aside 6 of these 10 portions")
+    expect tasks.contains("Before the garlic goes in, set aside 6 of these 15 portions")
     expect tasks.body.contains(`"unit":"tbsp"}],"leave_out":["garlic"]`)
   })
 }
@@ -412,15 +412,15 @@ test "the coordinator and the cook are warned the day before that the work won't
     with scenarios {
   with_server(() => {
     (meera, asha) = meera_and_asha()
-    expect asha.get(tuesday).text_at("outlook.ready_at") == "2027-03-02T08:41:20+05:30"
+    expect asha.get(tuesday).text_at("outlook.ready_at") == "2027-03-02T08:25:20+05:30"
     expect asha.get(tuesday).text_at("outlook.status") == "on_time"
-    expect meera.put(ashas_tuesday, thirty_tins("08:45")).text_at("status") == "tight"
-    expect meera.put(ashas_tuesday, thirty_tins("08:41")).text_at("status") == "late"
+    expect meera.put(ashas_tuesday, thirty_tins("08:29")).text_at("status") == "tight"
+    expect meera.put(ashas_tuesday, thirty_tins("08:25")).text_at("status") == "late"
     expect asha.get(tuesday).text_at("outlook.warning")
-      == "Running 1 minute late: 6 tins will miss the pickup."
+      == "Running 1 minute late: 4 tins will miss the pickup."
 
-    // The dal without garlic is finished last.
-    expect asha.get(tuesday).json_at("outlook.late_tins") == "[5,10,15,20,25,30]"
+    // The dal without chilli is finished last.
+    expect asha.get(tuesday).json_at("outlook.late_tins") == "[7,14,21,28]"
   })
 }
 
@@ -438,7 +438,7 @@ test "a cook who reports nothing is warned as time runs out" with scenarios {
 
 test "a reported delay brings the warning at once" with scenarios {
   with_server(() => {
-    (_, asha) = meera_and_asha()
+    (_, asha) = meera_and_asha("09:44")
     wait_for_tuesday_morning()
     expect asha.post("{rinse}/delay", `{"minutes":5}`).text_at("error") == "not_running"
     due = moment_in(asha.post("{rinse}/start", ""), "running.0.end")
@@ -452,7 +452,7 @@ test "a reported delay brings the warning at once" with scenarios {
 
 test "a cook who is held up is offered nothing until she's back" with scenarios {
   with_server(() => {
-    (_, asha) = meera_and_asha()
+    (_, asha) = meera_and_asha("09:44")
     day = asha.post("{tuesday}/delay", `{"minutes":90}`)
     expect day.text_at("next.start") == "2027-03-02T08:30:00+05:30"
     expect day.int_at("outlook.minutes_late") == 12
@@ -663,7 +663,7 @@ test "renaming an ingredient doesn't put it in tins that were ordered without it
     renaming = meera.put("/recipes/dal", dal.replace("garlic", "lasun"))
     if has_begun { expect asha.delete("{tuesday}/progress").status() == 204 }
 
-    expect asha.get("{tuesday}/tasks").contains("goes in, set aside 6 of these 10 portions")
+    expect asha.get("{tuesday}/tasks").contains("goes in, set aside 6 of these 15 portions")
     expect renaming.text_at("error") == "ingredient_replaced"
   })
 }
@@ -1039,10 +1039,10 @@ test "the cooker is spared until the patila is taken" with scenarios {
     (meera, asha) = meera_and_asha_with(labeled_kitchen)
     expect meera.put(ashas_tuesday, one_tin(`{"rice":2,"kheer":2}`)).status() == 200
     expect timetable_of(asha) == [
-      "07:00:00 to 07:18:00, 2 rice in patila: Boil",
-      "07:00:00 to 07:18:00, 2 kheer in cooker: Boil",
-      "07:18:00 to 07:19:20, 2 rice in patila: Fill",
-      "07:19:20 to 07:20:40, 2 kheer in cooker: Fill",
+      "07:00:00 to 07:18:00, 2 kheer in patila: Boil",
+      "07:00:00 to 07:18:00, 2 rice in cooker: Boil",
+      "07:18:00 to 07:19:20, 2 kheer in patila: Fill",
+      "07:19:20 to 07:20:40, 2 rice in cooker: Fill",
     ]
 
     expect meera.put(ashas_tuesday, one_tin(`{"rice":2}`)).status() == 200

@@ -39,7 +39,8 @@ pub const max_portions = 2_000
 
 pub fn portion_count(orders: [Order]) -> Int { orders.sum(order => order.portions.values().sum()) }
 
-// Returns each dish once, in the order that they first appear.
+// Returns each dish once, by the first tin that has it and then by name. Ties in a timetable go by
+// this, so it mustn't depend on how a tin lists its dishes.
 pub fn dishes_in(orders: [Order]) -> List<Name> {
   claim every order in orders {
     every dish, _ in order.portions { result.count(each => each == dish) == 1 }
@@ -51,7 +52,7 @@ pub fn dishes_in(orders: [Order]) -> List<Name> {
 
   var dishes = List<Name>()
   for order in orders {
-    for dish, _ in order.portions { dishes.push_unique(dish) }
+    for dish in order.portions.keys().sorted_by(name => name.spelled()) { dishes.push_unique(dish) }
   }
 
   dishes

@@ -8,11 +8,18 @@ import ./order { Dish, Order }
 import ./plan { Plan }
 import ./refusal { Refusal }
 
-// Enough to try every size on an ordinary day, and to answer promptly on the largest. It's counted
-// and not timed, so the same orders always get the same plan.
+// Enough to answer promptly on the largest day. It's counted and not timed, so the same orders
+// always get the same plan.
 const search_budget = 1_000_000
 
-// Starts with the largest batches, and keeps each smaller size that gets the tins ready sooner.
+// Three sizes of pot for each of four dishes.
+const max_combinations = 81
+
+// A day that's within these has all its combinations tried, whatever the budget.
+const ordinary_portions = 360
+const ordinary_ingredients = 100
+
+// Starts with the largest batches, and keeps each change that gets the tins ready sooner.
 pub fn prepare(kitchen: Kitchen, orders: [Order], dishes: [Dish]) -> Cooking {
   claim if succeeds {
     plan.is_plan_for(result.plan, orders, dishes)
@@ -21,31 +28,82 @@ pub fn prepare(kitchen: Kitchen, orders: [Order], dishes: [Dish]) -> Cooking {
   }
 
   choices = dishes.map(dish => batch_limits(kitchen, orders, dish))
-  var limits = choices.map(sizes => sizes[0])
-  var best = Cooking(kitchen, plan.make(orders, dishes, limits))
-  var shortest = time_taken(best), spent = effort(best.plan, orders)
+  combinations = combinations_of(choices)
+  has_budget = combinations.is_empty() or not is_ordinary(orders, dishes)
+  var search = Search(kitchen, orders, dishes, choices.map(sizes => sizes[0]), has_budget)
 
+  // Changing one dish at a time gains the most for the least, so that comes first.
   for dish, sizes in choices {
     for size in sizes[1..] {
-      var smaller = copy limits
+      var smaller = copy search.limits
       smaller[dish] = size
-      made: Plan? = plan.make(
-        orders, dishes, smaller,
-      ) catch Refusal { reason: :too_many_tasks, .. } {
-        none
-      }
-
-      // A plan that's given up has cost about as much as any other.
-      spent += effort(made else best.plan, orders)
-      if spent > search_budget { return best }
-
-      trial = Cooking(kitchen, made else break)
-      taken = time_taken(trial)
-      if taken < shortest { (best, shortest, limits) = (trial, taken, smaller) }
+      if not search.consider(orders, dishes, smaller) { break }
     }
   }
 
-  best
+  for limits in combinations { _ = search.consider(orders, dishes, limits) }
+
+  search.best
+}
+
+// Returns every way to choose a size for each dish, or none at all if there are too many.
+fn combinations_of(choices: [List<Int>]) -> List<List<Int>> {
+  var ways: List<List<Int>> = [[]]
+  for sizes in choices {
+    if ways.size * sizes.size > max_combinations { return [] }
+    ways = ways.flat_map(way => sizes.map(size => way + [size]))
+  }
+
+  ways
+}
+
+fn is_ordinary(orders: [Order], dishes: [Dish]) -> Bool {
+  order.portion_count(orders) <= ordinary_portions
+    and dishes.all(dish => dish.recipe.steps.sum(step => step.adds.size) <= ordinary_ingredients)
+}
+
+// `best` has batches of up to `limits`, and takes `shortest`.
+data Search {
+  best: Cooking,
+  limits: List<Int>,
+  shortest: Duration,
+  tried: Set<List<Int>>,
+  spent: Int,
+  has_budget: Bool,
+}
+
+fn Search.new(
+  kitchen: Kitchen,
+  orders: [Order],
+  dishes: [Dish],
+  take limits: List<Int>,
+  has_budget: Bool,
+) -> Search {
+  best = Cooking(kitchen, plan.make(orders, dishes, limits))
+  (shortest, spent) = (time_taken(best), effort(best.plan, orders))
+  Search { best, tried: Set.of([limits]), limits, shortest, spent, has_budget }
+}
+
+fn Search.is_spent(self) -> Bool { @has_budget and @spent > search_budget }
+
+// Keeps these sizes if they're ready sooner. Returns false if they take too many tasks, or the
+// budget is spent.
+fn Search.consider(edit self, orders: [Order], dishes: [Dish], take limits: List<Int>) -> Bool {
+  if @is_spent() { return false }
+  if not @tried.add(limits) { return true }
+  made: Plan? = plan.make(orders, dishes, limits) catch Refusal { reason: :too_many_tasks, .. } {
+    none
+  }
+
+  // A plan that's given up has cost about as much as any other.
+  @spent += effort(made else @best.plan, orders)
+  if @is_spent() { return false }
+
+  trial = Cooking(@best.kitchen, made else return false)
+  taken = time_taken(trial)
+  if taken < @shortest { (@best, @shortest, @limits) = (trial, taken, limits) }
+
+  true
 }
 
 // Returns how many portions each size of pot can take, largest first, or fails if the kitchen can't
@@ -63,7 +121,9 @@ fn batch_limits(kitchen: Kitchen, orders: [Order], dish: Dish) -> List<Int> {
   var limits = kitchen.pots.map(pot => min(pot.ml / dish.recipe.ml_per_portion, most))
   limits.retain(limit => limit > 0)
   limits.sort_by(limit => -limit)
-  limits.dedup()
+
+  // Sizes that give as many batches give the same ones.
+  limits.dedup_by(limit => ordered.ceil_div(limit))
   limits
 }
 

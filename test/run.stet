@@ -193,6 +193,43 @@ fn try_kinds(meera: web.Client, asha: web.Client, dishes: Int, steps: fn(Int) ->
   _ = meera.request("/cooks/asha/days/2030-01-01", web.Request { method: "DELETE" })
 }
 
+// Four dishes that each have three sizes of batch, with the most portions and ingredients for which
+// every combination is tried. Each tin goes without 25 of those ingredients.
+fn try_combinations(meera: web.Client, asha: web.Client, steps: Int, smallest: Int) {
+  Console.print("Batches of {smallest} and more, in {steps} steps:")
+  pots = list_of(30, at => "\{\"name\":\"{at}\",\"ml\":{smallest + at % 3}\}")
+  burners = list_of(20, at => "\"{at}\"")
+  _ = call(
+    asha,
+    "PUT",
+    "/kitchen",
+    "\{\"burners\":{burners},\"pots\":{pots},\"pairs_of_hands\":10\}",
+  )
+
+  everything = list_of(25, at => quoted("{at}", 100))
+  adds = list_of(
+    min(100 / steps, 30),
+    at => "\{\"name\":{quoted("{at}", 100)},\"amount\":1,\"unit\":\"g\"\}",
+  )
+  for dish in 0..4 {
+    list = list_of(
+      steps,
+      at => "\{\"text\":\"Cook\",\"work\":\"{if at % 2 == 0 { "simmer" } else { "stir" }}\",\"minutes\":{7 + 4 * dish + at},\"adds\":{adds}\}",
+    )
+    _ = call(
+      meera,
+      "PUT",
+      "/recipes/dish{dish}",
+      "\{\"serves\":1,\"ml_per_portion\":1,\"optional\":{everything},\"steps\":{list}\}",
+    )
+  }
+
+  day = orders(90, _ => `{"dish0":1,"dish1":1,"dish2":1,"dish3":1}`, everything)
+  _ = call(meera, "PUT", "/cooks/asha/days/2030-01-01", day)
+  _ = call(asha, "POST", "/days/2030-01-01/tasks/0/start")
+  _ = meera.request("/cooks/asha/days/2030-01-01", web.Request { method: "DELETE" })
+}
+
 fn reset(asha: web.Client) {
   _ = asha.request("/days/2030-01-01/progress", web.Request { method: "DELETE" })
 }
@@ -216,6 +253,9 @@ fn main() {
       try_search(meera, asha, dishes, steps, without)
     }
   }
+
+  Console.print("The largest days that have every combination of sizes tried.")
+  for (steps, smallest) in [(2, 1), (4, 2)] { try_combinations(meera, asha, steps, smallest) }
 
   Console.print("The most kinds to compare: every batch waits for one pot.")
   _ = call(asha, "PUT", "/kitchen", labeled_kitchen())
