@@ -638,6 +638,41 @@ test "a cook can be removed once she has no orders to come" with scenarios {
   })
 }
 
+fn restart_with_coordinator(name: Str) {
+  kill()
+  start(["COORDINATOR_NAME={name}", "COORDINATOR_PASSWORD={name} password"])
+}
+
+fn login_status(name: Str) -> Int {
+  anonymous().post("/login", "name={name}&password={name}+password", :form).status()
+}
+
+test "a new coordinator can remove the one who has left" with scenarios {
+  with_server(() => {
+    (meera, asha) = meera_and_asha()
+    restart_with_coordinator("nita")
+    nita = log_in("nita")
+    expect meera.delete("/cooks/nita").status() == 403
+      and nita.delete("/cooks/nita").status() == 403
+    expect nita.delete("/cooks/meera").status() == 204
+    for name in ["nita", "meera"] {
+      expect login_status("meera") == 401 and meera.get(ashas_tuesday).status() == 401
+      wait(5m)
+      restart_with_coordinator(name)
+    }
+
+    expect login_status("meera") == 401
+    expect nita.get("/recipes/dal").status() == 200 and nita.get(ashas_tuesday).status() == 200
+    expect nita.put("/recipes/dal", dal.replace("Rinse", "Wash")).status() == 200
+    expect nita.put(ashas_tuesday, thirty_tins("11:00")).status() == 200
+    expect asha.get(tuesday).text_at("next.text") == "Wash the dal"
+
+    restart_with_coordinator("uma")
+    expect log_in("uma").delete("/cooks/nita").status() == 204
+    expect nita.get("/recipes").status() == 401
+  })
+}
+
 test "a recipe can't change in a way that spoils orders still to be cooked" with scenarios {
   with_server(() => {
     (meera, asha) = meera_and_asha()
