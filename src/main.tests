@@ -673,6 +673,83 @@ test "a new coordinator can remove the one who has left" with scenarios {
   })
 }
 
+fn is_shut_out(client: TestClient) -> Bool {
+  reads = [
+    "/recipes",
+    "/recipes/dal",
+    "/cooks",
+    ashas_tuesday,
+    "/overview/2027-03-02",
+    "/kitchen",
+    "/days",
+    tuesday,
+  ]
+  puts = [
+    ("/recipes/dal", Text(dal)),
+    (ashas_tuesday, thirty_tins()),
+    ("/kitchen", Text(home_kitchen)),
+  ]
+  reads.all(path => client.get(path).status() == 401)
+    and puts.all(((path, body)) => client.put(path, body).status() == 401)
+    and ["/recipes/dal", ashas_tuesday, "/cooks/asha"].all(
+      path => client.delete(path).status() == 401
+    )
+}
+
+// A `Few` chooses among the coordinators who are left.
+type Succession = add | remove(Few, Few) | restart
+
+test "a coordinator can remove just those who came before her, and they stay shut out" (
+  steps: [Succession; 12],
+) with scenarios {
+  set_time_limit(120s)
+  with_server(() => {
+    (meera, _) = meera_and_asha()
+    kept = (stored_rows("recipes"), stored_rows("days"))
+    var serving = [(Text("meera"), meera)].list(), removed = List<TestClient>()
+    for at, step in steps {
+      match step {
+        :add => {
+          restart_with_coordinator("nita{at}")
+          serving.push(("nita{at}", log_in("nita{at}")))
+        }
+        :remove(first, second) => {
+          (caller, target) = (first % serving.size, second % serving.size)
+          status = serving[caller].1.delete("/cooks/{serving[target].0}").status()
+          expect status == if target < caller { 204 } else { 403 }
+          if target < caller { removed.push(serving.remove(target).1) }
+        }
+        :restart => restart_with_coordinator("meera")
+      }
+
+      expect removed.all(client => is_shut_out(client))
+      expect serving.all(
+        ((_, client)) => client.get("/cooks").int_at("cooks.size") == serving.size + 1
+      )
+    }
+
+    wait(5m)
+    expect (stored_rows("recipes"), stored_rows("days")) == kept
+  })
+}
+
+test "a coordinator who has orders of her own is removed as a cook is" with scenarios {
+  with_server(() => {
+    meera = coordinator_with_recipes()
+    restart_with_coordinator("nita")
+    nita = log_in("nita")
+    for (name, client) in [("meera", meera), ("nita", nita)] {
+      expect client.put("/kitchen", home_kitchen).status() == 200
+      expect client.put("/cooks/{name}{tuesday}", thirty_tins()).status() == 200
+    }
+
+    expect meera.delete("/cooks/nita").status() == 403
+    expect nita.delete("/cooks/meera").text_at("error") == "has_orders"
+    expect nita.delete("/cooks/meera{tuesday}").status() == 204
+    expect nita.delete("/cooks/meera").status() == 204
+  })
+}
+
 test "a recipe can't change in a way that spoils orders still to be cooked" with scenarios {
   with_server(() => {
     (meera, asha) = meera_and_asha()
