@@ -26,6 +26,7 @@
 12. Only the cook herself can take back her report.
 13. A cook who starts each offer on time, and ends each task when it's due or sooner, finishes no later
     than she was told.
+14. A coordinator who has been removed can read and change nothing.
 
 ## Other rules
 - The coordinator decides which cook gets an order.
@@ -127,4 +128,8 @@
   forecast from when that one is expected to end.
 - The coordinator may delete a day at any time. She can't remove herself, or a cook who has orders for
   today or later. Removing a cook deletes her kitchen and past days, which are otherwise kept.
+- Any coordinator may do all that "the coordinator" may. One who's added by a new `COORDINATOR_NAME` may
+  remove any earlier one as she would a cook, and gets 403 for herself or a later one. Those that an older
+  build added can't remove each other. Recipes and the cooks' days are kept.
+- The `role` in a login's reply is 0 for a cook and 1 for the first coordinator, and goes up for each later one.
 - Wrong join codes aren't slowed down, and each gets 403. Anyone who has the code can take any free name.

@@ -2,13 +2,19 @@
 import error
 import time { Date }
 import server/http
+import server/members { Members }
 import server/private_rows { Reader }
 import server/saved_state { Tx }
 import ./day { Day }
 import ./kitchen { Kitchen }
-import ./state { State }
+import ./state { State, coordinator_role }
 
 pub type Coordinator = http.Staff<Text>
+
+// Each new coordinator outranks all the earlier ones, which is what lets her remove them.
+pub fn next_coordinator_role(accounts: Members) -> Int {
+  accounts.list().items.map(member => member.role + 1).max() else coordinator_role
+}
 
 // The right to read one cook's rows.
 pub check Viewer { reader: Reader }

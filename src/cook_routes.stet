@@ -40,12 +40,14 @@ fn remove(caller: Coordinator, request: Request, cook: Str) -> Response {
     member = error.found(tx.members.any_by_name(cook))
     if member.id == tx.user_id { fail error.forbidden("the coordinator can't remove herself") }
 
+    // This refuses anyone whom she doesn't outrank. It's undone if the request then fails.
+    members.remove_account(edit tx, member.id, members.as_staff(caller), database)
+
     coming = state.days.all().under(member.id).from((member.id, local_time.date_at(tx.now)))
     if coming.limit(1).keys() is [(_, date)] {
       fail Refusal { reason: :has_orders, message: "She has orders for {date}. Move them first." }
     }
 
-    members.remove_account(edit tx, member.id, members.as_staff(caller), database)
     http.empty(204)
   }))
 }

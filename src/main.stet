@@ -60,7 +60,7 @@ fn main() {
       "COORDINATOR_NAME",
       "COORDINATOR_PASSWORD",
       database,
-      coordinator_role,
+      access.next_coordinator_role(database.members()),
     )
     cores.each(config.core_count(port), _ => {
       http.serve(
