@@ -808,6 +808,28 @@ test "an ingredient is left out even if its name was pasted with an odd space" w
   })
 }
 
+test "a Marathi ingredient keeps its joiner, and is left out with it or without" with scenarios {
+  mangoes = "\u{915}\u{948}\u{930}\u{94d}\u{200d}\u{92f}\u{93e}"
+  with_server(() => {
+    (meera, asha) = (log_in("meera"), new_cook("asha"))
+    saved = meera.put("/recipes/salad", salad.replace("onion", mangoes))
+    expect saved.text_at("steps.0.adds.1.name") == mangoes
+
+    (plain, without) = (leelas_tin(["salad"], []), leelas_tin(["salad"], ["it"]))
+    names = [Text(mangoes), mangoes.replace("\u{200d}", "")]
+    orders = "{plain},{names.map(name => without.replace(`"it"`, json.quote(name))).join(",")}"
+    expect meera.put(ashas_tuesday, day_with(orders)).status() == 200
+    expect asha.post("{tuesday}/tasks/0/start", "").status() == 200
+    kill()
+    start([])
+
+    expect meera.get("/recipes/salad").body == saved.body
+    day = asha.get("{tuesday}/tasks")
+    expect day.int_at("tasks.0.portions") == 2 and day.int_at("tasks.0.add.size") == 1
+    expect day.int_at("tasks.1.portions") == 1 and day.text_at("tasks.1.add.1.name") == mangoes
+  })
+}
+
 // A recipe of one step, all of whose ingredients are optional.
 fn recipe_with(names: [Text]) -> Text {
   adds = names.map(name => Ingredient { name: named(name), amount: 1, unit: "g" })
