@@ -1,4 +1,4 @@
-import ./samples { as_saved, chapati, dal, recipe_from, salad }
+import ./samples { as_saved, chapati, dal, named, recipe_from, salad }
 
 test "amounts scale with the portions, and are rounded up" {
   recipe = recipe_from(dal)
@@ -32,4 +32,45 @@ test "an old recipe's names are respelled" {
 
   saved.steps[0].adds[1].name = odd
   expect saved.respelled() == recipe_from(salad)
+}
+
+table Letter      | text: Str {
+  latin           | "n"
+  ya              | "य"
+  with_vowel_sign | "कै"
+  half_ra         | "र्"
+  persian         | "ه"
+}
+
+// `kept` is what's left of it between two letters.
+table Invisible  | text: Str                | kept: Str {
+  nothing_at_all | ""                       | ""
+  joiner         | "\u{200d}"               | "\u{200d}"
+  non_joiner     | "\u{200c}"               | "\u{200c}"
+  space          | "\u{200b}"               | ""
+  several        | "\u{200d}\u{ad}\u{200c}" | "\u{200d}\u{200c}"
+}
+
+data DrawnWord { around: Invisible, first: Letter, rest: [(Invisible, Letter); 3] }
+
+fn DrawnWord.written(self) -> Text {
+  rest = @rest.map(((gap, letter)) => "{gap.text}{letter.text}").join("")
+  "{@around.text}{@first.text}{rest}{@around.text}".upper_ascii()
+}
+
+fn DrawnWord.shown(self) -> Text {
+  @first.text + @rest.map(((gap, letter)) => "{gap.kept}{letter.text}").join("")
+}
+
+test "an ingredient keeps just the joiners that are inside its words, and matches without them" (
+  words: [DrawnWord; 2],
+) {
+  (written, shown) =
+    (words.map(word => word.written()).join("  "), words.map(word => word.shown()).join(" "))
+  recipe = recipe_from(salad.replace("cucumber", written))
+  sent = json.encode(recipe)
+  expect json.parse(sent).at("steps").item(0).at("adds").item(0).at("name").text() == shown
+  expect recipe_from(sent) == recipe
+  expect recipe.has(named(written))
+  expect recipe.has(named(shown.replace("\u{200c}", "").replace("\u{200d}", "")))
 }
