@@ -4,6 +4,8 @@
 - **Should a start be refused while the pot that it was offered isn't yet reported empty?** Here it isn't, if
   another will do, since she may start any task that has its equipment. But that isn't the start that she
   was offered, so rule 13 doesn't cover it. She has to report that pot's filling or emptying first.
+- **Should `optional`, `without`, `leave_out` and a task's `text` show an ingredient's joiners too?** Here they
+  don't, since the ticket names only `adds` and `add`. So "Leave out …" can still misspell a Marathi name.
 
 ## Rules that must always hold
 1. No burner, pot or pair of hands is given two tasks at once.
@@ -59,8 +61,10 @@
   a spare name, add the new ingredient to those orders' `without`, and then change the real one.
 - A recipe may gain an unrelated ingredient after orders are in. So if "garlic" is removed in one
   change and "lasun" is added in another, an order without garlic gets lasun.
+- A recipe's `adds` and a task's `add` keep each zero-width joiner or non-joiner that's inside a word, and not one
+  at either end of it. Joiners don't count toward a name's 100 bytes. Anywhere else a name is shown without them.
 - Amounts are rounded up to a hundredth.
-- Kinds match as ingredient names do, and only whole. They read back as those do too, in lower case with
+- Kinds match as ingredient names do, and only whole. They read back in lower case with
   single spaces, and a pot or a step that was given none reads back with none.
 - A pot of kind "bowl" gets 400. So does a `stir` or `simmer` step in a bowl, even one carried on from the
   step before, and a `prep` step that names any kind but "bowl". The reply names the field.

@@ -174,7 +174,7 @@ pub fn Told.audit_food(self, tasks: [TaskView]) {
 
       audit_amounts(task, step, recipe.serves)
       food.steps.push(step.text)
-      food.ingredients.extend(task.add.map(measure => measure.name))
+      food.ingredients.extend(task.add.map(measure => measure.name.key))
       foods[task.batch] = food
     } else if is_emptying(task) {
       foods[task.batch] = Food { ..food, pot: none }
@@ -188,7 +188,7 @@ pub fn Told.audit_food(self, tasks: [TaskView]) {
     } else {
       expect food.steps == recipe.steps.map(step => Text(step.text))
       expect task.fill.sum(helping => helping.portions) == food.portions
-      names = recipe.steps.flat_map(step => step.adds.map(ingredient => ingredient.name))
+      names = recipe.steps.flat_map(step => step.adds.map(ingredient => ingredient.name.key))
       for helping in task.fill {
         order = @orders[helping.tin - 1]
         expect helping.customer == order.customer
@@ -208,7 +208,7 @@ pub fn Told.audit_food(self, tasks: [TaskView]) {
 }
 
 fn audit_amounts(task: TaskView, step: Step, serves: Int) {
-  added = step.adds.filter(ingredient => not task.leave_out.has(ingredient.name))
+  added = step.adds.filter(ingredient => not task.leave_out.has(ingredient.name.key))
   expect task.add.size == added.size and added.size + task.leave_out.size == step.adds.size
   for at, measure in task.add {
     expect (measure.name, measure.unit) == (added[at].name, Text(added[at].unit))

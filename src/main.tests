@@ -20,6 +20,7 @@ import ./samples {
   DrawnDay, DrawnKitchen, DrawnName, Few, Flavor, chapati, cooker_dal, dal, home_kitchen,
   labeled_kitchen, named, rice, salad, thirty_orders,
 }
+import ./spelling { Spelling }
 import ./task_view { TaskView }
 
 // Meera is the coordinator.
@@ -832,11 +833,11 @@ test "a Marathi ingredient keeps its joiner, and is left out with it or without"
 
 // A recipe of one step, all of whose ingredients are optional.
 fn recipe_with(names: [Text]) -> Text {
-  adds = names.map(name => Ingredient { name: named(name), amount: 1, unit: "g" })
+  adds = names.map(name => Ingredient { name: Spelling(named(name)), amount: 1, unit: "g" })
   json.encode(Recipe {
     serves: 1,
     ml_per_portion: 200,
-    optional: adds.map(ingredient => ingredient.name),
+    optional: adds.map(ingredient => ingredient.name.key),
     steps: [Step { text: "Fry the garlic", work: :stir, minutes: 5, adds }],
   })
 }
@@ -1953,17 +1954,17 @@ data RecipeEdit { dish: u8, flavor: Flavor, how: Rewording }
 type RecipeEdits = List<RecipeEdit> where 1 <= it.size <= 5
 
 fn reworded(recipe: Recipe, how: Rewording, was: Name, name: Name) -> Recipe {
-  last = recipe.steps.find_last_where(step => step.adds.any(each => each.name == was))
+  last = recipe.steps.find_last_where(step => step.adds.any(each => each.name.key == was))
   steps = List.filled_by(recipe.steps.size, at => {
     adds = recipe.steps[at].adds.filter_map(each => {
-      if each.name != was or (how is :rename_in_last_step and at != last) { return each }
-      if how is :remove { none } else { Ingredient { ..each, name } }
+      if each.name.key != was or (how is :rename_in_last_step and at != last) { return each }
+      if how is :remove { none } else { Ingredient { ..each, name: Spelling(name) } }
     })
 
     Step { ..recipe.steps[at], adds }
   })
 
-  Recipe { ..recipe, steps, optional: steps.flat_map(step => step.adds.map(each => each.name)) }
+  Recipe { ..recipe, steps, optional: steps.flat_map(step => step.adds.map(each => each.name.key)) }
 }
 
 test "however the recipes are reworded, each tin gets just what its customer meant" (

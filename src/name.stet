@@ -14,7 +14,7 @@ pub Name is Shown, FromText {
 
   fn read(text: Str) -> Name? {
     visible = unicode.split_where(text, c => unicode.is_default_ignorable(c)).join("")
-    spelling = unicode.words(unicode.name_key(visible)).join(" ")
+    spelling = tidied(visible)
     if 1 <= spelling.size <= max_bytes { Name { spelling } } else { none }
   }
 
@@ -22,6 +22,16 @@ pub Name is Shown, FromText {
 }
 
 pub fn Name.spelled(self) -> Str { @spelling }
+
+pub fn tidied(text: Str) -> Text { unicode.words(unicode.name_key(text)).join(" ") }
+
+// Returns whether a character comes between words, and not in one.
+// To Unicode, "+" is a symbol and not punctuation. A modifier symbol is an accent on its own.
+pub fn is_gap(c: Char) -> Bool {
+  if Int(c) < 128 { return c is not 'a'..='z' | 'A'..='Z' | '0'..='9' }
+  if c.is_space() { return true }
+  unicode.is_punctuation_or_symbol(c) and unicode.category(c) is not :modifier_symbol
+}
 
 // For upgrading the first version of stored rows, whose names could have odd spaces and invisible
 // characters. One that has nothing else is kept as it is.

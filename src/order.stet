@@ -94,8 +94,8 @@ pub spec fn allows(dish: Dish, orders: [Order]) -> Bool {
   every order in orders {
     every step in dish.recipe.steps {
       every ingredient in step.adds {
-        if order.portions.has(dish.name) and order.without.has(ingredient.name) {
-          dish.recipe.optional.has(ingredient.name)
+        if order.portions.has(dish.name) and order.without.has(ingredient.name.key) {
+          dish.recipe.optional.has(ingredient.name.key)
         }
       }
     }

@@ -272,13 +272,16 @@ fn Plan.add_batch(
     step = steps[at]
     for done, ingredient in step.adds {
       // What's left of the batch agrees on each ingredient that has been looked at.
-      invariant every earlier in step.adds[..done] { agree_on(orders, batch.tins, earlier.name) }
+      invariant every earlier in step.adds[..done] {
+        agree_on(orders, batch.tins, earlier.name.key)
+      }
+
       invariant batch.dish == dish and batch.number == old @batch_count < @batch_count
       invariant is_at(@tasks, orders, batch, at) and @is_ready_for(batch, at)
       invariant @carries_on(batch, at, old self, whole, first_step)
 
       // allow(may-not-terminate): each batch that's set aside is smaller, and has one more ingredient that none of it wants
-      @separate(orders, edit batch, at, ingredient.name)
+      @separate(orders, edit batch, at, ingredient.name.key)
     }
 
     batch.pot_kind = batch.pot_kind else recipe.pot_needed_at(at)

@@ -123,7 +123,7 @@ test "each tin gets the portions that it ordered, with just the right ingredient
 
     match task.action {
       :cook(step) => {
-        names = recipe.steps[step].adds.map(ingredient => ingredient.name)
+        names = recipe.steps[step].adds.map(ingredient => ingredient.name.key)
         food.ingredients.extend(names.filter(name => goes_in(orders, task.tins, name)))
         food.steps.push(step)
         foods[task.batch] = food
@@ -135,7 +135,7 @@ test "each tin gets the portions that it ordered, with just the right ingredient
       }
       :empty => foods[task.batch] = Food { ..food, pot: none }
       :fill => for tin in task.tins {
-        every_name = recipe.steps.flat_map(step => step.adds.map(ingredient => ingredient.name))
+        every_name = recipe.steps.flat_map(step => step.adds.map(ingredient => ingredient.name.key))
         expect food.ingredients == every_name.filter(name => not orders[tin].without.has(name))
         expect food.steps == List.filled_by(recipe.steps.size, step => Size(step))
         filled.increment((tin, task.dish))

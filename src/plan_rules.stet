@@ -45,7 +45,7 @@ pub spec fn suits_recipe(task: Task, orders: [Order], dishes: [Dish]) -> Bool {
       and task.work == step.work
       and task.seconds == 60 * step.minutes + step.seconds_per_portion * portions
       and is_in_right_pot(task, kind_of(recipe.steps, at))
-      and every ingredient in step.adds { agree_on(orders, task.tins, ingredient.name) }
+      and every ingredient in step.adds { agree_on(orders, task.tins, ingredient.name.key) }
     :set_aside(aside) => task.work is :prep
       and task.seconds == 60
       and aside.portions == task.tins.count(tin => refuses(orders, tin, aside.without))

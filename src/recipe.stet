@@ -4,6 +4,7 @@ import server/store
 import ./kind { Kind }
 import ./kitchen { Label, Milliliters }
 import ./name { Name }
+import ./spelling { Spelling }
 
 // What a step keeps busy while it lasts. A bowl may take the place of its pot.
 pub table Work | needs_hands: Bool | needs_pot: Bool | needs_burner: Bool {
@@ -16,7 +17,7 @@ pub table Work | needs_hands: Bool | needs_pot: Bool | needs_burner: Bool {
 
 pub type Hundredths = Decimal(2)
 pub type Amount = Hundredths where 0 < it <= 1_000_000
-pub data Ingredient { name: Name, amount: Amount, unit: Label }
+pub data Ingredient { name: Spelling, amount: Amount, unit: Label }
 
 pub type Instruction = Text where it.size <= 1_000 and not it.is_blank()
 pub type Minutes = Int where 1 <= it <= 1_440
@@ -64,7 +65,7 @@ fn RecipeV1.respelled(self) -> Recipe {
 }
 
 pub fn Recipe.has(self, name: Name) -> Bool {
-  @steps.any(step => step.adds.any(ingredient => ingredient.name == name))
+  @steps.any(step => step.adds.any(ingredient => ingredient.name.key == name))
 }
 
 pub fn Recipe.names(self) -> Set<Name> {
@@ -72,7 +73,7 @@ pub fn Recipe.names(self) -> Set<Name> {
 
   var names = Set<Name>()
   for step in @steps {
-    for ingredient in step.adds { names.add(ingredient.name) }
+    for ingredient in step.adds { names.add(ingredient.name.key) }
   }
 
   names

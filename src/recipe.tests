@@ -30,8 +30,13 @@ test "an old recipe's names are respelled" {
     steps: recipe_from(salad).steps,
   }
 
-  saved.steps[0].adds[1].name = odd
+  saved.steps[0].adds[1].name = Spelling(odd)
   expect saved.respelled() == recipe_from(salad)
+
+  // It was saved with its joiners, so it keeps them.
+  saved.steps[0].adds[1].name =
+    Spelling.read_saved("on\u{200d}ion\u{200b}") else panic("that's a name")
+  expect saved.respelled() == recipe_from(salad.replace("onion", "on\u{200d}ion"))
 }
 
 table Letter      | text: Str {

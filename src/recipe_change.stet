@@ -25,7 +25,7 @@ fn times_added(recipe: Recipe?) -> Map<Name, Int> {
   var counts = Map<Name, Int>()
   steps = recipe?.steps else return counts
   for step in steps {
-    for ingredient in step.adds { counts.increment(ingredient.name) }
+    for ingredient in step.adds { counts.increment(ingredient.name.key) }
   }
 
   counts

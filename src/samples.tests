@@ -6,6 +6,7 @@ import ./kitchen { Kitchen, Label, Pot }
 import ./name { Name }
 import ./order { Dish, Order, PortionCount }
 import ./recipe { Hundredths, Ingredient, Recipe, Step, Work }
+import ./spelling { Spelling }
 
 pub const home_kitchen = `
   {"burners":["left","right"],
@@ -145,12 +146,12 @@ pub fn DrawnDay.dishes(self) -> List<Dish> {
         minutes: 1 + 3 * step.minutes,
         seconds_per_portion: 7 * step.per_portion,
         adds: names_of(step.adds, step.also_adds)
-          .map(name => Ingredient { name, amount, unit: "g" }),
+          .map(name => Ingredient { name: Spelling(name), amount, unit: "g" }),
         pot_kind: kinds[number].map(own => named(own.name)),
       }
     })
 
-    optional = steps.flat_map(step => step.adds.map(ingredient => ingredient.name))
+    optional = steps.flat_map(step => step.adds.map(ingredient => ingredient.name.key))
     Dish {
       name: named("dish {at}"),
       recipe: Recipe { serves: 4 + at, ml_per_portion: 100 * (at + 1), optional, steps },

@@ -1,7 +1,7 @@
 // Finds the ingredients that may be the very thing that someone ordered a dish without, as "onions"
 // is "onion". An order only leaves out the names that it lists.
 import unicode
-import ./name { Name }
+import ./name { Name, is_gap }
 import ./order { Order }
 import ./refusal { Refusal }
 
@@ -56,12 +56,6 @@ fn Words.new(name: Name, edit numbers: Map<Text, Size>) -> Words {
   }
 
   Words { list, stems, bits }
-}
-
-// To Unicode, "+" is a symbol and not punctuation. A modifier symbol is an accent on its own.
-fn is_gap(c: Char) -> Bool {
-  if Int(c) < 128 { return c is not 'a'..='z' | 'A'..='Z' | '0'..='9' }
-  unicode.is_punctuation_or_symbol(c) and unicode.category(c) is not :modifier_symbol
 }
 
 fn are_alike(a: Str, b: Str) -> Bool {

@@ -17,7 +17,7 @@ pub data RecipeIndexes { ingredient: store.Index<Text> }
 pub RecipeIndexes is store.Indexes<Text, Recipe> {
   fn add_keys(edit self, _dish: Text, recipe: Recipe) {
     for step in recipe.steps {
-      for ingredient in step.adds { @ingredient.add(ingredient.name.text()) }
+      for ingredient in step.adds { @ingredient.add(ingredient.name.key.text()) }
     }
   }
 }

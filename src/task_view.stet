@@ -10,9 +10,10 @@ import ./name { Name }
 import ./order { Order }
 import ./plan { Task, TaskId, Tin }
 import ./recipe { Hundredths, Ingredient, Recipe }
+import ./spelling { Spelling }
 
 pub type TaskStatus = waiting | running | overdue | done
-pub data Measure { name: Name, amount: Hundredths, unit: Text }
+pub data Measure { name: Spelling, amount: Hundredths, unit: Text }
 pub data Helping { tin: Int, customer: Text, portions: Int }
 
 // Until the task is done, its times and equipment are what's expected.
@@ -56,8 +57,8 @@ pub fn of(guide: Guide, id: TaskId) -> TaskView {
   claim if guide.day.is_valid() and planned.action is :cook(at) {
     every tin in planned.tins {
       every ingredient in on_menu.recipe.steps[at].adds {
-        is_refused = plan.refuses(guide.day.orders, tin, ingredient.name)
-        result.leave_out.has(ingredient.name) == is_refused
+        is_refused = plan.refuses(guide.day.orders, tin, ingredient.name.key)
+        result.leave_out.has(ingredient.name.key) == is_refused
           and result.add.any(added => added.name == ingredient.name) != is_refused
       }
     }
@@ -82,7 +83,7 @@ pub fn of(guide: Guide, id: TaskId) -> TaskView {
 
   // A batch's portions agree on each ingredient, so one portion's wish is the whole batch's.
   prove if guide.day.is_valid() {
-    every each in ingredients { plan.agree_on(guide.day.orders, task.tins, each.name) }
+    every each in ingredients { plan.agree_on(guide.day.orders, task.tins, each.name.key) }
   }
 
   (add, leave_out) = measure(guide.day.orders, task.tins, dish.recipe, ingredients)
@@ -114,7 +115,7 @@ fn measure(
 ) -> (List<Measure>, List<Name>) {
   // The cook is never told to add what one of the portions was ordered without.
   claim every added in result.0 {
-    every tin in tins { not plan.refuses(orders, tin, added.name) }
+    every tin in tins { not plan.refuses(orders, tin, added.name.key) }
   }
 
   claim every name in result.1 {
@@ -124,16 +125,16 @@ fn measure(
   claim result.0.size + result.1.size == ingredients.size
   claim are_scaled(result.0, wanted(ingredients, orders, tins), recipe.serves, tins.size)
   claim every ingredient in ingredients {
-    result.1.has(ingredient.name) or result.0.any(added => added.name == ingredient.name)
+    result.1.has(ingredient.name.key) or result.0.any(added => added.name == ingredient.name)
   }
 
   var add = List<Measure>(), leave_out = List<Name>()
   for ingredient in ingredients {
-    if plan.goes_in(orders, tins, ingredient.name) {
+    if plan.goes_in(orders, tins, ingredient.name.key) {
       amount = recipe.scale(ingredient.amount, tins.size)
       add.push(Measure { name: ingredient.name, amount, unit: ingredient.unit })
     } else {
-      leave_out.push(ingredient.name)
+      leave_out.push(ingredient.name.key)
     }
   }
 

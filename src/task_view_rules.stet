@@ -25,7 +25,7 @@ spec fn shows(view: TaskView, run: Run, kitchen: Kitchen) -> Bool {
 // The ingredients that none of these portions was ordered without.
 spec fn wanted(ingredients: [Ingredient], orders: [Order], tins: [Tin]) -> [Ingredient] {
   ingredients.filter(ingredient => every tin in tins {
-    not plan.refuses(orders, tin, ingredient.name)
+    not plan.refuses(orders, tin, ingredient.name.key)
   })
 }
 
