@@ -72,7 +72,12 @@ fn diets_for(orders: [Order], dish: Dish) -> List<Text> {
   names = dish.recipe.names()
   orders.map(order => {
     if not order.portions.has(dish.name) { return Text() }
-    order.without.filter(name => names.has(name)).map(name => name.text()).sorted().join(",")
+    var left_out = List<Str>()
+    for name in order.without {
+      if names.has(name) { left_out.push(name.spelled()) }
+    }
+
+    left_out.sorted().join(",")
   })
 }
 

@@ -275,8 +275,21 @@ fn main() {
   _ = call(asha, "PUT", "/kitchen", kitchen(100))
   try_names(meera)
 
-  Console.print("The longest texts: every step leaves out all that it adds.")
+  Console.print("The most diets to sort: every tin goes without all that its 20 dishes add.")
   everything = list_of(30, at => quoted("{at}", 100))
+  _ = call(asha, "PUT", "/kitchen", kitchen(21))
+  put_recipes(meera, 20, 1, optional: everything)
+  each_dish = List.filled_by(20, at => "\"dish{at}\":1").join(",")
+  _ = call(
+    meera,
+    "PUT",
+    "/cooks/asha/days/2030-01-01",
+    orders(100, _ => "\{{each_dish}\}", everything),
+  )
+  _ = meera.request("/cooks/asha/days/2030-01-01", web.Request { method: "DELETE" })
+
+  Console.print("The longest texts: every step leaves out all that it adds.")
+  _ = call(asha, "PUT", "/kitchen", kitchen(100))
   put_recipes(meera, 20, 49, optional: everything)
   try_day(meera, asha, orders(100, at => "\{\"dish{at % 20}\":20\}", everything), 1_000)
   _ = meera.request("/cooks/asha/days/2030-01-01", web.Request { method: "DELETE" })
