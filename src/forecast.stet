@@ -75,7 +75,8 @@ fn ranked(plan: Plan, policy: Policy) -> List<Place> {
   places
 }
 
-// Starts every task that can start, in order of rank, and then skips to when the next one ends.
+// Starts every task that can start and whose turn has come, in order of rank, and then skips to
+// when the next one ends.
 fn play(
   actual: Cooking,
   wants: [Needs],

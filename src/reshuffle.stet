@@ -15,8 +15,7 @@ pub fn finish_time(cooking: Cooking, turns: [Turn], now: Moment, resume_at: Mome
   forecast.in_turn(cooking, turns, now - 1s, max(now, resume_at)).ready_at
 }
 
-// Returns an order that finishes by `promised`, or as soon as the `former` one does if that's
-// later.
+// Returns an order that finishes by `promised`, or failing that no later than the `former` one.
 pub fn choose(
   cooking: Cooking,
   former: [Turn],

@@ -1,6 +1,5 @@
-// The order in which a timetable starts its tasks. While the tasks take their hands, burners and
-// pots in that order, none is later for another's being early, or loses more time than another has
-// lost.
+// The order in which a timetable starts its tasks. If they take their hands, burners and pots in
+// that order, an early end makes no task later, and lost time costs no task more than its length.
 import ./cooking { Cooking }
 import ./needs { Needs }
 import ./plan { TaskId }
