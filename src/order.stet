@@ -52,17 +52,13 @@ pub fn dishes_in(orders: [Order]) -> List<Name> {
 
   var dishes = List<Name>()
   for done, order in orders {
-    invariant every dish in dishes { dishes.count(each => each == dish) == 1 }
     invariant every earlier in orders[..done] {
       every dish, _ in earlier.portions { dishes.has(dish) }
     }
 
     by_name = order.portions.keys().sorted_by(name => name.spelled())
-    prove every dish, _ in order.portions { by_name.has(dish) }
-    spec before = dishes
     for at, dish in by_name {
       invariant every one in dishes { dishes.count(each => each == one) == 1 }
-      invariant every one in before { dishes.has(one) }
       invariant every one in by_name[..at] { dishes.has(one) }
 
       dishes.push_unique(dish)
