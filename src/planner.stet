@@ -89,6 +89,12 @@ fn Search.is_spent(self) -> Bool { @has_budget and @spent > search_budget }
 // Keeps these sizes if they're ready sooner. Returns false if they take too many tasks, or the
 // budget is spent.
 fn Search.consider(edit self, orders: [Order], dishes: [Dish], take limits: List<Int>) -> Bool {
+  claim @best.kitchen == old @best.kitchen
+  claim if (old @best).is_fresh() { @best.is_fresh() }
+  claim if plan.is_plan_for(old @best.plan, orders, dishes) {
+    plan.is_plan_for(@best.plan, orders, dishes)
+  }
+
   if @is_spent() { return false }
   if not @tried.add(limits) { return true }
   made: Plan? = plan.make(orders, dishes, limits) catch Refusal { reason: :too_many_tasks, .. } {
