@@ -1,7 +1,6 @@
 // These tests run the real server on a simulated network, disk and clock.
 import json
 import tasks
-import time
 import server/access_test { Customer }
 import server/request_search
 import server/scenarios {
@@ -20,37 +19,19 @@ import ./samples {
   DrawnDay, DrawnKitchen, DrawnName, Few, Flavor, chapati, cooker_dal, dal, home_kitchen,
   labeled_kitchen, named, rice, salad, thirty_orders,
 }
+import ./scenes/helpers {
+  Weekday, ashas_tuesday, crash, follow_the_guide, is_ready_by, log_in, moment_in, new_cook,
+  on_tuesday, outlook_in, post_at, refusal_to_take_back, shown_to, sign_up, timetable_of, tuesday,
+  wait_until, with_server,
+}
 import ./spelling { Spelling }
 import ./task_view { TaskView }
-
-// Meera is the coordinator.
-fn with_server(scenario: fn()) {
-  coordinator = ["COORDINATOR_NAME=meera", "COORDINATOR_PASSWORD=meera password"]
-  scenarios.run(main, settings: coordinator, scenario)
-}
-
-fn sign_up(name: Str) -> TestClient {
-  as_user(name).with_login(anonymous().post("/join", "name={name}&password={name}+password", :form))
-}
-
-fn log_in(name: Str) -> TestClient {
-  as_user(name)
-    .with_login(anonymous().post("/login", "name={name}&password={name}+password", :form))
-}
-
-// Signs up a cook, who lists her kitchen.
-fn new_cook(name: Str) -> TestClient {
-  cook = sign_up(name)
-  expect cook.put("/kitchen", home_kitchen.replace("left", "{name}'s left")).status() == 200
-  cook
-}
 
 test "a cook's kitchen survives a crash" with scenarios {
   with_server(() => {
     expect sign_up("bina").get("/kitchen").status() == 404
     asha = new_cook("asha")
-    kill()
-    start([])
+    crash()
     expect asha.get("/kitchen").int_at("pots.1.ml") == 2000
   })
 }
@@ -199,9 +180,6 @@ test "nothing is heated in a bowl, and a prep step names no other kind" with sce
   })
 }
 
-// A scene begins on a Monday afternoon in Mumbai, and these orders are for the next morning.
-const ashas_tuesday = "/cooks/asha/days/2027-03-02"
-
 fn thirty_tins(pickup: Str = "10:00") -> Text {
   json.object().put("start", "07:00").put("pickup", pickup).put("orders", thirty_orders()).finish()
 }
@@ -218,7 +196,7 @@ test "the coordinator gives a cook her orders" with scenarios {
     asha = new_cook("asha")
     expect asha.put(ashas_tuesday, thirty_tins()).status() == 403
     expect meera.put(ashas_tuesday, thirty_tins("07:00")).text_at("field") == "pickup"
-    expect meera.put(ashas_tuesday, thirty_tins()).text_at("pickup") == "2027-03-02T10:00:00+05:30"
+    expect meera.put(ashas_tuesday, thirty_tins()).text_at("pickup") == on_tuesday("10:00:00")
     expect meera.get(ashas_tuesday).int_at("orders.size") == 30
     expect meera.delete(ashas_tuesday).status() == 204
     expect meera.get(ashas_tuesday).status() == 404
@@ -242,8 +220,6 @@ test "an order that can't be filled as it's written is refused" with scenarios {
   })
 }
 
-const tuesday = "/days/2027-03-02"
-
 // Returns the coordinator, and a cook who has thirty tins to fill on Tuesday.
 fn meera_and_asha(pickup: Str = "10:00") -> (TestClient, TestClient) {
   (meera, asha) = (coordinator_with_recipes(), new_cook("asha"))
@@ -259,7 +235,7 @@ test "a cook is offered her first task, with its amounts scaled" with scenarios 
     expect new_cook("bina").get(tuesday).status() == 404
 
     day = asha.get(tuesday)
-    expect day.text_at("next.start") == "2027-03-02T07:00:00+05:30"
+    expect day.text_at("next.start") == on_tuesday("07:00:00")
     expect day.text_at("next.text") == "Rinse the dal" and day.int_at("next.portions") == 15
     expect day.json_at("next.add") == `[{"name":"toor dal","amount":750.00,"unit":"g"}]`
 
@@ -282,40 +258,11 @@ test "the plan follows the kitchen, and says when that can't make a dish" with s
   })
 }
 
-// A scene's clock begins just after 14:30 in Mumbai.
-fn wait_for_tuesday_morning() { wait(16h + 29m) }
-
-fn moment_in(reply: Reply, path: Str) -> Moment {
-  time.parse(reply.text_at(path)) else panic("that's a time")
-}
-
-// Does each task when it's offered, and reports it when it's due. Returns the last reply.
-fn follow_the_guide(cook: TestClient) -> Reply {
-  var day = cook.get(tuesday)
-  loop {
-    has_next = day.body.contains(`"next":`)
-    is_busy = day.int_at("running.size") > 0
-    if not has_next and not is_busy { return day }
-
-    starts =
-      has_next and (not is_busy or moment_in(day, "next.start") < moment_in(day, "running.0.end"))
-    (task, action, due) = if starts {
-      ("next", "start", "start")
-    } else {
-      ("running.0", "done", "end")
-    }
-
-    wait(max(moment_in(day, "{task}.{due}") - Clock.now(), 0s))
-    day = cook.post("{tuesday}/tasks/{day.int_at("{task}.id")}/{action}", "")
-    expect day.status() == 200
-  }
-}
-
 test "a cook who follows the guide has her thirty tins ready when it said" with scenarios {
   with_server(() => {
     (_, asha) = meera_and_asha()
     promised = moment_in(asha.get(tuesday), "outlook.ready_at")
-    wait_for_tuesday_morning()
+    wait_until("06:59")
     day = follow_the_guide(asha)
     expect day.text_at("outlook.status") == "finished"
     expect moment_in(day, "outlook.ready_at") <= promised
@@ -413,7 +360,7 @@ test "the coordinator and the cook are warned the day before that the work won't
     with scenarios {
   with_server(() => {
     (meera, asha) = meera_and_asha()
-    expect asha.get(tuesday).text_at("outlook.ready_at") == "2027-03-02T08:25:20+05:30"
+    expect asha.get(tuesday).text_at("outlook.ready_at") == on_tuesday("08:25:20")
     expect asha.get(tuesday).text_at("outlook.status") == "on_time"
     expect meera.put(ashas_tuesday, thirty_tins("08:29")).text_at("status") == "tight"
     expect meera.put(ashas_tuesday, thirty_tins("08:25")).text_at("status") == "late"
@@ -428,19 +375,19 @@ test "the coordinator and the cook are warned the day before that the work won't
 test "a cook who reports nothing is warned as time runs out" with scenarios {
   with_server(() => {
     (_, asha) = meera_and_asha()
-    wait_for_tuesday_morning()
+    wait_until("06:59")
     expect asha.post("{rinse}/start", "").text_at("outlook.status") == "on_time"
     wait(2h)
     day = asha.get(tuesday)
     expect day.text_at("running.0.status") == "overdue" and day.text_at("outlook.status") == "late"
-    expect day.text_at("outlook.pickup") == "2027-03-02T10:00:00+05:30"
+    expect day.text_at("outlook.pickup") == on_tuesday("10:00:00")
   })
 }
 
 test "a reported delay brings the warning at once" with scenarios {
   with_server(() => {
     (_, asha) = meera_and_asha("09:44")
-    wait_for_tuesday_morning()
+    wait_until("06:59")
     expect asha.post("{rinse}/delay", `{"minutes":5}`).text_at("error") == "not_running"
     due = moment_in(asha.post("{rinse}/start", ""), "running.0.end")
     expect asha.post("{rinse}/delay", `{"minutes":0}`).status() == 400
@@ -455,15 +402,13 @@ test "a cook who is held up is offered nothing until she's back" with scenarios 
   with_server(() => {
     (_, asha) = meera_and_asha("09:44")
     day = asha.post("{tuesday}/delay", `{"minutes":90}`)
-    expect day.text_at("next.start") == "2027-03-02T08:30:00+05:30"
+    expect day.text_at("next.start") == on_tuesday("08:30:00")
     expect day.int_at("outlook.minutes_late") == 12
 
-    wait_for_tuesday_morning()
+    wait_until("06:59")
     expect asha.post("{rinse}/start", "").text_at("outlook.status") == "on_time"
   })
 }
-
-fn wait_until(local: Str) { wait(audit.moment("{local}:00+05:30") - Clock.now() + 1ms) }
 
 // Returns a cook who has one tin for Tuesday, with six portions of a dish that has these steps.
 fn asha_with_one_tin(steps: Str, pickup: Str) -> TestClient {
@@ -474,12 +419,6 @@ fn asha_with_one_tin(steps: Str, pickup: Str) -> TestClient {
   asha
 }
 
-// Returns the status, the minutes late, and when the tins will be ready.
-fn outlook_in(day: Reply) -> (Text, Int, Text) {
-  outlook = json.decode<DayView>(day.body).outlook
-  (outlook.status.name, outlook.minutes_late, outlook.ready_at)
-}
-
 const pick_over_and_boil = `
   {"text":"Pick over","work":"prep","minutes":5},{"text":"Boil","work":"simmer","minutes":90}
   `
@@ -487,28 +426,28 @@ const pick_over_and_boil = `
 test "work done the evening before doesn't hide a late morning" with scenarios {
   with_server(() => {
     asha = asha_with_one_tin(pick_over_and_boil, "08:00")
-    wait_until("2027-03-01T20:00")
+    wait_until("20:00", on: :monday)
     expect asha.post("{tuesday}/tasks/0/start", "").status() == 200
-    wait_until("2027-03-01T20:05")
+    wait_until("20:05", on: :monday)
     evening = asha.post("{tuesday}/tasks/0/done", "")
-    expect outlook_in(evening) == ("late", 32, "2027-03-02T08:32:00+05:30")
+    expect outlook_in(evening) == ("late", 32, on_tuesday("08:32:00"))
     expect evening.text_at("next.text") == "Boil"
-    expect evening.text_at("next.start") == "2027-03-02T07:00:00+05:30"
+    expect evening.text_at("next.start") == on_tuesday("07:00:00")
 
-    wait_until("2027-03-02T06:00")
+    wait_until("06:00")
     morning = asha.post("{tuesday}/tasks/1/start", "")
-    expect outlook_in(morning) == ("on_time", 0, "2027-03-02T07:32:00+05:30")
+    expect outlook_in(morning) == ("on_time", 0, on_tuesday("07:32:00"))
   })
 }
 
 test "she goes straight on once she reports a task after midnight in Mumbai" with scenarios {
-  (done, next) = each(("01T23:59", "02T07:00"), ("02T00:00", "02T00:00"))
+  (weekday, done, next) =
+    each((Weekday.monday, "23:59", "07:00:00"), (Weekday.tuesday, "00:00", "00:00:00"))
   with_server(() => {
     asha = asha_with_one_tin(pick_over_and_boil, "08:00")
     expect asha.post("{tuesday}/tasks/0/start", "").status() == 200
-    wait_until("2027-03-{done}")
-    expect asha.post("{tuesday}/tasks/0/done", "").text_at("next.start")
-      == "2027-03-{next}:00+05:30"
+    wait_until(done, on: weekday)
+    expect asha.post("{tuesday}/tasks/0/done", "").text_at("next.start") == on_tuesday(next)
   })
 }
 
@@ -518,11 +457,11 @@ test "her own delay holds up the task in her hands, and not a pot that's simmeri
   with_server(() => {
     asha =
       asha_with_one_tin(`{"text":"Roll","work":"WORK","minutes":20}`.replace("WORK", work), "07:40")
-    wait_until("2027-03-02T07:00")
+    wait_until("07:00")
     expect asha.post("{tuesday}/tasks/0/start", "").status() == 200
     day = asha.post("{tuesday}/delay", `{"minutes":30}`)
-    expect day.text_at("running.0.end") == "2027-03-02T{end}:00+05:30"
-    expect outlook_in(day) == (status, minutes_late, "2027-03-02T{ready_at}:00+05:30")
+    expect day.text_at("running.0.end") == on_tuesday("{end}:00")
+    expect outlook_in(day) == (status, minutes_late, on_tuesday("{ready_at}:00"))
   })
 }
 
@@ -530,23 +469,23 @@ test "a delay the evening before is the morning's, unless she has a task in her 
     with scenarios {
   with_server(() => {
     asha = asha_with_one_tin(pick_over_and_boil, "10:00")
-    wait_until("2027-03-01T20:00")
+    wait_until("20:00", on: :monday)
     expect asha.post("{tuesday}/tasks/0/start", "").status() == 200
     busy = asha.post("{tuesday}/delay", `{"minutes":30}`)
     expect busy.text_at("running.0.end") == "2027-03-01T20:35:00+05:30"
-    expect busy.text_at("next.start") == "2027-03-02T07:00:00+05:30"
+    expect busy.text_at("next.start") == on_tuesday("07:00:00")
 
-    wait_until("2027-03-01T20:35")
+    wait_until("20:35", on: :monday)
     expect asha.post("{tuesday}/tasks/0/done", "").status() == 200
     idle = asha.post("{tuesday}/delay", `{"minutes":30}`)
-    expect idle.text_at("next.start") == "2027-03-02T07:30:00+05:30"
+    expect idle.text_at("next.start") == on_tuesday("07:30:00")
   })
 }
 
 test "a task never ends before it began, even if the clock is set back" with scenarios {
   with_server(() => {
     (_, asha) = meera_and_asha()
-    wait_for_tuesday_morning()
+    wait_until("06:59")
     began = moment_in(asha.post("{rinse}/start", ""), "running.0.start")
     move_clock(-1h)
     expect moment_in(asha.post("{rinse}/done", ""), "next.start") == began
@@ -821,8 +760,7 @@ test "a Marathi ingredient keeps its joiner, and is left out with it or without"
     orders = "{plain},{names.map(name => without.replace(`"it"`, json.quote(name))).join(",")}"
     expect meera.put(ashas_tuesday, day_with(orders)).status() == 200
     expect asha.post("{tuesday}/tasks/0/start", "").status() == 200
-    kill()
-    start([])
+    crash()
 
     expect meera.get("/recipes/salad").body == saved.body
     day = asha.get("{tuesday}/tasks")
@@ -934,7 +872,7 @@ test "a recipe can't gain garlic paste while it's ordered without garlic" with s
     expect meera.get("/recipes/dal").body == recipe_with(["garlic"])
     expect meera.put("/recipes/dal", recipe_with(["garlic", "cumin"])).status() == 200
 
-    wait_until("2027-03-02T23:59")
+    wait_until("23:59")
     expect meera.put("/recipes/dal", with_paste).status() == 409
     wait(1m)
     expect meera.put("/recipes/dal", with_paste).status() == 200
@@ -989,7 +927,7 @@ test "a stored order with a similar ingredient is still cooked" with scenarios {
     later = order.replace("10:00", "11:00")
     expect meera.put(ashas_tuesday, later).text_at("error") == "similar_ingredient"
     expect asha.post("{tuesday}/tasks/0/start", "").status() == 200
-    expect meera.put(ashas_tuesday, later).text_at("pickup") == "2027-03-02T11:00:00+05:30"
+    expect meera.put(ashas_tuesday, later).text_at("pickup") == on_tuesday("11:00:00")
   })
 }
 
@@ -1067,14 +1005,6 @@ fn meera_and_asha_with(kitchen: Str) -> (TestClient, TestClient) {
 
 fn one_tin(portions: Str) -> Text { day_with(`{"customer":"Ravi","portions":` + portions + "}") }
 
-// Has a line for each task, with its times, its portions, its pot and its first word.
-fn timetable_of(cook: TestClient) -> List<Text> {
-  shown_to(cook).tasks.map(task => {
-    times = "{task.start[11..19]} to {task.end[11..19]}"
-    "{times}, {task.portions} {task.dish} in {task.pot else "no pot"}: {task.text.cut(' ').0}"
-  })
-}
-
 test "dal is simmered in the cooker, emptied out, and stirred in the patila" with scenarios {
   with_server(() => {
     (meera, asha) = meera_and_asha_with(labeled_kitchen)
@@ -1116,7 +1046,7 @@ test "each batch fits the cooker, and waits until that has been emptied" with sc
   with_server(() => {
     (meera, asha) = meera_and_asha_with(labeled_kitchen)
     outlook = meera.put(ashas_tuesday, one_tin(`{"dal":20}`))
-    expect outlook.text_at("ready_at") == "2027-03-02T08:10:40+05:30"
+    expect outlook.text_at("ready_at") == on_tuesday("08:10:40")
     expect timetable_of(asha).filter(line => line.ends_with("Simmer")) == [
       "07:00:00 to 07:20:00, 10 dal in cooker: Simmer",
       "07:32:00 to 07:52:00, 10 dal in cooker: Simmer",
@@ -1138,13 +1068,13 @@ test "an emptying is delayed and held up like other work by hand" with scenarios
   with_server(() => {
     (meera, asha) = meera_and_asha_with(labeled_kitchen)
     expect meera.put(ashas_tuesday, one_tin(`{"dal":20}`)).status() == 200
-    wait_until("2027-03-02T07:30")
+    wait_until("07:30")
     for report in ["0/start", "0/done", "1/start", "1/done", "2/start"] {
       expect asha.post("{tuesday}/tasks/{report}", "").status() == 200
     }
 
     delayed = asha.post("{tuesday}/tasks/2/delay", `{"minutes":3}`)
-    expect delayed.text_at("running.0.end") == "2027-03-02T07:35:00+05:30"
+    expect delayed.text_at("running.0.end") == on_tuesday("07:35:00")
     expect asha.post("{tuesday}/delay", `{"minutes":10}`).status() == 200
     lines = timetable_of(asha)
     expect lines.has("07:30:00 to 07:45:00, 10 dal in cooker: Empty")
@@ -1278,33 +1208,11 @@ fn simmering_dal(portions: Str = `{"dal":6}`, pickup: Str = "10:00") -> (TestCli
   (meera, asha)
 }
 
-fn on_tuesday(time_of_day: Str) -> Text { "2027-03-02T{time_of_day}+05:30" }
-
-fn wait_on_tuesday(time_of_day: Str) {
-  wait(max(audit.moment(on_tuesday("{time_of_day}:00")) - Clock.now() + 1ms, 0s))
-}
-
-fn post_at(time_of_day: Str, cook: TestClient, path: Str, body: Str = "") -> Reply {
-  wait_on_tuesday(time_of_day)
-  reply = cook.post(path, body)
-  expect reply.status() == 200
-  reply
-}
-
 fn take_back_at(time_of_day: Str, cook: TestClient, task: Str) -> Reply {
-  wait_on_tuesday(time_of_day)
+  wait_until(time_of_day)
   reply = cook.delete("{task}/done")
   expect reply.status() == 200 and reply.body == cook.get(tuesday).body
   reply
-}
-
-// Tries to take back a "done", and returns the code of a refusal that has changed nothing.
-fn refusal_to_take_back(cook: TestClient, task: Str) -> Text {
-  before = stored_rows("days")
-  refused = cook.delete("{task}/done")
-  expect refused.status() == 409 and refused.text_at("message") != ""
-  expect stored_rows("days") == before
-  refused.text_at("error")
 }
 
 fn times_of(cook: TestClient, id: Int) -> Text {
@@ -1334,8 +1242,7 @@ test "a task that's taken back has its delays, even after a restart" with scenar
     (meera, asha) = simmering_dal(pickup: "07:30")
     _ = post_at("07:02", asha, "{dal_simmer}/delay", `{"minutes":10}`)
     expect post_at("07:05", asha, "{dal_simmer}/done").text_at("outlook.status") == "on_time"
-    kill()
-    start([])
+    crash()
 
     expect take_back_at("07:06", asha, dal_simmer).text_at("running.0.end")
       == on_tuesday("07:30:00")
@@ -1343,8 +1250,7 @@ test "a task that's taken back has its delays, even after a restart" with scenar
       day = asha.get(tuesday)
       expect outlook_in(day) == ("late", 6, on_tuesday("07:36:00"))
       expect meera.get("/overview/2027-03-02").json_at("cooks.0.outlook") == day.json_at("outlook")
-      kill()
-      start([])
+      crash()
     }
 
     // It can be delayed, done and taken back again.
@@ -1712,26 +1618,16 @@ fn three_dishes_on() -> (TestClient, Text, Text) {
   (asha, "{tuesday}/tasks/{running[0].id}", "{tuesday}/tasks/{running[1].id}")
 }
 
-fn is_ready_by(day: Reply, time_of_day: Str) -> Bool {
-  moment_in(day, "outlook.ready_at") <= audit.moment(on_tuesday(time_of_day))
-}
-
 test "finishing the dal a minute early doesn't make her late" with scenarios {
   restarts = each(false, true)
   with_server(() => {
     (asha, simmer, _) = three_dishes_on()
-    wait_on_tuesday("07:05")
-    if restarts {
-      kill()
-      start([])
-    }
+    wait_until("07:05")
+    if restarts { crash() }
 
     day = post_at("07:09", asha, "{simmer}/done")
     expect day.text_at("outlook.status") == "on_time" and is_ready_by(day, "07:44:30")
-    if restarts {
-      kill()
-      start([])
-    }
+    if restarts { crash() }
 
     expect is_ready_by(follow_the_guide(asha), "07:44:30")
   })
@@ -1775,14 +1671,6 @@ fn next_second() -> Moment {
   now = Clock.now().round_down(1s) + 1s
   wait(now - Clock.now() + 1ms)  // A wait is rounded down to a millisecond.
   now
-}
-
-fn shown_to(cook: TestClient) -> Shown {
-  Shown {
-    day: json.decode<DayView>(cook.get(tuesday).body),
-    tasks: json.decode<Timetable>(cook.get("{tuesday}/tasks").body).tasks,
-    list: json.decode<FillingList>(cook.get("{tuesday}/tins").body),
-  }
 }
 
 // Returns false if it's refused, as it may be unless it was offered.
@@ -1878,10 +1766,7 @@ fn Told.make_move(edit self, cook: TestClient, move: Move, shown: Shown) {
       expect cook.delete("{tuesday}/progress").status() == 204
       (@reports, @goes_straight_on, @away_until) = (Map(), false, none)
     }
-    :crash => {
-      kill()
-      start([])
-    }
+    :crash => { crash() }
   }
 }
 
@@ -1897,7 +1782,7 @@ fn enter_tuesday(
   kitchen: DrawnKitchen,
   hours: Few,
 ) -> Told {
-  seven = audit.moment("2027-03-02T07:00:00+05:30")
+  seven = audit.moment(on_tuesday("07:00:00"))
   told = Told {
     kitchen: kitchen.kitchen(),
     dishes: day.dishes(),

@@ -1,0 +1,124 @@
+// What the scenes share. A scene runs the real server on a simulated network, disk and clock.
+// It begins on a Monday, just after 14:30 in Mumbai, and most have orders for the next morning.
+import json
+import time
+import server/scenarios { Reply, TestClient, anonymous, as_user, kill, start, stored_rows, wait }
+import ../audit { Shown, Timetable }
+import ../day_view { DayView }
+import ../filling_list { FillingList }
+import ../main
+import ../samples { home_kitchen }
+
+// Tuesday's path, for the cook and for the coordinator.
+pub const tuesday = "/days/2027-03-02"
+pub const ashas_tuesday = "/cooks/asha{tuesday}"
+
+// Meera is the coordinator.
+pub fn with_server(scenario: fn()) {
+  coordinator = ["COORDINATOR_NAME=meera", "COORDINATOR_PASSWORD=meera password"]
+  scenarios.run(main.main, settings: coordinator, scenario)
+}
+
+pub fn sign_up(name: Str) -> TestClient {
+  as_user(name).with_login(anonymous().post("/join", "name={name}&password={name}+password", :form))
+}
+
+pub fn log_in(name: Str) -> TestClient {
+  as_user(name)
+    .with_login(anonymous().post("/login", "name={name}&password={name}+password", :form))
+}
+
+// Signs up a cook, who lists her kitchen.
+pub fn new_cook(name: Str) -> TestClient {
+  cook = sign_up(name)
+  expect cook.put("/kitchen", home_kitchen.replace("left", "{name}'s left")).status() == 200
+  cook
+}
+
+// Kills the server, and starts it again.
+pub fn crash() {
+  kill()
+  start([])
+}
+
+pub table Weekday | date: Str {
+  monday          | "2027-03-01"
+  tuesday         | "2027-03-02"
+}
+
+// Moves the clock on to a time such as "07:00" in Mumbai, unless that has passed.
+pub fn wait_until(time_of_day: Str, on: Weekday = :tuesday) {
+  left = audit.moment("{on.date}T{time_of_day}:00+05:30") - Clock.now()
+  wait(max(left + 1ms, 0s))  // A wait is rounded down to a millisecond.
+}
+
+// Writes a time such as "07:00:00" as a reply does.
+pub fn on_tuesday(time_of_day: Str) -> Text { "2027-03-02T{time_of_day}+05:30" }
+
+pub fn post_at(time_of_day: Str, cook: TestClient, path: Str, body: Str = "") -> Reply {
+  wait_until(time_of_day)
+  reply = cook.post(path, body)
+  expect reply.status() == 200
+  reply
+}
+
+// Does each task when it's offered, and reports it when it's due. Returns the last reply.
+pub fn follow_the_guide(cook: TestClient) -> Reply {
+  var day = cook.get(tuesday)
+  loop {
+    has_next = day.body.contains(`"next":`)
+    is_busy = day.int_at("running.size") > 0
+    if not has_next and not is_busy { return day }
+
+    starts =
+      has_next and (not is_busy or moment_in(day, "next.start") < moment_in(day, "running.0.end"))
+    (task, action, due) = if starts {
+      ("next", "start", "start")
+    } else {
+      ("running.0", "done", "end")
+    }
+
+    wait(max(moment_in(day, "{task}.{due}") - Clock.now(), 0s))
+    day = cook.post("{tuesday}/tasks/{day.int_at("{task}.id")}/{action}", "")
+    expect day.status() == 200
+  }
+}
+
+// Tries to take back a "done", and returns the code of a refusal that has changed nothing.
+pub fn refusal_to_take_back(cook: TestClient, task: Str) -> Text {
+  before = stored_rows("days")
+  refused = cook.delete("{task}/done")
+  expect refused.status() == 409 and refused.text_at("message") != ""
+  expect stored_rows("days") == before
+  refused.text_at("error")
+}
+
+pub fn moment_in(reply: Reply, path: Str) -> Moment {
+  time.parse(reply.text_at(path)) else panic("that's a time")
+}
+
+// Returns the status, the minutes late, and when the tins will be ready.
+pub fn outlook_in(day: Reply) -> (Text, Int, Text) {
+  outlook = json.decode<DayView>(day.body).outlook
+  (outlook.status.name, outlook.minutes_late, outlook.ready_at)
+}
+
+pub fn is_ready_by(day: Reply, time_of_day: Str) -> Bool {
+  moment_in(day, "outlook.ready_at") <= audit.moment(on_tuesday(time_of_day))
+}
+
+pub fn shown_to(cook: TestClient) -> Shown {
+  Shown {
+    day: json.decode<DayView>(cook.get(tuesday).body),
+    tasks: json.decode<Timetable>(cook.get("{tuesday}/tasks").body).tasks,
+    list: json.decode<FillingList>(cook.get("{tuesday}/tins").body),
+  }
+}
+
+// Has a line for each task, with its times, its portions, its pot and its first word.
+pub fn timetable_of(cook: TestClient) -> List<Text> {
+  shown_to(cook).tasks.map(task => {
+    times = "{task.start[11..19]} to {task.end[11..19]}"
+    "{times}, {task.portions} {task.dish} in {task.pot else "no pot"}: {task.text.cut(' ').0}"
+  })
+}
