@@ -14,15 +14,15 @@ import ./filling_list { FillingList }
 import ./kitchen { Kitchen, Pot }
 import ./name { Name }
 import ./order { Dish, Order, PortionCount }
-import ./recipe { Ingredient, Recipe, Step }
+import ./recipe { Ingredient, Recipe, Step, Work }
 import ./samples {
   DrawnDay, DrawnKitchen, DrawnName, Few, Flavor, chapati, cooker_dal, dal, home_kitchen,
   labeled_kitchen, named, rice, salad, thirty_orders,
 }
 import ./scenes/helpers {
-  Weekday, ashas_tuesday, crash, follow_the_guide, is_ready_by, log_in, moment_in, new_cook,
-  on_tuesday, outlook_in, post_at, refusal_to_take_back, shown_to, sign_up, timetable_of, tuesday,
-  wait_until, with_server,
+  Weekday, recipe_of, step_of, ashas_tuesday, crash, follow_the_guide, is_ready_by, log_in,
+  moment_in, new_cook, on_tuesday, outlook_in, post_at, refusal_to_take_back, shown_to, sign_up,
+  timetable_of, tuesday, wait_until, with_server,
 }
 import ./spelling { Spelling }
 import ./task_view { TaskView }
@@ -147,8 +147,6 @@ test "a recipe that makes no sense is refused" with scenarios {
   })
 }
 
-fn recipe_of(steps: Str) -> Text { `{"serves":6,"ml_per_portion":200,"steps":[` + steps + "]}" }
-
 test "a recipe reads back with the kinds that were given" with scenarios {
   with_server(() => {
     meera = log_in("meera")
@@ -161,22 +159,25 @@ test "a recipe reads back with the kinds that were given" with scenarios {
 test "nothing is heated in a bowl, and a prep step names no other kind" with scenarios {
   with_server(() => {
     meera = log_in("meera")
-    mix = `{"text":"Mix","work":"mix","minutes":1,"pot_kind":"bowl"}`
-    for second in [
-      `{"text":"Roll","work":"prep","minutes":1,"pot_kind":"tawa"}`,
-      `{"text":"Roll","work":"prep","minutes":1,"pot_kind":"pot"}`,
-      `{"text":"Fry","work":"stir","minutes":1,"pot_kind":" Bowl"}`,
-      `{"text":"Fry","work":"stir","minutes":1}`,
-      `{"text":"Boil","work":"simmer","minutes":1}`,
-      `{"text":"Boil","work":"simmer","minutes":1,"pot_kind":" "}`,
+    mix = step_of("Mix", :mix, 1, pot_kind: "bowl")
+    valid = recipe_of([mix, step_of("Boil", :simmer, 1, pot_kind: "pot")])
+    fried = recipe_of([mix, step_of("Fry", :stir, 1, pot_kind: "pot")])
+    for invalid in [
+      recipe_of([mix, step_of("Roll", :prep, 1, pot_kind: "tawa")]),
+      recipe_of([mix, step_of("Roll", :prep, 1, pot_kind: "pot")]),
+      recipe_of([mix, step_of("Fry", :stir, 1)]),
+      recipe_of([mix, step_of("Boil", :simmer, 1)]),
+
+      // A Step can't hold these two kinds as they're typed.
+      fried.replace(`"pot"`, `" Bowl"`),
+      valid.replace(`"pot"`, `" "`),
     ] {
-      refused = meera.put("/recipes/kadhi", recipe_of("{mix},{second}"))
+      refused = meera.put("/recipes/kadhi", invalid)
       expect refused.status() == 400 and refused.text_at("field") == "steps[1].pot_kind"
     }
 
     expect meera.get("/recipes/kadhi").status() == 404
-    boil = `{"text":"Boil","work":"simmer","minutes":1,"pot_kind":"pot"}`
-    expect meera.put("/recipes/kadhi", recipe_of("{mix},{boil}")).status() == 200
+    expect meera.put("/recipes/kadhi", valid).status() == 200
   })
 }
 
@@ -340,8 +341,7 @@ test "two days can't use the kitchen at once" with scenarios {
 test "a day is late if another has the kitchen until after its pickup" with scenarios {
   with_server(() => {
     (meera, asha) = meera_and_asha()
-    chana =
-      `{"serves":1,"ml_per_portion":200,"steps":[{"text":"Soak","work":"rest","minutes":1200}]}`
+    chana = recipe_of([step_of("Soak", :rest, 1_200)])
     expect meera.put("/recipes/chana", chana).status() == 200
     order = day_with(`{"customer":"Ravi","portions":{"chana":1}}`)
     expect meera.put("/cooks/asha/days/2027-03-03", order).status() == 200
@@ -411,7 +411,7 @@ test "a cook who is held up is offered nothing until she's back" with scenarios 
 }
 
 // Returns a cook who has one tin for Tuesday, with six portions of a dish that has these steps.
-fn asha_with_one_tin(steps: Str, pickup: Str) -> TestClient {
+fn asha_with_one_tin(steps: [Step], pickup: Str) -> TestClient {
   (meera, asha) = (log_in("meera"), new_cook("asha"))
   expect meera.put("/recipes/lunch", recipe_of(steps)).status() == 200
   order = day_with(`{"customer":"Ravi","portions":{"lunch":6}}`)
@@ -419,9 +419,7 @@ fn asha_with_one_tin(steps: Str, pickup: Str) -> TestClient {
   asha
 }
 
-const pick_over_and_boil = `
-  {"text":"Pick over","work":"prep","minutes":5},{"text":"Boil","work":"simmer","minutes":90}
-  `
+const pick_over_and_boil = [step_of("Pick over", :prep, 5), step_of("Boil", :simmer, 90)]
 
 test "work done the evening before doesn't hide a late morning" with scenarios {
   with_server(() => {
@@ -453,10 +451,9 @@ test "she goes straight on once she reports a task after midnight in Mumbai" wit
 
 test "her own delay holds up the task in her hands, and not a pot that's simmering" with scenarios {
   (work, end, status, minutes_late, ready_at) =
-    each(("stir", "07:50", "late", 12, "07:52"), ("simmer", "07:20", "tight", 0, "07:32"))
+    each((Work.stir, "07:50", "late", 12, "07:52"), (Work.simmer, "07:20", "tight", 0, "07:32"))
   with_server(() => {
-    asha =
-      asha_with_one_tin(`{"text":"Roll","work":"WORK","minutes":20}`.replace("WORK", work), "07:40")
+    asha = asha_with_one_tin([step_of("Roll", work, 20)], "07:40")
     wait_until("07:00")
     expect asha.post("{tuesday}/tasks/0/start", "").status() == 200
     day = asha.post("{tuesday}/delay", `{"minutes":30}`)
@@ -769,15 +766,9 @@ test "a Marathi ingredient keeps its joiner, and is left out with it or without"
   })
 }
 
-// A recipe of one step, all of whose ingredients are optional.
-fn recipe_with(names: [Text]) -> Text {
-  adds = names.map(name => Ingredient { name: Spelling(named(name)), amount: 1, unit: "g" })
-  json.encode(Recipe {
-    serves: 1,
-    ml_per_portion: 200,
-    optional: adds.map(ingredient => ingredient.name.key),
-    steps: [Step { text: "Fry the garlic", work: :stir, minutes: 5, adds }],
-  })
+// Saves a recipe of one step, which adds these ingredients.
+fn put_ingredients(meera: TestClient, dish: Str, names: [Text]) -> Reply {
+  meera.put("/recipes/{dish}", recipe_of([step_of("Fry", :stir, 5, adds: names)]))
 }
 
 fn leelas_tin(dishes: [Text], without: [Text]) -> Text {
@@ -791,8 +782,8 @@ fn leelas_tin(dishes: [Text], without: [Text]) -> Text {
 test "a tin that's ordered without onion doesn't get onions" with scenarios {
   with_server(() => {
     (meera, asha) = (log_in("meera"), new_cook("asha"))
-    expect meera.put("/recipes/salad", recipe_with(["onion"])).status() == 200
-    expect meera.put("/recipes/dal", recipe_with(["onions"])).status() == 200
+    expect put_ingredients(meera, "salad", ["onion"]).status() == 200
+    expect put_ingredients(meera, "dal", ["onions"]).status() == 200
 
     refused = meera.put(ashas_tuesday, day_with(leelas_tin(["salad", "dal"], ["onion"])))
     expect refused.status() == 409 and refused.text_at("error") == "similar_ingredient"
@@ -809,9 +800,9 @@ test "a tin that's ordered without onion doesn't get onions" with scenarios {
 test "punctuation doesn't hide an onion from an order" with scenarios {
   with_server(() => {
     (meera, asha) = (log_in("meera"), new_cook("asha"))
-    expect meera.put("/recipes/salad", recipe_with(["onion"])).status() == 200
+    expect put_ingredients(meera, "salad", ["onion"]).status() == 200
     for hidden in ["onion, sliced", "ginger/onion paste", "masala (onion)", "ginger+onion"] {
-      expect meera.put("/recipes/dal", recipe_with([hidden])).status() == 200
+      expect put_ingredients(meera, "dal", [hidden]).status() == 200
       refused = meera.put(ashas_tuesday, day_with(leelas_tin(["salad", "dal"], ["onion"])))
       expect refused.status() == 409 and refused.text_at("error") == "similar_ingredient"
 
@@ -827,29 +818,29 @@ test "punctuation doesn't hide an onion in a changed recipe, and a vowel sign sp
     with scenarios {
   with_server(() => {
     (meera, _) = (log_in("meera"), new_cook("asha"))
-    expect meera.put("/recipes/salad", recipe_with(["कांदा"])).status() == 200
-    expect meera.put("/recipes/dal", recipe_with([])).status() == 200
+    expect put_ingredients(meera, "salad", ["कांदा"]).status() == 200
+    expect put_ingredients(meera, "dal", []).status() == 200
     order = day_with(leelas_tin(["salad", "dal"], ["कांदा"]))
     expect meera.put(ashas_tuesday, order).status() == 200
 
-    refused = meera.put("/recipes/dal", recipe_with(["कांदा, चिरलेला"]))
+    refused = put_ingredients(meera, "dal", ["कांदा, चिरलेला"])
     expect refused.status() == 409 and refused.text_at("error") == "similar_ingredient"
-    expect meera.put("/recipes/dal", recipe_with(["कंद"])).status() == 200
+    expect put_ingredients(meera, "dal", ["कंद"]).status() == 200
   })
 }
 
 test "an order is refused for whole words and their plurals" with scenarios {
   with_server(() => {
     (meera, _) = (log_in("meera"), new_cook("asha"))
-    known = recipe_with(["garlic", "tomatoes", "egg", "green chilli"])
-    expect meera.put("/recipes/bhurji", known).status() == 200
+    known = put_ingredients(meera, "bhurji", ["garlic", "tomatoes", "egg", "green chilli"])
+    expect known.status() == 200
     for (without, ingredient, status) in [
       ("garlic", "ginger-garlic paste", 409),
       ("tomatoes", "tomato", 409),
       ("egg", "eggplant", 200),
       ("green chilli", "red chilli", 200),
     ] {
-      expect meera.put("/recipes/sabzi", recipe_with([ingredient])).status() == 200
+      expect put_ingredients(meera, "sabzi", [ingredient]).status() == 200
       expect meera.put(ashas_tuesday, day_with(leelas_tin(["sabzi"], [without]))).status() == status
     }
   })
@@ -859,30 +850,30 @@ test "a recipe can't gain garlic paste while it's ordered without garlic" with s
   has_begun = each(false, true)
   with_server(() => {
     (meera, asha) = (log_in("meera"), new_cook("asha"))
-    expect meera.put("/recipes/dal", recipe_with(["garlic"])).status() == 200
+    with_garlic = recipe_of([step_of("Fry", :stir, 5, adds: ["garlic"])])
+    expect meera.put("/recipes/dal", with_garlic).status() == 200
     expect meera.put(ashas_tuesday, day_with(leelas_tin(["dal"], ["garlic"]))).status() == 200
     if has_begun {
       expect asha.post("{tuesday}/tasks/0/start", "").status() == 200
     }
 
-    with_paste = recipe_with(["garlic", "garlic paste"])
-    refused = meera.put("/recipes/dal", with_paste)
+    refused = put_ingredients(meera, "dal", ["garlic", "garlic paste"])
     expect refused.status() == 409 and refused.text_at("error") == "similar_ingredient"
     expect refused.contains("Leela ordered dal without garlic, and would get garlic paste.")
-    expect meera.get("/recipes/dal").body == recipe_with(["garlic"])
-    expect meera.put("/recipes/dal", recipe_with(["garlic", "cumin"])).status() == 200
+    expect meera.get("/recipes/dal").body == with_garlic
+    expect put_ingredients(meera, "dal", ["garlic", "cumin"]).status() == 200
 
     wait_until("23:59")
-    expect meera.put("/recipes/dal", with_paste).status() == 409
+    expect put_ingredients(meera, "dal", ["garlic", "garlic paste"]).status() == 409
     wait(1m)
-    expect meera.put("/recipes/dal", with_paste).status() == 200
+    expect put_ingredients(meera, "dal", ["garlic", "garlic paste"]).status() == 200
   })
 }
 
 test "every other refusal comes before one for a similar ingredient" with scenarios {
   with_server(() => {
     (meera, asha) = (coordinator_with_recipes(), sign_up("asha"))
-    expect meera.put("/recipes/sabzi", recipe_with(["onions"])).status() == 200
+    expect put_ingredients(meera, "sabzi", ["onions"]).status() == 200
     similar = leelas_tin(["sabzi"], ["onion"])
     expect meera.put(ashas_tuesday, day_with(similar)).text_at("error") == "no_kitchen"
     expect asha.put("/kitchen", home_kitchen).status() == 200
@@ -914,16 +905,16 @@ test "a stored order with a similar ingredient is still cooked" with scenarios {
   with_server(() => {
     (meera, asha) = (log_in("meera"), new_cook("asha"))
     order = day_with(leelas_tin(["dal"], ["onion"]))
-    expect meera.put("/recipes/dal", recipe_with(["onion"])).status() == 200
+    expect put_ingredients(meera, "dal", ["onion"]).status() == 200
     expect meera.put(ashas_tuesday, order).status() == 200
 
     // An older build could store this. Now it takes a clock that's set back.
     wait(48h)
-    expect meera.put("/recipes/dal", recipe_with(["onion", "onions"])).status() == 200
+    expect put_ingredients(meera, "dal", ["onion", "onions"]).status() == 200
     move_clock(-48h)
 
-    expect meera.put("/recipes/dal", recipe_with(["onion", "onions", "cumin"])).status() == 200
-    expect meera.put("/recipes/dal", recipe_with(["onion", "onions", "red onion"])).status() == 409
+    expect put_ingredients(meera, "dal", ["onion", "onions", "cumin"]).status() == 200
+    expect put_ingredients(meera, "dal", ["onion", "onions", "red onion"]).status() == 409
     later = order.replace("10:00", "11:00")
     expect meera.put(ashas_tuesday, later).text_at("error") == "similar_ingredient"
     expect asha.post("{tuesday}/tasks/0/start", "").status() == 200
@@ -934,7 +925,8 @@ test "a stored order with a similar ingredient is still cooked" with scenarios {
 test "a task's text begins with what to leave out, wherever it's shown" with scenarios {
   with_server(() => {
     (meera, asha) = (log_in("meera"), new_cook("asha"))
-    expect meera.put("/recipes/dal", recipe_with(["ghee", "garlic", "chilli"])).status() == 200
+    fry = step_of("Fry the garlic", :stir, 5, adds: ["ghee", "garlic", "chilli"])
+    expect meera.put("/recipes/dal", recipe_of([fry])).status() == 200
     ravi = `{"customer":"Ravi","portions":{"dal":1}}`
     leela = leelas_tin(["dal"], ["chilli", "garlic"])
     expect meera.put(ashas_tuesday, day_with("{ravi},{leela}")).status() == 200
@@ -979,23 +971,30 @@ test "the coordinator can find a cook whose name is an email address" with scena
   })
 }
 
-fn simmer_in(pot_kind: Str, minutes: Int) -> Text {
-  step = json.object().put("text", "Simmer").put("work", "simmer")
-  step.put("minutes", minutes).put("pot_kind", pot_kind).finish()
-}
-
 // Returns the coordinator, whose recipes name kinds, and a cook with this kitchen.
 fn meera_and_asha_with(kitchen: Str) -> (TestClient, TestClient) {
   (meera, asha) = (log_in("meera"), sign_up("asha"))
   expect asha.put("/kitchen", kitchen).status() == 200
-  boil = recipe_of(`{"text":"Boil","work":"simmer","minutes":18}`)
+  boil = recipe_of([step_of("Boil", :simmer, 18)])
   for (dish, recipe) in [
     ("dal", Text(cooker_dal)),
     ("chapati", Text(chapati)),
     ("rice", boil),
     ("kheer", boil),
-    ("chana", recipe_of("{simmer_in("pressure cooker", 10)},{simmer_in("kadai", 5)}")),
-    ("korma", recipe_of("{simmer_in("kadai", 10)},{simmer_in("pressure cooker", 5)}")),
+    (
+      "chana",
+      recipe_of([
+        step_of("Simmer", :simmer, 10, pot_kind: "pressure cooker"),
+        step_of("Simmer", :simmer, 5, pot_kind: "kadai"),
+      ]),
+    ),
+    (
+      "korma",
+      recipe_of([
+        step_of("Simmer", :simmer, 10, pot_kind: "kadai"),
+        step_of("Simmer", :simmer, 5, pot_kind: "pressure cooker"),
+      ]),
+    ),
   ] {
     expect meera.put("/recipes/{dish}", recipe).status() == 200
   }
@@ -1201,7 +1200,7 @@ fn simmering_dal(portions: Str = `{"dal":6}`, pickup: Str = "10:00") -> (TestCli
   (meera, asha) = meera_and_asha_with(`
     {"burners":["left","right"],"pots":[{"name":"small","ml":3000},{"name":"big","ml":4000}]}
     `)
-  steps = `{"text":"Simmer","work":"simmer","minutes":20},{"text":"Stir","work":"stir","minutes":4}`
+  steps = [step_of("Simmer", :simmer, 20), step_of("Stir", :stir, 4)]
   expect meera.put("/recipes/dal", recipe_of(steps)).status() == 200
   expect meera.put(ashas_tuesday, one_tin(portions).replace("10:00", pickup)).status() == 200
   _ = post_at("07:00", asha, "{dal_simmer}/start")
@@ -1356,7 +1355,7 @@ test "work by hand that's taken back while she's away has her delay, and has it 
     with scenarios {
   reports = each(["tasks/0/done", "delay"], ["delay", "tasks/0/done"])
   with_server(() => {
-    asha = asha_with_one_tin(`{"text":"Roll","work":"stir","minutes":20}`, "07:40")
+    asha = asha_with_one_tin([step_of("Roll", :stir, 20)], "07:40")
     _ = post_at("07:00", asha, "{tuesday}/tasks/0/start")
     for report in reports {
       _ = post_at("07:05", asha, "{tuesday}/{report}", `{"minutes":30}`)
@@ -1374,7 +1373,7 @@ test "work by hand that's taken back once she's back is due when it was before" 
     ("07:21", "overdue from 07:00:00 to 07:21:01"),
   )
   with_server(() => {
-    asha = asha_with_one_tin(`{"text":"Roll","work":"stir","minutes":20}`, "10:00")
+    asha = asha_with_one_tin([step_of("Roll", :stir, 20)], "10:00")
     _ = post_at("07:00", asha, "{tuesday}/tasks/0/start")
     _ = post_at("07:05", asha, "{tuesday}/tasks/0/done")
     _ = post_at("07:05", asha, "{tuesday}/delay", `{"minutes":10}`)
@@ -1520,15 +1519,6 @@ test "only the cook herself can take back her report" with scenarios {
   })
 }
 
-fn step_of(work: Str, minutes: Int) -> Text {
-  json.object().put("text", work).put("work", work).put("minutes", minutes).finish()
-}
-
-// A recipe of one step, which adds one optional ingredient.
-fn recipe_adding(name: Str, work: Str, minutes: Int) -> Text {
-  recipe_with([name]).replace("stir", work).replace(`"minutes":5`, "\"minutes\":{minutes}")
-}
-
 // Returns the coordinator, who has these recipes, and a cook who has two burners and these pots.
 fn morning_with(pot_sizes: [Int], recipes: [(Str, Text)]) -> (TestClient, TestClient) {
   (meera, asha) = (log_in("meera"), sign_up("asha"))
@@ -1551,8 +1541,8 @@ test "leaving the onion out of one salad doesn't split the dal" with scenarios {
     (meera, asha) = morning_with(
       [3_000, 3_000],
       [
-        ("dal", recipe_adding("garlic", "simmer", 20)),
-        ("salad", recipe_adding("onion", "prep", 2)),
+        ("dal", recipe_of([step_of("Simmer", :simmer, 20, adds: ["garlic"])])),
+        ("salad", recipe_of([step_of("Prep", :prep, 2, adds: ["onion"])])),
       ],
     )
     order_thirty(meera, "07:40", tin => leelas_tin(["dal", "salad"], match tin {
@@ -1572,8 +1562,8 @@ test "writing dal before rice costs nothing" with scenarios {
     (meera, asha) = morning_with(
       [2_000, 2_000, 3_000],
       [
-        ("rice", recipe_of(step_of("simmer", 20))),
-        ("dal", recipe_of("{step_of("simmer", 20)},{step_of("stir", 5)}")),
+        ("rice", recipe_of([step_of("Simmer", :simmer, 20)])),
+        ("dal", recipe_of([step_of("Simmer", :simmer, 20), step_of("Stir", :stir, 5)])),
       ],
     )
 
@@ -1604,9 +1594,9 @@ fn three_dishes_on() -> (TestClient, Text, Text) {
   (meera, asha) = morning_with(
     [6_000, 6_000, 3_000],
     [
-      ("dal", recipe_of(step_of("simmer", 10))),
-      ("rice", recipe_of("{step_of("prep", 10)},{step_of("simmer", 25)}")),
-      ("sabzi", recipe_of("{step_of("simmer", 15)},{step_of("stir", 10)}")),
+      ("dal", recipe_of([step_of("Simmer", :simmer, 10)])),
+      ("rice", recipe_of([step_of("Prep", :prep, 10), step_of("Simmer", :simmer, 25)])),
+      ("sabzi", recipe_of([step_of("Simmer", :simmer, 15), step_of("Stir", :stir, 10)])),
     ],
   )
   order_thirty(meera, "07:55", _ => leelas_tin(["dal", "rice", "sabzi"], []))
@@ -1902,25 +1892,22 @@ fn Menu.spoils_a_tin(self) -> Bool {
   })))
 }
 
-fn put_recipe_with(meera: TestClient, dish: Str, names: [DrawnName]) -> Reply {
-  meera.put("/recipes/{dish}", recipe_with(names.map(name => name.text())))
-}
-
 fn Menu.enter(edit self, meera: TestClient, entry: Entry) -> Reply {
   match entry {
     :add(dish, name) => {
       @recipes[dish].push(name)
-      put_recipe_with(meera, "dish{dish}", @recipes[dish])
+      put_ingredients(meera, "dish{dish}", @recipes[dish].map(each => each.text()))
     }
     :clear(dish) => {
       @recipes[dish].clear()
-      put_recipe_with(meera, "dish{dish}", [])
+      put_ingredients(meera, "dish{dish}", [])
     }
     :order(day, tin) => {
       @tins[day] = tin
-      expect put_recipe_with(meera, "pantry", tin.without).status() == 200
+      without = tin.without.map(name => name.text())
+      expect put_ingredients(meera, "pantry", without).status() == 200
       dishes = Set.of(tin.dishes).map(dish => "dish{dish}")
-      order = leelas_tin(dishes, tin.without.map(name => name.text()))
+      order = leelas_tin(dishes, without)
       meera.put("/cooks/asha/days/2027-03-0{day + 1}", day_with(order))
     }
   }

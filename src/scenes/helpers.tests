@@ -7,7 +7,9 @@ import ../audit { Shown, Timetable }
 import ../day_view { DayView }
 import ../filling_list { FillingList }
 import ../main
-import ../samples { home_kitchen }
+import ../recipe { Ingredient, Recipe, Step, Work }
+import ../samples { home_kitchen, named }
+import ../spelling { Spelling }
 
 // Tuesday's path, for the cook and for the coordinator.
 pub const tuesday = "/days/2027-03-02"
@@ -33,6 +35,28 @@ pub fn new_cook(name: Str) -> TestClient {
   cook = sign_up(name)
   expect cook.put("/kitchen", home_kitchen.replace("left", "{name}'s left")).status() == 200
   cook
+}
+
+pub fn step_of(
+  text: Str,
+  work: Work,
+  minutes: Int,
+  adds: [Text] = [],
+  pot_kind: Str? = none,
+) -> Step {
+  Step {
+    text,
+    work,
+    minutes,
+    adds: adds.map(name => Ingredient { name: Spelling(named(name)), amount: 1, unit: "g" }),
+    pot_kind: pot_kind.map(name => named(name)),
+  }
+}
+
+// The body for a recipe. A portion takes 200 ml, and every ingredient is optional.
+pub fn recipe_of(steps: [Step]) -> Text {
+  optional = steps.flat_map(step => step.adds.map(ingredient => ingredient.name.key))
+  json.encode(Recipe { serves: 6, ml_per_portion: 200, optional, steps })
 }
 
 // Kills the server, and starts it again.
