@@ -20,9 +20,9 @@ import ./samples {
   labeled_kitchen, named, rice, salad, thirty_orders,
 }
 import ./scenes/helpers {
-  Weekday, recipe_of, step_of, ashas_tuesday, crash, follow_the_guide, is_ready_by, log_in,
-  moment_in, new_cook, on_tuesday, outlook_in, post_at, refusal_to_take_back, shown_to, sign_up,
-  timetable_of, tuesday, wait_until, with_server,
+  Weekday, ashas_tuesday, crash, day_of, follow_the_guide, is_ready_by, log_in, moment_in, new_cook,
+  on_tuesday, outlook_in, post_at, recipe_of, refusal_to_take_back, shown_to, sign_up, step_of,
+  timetable_of, tin_of, tuesday, wait_until, with_server,
 }
 import ./spelling { Spelling }
 import ./task_view { TaskView }
@@ -181,23 +181,17 @@ test "nothing is heated in a bowl, and a prep step names no other kind" with sce
   })
 }
 
-fn thirty_tins(pickup: Str = "10:00") -> Text {
-  json.object().put("start", "07:00").put("pickup", pickup).put("orders", thirty_orders()).finish()
-}
-
-fn day_with(order: Str) -> Text {
-  `{"start":"07:00","pickup":"10:00","orders":[` + order + "]}"
-}
-
 test "the coordinator gives a cook her orders" with scenarios {
   with_server(() => {
     meera = coordinator_with_recipes()
-    expect meera.put(ashas_tuesday, thirty_tins()).status() == 404
+    expect meera.put(ashas_tuesday, day_of(thirty_orders())).status() == 404
 
     asha = new_cook("asha")
-    expect asha.put(ashas_tuesday, thirty_tins()).status() == 403
-    expect meera.put(ashas_tuesday, thirty_tins("07:00")).text_at("field") == "pickup"
-    expect meera.put(ashas_tuesday, thirty_tins()).text_at("pickup") == on_tuesday("10:00:00")
+    expect asha.put(ashas_tuesday, day_of(thirty_orders())).status() == 403
+    expect meera.put(ashas_tuesday, day_of(thirty_orders(), pickup: "07:00")).text_at("field")
+      == "pickup"
+    expect meera.put(ashas_tuesday, day_of(thirty_orders())).text_at("pickup")
+      == on_tuesday("10:00:00")
     expect meera.get(ashas_tuesday).int_at("orders.size") == 30
     expect meera.delete(ashas_tuesday).status() == 204
     expect meera.get(ashas_tuesday).status() == 404
@@ -207,14 +201,22 @@ test "the coordinator gives a cook her orders" with scenarios {
 test "an order that can't be filled as it's written is refused" with scenarios {
   with_server(() => {
     (meera, _) = (coordinator_with_recipes(), new_cook("asha"))
-    order = day_with(`{"customer":"Ravi","portions":{"dal":1},"without":["Garlic","onion"]}`)
-    expect meera.put(ashas_tuesday, order).status() == 200
-    expect meera.put(ashas_tuesday, order.replace("dal", "kheer")).text_at("error") == "no_recipe"
-    expect meera.put(ashas_tuesday, order.replace("onion", "onions")).text_at("error")
-      == "unknown_ingredient"
-    expect meera.put(ashas_tuesday, order.replace(`"dal":1`, `"dal":1,"Dal":2`)).status() == 400
+    as_typed = `
+      {"start":"07:00","pickup":"10:00","orders":[
+        {"customer":"Ravi","portions":{"dal":1},"without":["Garlic","onion"]}]}
+      `
+    expect meera.put(ashas_tuesday, as_typed).status() == 200
+    expect meera.put(ashas_tuesday, as_typed.replace(`"dal":1`, `"dal":1,"Dal":2`)).status() == 400
 
-    refused = meera.put(ashas_tuesday, order.replace("onion", "ghee"))
+    for (tin, code) in [
+      (tin_of(["kheer"], without: ["garlic", "onion"]), "no_recipe"),
+      (tin_of(["dal"], without: ["garlic", "onions"]), "unknown_ingredient"),
+    ] {
+      expect meera.put(ashas_tuesday, day_of([tin])).text_at("error") == code
+    }
+
+    no_ghee = tin_of(["dal"], without: ["garlic", "ghee"], customer: "Ravi")
+    refused = meera.put(ashas_tuesday, day_of([no_ghee]))
     expect refused.status() == 409
     expect refused.text_at("message")
       == "Ravi ordered dal without ghee, which isn't optional in it."
@@ -224,7 +226,7 @@ test "an order that can't be filled as it's written is refused" with scenarios {
 // Returns the coordinator, and a cook who has thirty tins to fill on Tuesday.
 fn meera_and_asha(pickup: Str = "10:00") -> (TestClient, TestClient) {
   (meera, asha) = (coordinator_with_recipes(), new_cook("asha"))
-  expect meera.put(ashas_tuesday, thirty_tins(pickup)).status() == 200
+  expect meera.put(ashas_tuesday, day_of(thirty_orders(), pickup)).status() == 200
   (meera, asha)
 }
 
@@ -255,7 +257,8 @@ test "the plan follows the kitchen, and says when that can't make a dish" with s
     expect asha.get(tuesday).text_at("message") == "No pot is large enough for a portion of dal."
 
     _ = sign_up("bina")
-    expect meera.put("/cooks/bina/days/2027-03-02", thirty_tins()).text_at("error") == "no_kitchen"
+    expect meera.put("/cooks/bina/days/2027-03-02", day_of(thirty_orders())).text_at("error")
+      == "no_kitchen"
   })
 }
 
@@ -314,9 +317,10 @@ test "once cooking has begun, only the times can change" with scenarios {
     (meera, asha) = meera_and_asha()
     expect asha.post("{rinse}/start", "").status() == 200
     tasks_before = asha.get("{tuesday}/tasks").int_at("tasks.size")
-    other_orders = thirty_tins().replace("customer 30", "Ravi")
-    expect meera.put(ashas_tuesday, other_orders).text_at("error") == "cooking_began"
-    expect meera.put(ashas_tuesday, thirty_tins("11:00")).status() == 200
+    var other_orders = thirty_orders()
+    other_orders[29].customer = "Ravi"
+    expect meera.put(ashas_tuesday, day_of(other_orders)).text_at("error") == "cooking_began"
+    expect meera.put(ashas_tuesday, day_of(thirty_orders(), pickup: "11:00")).status() == 200
     expect meera.put("/recipes/rice", salad).status() == 200
     expect asha.put("/kitchen", `{"burners":[],"pots":[]}`).status() == 200
     expect asha.get(tuesday).int_at("running.size") == 1
@@ -327,7 +331,7 @@ test "once cooking has begun, only the times can change" with scenarios {
 test "two days can't use the kitchen at once" with scenarios {
   with_server(() => {
     (meera, asha) = meera_and_asha()
-    expect meera.put("/cooks/asha/days/2027-03-03", thirty_tins()).status() == 200
+    expect meera.put("/cooks/asha/days/2027-03-03", day_of(thirty_orders())).status() == 200
     expect asha.post("{rinse}/start", "").status() == 200
     wednesday = asha.get("/days/2027-03-03")
     expect wednesday.text_at("waiting_for") == "2027-03-02" and not wednesday.contains(`"next"`)
@@ -343,7 +347,7 @@ test "a day is late if another has the kitchen until after its pickup" with scen
     (meera, asha) = meera_and_asha()
     chana = recipe_of([step_of("Soak", :rest, 1_200)])
     expect meera.put("/recipes/chana", chana).status() == 200
-    order = day_with(`{"customer":"Ravi","portions":{"chana":1}}`)
+    order = day_of([tin_of(["chana"])])
     expect meera.put("/cooks/asha/days/2027-03-03", order).status() == 200
     expect asha.post("/days/2027-03-03/tasks/0/start", "").status() == 200
 
@@ -362,8 +366,10 @@ test "the coordinator and the cook are warned the day before that the work won't
     (meera, asha) = meera_and_asha()
     expect asha.get(tuesday).text_at("outlook.ready_at") == on_tuesday("08:25:20")
     expect asha.get(tuesday).text_at("outlook.status") == "on_time"
-    expect meera.put(ashas_tuesday, thirty_tins("08:29")).text_at("status") == "tight"
-    expect meera.put(ashas_tuesday, thirty_tins("08:25")).text_at("status") == "late"
+    expect meera.put(ashas_tuesday, day_of(thirty_orders(), pickup: "08:29")).text_at("status")
+      == "tight"
+    expect meera.put(ashas_tuesday, day_of(thirty_orders(), pickup: "08:25")).text_at("status")
+      == "late"
     expect asha.get(tuesday).text_at("outlook.warning")
       == "Running 1 minute late: 4 tins will miss the pickup."
 
@@ -414,8 +420,7 @@ test "a cook who is held up is offered nothing until she's back" with scenarios 
 fn asha_with_one_tin(steps: [Step], pickup: Str) -> TestClient {
   (meera, asha) = (log_in("meera"), new_cook("asha"))
   expect meera.put("/recipes/lunch", recipe_of(steps)).status() == 200
-  order = day_with(`{"customer":"Ravi","portions":{"lunch":6}}`)
-  expect meera.put(ashas_tuesday, order.replace("10:00", pickup)).status() == 200
+  expect meera.put(ashas_tuesday, day_of([tin_of(["lunch"], 6)], pickup)).status() == 200
   asha
 }
 
@@ -492,9 +497,10 @@ test "a task never ends before it began, even if the clock is set back" with sce
 test "the filling list says which batch each tin is filled from" with scenarios {
   with_server(() => {
     (meera, asha) = (coordinator_with_recipes(), new_cook("asha"))
-    ravi = `{"customer":"Ravi","portions":{"dal":2,"rice":1}}`
-    leela = `{"customer":"Leela","portions":{"dal":1},"without":["garlic"]}`
-    expect meera.put(ashas_tuesday, day_with("{ravi},{leela}")).status() == 200
+    var ravi = tin_of(["dal", "rice"], customer: "Ravi")
+    ravi.portions[named("dal")] = 2
+    leela = tin_of(["dal"], without: ["garlic"])
+    expect meera.put(ashas_tuesday, day_of([ravi, leela])).status() == 200
 
     list = json.decode<FillingList>(asha.get("{tuesday}/tins").body)
     lines = list.tins.flat_map(tin => tin.items.map(item => {
@@ -518,7 +524,7 @@ test "the coordinator sees who is late, and whose day can't be planned" with sce
   with_server(() => {
     (meera, _) = meera_and_asha("08:00")
     bina = new_cook("bina")
-    expect meera.put("/cooks/bina/days/2027-03-02", thirty_tins()).status() == 200
+    expect meera.put("/cooks/bina/days/2027-03-02", day_of(thirty_orders())).status() == 200
     expect bina.put("/kitchen", home_kitchen.replace(`"left","right"`, "")).status() == 200
 
     overview = meera.get("/overview/2027-03-02")
@@ -534,7 +540,7 @@ test "the coordinator sees which day a cook is waiting for" with scenarios {
   with_server(() => {
     (meera, asha, _) = (coordinator_with_recipes(), new_cook("asha"), new_cook("bina"))
     for day in ["asha/days/2027-03-04", "asha/days/2027-03-05", "bina/days/2027-03-05"] {
-      expect meera.put("/cooks/{day}", day_with(leelas_tin(["salad"], []))).status() == 200
+      expect meera.put("/cooks/{day}", day_of([tin_of(["salad"])])).status() == 200
     }
 
     expect asha.post("/days/2027-03-04/tasks/0/start", "").status() == 200
@@ -601,7 +607,7 @@ test "a new coordinator can remove the one who has left" with scenarios {
     expect login_status("meera") == 401
     expect nita.get("/recipes/dal").status() == 200 and nita.get(ashas_tuesday).status() == 200
     expect nita.put("/recipes/dal", dal.replace("Rinse", "Wash")).status() == 200
-    expect nita.put(ashas_tuesday, thirty_tins("11:00")).status() == 200
+    expect nita.put(ashas_tuesday, day_of(thirty_orders(), pickup: "11:00")).status() == 200
     expect asha.get(tuesday).text_at("next.text") == "Wash the dal"
 
     restart_with_coordinator("uma")
@@ -623,7 +629,7 @@ fn is_shut_out(client: TestClient) -> Bool {
   ]
   puts = [
     ("/recipes/dal", Text(dal)),
-    (ashas_tuesday, thirty_tins()),
+    (ashas_tuesday, day_of(thirty_orders())),
     ("/kitchen", Text(home_kitchen)),
   ]
   reads.all(path => client.get(path).status() == 401)
@@ -677,7 +683,7 @@ test "a coordinator who has orders of her own is removed as a cook is" with scen
     nita = log_in("nita")
     for (name, client) in [("meera", meera), ("nita", nita)] {
       expect client.put("/kitchen", home_kitchen).status() == 200
-      expect client.put("/cooks/{name}{tuesday}", thirty_tins()).status() == 200
+      expect client.put("/cooks/{name}{tuesday}", day_of(thirty_orders())).status() == 200
     }
 
     expect meera.delete("/cooks/nita").status() == 403
@@ -726,8 +732,12 @@ test "an ingredient can be renamed once the orders go without its new name" with
         + "customer 5 ordered dal without garlic, and would get lasun instead."
 
     expect meera.put("/recipes/draft", renamed).status() == 200
-    both_names = thirty_tins().replace(`"garlic"`, `"garlic","lasun"`)
-    expect meera.put(ashas_tuesday, both_names).status() == 200
+    var tins = thirty_orders()
+    for edit tin in tins {
+      if tin.without.has(named("garlic")) { tin.without.add(named("lasun")) }
+    }
+
+    expect meera.put(ashas_tuesday, day_of(tins)).status() == 200
     expect meera.put("/recipes/dal", renamed).status() == 200
     expect asha.get("{tuesday}/tasks").contains("Before the lasun goes in, set aside 6 of these")
   })
@@ -739,7 +749,7 @@ test "an ingredient is left out even if its name was pasted with an odd space" w
     (meera, asha) = (log_in("meera"), new_cook("asha"))
     expect meera.put("/recipes/salad", salad.replace("onion", "green chilli")).status() == 200
     expect meera.put("/recipes/dal", dal.replace("chilli", pasted)).status() == 200
-    order = day_with(`{"customer":"Leela","portions":{"dal":1},"without":["green chilli"]}`)
+    order = day_of([tin_of(["dal"], without: ["green chilli"])])
     expect meera.put(ashas_tuesday, order).status() == 200
     expect asha.get("{tuesday}/tasks").json_at("tasks.3.leave_out") == `["green chilli"]`
   })
@@ -752,10 +762,14 @@ test "a Marathi ingredient keeps its joiner, and is left out with it or without"
     saved = meera.put("/recipes/salad", salad.replace("onion", mangoes))
     expect saved.text_at("steps.0.adds.1.name") == mangoes
 
-    (plain, without) = (leelas_tin(["salad"], []), leelas_tin(["salad"], ["it"]))
-    names = [Text(mangoes), mangoes.replace("\u{200d}", "")]
-    orders = "{plain},{names.map(name => without.replace(`"it"`, json.quote(name))).join(",")}"
-    expect meera.put(ashas_tuesday, day_with(orders)).status() == 200
+    // A Name drops its joiner, so the second tin's is put into the body as it's typed.
+    tins = [
+      tin_of(["salad"]),
+      tin_of(["salad"], without: ["as typed"]),
+      tin_of(["salad"], without: [mangoes.replace("\u{200d}", "")]),
+    ]
+
+    expect meera.put(ashas_tuesday, day_of(tins).replace("as typed", mangoes)).status() == 200
     expect asha.post("{tuesday}/tasks/0/start", "").status() == 200
     crash()
 
@@ -771,29 +785,21 @@ fn put_ingredients(meera: TestClient, dish: Str, names: [Text]) -> Reply {
   meera.put("/recipes/{dish}", recipe_of([step_of("Fry", :stir, 5, adds: names)]))
 }
 
-fn leelas_tin(dishes: [Text], without: [Text]) -> Text {
-  json.encode(Order {
-    customer: "Leela",
-    portions: Map.of(dishes, dish => (named(dish), PortionCount(1))),
-    without: Set.of(without.map(name => named(name))),
-  })
-}
-
 test "a tin that's ordered without onion doesn't get onions" with scenarios {
   with_server(() => {
     (meera, asha) = (log_in("meera"), new_cook("asha"))
     expect put_ingredients(meera, "salad", ["onion"]).status() == 200
     expect put_ingredients(meera, "dal", ["onions"]).status() == 200
 
-    refused = meera.put(ashas_tuesday, day_with(leelas_tin(["salad", "dal"], ["onion"])))
+    refused = meera.put(ashas_tuesday, day_of([tin_of(["salad", "dal"], without: ["onion"])]))
     expect refused.status() == 409 and refused.text_at("error") == "similar_ingredient"
     expect refused.text_at("message") == "Leela ordered dal without onion, and would get onions."
     expect meera.get(ashas_tuesday).status() == 404
 
-    neither = day_with(leelas_tin(["salad", "dal"], ["onion", "onions"]))
+    neither = day_of([tin_of(["salad", "dal"], without: ["onion", "onions"])])
     expect meera.put(ashas_tuesday, neither).status() == 200
     expect shown_to(asha).tasks.all(task => task.add.is_empty())
-    expect meera.put(ashas_tuesday, day_with(leelas_tin(["salad"], ["onion"]))).status() == 200
+    expect meera.put(ashas_tuesday, day_of([tin_of(["salad"], without: ["onion"])])).status() == 200
   })
 }
 
@@ -803,10 +809,10 @@ test "punctuation doesn't hide an onion from an order" with scenarios {
     expect put_ingredients(meera, "salad", ["onion"]).status() == 200
     for hidden in ["onion, sliced", "ginger/onion paste", "masala (onion)", "ginger+onion"] {
       expect put_ingredients(meera, "dal", [hidden]).status() == 200
-      refused = meera.put(ashas_tuesday, day_with(leelas_tin(["salad", "dal"], ["onion"])))
+      refused = meera.put(ashas_tuesday, day_of([tin_of(["salad", "dal"], without: ["onion"])]))
       expect refused.status() == 409 and refused.text_at("error") == "similar_ingredient"
 
-      neither = day_with(leelas_tin(["salad", "dal"], ["onion", hidden]))
+      neither = day_of([tin_of(["salad", "dal"], without: ["onion", hidden])])
       expect meera.put(ashas_tuesday, neither).status() == 200
       expect shown_to(asha).tasks.all(task => task.add.is_empty())
       expect meera.delete(ashas_tuesday).status() == 204
@@ -820,7 +826,7 @@ test "punctuation doesn't hide an onion in a changed recipe, and a vowel sign sp
     (meera, _) = (log_in("meera"), new_cook("asha"))
     expect put_ingredients(meera, "salad", ["कांदा"]).status() == 200
     expect put_ingredients(meera, "dal", []).status() == 200
-    order = day_with(leelas_tin(["salad", "dal"], ["कांदा"]))
+    order = day_of([tin_of(["salad", "dal"], without: ["कांदा"])])
     expect meera.put(ashas_tuesday, order).status() == 200
 
     refused = put_ingredients(meera, "dal", ["कांदा, चिरलेला"])
@@ -841,7 +847,8 @@ test "an order is refused for whole words and their plurals" with scenarios {
       ("green chilli", "red chilli", 200),
     ] {
       expect put_ingredients(meera, "sabzi", [ingredient]).status() == 200
-      expect meera.put(ashas_tuesday, day_with(leelas_tin(["sabzi"], [without]))).status() == status
+      expect meera.put(ashas_tuesday, day_of([tin_of(["sabzi"], without: [without])])).status()
+        == status
     }
   })
 }
@@ -852,7 +859,7 @@ test "a recipe can't gain garlic paste while it's ordered without garlic" with s
     (meera, asha) = (log_in("meera"), new_cook("asha"))
     with_garlic = recipe_of([step_of("Fry", :stir, 5, adds: ["garlic"])])
     expect meera.put("/recipes/dal", with_garlic).status() == 200
-    expect meera.put(ashas_tuesday, day_with(leelas_tin(["dal"], ["garlic"]))).status() == 200
+    expect meera.put(ashas_tuesday, day_of([tin_of(["dal"], without: ["garlic"])])).status() == 200
     if has_begun {
       expect asha.post("{tuesday}/tasks/0/start", "").status() == 200
     }
@@ -874,21 +881,22 @@ test "every other refusal comes before one for a similar ingredient" with scenar
   with_server(() => {
     (meera, asha) = (coordinator_with_recipes(), sign_up("asha"))
     expect put_ingredients(meera, "sabzi", ["onions"]).status() == 200
-    similar = leelas_tin(["sabzi"], ["onion"])
-    expect meera.put(ashas_tuesday, day_with(similar)).text_at("error") == "no_kitchen"
+    similar = tin_of(["sabzi"], without: ["onion"])
+    expect meera.put(ashas_tuesday, day_of([similar])).text_at("error") == "no_kitchen"
     expect asha.put("/kitchen", home_kitchen).status() == 200
     for (dish, without, code) in [
       ("kheer", "garlic", "no_recipe"),
       ("dal", "garlik", "unknown_ingredient"),
       ("dal", "ghee", "not_optional"),
     ] {
-      both = day_with("{similar},{leelas_tin([dish], [without])}")
+      both = day_of([similar, tin_of([dish], without: [without])])
       expect meera.put(ashas_tuesday, both).text_at("error") == code
     }
 
     // Tuesday's order is similar to the new ingredient, and Wednesday's is spoiled in another way.
-    expect meera.put(ashas_tuesday, day_with(leelas_tin(["salad"], ["garlic"]))).status() == 200
-    no_onion = day_with(leelas_tin(["salad"], ["onion"]))
+    expect meera.put(ashas_tuesday, day_of([tin_of(["salad"], without: ["garlic"])])).status()
+      == 200
+    no_onion = day_of([tin_of(["salad"], without: ["onion"])])
     expect meera.put("/cooks/asha/days/2027-03-03", no_onion).status() == 200
     with_paste = salad.replace("cucumber", "garlic paste")
     for (recipe, code) in [
@@ -904,9 +912,9 @@ test "every other refusal comes before one for a similar ingredient" with scenar
 test "a stored order with a similar ingredient is still cooked" with scenarios {
   with_server(() => {
     (meera, asha) = (log_in("meera"), new_cook("asha"))
-    order = day_with(leelas_tin(["dal"], ["onion"]))
+    tin = tin_of(["dal"], without: ["onion"])
     expect put_ingredients(meera, "dal", ["onion"]).status() == 200
-    expect meera.put(ashas_tuesday, order).status() == 200
+    expect meera.put(ashas_tuesday, day_of([tin])).status() == 200
 
     // An older build could store this. Now it takes a clock that's set back.
     wait(48h)
@@ -915,7 +923,7 @@ test "a stored order with a similar ingredient is still cooked" with scenarios {
 
     expect put_ingredients(meera, "dal", ["onion", "onions", "cumin"]).status() == 200
     expect put_ingredients(meera, "dal", ["onion", "onions", "red onion"]).status() == 409
-    later = order.replace("10:00", "11:00")
+    later = day_of([tin], pickup: "11:00")
     expect meera.put(ashas_tuesday, later).text_at("error") == "similar_ingredient"
     expect asha.post("{tuesday}/tasks/0/start", "").status() == 200
     expect meera.put(ashas_tuesday, later).text_at("pickup") == on_tuesday("11:00:00")
@@ -927,9 +935,9 @@ test "a task's text begins with what to leave out, wherever it's shown" with sce
     (meera, asha) = (log_in("meera"), new_cook("asha"))
     fry = step_of("Fry the garlic", :stir, 5, adds: ["ghee", "garlic", "chilli"])
     expect meera.put("/recipes/dal", recipe_of([fry])).status() == 200
-    ravi = `{"customer":"Ravi","portions":{"dal":1}}`
-    leela = leelas_tin(["dal"], ["chilli", "garlic"])
-    expect meera.put(ashas_tuesday, day_with("{ravi},{leela}")).status() == 200
+    ravi = tin_of(["dal"], customer: "Ravi")
+    leela = tin_of(["dal"], without: ["chilli", "garlic"])
+    expect meera.put(ashas_tuesday, day_of([ravi, leela])).status() == 200
 
     hers = "Leave out garlic, chilli. Fry the garlic"
     steps = shown_to(asha).tasks.filter(task => task.fill.is_empty())
@@ -944,10 +952,10 @@ test "a task's text begins with what to leave out, wherever it's shown" with sce
 test "a day has at most 2,000 portions" with scenarios {
   with_server(() => {
     (meera, _) = (coordinator_with_recipes(), new_cook("asha"))
-    hundred = List.filled(100, `{"customer":"Ravi","portions":{"salad":20}}`).join(",")
-    expect meera.put(ashas_tuesday, day_with(hundred)).status() == 200
-    one_more = `,{"customer":"Leela","portions":{"salad":1}}`
-    expect meera.put(ashas_tuesday, day_with(hundred + one_more)).text_at("field") == "orders"
+    hundred = List.filled(100, tin_of(["salad"], 20))
+    expect meera.put(ashas_tuesday, day_of(hundred)).status() == 200
+    one_more = hundred + [tin_of(["salad"])]
+    expect meera.put(ashas_tuesday, day_of(one_more)).text_at("field") == "orders"
   })
 }
 
@@ -955,7 +963,8 @@ test "the first and last dates of the calendar can be planned" with scenarios {
   with_server(() => {
     (meera, asha) = meera_and_asha()
     for (date, status) in [("0000-01-01", "late"), ("9999-12-31", "on_time")] {
-      expect meera.put("/cooks/asha/days/{date}", thirty_tins()).text_at("status") == status
+      expect meera.put("/cooks/asha/days/{date}", day_of(thirty_orders())).text_at("status")
+        == status
       expect asha.post("/days/{date}/delay", `{"minutes":1440}`).text_at("outlook.status") == "late"
     }
   })
@@ -965,7 +974,8 @@ test "the coordinator can find a cook whose name is an email address" with scena
   with_server(() => {
     (meera, _) = (coordinator_with_recipes(), new_cook("asha@example.com"))
     day = "/cooks/asha@example.com/days/2027-03-02"
-    expect meera.put(day, thirty_tins()).status() == 200 and meera.get(day).status() == 200
+    expect meera.put(day, day_of(thirty_orders())).status() == 200
+      and meera.get(day).status() == 200
     expect meera.delete(day).status() == 204
     expect meera.delete("/cooks/asha@example.com").status() == 204
   })
@@ -1002,12 +1012,10 @@ fn meera_and_asha_with(kitchen: Str) -> (TestClient, TestClient) {
   (meera, asha)
 }
 
-fn one_tin(portions: Str) -> Text { day_with(`{"customer":"Ravi","portions":` + portions + "}") }
-
 test "dal is simmered in the cooker, emptied out, and stirred in the patila" with scenarios {
   with_server(() => {
     (meera, asha) = meera_and_asha_with(labeled_kitchen)
-    expect meera.put(ashas_tuesday, one_tin(`{"dal":6}`)).status() == 200
+    expect meera.put(ashas_tuesday, day_of([tin_of(["dal"], 6)])).status() == 200
     expect timetable_of(asha) == [
       "07:00:00 to 07:20:00, 6 dal in cooker: Simmer",
       "07:20:00 to 07:30:00, 6 dal in cooker: Rest",
@@ -1025,9 +1033,9 @@ test "dal is simmered in the cooker, emptied out, and stirred in the patila" wit
 test "portions without garlic are set aside from the bowl" with scenarios {
   with_server(() => {
     (meera, asha) = meera_and_asha_with(labeled_kitchen)
-    ravi = `{"customer":"Ravi","portions":{"dal":4}}`
-    leela = `{"customer":"Leela","portions":{"dal":2},"without":["garlic"]}`
-    expect meera.put(ashas_tuesday, day_with("{ravi},{leela}")).status() == 200
+    ravi = tin_of(["dal"], 4, customer: "Ravi")
+    leela = tin_of(["dal"], 2, without: ["garlic"])
+    expect meera.put(ashas_tuesday, day_of([ravi, leela])).status() == 200
     expect timetable_of(asha)[2..] == [
       "07:30:00 to 07:32:00, 6 dal in cooker: Empty",
       "07:32:00 to 07:33:00, 6 dal in no pot: Before",
@@ -1044,7 +1052,7 @@ test "portions without garlic are set aside from the bowl" with scenarios {
 test "each batch fits the cooker, and waits until that has been emptied" with scenarios {
   with_server(() => {
     (meera, asha) = meera_and_asha_with(labeled_kitchen)
-    outlook = meera.put(ashas_tuesday, one_tin(`{"dal":20}`))
+    outlook = meera.put(ashas_tuesday, day_of([tin_of(["dal"], 20)]))
     expect outlook.text_at("ready_at") == on_tuesday("08:10:40")
     expect timetable_of(asha).filter(line => line.ends_with("Simmer")) == [
       "07:00:00 to 07:20:00, 10 dal in cooker: Simmer",
@@ -1066,7 +1074,7 @@ test "each batch fits the cooker, and waits until that has been emptied" with sc
 test "an emptying is delayed and held up like other work by hand" with scenarios {
   with_server(() => {
     (meera, asha) = meera_and_asha_with(labeled_kitchen)
-    expect meera.put(ashas_tuesday, one_tin(`{"dal":20}`)).status() == 200
+    expect meera.put(ashas_tuesday, day_of([tin_of(["dal"], 20)])).status() == 200
     wait_until("07:30")
     for report in ["0/start", "0/done", "1/start", "1/done", "2/start"] {
       expect asha.post("{tuesday}/tasks/{report}", "").status() == 200
@@ -1084,7 +1092,7 @@ test "an emptying is delayed and held up like other work by hand" with scenarios
 test "dough rests in a bowl, and has the tawa only while it's roasted" with scenarios {
   with_server(() => {
     (meera, asha) = meera_and_asha_with(labeled_kitchen)
-    expect meera.put(ashas_tuesday, one_tin(`{"chapati":6}`)).status() == 200
+    expect meera.put(ashas_tuesday, day_of([tin_of(["chapati"], 6)])).status() == 200
     expect timetable_of(asha) == [
       "07:00:00 to 07:10:00, 6 chapati in no pot: Knead",
       "07:10:00 to 07:25:00, 6 chapati in no pot: Rest",
@@ -1101,7 +1109,7 @@ test "dough rests in a bowl, and has the tawa only while it's roasted" with scen
 test "the cooker is spared until the patila is taken" with scenarios {
   with_server(() => {
     (meera, asha) = meera_and_asha_with(labeled_kitchen)
-    expect meera.put(ashas_tuesday, one_tin(`{"rice":2,"kheer":2}`)).status() == 200
+    expect meera.put(ashas_tuesday, day_of([tin_of(["rice", "kheer"], 2)])).status() == 200
     expect timetable_of(asha) == [
       "07:00:00 to 07:18:00, 2 kheer in patila: Boil",
       "07:00:00 to 07:18:00, 2 rice in cooker: Boil",
@@ -1109,7 +1117,7 @@ test "the cooker is spared until the patila is taken" with scenarios {
       "07:19:20 to 07:20:40, 2 rice in cooker: Fill",
     ]
 
-    expect meera.put(ashas_tuesday, one_tin(`{"rice":2}`)).status() == 200
+    expect meera.put(ashas_tuesday, day_of([tin_of(["rice"], 2)])).status() == 200
     expect timetable_of(asha) == [
       "07:00:00 to 07:18:00, 2 rice in patila: Boil",
       "07:18:00 to 07:19:20, 2 rice in patila: Fill",
@@ -1130,7 +1138,7 @@ test "two dishes can swap pots" with scenarios {
         {"name":"cooker","ml":3000,"kinds":["pressure cooker"]},
         {"name":"kadai","ml":3000,"kinds":["kadai"]}]}
       `)
-    expect meera.put(ashas_tuesday, one_tin(`{"chana":6,"korma":6}`)).status() == 200
+    expect meera.put(ashas_tuesday, day_of([tin_of(["chana", "korma"], 6)])).status() == 200
     expect timetable_of(asha) == [
       "07:00:00 to 07:10:00, 6 chana in cooker: Simmer",
       "07:00:00 to 07:10:00, 6 korma in kadai: Simmer",
@@ -1147,16 +1155,18 @@ test "two dishes can swap pots" with scenarios {
 test "orders are refused if she has no pot of a kind that holds a portion" with scenarios {
   with_server(() => {
     (meera, asha) = meera_and_asha_with(labeled_kitchen)
-    refused = meera.put(ashas_tuesday, one_tin(`{"rice":1,"chana":6}`))
+    var tin = tin_of(["rice", "chana"])
+    tin.portions[named("chana")] = 6
+    refused = meera.put(ashas_tuesday, day_of([tin]))
     expect refused.status() == 409 and refused.text_at("error") == "no_pot"
     expect refused.text_at("message") == `The kitchen has no pot of kind "kadai" for chana.`
 
     // Kinds match only whole.
     expect asha.put("/kitchen", labeled_kitchen.replace("tawa", "iron kadai")).status() == 200
-    expect meera.put(ashas_tuesday, one_tin(`{"chana":6}`)).text_at("error") == "no_pot"
+    expect meera.put(ashas_tuesday, day_of([tin_of(["chana"], 6)])).text_at("error") == "no_pot"
 
     expect asha.put("/kitchen", labeled_kitchen.replace("1000", "29")).status() == 200
-    expect meera.put(ashas_tuesday, one_tin(`{"chapati":6}`)).text_at("message")
+    expect meera.put(ashas_tuesday, day_of([tin_of(["chapati"], 6)])).text_at("message")
       == "No tawa is large enough for a portion of chapati."
     expect meera.get(ashas_tuesday).status() == 404
   })
@@ -1166,7 +1176,7 @@ test "a day shows that its tawa was taken away, unless it has begun" with scenar
   (has_begun, is_by_recipe) = (each(false, true), each(false, true))
   with_server(() => {
     (meera, asha) = meera_and_asha_with(labeled_kitchen)
-    expect meera.put(ashas_tuesday, one_tin(`{"chapati":6}`)).status() == 200
+    expect meera.put(ashas_tuesday, day_of([tin_of(["chapati"], 6)])).status() == 200
     if has_begun {
       expect asha.post("{tuesday}/tasks/0/start", "").status() == 200
     }
@@ -1193,16 +1203,15 @@ const dal_simmer = "{tuesday}/tasks/0"
 const dal_stir = "{tuesday}/tasks/1"
 const dal_filling = "{tuesday}/tasks/2"
 const rice_simmer = "{tuesday}/tasks/3"
-const dal_and_rice = `{"dal":6,"rice":6}`
 
 // Returns the coordinator, and a cook who has just started to simmer her dal, at 07:00.
-fn simmering_dal(portions: Str = `{"dal":6}`, pickup: Str = "10:00") -> (TestClient, TestClient) {
+fn simmering_dal(dishes: [Text] = ["dal"], pickup: Str = "10:00") -> (TestClient, TestClient) {
   (meera, asha) = meera_and_asha_with(`
     {"burners":["left","right"],"pots":[{"name":"small","ml":3000},{"name":"big","ml":4000}]}
     `)
   steps = [step_of("Simmer", :simmer, 20), step_of("Stir", :stir, 4)]
   expect meera.put("/recipes/dal", recipe_of(steps)).status() == 200
-  expect meera.put(ashas_tuesday, one_tin(portions).replace("10:00", pickup)).status() == 200
+  expect meera.put(ashas_tuesday, day_of([tin_of(dishes, 6)], pickup)).status() == 200
   _ = post_at("07:00", asha, "{dal_simmer}/start")
   (meera, asha)
 }
@@ -1299,7 +1308,7 @@ test "taking back the last filling reopens the day" with scenarios {
 
 test "a task can be taken back though another was reported after it" with scenarios {
   with_server(() => {
-    (_, asha) = simmering_dal(dal_and_rice)
+    (_, asha) = simmering_dal(["dal", "rice"])
     _ = post_at("07:00", asha, "{rice_simmer}/start")
     _ = post_at("07:18", asha, "{dal_simmer}/done")
     _ = post_at("07:18", asha, "{rice_simmer}/done")
@@ -1403,7 +1412,7 @@ test "taking back the evening's work doesn't bring the morning forward" with sce
 
 test "a simmer can't be taken back once the rice has had its burner" with scenarios {
   with_server(() => {
-    (_, asha) = simmering_dal(dal_and_rice)
+    (_, asha) = simmering_dal(["dal", "rice"])
     _ = post_at("07:05", asha, "{dal_simmer}/done")
     expect post_at("07:05", asha, "{rice_simmer}/start").text_at("running.0.burner") == "left"
     expect refusal_to_take_back(asha, dal_simmer) == "in_use"
@@ -1423,7 +1432,7 @@ fn cook_at_once(cook: TestClient, day: Str, ids: [Int]) {
 test "a filling can't be taken back once its pot was reused, even in the same second"
     with scenarios {
   with_server(() => {
-    (_, asha) = simmering_dal(dal_and_rice)
+    (_, asha) = simmering_dal(["dal", "rice"])
     _ = post_at("07:20", asha, "{dal_simmer}/done")
     cook_at_once(asha, tuesday, [1, 2])
     expect asha.post("{rice_simmer}/start", "").text_at("running.0.pot") == "small"
@@ -1442,7 +1451,7 @@ test "a finished day isn't reopened once another has had the kitchen" with scena
   other = each("/days/2027-03-01", "/days/2027-03-03")
   with_server(() => {
     (meera, asha) = simmering_dal()
-    expect meera.put("/cooks/asha{other}", one_tin(`{"rice":6}`)).status() == 200
+    expect meera.put("/cooks/asha{other}", day_of([tin_of(["rice"], 6)])).status() == 200
     _ = finish_dal(asha)
     _ = post_at("07:25", asha, "{other}/tasks/0/start")
     expect refusal_to_take_back(asha, dal_filling) == "other_day"
@@ -1464,7 +1473,7 @@ test "another cook's later day doesn't keep hers from being reopened" with scena
   with_server(() => {
     (meera, asha) = simmering_dal()
     bina = new_cook("bina")
-    expect meera.put("/cooks/bina/days/2027-03-03", one_tin(`{"rice":6}`)).status() == 200
+    expect meera.put("/cooks/bina/days/2027-03-03", day_of([tin_of(["rice"], 6)])).status() == 200
     _ = finish_dal(asha)
     cook_at_once(bina, "/days/2027-03-03", [0, 1])
     _ = take_back_at("07:26", asha, dal_filling)
@@ -1477,7 +1486,7 @@ test "when one phone takes back a task as another starts the next, only one of t
     with scenarios {
   rival = each(dal_stir, rice_simmer)
   with_server(() => {
-    (_, asha) = simmering_dal(dal_and_rice)
+    (_, asha) = simmering_dal(["dal", "rice"])
     _ = post_at("07:05", asha, "{dal_simmer}/done")
     statuses = simulate(only: [], () => tasks.map_index(2, at => {
       (if at == 0 {
@@ -1512,7 +1521,7 @@ test "only the cook herself can take back her report" with scenarios {
     (meera, asha) = simmering_dal()
     _ = post_at("07:05", asha, "{dal_simmer}/done")
     bina = new_cook("bina")
-    expect meera.put("/cooks/bina/days/2027-03-02", one_tin(`{"dal":6}`)).status() == 200
+    expect meera.put("/cooks/bina/days/2027-03-02", day_of([tin_of(["dal"], 6)])).status() == 200
     statuses = [anonymous(), meera, bina].map(other => other.delete("{dal_simmer}/done").status())
     expect statuses == [401, 404, 409]
     expect times_of(asha, 0) == "done from 07:00:00 to 07:05:00"
@@ -1530,12 +1539,6 @@ fn morning_with(pot_sizes: [Int], recipes: [(Str, Text)]) -> (TestClient, TestCl
   (meera, asha)
 }
 
-// `tin` gives the order for each tin's number, from 1.
-fn order_thirty(meera: TestClient, pickup: Str, tin: fn(Int) -> Text) {
-  orders = List.filled_by(30, at => tin(at + 1)).join(",")
-  expect meera.put(ashas_tuesday, day_with(orders).replace("10:00", pickup)).status() == 200
-}
-
 test "leaving the onion out of one salad doesn't split the dal" with scenarios {
   with_server(() => {
     (meera, asha) = morning_with(
@@ -1545,12 +1548,13 @@ test "leaving the onion out of one salad doesn't split the dal" with scenarios {
         ("salad", recipe_of([step_of("Prep", :prep, 2, adds: ["onion"])])),
       ],
     )
-    order_thirty(meera, "07:40", tin => leelas_tin(["dal", "salad"], match tin {
+    tins = List.filled_by(30, at => tin_of(["dal", "salad"], without: match at + 1 {
       1..=15 => ["garlic"]
       30 => ["onion"]
       else => []
     }))
 
+    expect meera.put(ashas_tuesday, day_of(tins, pickup: "07:40")).status() == 200
     expect outlook_in(asha.get(tuesday)) == ("on_time", 0, on_tuesday("07:27:00"))
     simmers = shown_to(asha).tasks.filter(task => task.burner is not none)
     expect simmers.map(task => (task.portions, task.add.size)) == [(15, 1), (15, 0)]
@@ -1568,7 +1572,8 @@ test "writing dal before rice costs nothing" with scenarios {
     )
 
     timetables = [["dal", "rice"], ["rice", "dal"]].map(dishes => {
-      order_thirty(meera, "08:15", _ => leelas_tin([dishes[0], dishes[1]], []))
+      tins = List.filled(30, tin_of([dishes[0], dishes[1]]))
+      expect meera.put(ashas_tuesday, day_of(tins, pickup: "08:15")).status() == 200
       day = asha.get(tuesday)
       expect day.text_at("outlook.status") == "on_time" and is_ready_by(day, "08:02:40")
       timetable_of(asha)
@@ -1599,7 +1604,8 @@ fn three_dishes_on() -> (TestClient, Text, Text) {
       ("sabzi", recipe_of([step_of("Simmer", :simmer, 15), step_of("Stir", :stir, 10)])),
     ],
   )
-  order_thirty(meera, "07:55", _ => leelas_tin(["dal", "rice", "sabzi"], []))
+  tins = List.filled(30, tin_of(["dal", "rice", "sabzi"]))
+  expect meera.put(ashas_tuesday, day_of(tins, pickup: "07:55")).status() == 200
 
   day = take_offers_at("07:00", asha)
   expect outlook_in(day) == ("on_time", 0, on_tuesday("07:44:30"))
@@ -1803,7 +1809,7 @@ test "whatever a cook reports, what she's shown keeps every rule" (
     var told = enter_tuesday(meera, asha, day, kitchen, hours)
 
     // Monday's orders are still to be cooked too, so they wait for Tuesday's once those are begun.
-    order = day_with(`{"customer":"Ravi","portions":{"rice":1}}`)
+    order = day_of([tin_of(["rice"])])
     expect meera.put("/cooks/asha/days/2027-03-01", order).status() == 200
     if begins_the_night_before {
       wait(told.midnight - 10m - Clock.now())
@@ -1907,8 +1913,8 @@ fn Menu.enter(edit self, meera: TestClient, entry: Entry) -> Reply {
       without = tin.without.map(name => name.text())
       expect put_ingredients(meera, "pantry", without).status() == 200
       dishes = Set.of(tin.dishes).map(dish => "dish{dish}")
-      order = leelas_tin(dishes, without)
-      meera.put("/cooks/asha/days/2027-03-0{day + 1}", day_with(order))
+      order = tin_of(dishes, without: without)
+      meera.put("/cooks/asha/days/2027-03-0{day + 1}", day_of([order]))
     }
   }
 }
@@ -1939,13 +1945,13 @@ test "a cook can't tell that another has a kitchen, has orders, or is cooking" w
   set_time_limit(5m)
   two_worlds.run(with_server, worlds => {
     (meera, asha, bina) = (coordinator_with_recipes(), new_cook("asha"), sign_up("bina"))
-    order = day_with(`{"customer":"Ravi","portions":{"rice":2}}`)
+    order = day_of([tin_of(["rice"], 2, customer: "Ravi")])
     expect meera.put(ashas_tuesday, order).status() == 200
     expect meera.put("/cooks/asha/days/2027-03-04", order).status() == 200
     _ = worlds.secretly(owner: bina, outsiders: [asha, anonymous()], () => {
       expect bina.put("/kitchen", home_kitchen).status() == 200
       for date in ["2027-03-02", "2027-03-03"] {
-        expect meera.put("/cooks/bina/days/{date}", order.replace("Ravi", "Leela")).status() == 200
+        expect meera.put("/cooks/bina/days/{date}", day_of([tin_of(["rice"], 2)])).status() == 200
       }
 
       reply = bina.post("{tuesday}/tasks/0/start", "")
@@ -1971,10 +1977,9 @@ fn set_up_cook(name: Str) -> Customer {
   (cook, spare) = (new_cook(name), log_in(name))
   meera = coordinator_with_recipes()
   expect meera.put("/recipes/chapati", chapati).status() == 200
-  order = day_with(
-    `{"customer":"NAME's customer","portions":{"rice":2,"salad":1},"without":["onion"]}`
-  ).replace("NAME", name)
-  expect meera.put("/cooks/{name}/days/2027-03-02", order).status() == 200
+  var tin = tin_of(["rice", "salad"], without: ["onion"], customer: "{name}'s customer")
+  tin.portions[named("rice")] = 2
+  expect meera.put("/cooks/{name}{tuesday}", day_of([tin])).status() == 200
   for report in ["0/start", "0/done", "1/start"] {
     expect cook.post("{tuesday}/tasks/{report}", "").status() == 200
   }

@@ -7,6 +7,7 @@ import ../audit { Shown, Timetable }
 import ../day_view { DayView }
 import ../filling_list { FillingList }
 import ../main
+import ../order { Order, PortionCount }
 import ../recipe { Ingredient, Recipe, Step, Work }
 import ../samples { home_kitchen, named }
 import ../spelling { Spelling }
@@ -57,6 +58,25 @@ pub fn step_of(
 pub fn recipe_of(steps: [Step]) -> Text {
   optional = steps.flat_map(step => step.adds.map(ingredient => ingredient.name.key))
   json.encode(Recipe { serves: 6, ml_per_portion: 200, optional, steps })
+}
+
+// An order that has the same number of portions of each dish.
+pub fn tin_of(
+  dishes: [Text],
+  portions: PortionCount = 1,
+  without: [Text] = [],
+  customer: Str = "Leela",
+) -> Order {
+  Order {
+    customer,
+    portions: Map.of(dishes, dish => (named(dish), portions)),
+    without: Set.of(without.map(name => named(name))),
+  }
+}
+
+// The body for a day that starts at 07:00.
+pub fn day_of(tins: [Order], pickup: Str = "10:00") -> Text {
+  json.object().put("start", "07:00").put("pickup", pickup).put("orders", tins).finish()
 }
 
 // Kills the server, and starts it again.
