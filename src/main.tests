@@ -11,18 +11,18 @@ import server/two_worlds
 import ./audit { Reported, Shown, Timetable, Told }
 import ./day_view { DayView }
 import ./filling_list { FillingList }
-import ./kitchen { Kitchen, Pot }
 import ./name { Name }
 import ./order { Dish, Order, PortionCount }
 import ./recipe { Ingredient, Recipe, Step, Work }
 import ./samples {
-  DrawnDay, DrawnKitchen, DrawnName, Few, Flavor, chapati, cooker_dal, dal, home_kitchen,
+  DrawnDay, DrawnKitchen, DrawnName, Few, Flavor, beans, chapati, cooker_dal, dal, home_kitchen,
   labeled_kitchen, named, rice, salad, thirty_orders,
 }
 import ./scenes/helpers {
-  Weekday, ashas_tuesday, crash, day_of, follow_the_guide, is_ready_by, log_in, moment_in, new_cook,
-  on_tuesday, outlook_in, post_at, recipe_of, refusal_to_take_back, shown_to, sign_up, step_of,
-  timetable_of, tin_of, tuesday, wait_until, with_server,
+  Weekday, ashas_tuesday, coordinator_with, crash, day_of, follow_the_guide, is_ready_by,
+  kitchen_of, log_in, moment_in, new_cook, on_tuesday, outlook_in, post_at, recipe_of,
+  refusal_to_take_back, sample_recipes, set_scene, shown_to, sign_up, step_of, timetable_of, tin_of,
+  tuesday, wait_until, with_server,
 }
 import ./spelling { Spelling }
 import ./task_view { TaskView }
@@ -112,19 +112,9 @@ test "a pot has one to ten different kinds, and is never a bowl" with scenarios 
   })
 }
 
-// Logs the coordinator in, and has her enter the recipes.
-fn coordinator_with_recipes() -> TestClient {
-  meera = log_in("meera")
-  for (dish, recipe) in [("dal", dal), ("rice", rice), ("salad", salad)] {
-    expect meera.put("/recipes/{dish}", recipe).status() == 200
-  }
-
-  meera
-}
-
 test "the coordinator keeps the recipes" with scenarios {
   with_server(() => {
-    meera = coordinator_with_recipes()
+    meera = coordinator_with(sample_recipes)
     expect meera.get("/recipes/Dal").text_at("steps.2.adds.0.name") == "garlic"
     expect meera.delete("/recipes/rice").status() == 204
     expect meera.delete("/recipes/rice").status() == 404
@@ -183,7 +173,7 @@ test "nothing is heated in a bowl, and a prep step names no other kind" with sce
 
 test "the coordinator gives a cook her orders" with scenarios {
   with_server(() => {
-    meera = coordinator_with_recipes()
+    meera = coordinator_with(sample_recipes)
     expect meera.put(ashas_tuesday, day_of(thirty_orders())).status() == 404
 
     asha = new_cook("asha")
@@ -200,7 +190,7 @@ test "the coordinator gives a cook her orders" with scenarios {
 
 test "an order that can't be filled as it's written is refused" with scenarios {
   with_server(() => {
-    (meera, _) = (coordinator_with_recipes(), new_cook("asha"))
+    (meera, _) = set_scene()
     as_typed = `
       {"start":"07:00","pickup":"10:00","orders":[
         {"customer":"Ravi","portions":{"dal":1},"without":["Garlic","onion"]}]}
@@ -223,16 +213,9 @@ test "an order that can't be filled as it's written is refused" with scenarios {
   })
 }
 
-// Returns the coordinator, and a cook who has thirty tins to fill on Tuesday.
-fn meera_and_asha(pickup: Str = "10:00") -> (TestClient, TestClient) {
-  (meera, asha) = (coordinator_with_recipes(), new_cook("asha"))
-  expect meera.put(ashas_tuesday, day_of(thirty_orders(), pickup)).status() == 200
-  (meera, asha)
-}
-
 test "a cook is offered her first task, with its amounts scaled" with scenarios {
   with_server(() => {
-    (_, asha) = meera_and_asha()
+    (_, asha) = set_scene(thirty_orders())
     expect asha.get("/days").json_at("dates") == `["2027-03-02"]`
     expect asha.get("/days?from=2027-03-03").int_at("dates.size") == 0
     expect new_cook("bina").get(tuesday).status() == 404
@@ -250,7 +233,7 @@ test "a cook is offered her first task, with its amounts scaled" with scenarios 
 
 test "the plan follows the kitchen, and says when that can't make a dish" with scenarios {
   with_server(() => {
-    (meera, asha) = meera_and_asha()
+    (meera, asha) = set_scene(thirty_orders())
     expect asha.put("/kitchen", home_kitchen.replace("4000", "8000")).status() == 200
     expect asha.get(tuesday).int_at("next.portions") == 30
     expect asha.put("/kitchen", `{"burners":["left"],"pots":[]}`).status() == 200
@@ -264,7 +247,7 @@ test "the plan follows the kitchen, and says when that can't make a dish" with s
 
 test "a cook who follows the guide has her thirty tins ready when it said" with scenarios {
   with_server(() => {
-    (_, asha) = meera_and_asha()
+    (_, asha) = set_scene(thirty_orders())
     promised = moment_in(asha.get(tuesday), "outlook.ready_at")
     wait_until("06:59")
     day = follow_the_guide(asha)
@@ -280,7 +263,7 @@ const rinse_more = "{tuesday}/tasks/5"
 
 test "a report that doesn't fit the kitchen is refused" with scenarios {
   with_server(() => {
-    (_, asha) = meera_and_asha()
+    (_, asha) = set_scene(thirty_orders())
     expect asha.post("{rinse}/done", "").text_at("error") == "not_running"
     expect asha.post("{tuesday}/tasks/1/start", "").text_at("error") == "not_ready"
     expect asha.post("{tuesday}/tasks/999/start", "").status() == 404
@@ -293,7 +276,7 @@ test "a report that doesn't fit the kitchen is refused" with scenarios {
 
 test "when two phones start tasks for the same hands, only one gets them" with scenarios {
   with_server(() => {
-    (_, asha) = meera_and_asha()
+    (_, asha) = set_scene(thirty_orders())
     paths = ["{rinse}/start", "{rinse_more}/start"]
     statuses = simulate(only: [], () => tasks.map_index(2, at => asha.post(paths[at], "").status()))
     expect statuses.sorted() == [200, 409]
@@ -303,7 +286,7 @@ test "when two phones start tasks for the same hands, only one gets them" with s
 test "whatever fails, an acknowledged start is kept, and a retry gets the same answer"
     with scenarios {
   with_server(() => {
-    (_, asha) = meera_and_asha()
+    (_, asha) = set_scene(thirty_orders())
     phone = asha.with_header("idempotency-key", "first task")
     reply = simulate(() => phone.post("{rinse}/start", ""))
     if reply.end is :status(200) { expect asha.get(tuesday).int_at("running.size") == 1 }
@@ -314,7 +297,7 @@ test "whatever fails, an acknowledged start is kept, and a retry gets the same a
 
 test "once cooking has begun, only the times can change" with scenarios {
   with_server(() => {
-    (meera, asha) = meera_and_asha()
+    (meera, asha) = set_scene(thirty_orders())
     expect asha.post("{rinse}/start", "").status() == 200
     tasks_before = asha.get("{tuesday}/tasks").int_at("tasks.size")
     var other_orders = thirty_orders()
@@ -330,7 +313,7 @@ test "once cooking has begun, only the times can change" with scenarios {
 
 test "two days can't use the kitchen at once" with scenarios {
   with_server(() => {
-    (meera, asha) = meera_and_asha()
+    (meera, asha) = set_scene(thirty_orders())
     expect meera.put("/cooks/asha/days/2027-03-03", day_of(thirty_orders())).status() == 200
     expect asha.post("{rinse}/start", "").status() == 200
     wednesday = asha.get("/days/2027-03-03")
@@ -344,7 +327,7 @@ test "two days can't use the kitchen at once" with scenarios {
 
 test "a day is late if another has the kitchen until after its pickup" with scenarios {
   with_server(() => {
-    (meera, asha) = meera_and_asha()
+    (meera, asha) = set_scene(thirty_orders())
     chana = recipe_of([step_of("Soak", :rest, 1_200)])
     expect meera.put("/recipes/chana", chana).status() == 200
     order = day_of([tin_of(["chana"])])
@@ -363,7 +346,7 @@ test "a day is late if another has the kitchen until after its pickup" with scen
 test "the coordinator and the cook are warned the day before that the work won't fit"
     with scenarios {
   with_server(() => {
-    (meera, asha) = meera_and_asha()
+    (meera, asha) = set_scene(thirty_orders())
     expect asha.get(tuesday).text_at("outlook.ready_at") == on_tuesday("08:25:20")
     expect asha.get(tuesday).text_at("outlook.status") == "on_time"
     expect meera.put(ashas_tuesday, day_of(thirty_orders(), pickup: "08:29")).text_at("status")
@@ -380,7 +363,7 @@ test "the coordinator and the cook are warned the day before that the work won't
 
 test "a cook who reports nothing is warned as time runs out" with scenarios {
   with_server(() => {
-    (_, asha) = meera_and_asha()
+    (_, asha) = set_scene(thirty_orders())
     wait_until("06:59")
     expect asha.post("{rinse}/start", "").text_at("outlook.status") == "on_time"
     wait(2h)
@@ -392,7 +375,7 @@ test "a cook who reports nothing is warned as time runs out" with scenarios {
 
 test "a reported delay brings the warning at once" with scenarios {
   with_server(() => {
-    (_, asha) = meera_and_asha("09:44")
+    (_, asha) = set_scene(thirty_orders(), pickup: "09:44")
     wait_until("06:59")
     expect asha.post("{rinse}/delay", `{"minutes":5}`).text_at("error") == "not_running"
     due = moment_in(asha.post("{rinse}/start", ""), "running.0.end")
@@ -406,7 +389,7 @@ test "a reported delay brings the warning at once" with scenarios {
 
 test "a cook who is held up is offered nothing until she's back" with scenarios {
   with_server(() => {
-    (_, asha) = meera_and_asha("09:44")
+    (_, asha) = set_scene(thirty_orders(), pickup: "09:44")
     day = asha.post("{tuesday}/delay", `{"minutes":90}`)
     expect day.text_at("next.start") == on_tuesday("08:30:00")
     expect day.int_at("outlook.minutes_late") == 12
@@ -416,19 +399,9 @@ test "a cook who is held up is offered nothing until she's back" with scenarios 
   })
 }
 
-// Returns a cook who has one tin for Tuesday, with six portions of a dish that has these steps.
-fn asha_with_one_tin(steps: [Step], pickup: Str) -> TestClient {
-  (meera, asha) = (log_in("meera"), new_cook("asha"))
-  expect meera.put("/recipes/lunch", recipe_of(steps)).status() == 200
-  expect meera.put(ashas_tuesday, day_of([tin_of(["lunch"], 6)], pickup)).status() == 200
-  asha
-}
-
-const pick_over_and_boil = [step_of("Pick over", :prep, 5), step_of("Boil", :simmer, 90)]
-
 test "work done the evening before doesn't hide a late morning" with scenarios {
   with_server(() => {
-    asha = asha_with_one_tin(pick_over_and_boil, "08:00")
+    (_, asha) = set_scene([tin_of(["beans"], 6)], pickup: "08:00", recipes: [("beans", beans)])
     wait_until("20:00", on: :monday)
     expect asha.post("{tuesday}/tasks/0/start", "").status() == 200
     wait_until("20:05", on: :monday)
@@ -447,7 +420,7 @@ test "she goes straight on once she reports a task after midnight in Mumbai" wit
   (weekday, done, next) =
     each((Weekday.monday, "23:59", "07:00:00"), (Weekday.tuesday, "00:00", "00:00:00"))
   with_server(() => {
-    asha = asha_with_one_tin(pick_over_and_boil, "08:00")
+    (_, asha) = set_scene([tin_of(["beans"], 6)], pickup: "08:00", recipes: [("beans", beans)])
     expect asha.post("{tuesday}/tasks/0/start", "").status() == 200
     wait_until(done, on: weekday)
     expect asha.post("{tuesday}/tasks/0/done", "").text_at("next.start") == on_tuesday(next)
@@ -458,7 +431,8 @@ test "her own delay holds up the task in her hands, and not a pot that's simmeri
   (work, end, status, minutes_late, ready_at) =
     each((Work.stir, "07:50", "late", 12, "07:52"), (Work.simmer, "07:20", "tight", 0, "07:32"))
   with_server(() => {
-    asha = asha_with_one_tin([step_of("Roll", work, 20)], "07:40")
+    roti = recipe_of([step_of("Roll", work, 20)])
+    (_, asha) = set_scene([tin_of(["roti"], 6)], pickup: "07:40", recipes: [("roti", roti)])
     wait_until("07:00")
     expect asha.post("{tuesday}/tasks/0/start", "").status() == 200
     day = asha.post("{tuesday}/delay", `{"minutes":30}`)
@@ -470,7 +444,7 @@ test "her own delay holds up the task in her hands, and not a pot that's simmeri
 test "a delay the evening before is the morning's, unless she has a task in her hands"
     with scenarios {
   with_server(() => {
-    asha = asha_with_one_tin(pick_over_and_boil, "10:00")
+    (_, asha) = set_scene([tin_of(["beans"], 6)], pickup: "10:00", recipes: [("beans", beans)])
     wait_until("20:00", on: :monday)
     expect asha.post("{tuesday}/tasks/0/start", "").status() == 200
     busy = asha.post("{tuesday}/delay", `{"minutes":30}`)
@@ -486,7 +460,7 @@ test "a delay the evening before is the morning's, unless she has a task in her 
 
 test "a task never ends before it began, even if the clock is set back" with scenarios {
   with_server(() => {
-    (_, asha) = meera_and_asha()
+    (_, asha) = set_scene(thirty_orders())
     wait_until("06:59")
     began = moment_in(asha.post("{rinse}/start", ""), "running.0.start")
     move_clock(-1h)
@@ -496,7 +470,7 @@ test "a task never ends before it began, even if the clock is set back" with sce
 
 test "the filling list says which batch each tin is filled from" with scenarios {
   with_server(() => {
-    (meera, asha) = (coordinator_with_recipes(), new_cook("asha"))
+    (meera, asha) = set_scene()
     var ravi = tin_of(["dal", "rice"], customer: "Ravi")
     ravi.portions[named("dal")] = 2
     leela = tin_of(["dal"], without: ["garlic"])
@@ -522,7 +496,7 @@ test "the filling list says which batch each tin is filled from" with scenarios 
 
 test "the coordinator sees who is late, and whose day can't be planned" with scenarios {
   with_server(() => {
-    (meera, _) = meera_and_asha("08:00")
+    (meera, _) = set_scene(thirty_orders(), pickup: "08:00")
     bina = new_cook("bina")
     expect meera.put("/cooks/bina/days/2027-03-02", day_of(thirty_orders())).status() == 200
     expect bina.put("/kitchen", home_kitchen.replace(`"left","right"`, "")).status() == 200
@@ -538,7 +512,8 @@ test "the coordinator sees who is late, and whose day can't be planned" with sce
 test "the coordinator sees which day a cook is waiting for" with scenarios {
   is_reset = each(false, true)
   with_server(() => {
-    (meera, asha, _) = (coordinator_with_recipes(), new_cook("asha"), new_cook("bina"))
+    (meera, asha) = set_scene()
+    _ = new_cook("bina")
     for day in ["asha/days/2027-03-04", "asha/days/2027-03-05", "bina/days/2027-03-05"] {
       expect meera.put("/cooks/{day}", day_of([tin_of(["salad"])])).status() == 200
     }
@@ -566,7 +541,7 @@ test "the coordinator sees which day a cook is waiting for" with scenarios {
 
 test "a cook can be removed once she has no orders to come" with scenarios {
   with_server(() => {
-    (meera, asha) = meera_and_asha()
+    (meera, asha) = set_scene(thirty_orders())
     expect meera.get("/cooks").json_at("cooks.1") == `{"name":"asha","has_kitchen":true}`
     expect meera.delete("/cooks/meera").status() == 403
     expect meera.delete("/cooks/asha").text_at("error") == "has_orders"
@@ -592,7 +567,7 @@ fn login_status(name: Str) -> Int {
 
 test "a new coordinator can remove the one who has left" with scenarios {
   with_server(() => {
-    (meera, asha) = meera_and_asha()
+    (meera, asha) = set_scene(thirty_orders())
     restart_with_coordinator("nita")
     nita = log_in("nita")
     expect meera.delete("/cooks/nita").status() == 403
@@ -647,7 +622,7 @@ test "a coordinator can remove just those who came before her, and they stay shu
 ) with scenarios {
   set_time_limit(120s)
   with_server(() => {
-    (meera, _) = meera_and_asha()
+    (meera, _) = set_scene(thirty_orders())
     kept = (stored_rows("recipes"), stored_rows("days"))
     var serving = [(Text("meera"), meera)].list(), removed = List<TestClient>()
     for at, step in steps {
@@ -678,7 +653,7 @@ test "a coordinator can remove just those who came before her, and they stay shu
 
 test "a coordinator who has orders of her own is removed as a cook is" with scenarios {
   with_server(() => {
-    meera = coordinator_with_recipes()
+    meera = coordinator_with(sample_recipes)
     restart_with_coordinator("nita")
     nita = log_in("nita")
     for (name, client) in [("meera", meera), ("nita", nita)] {
@@ -695,7 +670,7 @@ test "a coordinator who has orders of her own is removed as a cook is" with scen
 
 test "a recipe can't change in a way that spoils orders still to be cooked" with scenarios {
   with_server(() => {
-    (meera, asha) = meera_and_asha()
+    (meera, asha) = set_scene(thirty_orders())
     always_garlic = dal.replace(`["garlic",`, "[")
     expect meera.put("/recipes/dal", always_garlic).text_at("message")
       == "Change the orders for 2027-03-02 first. "
@@ -713,7 +688,7 @@ test "a recipe can't change in a way that spoils orders still to be cooked" with
 test "renaming an ingredient doesn't put it in tins that were ordered without it" with scenarios {
   has_begun = each(false, true)
   with_server(() => {
-    (meera, asha) = meera_and_asha()
+    (meera, asha) = set_scene(thirty_orders())
     if has_begun { expect asha.post("{rinse}/start", "").status() == 200 }
     renaming = meera.put("/recipes/dal", dal.replace("garlic", "lasun"))
     if has_begun { expect asha.delete("{tuesday}/progress").status() == 204 }
@@ -725,7 +700,7 @@ test "renaming an ingredient doesn't put it in tins that were ordered without it
 
 test "an ingredient can be renamed once the orders go without its new name" with scenarios {
   with_server(() => {
-    (meera, asha) = meera_and_asha()
+    (meera, asha) = set_scene(thirty_orders())
     renamed = dal.replace("garlic", "lasun")
     expect meera.put("/recipes/dal", renamed).text_at("message")
       == "Change the orders for 2027-03-02 first. "
@@ -746,7 +721,7 @@ test "an ingredient can be renamed once the orders go without its new name" with
 test "an ingredient is left out even if its name was pasted with an odd space" with scenarios {
   pasted = each("green\u{a0}chilli", "green chilli\u{200b}")
   with_server(() => {
-    (meera, asha) = (log_in("meera"), new_cook("asha"))
+    (meera, asha) = set_scene(recipes: [])
     expect meera.put("/recipes/salad", salad.replace("onion", "green chilli")).status() == 200
     expect meera.put("/recipes/dal", dal.replace("chilli", pasted)).status() == 200
     order = day_of([tin_of(["dal"], without: ["green chilli"])])
@@ -758,7 +733,7 @@ test "an ingredient is left out even if its name was pasted with an odd space" w
 test "a Marathi ingredient keeps its joiner, and is left out with it or without" with scenarios {
   mangoes = "\u{915}\u{948}\u{930}\u{94d}\u{200d}\u{92f}\u{93e}"
   with_server(() => {
-    (meera, asha) = (log_in("meera"), new_cook("asha"))
+    (meera, asha) = set_scene(recipes: [])
     saved = meera.put("/recipes/salad", salad.replace("onion", mangoes))
     expect saved.text_at("steps.0.adds.1.name") == mangoes
 
@@ -787,7 +762,7 @@ fn put_ingredients(meera: TestClient, dish: Str, names: [Text]) -> Reply {
 
 test "a tin that's ordered without onion doesn't get onions" with scenarios {
   with_server(() => {
-    (meera, asha) = (log_in("meera"), new_cook("asha"))
+    (meera, asha) = set_scene(recipes: [])
     expect put_ingredients(meera, "salad", ["onion"]).status() == 200
     expect put_ingredients(meera, "dal", ["onions"]).status() == 200
 
@@ -805,7 +780,7 @@ test "a tin that's ordered without onion doesn't get onions" with scenarios {
 
 test "punctuation doesn't hide an onion from an order" with scenarios {
   with_server(() => {
-    (meera, asha) = (log_in("meera"), new_cook("asha"))
+    (meera, asha) = set_scene(recipes: [])
     expect put_ingredients(meera, "salad", ["onion"]).status() == 200
     for hidden in ["onion, sliced", "ginger/onion paste", "masala (onion)", "ginger+onion"] {
       expect put_ingredients(meera, "dal", [hidden]).status() == 200
@@ -823,7 +798,7 @@ test "punctuation doesn't hide an onion from an order" with scenarios {
 test "punctuation doesn't hide an onion in a changed recipe, and a vowel sign splits no word"
     with scenarios {
   with_server(() => {
-    (meera, _) = (log_in("meera"), new_cook("asha"))
+    (meera, _) = set_scene(recipes: [])
     expect put_ingredients(meera, "salad", ["कांदा"]).status() == 200
     expect put_ingredients(meera, "dal", []).status() == 200
     order = day_of([tin_of(["salad", "dal"], without: ["कांदा"])])
@@ -837,7 +812,7 @@ test "punctuation doesn't hide an onion in a changed recipe, and a vowel sign sp
 
 test "an order is refused for whole words and their plurals" with scenarios {
   with_server(() => {
-    (meera, _) = (log_in("meera"), new_cook("asha"))
+    (meera, _) = set_scene(recipes: [])
     known = put_ingredients(meera, "bhurji", ["garlic", "tomatoes", "egg", "green chilli"])
     expect known.status() == 200
     for (without, ingredient, status) in [
@@ -856,7 +831,7 @@ test "an order is refused for whole words and their plurals" with scenarios {
 test "a recipe can't gain garlic paste while it's ordered without garlic" with scenarios {
   has_begun = each(false, true)
   with_server(() => {
-    (meera, asha) = (log_in("meera"), new_cook("asha"))
+    (meera, asha) = set_scene(recipes: [])
     with_garlic = recipe_of([step_of("Fry", :stir, 5, adds: ["garlic"])])
     expect meera.put("/recipes/dal", with_garlic).status() == 200
     expect meera.put(ashas_tuesday, day_of([tin_of(["dal"], without: ["garlic"])])).status() == 200
@@ -879,7 +854,7 @@ test "a recipe can't gain garlic paste while it's ordered without garlic" with s
 
 test "every other refusal comes before one for a similar ingredient" with scenarios {
   with_server(() => {
-    (meera, asha) = (coordinator_with_recipes(), sign_up("asha"))
+    (meera, asha) = (coordinator_with(sample_recipes), sign_up("asha"))
     expect put_ingredients(meera, "sabzi", ["onions"]).status() == 200
     similar = tin_of(["sabzi"], without: ["onion"])
     expect meera.put(ashas_tuesday, day_of([similar])).text_at("error") == "no_kitchen"
@@ -911,7 +886,7 @@ test "every other refusal comes before one for a similar ingredient" with scenar
 
 test "a stored order with a similar ingredient is still cooked" with scenarios {
   with_server(() => {
-    (meera, asha) = (log_in("meera"), new_cook("asha"))
+    (meera, asha) = set_scene(recipes: [])
     tin = tin_of(["dal"], without: ["onion"])
     expect put_ingredients(meera, "dal", ["onion"]).status() == 200
     expect meera.put(ashas_tuesday, day_of([tin])).status() == 200
@@ -932,7 +907,7 @@ test "a stored order with a similar ingredient is still cooked" with scenarios {
 
 test "a task's text begins with what to leave out, wherever it's shown" with scenarios {
   with_server(() => {
-    (meera, asha) = (log_in("meera"), new_cook("asha"))
+    (meera, asha) = set_scene(recipes: [])
     fry = step_of("Fry the garlic", :stir, 5, adds: ["ghee", "garlic", "chilli"])
     expect meera.put("/recipes/dal", recipe_of([fry])).status() == 200
     ravi = tin_of(["dal"], customer: "Ravi")
@@ -951,7 +926,7 @@ test "a task's text begins with what to leave out, wherever it's shown" with sce
 
 test "a day has at most 2,000 portions" with scenarios {
   with_server(() => {
-    (meera, _) = (coordinator_with_recipes(), new_cook("asha"))
+    (meera, _) = set_scene()
     hundred = List.filled(100, tin_of(["salad"], 20))
     expect meera.put(ashas_tuesday, day_of(hundred)).status() == 200
     one_more = hundred + [tin_of(["salad"])]
@@ -961,7 +936,7 @@ test "a day has at most 2,000 portions" with scenarios {
 
 test "the first and last dates of the calendar can be planned" with scenarios {
   with_server(() => {
-    (meera, asha) = meera_and_asha()
+    (meera, asha) = set_scene(thirty_orders())
     for (date, status) in [("0000-01-01", "late"), ("9999-12-31", "on_time")] {
       expect meera.put("/cooks/asha/days/{date}", day_of(thirty_orders())).text_at("status")
         == status
@@ -972,7 +947,7 @@ test "the first and last dates of the calendar can be planned" with scenarios {
 
 test "the coordinator can find a cook whose name is an email address" with scenarios {
   with_server(() => {
-    (meera, _) = (coordinator_with_recipes(), new_cook("asha@example.com"))
+    (meera, _) = (coordinator_with(sample_recipes), new_cook("asha@example.com"))
     day = "/cooks/asha@example.com/days/2027-03-02"
     expect meera.put(day, day_of(thirty_orders())).status() == 200
       and meera.get(day).status() == 200
@@ -981,40 +956,30 @@ test "the coordinator can find a cook whose name is an email address" with scena
   })
 }
 
-// Returns the coordinator, whose recipes name kinds, and a cook with this kitchen.
-fn meera_and_asha_with(kitchen: Str) -> (TestClient, TestClient) {
-  (meera, asha) = (log_in("meera"), sign_up("asha"))
-  expect asha.put("/kitchen", kitchen).status() == 200
-  boil = recipe_of([step_of("Boil", :simmer, 18)])
-  for (dish, recipe) in [
-    ("dal", Text(cooker_dal)),
-    ("chapati", Text(chapati)),
-    ("rice", boil),
-    ("kheer", boil),
-    (
-      "chana",
-      recipe_of([
-        step_of("Simmer", :simmer, 10, pot_kind: "pressure cooker"),
-        step_of("Simmer", :simmer, 5, pot_kind: "kadai"),
-      ]),
-    ),
-    (
-      "korma",
-      recipe_of([
-        step_of("Simmer", :simmer, 10, pot_kind: "kadai"),
-        step_of("Simmer", :simmer, 5, pot_kind: "pressure cooker"),
-      ]),
-    ),
-  ] {
-    expect meera.put("/recipes/{dish}", recipe).status() == 200
-  }
-
-  (meera, asha)
-}
+const recipes_with_kinds: List<(Str, Text)> = [
+  ("dal", cooker_dal),
+  ("chapati", chapati),
+  ("rice", recipe_of([step_of("Boil", :simmer, 18)])),
+  ("kheer", recipe_of([step_of("Boil", :simmer, 18)])),
+  (
+    "chana",
+    recipe_of([
+      step_of("Simmer", :simmer, 10, pot_kind: "pressure cooker"),
+      step_of("Simmer", :simmer, 5, pot_kind: "kadai"),
+    ]),
+  ),
+  (
+    "korma",
+    recipe_of([
+      step_of("Simmer", :simmer, 10, pot_kind: "kadai"),
+      step_of("Simmer", :simmer, 5, pot_kind: "pressure cooker"),
+    ]),
+  ),
+]
 
 test "dal is simmered in the cooker, emptied out, and stirred in the patila" with scenarios {
   with_server(() => {
-    (meera, asha) = meera_and_asha_with(labeled_kitchen)
+    (meera, asha) = set_scene(recipes: recipes_with_kinds, kitchen: labeled_kitchen)
     expect meera.put(ashas_tuesday, day_of([tin_of(["dal"], 6)])).status() == 200
     expect timetable_of(asha) == [
       "07:00:00 to 07:20:00, 6 dal in cooker: Simmer",
@@ -1032,7 +997,7 @@ test "dal is simmered in the cooker, emptied out, and stirred in the patila" wit
 
 test "portions without garlic are set aside from the bowl" with scenarios {
   with_server(() => {
-    (meera, asha) = meera_and_asha_with(labeled_kitchen)
+    (meera, asha) = set_scene(recipes: recipes_with_kinds, kitchen: labeled_kitchen)
     ravi = tin_of(["dal"], 4, customer: "Ravi")
     leela = tin_of(["dal"], 2, without: ["garlic"])
     expect meera.put(ashas_tuesday, day_of([ravi, leela])).status() == 200
@@ -1051,7 +1016,7 @@ test "portions without garlic are set aside from the bowl" with scenarios {
 
 test "each batch fits the cooker, and waits until that has been emptied" with scenarios {
   with_server(() => {
-    (meera, asha) = meera_and_asha_with(labeled_kitchen)
+    (meera, asha) = set_scene(recipes: recipes_with_kinds, kitchen: labeled_kitchen)
     outlook = meera.put(ashas_tuesday, day_of([tin_of(["dal"], 20)]))
     expect outlook.text_at("ready_at") == on_tuesday("08:10:40")
     expect timetable_of(asha).filter(line => line.ends_with("Simmer")) == [
@@ -1073,7 +1038,7 @@ test "each batch fits the cooker, and waits until that has been emptied" with sc
 
 test "an emptying is delayed and held up like other work by hand" with scenarios {
   with_server(() => {
-    (meera, asha) = meera_and_asha_with(labeled_kitchen)
+    (meera, asha) = set_scene(recipes: recipes_with_kinds, kitchen: labeled_kitchen)
     expect meera.put(ashas_tuesday, day_of([tin_of(["dal"], 20)])).status() == 200
     wait_until("07:30")
     for report in ["0/start", "0/done", "1/start", "1/done", "2/start"] {
@@ -1091,7 +1056,7 @@ test "an emptying is delayed and held up like other work by hand" with scenarios
 
 test "dough rests in a bowl, and has the tawa only while it's roasted" with scenarios {
   with_server(() => {
-    (meera, asha) = meera_and_asha_with(labeled_kitchen)
+    (meera, asha) = set_scene(recipes: recipes_with_kinds, kitchen: labeled_kitchen)
     expect meera.put(ashas_tuesday, day_of([tin_of(["chapati"], 6)])).status() == 200
     expect timetable_of(asha) == [
       "07:00:00 to 07:10:00, 6 chapati in no pot: Knead",
@@ -1108,7 +1073,7 @@ test "dough rests in a bowl, and has the tawa only while it's roasted" with scen
 
 test "the cooker is spared until the patila is taken" with scenarios {
   with_server(() => {
-    (meera, asha) = meera_and_asha_with(labeled_kitchen)
+    (meera, asha) = set_scene(recipes: recipes_with_kinds, kitchen: labeled_kitchen)
     expect meera.put(ashas_tuesday, day_of([tin_of(["rice", "kheer"], 2)])).status() == 200
     expect timetable_of(asha) == [
       "07:00:00 to 07:18:00, 2 kheer in patila: Boil",
@@ -1133,11 +1098,12 @@ test "the cooker is spared until the patila is taken" with scenarios {
 
 test "two dishes can swap pots" with scenarios {
   with_server(() => {
-    (meera, asha) = meera_and_asha_with(`
+    kitchen = `
       {"burners":["left","right"],"pots":[
         {"name":"cooker","ml":3000,"kinds":["pressure cooker"]},
         {"name":"kadai","ml":3000,"kinds":["kadai"]}]}
-      `)
+      `
+    (meera, asha) = set_scene(recipes: recipes_with_kinds, kitchen: kitchen)
     expect meera.put(ashas_tuesday, day_of([tin_of(["chana", "korma"], 6)])).status() == 200
     expect timetable_of(asha) == [
       "07:00:00 to 07:10:00, 6 chana in cooker: Simmer",
@@ -1154,7 +1120,7 @@ test "two dishes can swap pots" with scenarios {
 
 test "orders are refused if she has no pot of a kind that holds a portion" with scenarios {
   with_server(() => {
-    (meera, asha) = meera_and_asha_with(labeled_kitchen)
+    (meera, asha) = set_scene(recipes: recipes_with_kinds, kitchen: labeled_kitchen)
     var tin = tin_of(["rice", "chana"])
     tin.portions[named("chana")] = 6
     refused = meera.put(ashas_tuesday, day_of([tin]))
@@ -1175,7 +1141,7 @@ test "orders are refused if she has no pot of a kind that holds a portion" with 
 test "a day shows that its tawa was taken away, unless it has begun" with scenarios {
   (has_begun, is_by_recipe) = (each(false, true), each(false, true))
   with_server(() => {
-    (meera, asha) = meera_and_asha_with(labeled_kitchen)
+    (meera, asha) = set_scene(recipes: recipes_with_kinds, kitchen: labeled_kitchen)
     expect meera.put(ashas_tuesday, day_of([tin_of(["chapati"], 6)])).status() == 200
     if has_begun {
       expect asha.post("{tuesday}/tasks/0/start", "").status() == 200
@@ -1204,14 +1170,14 @@ const dal_stir = "{tuesday}/tasks/1"
 const dal_filling = "{tuesday}/tasks/2"
 const rice_simmer = "{tuesday}/tasks/3"
 
-// Returns the coordinator, and a cook who has just started to simmer her dal, at 07:00.
+// Sets the scene with one tin of these dishes, and has Asha start to simmer her dal at 07:00.
 fn simmering_dal(dishes: [Text] = ["dal"], pickup: Str = "10:00") -> (TestClient, TestClient) {
-  (meera, asha) = meera_and_asha_with(`
-    {"burners":["left","right"],"pots":[{"name":"small","ml":3000},{"name":"big","ml":4000}]}
-    `)
-  steps = [step_of("Simmer", :simmer, 20), step_of("Stir", :stir, 4)]
-  expect meera.put("/recipes/dal", recipe_of(steps)).status() == 200
-  expect meera.put(ashas_tuesday, day_of([tin_of(dishes, 6)], pickup)).status() == 200
+  recipes = [
+    ("dal", recipe_of([step_of("Simmer", :simmer, 20), step_of("Stir", :stir, 4)])),
+    ("rice", recipe_of([step_of("Boil", :simmer, 18)])),
+  ]
+
+  (meera, asha) = set_scene([tin_of(dishes, 6)], pickup, recipes, kitchen_of([3_000, 4_000]))
   _ = post_at("07:00", asha, "{dal_simmer}/start")
   (meera, asha)
 }
@@ -1364,7 +1330,8 @@ test "work by hand that's taken back while she's away has her delay, and has it 
     with scenarios {
   reports = each(["tasks/0/done", "delay"], ["delay", "tasks/0/done"])
   with_server(() => {
-    asha = asha_with_one_tin([step_of("Roll", :stir, 20)], "07:40")
+    roti = recipe_of([step_of("Roll", :stir, 20)])
+    (_, asha) = set_scene([tin_of(["roti"], 6)], pickup: "07:40", recipes: [("roti", roti)])
     _ = post_at("07:00", asha, "{tuesday}/tasks/0/start")
     for report in reports {
       _ = post_at("07:05", asha, "{tuesday}/{report}", `{"minutes":30}`)
@@ -1382,7 +1349,8 @@ test "work by hand that's taken back once she's back is due when it was before" 
     ("07:21", "overdue from 07:00:00 to 07:21:01"),
   )
   with_server(() => {
-    asha = asha_with_one_tin([step_of("Roll", :stir, 20)], "10:00")
+    roti = recipe_of([step_of("Roll", :stir, 20)])
+    (_, asha) = set_scene([tin_of(["roti"], 6)], pickup: "10:00", recipes: [("roti", roti)])
     _ = post_at("07:00", asha, "{tuesday}/tasks/0/start")
     _ = post_at("07:05", asha, "{tuesday}/tasks/0/done")
     _ = post_at("07:05", asha, "{tuesday}/delay", `{"minutes":10}`)
@@ -1394,7 +1362,7 @@ test "work by hand that's taken back once she's back is due when it was before" 
 test "taking back the evening's work doesn't bring the morning forward" with scenarios {
   (is_held_up, next) = each((false, "07:00:00"), (true, "07:30:00"))
   with_server(() => {
-    asha = asha_with_one_tin(pick_over_and_boil, "08:00")
+    (_, asha) = set_scene([tin_of(["beans"], 6)], pickup: "08:00", recipes: [("beans", beans)])
     for report in ["0/start", "0/done"] {
       expect asha.post("{tuesday}/tasks/{report}", "").status() == 200
     }
@@ -1435,7 +1403,7 @@ test "a filling can't be taken back once its pot was reused, even in the same se
     (_, asha) = simmering_dal(["dal", "rice"])
     _ = post_at("07:20", asha, "{dal_simmer}/done")
     cook_at_once(asha, tuesday, [1, 2])
-    expect asha.post("{rice_simmer}/start", "").text_at("running.0.pot") == "small"
+    expect asha.post("{rice_simmer}/start", "").text_at("running.0.pot") == "pot 0"
     expect refusal_to_take_back(asha, dal_filling) == "in_use"
     expect asha.post("{rice_simmer}/done", "").status() == 200
     expect refusal_to_take_back(asha, dal_filling) == "in_use"
@@ -1528,26 +1496,14 @@ test "only the cook herself can take back her report" with scenarios {
   })
 }
 
-// Returns the coordinator, who has these recipes, and a cook who has two burners and these pots.
-fn morning_with(pot_sizes: [Int], recipes: [(Str, Text)]) -> (TestClient, TestClient) {
-  (meera, asha) = (log_in("meera"), sign_up("asha"))
-  pots = List.filled_by(pot_sizes.size, at => Pot { name: "pot {at}", ml: pot_sizes[at] })
-  kitchen = Kitchen { burners: ["left", "right"], pots }
-  expect asha.put("/kitchen", json.encode(kitchen)).status() == 200
-  for (dish, recipe) in recipes { expect meera.put("/recipes/{dish}", recipe).status() == 200 }
-
-  (meera, asha)
-}
-
 test "leaving the onion out of one salad doesn't split the dal" with scenarios {
   with_server(() => {
-    (meera, asha) = morning_with(
-      [3_000, 3_000],
-      [
-        ("dal", recipe_of([step_of("Simmer", :simmer, 20, adds: ["garlic"])])),
-        ("salad", recipe_of([step_of("Prep", :prep, 2, adds: ["onion"])])),
-      ],
-    )
+    recipes = [
+      ("dal", recipe_of([step_of("Simmer", :simmer, 20, adds: ["garlic"])])),
+      ("salad", recipe_of([step_of("Prep", :prep, 2, adds: ["onion"])])),
+    ]
+
+    (meera, asha) = set_scene(recipes: recipes, kitchen: kitchen_of([3_000, 3_000]))
     tins = List.filled_by(30, at => tin_of(["dal", "salad"], without: match at + 1 {
       1..=15 => ["garlic"]
       30 => ["onion"]
@@ -1563,13 +1519,12 @@ test "leaving the onion out of one salad doesn't split the dal" with scenarios {
 
 test "writing dal before rice costs nothing" with scenarios {
   with_server(() => {
-    (meera, asha) = morning_with(
-      [2_000, 2_000, 3_000],
-      [
-        ("rice", recipe_of([step_of("Simmer", :simmer, 20)])),
-        ("dal", recipe_of([step_of("Simmer", :simmer, 20), step_of("Stir", :stir, 5)])),
-      ],
-    )
+    recipes = [
+      ("rice", recipe_of([step_of("Simmer", :simmer, 20)])),
+      ("dal", recipe_of([step_of("Simmer", :simmer, 20), step_of("Stir", :stir, 5)])),
+    ]
+
+    (meera, asha) = set_scene(recipes: recipes, kitchen: kitchen_of([2_000, 2_000, 3_000]))
 
     timetables = [["dal", "rice"], ["rice", "dal"]].map(dishes => {
       tins = List.filled(30, tin_of([dishes[0], dishes[1]]))
@@ -1596,14 +1551,13 @@ fn take_offers_at(time_of_day: Str, cook: TestClient) -> Reply {
 // Returns a cook who has started three tasks at 07:00, and the paths of the two that are due at
 // 07:10, which are a simmer of dal and the rice's prep.
 fn three_dishes_on() -> (TestClient, Text, Text) {
-  (meera, asha) = morning_with(
-    [6_000, 6_000, 3_000],
-    [
-      ("dal", recipe_of([step_of("Simmer", :simmer, 10)])),
-      ("rice", recipe_of([step_of("Prep", :prep, 10), step_of("Simmer", :simmer, 25)])),
-      ("sabzi", recipe_of([step_of("Simmer", :simmer, 15), step_of("Stir", :stir, 10)])),
-    ],
-  )
+  recipes = [
+    ("dal", recipe_of([step_of("Simmer", :simmer, 10)])),
+    ("rice", recipe_of([step_of("Prep", :prep, 10), step_of("Simmer", :simmer, 25)])),
+    ("sabzi", recipe_of([step_of("Simmer", :simmer, 15), step_of("Stir", :stir, 10)])),
+  ]
+
+  (meera, asha) = set_scene(recipes: recipes, kitchen: kitchen_of([6_000, 6_000, 3_000]))
   tins = List.filled(30, tin_of(["dal", "rice", "sabzi"]))
   expect meera.put(ashas_tuesday, day_of(tins, pickup: "07:55")).status() == 200
 
@@ -1805,7 +1759,7 @@ test "whatever a cook reports, what she's shown keeps every rule" (
 ) with scenarios {
   set_time_limit(120s)
   with_server(() => {
-    (meera, asha) = (coordinator_with_recipes(), sign_up("asha"))
+    (meera, asha) = (coordinator_with(sample_recipes), sign_up("asha"))
     var told = enter_tuesday(meera, asha, day, kitchen, hours)
 
     // Monday's orders are still to be cooked too, so they wait for Tuesday's once those are begun.
@@ -1856,7 +1810,7 @@ test "however the recipes are reworded, each tin gets just what its customer mea
 ) with scenarios {
   set_time_limit(120s)
   with_server(() => {
-    (meera, asha) = (coordinator_with_recipes(), sign_up("asha"))
+    (meera, asha) = (coordinator_with(sample_recipes), sign_up("asha"))
     var meant = enter_tuesday(meera, asha, day, kitchen, 4)
     if has_begun {
       expect asha.post("{tuesday}/tasks/0/start", "").status() == 200
@@ -1924,7 +1878,7 @@ test "an order or a recipe is refused exactly if a tin would get a similar ingre
 ) with scenarios {
   set_time_limit(120s)
   with_server(() => {
-    (meera, _) = (log_in("meera"), new_cook("asha"))
+    (meera, _) = set_scene(recipes: [])
     var menu = Menu { recipes: [[], []], tins: [DrawnTin {}, DrawnTin {}] }
     for dish in 0..2 { expect menu.enter(meera, :clear(dish)).status() == 200 }
 
@@ -1944,7 +1898,7 @@ test "an order or a recipe is refused exactly if a tin would get a similar ingre
 test "a cook can't tell that another has a kitchen, has orders, or is cooking" with scenarios {
   set_time_limit(5m)
   two_worlds.run(with_server, worlds => {
-    (meera, asha, bina) = (coordinator_with_recipes(), new_cook("asha"), sign_up("bina"))
+    (meera, asha, bina) = (coordinator_with(sample_recipes), new_cook("asha"), sign_up("bina"))
     order = day_of([tin_of(["rice"], 2, customer: "Ravi")])
     expect meera.put(ashas_tuesday, order).status() == 200
     expect meera.put("/cooks/asha/days/2027-03-04", order).status() == 200
@@ -1975,7 +1929,7 @@ test "a cook can't tell that another has a kitchen, has orders, or is cooking" w
 // The next two tests find each route by themselves. To them, each cook is a customer.
 fn set_up_cook(name: Str) -> Customer {
   (cook, spare) = (new_cook(name), log_in(name))
-  meera = coordinator_with_recipes()
+  meera = coordinator_with(sample_recipes)
   expect meera.put("/recipes/chapati", chapati).status() == 200
   var tin = tin_of(["rice", "salad"], without: ["onion"], customer: "{name}'s customer")
   tin.portions[named("rice")] = 2

@@ -46,6 +46,12 @@ pub const salad = `
      "adds":[{"name":"cucumber","amount":2,"unit":"whole"},{"name":"onion","amount":1,"unit":"whole"}]}]}
   `
 
+pub const beans = `
+  {"serves":6,"ml_per_portion":200,"steps":[
+    {"text":"Pick over","work":"prep","minutes":5},
+    {"text":"Boil","work":"simmer","minutes":90}]}
+  `
+
 pub const cooker_dal = `
   {"serves":6,"ml_per_portion":200,"optional":["garlic"],"steps":[
     {"text":"Simmer","work":"simmer","minutes":20,"pot_kind":"pressure cooker"},

@@ -6,10 +6,11 @@ import server/scenarios { Reply, TestClient, anonymous, as_user, kill, start, st
 import ../audit { Shown, Timetable }
 import ../day_view { DayView }
 import ../filling_list { FillingList }
+import ../kitchen { Kitchen, Pot }
 import ../main
 import ../order { Order, PortionCount }
 import ../recipe { Ingredient, Recipe, Step, Work }
-import ../samples { home_kitchen, named }
+import ../samples { dal, home_kitchen, named, rice, salad }
 import ../spelling { Spelling }
 
 // Tuesday's path, for the cook and for the coordinator.
@@ -31,11 +32,44 @@ pub fn log_in(name: Str) -> TestClient {
     .with_login(anonymous().post("/login", "name={name}&password={name}+password", :form))
 }
 
-// Signs up a cook, who lists her kitchen.
+// Signs up a cook, who lists her kitchen. A burner has her name, so that a leak would show.
 pub fn new_cook(name: Str) -> TestClient {
   cook = sign_up(name)
   expect cook.put("/kitchen", home_kitchen.replace("left", "{name}'s left")).status() == 200
   cook
+}
+
+pub const sample_recipes: List<(Str, Text)> = [("dal", dal), ("rice", rice), ("salad", salad)]
+
+// Logs the coordinator in, and has her enter each dish's recipe.
+pub fn coordinator_with(recipes: [(Str, Text)]) -> TestClient {
+  meera = log_in("meera")
+  for (dish, recipe) in recipes { expect meera.put("/recipes/{dish}", recipe).status() == 200 }
+
+  meera
+}
+
+// Returns Meera, who has entered the recipes, and Asha, who has listed the kitchen. If there are
+// any tins, they're Asha's orders for Tuesday.
+pub fn set_scene(
+  tins: [Order] = [],
+  pickup: Str = "10:00",
+  recipes: [(Str, Text)] = sample_recipes,
+  kitchen: Str = home_kitchen,
+) -> (TestClient, TestClient) {
+  (meera, asha) = (coordinator_with(recipes), sign_up("asha"))
+  expect asha.put("/kitchen", kitchen).status() == 200
+  if not tins.is_empty() {
+    expect meera.put(ashas_tuesday, day_of(tins, pickup)).status() == 200
+  }
+
+  (meera, asha)
+}
+
+// The body for a kitchen that has two burners, one pair of hands and pots of these sizes.
+pub fn kitchen_of(pot_sizes: [Int]) -> Text {
+  pots = List.filled_by(pot_sizes.size, at => Pot { name: "pot {at}", ml: pot_sizes[at] })
+  json.encode(Kitchen { burners: ["left", "right"], pots })
 }
 
 pub fn step_of(
