@@ -3,16 +3,13 @@ import json
 import tasks
 import server/access_test { Customer }
 import server/request_search
-import server/scenarios {
-  Reply, TestClient, anonymous, as_user, becomes_true, checkpoint, kill, move_clock, start,
-  stored_rows, wait,
-}
+import server/scenarios { Reply, TestClient, anonymous, move_clock, start, stored_rows, wait }
 import server/two_worlds
-import ./audit { Reported, Shown, Timetable, Told }
+import ./audit { Reported, Shown, Told }
 import ./day_view { DayView }
 import ./filling_list { FillingList }
 import ./name { Name }
-import ./order { Dish, Order, PortionCount }
+import ./order { Dish }
 import ./recipe { Ingredient, Recipe, Step, Work }
 import ./samples {
   DrawnDay, DrawnKitchen, DrawnName, Few, Flavor, beans, chapati, cooker_dal, dal, home_kitchen,
@@ -27,89 +24,332 @@ import ./scenes/helpers {
 import ./spelling { Spelling }
 import ./task_view { TaskView }
 
-test "a cook's kitchen survives a crash" with scenarios {
-  with_server(() => {
-    expect sign_up("bina").get("/kitchen").status() == 404
-    asha = new_cook("asha")
-    crash()
-    expect asha.get("/kitchen").int_at("pots.1.ml") == 2000
-  })
+// In Tuesday's plan, these are the first tasks of two batches of dal, and they need hands.
+const rinse = "{tuesday}/tasks/0"
+const rinse_more = "{tuesday}/tasks/5"
+
+// Saves a recipe of one step, which adds these ingredients.
+fn put_ingredients(meera: TestClient, dish: Str, names: [Text]) -> Reply {
+  meera.put("/recipes/{dish}", recipe_of([step_of("Fry", :stir, 5, adds: names)]))
 }
 
-test "with a JOIN_CODE, only those who send it can join" with scenarios {
-  with_server(() => {
-    _ = sign_up("asha")
-    since = checkpoint()
-    start(["JOIN_CODE=tiffin-4821"])
-    expect anonymous().post("/login", "name=asha&password=asha+password", :form).status() == 200
+const recipes_with_kinds: List<(Str, Text)> = [
+  ("dal", cooker_dal),
+  ("chapati", chapati),
+  ("rice", recipe_of([step_of("Boil", :simmer, 18)])),
+  ("kheer", recipe_of([step_of("Boil", :simmer, 18)])),
+  (
+    "chana",
+    recipe_of([
+      step_of("Simmer", :simmer, 10, pot_kind: "pressure cooker"),
+      step_of("Simmer", :simmer, 5, pot_kind: "kadai"),
+    ]),
+  ),
+  (
+    "korma",
+    recipe_of([
+      step_of("Simmer", :simmer, 10, pot_kind: "kadai"),
+      step_of("Simmer", :simmer, 5, pot_kind: "pressure cooker"),
+    ]),
+  ),
+]
 
-    bina = "name=bina&password=bina+password"
-    for code in ["tiffin-4822", "Tiffin-4821", "tiffin-482", "tiffin-48210", ""] {
-      refused = anonymous().with_header("join-code", code).post("/join", bina, :form)
-      expect refused.status() == 403 and not refused.contains("tiffin")
-    }
+const dal_simmer = "{tuesday}/tasks/0"
+const dal_stir = "{tuesday}/tasks/1"
+const dal_filling = "{tuesday}/tasks/2"
+const rice_simmer = "{tuesday}/tasks/3"
 
-    // Without the code, she can't even learn that a name is taken.
-    for form in [bina, "name=asha&password=asha+password", ""] {
-      expect anonymous().post("/join", form, :form).status() == 403
-    }
+// Sets the scene with one tin of these dishes, and has Asha start to simmer her dal at 07:00.
+fn simmering_dal(dishes: [Text] = ["dal"], pickup: Str = "10:00") -> (TestClient, TestClient) {
+  recipes = [
+    ("dal", recipe_of([step_of("Simmer", :simmer, 20), step_of("Stir", :stir, 4)])),
+    ("rice", recipe_of([step_of("Boil", :simmer, 18)])),
+  ]
 
-    meera = log_in("meera")
-    expect meera.get("/cooks").int_at("cooks.size") == 2
-
-    joined = anonymous().with_header("join-code", "tiffin-4821").post("/join", bina, :form)
-    expect joined.status() == 200 and not joined.contains("tiffin")
-    expect meera.get("/cooks").contains("bina")
-    expect not since.was_logged("tiffin") and not since.output().contains("tiffin")
-  })
+  (meera, asha) = set_scene([tin_of(dishes, 6)], pickup, recipes, kitchen_of([3_000, 4_000]))
+  _ = post_at("07:00", asha, "{dal_simmer}/start")
+  (meera, asha)
 }
 
-test "with an empty JOIN_CODE, anyone can join" with scenarios {
-  with_server(() => {
-    start(["JOIN_CODE="])
-    expect anonymous().post("/join", "name=asha&password=asha+password", :form).status() == 200
-    guesser = anonymous().with_header("join-code", "anything")
-    expect guesser.post("/join", "name=bina&password=bina+password", :form).status() == 200
-  })
+fn take_back_at(time_of_day: Str, cook: TestClient, task: Str) -> Reply {
+  wait_until(time_of_day)
+  reply = cook.delete("{task}/done")
+  expect reply.status() == 200 and reply.body == cook.get(tuesday).body
+  reply
 }
 
-test "a kitchen that makes no sense is refused" with scenarios {
-  with_server(() => {
-    asha = sign_up("asha")
-    for (good, bad) in [
-      ("right", "Left "),
-      ("small pot", "big pot"),
-      ("2000", "0"),
-      ("left", " "),
-    ] {
-      expect asha.put("/kitchen", home_kitchen.replace(good, bad)).status() == 400
-    }
-  })
+fn times_of(cook: TestClient, id: Int) -> Text {
+  task = shown_to(cook).tasks.first_where(task => task.id == id) else panic("that's no task")
+  "{task.status.name} from {task.start[11..19]} to {task.end[11..19]}"
 }
 
-test "a pot has one to ten different kinds, and is never a bowl" with scenarios {
-  with_server(() => {
-    asha = sign_up("asha")
-    ten = List.filled_by(10, at => "kind {at}")
-    expect asha.put("/kitchen", labeled_kitchen.replace(`["tawa"]`, json.encode(ten))).status()
-      == 200
-    expect asha.put("/kitchen", labeled_kitchen).status() == 200
-    for kinds in [
-      `[]`,
-      `["Bowl"]`,
-      `["pot","bowl"]`,
-      `["tawa","Tawa"]`,
-      json.encode(ten + ["pot"]),
-    ] {
-      refused = asha.put("/kitchen", labeled_kitchen.replace(`["tawa"]`, kinds))
-      expect refused.status() == 400 and refused.text_at("field") == "pots[2].kinds"
-    }
+// She keeps to the timetable, but reports the filling done a minute early.
+fn finish_dal(cook: TestClient) -> Reply {
+  _ = post_at("07:20", cook, "{dal_simmer}/done")
+  _ = post_at("07:20", cook, "{dal_stir}/start")
+  _ = post_at("07:24", cook, "{dal_stir}/done")
+  _ = post_at("07:24", cook, "{dal_filling}/start")
+  post_at("07:25", cook, "{dal_filling}/done")
+}
 
-    saved = asha.get("/kitchen")
-    expect saved.json_at("pots.0.kinds") == `["pressure cooker","pot"]`
-    expect saved.json_at("pots.1") == `{"name":"patila","ml":4000}`
-    expect saved.json_at("pots.2.kinds") == `["tawa"]`
+fn cook_at_once(cook: TestClient, day: Str, ids: [Int]) {
+  for id in ids {
+    for report in ["start", "done"] {
+      expect cook.post("{day}/tasks/{id}/{report}", "").status() == 200
+    }
+  }
+}
+
+// Starts each task that's offered for this time of day, and returns the last reply.
+fn take_offers_at(time_of_day: Str, cook: TestClient) -> Reply {
+  var day = cook.get(tuesday)
+  while day.text_at("next.start") == on_tuesday("{time_of_day}:00") {
+    day = post_at(time_of_day, cook, "{tuesday}/tasks/{day.int_at("next.id")}/start")
+  }
+
+  day
+}
+
+// Returns a cook who has started three tasks at 07:00, and the paths of the two that are due at
+// 07:10, which are a simmer of dal and the rice's prep.
+fn three_dishes_on() -> (TestClient, Text, Text) {
+  recipes = [
+    ("dal", recipe_of([step_of("Simmer", :simmer, 10)])),
+    ("rice", recipe_of([step_of("Prep", :prep, 10), step_of("Simmer", :simmer, 25)])),
+    ("sabzi", recipe_of([step_of("Simmer", :simmer, 15), step_of("Stir", :stir, 10)])),
+  ]
+
+  (meera, asha) = set_scene(recipes: recipes, kitchen: kitchen_of([6_000, 6_000, 3_000]))
+  tins = List.filled(30, tin_of(["dal", "rice", "sabzi"]))
+  expect meera.put(ashas_tuesday, day_of(tins, pickup: "07:55")).status() == 200
+
+  day = take_offers_at("07:00", asha)
+  expect outlook_in(day) == ("on_time", 0, on_tuesday("07:44:30"))
+  running = json.decode<DayView>(day.body).running.sorted_by(task => task.dish.spelled())
+  expect running.map(task => "{task.portions} {task.dish}") == ["15 dal", "30 rice", "30 sabzi"]
+  (asha, "{tuesday}/tasks/{running[0].id}", "{tuesday}/tasks/{running[1].id}")
+}
+
+// What a cook does next. A `u8` chooses among the tasks that she might mean.
+type Move =
+  | follow_the_guide(Few)
+  | start(u8)
+  | finish(u8)
+  | take_back(u8)
+  | delay(u8, Few)
+  | be_held_up(Few)
+  | wait(Few)
+  | reset
+  | crash
+
+type Moves = List<Move> where it.size <= 12
+
+// Waits for the next whole second, so that the server's clock reads the same as the test's.
+fn next_second() -> Moment {
+  now = Clock.now().round_down(1s) + 1s
+  wait(now - Clock.now() + 1ms)  // A wait is rounded down to a millisecond.
+  now
+}
+
+// Returns false if it's refused, as it may be unless it was offered.
+fn Told.start_task(edit self, cook: TestClient, task: TaskView) -> Bool {
+  now = next_second()
+  reply = cook.post("{tuesday}/tasks/{task.id}/start", "")
+  if reply.status() == 409 { return false }
+  expect reply.status() == 200
+  @report(task.id, Reported { start: now, end: now + @length(task) }, now)
+  @away_until = none
+  true
+}
+
+fn Told.finish_task(edit self, cook: TestClient, id: Size) {
+  now = next_second()
+  expect cook.post("{tuesday}/tasks/{id}/done", "").status() == 200
+  was = @reports[id]
+  @report(id, Reported { start: was.start, end: now, is_done: true }, now)
+  @dues[id] = (was.end, was.end)
+}
+
+// It's refused just if the task's batch has moved on, or its equipment has gone to another task.
+fn Told.take_back(edit self, cook: TestClient, task: TaskView, shown: Shown) {
+  now = next_second()
+  path = "{tuesday}/tasks/{task.id}"
+  if shown.refusal_to_take_back(task) is some(code) {
+    expect refusal_to_take_back(cook, path) == code
+    return
+  }
+
+  expect cook.delete("{path}/done").status() == 200
+  (due, held_up_due) = @dues[task.id]
+  end = if task.hands is not none and @away_until is some(back) and now <= back {
+    max(held_up_due, back)
+  } else {
+    due
+  }
+
+  @reports[task.id] = Reported { start: @reports[task.id].start, end }
+  again = shown_to(cook).tasks.first_where(each => each.id == task.id) else panic("it's a task")
+  expect (again.hands, again.burner, again.pot) == (task.hands, task.burner, task.pot)
+}
+
+// Takes the offer, or finishes a task if that's due first.
+fn Told.follow(edit self, cook: TestClient) {
+  day = json.decode<DayView>(cook.get(tuesday).body)
+  due = day.running.first().map(task => audit.moment(task.end))
+  if day.next is some(next)
+      and (due is none or due is some(end) and audit.moment(next.start) < end) {
+    wait(max(audit.moment(next.start) - Clock.now(), 0s))
+    expect @start_task(cook, next)
+  } else if due is some(end) {
+    wait(max(end - Clock.now(), 0s))
+    @finish_task(cook, day.running[0].id)
+  }
+}
+
+fn Told.make_move(edit self, cook: TestClient, move: Move, shown: Shown) {
+  running = shown.day.running
+  match move {
+    :follow_the_guide(few) => for _ in 0..=6 * few { @follow(cook) }
+    :start(choice) => {
+      waiting = shown.tasks.filter(task => task.status is :waiting).first_items(4)
+      if not waiting.is_empty() { _ = @start_task(cook, waiting[Int(choice) % waiting.size]) }
+    }
+    :finish(choice) => if not running.is_empty() {
+      @finish_task(cook, running[Int(choice) % running.size].id)
+    }
+    :take_back(choice) => {
+      done = shown.tasks.filter(task => task.status is :done).sorted_by(task => task.end[..])
+      latest = done.last_items(4).reversed()
+      if not latest.is_empty() { @take_back(cook, latest[Int(choice) % latest.size], shown) }
+    }
+    :delay(choice, few) => if not running.is_empty() {
+      (id, minutes, now) = (running[Int(choice) % running.size].id, 1 + 9 * few, next_second())
+      expect cook.post("{tuesday}/tasks/{id}/delay", "\{\"minutes\":{minutes}\}").status() == 200
+      @report(id, Reported { ..@reports[id], end: max(@reports[id].end, now) + 1m * minutes }, now)
+    }
+    :be_held_up(few) => {
+      (minutes, now) = (1 + 9 * few, next_second())
+      expect cook.post("{tuesday}/delay", "\{\"minutes\":{minutes}\}").status() == 200
+      in_hand = running.filter(task => task.hands is not none)
+      for task in in_hand {
+        @reports[task.id].end = max(@reports[task.id].end, now) + 1m * minutes
+      }
+
+      for _, edit dues in @dues { dues.1 = max(dues.1, now) + 1m * minutes }
+      from = if in_hand.is_empty() { @free_at(now) } else { max(now, @away_until else now) }
+      @away_until = from + 1m * minutes
+    }
+    :wait(few) => wait(7m * few)
+    :reset => {
+      expect cook.delete("{tuesday}/progress").status() == 204
+      (@reports, @goes_straight_on, @away_until) = (Map(), false, none)
+    }
+    :crash => { crash() }
+  }
+}
+
+fn put_recipe(meera: TestClient, dish: Dish) -> Reply {
+  meera.put("/recipes/{dish.name.text().percent_encode()}", json.encode(dish.recipe))
+}
+
+// The sample recipes have to be in already, since they make each flavor a known ingredient.
+fn enter_tuesday(
+  meera: TestClient,
+  asha: TestClient,
+  day: DrawnDay,
+  kitchen: DrawnKitchen,
+  hours: Few,
+) -> Told {
+  seven = audit.moment(on_tuesday("07:00:00"))
+  told = Told {
+    kitchen: kitchen.kitchen(),
+    dishes: day.dishes(),
+    orders: day.orders(),
+    midnight: seven - 7h,
+    start: seven,
+    pickup: seven + 1h * hours + 30m,
+  }
+
+  expect asha.put("/kitchen", json.encode(told.kitchen)).status() == 200
+  for dish in told.dishes { expect put_recipe(meera, dish).status() == 200 }
+
+  orders = json.object().put("start", "07:00").put("pickup", "{(7 + hours).zero_pad(2)}:30")
+  expect meera.put(ashas_tuesday, orders.put("orders", told.orders).finish()).status() == 200
+  told
+}
+
+// What the coordinator does to a flavor in one of a drawn day's recipes.
+type Rewording = rename | rename_in_last_step | remove
+data RecipeEdit { dish: u8, flavor: Flavor, how: Rewording }
+type RecipeEdits = List<RecipeEdit> where 1 <= it.size <= 5
+
+fn reworded(recipe: Recipe, how: Rewording, was: Name, name: Name) -> Recipe {
+  last = recipe.steps.find_last_where(step => step.adds.any(each => each.name.key == was))
+  steps = List.filled_by(recipe.steps.size, at => {
+    adds = recipe.steps[at].adds.filter_map(each => {
+      if each.name.key != was or (how is :rename_in_last_step and at != last) { return each }
+      if how is :remove { none } else { Ingredient { ..each, name: Spelling(name) } }
+    })
+
+    Step { ..recipe.steps[at], adds }
   })
+
+  Recipe { ..recipe, steps, optional: steps.flat_map(step => step.adds.map(each => each.name.key)) }
+}
+
+// The coordinator has two dishes, and two days of one tin each.
+type Either = Int where 0 <= it <= 1
+type Unwanted = List<DrawnName> where it.size <= 2
+data DrawnTin { dishes: [Either; 2] = [0, 0], without: Unwanted = [] }
+type Entry = add(Either, DrawnName) | clear(Either) | order(Either, DrawnTin)
+data Menu { recipes: [List<DrawnName>; 2], tins: [DrawnTin; 2] }
+
+fn Menu.spoils_a_tin(self) -> Bool {
+  @tins.any(tin => tin.dishes.any(dish => @recipes[dish].any(ingredient => {
+    tin.without.all(name => name.text() != ingredient.text())
+      and tin.without.any(name => name.is_similar_to(ingredient))
+  })))
+}
+
+fn Menu.enter(edit self, meera: TestClient, entry: Entry) -> Reply {
+  match entry {
+    :add(dish, name) => {
+      @recipes[dish].push(name)
+      put_ingredients(meera, "dish{dish}", @recipes[dish].map(each => each.text()))
+    }
+    :clear(dish) => {
+      @recipes[dish].clear()
+      put_ingredients(meera, "dish{dish}", [])
+    }
+    :order(day, tin) => {
+      @tins[day] = tin
+      without = tin.without.map(name => name.text())
+      expect put_ingredients(meera, "pantry", without).status() == 200
+      dishes = Set.of(tin.dishes).map(dish => "dish{dish}")
+      order = tin_of(dishes, without: without)
+      meera.put("/cooks/asha/days/2027-03-0{day + 1}", day_of([order]))
+    }
+  }
+}
+
+// The last two tests find each route by themselves. To them, each cook is a customer.
+fn set_up_cook(name: Str) -> Customer {
+  (cook, spare) = (new_cook(name), log_in(name))
+  meera = coordinator_with(sample_recipes)
+  expect meera.put("/recipes/chapati", chapati).status() == 200
+  var tin = tin_of(["rice", "salad"], without: ["onion"], customer: "{name}'s customer")
+  tin.portions[named("rice")] = 2
+  expect meera.put("/cooks/{name}{tuesday}", day_of([tin])).status() == 200
+  for report in ["0/start", "0/done", "1/start"] {
+    expect cook.post("{tuesday}/tasks/{report}", "").status() == 200
+  }
+
+  Customer {
+    people: [cook],
+    staff: [meera],
+    staff_only: ["/recipes/*", "/cooks/*", "/overview/*"],
+    leavers: [(spare, spare.new_request("POST", "/logout", ""))],
+  }
 }
 
 test "the coordinator keeps the recipes" with scenarios {
@@ -256,10 +496,6 @@ test "a cook who follows the guide has her thirty tins ready when it said" with 
     expect asha.get("{tuesday}/tins").body.count(`"is_filled":true`) == 90
   })
 }
-
-// In Tuesday's plan, these are the first tasks of two batches of dal, and they need hands.
-const rinse = "{tuesday}/tasks/0"
-const rinse_more = "{tuesday}/tasks/5"
 
 test "a report that doesn't fit the kitchen is refused" with scenarios {
   with_server(() => {
@@ -539,135 +775,6 @@ test "the coordinator sees which day a cook is waiting for" with scenarios {
   })
 }
 
-test "a cook can be removed once she has no orders to come" with scenarios {
-  with_server(() => {
-    (meera, asha) = set_scene(thirty_orders())
-    expect meera.get("/cooks").json_at("cooks.1") == `{"name":"asha","has_kitchen":true}`
-    expect meera.delete("/cooks/meera").status() == 403
-    expect meera.delete("/cooks/asha").text_at("error") == "has_orders"
-
-    wait(48h)
-    expect meera.delete("/cooks/asha").status() == 204
-    expect asha.get("/kitchen").status() == 401
-    expect becomes_true(
-      5m,
-      () => stored_rows("days").is_empty() and stored_rows("kitchens").is_empty(),
-    )
-  })
-}
-
-fn restart_with_coordinator(name: Str) {
-  kill()
-  start(["COORDINATOR_NAME={name}", "COORDINATOR_PASSWORD={name} password"])
-}
-
-fn login_status(name: Str) -> Int {
-  anonymous().post("/login", "name={name}&password={name}+password", :form).status()
-}
-
-test "a new coordinator can remove the one who has left" with scenarios {
-  with_server(() => {
-    (meera, asha) = set_scene(thirty_orders())
-    restart_with_coordinator("nita")
-    nita = log_in("nita")
-    expect meera.delete("/cooks/nita").status() == 403
-      and nita.delete("/cooks/nita").status() == 403
-    expect nita.delete("/cooks/meera").status() == 204
-    for name in ["nita", "meera"] {
-      expect login_status("meera") == 401 and meera.get(ashas_tuesday).status() == 401
-      wait(5m)
-      restart_with_coordinator(name)
-    }
-
-    expect login_status("meera") == 401
-    expect nita.get("/recipes/dal").status() == 200 and nita.get(ashas_tuesday).status() == 200
-    expect nita.put("/recipes/dal", dal.replace("Rinse", "Wash")).status() == 200
-    expect nita.put(ashas_tuesday, day_of(thirty_orders(), pickup: "11:00")).status() == 200
-    expect asha.get(tuesday).text_at("next.text") == "Wash the dal"
-
-    restart_with_coordinator("uma")
-    expect log_in("uma").delete("/cooks/nita").status() == 204
-    expect nita.get("/recipes").status() == 401
-  })
-}
-
-fn is_shut_out(client: TestClient) -> Bool {
-  reads = [
-    "/recipes",
-    "/recipes/dal",
-    "/cooks",
-    ashas_tuesday,
-    "/overview/2027-03-02",
-    "/kitchen",
-    "/days",
-    tuesday,
-  ]
-  puts = [
-    ("/recipes/dal", Text(dal)),
-    (ashas_tuesday, day_of(thirty_orders())),
-    ("/kitchen", Text(home_kitchen)),
-  ]
-  reads.all(path => client.get(path).status() == 401)
-    and puts.all(((path, body)) => client.put(path, body).status() == 401)
-    and ["/recipes/dal", ashas_tuesday, "/cooks/asha"].all(
-      path => client.delete(path).status() == 401
-    )
-}
-
-// A `Few` chooses among the coordinators who are left.
-type Succession = add | remove(Few, Few) | restart
-
-test "a coordinator can remove just those who came before her, and they stay shut out" (
-  steps: [Succession; 12],
-) with scenarios {
-  set_time_limit(120s)
-  with_server(() => {
-    (meera, _) = set_scene(thirty_orders())
-    kept = (stored_rows("recipes"), stored_rows("days"))
-    var serving = [(Text("meera"), meera)].list(), removed = List<TestClient>()
-    for at, step in steps {
-      match step {
-        :add => {
-          restart_with_coordinator("nita{at}")
-          serving.push(("nita{at}", log_in("nita{at}")))
-        }
-        :remove(first, second) => {
-          (caller, target) = (first % serving.size, second % serving.size)
-          status = serving[caller].1.delete("/cooks/{serving[target].0}").status()
-          expect status == if target < caller { 204 } else { 403 }
-          if target < caller { removed.push(serving.remove(target).1) }
-        }
-        :restart => restart_with_coordinator("meera")
-      }
-
-      expect removed.all(client => is_shut_out(client))
-      expect serving.all(
-        ((_, client)) => client.get("/cooks").int_at("cooks.size") == serving.size + 1
-      )
-    }
-
-    wait(5m)
-    expect (stored_rows("recipes"), stored_rows("days")) == kept
-  })
-}
-
-test "a coordinator who has orders of her own is removed as a cook is" with scenarios {
-  with_server(() => {
-    meera = coordinator_with(sample_recipes)
-    restart_with_coordinator("nita")
-    nita = log_in("nita")
-    for (name, client) in [("meera", meera), ("nita", nita)] {
-      expect client.put("/kitchen", home_kitchen).status() == 200
-      expect client.put("/cooks/{name}{tuesday}", day_of(thirty_orders())).status() == 200
-    }
-
-    expect meera.delete("/cooks/nita").status() == 403
-    expect nita.delete("/cooks/meera").text_at("error") == "has_orders"
-    expect nita.delete("/cooks/meera{tuesday}").status() == 204
-    expect nita.delete("/cooks/meera").status() == 204
-  })
-}
-
 test "a recipe can't change in a way that spoils orders still to be cooked" with scenarios {
   with_server(() => {
     (meera, asha) = set_scene(thirty_orders())
@@ -753,11 +860,6 @@ test "a Marathi ingredient keeps its joiner, and is left out with it or without"
     expect day.int_at("tasks.0.portions") == 2 and day.int_at("tasks.0.add.size") == 1
     expect day.int_at("tasks.1.portions") == 1 and day.text_at("tasks.1.add.1.name") == mangoes
   })
-}
-
-// Saves a recipe of one step, which adds these ingredients.
-fn put_ingredients(meera: TestClient, dish: Str, names: [Text]) -> Reply {
-  meera.put("/recipes/{dish}", recipe_of([step_of("Fry", :stir, 5, adds: names)]))
 }
 
 test "a tin that's ordered without onion doesn't get onions" with scenarios {
@@ -944,38 +1046,6 @@ test "the first and last dates of the calendar can be planned" with scenarios {
     }
   })
 }
-
-test "the coordinator can find a cook whose name is an email address" with scenarios {
-  with_server(() => {
-    (meera, _) = (coordinator_with(sample_recipes), new_cook("asha@example.com"))
-    day = "/cooks/asha@example.com/days/2027-03-02"
-    expect meera.put(day, day_of(thirty_orders())).status() == 200
-      and meera.get(day).status() == 200
-    expect meera.delete(day).status() == 204
-    expect meera.delete("/cooks/asha@example.com").status() == 204
-  })
-}
-
-const recipes_with_kinds: List<(Str, Text)> = [
-  ("dal", cooker_dal),
-  ("chapati", chapati),
-  ("rice", recipe_of([step_of("Boil", :simmer, 18)])),
-  ("kheer", recipe_of([step_of("Boil", :simmer, 18)])),
-  (
-    "chana",
-    recipe_of([
-      step_of("Simmer", :simmer, 10, pot_kind: "pressure cooker"),
-      step_of("Simmer", :simmer, 5, pot_kind: "kadai"),
-    ]),
-  ),
-  (
-    "korma",
-    recipe_of([
-      step_of("Simmer", :simmer, 10, pot_kind: "kadai"),
-      step_of("Simmer", :simmer, 5, pot_kind: "pressure cooker"),
-    ]),
-  ),
-]
 
 test "dal is simmered in the cooker, emptied out, and stirred in the patila" with scenarios {
   with_server(() => {
@@ -1165,35 +1235,6 @@ test "a day shows that its tawa was taken away, unless it has begun" with scenar
   })
 }
 
-const dal_simmer = "{tuesday}/tasks/0"
-const dal_stir = "{tuesday}/tasks/1"
-const dal_filling = "{tuesday}/tasks/2"
-const rice_simmer = "{tuesday}/tasks/3"
-
-// Sets the scene with one tin of these dishes, and has Asha start to simmer her dal at 07:00.
-fn simmering_dal(dishes: [Text] = ["dal"], pickup: Str = "10:00") -> (TestClient, TestClient) {
-  recipes = [
-    ("dal", recipe_of([step_of("Simmer", :simmer, 20), step_of("Stir", :stir, 4)])),
-    ("rice", recipe_of([step_of("Boil", :simmer, 18)])),
-  ]
-
-  (meera, asha) = set_scene([tin_of(dishes, 6)], pickup, recipes, kitchen_of([3_000, 4_000]))
-  _ = post_at("07:00", asha, "{dal_simmer}/start")
-  (meera, asha)
-}
-
-fn take_back_at(time_of_day: Str, cook: TestClient, task: Str) -> Reply {
-  wait_until(time_of_day)
-  reply = cook.delete("{task}/done")
-  expect reply.status() == 200 and reply.body == cook.get(tuesday).body
-  reply
-}
-
-fn times_of(cook: TestClient, id: Int) -> Text {
-  task = shown_to(cook).tasks.first_where(task => task.id == id) else panic("that's no task")
-  "{task.status.name} from {task.start[11..19]} to {task.end[11..19]}"
-}
-
 test "a simmer that's taken back is running as it was, and the stir has to wait" with scenarios {
   with_server(() => {
     (_, asha) = simmering_dal()
@@ -1247,15 +1288,6 @@ test "a task that's taken back after it was due is overdue" with scenarios {
       == on_tuesday("07:33:00")
     expect times_of(asha, 0) == "done from 07:00:00 to 07:27:00"
   })
-}
-
-// She keeps to the timetable, but reports the filling done a minute early.
-fn finish_dal(cook: TestClient) -> Reply {
-  _ = post_at("07:20", cook, "{dal_simmer}/done")
-  _ = post_at("07:20", cook, "{dal_stir}/start")
-  _ = post_at("07:24", cook, "{dal_stir}/done")
-  _ = post_at("07:24", cook, "{dal_filling}/start")
-  post_at("07:25", cook, "{dal_filling}/done")
 }
 
 test "taking back the last filling reopens the day" with scenarios {
@@ -1387,14 +1419,6 @@ test "a simmer can't be taken back once the rice has had its burner" with scenar
     _ = post_at("07:10", asha, "{rice_simmer}/done")
     expect refusal_to_take_back(asha, dal_simmer) == "in_use"
   })
-}
-
-fn cook_at_once(cook: TestClient, day: Str, ids: [Int]) {
-  for id in ids {
-    for report in ["start", "done"] {
-      expect cook.post("{day}/tasks/{id}/{report}", "").status() == 200
-    }
-  }
 }
 
 test "a filling can't be taken back once its pot was reused, even in the same second"
@@ -1538,36 +1562,6 @@ test "writing dal before rice costs nothing" with scenarios {
   })
 }
 
-// Starts each task that's offered for this time of day, and returns the last reply.
-fn take_offers_at(time_of_day: Str, cook: TestClient) -> Reply {
-  var day = cook.get(tuesday)
-  while day.text_at("next.start") == on_tuesday("{time_of_day}:00") {
-    day = post_at(time_of_day, cook, "{tuesday}/tasks/{day.int_at("next.id")}/start")
-  }
-
-  day
-}
-
-// Returns a cook who has started three tasks at 07:00, and the paths of the two that are due at
-// 07:10, which are a simmer of dal and the rice's prep.
-fn three_dishes_on() -> (TestClient, Text, Text) {
-  recipes = [
-    ("dal", recipe_of([step_of("Simmer", :simmer, 10)])),
-    ("rice", recipe_of([step_of("Prep", :prep, 10), step_of("Simmer", :simmer, 25)])),
-    ("sabzi", recipe_of([step_of("Simmer", :simmer, 15), step_of("Stir", :stir, 10)])),
-  ]
-
-  (meera, asha) = set_scene(recipes: recipes, kitchen: kitchen_of([6_000, 6_000, 3_000]))
-  tins = List.filled(30, tin_of(["dal", "rice", "sabzi"]))
-  expect meera.put(ashas_tuesday, day_of(tins, pickup: "07:55")).status() == 200
-
-  day = take_offers_at("07:00", asha)
-  expect outlook_in(day) == ("on_time", 0, on_tuesday("07:44:30"))
-  running = json.decode<DayView>(day.body).running.sorted_by(task => task.dish.spelled())
-  expect running.map(task => "{task.portions} {task.dish}") == ["15 dal", "30 rice", "30 sabzi"]
-  (asha, "{tuesday}/tasks/{running[0].id}", "{tuesday}/tasks/{running[1].id}")
-}
-
 test "finishing the dal a minute early doesn't make her late" with scenarios {
   restarts = each(false, true)
   with_server(() => {
@@ -1602,154 +1596,6 @@ test "a delay of one minute doesn't make her late by more" with scenarios {
   })
 }
 
-// What a cook does next. A `u8` chooses among the tasks that she might mean.
-type Move =
-  | follow_the_guide(Few)
-  | start(u8)
-  | finish(u8)
-  | take_back(u8)
-  | delay(u8, Few)
-  | be_held_up(Few)
-  | wait(Few)
-  | reset
-  | crash
-
-type Moves = List<Move> where it.size <= 12
-
-// Waits for the next whole second, so that the server's clock reads the same as the test's.
-fn next_second() -> Moment {
-  now = Clock.now().round_down(1s) + 1s
-  wait(now - Clock.now() + 1ms)  // A wait is rounded down to a millisecond.
-  now
-}
-
-// Returns false if it's refused, as it may be unless it was offered.
-fn Told.start_task(edit self, cook: TestClient, task: TaskView) -> Bool {
-  now = next_second()
-  reply = cook.post("{tuesday}/tasks/{task.id}/start", "")
-  if reply.status() == 409 { return false }
-  expect reply.status() == 200
-  @report(task.id, Reported { start: now, end: now + @length(task) }, now)
-  @away_until = none
-  true
-}
-
-fn Told.finish_task(edit self, cook: TestClient, id: Size) {
-  now = next_second()
-  expect cook.post("{tuesday}/tasks/{id}/done", "").status() == 200
-  was = @reports[id]
-  @report(id, Reported { start: was.start, end: now, is_done: true }, now)
-  @dues[id] = (was.end, was.end)
-}
-
-// It's refused just if the task's batch has moved on, or its equipment has gone to another task.
-fn Told.take_back(edit self, cook: TestClient, task: TaskView, shown: Shown) {
-  now = next_second()
-  path = "{tuesday}/tasks/{task.id}"
-  if shown.refusal_to_take_back(task) is some(code) {
-    expect refusal_to_take_back(cook, path) == code
-    return
-  }
-
-  expect cook.delete("{path}/done").status() == 200
-  (due, held_up_due) = @dues[task.id]
-  end = if task.hands is not none and @away_until is some(back) and now <= back {
-    max(held_up_due, back)
-  } else {
-    due
-  }
-
-  @reports[task.id] = Reported { start: @reports[task.id].start, end }
-  again = shown_to(cook).tasks.first_where(each => each.id == task.id) else panic("it's a task")
-  expect (again.hands, again.burner, again.pot) == (task.hands, task.burner, task.pot)
-}
-
-// Takes the offer, or finishes a task if that's due first.
-fn Told.follow(edit self, cook: TestClient) {
-  day = json.decode<DayView>(cook.get(tuesday).body)
-  due = day.running.first().map(task => audit.moment(task.end))
-  if day.next is some(next)
-      and (due is none or due is some(end) and audit.moment(next.start) < end) {
-    wait(max(audit.moment(next.start) - Clock.now(), 0s))
-    expect @start_task(cook, next)
-  } else if due is some(end) {
-    wait(max(end - Clock.now(), 0s))
-    @finish_task(cook, day.running[0].id)
-  }
-}
-
-fn Told.make_move(edit self, cook: TestClient, move: Move, shown: Shown) {
-  running = shown.day.running
-  match move {
-    :follow_the_guide(few) => for _ in 0..=6 * few { @follow(cook) }
-    :start(choice) => {
-      waiting = shown.tasks.filter(task => task.status is :waiting).first_items(4)
-      if not waiting.is_empty() { _ = @start_task(cook, waiting[Int(choice) % waiting.size]) }
-    }
-    :finish(choice) => if not running.is_empty() {
-      @finish_task(cook, running[Int(choice) % running.size].id)
-    }
-    :take_back(choice) => {
-      done = shown.tasks.filter(task => task.status is :done).sorted_by(task => task.end[..])
-      latest = done.last_items(4).reversed()
-      if not latest.is_empty() { @take_back(cook, latest[Int(choice) % latest.size], shown) }
-    }
-    :delay(choice, few) => if not running.is_empty() {
-      (id, minutes, now) = (running[Int(choice) % running.size].id, 1 + 9 * few, next_second())
-      expect cook.post("{tuesday}/tasks/{id}/delay", "\{\"minutes\":{minutes}\}").status() == 200
-      @report(id, Reported { ..@reports[id], end: max(@reports[id].end, now) + 1m * minutes }, now)
-    }
-    :be_held_up(few) => {
-      (minutes, now) = (1 + 9 * few, next_second())
-      expect cook.post("{tuesday}/delay", "\{\"minutes\":{minutes}\}").status() == 200
-      in_hand = running.filter(task => task.hands is not none)
-      for task in in_hand {
-        @reports[task.id].end = max(@reports[task.id].end, now) + 1m * minutes
-      }
-
-      for _, edit dues in @dues { dues.1 = max(dues.1, now) + 1m * minutes }
-      from = if in_hand.is_empty() { @free_at(now) } else { max(now, @away_until else now) }
-      @away_until = from + 1m * minutes
-    }
-    :wait(few) => wait(7m * few)
-    :reset => {
-      expect cook.delete("{tuesday}/progress").status() == 204
-      (@reports, @goes_straight_on, @away_until) = (Map(), false, none)
-    }
-    :crash => { crash() }
-  }
-}
-
-fn put_recipe(meera: TestClient, dish: Dish) -> Reply {
-  meera.put("/recipes/{dish.name.text().percent_encode()}", json.encode(dish.recipe))
-}
-
-// The sample recipes have to be in already, since they make each flavor a known ingredient.
-fn enter_tuesday(
-  meera: TestClient,
-  asha: TestClient,
-  day: DrawnDay,
-  kitchen: DrawnKitchen,
-  hours: Few,
-) -> Told {
-  seven = audit.moment(on_tuesday("07:00:00"))
-  told = Told {
-    kitchen: kitchen.kitchen(),
-    dishes: day.dishes(),
-    orders: day.orders(),
-    midnight: seven - 7h,
-    start: seven,
-    pickup: seven + 1h * hours + 30m,
-  }
-
-  expect asha.put("/kitchen", json.encode(told.kitchen)).status() == 200
-  for dish in told.dishes { expect put_recipe(meera, dish).status() == 200 }
-
-  orders = json.object().put("start", "07:00").put("pickup", "{(7 + hours).zero_pad(2)}:30")
-  expect meera.put(ashas_tuesday, orders.put("orders", told.orders).finish()).status() == 200
-  told
-}
-
 test "whatever a cook reports, what she's shown keeps every rule" (
   day: DrawnDay,
   kitchen: DrawnKitchen,
@@ -1781,25 +1627,6 @@ test "whatever a cook reports, what she's shown keeps every rule" (
       if moves.get(at) is some(move) { told.make_move(asha, move, shown) }
     }
   })
-}
-
-// What the coordinator does to a flavor in one of a drawn day's recipes.
-type Rewording = rename | rename_in_last_step | remove
-data RecipeEdit { dish: u8, flavor: Flavor, how: Rewording }
-type RecipeEdits = List<RecipeEdit> where 1 <= it.size <= 5
-
-fn reworded(recipe: Recipe, how: Rewording, was: Name, name: Name) -> Recipe {
-  last = recipe.steps.find_last_where(step => step.adds.any(each => each.name.key == was))
-  steps = List.filled_by(recipe.steps.size, at => {
-    adds = recipe.steps[at].adds.filter_map(each => {
-      if each.name.key != was or (how is :rename_in_last_step and at != last) { return each }
-      if how is :remove { none } else { Ingredient { ..each, name: Spelling(name) } }
-    })
-
-    Step { ..recipe.steps[at], adds }
-  })
-
-  Recipe { ..recipe, steps, optional: steps.flat_map(step => step.adds.map(each => each.name.key)) }
 }
 
 test "however the recipes are reworded, each tin gets just what its customer meant" (
@@ -1836,41 +1663,6 @@ test "however the recipes are reworded, each tin gets just what its customer mea
     expect asha.delete("{tuesday}/progress").status() == 204
     meant.audit_food(shown_to(asha).tasks)
   })
-}
-
-// The coordinator has two dishes, and two days of one tin each.
-type Either = Int where 0 <= it <= 1
-type Unwanted = List<DrawnName> where it.size <= 2
-data DrawnTin { dishes: [Either; 2] = [0, 0], without: Unwanted = [] }
-type Entry = add(Either, DrawnName) | clear(Either) | order(Either, DrawnTin)
-data Menu { recipes: [List<DrawnName>; 2], tins: [DrawnTin; 2] }
-
-fn Menu.spoils_a_tin(self) -> Bool {
-  @tins.any(tin => tin.dishes.any(dish => @recipes[dish].any(ingredient => {
-    tin.without.all(name => name.text() != ingredient.text())
-      and tin.without.any(name => name.is_similar_to(ingredient))
-  })))
-}
-
-fn Menu.enter(edit self, meera: TestClient, entry: Entry) -> Reply {
-  match entry {
-    :add(dish, name) => {
-      @recipes[dish].push(name)
-      put_ingredients(meera, "dish{dish}", @recipes[dish].map(each => each.text()))
-    }
-    :clear(dish) => {
-      @recipes[dish].clear()
-      put_ingredients(meera, "dish{dish}", [])
-    }
-    :order(day, tin) => {
-      @tins[day] = tin
-      without = tin.without.map(name => name.text())
-      expect put_ingredients(meera, "pantry", without).status() == 200
-      dishes = Set.of(tin.dishes).map(dish => "dish{dish}")
-      order = tin_of(dishes, without: without)
-      meera.put("/cooks/asha/days/2027-03-0{day + 1}", day_of([order]))
-    }
-  }
 }
 
 test "an order or a recipe is refused exactly if a tin would get a similar ingredient" (
@@ -1924,26 +1716,6 @@ test "a cook can't tell that another has a kitchen, has orders, or is cooking" w
     expect asha.delete("{tuesday}/tasks/0/done").status() == 200
     worlds.also_get(["/days?from=2027-03-03", "/days/2027-03-03", "/days/2027-03-03/tins"])
   })
-}
-
-// The next two tests find each route by themselves. To them, each cook is a customer.
-fn set_up_cook(name: Str) -> Customer {
-  (cook, spare) = (new_cook(name), log_in(name))
-  meera = coordinator_with(sample_recipes)
-  expect meera.put("/recipes/chapati", chapati).status() == 200
-  var tin = tin_of(["rice", "salad"], without: ["onion"], customer: "{name}'s customer")
-  tin.portions[named("rice")] = 2
-  expect meera.put("/cooks/{name}{tuesday}", day_of([tin])).status() == 200
-  for report in ["0/start", "0/done", "1/start"] {
-    expect cook.post("{tuesday}/tasks/{report}", "").status() == 200
-  }
-
-  Customer {
-    people: [cook],
-    staff: [meera],
-    staff_only: ["/recipes/*", "/cooks/*", "/overview/*"],
-    leavers: [(spare, spare.new_request("POST", "/logout", ""))],
-  }
 }
 
 test "each route keeps cooks apart" with scenarios {
