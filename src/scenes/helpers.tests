@@ -17,6 +17,9 @@ import ../spelling { Spelling }
 pub const tuesday = "/days/2027-03-02"
 pub const ashas_tuesday = "/cooks/asha{tuesday}"
 
+// The first task of the plan for `thirty_orders`, which rinses a batch of dal by hand.
+pub const rinse = "{tuesday}/tasks/0"
+
 // Meera is the coordinator.
 pub fn with_server(scenario: fn()) {
   coordinator = ["COORDINATOR_NAME=meera", "COORDINATOR_PASSWORD=meera password"]
