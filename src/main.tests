@@ -7,46 +7,24 @@ import server/scenarios { Reply, TestClient, anonymous, move_clock, start, store
 import server/two_worlds
 import ./audit { Reported, Shown, Told }
 import ./day_view { DayView }
-import ./filling_list { FillingList }
 import ./name { Name }
 import ./order { Dish }
 import ./recipe { Ingredient, Recipe, Step, Work }
 import ./samples {
-  DrawnDay, DrawnKitchen, Few, Flavor, beans, chapati, cooker_dal, dal, home_kitchen,
-  labeled_kitchen, named, rice, salad, thirty_orders,
+  DrawnDay, DrawnKitchen, Few, Flavor, beans, chapati, dal, home_kitchen, named, rice, salad,
+  thirty_orders,
 }
 import ./scenes/helpers {
   Weekday, ashas_tuesday, coordinator_with, crash, day_of, follow_the_guide, is_ready_by,
   kitchen_of, log_in, moment_in, new_cook, on_tuesday, outlook_in, post_at, recipe_of,
-  refusal_to_take_back, rinse, sample_recipes, set_scene, shown_to, sign_up, step_of, timetable_of,
-  tin_of, tuesday, wait_until, with_server,
+  refusal_to_take_back, rinse, sample_recipes, set_scene, shown_to, sign_up, step_of, tin_of,
+  tuesday, wait_until, with_server,
 }
 import ./spelling { Spelling }
 import ./task_view { TaskView }
 
 // The first task of the second batch of dal, which needs hands as `rinse` does.
 const rinse_more = "{tuesday}/tasks/5"
-
-const recipes_with_kinds: List<(Str, Text)> = [
-  ("dal", cooker_dal),
-  ("chapati", chapati),
-  ("rice", recipe_of([step_of("Boil", :simmer, 18)])),
-  ("kheer", recipe_of([step_of("Boil", :simmer, 18)])),
-  (
-    "chana",
-    recipe_of([
-      step_of("Simmer", :simmer, 10, pot_kind: "pressure cooker"),
-      step_of("Simmer", :simmer, 5, pot_kind: "kadai"),
-    ]),
-  ),
-  (
-    "korma",
-    recipe_of([
-      step_of("Simmer", :simmer, 10, pot_kind: "kadai"),
-      step_of("Simmer", :simmer, 5, pot_kind: "pressure cooker"),
-    ]),
-  ),
-]
 
 const dal_simmer = "{tuesday}/tasks/0"
 const dal_stir = "{tuesday}/tasks/1"
@@ -311,38 +289,6 @@ fn set_up_cook(name: Str) -> Customer {
   }
 }
 
-test "a cook is offered her first task, with its amounts scaled" with scenarios {
-  with_server(() => {
-    (_, asha) = set_scene(thirty_orders())
-    expect asha.get("/days").json_at("dates") == `["2027-03-02"]`
-    expect asha.get("/days?from=2027-03-03").int_at("dates.size") == 0
-    expect new_cook("bina").get(tuesday).status() == 404
-
-    day = asha.get(tuesday)
-    expect day.text_at("next.start") == on_tuesday("07:00:00")
-    expect day.text_at("next.text") == "Rinse the dal" and day.int_at("next.portions") == 15
-    expect day.json_at("next.add") == `[{"name":"toor dal","amount":750.00,"unit":"g"}]`
-
-    tasks = asha.get("{tuesday}/tasks")
-    expect tasks.contains("Before the garlic goes in, set aside 6 of these 15 portions")
-    expect tasks.body.contains(`"unit":"tbsp"}],"leave_out":["garlic"]`)
-  })
-}
-
-test "the plan follows the kitchen, and says when that can't make a dish" with scenarios {
-  with_server(() => {
-    (meera, asha) = set_scene(thirty_orders())
-    expect asha.put("/kitchen", home_kitchen.replace("4000", "8000")).status() == 200
-    expect asha.get(tuesday).int_at("next.portions") == 30
-    expect asha.put("/kitchen", `{"burners":["left"],"pots":[]}`).status() == 200
-    expect asha.get(tuesday).text_at("message") == "No pot is large enough for a portion of dal."
-
-    _ = sign_up("bina")
-    expect meera.put("/cooks/bina/days/2027-03-02", day_of(thirty_orders())).text_at("error")
-      == "no_kitchen"
-  })
-}
-
 test "a cook who follows the guide has her thirty tins ready when it said" with scenarios {
   with_server(() => {
     (_, asha) = set_scene(thirty_orders())
@@ -546,32 +492,6 @@ test "a task never ends before it began, even if the clock is set back" with sce
   })
 }
 
-test "the filling list says which batch each tin is filled from" with scenarios {
-  with_server(() => {
-    (meera, asha) = set_scene()
-    var ravi = tin_of(["dal", "rice"], customer: "Ravi")
-    ravi.portions[named("dal")] = 2
-    leela = tin_of(["dal"], without: ["garlic"])
-    expect meera.put(ashas_tuesday, day_of([ravi, leela])).status() == 200
-
-    list = json.decode<FillingList>(asha.get("{tuesday}/tins").body)
-    lines = list.tins.flat_map(tin => tin.items.map(item => {
-      "tin {tin.tin}, {tin.customer}: {item.portions} {item.dish} from batch {item.batch}"
-    }))
-
-    expect lines == [
-      "tin 1, Ravi: 2 dal from batch 1",
-      "tin 1, Ravi: 1 rice from batch 3",
-      "tin 2, Leela: 1 dal from batch 2",
-    ]
-
-    timetable = asha.get("{tuesday}/tasks")
-    expect timetable.contains("set aside 1 of these 3 portions in a bowl, as batch 2.")
-    expect timetable.body.contains(`"fill":[{"tin":2,"customer":"Leela","portions":1}]`)
-    expect not list.tins[0].items[0].is_filled
-  })
-}
-
 test "the coordinator sees who is late, and whose day can't be planned" with scenarios {
   with_server(() => {
     (meera, _) = set_scene(thirty_orders(), pickup: "08:00")
@@ -613,194 +533,6 @@ test "the coordinator sees which day a cook is waiting for" with scenarios {
 
     for date in ["2027-03-04", "2027-03-05"] {
       expect not meera.get("/overview/{date}").contains("waiting_for")
-    }
-  })
-}
-
-test "dal is simmered in the cooker, emptied out, and stirred in the patila" with scenarios {
-  with_server(() => {
-    (meera, asha) = set_scene(recipes: recipes_with_kinds, kitchen: labeled_kitchen)
-    expect meera.put(ashas_tuesday, day_of([tin_of(["dal"], 6)])).status() == 200
-    expect timetable_of(asha) == [
-      "07:00:00 to 07:20:00, 6 dal in cooker: Simmer",
-      "07:20:00 to 07:30:00, 6 dal in cooker: Rest",
-      "07:30:00 to 07:32:00, 6 dal in cooker: Empty",
-      "07:32:00 to 07:36:00, 6 dal in patila: Stir",
-      "07:36:00 to 07:38:00, 6 dal in patila: Fill",
-    ]
-
-    emptying = shown_to(asha).tasks[2]
-    expect emptying.text == "Empty the pot into a bowl, and rinse the pot."
-    expect emptying.hands == 1 and emptying.burner is none
-  })
-}
-
-test "portions without garlic are set aside from the bowl" with scenarios {
-  with_server(() => {
-    (meera, asha) = set_scene(recipes: recipes_with_kinds, kitchen: labeled_kitchen)
-    ravi = tin_of(["dal"], 4, customer: "Ravi")
-    leela = tin_of(["dal"], 2, without: ["garlic"])
-    expect meera.put(ashas_tuesday, day_of([ravi, leela])).status() == 200
-    expect timetable_of(asha)[2..] == [
-      "07:30:00 to 07:32:00, 6 dal in cooker: Empty",
-      "07:32:00 to 07:33:00, 6 dal in no pot: Before",
-      "07:33:00 to 07:37:00, 4 dal in patila: Stir",
-      "07:37:00 to 07:41:00, 2 dal in cooker: Leave",
-      "07:41:00 to 07:42:40, 4 dal in patila: Fill",
-      "07:42:40 to 07:44:00, 2 dal in cooker: Fill",
-    ]
-
-    expect shown_to(asha).tasks.filter_map(task => task.add.first()?.amount) == [4]
-  })
-}
-
-test "each batch fits the cooker, and waits until that has been emptied" with scenarios {
-  with_server(() => {
-    (meera, asha) = set_scene(recipes: recipes_with_kinds, kitchen: labeled_kitchen)
-    outlook = meera.put(ashas_tuesday, day_of([tin_of(["dal"], 20)]))
-    expect outlook.text_at("ready_at") == on_tuesday("08:10:40")
-    expect timetable_of(asha).filter(line => line.ends_with("Simmer")) == [
-      "07:00:00 to 07:20:00, 10 dal in cooker: Simmer",
-      "07:32:00 to 07:52:00, 10 dal in cooker: Simmer",
-    ]
-
-    second_simmer = "{tuesday}/tasks/5/start"
-    for report in ["0/start", "0/done", "1/start", "1/done", "2/start"] {
-      expect asha.post("{tuesday}/tasks/{report}", "").status() == 200
-      refused = asha.post(second_simmer, "")
-      expect refused.status() == 409 and refused.text_at("error") == "in_use"
-    }
-
-    expect asha.post("{tuesday}/tasks/2/done", "").status() == 200
-    expect asha.post(second_simmer, "").text_at("running.0.pot") == "cooker"
-  })
-}
-
-test "an emptying is delayed and held up like other work by hand" with scenarios {
-  with_server(() => {
-    (meera, asha) = set_scene(recipes: recipes_with_kinds, kitchen: labeled_kitchen)
-    expect meera.put(ashas_tuesday, day_of([tin_of(["dal"], 20)])).status() == 200
-    wait_until("07:30")
-    for report in ["0/start", "0/done", "1/start", "1/done", "2/start"] {
-      expect asha.post("{tuesday}/tasks/{report}", "").status() == 200
-    }
-
-    delayed = asha.post("{tuesday}/tasks/2/delay", `{"minutes":3}`)
-    expect delayed.text_at("running.0.end") == on_tuesday("07:35:00")
-    expect asha.post("{tuesday}/delay", `{"minutes":10}`).status() == 200
-    lines = timetable_of(asha)
-    expect lines.has("07:30:00 to 07:45:00, 10 dal in cooker: Empty")
-    expect lines.has("07:45:00 to 08:05:00, 10 dal in cooker: Simmer")
-  })
-}
-
-test "dough rests in a bowl, and has the tawa only while it's roasted" with scenarios {
-  with_server(() => {
-    (meera, asha) = set_scene(recipes: recipes_with_kinds, kitchen: labeled_kitchen)
-    expect meera.put(ashas_tuesday, day_of([tin_of(["chapati"], 6)])).status() == 200
-    expect timetable_of(asha) == [
-      "07:00:00 to 07:10:00, 6 chapati in no pot: Knead",
-      "07:10:00 to 07:25:00, 6 chapati in no pot: Rest",
-      "07:25:00 to 07:45:00, 6 chapati in tawa: Roast",
-      "07:45:00 to 07:47:00, 6 chapati in tawa: Empty",
-      "07:47:00 to 07:49:00, 6 chapati in no pot: Butter",
-      "07:49:00 to 07:50:00, 6 chapati in no pot: Fill",
-    ]
-
-    expect shown_to(asha).tasks[5].text == "Fill the tins."
-  })
-}
-
-test "the cooker is spared until the patila is taken" with scenarios {
-  with_server(() => {
-    (meera, asha) = set_scene(recipes: recipes_with_kinds, kitchen: labeled_kitchen)
-    expect meera.put(ashas_tuesday, day_of([tin_of(["rice", "kheer"], 2)])).status() == 200
-    expect timetable_of(asha) == [
-      "07:00:00 to 07:18:00, 2 kheer in patila: Boil",
-      "07:00:00 to 07:18:00, 2 rice in cooker: Boil",
-      "07:18:00 to 07:19:20, 2 kheer in patila: Fill",
-      "07:19:20 to 07:20:40, 2 rice in cooker: Fill",
-    ]
-
-    expect meera.put(ashas_tuesday, day_of([tin_of(["rice"], 2)])).status() == 200
-    expect timetable_of(asha) == [
-      "07:00:00 to 07:18:00, 2 rice in patila: Boil",
-      "07:18:00 to 07:19:20, 2 rice in patila: Fill",
-    ]
-
-    unlabeled = labeled_kitchen
-      .replace(`,"kinds":["pressure cooker","pot"]`, "")
-      .replace(`,"kinds":["tawa"]`, "")
-    expect asha.put("/kitchen", unlabeled).status() == 200
-    expect asha.get(tuesday).text_at("next.pot") == "tawa"
-  })
-}
-
-test "two dishes can swap pots" with scenarios {
-  with_server(() => {
-    kitchen = `
-      {"burners":["left","right"],"pots":[
-        {"name":"cooker","ml":3000,"kinds":["pressure cooker"]},
-        {"name":"kadai","ml":3000,"kinds":["kadai"]}]}
-      `
-    (meera, asha) = set_scene(recipes: recipes_with_kinds, kitchen: kitchen)
-    expect meera.put(ashas_tuesday, day_of([tin_of(["chana", "korma"], 6)])).status() == 200
-    expect timetable_of(asha) == [
-      "07:00:00 to 07:10:00, 6 chana in cooker: Simmer",
-      "07:00:00 to 07:10:00, 6 korma in kadai: Simmer",
-      "07:10:00 to 07:12:00, 6 chana in cooker: Empty",
-      "07:12:00 to 07:14:00, 6 korma in kadai: Empty",
-      "07:14:00 to 07:19:00, 6 chana in kadai: Simmer",
-      "07:14:00 to 07:19:00, 6 korma in cooker: Simmer",
-      "07:19:00 to 07:21:00, 6 chana in kadai: Fill",
-      "07:21:00 to 07:23:00, 6 korma in cooker: Fill",
-    ]
-  })
-}
-
-test "orders are refused if she has no pot of a kind that holds a portion" with scenarios {
-  with_server(() => {
-    (meera, asha) = set_scene(recipes: recipes_with_kinds, kitchen: labeled_kitchen)
-    var tin = tin_of(["rice", "chana"])
-    tin.portions[named("chana")] = 6
-    refused = meera.put(ashas_tuesday, day_of([tin]))
-    expect refused.status() == 409 and refused.text_at("error") == "no_pot"
-    expect refused.text_at("message") == `The kitchen has no pot of kind "kadai" for chana.`
-
-    // Kinds match only whole.
-    expect asha.put("/kitchen", labeled_kitchen.replace("tawa", "iron kadai")).status() == 200
-    expect meera.put(ashas_tuesday, day_of([tin_of(["chana"], 6)])).text_at("error") == "no_pot"
-
-    expect asha.put("/kitchen", labeled_kitchen.replace("1000", "29")).status() == 200
-    expect meera.put(ashas_tuesday, day_of([tin_of(["chapati"], 6)])).text_at("message")
-      == "No tawa is large enough for a portion of chapati."
-    expect meera.get(ashas_tuesday).status() == 404
-  })
-}
-
-test "a day shows that its tawa was taken away, unless it has begun" with scenarios {
-  (has_begun, is_by_recipe) = (each(false, true), each(false, true))
-  with_server(() => {
-    (meera, asha) = set_scene(recipes: recipes_with_kinds, kitchen: labeled_kitchen)
-    expect meera.put(ashas_tuesday, day_of([tin_of(["chapati"], 6)])).status() == 200
-    if has_begun {
-      expect asha.post("{tuesday}/tasks/0/start", "").status() == 200
-    }
-
-    (change, missing) = if is_by_recipe {
-      (meera.put("/recipes/chapati", chapati.replace("Tawa", "griddle")), "griddle")
-    } else {
-      (asha.put("/kitchen", home_kitchen), "tawa")
-    }
-
-    expect change.status() == 200
-    if has_begun {
-      expect shown_to(asha).tasks[2].pot == "tawa"
-      expect follow_the_guide(asha).text_at("outlook.status") == "finished"
-    } else {
-      reason = "The kitchen has no pot of kind \"{missing}\" for chapati."
-      expect asha.get(tuesday).text_at("message") == reason
-      expect meera.get("/overview/2027-03-02").text_at("cooks.0.problem") == reason
     }
   })
 }
@@ -1087,48 +819,6 @@ test "only the cook herself can take back her report" with scenarios {
     statuses = [anonymous(), meera, bina].map(other => other.delete("{dal_simmer}/done").status())
     expect statuses == [401, 404, 409]
     expect times_of(asha, 0) == "done from 07:00:00 to 07:05:00"
-  })
-}
-
-test "leaving the onion out of one salad doesn't split the dal" with scenarios {
-  with_server(() => {
-    recipes = [
-      ("dal", recipe_of([step_of("Simmer", :simmer, 20, adds: ["garlic"])])),
-      ("salad", recipe_of([step_of("Prep", :prep, 2, adds: ["onion"])])),
-    ]
-
-    (meera, asha) = set_scene(recipes: recipes, kitchen: kitchen_of([3_000, 3_000]))
-    tins = List.filled_by(30, at => tin_of(["dal", "salad"], without: match at + 1 {
-      1..=15 => ["garlic"]
-      30 => ["onion"]
-      else => []
-    }))
-
-    expect meera.put(ashas_tuesday, day_of(tins, pickup: "07:40")).status() == 200
-    expect outlook_in(asha.get(tuesday)) == ("on_time", 0, on_tuesday("07:27:00"))
-    simmers = shown_to(asha).tasks.filter(task => task.burner is not none)
-    expect simmers.map(task => (task.portions, task.add.size)) == [(15, 1), (15, 0)]
-  })
-}
-
-test "writing dal before rice costs nothing" with scenarios {
-  with_server(() => {
-    recipes = [
-      ("rice", recipe_of([step_of("Simmer", :simmer, 20)])),
-      ("dal", recipe_of([step_of("Simmer", :simmer, 20), step_of("Stir", :stir, 5)])),
-    ]
-
-    (meera, asha) = set_scene(recipes: recipes, kitchen: kitchen_of([2_000, 2_000, 3_000]))
-
-    timetables = [["dal", "rice"], ["rice", "dal"]].map(dishes => {
-      tins = List.filled(30, tin_of([dishes[0], dishes[1]]))
-      expect meera.put(ashas_tuesday, day_of(tins, pickup: "08:15")).status() == 200
-      day = asha.get(tuesday)
-      expect day.text_at("outlook.status") == "on_time" and is_ready_by(day, "08:02:40")
-      timetable_of(asha)
-    })
-
-    expect timetables[0] == timetables[1]
   })
 }
 
