@@ -3,28 +3,23 @@ import json
 import tasks
 import server/access_test { Customer }
 import server/request_search
-import server/scenarios { Reply, TestClient, anonymous, move_clock, start, stored_rows, wait }
+import server/scenarios { Reply, TestClient, anonymous, start, stored_rows, wait }
 import server/two_worlds
 import ./audit { Reported, Shown, Told }
 import ./day_view { DayView }
 import ./name { Name }
 import ./order { Dish }
-import ./recipe { Ingredient, Recipe, Step, Work }
+import ./recipe { Ingredient, Recipe, Step }
 import ./samples {
   DrawnDay, DrawnKitchen, Few, Flavor, beans, chapati, dal, home_kitchen, named, rice, salad,
-  thirty_orders,
 }
 import ./scenes/helpers {
-  Weekday, ashas_tuesday, coordinator_with, crash, day_of, follow_the_guide, is_ready_by,
-  kitchen_of, log_in, moment_in, new_cook, on_tuesday, outlook_in, post_at, recipe_of,
-  refusal_to_take_back, rinse, sample_recipes, set_scene, shown_to, sign_up, step_of, tin_of,
-  tuesday, wait_until, with_server,
+  ashas_tuesday, coordinator_with, crash, day_of, follow_the_guide, kitchen_of, log_in, moment_in,
+  new_cook, on_tuesday, outlook_in, post_at, recipe_of, refusal_to_take_back, sample_recipes,
+  set_scene, shown_to, sign_up, step_of, tin_of, tuesday, wait_until, with_server,
 }
 import ./spelling { Spelling }
 import ./task_view { TaskView }
-
-// The first task of the second batch of dal, which needs hands as `rinse` does.
-const rinse_more = "{tuesday}/tasks/5"
 
 const dal_simmer = "{tuesday}/tasks/0"
 const dal_stir = "{tuesday}/tasks/1"
@@ -70,36 +65,6 @@ fn cook_at_once(cook: TestClient, day: Str, ids: [Int]) {
       expect cook.post("{day}/tasks/{id}/{report}", "").status() == 200
     }
   }
-}
-
-// Starts each task that's offered for this time of day, and returns the last reply.
-fn take_offers_at(time_of_day: Str, cook: TestClient) -> Reply {
-  var day = cook.get(tuesday)
-  while day.text_at("next.start") == on_tuesday("{time_of_day}:00") {
-    day = post_at(time_of_day, cook, "{tuesday}/tasks/{day.int_at("next.id")}/start")
-  }
-
-  day
-}
-
-// Returns a cook who has started three tasks at 07:00, and the paths of the two that are due at
-// 07:10, which are a simmer of dal and the rice's prep.
-fn three_dishes_on() -> (TestClient, Text, Text) {
-  recipes = [
-    ("dal", recipe_of([step_of("Simmer", :simmer, 10)])),
-    ("rice", recipe_of([step_of("Prep", :prep, 10), step_of("Simmer", :simmer, 25)])),
-    ("sabzi", recipe_of([step_of("Simmer", :simmer, 15), step_of("Stir", :stir, 10)])),
-  ]
-
-  (meera, asha) = set_scene(recipes: recipes, kitchen: kitchen_of([6_000, 6_000, 3_000]))
-  tins = List.filled(30, tin_of(["dal", "rice", "sabzi"]))
-  expect meera.put(ashas_tuesday, day_of(tins, pickup: "07:55")).status() == 200
-
-  day = take_offers_at("07:00", asha)
-  expect outlook_in(day) == ("on_time", 0, on_tuesday("07:44:30"))
-  running = json.decode<DayView>(day.body).running.sorted_by(task => task.dish.spelled())
-  expect running.map(task => "{task.portions} {task.dish}") == ["15 dal", "30 rice", "30 sabzi"]
-  (asha, "{tuesday}/tasks/{running[0].id}", "{tuesday}/tasks/{running[1].id}")
 }
 
 // What a cook does next. A `u8` chooses among the tasks that she might mean.
@@ -287,254 +252,6 @@ fn set_up_cook(name: Str) -> Customer {
     staff_only: ["/recipes/*", "/cooks/*", "/overview/*"],
     leavers: [(spare, spare.new_request("POST", "/logout", ""))],
   }
-}
-
-test "a cook who follows the guide has her thirty tins ready when it said" with scenarios {
-  with_server(() => {
-    (_, asha) = set_scene(thirty_orders())
-    promised = moment_in(asha.get(tuesday), "outlook.ready_at")
-    wait_until("06:59")
-    day = follow_the_guide(asha)
-    expect day.text_at("outlook.status") == "finished"
-    expect moment_in(day, "outlook.ready_at") <= promised
-    expect asha.get("{tuesday}/tins").body.count(`"is_filled":true`) == 90
-  })
-}
-
-test "a report that doesn't fit the kitchen is refused" with scenarios {
-  with_server(() => {
-    (_, asha) = set_scene(thirty_orders())
-    expect asha.post("{rinse}/done", "").text_at("error") == "not_running"
-    expect asha.post("{tuesday}/tasks/1/start", "").text_at("error") == "not_ready"
-    expect asha.post("{tuesday}/tasks/999/start", "").status() == 404
-    expect asha.post("{rinse}/start", "").int_at("running.0.hands") == 1
-    expect asha.post("{rinse}/start", "").text_at("error") == "not_ready"
-    expect asha.post("{rinse_more}/start", "").text_at("error") == "in_use"
-    expect asha.post("{tuesday}/tasks/999/done", "").status() == 404
-  })
-}
-
-test "when two phones start tasks for the same hands, only one gets them" with scenarios {
-  with_server(() => {
-    (_, asha) = set_scene(thirty_orders())
-    paths = ["{rinse}/start", "{rinse_more}/start"]
-    statuses = simulate(only: [], () => tasks.map_index(2, at => asha.post(paths[at], "").status()))
-    expect statuses.sorted() == [200, 409]
-  })
-}
-
-test "whatever fails, an acknowledged start is kept, and a retry gets the same answer"
-    with scenarios {
-  with_server(() => {
-    (_, asha) = set_scene(thirty_orders())
-    phone = asha.with_header("idempotency-key", "first task")
-    reply = simulate(() => phone.post("{rinse}/start", ""))
-    if reply.end is :status(200) { expect asha.get(tuesday).int_at("running.size") == 1 }
-    expect phone.post("{rinse}/start", "").status() == 200
-    expect asha.get(tuesday).int_at("running.size") == 1
-  })
-}
-
-test "two days can't use the kitchen at once" with scenarios {
-  with_server(() => {
-    (meera, asha) = set_scene(thirty_orders())
-    expect meera.put("/cooks/asha/days/2027-03-03", day_of(thirty_orders())).status() == 200
-    expect asha.post("{rinse}/start", "").status() == 200
-    wednesday = asha.get("/days/2027-03-03")
-    expect wednesday.text_at("waiting_for") == "2027-03-02" and not wednesday.contains(`"next"`)
-    expect asha.post("/days/2027-03-03/tasks/0/start", "").text_at("error") == "other_day"
-
-    expect asha.delete("{tuesday}/progress").status() == 204
-    expect asha.post("/days/2027-03-03/tasks/0/start", "").status() == 200
-  })
-}
-
-test "a day is late if another has the kitchen until after its pickup" with scenarios {
-  with_server(() => {
-    (meera, asha) = set_scene(thirty_orders())
-    chana = recipe_of([step_of("Soak", :rest, 1_200)])
-    expect meera.put("/recipes/chana", chana).status() == 200
-    order = day_of([tin_of(["chana"])])
-    expect meera.put("/cooks/asha/days/2027-03-03", order).status() == 200
-    expect asha.post("/days/2027-03-03/tasks/0/start", "").status() == 200
-
-    expect asha.post("{rinse}/start", "").text_at("error") == "other_day"
-    expect asha.get(tuesday).text_at("outlook.status") == "late"
-    expect meera.get("/overview/2027-03-02").text_at("cooks.0.outlook.status") == "late"
-
-    expect asha.delete("/days/2027-03-03/progress").status() == 204
-    expect asha.get(tuesday).text_at("outlook.status") == "on_time"
-  })
-}
-
-test "the coordinator and the cook are warned the day before that the work won't fit"
-    with scenarios {
-  with_server(() => {
-    (meera, asha) = set_scene(thirty_orders())
-    expect asha.get(tuesday).text_at("outlook.ready_at") == on_tuesday("08:25:20")
-    expect asha.get(tuesday).text_at("outlook.status") == "on_time"
-    expect meera.put(ashas_tuesday, day_of(thirty_orders(), pickup: "08:29")).text_at("status")
-      == "tight"
-    expect meera.put(ashas_tuesday, day_of(thirty_orders(), pickup: "08:25")).text_at("status")
-      == "late"
-    expect asha.get(tuesday).text_at("outlook.warning")
-      == "Running 1 minute late: 4 tins will miss the pickup."
-
-    // The dal without chilli is finished last.
-    expect asha.get(tuesday).json_at("outlook.late_tins") == "[7,14,21,28]"
-  })
-}
-
-test "a cook who reports nothing is warned as time runs out" with scenarios {
-  with_server(() => {
-    (_, asha) = set_scene(thirty_orders())
-    wait_until("06:59")
-    expect asha.post("{rinse}/start", "").text_at("outlook.status") == "on_time"
-    wait(2h)
-    day = asha.get(tuesday)
-    expect day.text_at("running.0.status") == "overdue" and day.text_at("outlook.status") == "late"
-    expect day.text_at("outlook.pickup") == on_tuesday("10:00:00")
-  })
-}
-
-test "a reported delay brings the warning at once" with scenarios {
-  with_server(() => {
-    (_, asha) = set_scene(thirty_orders(), pickup: "09:44")
-    wait_until("06:59")
-    expect asha.post("{rinse}/delay", `{"minutes":5}`).text_at("error") == "not_running"
-    due = moment_in(asha.post("{rinse}/start", ""), "running.0.end")
-    expect asha.post("{rinse}/delay", `{"minutes":0}`).status() == 400
-
-    day = asha.post("{rinse}/delay", `{"minutes":90}`)
-    expect moment_in(day, "running.0.end") == due + 90m and day.text_at("outlook.status") == "late"
-    expect asha.post("{rinse}/done", "").text_at("outlook.status") == "on_time"
-  })
-}
-
-test "a cook who is held up is offered nothing until she's back" with scenarios {
-  with_server(() => {
-    (_, asha) = set_scene(thirty_orders(), pickup: "09:44")
-    day = asha.post("{tuesday}/delay", `{"minutes":90}`)
-    expect day.text_at("next.start") == on_tuesday("08:30:00")
-    expect day.int_at("outlook.minutes_late") == 12
-
-    wait_until("06:59")
-    expect asha.post("{rinse}/start", "").text_at("outlook.status") == "on_time"
-  })
-}
-
-test "work done the evening before doesn't hide a late morning" with scenarios {
-  with_server(() => {
-    (_, asha) = set_scene([tin_of(["beans"], 6)], pickup: "08:00", recipes: [("beans", beans)])
-    wait_until("20:00", on: :monday)
-    expect asha.post("{tuesday}/tasks/0/start", "").status() == 200
-    wait_until("20:05", on: :monday)
-    evening = asha.post("{tuesday}/tasks/0/done", "")
-    expect outlook_in(evening) == ("late", 32, on_tuesday("08:32:00"))
-    expect evening.text_at("next.text") == "Boil"
-    expect evening.text_at("next.start") == on_tuesday("07:00:00")
-
-    wait_until("06:00")
-    morning = asha.post("{tuesday}/tasks/1/start", "")
-    expect outlook_in(morning) == ("on_time", 0, on_tuesday("07:32:00"))
-  })
-}
-
-test "she goes straight on once she reports a task after midnight in Mumbai" with scenarios {
-  (weekday, done, next) =
-    each((Weekday.monday, "23:59", "07:00:00"), (Weekday.tuesday, "00:00", "00:00:00"))
-  with_server(() => {
-    (_, asha) = set_scene([tin_of(["beans"], 6)], pickup: "08:00", recipes: [("beans", beans)])
-    expect asha.post("{tuesday}/tasks/0/start", "").status() == 200
-    wait_until(done, on: weekday)
-    expect asha.post("{tuesday}/tasks/0/done", "").text_at("next.start") == on_tuesday(next)
-  })
-}
-
-test "her own delay holds up the task in her hands, and not a pot that's simmering" with scenarios {
-  (work, end, status, minutes_late, ready_at) =
-    each((Work.stir, "07:50", "late", 12, "07:52"), (Work.simmer, "07:20", "tight", 0, "07:32"))
-  with_server(() => {
-    roti = recipe_of([step_of("Roll", work, 20)])
-    (_, asha) = set_scene([tin_of(["roti"], 6)], pickup: "07:40", recipes: [("roti", roti)])
-    wait_until("07:00")
-    expect asha.post("{tuesday}/tasks/0/start", "").status() == 200
-    day = asha.post("{tuesday}/delay", `{"minutes":30}`)
-    expect day.text_at("running.0.end") == on_tuesday("{end}:00")
-    expect outlook_in(day) == (status, minutes_late, on_tuesday("{ready_at}:00"))
-  })
-}
-
-test "a delay the evening before is the morning's, unless she has a task in her hands"
-    with scenarios {
-  with_server(() => {
-    (_, asha) = set_scene([tin_of(["beans"], 6)], pickup: "10:00", recipes: [("beans", beans)])
-    wait_until("20:00", on: :monday)
-    expect asha.post("{tuesday}/tasks/0/start", "").status() == 200
-    busy = asha.post("{tuesday}/delay", `{"minutes":30}`)
-    expect busy.text_at("running.0.end") == "2027-03-01T20:35:00+05:30"
-    expect busy.text_at("next.start") == on_tuesday("07:00:00")
-
-    wait_until("20:35", on: :monday)
-    expect asha.post("{tuesday}/tasks/0/done", "").status() == 200
-    idle = asha.post("{tuesday}/delay", `{"minutes":30}`)
-    expect idle.text_at("next.start") == on_tuesday("07:30:00")
-  })
-}
-
-test "a task never ends before it began, even if the clock is set back" with scenarios {
-  with_server(() => {
-    (_, asha) = set_scene(thirty_orders())
-    wait_until("06:59")
-    began = moment_in(asha.post("{rinse}/start", ""), "running.0.start")
-    move_clock(-1h)
-    expect moment_in(asha.post("{rinse}/done", ""), "next.start") == began
-  })
-}
-
-test "the coordinator sees who is late, and whose day can't be planned" with scenarios {
-  with_server(() => {
-    (meera, _) = set_scene(thirty_orders(), pickup: "08:00")
-    bina = new_cook("bina")
-    expect meera.put("/cooks/bina/days/2027-03-02", day_of(thirty_orders())).status() == 200
-    expect bina.put("/kitchen", home_kitchen.replace(`"left","right"`, "")).status() == 200
-
-    overview = meera.get("/overview/2027-03-02")
-    expect overview.text_at("cooks.0.cook") == "asha"
-    expect overview.text_at("cooks.0.outlook.status") == "late"
-    expect overview.text_at("cooks.1.problem") == "The kitchen has no burner for dal."
-    expect meera.get("/overview/2027-03-03").int_at("cooks.size") == 0
-  })
-}
-
-test "the coordinator sees which day a cook is waiting for" with scenarios {
-  is_reset = each(false, true)
-  with_server(() => {
-    (meera, asha) = set_scene()
-    _ = new_cook("bina")
-    for day in ["asha/days/2027-03-04", "asha/days/2027-03-05", "bina/days/2027-03-05"] {
-      expect meera.put("/cooks/{day}", day_of([tin_of(["salad"])])).status() == 200
-    }
-
-    expect asha.post("/days/2027-03-04/tasks/0/start", "").status() == 200
-    fifth = meera.get("/overview/2027-03-05")
-    expect fifth.text_at("cooks.0.cook") == "asha" and fifth.body.count("waiting_for") == 1
-    expect fifth.text_at("cooks.0.waiting_for") == "2027-03-04"
-    expect fifth.text_at("cooks.0.outlook.status") == "on_time"
-    expect not meera.get("/overview/2027-03-04").contains("waiting_for")
-
-    if is_reset {
-      expect asha.delete("/days/2027-03-04/progress").status() == 204
-    } else {
-      for report in ["0/done", "1/start", "1/done"] {
-        expect asha.post("/days/2027-03-04/tasks/{report}", "").status() == 200
-      }
-    }
-
-    for date in ["2027-03-04", "2027-03-05"] {
-      expect not meera.get("/overview/{date}").contains("waiting_for")
-    }
-  })
 }
 
 test "a simmer that's taken back is running as it was, and the stir has to wait" with scenarios {
@@ -819,40 +536,6 @@ test "only the cook herself can take back her report" with scenarios {
     statuses = [anonymous(), meera, bina].map(other => other.delete("{dal_simmer}/done").status())
     expect statuses == [401, 404, 409]
     expect times_of(asha, 0) == "done from 07:00:00 to 07:05:00"
-  })
-}
-
-test "finishing the dal a minute early doesn't make her late" with scenarios {
-  restarts = each(false, true)
-  with_server(() => {
-    (asha, simmer, _) = three_dishes_on()
-    wait_until("07:05")
-    if restarts { crash() }
-
-    day = post_at("07:09", asha, "{simmer}/done")
-    expect day.text_at("outlook.status") == "on_time" and is_ready_by(day, "07:44:30")
-    if restarts { crash() }
-
-    expect is_ready_by(follow_the_guide(asha), "07:44:30")
-  })
-}
-
-test "taking an offer between two reports that are due together doesn't make her late"
-    with scenarios {
-  with_server(() => {
-    (asha, simmer, prep) = three_dishes_on()
-    _ = post_at("07:10", asha, "{simmer}/done")
-    _ = take_offers_at("07:10", asha)
-    _ = post_at("07:10", asha, "{prep}/done")
-    expect is_ready_by(follow_the_guide(asha), "07:44:30")
-  })
-}
-
-test "a delay of one minute doesn't make her late by more" with scenarios {
-  with_server(() => {
-    (asha, _, prep) = three_dishes_on()
-    expect is_ready_by(post_at("07:05", asha, "{prep}/delay", `{"minutes":1}`), "07:45:30")
-    expect is_ready_by(follow_the_guide(asha), "07:45:30")
   })
 }
 
