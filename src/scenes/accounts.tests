@@ -4,8 +4,8 @@ import server/scenarios {
 }
 import ../samples { Few, dal, home_kitchen, thirty_orders }
 import ./helpers {
-  ashas_tuesday, coordinator_with, day_of, log_in, new_cook, sample_recipes, set_scene, sign_up,
-  tuesday, with_server,
+  ashas_tuesday, coordinator_with, crash, day_of, log_in, new_cook, sample_recipes, set_scene,
+  sign_up, tuesday, with_server,
 }
 
 fn restart_with_coordinator(name: Str) {
@@ -182,5 +182,15 @@ test "a coordinator who has orders of her own is removed as a cook is" with scen
     expect nita.delete("/cooks/meera").text_at("error") == "has_orders"
     expect nita.delete("/cooks/meera{tuesday}").status() == 204
     expect nita.delete("/cooks/meera").status() == 204
+  })
+}
+
+test "logging out of one phone leaves her logged in on the other" with scenarios {
+  with_server(() => {
+    phones = [new_cook("asha"), log_in("asha")]
+    expect phones[0].post("/logout", "").status() == 204
+    expect phones.map(phone => phone.get("/kitchen").status()) == [401, 200]
+    crash()
+    expect phones.map(phone => phone.get("/kitchen").status()) == [401, 200]
   })
 }

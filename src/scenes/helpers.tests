@@ -43,6 +43,7 @@ pub fn new_cook(name: Str) -> TestClient {
 }
 
 pub const sample_recipes: List<(Str, Text)> = [("dal", dal), ("rice", rice), ("salad", salad)]
+pub const only_simmered = recipe_of([step_of("Simmer", :simmer, 20)])
 
 // Logs the coordinator in, and has her enter each dish's recipe.
 pub fn coordinator_with(recipes: [(Str, Text)]) -> TestClient {

@@ -1,9 +1,11 @@
 // The coordinator gives a cook her orders.
+import json
+import time { Date }
 import server/scenarios { start }
 import ../samples { dal, rice, salad, thirty_orders }
 import ./helpers {
-  ashas_tuesday, coordinator_with, day_of, new_cook, on_tuesday, rinse, sample_recipes, set_scene,
-  tin_of, tuesday, with_server,
+  ashas_tuesday, coordinator_with, day_of, kitchen_of, new_cook, on_tuesday, only_simmered, rinse,
+  sample_recipes, set_scene, tin_of, tuesday, with_server,
 }
 
 test "the coordinator gives a cook her orders" with scenarios {
@@ -82,5 +84,40 @@ test "the first and last dates of the calendar can be planned" with scenarios {
         == status
       expect asha.post("/days/{date}/delay", `{"minutes":1440}`).text_at("outlook.status") == "late"
     }
+  })
+}
+
+test "a cook's dates are listed a hundred at a time" with scenarios {
+  with_server(() => {
+    (meera, asha) = set_scene(recipes: [("dal", only_simmered)], kitchen: kitchen_of([3_000]))
+    new_year = Date { year: 2030, month: 1, day: 1 }
+    dates = List.filled_by(101, at => new_year.plus_days(at) else panic("that's a date"))
+    for date in dates {
+      expect meera.put("/cooks/asha/days/{date}", day_of([tin_of(["dal"], 6)])).status() == 200
+    }
+
+    first = asha.get("/days")
+    expect first.json_at("dates") == json.encode(dates[..100])
+    expect first.text_at("dates.99") == "2030-04-10"
+    expect asha.get("/days?from=2030-04-11").json_at("dates") == `["2030-04-11"]`
+  })
+}
+
+test "deleting the day that's under way frees her kitchen for the next" with scenarios {
+  with_server(() => {
+    (meera, asha) = set_scene(recipes: [("dal", only_simmered)], kitchen: kitchen_of([3_000]))
+    (first, later) = ("/days/2030-03-04", "/days/2030-03-05")
+    for day in [first, later] {
+      expect meera.put("/cooks/asha{day}", day_of([tin_of(["dal"], 6)])).status() == 200
+    }
+
+    expect asha.post("{first}/tasks/0/start", "").status() == 200
+    expect asha.get(later).text_at("waiting_for") == "2030-03-04"
+
+    expect meera.delete("/cooks/asha{first}").status() == 204
+    expect asha.post("{first}/tasks/0/done", "").status() == 404
+    freed = asha.get(later)
+    expect freed.status() == 200 and not freed.contains("waiting_for")
+    expect asha.post("{later}/tasks/0/start", "").status() == 200
   })
 }

@@ -1,7 +1,10 @@
 // The coordinator's view of all the cooks.
 import server/scenarios { start }
 import ../samples { dal, home_kitchen, salad, thirty_orders }
-import ./helpers { day_of, new_cook, set_scene, tin_of, with_server }
+import ./helpers {
+  coordinator_with, day_of, kitchen_of, new_cook, only_simmered, set_scene, sign_up, tin_of,
+  with_server,
+}
 
 test "the coordinator sees who is late, and whose day can't be planned" with scenarios {
   with_server(() => {
@@ -44,6 +47,33 @@ test "the coordinator sees which day a cook is waiting for" with scenarios {
 
     for date in ["2027-03-04", "2027-03-05"] {
       expect not meera.get("/overview/{date}").contains("waiting_for")
+    }
+  })
+}
+
+test "the accounts and the overview come twenty to a page, and list nobody twice" with scenarios {
+  with_server(() => {
+    meera = coordinator_with([("dal", only_simmered)])
+    cooks = [Text("asha")] + List.filled_by(20, at => "cook{at}")
+    for name in cooks {
+      expect sign_up(name).put("/kitchen", kitchen_of([3_000])).status() == 200
+      expect meera.put("/cooks/{name}/days/2030-03-04", day_of([tin_of(["dal"], 6)])).status()
+        == 200
+    }
+
+    for (path, field, everyone) in [
+      ("/cooks", "name", cooks + ["meera"]),
+      ("/overview/2030-03-04", "cook", cooks),
+    ] {
+      first = meera.get(path)
+      second = meera.get("{path}?from={first.text_at("next").percent_encode()}")
+      expect first.int_at("cooks.size") == 20 and not second.body.contains(`"next"`)
+
+      listed = [first, second].flat_map(page => {
+        List.filled_by(page.int_at("cooks.size"), at => page.text_at("cooks.{at}.{field}"))
+      })
+
+      expect listed.sorted() == everyone.sorted()
     }
   })
 }

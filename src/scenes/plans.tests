@@ -5,8 +5,8 @@ import server/scenarios { start }
 import ../filling_list { FillingList }
 import ../samples { dal, home_kitchen, named, rice, salad, thirty_orders }
 import ./helpers {
-  ashas_tuesday, day_of, is_ready_by, kitchen_of, new_cook, on_tuesday, outlook_in, recipe_of,
-  set_scene, shown_to, sign_up, step_of, timetable_of, tin_of, tuesday, with_server,
+  ashas_tuesday, day_of, is_ready_by, kitchen_of, new_cook, on_tuesday, only_simmered, outlook_in,
+  recipe_of, set_scene, shown_to, sign_up, step_of, timetable_of, tin_of, tuesday, with_server,
 }
 
 test "a cook is offered her first task, with its amounts scaled" with scenarios {
@@ -106,5 +106,21 @@ test "writing dal before rice costs nothing" with scenarios {
     })
 
     expect timetables[0] == timetables[1]
+  })
+}
+
+test "dishes that tie go by the first tin that has each, and then by name" with scenarios {
+  with_server(() => {
+    recipes = [("dal", only_simmered), ("rice", only_simmered)]
+    (meera, asha) = set_scene(recipes: recipes, kitchen: kitchen_of([3_000]))
+    for (orders, first) in [
+      (day_of([tin_of(["rice"], 6), tin_of(["dal"], 6)]), "rice"),
+      (day_of([tin_of(["rice", "dal"], 6)]), "dal"),
+    ] {
+      expect meera.put("/cooks/asha/days/2030-03-04", orders).status() == 200
+      day = asha.get("/days/2030-03-04")
+      expect day.int_at("next.id") == 0 and day.text_at("next.dish") == first
+      expect day.text_at("outlook.ready_at") == "2030-03-04T07:44:00+05:30"
+    }
   })
 }

@@ -3,8 +3,8 @@ import server/scenarios { start, wait }
 import ../recipe { Work }
 import ../samples { beans, thirty_orders }
 import ./helpers {
-  Weekday, ashas_tuesday, day_of, moment_in, on_tuesday, outlook_in, recipe_of, rinse, set_scene,
-  step_of, tin_of, tuesday, wait_until, with_server,
+  Weekday, ashas_tuesday, day_of, kitchen_of, moment_in, on_tuesday, only_simmered, outlook_in,
+  recipe_of, rinse, set_scene, step_of, tin_of, tuesday, wait_until, with_server,
 }
 
 test "the coordinator and the cook are warned the day before that the work won't fit"
@@ -137,5 +137,25 @@ test "a day is late if another has the kitchen until after its pickup" with scen
 
     expect asha.delete("/days/2027-03-03/progress").status() == 204
     expect asha.get(tuesday).text_at("outlook.status") == "on_time"
+  })
+}
+
+test "her delays before she begins add up, and outlast new orders but not a reset" with scenarios {
+  with_server(() => {
+    (meera, asha) = set_scene(recipes: [("dal", only_simmered)], kitchen: kitchen_of([3_000]))
+    day = "/days/2030-03-04"
+    planned = meera.put("/cooks/asha{day}", day_of([tin_of(["dal"], 6)]))
+    expect planned.text_at("ready_at") == "2030-03-04T07:22:00+05:30"
+
+    expect asha.post("{day}/delay", `{"minutes":10}`).status() == 200
+    held_up = asha.post("{day}/delay", `{"minutes":5}`)
+    expect held_up.text_at("next.start") == "2030-03-04T07:15:00+05:30"
+    expect held_up.text_at("outlook.ready_at") == "2030-03-04T07:37:00+05:30"
+    expect asha.post("{day}/delay", `{"minutes":1441}`).status() == 400
+
+    doubled = meera.put("/cooks/asha{day}", day_of([tin_of(["dal"], 12)]))
+    expect doubled.text_at("ready_at") == "2030-03-04T07:38:00+05:30"
+    expect asha.delete("{day}/progress").status() == 204
+    expect asha.get(day).text_at("outlook.ready_at") == "2030-03-04T07:23:00+05:30"
   })
 }
