@@ -1,9 +1,9 @@
 // The tests that try every route. Those of one subject are in scenes/.
 import server/access_test { Customer }
 import server/request_search
-import server/scenarios { anonymous, start }
+import server/scenarios { anonymous }
 import server/two_worlds
-import ./samples { chapati, home_kitchen, named, rice, salad }
+import ./samples { chapati, home_kitchen, named }
 import ./scenes/helpers {
   ashas_tuesday, coordinator_with, day_of, log_in, new_cook, sample_recipes, sign_up, tin_of,
   tuesday, with_server,

@@ -6,7 +6,7 @@ import ../day_view { DayView }
 import ../name { Name }
 import ../order { Dish }
 import ../recipe { Ingredient, Recipe, Step }
-import ../samples { DrawnDay, DrawnKitchen, Few, Flavor, named, rice }
+import ../samples { DrawnDay, DrawnKitchen, Few, Flavor, named }
 import ../spelling { Spelling }
 import ../task_view { TaskView }
 import ./helpers {

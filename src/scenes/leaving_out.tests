@@ -1,5 +1,5 @@
 // Orders that go without an ingredient, however its name is written.
-import server/scenarios { Reply, TestClient, move_clock, start, wait }
+import server/scenarios { Reply, TestClient, move_clock, wait }
 import ../name
 import ../samples { DrawnName, dal, home_kitchen, salad }
 import ./helpers {

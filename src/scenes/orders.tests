@@ -1,8 +1,8 @@
 // The coordinator gives a cook her orders.
 import json
 import time { Date }
-import server/scenarios { start }
-import ../samples { dal, rice, salad, thirty_orders }
+import server/scenarios
+import ../samples { salad, thirty_orders }
 import ./helpers {
   ashas_tuesday, coordinator_with, day_of, kitchen_of, new_cook, on_tuesday, only_simmered, rinse,
   sample_recipes, set_scene, tin_of, tuesday, with_server,

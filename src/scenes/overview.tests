@@ -1,6 +1,6 @@
 // The coordinator's view of all the cooks.
-import server/scenarios { start }
-import ../samples { dal, home_kitchen, salad, thirty_orders }
+import server/scenarios
+import ../samples { home_kitchen, thirty_orders }
 import ./helpers {
   coordinator_with, day_of, kitchen_of, new_cook, only_simmered, set_scene, sign_up, tin_of,
   with_server,

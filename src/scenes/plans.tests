@@ -1,9 +1,9 @@
 // The batches, tasks and filling list that a day's orders become.
 import json
 import tasks
-import server/scenarios { start }
+import server/scenarios
 import ../filling_list { FillingList }
-import ../samples { dal, home_kitchen, named, rice, salad, thirty_orders }
+import ../samples { home_kitchen, named, thirty_orders }
 import ./helpers {
   ashas_tuesday, day_of, is_ready_by, kitchen_of, new_cook, on_tuesday, only_simmered, outlook_in,
   recipe_of, set_scene, shown_to, sign_up, step_of, timetable_of, tin_of, tuesday, with_server,

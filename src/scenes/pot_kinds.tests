@@ -1,9 +1,9 @@
 // Each step is done in a pot of its kind, or in a bowl.
-import server/scenarios { start }
-import ../samples { chapati, cooker_dal, dal, home_kitchen, labeled_kitchen, named, rice }
+import server/scenarios
+import ../samples { chapati, cooker_dal, home_kitchen, labeled_kitchen, named }
 import ./helpers {
-  ashas_tuesday, day_of, follow_the_guide, on_tuesday, recipe_of, rinse, set_scene, shown_to,
-  step_of, timetable_of, tin_of, tuesday, wait_until, with_server,
+  ashas_tuesday, day_of, follow_the_guide, on_tuesday, recipe_of, set_scene, shown_to, step_of,
+  timetable_of, tin_of, tuesday, wait_until, with_server,
 }
 
 const recipes_with_kinds: List<(Str, Text)> = [

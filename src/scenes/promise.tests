@@ -1,9 +1,9 @@
 // A cook who takes each offer finishes when she was told. punctuality.tests tries that on generated
 // days.
 import json
-import server/scenarios { Reply, TestClient, start }
+import server/scenarios { Reply, TestClient }
 import ../day_view { DayView }
-import ../samples { dal, rice, thirty_orders }
+import ../samples { thirty_orders }
 import ./helpers {
   ashas_tuesday, crash, day_of, follow_the_guide, is_ready_by, kitchen_of, moment_in, on_tuesday,
   outlook_in, post_at, recipe_of, set_scene, step_of, tin_of, tuesday, wait_until, with_server,

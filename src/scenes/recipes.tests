@@ -1,8 +1,8 @@
 // The coordinator enters recipes, and changes them while there are orders.
 import json
-import server/scenarios { start, wait }
+import server/scenarios { wait }
 import ../recipe { Recipe }
-import ../samples { chapati, dal, named, rice, salad, thirty_orders }
+import ../samples { chapati, dal, named, rice, thirty_orders }
 import ./helpers {
   ashas_tuesday, coordinator_with, day_of, log_in, recipe_of, rinse, sample_recipes, set_scene,
   sign_up, step_of, tuesday, with_server,

@@ -1,6 +1,6 @@
 // A cook reports her tasks started and done.
 import tasks
-import server/scenarios { move_clock, start }
+import server/scenarios { move_clock }
 import ../samples { thirty_orders }
 import ./helpers { day_of, moment_in, rinse, set_scene, tuesday, wait_until, with_server }
 

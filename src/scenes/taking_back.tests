@@ -1,7 +1,7 @@
 // A cook takes back a "done".
 import tasks
-import server/scenarios { Reply, TestClient, anonymous, start, stored_rows, wait }
-import ../samples { beans, dal, rice }
+import server/scenarios { Reply, TestClient, anonymous, stored_rows, wait }
+import ../samples { beans }
 import ./helpers {
   crash, day_of, kitchen_of, new_cook, on_tuesday, outlook_in, post_at, recipe_of,
   refusal_to_take_back, set_scene, shown_to, step_of, tin_of, tuesday, wait_until, with_server,

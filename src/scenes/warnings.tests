@@ -1,5 +1,5 @@
 // Delays, and the warning that the tins will be late.
-import server/scenarios { start, wait }
+import server/scenarios { wait }
 import ../recipe { Work }
 import ../samples { beans, thirty_orders }
 import ./helpers {
