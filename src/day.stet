@@ -1,6 +1,7 @@
 // One cook's work for one day, and what she reports about it.
 import server/store
-import ./cooking { Cooking, Run, clash }
+import ./cooking { Cooking }
+import ./finishes { Finish, Finishes }
 import ./forecast { Forecast }
 import ./local_time
 import ./order { Orders }
@@ -16,10 +17,6 @@ pub type Report =
   | delay(TaskId, Duration)
   | pause(Duration)
 
-// A "done" that she has reported, and when the task was due until then. `held_up_due` adds
-// each delay of her own since, as it would have to work by hand that was still running.
-data Finish { task: TaskId, due: Moment, held_up_due: Moment } where due <= held_up_due
-
 // `start` is when the cook means to begin, and `pickup` is when the carrier comes.
 //
 // There's no `cooking` until she starts her first task. That fixes the plan, along with the kitchen
@@ -31,8 +28,8 @@ pub type Day {
   pub readonly cooking: Cooking? = none,
   last_report: Moment? = none,
   pub readonly away_until: Moment? = none,
-  finishes: List<Finish> = [],  // In the order that she reported them. Older builds kept none.
-  turns: List<Turn>? = none,    // The order that her last report left the work in.
+  finishes: Finishes = Finishes([]),
+  turns: List<Turn>? = none,  // The order that her last report left the work in.
 }
   claim every method {
     if (old self).is_valid() { @is_valid() }
@@ -207,12 +204,13 @@ fn Day.finish_task(edit self, id: TaskId, clock: Moment) {
   }
 
   claim if succeeds and (old @cooking)?.run_of(id) is some(run) {
-    @finishes == old @finishes + [Finish { task: id, due: run.end, held_up_due: run.end }]
+    @finishes.value
+      == old @finishes.value + [Finish { task: id, due: run.end, held_up_due: run.end }]
   }
 
   due = @cooking?.run_of(id)?.end else fail not_running()
   @report(clock, (cooking, now) => if not cooking.finish(id, now) { fail not_running() })
-  @finishes.push(Finish { task: id, due, held_up_due: due })
+  @finishes.add(id, due)
 }
 
 // Takes back a "done". That says nothing of when she's at work, so `last_report` stays as it is.
@@ -223,7 +221,7 @@ fn Day.reopen_task(edit self, id: TaskId, clock: Moment) {
     succeeds
       == (was.can_reopen(id)
         and was.done[id] is some(past)
-        and not was_handed_on(was, past, old @finishes))
+        and not (old @finishes).was_handed_on(was, past))
   }
 
   // Only this task changes, and it has the start and the equipment that it had.
@@ -236,7 +234,7 @@ fn Day.reopen_task(edit self, id: TaskId, clock: Moment) {
 
   // It's never due sooner than it was, and only a delay of her own makes it due later.
   claim if succeeds and @cooking is some(cooking) and cooking.running.last() is some(run) {
-    if (old @finishes).first_where(each => each.task == id) is some(finish) {
+    if (old @finishes).value.first_where(each => each.task == id) is some(finish) {
       if run.takes_hands(cooking.plan) and @away_until is not none {
         run.end >= finish.due
       } else {
@@ -252,47 +250,15 @@ fn Day.reopen_task(edit self, id: TaskId, clock: Moment) {
     fail Refusal { reason: :moved_on, message: "A task that follows that one has been started." }
   }
 
-  finish = @finishes.first_where(each => each.task == id) else unrecorded_finish(cooking, past)
-  due = if past.takes_hands(cooking.plan) {
-    finish.due_by_hand(now, @away_until)
-  } else {
-    finish.due
-  }
-
-  if was_handed_on(cooking, past, @finishes) or not cooking.reopen(id, due) {
+  due = @finishes.due_again(cooking, past, now, @away_until)
+  if @finishes.was_handed_on(cooking, past) or not cooking.reopen(id, due) {
     fail Refusal {
       reason: :in_use,
       message: "That task's hands, burner or pot have since gone to another task.",
     }
   }
 
-  @finishes.retain(each => each.task != id)
-}
-
-// Returns whether a task that was reported done after this one had any of its equipment. Their
-// times may not show that, since reports can come in the same second, or after the clock is set
-// back.
-fn was_handed_on(cooking: Cooking, past: Run, finishes: [Finish]) -> Bool {
-  for finish in reverse finishes {
-    if finish.task == past.task { break }
-    later = cooking.done[finish.task] else panic("only a task that's done has a Finish")
-    if clash(past.equipment, later.equipment) { return true }
-  }
-
-  false
-}
-
-// The forecast mustn't count on work by hand while she's away. Once her delay has passed, a task
-// that's due at the end of it is just as overdue as one that was due sooner.
-fn Finish.due_by_hand(self, now: Moment, away_until: Moment?) -> Moment {
-  back = away_until else return @due
-  max(if now <= back { @held_up_due } else { @due }, back)
-}
-
-// Stands in for the Finish of a task that an older build saved as done, whose delays are forgotten.
-fn unrecorded_finish(cooking: Cooking, past: Run) -> Finish {
-  due = past.start + Duration.from_seconds(cooking.plan.tasks[past.task].seconds)
-  Finish { task: past.task, due, held_up_due: due }
+  @finishes.remove(id)
 }
 
 fn Day.delay_task(edit self, id: TaskId, extra: Duration, clock: Moment) {
@@ -323,7 +289,7 @@ fn Day.pause(edit self, extra: Duration, clock: Moment) {
   now = @time_at(clock)
   @away_until = @next_at_work(now) + extra
   if edit @cooking is some(cooking) { cooking.hold_up(extra, now) }
-  for edit finish in @finishes { finish.held_up_due = max(finish.held_up_due, now) + extra }
+  @finishes.hold_up(extra, now)
 }
 
 // With a task in her hands she's at work already, even on the evening before.

@@ -1,4 +1,5 @@
 import random
+import ./cooking { Run }
 import ./plan
 import ./samples { DrawnDay, DrawnKitchen, Few }
 
@@ -111,7 +112,7 @@ test "a task that an older build saved as done is taken back without its delays"
   started = day.work()
   day.delay_task(0, 7m, now)
   day.finish_task(0, now + 1m)
-  day.finishes.clear()
+  day.finishes = Finishes([])
   day.reopen_task(0, now + 2m)
   expect day.work() == started
 }
