@@ -10,6 +10,7 @@ import ./refusal { Refusal }
 import ./reshuffle
 import ./turns { Turn }
 
+// `reopen` takes back a "done". `delay` is one task's, and `pause` is a delay of her own.
 pub type Report =
   | start(TaskId)
   | done(TaskId)
@@ -26,7 +27,7 @@ pub type Day {
   pub readonly pickup: Moment,
   pub readonly orders: Orders,
   pub readonly cooking: Cooking? = none,
-  last_report: Moment? = none,
+  last_at_work: Moment? = none,  // When she last reported a task's start, end or delay.
   pub readonly away_until: Moment? = none,
   finishes: Finishes = Finishes([]),
   turns: List<Turn>? = none,  // The order that her last report left the work in.
@@ -36,9 +37,9 @@ pub type Day {
   }
   claim every method except [revise] { @keeps_orders_of(old self) }
   // A delay of her own stands until she starts a task or resets the day.
-  claim every method except [record, apply, start_task, reset] { @keeps_delay_of(old self) }
+  claim every method except [record, start_task, reset] { @keeps_delay_of(old self) }
 
-pub Day is store.Row
+pub Day is store.Row { last_at_work as "last_report" }
 
 // Its plan is the one for its orders, and what she has reported makes sense. This isn't a claim on
 // each Day, which the store would test each time that it read one. See `State.rules`.
@@ -49,7 +50,7 @@ pub spec fn Day.is_valid(self) -> Bool {
       if run.takes_hands(cooking.plan) and @away_until is some(back) { run.end >= back }
     })
     and every now: Moment {
-      if now >= (@last_report else now) { cooking.is_valid_at(now) }
+      if now >= (@last_at_work else now) { cooking.is_valid_at(now) }
     }
 }
 
@@ -73,21 +74,21 @@ pub fn Day.is_under_way(self) -> Bool { @cooking is some(cooking) and not cookin
 
 // When she reported its last task done, or none if there's work left.
 pub fn Day.finished_at(self) -> Moment? {
-  if @is_under_way() { none } else { @last_report }
+  if @is_under_way() { none } else { @last_at_work }
 }
 
 // The day's time never runs backward, even if the machine's clock is set back.
 pub fn Day.time_at(self, clock: Moment) -> Moment {
-  claim result.seconds() >= clock.seconds() and (result <= clock or result == @last_report)
-  claim if @last_report is some(last) { result >= last }
+  claim result.seconds() >= clock.seconds() and (result <= clock or result == @last_at_work)
+  claim if @last_at_work is some(last) { result >= last }
 
   now = local_time.whole_second(clock)
-  max(now, @last_report else now)
+  max(now, @last_at_work else now)
 }
 
 // Whether she has reported a task on the day's own date or later.
 pub fn Day.has_reported_on_its_date(self) -> Bool {
-  @last_report is some(last) and local_time.date_at(last) >= local_time.date_at(@start)
+  @last_at_work is some(last) and local_time.date_at(last) >= local_time.date_at(@start)
 }
 
 // No task is planned to start before this.
@@ -95,15 +96,15 @@ pub fn Day.resume_at(self) -> Moment {
   claim if @away_until is some(until) { result >= until }
   claim if not @has_reported_on_its_date() { result >= @start }
   claim result == @away_until
-    or if @has_reported_on_its_date() { result == @last_report } else { result == @start }
+    or if @has_reported_on_its_date() { result == @last_at_work } else { result == @start }
 
-  usual = if @last_report is some(last) and @has_reported_on_its_date() { last } else { @start }
+  usual = if @last_at_work is some(last) and @has_reported_on_its_date() { last } else { @start }
   max(usual, @away_until else usual)
 }
 
 // Until a report has fixed an order, it's that of the last forecast that she was given.
 fn Day.order_of_work(self, cooking: Cooking) -> List<Turn> {
-  @turns else forecast.of(cooking, @last_report else @start, @resume_at()).turns
+  @turns else forecast.of(cooking, @last_at_work else @start, @resume_at()).turns
 }
 
 // Only a report reshuffles the work. If a read did, it could promise a finish that isn't saved.
@@ -147,31 +148,38 @@ pub fn Day.record(edit self, report: Report, clock: Moment) {
   claim report is :start(_) or @keeps_delay_of(old self)
 
   now = @time_at(clock)
-  before = @cooking else return @apply(report, none, clock)
-  former = @order_of_work(before)
-  told = reshuffle.finish_time(before, former, now, @resume_at())
-  offered_pot = if report is :start(id) {
-    forecast.in_turn(before, former, now, @resume_at()).pot_offered_to(id)
-  } else {
-    none
-  }
-
-  @apply(report, offered_pot, clock)
-  after = @cooking else panic("the day has begun")
-  lost = if report is :delay(_, extra) | :pause(extra) { extra } else { 0s }
-  @turns = reshuffle.choose(after, former, told + lost, now, @resume_at())
-}
-
-fn Day.apply(edit self, report: Report, offered_pot: Size?, clock: Moment) {
-  claim report is :start(_) or @keeps_delay_of(old self)
-
+  promise = @promise_at(now)
   match report {
-    :start(id) => @start_task(id, clock, offered_pot)
+    :start(id) => @start_task(id, clock, @pot_booked_for(id, promise, now))
     :done(id) => @finish_task(id, clock)
     :reopen(id) => @reopen_task(id, clock)
     :delay(id, extra) => @delay_task(id, extra, clock)
     :pause(extra) => @pause(extra, clock)
   }
+
+  if @cooking is some(cooking) and promise is some(told) {
+    lost = if report is :delay(_, extra) | :pause(extra) { extra } else { 0s }
+    @turns = reshuffle.choose(cooking, told.turns, told.ready_by + lost, now, @resume_at())
+  }
+}
+
+// How the work stood just before a report, and when she would then have finished.
+data Promise { turns: List<Turn>, ready_by: Moment }
+
+// Returns none until the day has begun, since there's no work to reshuffle.
+fn Day.promise_at(self, now: Moment) -> Promise? {
+  cooking = @cooking else return none
+  former = @order_of_work(cooking)
+  ready_by = reshuffle.finish_time(cooking, former, now, @resume_at())
+  Promise { turns: former, ready_by }
+}
+
+// Only the task that's offered has a pot booked, which is the one that she was shown.
+fn Day.pot_booked_for(self, id: TaskId, promise: Promise?, now: Moment) -> Size? {
+  cooking = @cooking else return none
+  told = promise else return none
+  shown = forecast.in_turn(cooking, told.turns, now, @resume_at())
+  if shown.next == id { shown.runs[id].equipment.pot } else { none }
 }
 
 fn Day.start_task(edit self, id: TaskId, clock: Moment, booked: Size? = none) {
@@ -193,7 +201,7 @@ fn Day.start_task(edit self, id: TaskId, clock: Moment, booked: Size? = none) {
     }
   }
 
-  @last_report = now
+  @last_at_work = now
   @away_until = none  // She's back.
 }
 
@@ -208,12 +216,16 @@ fn Day.finish_task(edit self, id: TaskId, clock: Moment) {
       == old @finishes.value + [Finish { task: id, due: run.end, held_up_due: run.end }]
   }
 
-  due = @cooking?.run_of(id)?.end else fail not_running()
-  @report(clock, (cooking, now) => if not cooking.finish(id, now) { fail not_running() })
+  now = @time_at(clock)
+  edit cooking = @cooking else fail not_running()
+  due = cooking.run_of(id)?.end else fail not_running()
+  if not cooking.finish(id, now) { fail not_running() }
+
+  @last_at_work = now
   @finishes.add(id, due)
 }
 
-// Takes back a "done". That says nothing of when she's at work, so `last_report` stays as it is.
+// Takes back a "done". That says nothing of when she's at work, so `last_at_work` stays as it is.
 fn Day.reopen_task(edit self, id: TaskId, clock: Moment) {
   claim if fails { identical(self, old self) }
   claim @away_until == old @away_until and @resume_at() == (old self).resume_at()
@@ -268,7 +280,11 @@ fn Day.delay_task(edit self, id: TaskId, extra: Duration, clock: Moment) {
     @cooking?.has_delayed(was, id, extra, (old self).time_at(clock)) == true
   }
 
-  @report(clock, (cooking, now) => if not cooking.delay(id, extra, now) { fail not_running() })
+  now = @time_at(clock)
+  edit cooking = @cooking else fail not_running()
+  if not cooking.delay(id, extra, now) { fail not_running() }
+
+  @last_at_work = now
 }
 
 // The cook herself is held up. Simmering and resting go on, but work by hand stops, and nothing new
@@ -299,13 +315,6 @@ fn Day.next_at_work(self, now: Moment) -> Moment {
   } else {
     max(now, @resume_at())
   }
-}
-
-fn Day.report(edit self, clock: Moment, change: fn(edit Cooking, Moment) fails Refusal) {
-  now = @time_at(clock)
-  edit cooking = @cooking else fail not_running()
-  change(edit cooking, now)
-  @last_report = now
 }
 
 fn not_done() -> Refusal {

@@ -19,11 +19,6 @@ pub type Forecast {
   claim every run in @runs { run.end <= @ready_at }
   claim any run in @runs { run.end == @ready_at }
 
-// Returns none unless this is the task that's offered, and it needs a pot.
-pub fn Forecast.pot_offered_to(self, id: TaskId) -> Size? {
-  if @next == id { @runs[id].equipment.pot } else { none }
-}
-
 // Which task goes first when several could. Each of these wins on some days, so all are tried.
 type Policy = longest_first | pots_first | simmering_first
 

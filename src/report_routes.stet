@@ -23,15 +23,15 @@ pub fn add_routes(edit router: http.Router<Text>) {
 }
 
 fn start_task(caller: SignedIn<Text>, request: Request, date: Date, id: TaskId) -> Response {
-  report(caller, request, date, :start(id))
+  record(caller, request, date, :start(id))
 }
 
 fn finish_task(caller: SignedIn<Text>, request: Request, date: Date, id: TaskId) -> Response {
-  report(caller, request, date, :done(id))
+  record(caller, request, date, :done(id))
 }
 
 fn reopen_task(caller: SignedIn<Text>, request: Request, date: Date, id: TaskId) -> Response {
-  report(caller, request, date, :reopen(id))
+  record(caller, request, date, :reopen(id))
 }
 
 data Delay is Json { minutes: Minutes }
@@ -43,24 +43,24 @@ fn delay_task(
   id: TaskId,
   delay: Delay,
 ) -> Response {
-  report(caller, request, date, :delay(id, 1m * delay.minutes))
+  record(caller, request, date, :delay(id, 1m * delay.minutes))
 }
 
 fn pause(caller: SignedIn<Text>, request: Request, date: Date, delay: Delay) -> Response {
-  report(caller, request, date, :pause(1m * delay.minutes))
+  record(caller, request, date, :pause(1m * delay.minutes))
 }
 
 // Changes the caller's day, and replies with the work that's left, reshuffled.
-fn report(caller: SignedIn<Text>, request: Request, date: Date, kind: Report) -> Response {
+fn record(caller: SignedIn<Text>, request: Request, date: Date, report: Report) -> Response {
   database.write(request, caller, (state, tx) => refusal.as_conflict(() => {
     viewer = access.writer_for(tx)
     var day = viewer.day(state, date)
-    if kind is :start(_) and not day.has_begun() { begin(state, viewer, edit day) }
-    if kind is :start(id) | :done(id) | :reopen(id) | :delay(id, _) { check_exists(day, id) }
+    if report is :start(_) and not day.has_begun() { begin(state, viewer, edit day) }
+    if report is :start(id) | :done(id) | :reopen(id) | :delay(id, _) { check_exists(day, id) }
 
     was_under_way = day.is_under_way()
-    day.record(kind, tx.now)
-    if kind is :reopen(id) and not was_under_way { check_reopening(state, viewer, date, day, id) }
+    day.record(report, tx.now)
+    if report is :reopen(id) and not was_under_way { check_reopening(state, viewer, date, day, id) }
 
     state.put_day(viewer.cook(), date, day)
     http.json_of(200, day_view.of(Guide(state, viewer, date, tx.now)))
