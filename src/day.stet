@@ -10,7 +10,7 @@ import ./order { Orders }
 import ./plan { TaskId }
 import ./refusal { Refusal }
 import ./reshuffle
-import ./turns { Turn }
+import ./sequence { Turn }
 
 // `start` is when the cook means to begin, and `pickup` is when the carrier comes.
 //
@@ -24,7 +24,7 @@ pub type Day {
   last_at_work: Moment? = none,  // When she last reported a task's start, end or delay.
   pub readonly away_until: Moment? = none,
   finishes: Finishes = Finishes([]),
-  turns: List<Turn>? = none,  // The order that her last report left the work in.
+  sequence: List<Turn>? = none,  // The one that her last report left the work in.
 }
   claim every method {
     if (old self).is_valid() { @is_valid() }
@@ -33,7 +33,10 @@ pub type Day {
   // A delay of her own stands until she starts a task or resets the day.
   claim every method except [record, start_task, reset] { @keeps_delay_of(old self) }
 
-pub Day is store.Row { last_at_work as "last_report" }
+pub Day is store.Row {
+  last_at_work as "last_report"
+  sequence as "turns"
+}
 
 pub fn Day.new(start: Moment, pickup: Moment, take orders: Orders) -> Day {
   Day { start, pickup, orders }
@@ -73,9 +76,9 @@ pub fn Day.resume_at(self) -> Moment {
   max(usual, @away_until else usual)
 }
 
-// Until a report has fixed an order, it's that of the last forecast that she was given.
-fn Day.order_of_work(self, cooking: Cooking) -> List<Turn> {
-  @turns else forecast.of(cooking, @last_at_work else @start, @resume_at()).turns
+// Until a report has fixed a sequence, it's that of the last forecast that she was given.
+fn Day.sequence_of_work(self, cooking: Cooking) -> List<Turn> {
+  @sequence else forecast.afresh(cooking, @last_at_work else @start, @resume_at()).sequence
 }
 
 // Only a report reshuffles the work. If a read did, it could promise a finish that isn't saved.
@@ -85,7 +88,7 @@ pub fn Day.expected(self, clock: Moment) -> Forecast {
   }
 
   cooking = @cooking else panic("the day has begun")
-  forecast.in_turn(cooking, @order_of_work(cooking), @time_at(clock), @resume_at())
+  forecast.in_sequence(cooking, @sequence_of_work(cooking), @time_at(clock), @resume_at())
 }
 
 pub fn Day.revise(edit self, start: Moment, pickup: Moment, orders: Orders) {

@@ -129,8 +129,8 @@ test "a day that an older build began goes on in the order that it was last fore
     if cooking.start(id, now) { day.start_task(id, now) }
   }
 
-  told = forecast.of(cooking, now, now)
-  expect day.turns is none and day.expected(now + 30s) == told
+  told = forecast.afresh(cooking, now, now)
+  expect day.sequence is none and day.expected(now + 30s) == told
   day.record(:done(0), now + 30s)
   expect day.expected(now + 30s).ready_at <= told.ready_at
 }

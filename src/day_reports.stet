@@ -25,26 +25,26 @@ pub fn Day.record(edit self, report: Report, clock: Moment) {
 
   if @cooking is some(cooking) and promise is some(told) {
     lost = if report is :delay(_, extra) | :pause(extra) { extra } else { 0s }
-    @turns = reshuffle.choose(cooking, told.turns, told.ready_by + lost, now, @resume_at())
+    @sequence = reshuffle.choose(cooking, told.sequence, told.ready_by + lost, now, @resume_at())
   }
 }
 
 // How the work stood just before a report, and when she would then have finished.
-data Promise { turns: List<Turn>, ready_by: Moment }
+data Promise { sequence: List<Turn>, ready_by: Moment }
 
 // Returns none until the day has begun, since there's no work to reshuffle.
 fn Day.promise_at(self, now: Moment) -> Promise? {
   cooking = @cooking else return none
-  former = @order_of_work(cooking)
+  former = @sequence_of_work(cooking)
   ready_by = reshuffle.finish_time(cooking, former, now, @resume_at())
-  Promise { turns: former, ready_by }
+  Promise { sequence: former, ready_by }
 }
 
 // Only the task that's offered has a pot booked, which is the one that she was shown.
 fn Day.pot_booked_for(self, id: TaskId, promise: Promise?, now: Moment) -> Size? {
   cooking = @cooking else return none
   told = promise else return none
-  shown = forecast.in_turn(cooking, told.turns, now, @resume_at())
+  shown = forecast.in_sequence(cooking, told.sequence, now, @resume_at())
   if shown.next == id { shown.runs[id].equipment.pot } else { none }
 }
 

@@ -1,19 +1,19 @@
 // Works out the rest of the day by playing it through on a copy of the Cooking, either afresh or in
-// an order that was chosen earlier.
+// a sequence that was chosen earlier.
 part forecast_rules
 
 import ./cooking { Cooking, Run }
 import ./needs { Needs, Spare }
 import ./plan { Plan, TaskId }
-import ./turns { Place, Turn }
+import ./sequence { Place, Turn, places_in }
 
 // `runs` has every task's past or expected run, by its id. `next` is the first one to start,
-// and `turns` has all that are waiting, in the order that they start.
+// and `sequence` has all that are waiting, in the sequence that they start.
 pub type Forecast {
   pub readonly runs: List<Run>,
   pub readonly next: TaskId?,
   pub readonly ready_at: Moment,
-  pub readonly turns: List<Turn>,
+  pub readonly sequence: List<Turn>,
 }
   // `ready_at` is when the last task ends.
   claim every run in @runs { run.end <= @ready_at }
@@ -23,7 +23,7 @@ pub type Forecast {
 type Policy = longest_first | pots_first | simmering_first
 
 // Starts each task as soon as it can be. None is planned to start before `resume_at`.
-pub fn of(cooking: Cooking, now: Moment, resume_at: Moment) -> Forecast {
+pub fn afresh(cooking: Cooking, now: Moment, resume_at: Moment) -> Forecast {
   claim if cooking.is_valid_at(now) { result.is_of(cooking, now, resume_at) }
 
   wants = needs.of_each_task(cooking)
@@ -33,11 +33,11 @@ pub fn of(cooking: Cooking, now: Moment, resume_at: Moment) -> Forecast {
 }
 
 // Starts each task only when its turn has come. None is planned to start before `resume_at`.
-pub fn in_turn(cooking: Cooking, order: [Turn], now: Moment, resume_at: Moment) -> Forecast {
+pub fn in_sequence(cooking: Cooking, sequence: [Turn], now: Moment, resume_at: Moment) -> Forecast {
   claim if cooking.is_valid_at(now) { result.is_of(cooking, now, resume_at) }
 
   wants = needs.of_each_task(cooking)
-  play(cooking, wants, turns.places(order, wants, cooking.started()), now, resume_at)
+  play(cooking, wants, places_in(sequence, wants, cooking.started()), now, resume_at)
 }
 
 // Gives each task a rank, and has none wait its turn.
@@ -70,7 +70,7 @@ fn ranked(plan: Plan, policy: Policy) -> List<Place> {
   places
 }
 
-// Starts every task that can start and whose turn has come, in order of rank, and then skips to
+// Starts every task that can start and whose turn has come, in sequence of rank, and then skips to
 // when the next one ends.
 fn play(
   actual: Cooking,
@@ -89,7 +89,7 @@ fn play(
   }
 
   ready.sort_by(id => places[id].rank)
-  var cooking = copy actual, clock = now, next: TaskId? = none, order = List<Turn>()
+  var cooking = copy actual, clock = now, next: TaskId? = none, sequence = List<Turn>()
   var is_started = actual.started(), keeps_turns = true
   loop {
     // All that has been played so far is true to the work, so the whole is once nothing is left.
@@ -103,7 +103,7 @@ fn play(
           spare.meets(wants[id]) and (not keeps_turns or places[id].has_come(cooking, is_started))
         if may_start and cooking.start(id, clock, places[id].pot) {
           next = next else id
-          order.push(Turn { task: id, pot: cooking.run_of(id)?.equipment.pot })
+          sequence.push(Turn { task: id, pot: cooking.run_of(id)?.equipment.pot })
           is_started[id] = true
           spare = Spare(cooking)
         } else {
@@ -140,7 +140,7 @@ fn play(
   // A batch gives up one pot before it waits for another, so the work can't get stuck.
   runs = cooking.done.map(run => run else panic("the kitchen can do every task of its plan"))
   ready_at = runs.map(run => run.end).max() else panic("a plan has tasks")
-  Forecast { runs, next, ready_at, turns: order }
+  Forecast { runs, next, ready_at, sequence }
 }
 
 fn insert_by_rank(edit ready: List<TaskId>, id: TaskId, places: [Place]) {

@@ -13,7 +13,7 @@ fn dal_and_salad() -> Cooking {
 }
 
 test "the dal goes on first, and the salad is made while it simmers" {
-  forecast = of(dal_and_salad(), seven, seven)
+  forecast = afresh(dal_and_salad(), seven, seven)
   (chop, rinse, simmer) = (forecast.runs[0], forecast.runs[2], forecast.runs[3])
   expect forecast.next == rinse.task
   expect simmer.start == seven + 3m and chop.start == simmer.start
@@ -23,7 +23,7 @@ test "the dal goes on first, and the salad is made while it simmers" {
 test "an overdue task holds up what follows it" {
   var cooking = dal_and_salad()
   expect cooking.start(2, seven)
-  forecast = of(cooking, seven + 10m, seven)
+  forecast = afresh(cooking, seven + 10m, seven)
   expect forecast.runs.all(run => run.task == 2 or run.start > seven + 10m)
 }
 
@@ -34,17 +34,17 @@ test "a delay reshuffles the work, so that it costs less than its length" {
   expect cooking.start(0, seven) and cooking.finish(0, seven)
   expect cooking.start(wash_rice, seven) and cooking.finish(wash_rice, seven)
   expect cooking.start(simmer_dal, seven) and cooking.start(boil_rice, seven)
-  before = of(cooking, seven, seven)
+  before = afresh(cooking, seven, seven)
   expect before.runs[fill_rice].start < before.runs[temper_dal].start
 
   expect cooking.delay(boil_rice, 15m, seven)
-  after = of(cooking, seven, seven)
+  after = afresh(cooking, seven, seven)
   expect after.runs[temper_dal].start < after.runs[fill_rice].start
   expect after.ready_at == before.ready_at + 5m
 }
 
 test "nothing starts during a pause" {
-  expect of(dal_and_salad(), seven, seven + 1h).ready_at == seven + 1h + 34m + 40s
+  expect afresh(dal_and_salad(), seven, seven + 1h).ready_at == seven + 1h + 34m + 40s
 }
 
 fn DrawnKitchen.cook(self, day: DrawnDay) -> Cooking {
@@ -93,7 +93,7 @@ test "whatever the cook has done so far, the rest gets done with nothing double-
   away: Few,
 ) {
   var cooking = kitchen.cook(day), now = seven
-  first_order = of(cooking, now, now).turns
+  first_sequence = afresh(cooking, now, now).sequence
   for (choice, minutes) in moves {
     now += 4m * minutes
     open = List
@@ -106,7 +106,7 @@ test "whatever the cook has done so far, the rest gets done with nothing double-
   }
 
   resume_at = now + 6m * (away - 1)
-  forecast = of(cooking, now, resume_at)
+  forecast = afresh(cooking, now, resume_at)
   runs = forecast.runs
   check_timetable(runs, cooking.plan, cooking.kitchen)
   for id, run in runs {
@@ -120,9 +120,14 @@ test "whatever the cook has done so far, the rest gets done with nothing double-
     }
   }
 
-  // Its own order gives the same timetable, and one that she has ignored still gives a sound one.
-  expect in_turn(cooking, forecast.turns, now, resume_at) == forecast
-  check_timetable(in_turn(cooking, first_order, now, resume_at).runs, cooking.plan, cooking.kitchen)
+  // Its own sequence gives the same timetable, and one that she has ignored still gives a sound
+  // one.
+  expect in_sequence(cooking, forecast.sequence, now, resume_at) == forecast
+  check_timetable(
+    in_sequence(cooking, first_sequence, now, resume_at).runs,
+    cooking.plan,
+    cooking.kitchen,
+  )
 
   // She isn't left idle, as while a pot simmers, if there's a task that she could start.
   var trying = copy cooking
@@ -132,15 +137,17 @@ test "whatever the cook has done so far, the rest gets done with nothing double-
   }
 }
 
-test "a cook who takes each offer on time finishes when she was told, or sooner" (
+// This isn't how the promise to the cook is kept, since she reports ends one at a time, and maybe
+// early. punctuality.tests checks that.
+test "planning afresh never finishes later, if each task ends just when it's due" (
   day: DrawnDay,
   kitchen: DrawnKitchen,
 ) {
-  var cooking = kitchen.cook(day), now = seven, promised = of(cooking, now, now).ready_at
+  var cooking = kitchen.cook(day), now = seven, soonest = afresh(cooking, now, now).ready_at
   while not cooking.is_finished() {
-    forecast = of(cooking, now, now)
-    expect forecast.ready_at <= promised
-    promised = forecast.ready_at
+    forecast = afresh(cooking, now, now)
+    expect forecast.ready_at <= soonest
+    soonest = forecast.ready_at
     if forecast.next is some(id) and forecast.runs[id].start == now {
       expect cooking.start(id, now)
       continue
@@ -150,5 +157,5 @@ test "a cook who takes each offer on time finishes when she was told, or sooner"
     for run in cooking.running.filter(run => run.end == now) { _ = cooking.finish(run.task, now) }
   }
 
-  expect now <= promised
+  expect now <= soonest
 }

@@ -71,7 +71,7 @@ pub fn Guide.new(state: State, viewer: Viewer, date: Date, clock: Moment) -> Gui
   expected = if day.has_begun() {
     day.expected(clock)
   } else {
-    forecast.of(cooking, now, resume_at)
+    forecast.afresh(cooking, now, resume_at)
   }
 
   prove if not day.has_begun() { cooking.is_fresh() and cooking.is_valid_at(now) }

@@ -152,7 +152,7 @@ fn capacity(kitchen: Kitchen, dish: Dish, needed: Kind) -> Int {
 
 fn time_taken(cooking: Cooking) -> Duration {
   start = Moment.epoch()
-  forecast.of(cooking, start, start).ready_at - start
+  forecast.afresh(cooking, start, start).ready_at - start
 }
 
 // Roughly what it costs to make a plan or to forecast it, whichever is more.

@@ -36,7 +36,7 @@ fn Cook.report(edit self, report: Report, lost: Duration = 0s) {
   @promised += lost
 
   (told, free_at) = (@look(), max(@now, @day.resume_at()))
-  afresh = forecast.of(@cooking(), @now, free_at)
+  afresh = forecast.afresh(@cooking(), @now, free_at)
   if afresh.ready_at <= good_enough { expect told == afresh }
 
   // A task that ends while she's away frees its equipment, and its report will reshuffle the work.
@@ -45,12 +45,12 @@ fn Cook.report(edit self, report: Report, lost: Duration = 0s) {
   }
 
   var harmless = List<Run>(), usual = List<Run>()
-  for turn in told.turns.filter(turn => @cooking().is_ready(turn.task)) {
+  for turn in told.sequence.filter(turn => @cooking().is_ready(turn.task)) {
     var trying = @cooking()
     if not trying.start(turn.task, free_at) { continue }
     run = trying.run_of(turn.task) else panic("it has just started")
     usual.push(run)
-    if forecast.of(trying, @now, free_at).ready_at <= good_enough { harmless.push(run) }
+    if forecast.afresh(trying, @now, free_at).ready_at <= good_enough { harmless.push(run) }
   }
 
   expect harmless.is_empty() or told.next is some(id) and usual.has(told.runs[id])

@@ -1,21 +1,21 @@
-// Chooses the order of the work that's left after a report. Planning it afresh keeps the cook busy,
-// but a task that can start now may take the burner that a more urgent one needs in a minute. So a
-// new order is only taken if it's ready by when she was told.
+// Chooses the sequence of the work that's left after a report. Planning it afresh keeps the cook
+// busy, but a task that can start now may take the burner that a more urgent one needs in a minute.
+// So a new sequence is only taken if it's ready by when she was told.
 import ./cooking { Cooking }
 import ./forecast
 import ./plan { TaskId }
-import ./turns { Turn }
+import ./sequence { Turn }
 
 // Divided by the day's tasks, it's how many of them are tried before she's told to wait.
 const search_budget = 5_000
 
-// When the work ends in this order. It leaves out the second that an overdue task is given, since
-// allowing for that at each report would let those seconds add up.
-pub fn finish_time(cooking: Cooking, turns: [Turn], now: Moment, resume_at: Moment) -> Moment {
-  forecast.in_turn(cooking, turns, now - 1s, max(now, resume_at)).ready_at
+// When the work ends in this sequence. It leaves out the second that an overdue task is given,
+// since allowing for that at each report would let those seconds add up.
+pub fn finish_time(cooking: Cooking, sequence: [Turn], now: Moment, resume_at: Moment) -> Moment {
+  forecast.in_sequence(cooking, sequence, now - 1s, max(now, resume_at)).ready_at
 }
 
-// Returns an order that finishes by `promised`, or failing that no later than the `former` one.
+// Returns a sequence that finishes by `promised`, or failing that no later than the `former` one.
 pub fn choose(
   cooking: Cooking,
   former: [Turn],
@@ -23,24 +23,25 @@ pub fn choose(
   now: Moment,
   resume_at: Moment,
 ) -> List<Turn> {
-  afresh = forecast.of(cooking, now, resume_at).turns
+  afresh = forecast.afresh(cooking, now, resume_at).sequence
   afresh_finish = finish_time(cooking, afresh, now, resume_at)
   if afresh_finish <= promised { return afresh }
 
-  kept = forecast.in_turn(cooking, former, now, resume_at).turns
+  kept = forecast.in_sequence(cooking, former, now, resume_at).sequence
   limit = max(promised, finish_time(cooking, kept, now, resume_at))
   if afresh_finish <= limit { return afresh }
 
   startable = kept.filter(turn => cooking.could_start(turn.task))
   for turn in startable.first_items(search_budget / cooking.plan.tasks.size) {
-    turns = beginning_with(turn.task, cooking, kept, now, resume_at)
-    if finish_time(cooking, turns, now, resume_at) <= limit { return turns }
+    sequence = beginning_with(turn.task, cooking, kept, now, resume_at)
+    if finish_time(cooking, sequence, now, resume_at) <= limit { return sequence }
   }
 
   kept
 }
 
-// Returns the best of a few orders that start this task at once, in the pot that it usually takes.
+// Returns the best of a few sequences that start this task at once, in the pot that it usually
+// takes.
 fn beginning_with(
   first: TaskId,
   cooking: Cooking,
@@ -53,11 +54,11 @@ fn beginning_with(
 
   in_any_pot = kept.map(turn => Turn { task: turn.task })
   ways = [
-    forecast.of(begun, now, resume_at),
-    forecast.in_turn(begun, in_any_pot, now, resume_at),
-    forecast.in_turn(begun, kept, now, resume_at),
+    forecast.afresh(begun, now, resume_at),
+    forecast.in_sequence(begun, in_any_pot, now, resume_at),
+    forecast.in_sequence(begun, kept, now, resume_at),
   ]
 
   rest = ways.min_by(way => way.ready_at) else panic("there are ways")
-  [Turn { task: first, pot: begun.run_of(first)?.equipment.pot }] + rest.turns
+  [Turn { task: first, pot: begun.run_of(first)?.equipment.pot }] + rest.sequence
 }

@@ -1,5 +1,6 @@
-// The order in which a timetable starts its tasks. If they take their hands, burners and pots in
-// that order, an early end makes no task later, and lost time costs no task more than its length.
+// The sequence in which a timetable starts its tasks. If they take their hands, burners and pots in
+// that sequence, an early end makes no task later, and lost time costs no task more than its
+// length.
 import ./cooking { Cooking }
 import ./needs { Needs }
 import ./plan { TaskId }
@@ -11,10 +12,10 @@ pub data Turn { task: TaskId, pot: Size? = none }
 pub data Place { rank: Size = 0, pot: Size? = none, behind: List<TaskId> = [] }
 
 // Returns each task's place, by its id. Those that have been started are passed over.
-pub fn places(turns: [Turn], wants: [Needs], is_started: [Bool]) -> List<Place> {
+pub fn places_in(sequence: [Turn], wants: [Needs], is_started: [Bool]) -> List<Place> {
   var found = List.filled(wants.size, Place {})
   var by_hand: TaskId? = none, on_burner: TaskId? = none, in_pot = Map<Size, TaskId>()
-  for rank, turn in turns {
+  for rank, turn in sequence {
     if is_started[turn.task] { continue }
     edit place = found[turn.task]
     place.rank = rank
