@@ -1,5 +1,5 @@
 import ./kitchen { Kitchen }
-import ./plan
+import ./plan { Plan }
 import ./samples {
   DrawnDay, DrawnKitchen, Few, kind_of_step, kinds_of_pot, sample_kitchen, sample_menu,
   thirty_orders,
@@ -25,6 +25,15 @@ test "an overdue task holds up what follows it" {
   expect cooking.start(2, seven)
   forecast = afresh(cooking, seven + 10m, seven)
   expect forecast.runs.all(run => run.task == 2 or run.start > seven + 10m)
+}
+
+test "without its grace, an overdue task ends now" {
+  var cooking = dal_and_salad()
+  sequence = afresh(cooking, seven, seven).sequence
+  (rinse, simmer, now) = (2, 3, seven + 10m)
+  expect cooking.start(rinse, seven)
+  expect in_sequence(cooking, sequence, now, seven).runs[simmer].start == now + 1s
+  expect in_sequence(cooking, sequence, now, seven, grace: 0s).runs[simmer].start == now
 }
 
 test "a delay reshuffles the work, so that it costs less than its length" {

@@ -9,10 +9,10 @@ import ./sequence { Turn }
 // Divided by the day's tasks, it's how many of them are tried before she's told to wait.
 const search_budget = 5_000
 
-// When the work ends in this sequence. It leaves out the second that an overdue task is given,
-// since allowing for that at each report would let those seconds add up.
+// When the work ends in this sequence. An overdue task is given no grace, since allowing for that
+// at each report would let those seconds add up.
 pub fn finish_time(cooking: Cooking, sequence: [Turn], now: Moment, resume_at: Moment) -> Moment {
-  forecast.in_sequence(cooking, sequence, now - 1s, max(now, resume_at)).ready_at
+  forecast.in_sequence(cooking, sequence, now, resume_at, grace: 0s).ready_at
 }
 
 // Returns a sequence that finishes by `promised`, or failing that no later than the `former` one.

@@ -4,20 +4,24 @@
 import ./cooking { Cooking }
 import ./needs { Needs }
 import ./plan { TaskId }
+import ./scheduler { Decision, Scheduler }
 
 // `pot` is the empty pot that's booked for the task's batch, if one is.
 pub data Turn { task: TaskId, pot: Size? = none }
 
 // `behind` has the tasks that are just ahead of this one for hands, for a burner and for its pot.
-pub data Place { rank: Size = 0, pot: Size? = none, behind: List<TaskId> = [] }
+data Place { rank: Size = 0, pot: Size? = none, behind: List<TaskId> = [] }
 
-// Returns each task's place, by its id. Those that have been started are passed over.
-pub fn places_in(sequence: [Turn], wants: [Needs], is_started: [Bool]) -> List<Place> {
-  var found = List.filled(wants.size, Place {})
+// Has each task wait its turn for hands, for a burner and for its pot.
+pub type Queues { places: List<Place> }  // By task.
+
+// Tasks that have been started are passed over.
+pub fn Queues.new(sequence: [Turn], wants: [Needs], is_started: [Bool]) -> Queues {
+  var places = List.filled(wants.size, Place {})
   var by_hand: TaskId? = none, on_burner: TaskId? = none, in_pot = Map<Size, TaskId>()
   for rank, turn in sequence {
     if is_started[turn.task] { continue }
-    edit place = found[turn.task]
+    edit place = places[turn.task]
     place.rank = rank
     if wants[turn.task].hands and replace(edit by_hand, turn.task) is some(ahead) {
       place.behind.push(ahead)
@@ -34,11 +38,26 @@ pub fn places_in(sequence: [Turn], wants: [Needs], is_started: [Bool]) -> List<P
     }
   }
 
-  found
+  Queues { places }
 }
 
-// Returns whether the tasks ahead have been started, and any pot that's booked is empty.
-pub fn Place.has_come(self, cooking: Cooking, is_started: [Bool]) -> Bool {
-  if @pot is some(pot) and cooking.pot_batches[pot] is not none { return false }
-  @behind.all(ahead => is_started[ahead])
+pub Queues is Scheduler {
+  fn rank(self, id: TaskId) -> Size { @places[id].rank }
+
+  fn decide(self, id: TaskId, cooking: Cooking, is_started: [Bool]) -> Decision {
+    place = @places[id]
+    if place.pot is some(pot) and cooking.pot_batches[pot] is not none { return :wait }
+    if place.behind.all(ahead => is_started[ahead]) { :start(place.pot) } else { :wait }
+  }
+}
+
+// Keeps the ranks and the booked pots of queues that are stuck, but has no task wait its turn.
+pub data OutOfTurn { queues: Queues }
+
+pub OutOfTurn is Scheduler {
+  fn rank(self, id: TaskId) -> Size { @queues.places[id].rank }
+
+  fn decide(self, id: TaskId, _cooking: Cooking, _is_started: [Bool]) -> Decision {
+    :start(@queues.places[id].pot)
+  }
 }
