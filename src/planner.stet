@@ -1,5 +1,7 @@
 // Chooses how large each dish's batches are. The fewest batches aren't always the quickest, since
 // they may all queue for the one big pot while smaller ones stand empty.
+//
+// A dish's *limit* is the most portions that one of its batches may have.
 import ./cooking { Cooking }
 import ./forecast
 import ./kind { Kind }
@@ -19,7 +21,8 @@ const max_combinations = 81
 const ordinary_portions = 360
 const ordinary_ingredients = 100
 
-// Starts with the largest batches, and keeps each change that gets the tins ready sooner.
+// Starts with the largest batches, and keeps each change that gets the tins ready sooner. So of
+// the plans that tie, it keeps the first that it tries.
 pub fn prepare(kitchen: Kitchen, orders: [Order], dishes: [Dish]) -> Cooking {
   claim if succeeds {
     plan.is_plan_for(result.plan, orders, dishes)
@@ -28,30 +31,32 @@ pub fn prepare(kitchen: Kitchen, orders: [Order], dishes: [Dish]) -> Cooking {
   }
 
   choices = dishes.map(dish => batch_limits(kitchen, orders, dish))
-  combinations = combinations_of(choices)
-  has_budget = combinations.is_empty() or not is_ordinary(orders, dishes)
-  var search = Search(kitchen, orders, dishes, choices.map(sizes => sizes[0]), has_budget)
+  are_few = has_few_combinations(choices)
+  budget = if are_few and is_ordinary(orders, dishes) { none } else { search_budget }
+  var search = Search(kitchen, orders, dishes, choices.map(limits => limits[0]), budget)
 
   // Changing one dish at a time gains the most for the least, so that comes first.
-  for dish, sizes in choices {
-    for size in sizes[1..] {
-      var smaller = copy search.limits
-      smaller[dish] = size
-      if not search.consider(orders, dishes, smaller) { break }
-    }
-  }
-
-  for limits in combinations { _ = search.consider(orders, dishes, limits) }
+  search.try_each_dish(orders, dishes, choices)
+  if are_few { search.try_every_combination(orders, dishes, choices) }
 
   search.best
 }
 
-// Returns every way to choose a size for each dish, or none at all if there are too many.
+fn has_few_combinations(choices: [List<Int>]) -> Bool {
+  var count = 1
+  for limits in choices {
+    count *= limits.size
+    if count > max_combinations { return false }
+  }
+
+  true
+}
+
+// Returns every way to choose a limit for each dish.
 fn combinations_of(choices: [List<Int>]) -> List<List<Int>> {
   var ways: List<List<Int>> = [[]]
-  for sizes in choices {
-    if ways.size * sizes.size > max_combinations { return [] }
-    ways = ways.flat_map(way => sizes.map(size => way + [size]))
+  for limits in choices {
+    ways = ways.flat_map(way => limits.map(limit => way + [limit]))
   }
 
   ways
@@ -69,7 +74,7 @@ data Search {
   shortest: Duration,
   tried: Set<List<Int>>,
   spent: Int,
-  has_budget: Bool,
+  budget: Int?,  // None if it may spend any amount.
 }
 
 fn Search.new(
@@ -77,42 +82,67 @@ fn Search.new(
   orders: [Order],
   dishes: [Dish],
   take limits: List<Int>,
-  has_budget: Bool,
+  budget: Int?,
 ) -> Search {
   best = Cooking(kitchen, plan.make(orders, dishes, limits))
   (shortest, spent) = (time_taken(best), effort(best.plan, orders))
-  Search { best, tried: Set.of([limits]), limits, shortest, spent, has_budget }
+  Search { best, tried: Set.of([limits]), limits, shortest, spent, budget }
 }
 
-fn Search.is_spent(self) -> Bool { @has_budget and @spent > search_budget }
+fn Search.is_over_budget(self) -> Bool { @budget is some(most) and @spent > most }
 
-// Keeps these sizes if they're ready sooner. Returns false if they take too many tasks, or the
-// budget is spent.
-fn Search.consider(edit self, orders: [Order], dishes: [Dish], take limits: List<Int>) -> Bool {
+// Lowers each dish's limit in turn, with the others at the best so far.
+fn Search.try_each_dish(edit self, orders: [Order], dishes: [Dish], choices: [List<Int>]) {
+  for dish, limits in choices {
+    for limit in limits[1..] {
+      var lowered = copy @limits
+      lowered[dish] = limit
+      match @consider(orders, dishes, lowered) {
+        :tried => {}
+        :too_many_tasks => break  // A lower limit would make more batches still.
+        :over_budget => return
+      }
+    }
+  }
+}
+
+fn Search.try_every_combination(edit self, orders: [Order], dishes: [Dish], choices: [List<Int>]) {
+  for limits in combinations_of(choices) {
+    match @consider(orders, dishes, limits) {
+      :tried | :too_many_tasks => {}
+      :over_budget => return
+    }
+  }
+}
+
+type Outcome = tried | too_many_tasks | over_budget
+
+// Keeps these limits if they're ready sooner.
+fn Search.consider(edit self, orders: [Order], dishes: [Dish], take limits: List<Int>) -> Outcome {
   claim @best.kitchen == old @best.kitchen
   claim if (old @best).is_fresh() { @best.is_fresh() }
   claim if plan.is_plan_for(old @best.plan, orders, dishes) {
     plan.is_plan_for(@best.plan, orders, dishes)
   }
 
-  if @is_spent() { return false }
-  if not @tried.add(limits) { return true }
+  if @is_over_budget() { return :over_budget }
+  if not @tried.add(limits) { return :tried }
   made: Plan? = plan.make(orders, dishes, limits) catch Refusal { reason: :too_many_tasks, .. } {
     none
   }
 
   // A plan that's given up has cost about as much as any other.
   @spent += effort(made else @best.plan, orders)
-  if @is_spent() { return false }
+  if @is_over_budget() { return :over_budget }
 
-  trial = Cooking(@best.kitchen, made else return false)
+  trial = Cooking(@best.kitchen, made else return :too_many_tasks)
   taken = time_taken(trial)
   if taken < @shortest { (@best, @shortest, @limits) = (trial, taken, limits) }
 
-  true
+  :tried
 }
 
-// Returns how many portions each size of pot can take, largest first, or fails if the kitchen can't
+// Returns the limit that each size of pot gives, highest first, or fails if the kitchen can't
 // make the dish.
 fn batch_limits(kitchen: Kitchen, orders: [Order], dish: Dish) -> List<Int> {
   if kitchen.burners.is_empty() and dish.recipe.steps.any(step => step.work.needs_burner) {
@@ -128,7 +158,7 @@ fn batch_limits(kitchen: Kitchen, orders: [Order], dish: Dish) -> List<Int> {
   limits.retain(limit => limit > 0)
   limits.sort_by(limit => -limit)
 
-  // Sizes that give as many batches give the same ones.
+  // Limits that give as many batches give the same ones.
   limits.dedup_by(limit => ordered.ceil_div(limit))
   limits
 }

@@ -84,13 +84,13 @@ test "the order in which a tin lists its dishes makes no difference" (
     == planned(kitchen.kitchen(), day.orders(), day.dishes())
 }
 
-// Tries each of three sizes for each of four dishes. One that's all prep is a single batch.
+// Tries each of three limits for each of four dishes. One that's all prep is a single batch.
 fn soonest_of_all(kitchen: Kitchen, orders: [Order], dishes: [Dish]) -> Duration? {
-  sizes = Set.of(kitchen.pots.map(pot => pot.ml / 200)).keys()
+  choices = Set.of(kitchen.pots.map(pot => pot.ml / 200)).keys()
   times = List.filled_by(81, number => {
     limits = List.filled_by(4, at => {
       if dishes[at].recipe.steps.all(step => step.work is :prep) { return 30 }
-      Int(sizes[number / [1, 3, 9, 27][at] % 3 % sizes.size])
+      Int(choices[number / [1, 3, 9, 27][at] % 3 % choices.size])
     })
 
     time_taken(Cooking(kitchen, plan.make(orders, dishes, limits)))
