@@ -1,27 +1,28 @@
-// The name of a dish or an ingredient.
+// The name of a dish or an ingredient, in the form that's matched. spelling.stet has the form in
+// which an ingredient is shown.
 import unicode
 
 // Names are kept in lower case with single plain spaces, and with nothing that can't be seen, so
 // that an order without "Green  Chilli" is never given "green chilli".
-pub type Name { spelling: Text }
+pub type Name { normalized: Text }
 
 const max_bytes = 100
 
 pub Name is Shown, FromText {
   misfit = "must be a name of 1 to 100 bytes"
 
-  fn text(self) -> Text { @spelling }
+  fn text(self) -> Text { @normalized }
 
   fn read(text: Str) -> Name? {
     visible = unicode.split_where(text, c => unicode.is_default_ignorable(c)).join("")
-    spelling = tidied(visible)
-    if 1 <= spelling.size <= max_bytes { Name { spelling } } else { none }
+    normalized = tidied(visible)
+    if 1 <= normalized.size <= max_bytes { Name { normalized } } else { none }
   }
 
-  fn read_saved(text: Str) -> Name? { Name { spelling: text } }
+  fn read_saved(text: Str) -> Name? { Name { normalized: text } }
 }
 
-pub fn Name.spelled(self) -> Str { @spelling }
+pub fn Name.as_str(self) -> Str { @normalized }
 
 pub fn tidied(text: Str) -> Text { unicode.words(unicode.name_key(text)).join(" ") }
 
@@ -35,7 +36,7 @@ pub fn is_gap(c: Char) -> Bool {
 
 // For upgrading the first version of stored rows, whose names could have odd spaces and invisible
 // characters. One that has nothing else is kept as it is.
-pub fn Name.respelled(self) -> Name { Name.read(@spelling) else self }
+pub fn Name.renormalized(self) -> Name { Name.read(@normalized) else self }
 
 expect Name.read(" Green  Chilli ") == Name.read("green chilli")
 expect Name.read(" ") is none and Name.read("a".repeat(101)) is none

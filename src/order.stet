@@ -19,16 +19,16 @@ pub OrderV1 is store.Row
 
 pub Order is store.Row {
   version = 2
-  fn upgrade(take old: OrderV1) -> Order { old.respelled() }
+  fn upgrade(take old: OrderV1) -> Order { old.renormalized() }
 }
 
-fn OrderV1.respelled(self) -> Order {
-  portions = Map.of_pairs(@portions.map((dish, count) => (dish.respelled(), count)))
+fn OrderV1.renormalized(self) -> Order {
+  portions = Map.of_pairs(@portions.map((dish, count) => (dish.renormalized(), count)))
   Order {
     customer: @customer,
     // If two of its dishes became one, it would lose portions.
     portions: if portions.size == @portions.size { portions } else { @portions },
-    without: Set.of(@without.map(name => name.respelled())),
+    without: Set.of(@without.map(name => name.renormalized())),
   }
 }
 
@@ -56,7 +56,7 @@ pub fn dishes_in(orders: [Order]) -> List<Name> {
       every dish, _ in earlier.portions { dishes.has(dish) }
     }
 
-    by_name = order.portions.keys().sorted_by(name => name.spelled())
+    by_name = order.portions.keys().sorted_by(name => name.as_str())
     for at, dish in by_name {
       invariant every one in dishes { dishes.count(each => each == one) == 1 }
       invariant every one in by_name[..at] { dishes.has(one) }

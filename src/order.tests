@@ -1,6 +1,6 @@
 import ./samples { as_saved, named }
 
-test "an old order's names are respelled, and it loses no portions" {
+test "an old order's names are renormalized, and it loses no portions" {
   (odd, plain) = (as_saved("aloo\u{a0}gobi"), named("aloo gobi"))
   var saved = OrderV1 {
     customer: "Ravi",
@@ -8,9 +8,9 @@ test "an old order's names are respelled, and it loses no portions" {
     without: Set.of([odd, plain]),
   }
 
-  upgraded = saved.respelled()
+  upgraded = saved.renormalized()
   expect upgraded.portions.get(plain) == 2 and upgraded.without == Set.of([plain])
 
   saved.portions[plain] = 1
-  expect portion_count([saved.respelled()]) == 3
+  expect portion_count([saved.renormalized()]) == 3
 }

@@ -52,7 +52,7 @@ fn save(caller: Coordinator, request: Request, cook: Str, date: Date, new: NewOr
     viewer = access.overseer_for(caller, member.id)
     var day = viewer.find_day(state, date) else Day(start, pickup, new.orders)
     day.revise(start, pickup, new.orders)
-    if not day.has_begun() { check_spelling(state, new.orders) }
+    if not day.has_begun() { check_ingredients_are_known(state, new.orders) }
     state.put_day(member.id, date, day)
 
     // This fails, so that nothing is saved, if the cook couldn't fill the orders at all.
@@ -63,7 +63,7 @@ fn save(caller: Coordinator, request: Request, cook: Str, date: Date, new: NewOr
 }
 
 // A misspelled ingredient would match nothing, and so would go into the tin.
-fn check_spelling(state: State, orders: [Order]) {
+fn check_ingredients_are_known(state: State, orders: [Order]) {
   for order in orders {
     if order.without.keys().first_where(name => not state.knows_ingredient(name)) is some(name) {
       fail Refusal {

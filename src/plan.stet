@@ -74,7 +74,7 @@ fn diets_for(orders: [Order], dish: Dish) -> List<Text> {
     if not order.portions.has(dish.name) { return Text() }
     var left_out = List<Str>()
     for name in order.without {
-      if names.has(name) { left_out.push(name.spelled()) }
+      if names.has(name) { left_out.push(name.as_str()) }
     }
 
     left_out.sorted().join(",")

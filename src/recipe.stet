@@ -49,17 +49,17 @@ pub RecipeV1 is store.Row
 
 pub Recipe is store.Row {
   version = 2
-  fn upgrade(take old: RecipeV1) -> Recipe { old.respelled() }
+  fn upgrade(take old: RecipeV1) -> Recipe { old.renormalized() }
 }
 
-fn RecipeV1.respelled(self) -> Recipe {
+fn RecipeV1.renormalized(self) -> Recipe {
   Recipe {
     serves: @serves,
     ml_per_portion: @ml_per_portion,
-    optional: @optional.map(name => name.respelled()),
+    optional: @optional.map(name => name.renormalized()),
     steps: @steps.map(step => Step {
       ..step,
-      adds: step.adds.map(each => Ingredient { ..each, name: each.name.respelled() }),
+      adds: step.adds.map(each => Ingredient { ..each, name: each.name.renormalized() }),
     }),
   }
 }

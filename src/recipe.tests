@@ -21,7 +21,7 @@ test "a step that names no kind has that of the step before, and the first has p
   expect step_kinds(recipe_from(dal)) == ["pot", "pot", "pot", "pot"]
 }
 
-test "an old recipe's names are respelled" {
+test "an old recipe's names are renormalized" {
   odd = as_saved("onion\u{200b}")
   var saved = RecipeV1 {
     serves: 5,
@@ -31,12 +31,12 @@ test "an old recipe's names are respelled" {
   }
 
   saved.steps[0].adds[1].name = Spelling(odd)
-  expect saved.respelled() == recipe_from(salad)
+  expect saved.renormalized() == recipe_from(salad)
 
   // It was saved with its joiners, so it keeps them.
   saved.steps[0].adds[1].name =
     Spelling.read_saved("on\u{200d}ion\u{200b}") else panic("that's a name")
-  expect saved.respelled() == recipe_from(salad.replace("onion", "on\u{200d}ion"))
+  expect saved.renormalized() == recipe_from(salad.replace("onion", "on\u{200d}ion"))
 }
 
 table Letter      | text: Str {

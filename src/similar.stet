@@ -47,7 +47,7 @@ pub fn Lookalikes.check(self, orders: [Order]) {
 data Words { list: List<Str>, stems: List<Size>, bits: u64 }
 
 fn Words.new(name: Name, edit numbers: Map<Text, Size>) -> Words {
-  list = unicode.split_where(name.spelled(), c => is_gap(c)).filter(word => not word.is_empty())
+  list = unicode.split_where(name.as_str(), c => is_gap(c)).filter(word => not word.is_empty())
   var stems = List<Size>(), bits = u64(0)
   for word in list {
     number = numbers.get_or_insert(stem(word), numbers.size)

@@ -27,8 +27,8 @@ pub Spelling is Shown, FromText {
   }
 }
 
-// As `Name.respelled`.
-pub fn Spelling.respelled(self) -> Spelling { Spelling.read(@text()) else self }
+// As `Name.renormalized`.
+pub fn Spelling.renormalized(self) -> Spelling { Spelling.read(@text()) else self }
 
 fn from_shown(shown: Str) -> Spelling? {
   Spelling { key: try Name.read(shown), with_joiners: if has_joiner(shown) { shown } else { none } }

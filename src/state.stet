@@ -45,9 +45,9 @@ pub type State {
   pub days: store.Table<(Text, Date), Private<Day>, store.InMemory, DayIndexes> = store.Table(),
 }
 
-pub State is store.Tables { recipes as store.key_version(2, by: respelled) }
+pub State is store.Tables { recipes as store.key_version(2, by: renormalized) }
 
-fn respelled(dish: Text) -> Text? { Name.read_saved(dish)?.respelled().text() }
+fn renormalized(dish: Text) -> Text? { Name.read_saved(dish)?.renormalized().text() }
 
 pub const database = saved_state.Database<State>.new()
 

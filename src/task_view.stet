@@ -164,7 +164,7 @@ fn instruction(guide: Guide, task: Task) -> Text {
 // A hurried cook reads only the text, which may well say to add what she has to leave out.
 fn with_reminder(leave_out: [Name], text: Str) -> Text {
   if leave_out.is_empty() { return text }
-  "Leave out {leave_out.map(name => name.spelled()).join(", ")}. {text}"
+  "Leave out {leave_out.map(name => name.as_str()).join(", ")}. {text}"
 }
 
 // What each tin gets from the task's batch.

@@ -34,7 +34,7 @@ fn three_dishes_on() -> (TestClient, Text, Text) {
 
   day = take_offers_at("07:00", asha)
   expect outlook_in(day) == ("on_time", 0, on_tuesday("07:44:30"))
-  running = json.decode<DayView>(day.body).running.sorted_by(task => task.dish.spelled())
+  running = json.decode<DayView>(day.body).running.sorted_by(task => task.dish.as_str())
   expect running.map(task => "{task.portions} {task.dish}") == ["15 dal", "30 rice", "30 sabzi"]
   (asha, "{tuesday}/tasks/{running[0].id}", "{tuesday}/tasks/{running[1].id}")
 }
