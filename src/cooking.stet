@@ -3,9 +3,9 @@
 part cooking_rules
 
 import server/store
-import ./kind { Kind }
+import ./kind
 import ./kitchen { Kitchen, Pot }
-import ./plan { Plan, Task, TaskId }
+import ./plan { Plan, PotNeed, Task, TaskId }
 import ./recipe { kind_of }
 
 // What a task is given, by position in the kitchen's lists.
@@ -55,10 +55,10 @@ pub fn clash(a: Equipment, b: Equipment) -> Bool {
 fn suits(given: Equipment, task: Task, kitchen: Kitchen) -> Bool {
   has_hands = given.hands is some(pair) and pair < kitchen.pairs_of_hands
   has_burner = given.burner is some(burner) and burner < kitchen.burners.size
-  has_right_pot = match (task.pot_ml, given.pot) {
+  has_right_pot = match (task.pot, given.pot) {
     (none, none) => true
-    (some(ml), some(at)) =>
-      kitchen.pots.get(at) is some(pot) and ml <= pot.ml and pot.is_of(task.pot_kind)
+    (some(need), some(at)) =>
+      kitchen.pots.get(at) is some(pot) and need.ml <= pot.ml and pot.is_of(need.kind)
     else => false
   }
 
@@ -128,17 +128,17 @@ fn rank(pot: Pot) -> (Int, Int) { (pot.kind_count(), pot.ml) }
 
 // A batch keeps the pot that it's in. Otherwise it takes an empty one that will do: the one that's
 // `booked`, or failing that the best.
-fn Cooking.pot_for(self, batch: Size, wanted: Kind, ml: Int, booked: Size?) -> Size? {
-  claim @is_choice(result, booked, batch, wanted, ml)
+fn Cooking.pot_for(self, batch: Size, need: PotNeed, booked: Size?) -> Size? {
+  claim @is_choice(result, booked, batch, need)
 
   own = @pot_batches.find(some(batch))
   var best: Size? = none
   for at, pot in @kitchen.pots {
-    invariant @is_first_choice(best, at, batch, wanted, ml)
-    invariant if booked is some(it) and it < at { not @may_take(it, batch, wanted, ml) }
+    invariant @is_first_choice(best, at, batch, need)
+    invariant if booked is some(it) and it < at { not @may_take(it, batch, need) }
 
     is_open = if own is none { @pot_batches[at] is none } else { own == at }
-    if not is_open or pot.ml < ml or not pot.is_of(wanted) { continue }
+    if not is_open or pot.ml < need.ml or not pot.is_of(need.kind) { continue }
     if @running.any(run => run.equipment.pot == at) { continue }
     if booked == at { return at }
     if best is some(other) and rank(@kitchen.pots[other]) <= rank(pot) { continue }
@@ -152,11 +152,7 @@ fn Cooking.equipment_for(self, task: Task, booked: Size?) -> Equipment? {
   Equipment {
     hands: if task.work.needs_hands { try @free_hands() } else { none },
     burner: if task.work.needs_burner { try @free_burner() } else { none },
-    pot: if task.pot_ml is some(ml) {
-      try @pot_for(task.batch, task.pot_kind, ml, booked)
-    } else {
-      none
-    },
+    pot: if task.pot is some(need) { try @pot_for(task.batch, need, booked) } else { none },
   }
 }
 
@@ -174,9 +170,9 @@ pub fn Cooking.start(edit self, id: TaskId, now: Moment, booked: Size? = none) -
   claim if result { @is_running(id) } else { identical(self, old self) }
   claim result == (old self).can_start(id)
   claim if result { @has_started(old self, id, now) }
-  claim if result and @running.last() is some(run) and @plan.tasks[id].pot_ml is some(ml) {
+  claim if result and @running.last() is some(run) and @plan.tasks[id].pot is some(need) {
     task = @plan.tasks[id]
-    (old self).is_choice(run.equipment.pot, booked, task.batch, task.pot_kind, ml)
+    (old self).is_choice(run.equipment.pot, booked, task.batch, need)
   }
 
   claim if (old self).is_valid_at(now) { @is_valid_at(now) }

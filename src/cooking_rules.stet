@@ -80,18 +80,18 @@ pub spec fn Cooking.can_start(self, id: Int) -> Bool {
         every run in @running { run.equipment.burner != burner }
       }
     })
-    and if task.pot_ml is some(ml) {
-      any at in 0..@kitchen.pots.size { @may_take(at, task.batch, task.pot_kind, ml) }
+    and if task.pot is some(need) {
+      any at in 0..@kitchen.pots.size { @may_take(at, task.batch, need) }
     }
 }
 
 // The pot is of the kind, has the room, and isn't in use. A batch that's in a pot has to use that,
 // and any other needs an empty one.
-spec fn Cooking.may_take(self, at: Int, batch: Size, wanted: Kind, ml: Int) -> Bool {
+spec fn Cooking.may_take(self, at: Int, batch: Size, need: PotNeed) -> Bool {
   pot = @kitchen.pots.get(at) else return false
   own_pot = @pot_batches.find(some(batch))
-  ml <= pot.ml
-    and pot.is_of(wanted)
+  need.ml <= pot.ml
+    and pot.is_of(need.kind)
     and (own_pot == at or own_pot is none and @pot_batches.get(at) is some(none))
     and every run in @running { run.equipment.pot != at }
 }
@@ -103,12 +103,11 @@ spec fn Cooking.is_first_choice(
   chosen: Size?,
   count: Int,
   batch: Size,
-  wanted: Kind,
-  ml: Int,
+  need: PotNeed,
 ) -> Bool {
-  (if chosen is some(at) { at < count and @may_take(at, batch, wanted, ml) })
+  (if chosen is some(at) { at < count and @may_take(at, batch, need) })
     and every other, pot in @kitchen.pots {
-      if other < count and @may_take(other, batch, wanted, ml) {
+      if other < count and @may_take(other, batch, need) {
         chosen is some(at)
           and @kitchen.pots.get(at) is some(taken)
           and (taken.all_kinds().size, taken.ml, Int(at))
@@ -118,16 +117,9 @@ spec fn Cooking.is_first_choice(
 }
 
 // The batch gets the pot that's booked for it if it may take that, and otherwise its first choice.
-spec fn Cooking.is_choice(
-  self,
-  chosen: Size?,
-  booked: Size?,
-  batch: Size,
-  wanted: Kind,
-  ml: Int,
-) -> Bool {
-  if booked is some(at) and @may_take(at, batch, wanted, ml) { return chosen == booked }
-  @is_first_choice(chosen, @kitchen.pots.size, batch, wanted, ml)
+spec fn Cooking.is_choice(self, chosen: Size?, booked: Size?, batch: Size, need: PotNeed) -> Bool {
+  if booked is some(at) and @may_take(at, batch, need) { return chosen == booked }
+  @is_first_choice(chosen, @kitchen.pots.size, batch, need)
 }
 
 // The task is done, and none that waits for it has been started. No other batch is in its pot, and

@@ -74,7 +74,7 @@ fn check_timetable(runs: [Run], plan: Plan, kitchen: Kitchen) {
       expect given.burner is none or given.burner != other.equipment.burner
     }
 
-    expect (task.pot_ml is none) == (given.pot is none)
+    expect (task.pot is none) == (given.pot is none)
     pot = given.pot else continue
     recipe = plan.dishes[task.dish].recipe
     expect task.tins.size * recipe.ml_per_portion <= kitchen.pots[pot].ml

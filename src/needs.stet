@@ -23,21 +23,21 @@ pub fn of_each_task(cooking: Cooking) -> List<Needs> {
   }
 
   cooking.plan.tasks.map(task => {
-    one_of = room_in_new_pot(cooking.plan, task).map(ml => {
-      of_kind = by_kind.get(task.pot_kind) else panic("the kitchen can do every task of its plan")
-      PotSet(of_kind.sum(at => if pots[at].ml >= ml { only(at) } else { 0 }))
-    })
+    one_of = if task.pot is some(need) and not is_in_pot_already(cooking.plan, task) {
+      of_kind = by_kind.get(need.kind) else panic("the kitchen can do every task of its plan")
+      PotSet(of_kind.sum(at => if pots[at].ml >= need.ml { only(at) } else { 0 }))
+    } else {
+      none
+    }
 
     Needs { hands: task.work.needs_hands, burner: task.work.needs_burner, one_of }
   })
 }
 
-// Returns none if the task takes no pot, or its batch is in one already.
-fn room_in_new_pot(plan: Plan, task: Task) -> Int? {
-  earlier = plan.tasks[task.after else return task.pot_ml]
-  has_pot =
-    earlier.batch == task.batch and earlier.pot_ml is not none and earlier.action is not :empty
-  if has_pot { none } else { task.pot_ml }
+// Returns whether the task before this one leaves its batch in a pot.
+fn is_in_pot_already(plan: Plan, task: Task) -> Bool {
+  earlier = plan.tasks[task.after else return false]
+  earlier.batch == task.batch and earlier.pot is not none and earlier.action is not :empty
 }
 
 // What's free at one moment.

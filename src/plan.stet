@@ -2,6 +2,7 @@
 // just before an ingredient goes in that only some of its portions were ordered with.
 part plan_rules
 
+import server/store
 import ./kind { Kind }
 import ./name { Name }
 import ./order { Dish, Order }
@@ -19,6 +20,9 @@ pub data SetAside { without: Name, portions: Size, batch: Size }
 // which puts it into the tins, and rinses any pot that it was in.
 pub type Action = cook(step: Size) | set_aside(SetAside) | fill | empty
 
+// The kind of pot that a task needs, and the room that its batch takes in that.
+pub data PotNeed { kind: Kind, ml: Int }
+
 // `tins` lists the portions that are in the batch as the task begins. `after` is the task that has
 // to be done first, which is always an earlier one.
 pub data Task {
@@ -29,8 +33,31 @@ pub data Task {
   after: TaskId?,
   seconds: Int,
   work: Work,
-  pot_ml: Int?,  // The room that it needs in a pot, or none if the batch isn't in one.
-  pot_kind: Kind = kind.plain,  // The kind of that pot, if there is one.
+  pot: PotNeed?,  // None while its batch isn't in a pot.
+}
+
+// A task as older builds saved it. Its `pot_kind` means nothing unless it has a `pot_ml`.
+data TaskV1 {
+  dish: Size,
+  batch: Size,
+  action: Action,
+  tins: List<Tin>,
+  after: TaskId?,
+  seconds: Int,
+  work: Work,
+  pot_ml: Int?,
+  pot_kind: Kind = kind.plain,
+}
+
+pub TaskV1 is store.Row
+
+pub Task is store.Row {
+  version = 2
+  fn upgrade(take old: TaskV1) -> Task {
+    TaskV1 { dish, batch, action, tins, after, seconds, work, pot_ml, pot_kind } = take old
+    pot = if pot_ml is some(ml) { PotNeed { kind: pot_kind, ml } } else { none }
+    Task { dish, batch, action, tins, after, seconds, work, pot }
+  }
 }
 
 pub data Plan { dishes: List<Dish>, tasks: List<Task> = [], batch_count: Size = 0 }
@@ -372,8 +399,7 @@ fn Plan.add_task(edit self, edit batch: Batch, take action: Action, work: Work, 
     after: batch.last_task,
     seconds,
     work,
-    pot_ml: if batch.pot_kind is none { none } else { ml },
-    pot_kind: batch.pot_kind else kind.bowl,
+    pot: if batch.pot_kind is some(own) { PotNeed { kind: own, ml } } else { none },
   })
 
   batch.last_task = @tasks.size - 1

@@ -32,7 +32,7 @@ test "portions share a pot until an ingredient divides them" {
 test "portions that differ in the first step start apart" {
   plan = make(thirty_orders(), sample_menu()[2..], [30])
   expect plan.outline(0) == "step 0 for 24, fill 24" and plan.outline(1) == "step 0 for 6, fill 6"
-  expect plan.tasks.all(task => task.pot_ml is none)
+  expect plan.tasks.all(task => task.pot is none)
 }
 
 test "a day of too many tasks is refused" {
@@ -45,9 +45,7 @@ fn only_dal(recipe: Str) -> List<Dish> {
 }
 
 fn Plan.pots(self, batch: Size) -> List<Text> {
-  @tasks
-    .filter(task => task.batch == batch)
-    .map(task => if task.pot_ml is none { "" } else { task.pot_kind.text() })
+  @tasks.filter(task => task.batch == batch).map(task => task.pot?.kind.text() else "")
 }
 
 test "a pot is emptied when the kind changes, before any setting aside" {
@@ -70,6 +68,19 @@ test "a bowl takes no pot, and needs no emptying" {
   expect plan.outline(0)
     == "step 0 for 30, step 1 for 30, step 2 for 30, empty 30, step 3 for 30, fill 30"
   expect plan.pots(0) == ["", "", "tawa", "tawa", "", ""]
+}
+
+test "a task that an older build saved needs the pot that it did, or none" {
+  for task in make(thirty_orders(), only_dal(each(chapati, cooker_dal)), [30]).tasks {
+    Task { dish, batch, action, tins, after, seconds, work, pot } = task
+
+    // The first builds saved no kind, which reads as "pot". Later ones saved "bowl" for no pot.
+    for unused in [kind.plain, kind.bowl] {
+      (pot_ml, pot_kind) = (pot?.ml, pot?.kind else unused)
+      saved = TaskV1 { dish, batch, action, tins, after, seconds, work, pot_ml, pot_kind }
+      expect Task.upgrade(saved) == task
+    }
+  }
 }
 
 test "emptying counts toward the day's tasks" {
@@ -118,8 +129,8 @@ test "each tin gets the portions that it ordered, with just the right ingredient
       if task.work is not :prep and wanted != "bowl" { food.pot = wanted }
     }
 
-    expect task.pot_ml == food.pot.map(_ => food.portions * recipe.ml_per_portion)
-    expect food.pot is none or food.pot == task.pot_kind.text()
+    expect task.pot?.ml == food.pot.map(_ => food.portions * recipe.ml_per_portion)
+    expect task.pot?.kind.text() == food.pot
 
     match task.action {
       :cook(step) => {

@@ -39,7 +39,7 @@ pub spec fn suits_recipe(task: Task, orders: [Order], dishes: [Dish]) -> Bool {
   recipe = dishes.get(task.dish)?.recipe else return false
   portions = task.tins.size
   if portions == 0 { return false }
-  if task.pot_ml is some(ml) and ml != portions * recipe.ml_per_portion { return false }
+  if task.pot is some(need) and need.ml != portions * recipe.ml_per_portion { return false }
   match task.action {
     :cook(at) => recipe.steps.get(at) is some(step)
       and task.work == step.work
@@ -52,20 +52,15 @@ pub spec fn suits_recipe(task: Task, orders: [Order], dishes: [Dish]) -> Bool {
       and 0 < aside.portions < portions
       and aside.batch != task.batch
     :fill => task.work is :prep
-      and task.seconds == 10 * portions + if task.pot_ml is none { 0 } else { 60 }
-    :empty => task.work is :prep and task.seconds == 120 and task.pot_ml is not none
+      and task.seconds == 10 * portions + if task.pot is none { 0 } else { 60 }
+    :empty => task.work is :prep and task.seconds == 120 and task.pot is not none
   }
-}
-
-// The kind of pot that a task asks for, if it asks for one.
-spec fn pot_of(task: Task) -> Kind? {
-  if task.pot_ml is none { none } else { task.pot_kind }
 }
 
 // A step takes no pot of another kind than its own, and none at all if that's "bowl". Otherwise
 // only prep may do without.
 spec fn is_in_right_pot(task: Task, own: Kind) -> Bool {
-  if pot_of(task) is some(asked) {
+  if task.pot?.kind is some(asked) {
     asked == own and own != kind.bowl
   } else {
     own == kind.bowl or task.work is :prep
@@ -75,7 +70,7 @@ spec fn is_in_right_pot(task: Task, own: Kind) -> Bool {
 // The kind of pot that a batch is in once the task `last` is done, or none if it's in no pot.
 spec fn pot_left_by(tasks: [Task], last: TaskId?, batch: Size) -> Kind? {
   task = try tasks.get(try last)
-  if task.batch == batch and task.action is not :empty { pot_of(task) } else { none }
+  if task.batch == batch and task.action is not :empty { task.pot?.kind } else { none }
 }
 
 // A batch stays in its pot until that's emptied, and goes into one only for a step that needs it.
@@ -85,7 +80,7 @@ spec fn keeps_its_pot(before: [Task], task: Task, steps: [Step]) -> Bool {
   next = steps_had(before, task.after)
   is_leaving = held is some(own) and next < steps.size and own != kind_of(steps, next)
   is_entering = held is none and task.action is :cook(_) and task.work.needs_pot
-  (task.action is :empty) == is_leaving and (is_entering or pot_of(task) == held)
+  (task.action is :empty) == is_leaving and (is_entering or task.pot?.kind == held)
 }
 
 // Whether `earlier` leaves this batch with just these portions. Only a setting aside changes them.

@@ -24,7 +24,7 @@ pub fn Priorities.new(plan: Plan, policy: Policy) -> Priorities {
   ids = List.filled_by(plan.tasks.size, id => id).sorted_by(id => {
     urgency = match policy {
       :longest_first => 0
-      :pots_first => Int(plan.tasks[id].pot_ml is not none)
+      :pots_first => Int(plan.tasks[id].pot is not none)
       :simmering_first => hands_free[id]
     }
 

@@ -153,11 +153,7 @@ fn instruction(guide: Guide, task: Task) -> Text {
     :set_aside(aside) => "Before the {aside.without} goes in, set aside {aside.portions} of these "
       + "{task.tins.size} portions in a bowl, as batch {aside.batch + 1}."
     :empty => "Empty the pot into a bowl, and rinse the pot."
-    :fill => if task.pot_ml is none {
-      "Fill the tins."
-    } else {
-      "Fill the tins, and rinse the pot."
-    }
+    :fill => if task.pot is none { "Fill the tins." } else { "Fill the tins, and rinse the pot." }
   }
 }
 
