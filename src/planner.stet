@@ -89,10 +89,21 @@ fn Search.new(
   Search { best, tried: Set.of([limits]), limits, shortest, spent, budget }
 }
 
+// The best so far has the same kitchen as `before`, and is still a fresh plan for these orders.
+spec fn Search.stays_right(self, before: Search, orders: [Order], dishes: [Dish]) -> Bool {
+  @best.kitchen == before.best.kitchen
+    and (if before.best.is_fresh() { @best.is_fresh() })
+    and if plan.is_plan_for(before.best.plan, orders, dishes) {
+      plan.is_plan_for(@best.plan, orders, dishes)
+    }
+}
+
 fn Search.is_over_budget(self) -> Bool { @budget is some(most) and @spent > most }
 
 // Lowers each dish's limit in turn, with the others at the best so far.
 fn Search.try_each_dish(edit self, orders: [Order], dishes: [Dish], choices: [List<Int>]) {
+  claim @stays_right(old self, orders, dishes)
+
   for dish, limits in choices {
     for limit in limits[1..] {
       var lowered = copy @limits
@@ -107,6 +118,8 @@ fn Search.try_each_dish(edit self, orders: [Order], dishes: [Dish], choices: [Li
 }
 
 fn Search.try_every_combination(edit self, orders: [Order], dishes: [Dish], choices: [List<Int>]) {
+  claim @stays_right(old self, orders, dishes)
+
   for limits in combinations_of(choices) {
     match @consider(orders, dishes, limits) {
       :tried | :too_many_tasks => {}
@@ -119,11 +132,7 @@ type Outcome = tried | too_many_tasks | over_budget
 
 // Keeps these limits if they're ready sooner.
 fn Search.consider(edit self, orders: [Order], dishes: [Dish], take limits: List<Int>) -> Outcome {
-  claim @best.kitchen == old @best.kitchen
-  claim if (old @best).is_fresh() { @best.is_fresh() }
-  claim if plan.is_plan_for(old @best.plan, orders, dishes) {
-    plan.is_plan_for(@best.plan, orders, dishes)
-  }
+  claim @stays_right(old self, orders, dishes)
 
   if @is_over_budget() { return :over_budget }
   if not @tried.add(limits) { return :tried }
