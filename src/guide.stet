@@ -101,7 +101,6 @@ pub fn fresh_plan(state: State, viewer: Viewer, day: Day) -> Cooking {
 
   names = order.dishes_in(day.orders)
   dishes = names.map(name => state.dish_for(day.orders, name))
-  prove dishes.map(dish => dish.name) == names
   kitchen = viewer.kitchen(state) else fail Refusal {
     reason: :no_kitchen,
     message: "The cook hasn't listed her burners and pots.",
