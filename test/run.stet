@@ -160,7 +160,10 @@ fn longest_recipes() {
   title = "The most portions, with the longest recipes, and the most to leave out."
   recipes = List.filled(20, Recipe { steps: List.filled(49, longest_step) }) + [spare_recipe]
   orders = List.filled_by(100, tin => order_of(tin, [tin % 20], 20, without: spare_names))
-  with_scene(title, kitchen_of(pot => 100 + pot), recipes, scene => scene.try_every_route(orders))
+  with_scene(title, kitchen_of(pot => 100 + pot), recipes, scene => {
+    scene.try_every_route(orders)
+    scene.stop_cleanly()
+  })
 }
 
 // What a client sends. These aren't the server's own types, so a change to the API fails here.
@@ -237,7 +240,7 @@ const password = "a long password"
 // Meera is the coordinator, and Asha is the cook.
 type Scene { server: exec.Child, meera: web.Client, asha: web.Client }
 
-// Starts a server that has just this kitchen and these recipes, for `play` to give Asha a day on.
+// Starts a server that has just this kitchen and these recipes, and removes its data afterward.
 fn with_scene<E>(title: Str, kitchen: Kitchen, recipes: [Recipe], play: fn(edit Scene) fails E) {
   Console.print(title)
   server = start()
@@ -248,14 +251,7 @@ fn with_scene<E>(title: Str, kitchen: Kitchen, recipes: [Recipe], play: fn(edit 
   }
 
   play(edit scene)
-  _ = call(scene.meera, "DELETE", "/cooks/asha/days/{date}")
-
-  // On Windows, :term is a kill.
-  stopped = exec.stop(scene.server, :term, 10s)
-  if stopped is not :exited(0) and Process.system() is not :windows {
-    panic("the server didn't stop cleanly")
-  }
-
+  _ = exec.stop(scene.server, :kill, 0s)
   io.remove_tree(data_folder)
 }
 
@@ -290,6 +286,16 @@ fn Scene.try_every_route(edit self, orders: [Order]) {
   if count_of("running", call(@asha, "GET", "/days/{date}")) != 1 { panic("a report is lost") }
 
   _ = call(@asha, "DELETE", "/days/{date}/progress")
+  _ = call(@meera, "DELETE", "/cooks/asha/days/{date}")
+}
+
+// This takes a second, so only one scene does it.
+fn Scene.stop_cleanly(self) {
+  // On Windows, :term is a kill.
+  stopped = exec.stop(@server, :term, 10s)
+  if stopped is not :exited(0) and Process.system() is not :windows {
+    panic("the server didn't stop cleanly")
+  }
 }
 
 fn count_of(list: Str, reply: [u8]) -> Int { json.parse(reply).at(list).items().count() }
