@@ -135,8 +135,9 @@ fn Rehearsal.play(edit self, scheduler: any Scheduler) {
 fn Rehearsal.start_ready_tasks(edit self, scheduler: any Scheduler) {
   require @clock >= @resume_at
 
-  var spare = Spare(@played)
-  for id in replace(edit @ready, []) {
+  var spare = Spare(@played), waiting = List<TaskId>()
+  waiting.reserve(@ready.size)  // On a large day, hundreds go on waiting.
+  for id in @ready {
     invariant if @grace == 1s {
       carries_on(@played, @clock, @next, @actual, @now, @resume_at)
     }
@@ -149,9 +150,11 @@ fn Rehearsal.start_ready_tasks(edit self, scheduler: any Scheduler) {
       @is_started[id] = true
       spare = Spare(@played)
     } else {
-      @ready.push(id)
+      waiting.push(id)
     }
   }
+
+  @ready = waiting
 }
 
 fn Rehearsal.end_due_tasks(edit self, scheduler: any Scheduler) {
